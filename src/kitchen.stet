@@ -1,0 +1,27 @@
+// All that the server saves, and the steps that change it. Nothing here waits or reads a clock.
+import server/saved_state
+import server/store
+import ./batch { Batch }
+import ./refusal { Refusal }
+import ./units { BatchId, Label, Portions }
+
+pub const max_on_hand = 5_000
+
+pub type Kitchen { batches: store.Table<BatchId, Batch> = store.Table() }
+
+pub Kitchen is store.Tables
+
+pub const database = saved_state.Database<Kitchen>.new()
+
+pub Kitchen is saved_state.Stored {
+  fn rules(_before: Kitchen, _after: Kitchen, edit _tx: saved_state.Tx) {}
+}
+
+pub fn Kitchen.batch(self, id: BatchId) -> Batch { @batches.get(id) else fail Refusal.missing(id) }
+
+pub fn Kitchen.open(edit self, dish: Label, portions: Portions) -> BatchId {
+  if @batches.size() >= max_on_hand { fail Refusal.full }
+  id = BatchId(@batches.size() + 1)
+  @batches.insert(id, Batch.open(dish, portions))
+  id
+}

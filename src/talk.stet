@@ -1,0 +1,76 @@
+// Handles one terminal. A command gets its reply only once it's safely on disk.
+import error
+import net
+import tasks
+import server/listener
+import server/rules
+import ./commands
+import ./kitchen { database }
+import ./protocol { Command }
+import ./refusal { Refusal }
+
+const max_line_size = 2_048
+
+// A terminal stays open for a whole shift, and a cook may be called away in the middle of a line.
+pub const options: listener.Options = listener.Options {
+  idle_timeout: 12h,
+  request_read_timeout: 10m,
+  shutdown_timeout: 4s,
+  limits: tasks.Limits { cpu: :per_slice(10s), memory: 64 << 20 },
+}
+
+pub fn handle_connection(edit connection: listener.Connection) {
+  send(edit connection, "OK Field Kitchen Batch Clock")
+  var has_sent_command = false
+  loop {
+    connection.mark_idle()  // A shutdown doesn't wait for a connection that is between requests.
+    line = connection.read_line(max_line_size)
+    if line.trim().is_empty() { continue }
+
+    reply = respond(line) catch e {
+      match e {
+        // A cook may mistype, but a client that begins this way may be speaking another protocol,
+        // and its later lines mustn't run as commands.
+        Refusal(:unknown_command) if not has_sent_command =>
+          return send(edit connection, "ERR unknown: that isn't a command. Connect again")
+        Refusal(refusal) => "ERR {refusal.message()}"
+        error.Error(failure) => report_unsaved(failure)
+      }
+    }
+
+    has_sent_command = true
+    send(edit connection, reply)
+  }
+}
+
+// A bare terminal needs the carriage returns.
+fn send(edit connection: listener.Connection, reply: Str) {
+  connection.send("{reply.replace("\n", "\r\n")}\r\n")
+}
+
+pub fn send_goodbye(socket: net.Conn, reason: listener.EndReason) {
+  match reason {
+    :full => _ = Net.write(socket, "ERR busy: too many terminals are connected\r\n")
+    :too_long => _ = Net.write(socket, "ERR long: that line is too long. Connect again\r\n")
+    :draining | :idle | :stopped(_) | :closed | :aborted => {}
+  }
+}
+
+fn respond(line: [u8]) -> Text {
+  match protocol.parse(line.utf8() else fail Refusal.unknown_command) {
+    :command(command) => carry_out(command)
+  }
+}
+
+fn carry_out(command: Command) -> Text {
+  database.change(rules.no_caller(), (kitchen, _) => commands.run(edit kitchen, command))
+}
+
+fn report_unsaved(failure: error.Error) -> Text {
+  Log.line("can't save a change: {failure}")
+  if failure.had_no_effect() {
+    "ERR unsaved: the server can't save, so nothing was recorded"
+  } else {
+    "ERR unsure: this may or may not have been recorded, so look before you repeat it"
+  }
+}

@@ -1,0 +1,17 @@
+// The values that a cook types. Each one's range is part of its type, so it's checked once, where
+// it's read from a terminal or from the disk.
+
+pub const max_portions = 1_000_000
+pub const max_label_size = 120
+
+// Batches are numbered from 1, and a number is never used twice.
+pub type BatchId = distinct Int
+
+pub type Portions = Int where 1 <= it <= max_portions
+
+// The name of a dish or a shelter, or a cook's reason. It's shown on other cooks' terminals.
+pub type Label = Text where is_label(it)
+
+fn is_label(text: Str) -> Bool {
+  1 <= text.size <= max_label_size and not text.chars.any(c => c.is_unsafe_to_print())
+}
