@@ -2,12 +2,16 @@
 import server/saved_state
 import server/store
 import ./batch { Batch }
+import ./holding { HoldingRules }
 import ./refusal { Refusal }
 import ./units { BatchId, Label, Portions }
 
 pub const max_on_hand = 5_000
 
-pub type Kitchen { batches: store.Table<BatchId, Batch> = store.Table() }
+pub type Kitchen {
+  rules_in_force: HoldingRules? = none,
+  batches: store.Table<BatchId, Batch> = store.Table(),
+}
 
 pub Kitchen is store.Tables
 
@@ -16,6 +20,12 @@ pub const database = saved_state.Database<Kitchen>.new()
 pub Kitchen is saved_state.Stored {
   fn rules(_before: Kitchen, _after: Kitchen, edit _tx: saved_state.Tx) {}
 }
+
+pub fn Kitchen.holding_rules(self) -> HoldingRules {
+  @rules_in_force else panic("main adopts the rules before it serves anyone")
+}
+
+pub fn Kitchen.adopt(edit self, rules: HoldingRules) { @rules_in_force = rules }
 
 pub fn Kitchen.batch(self, id: BatchId) -> Batch { @batches.get(id) else fail Refusal.missing(id) }
 

@@ -1,18 +1,22 @@
-// batch-clock --listen HOST:PORT [--data DIR]
+// batch-clock --listen HOST:PORT --rules FILE [--data DIR]
 //
 // A console that follows a relief kitchen's food through cooking, cooling and serving.
 import cli
 import net
+import settings
 import system
 import tasks
 import server/listener
+import server/rules
 import server/saved_state
+import ./holding { HoldingRules }
 import ./kitchen { database }
 import ./talk
 
 // Follows a relief kitchen's food through cooking, cooling and serving.
 data Options is cli.Cli {
   listen: net.Address,  // where terminals connect
+  rules: cli.File,      // the kitchen's holding rules, in JSON
   data: cli.File?,      // the folder that holds the kitchen's records (data by default)
 }
 
@@ -33,8 +37,10 @@ fn serve(address: net.Address) {
 fn main() {
   system.private_file_modes()  // so that this machine's other users can't read what it saves
   options = cli.read<Options>("batch-clock")
+  holding_rules = settings.json_file<HoldingRules>(options.rules.path())
   data: Path = options.data?.path() else "data"
   with saved_state.Store = database.open_in(data, saved_state.Options {}) {
+    database.change(rules.no_caller(), (kitchen, _) => kitchen.adopt(holding_rules))
     database.upkeep().run(() => serve(options.listen))
   }
 }

@@ -1,14 +1,20 @@
 // These tests run the real main on a simulated network, disk and clock.
 import tasks
 import server/scenarios { power_loss, set_disk_fault, start, write_bytes }
+import ./samples
 
 with scenarios
 
 fn with_server(scenario: fn()) {
-  scenarios.run(main, settings: ["--listen", "127.0.0.1:8090"], scenario)
+  scenarios.run(
+    main,
+    settings: ["--listen", "127.0.0.1:8090", "--rules", "rules.json"],
+    files: [("rules.json", samples.rules_file)],
+    scenario,
+  )
 }
 
-const greeting = "OK Field Kitchen Batch Clock\r\n"
+const greeting = "OK Field Kitchen Batch Clock. Type HELP for the commands\r\n"
 
 // Sends a line on the named terminal, which stays open. Returns the reply without any greeting.
 fn send(terminal: Str, line: Str) -> Text {
@@ -61,5 +67,25 @@ test "a confirmed batch survives a power cut, and one that couldn't be saved is 
     power_loss()
     start([])
     expect send("later", "OPEN 5 soup").starts_with("OK batch 2,")
+  })
+}
+
+test "a cook can read the commands and the kitchen's rules, and leave" {
+  with_server(() => {
+    expect send("cook", "help").starts_with("  OPEN portions dish          start cooking a batch\n")
+    expect send("cook", "RULES").lines() == [
+      "  cooking    reach 74C within 4h00m, check every 1h00m",
+      "  hot        57C or above for up to 8h00m, check every 2h00m",
+      "  cooling    21C within 2h00m and cold within 6h00m, check every 30m",
+      "  cold       5C or below, check every 4h00m",
+      "  reheating  reach 74C within 2h00m, check every 30m",
+      "  serving    off temperature control for up to 4h00m",
+      "  Food keeps for 72h00m at most, and may be cooled 1 time.",
+      "  A reading is fresh for 15m.",
+      "OK",
+    ]
+
+    reply = write_bytes("cook", "QUIT\n", 1s)
+    expect reply.bytes() == "OK goodbye\r\n" and reply.is_closed()
   })
 }

@@ -2,12 +2,21 @@
 import ./refusal { Refusal }
 import ./units { BatchId, Label, Portions }
 
-pub type Request = command(Command)
+pub type Request = command(Command) | query(Query) | quit
+
+pub type Query = rules | help
 
 pub type Command = open(dish: Label, portions: Portions)
 
-table Verb | form: Str {
-  open     | "OPEN portions dish"
+table Verb | form: Str            | purpose: Str {
+  open     | "OPEN portions dish" | "start cooking a batch"
+  rules    | "RULES"              | "the kitchen's holding rules"
+  help     | "HELP"               | "this list"
+  quit     | "QUIT"               | "disconnect"
+}
+
+pub fn help() -> Text {
+  Verb.all.map(verb => "  {verb.form.pad_end(28)}{verb.purpose}\n").join("")
 }
 
 pub fn parse(line: Str) -> Request {
@@ -16,6 +25,9 @@ pub fn parse(line: Str) -> Request {
   verb = Verb.from_name(first.lower_ascii()) else fail Refusal.unknown_command
   match (verb, words[1..]) {
     (:open, [portions, _, ..]) => :command(:open(parse_label(words[2..]), parse_portions(portions)))
+    (:rules, []) => :query(:rules)
+    (:help, _) => :query(:help)
+    (:quit, []) => :quit
     else => fail Refusal.usage(verb.form)
   }
 }

@@ -13,7 +13,7 @@ pub type Refusal =
 // A word for programs to match on, a colon, and a sentence for the cook.
 pub fn Refusal.message(self) -> Text {
   match self {
-    :unknown_command => "unknown: that isn't a command"
+    :unknown_command => "unknown: that isn't a command. Type HELP"
     :usage(form) => "usage: {form}"
     :bad_number => "value: a batch is named by its number"
     :bad_portions => "value: a batch has from 1 to {units.max_portions} portions"

@@ -7,6 +7,7 @@ import server/rules
 import ./commands
 import ./kitchen { database }
 import ./protocol { Command }
+import ./queries
 import ./refusal { Refusal }
 
 const max_line_size = 2_048
@@ -20,7 +21,7 @@ pub const options: listener.Options = listener.Options {
 }
 
 pub fn handle_connection(edit connection: listener.Connection) {
-  send(edit connection, "OK Field Kitchen Batch Clock")
+  send(edit connection, "OK Field Kitchen Batch Clock. Type HELP for the commands")
   var has_sent_command = false
   loop {
     connection.mark_idle()  // A shutdown doesn't wait for a connection that is between requests.
@@ -39,7 +40,7 @@ pub fn handle_connection(edit connection: listener.Connection) {
     }
 
     has_sent_command = true
-    send(edit connection, reply)
+    send(edit connection, reply else return send(edit connection, "OK goodbye"))
   }
 }
 
@@ -56,9 +57,12 @@ pub fn send_goodbye(socket: net.Conn, reason: listener.EndReason) {
   }
 }
 
-fn respond(line: [u8]) -> Text {
+// Returns none if the cook is leaving.
+fn respond(line: [u8]) -> Text? {
   match protocol.parse(line.utf8() else fail Refusal.unknown_command) {
     :command(command) => carry_out(command)
+    :query(query) => queries.run(database.state(), query)
+    :quit => none
   }
 }
 

@@ -15,3 +15,9 @@ pub type Label = Text where is_label(it)
 fn is_label(text: Str) -> Bool {
   1 <= text.size <= max_label_size and not text.chars.any(c => c.is_unsafe_to_print())
 }
+
+// No food is outside this range, so a cooking temperature in Fahrenheit is refused.
+pub type Celsius = Tenths where -40 <= it <= 110
+pub type Tenths = Decimal(1)
+
+pub type Minutes = Int where 1 <= it <= 366 * 24 * 60

@@ -1,15 +1,19 @@
 // Runs the built server on real sockets. PROGRAM is its path, and PORT is a free port.
 import exec
+import io
 import net
 import settings
 import server/listener
+
+const rules_file: [u8] = embed "../rules.example.json"
 
 fn read_line(edit terminal: listener.Connection) -> Text { terminal.read_line(1_000).utf8_lossy() }
 
 fn main() {
   program = Env.get("PROGRAM") else panic("PROGRAM isn't set")
   port = settings.port("PORT") else panic("PORT isn't set")
-  command = exec.any_program(program, ["--listen", "127.0.0.1:{port}"])
+  io.save("rules.json", rules_file)
+  command = exec.any_program(program, ["--listen", "127.0.0.1:{port}", "--rules", "rules.json"])
   :started(server) = exec.start(command, exec.Start { output: :pipe, error: :inherit })
     else panic("the server didn't start")
   if Exec.stream(server, :output)?.next() is none { panic("the server didn't start") }

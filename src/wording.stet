@@ -1,0 +1,44 @@
+// How values are written on a cook's terminal.
+import ./holding { HoldingRules }
+import ./units { Celsius }
+
+pub fn degrees(temperature: Celsius) -> Text { "{temperature.text().without_trailing_zeros()}C" }
+
+// This rounds down, so that nobody is promised time that they don't have.
+pub fn span(duration: Duration) -> Text {
+  count = duration / 1m
+  if count < 1 { return "under 1m" }
+  if count < 60 { "{count}m" } else { "{count / 60}h{(count % 60).zero_pad(2)}m" }
+}
+
+pub fn holding_rules(rules: HoldingRules) -> Text {
+  HoldingRules { cooking, hot, cooling, cold, reheating, serving, .. } = rules
+  lines: List<Text> = [
+    "cooking    reach {degrees(cooking.reach_celsius)} within {minutes(cooking.within_minutes)}"
+      + check_every(cooking.check_every_minutes),
+    "hot        {degrees(hot.at_least_celsius)} or above for up to {minutes(hot.max_minutes)}"
+      + check_every(hot.check_every_minutes),
+    "cooling    {degrees(cooling.first_celsius)} within {minutes(cooling.first_minutes)}"
+      + " and cold within {minutes(cooling.within_minutes)}"
+      + check_every(cooling.check_every_minutes),
+    "cold       {degrees(cold.at_most_celsius)} or below" + check_every(cold.check_every_minutes),
+    "reheating  reach {degrees(reheating.reach_celsius)} within {minutes(reheating.within_minutes)}"
+      + check_every(reheating.check_every_minutes),
+    "serving    off temperature control for up to {minutes(serving.max_minutes)}",
+    "Food keeps for {minutes(rules.shelf_life_minutes)} at most, and may be cooled"
+      + " {Int(rules.max_coolings).with_noun("time", "times")}.",
+    "A reading is fresh for {minutes(rules.fresh_reading_minutes)}.",
+  ]
+  lines.map(line => "  {line}\n").join("")
+}
+
+fn minutes(count: units.Minutes) -> Text { span(count * 1m) }
+
+fn check_every(count: units.Minutes) -> Text { ", check every {minutes(count)}" }
+
+test span {
+  59s       => "under 1m"
+  59m + 59s => "59m"
+  1h        => "1h00m"
+  72h + 5m  => "72h05m"
+}
