@@ -37,6 +37,8 @@ fn serve(address: net.Address) {
 fn main() {
   system.private_file_modes()  // so that this machine's other users can't read what it saves
   options = cli.read<Options>("batch-clock")
+
+  // allow(mass-assignment): the file is the kitchen's own, and is meant to set every rule.
   holding_rules = settings.json_file<HoldingRules>(options.rules.path())
   data: Path = options.data?.path() else "data"
   with saved_state.Store = database.open_in(data, saved_state.Options {}) {

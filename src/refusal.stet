@@ -1,5 +1,7 @@
 // Why a line was refused.
+import ./food { Stage, Target }
 import ./units { BatchId }
+import ./wording
 
 pub type Refusal =
   | unknown_command
@@ -9,6 +11,10 @@ pub type Refusal =
   | bad_label
   | missing(BatchId)
   | full
+  | wrong_order(from: Stage, to: Stage)
+  | cooled_too_often
+  | needs_reading
+  | off_target(Target)
 
 // A word for programs to match on, a colon, and a sentence for the cook.
 pub fn Refusal.message(self) -> Text {
@@ -20,5 +26,14 @@ pub fn Refusal.message(self) -> Text {
     :bad_label => "value: a name or a reason is up to {units.max_label_size} bytes of plain text"
     :missing(id) => "missing: there is no batch {Int(id)}"
     :full => "full: too many batches are on hand"
+    :wrong_order(from, to) => "order: {from.name} food can't move to {to.name}{next_stages(from)}"
+    :cooled_too_often => "cooled: the rules don't allow this food to be cooled any more"
+    :needs_reading => "check: take its temperature first"
+    :off_target(target) => "temperature: it has to be {wording.target(target)} first"
   }
+}
+
+fn next_stages(from: Stage) -> Text {
+  names = Stage.all.filter(to => food.may_follow(from, to)).map(to => "{to.name}")
+  if names.is_empty() { "" } else { ", only to {names.join(" or ")}" }
 }

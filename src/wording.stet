@@ -1,8 +1,16 @@
 // How values are written on a cook's terminal.
+import ./food { Target }
 import ./holding { HoldingRules }
 import ./units { Celsius }
 
 pub fn degrees(temperature: Celsius) -> Text { "{temperature.text().without_trailing_zeros()}C" }
+
+pub fn target(wanted: Target) -> Text {
+  match wanted {
+    :at_least(lowest) => "{degrees(lowest)} or above"
+    :at_most(highest) => "{degrees(highest)} or below"
+  }
+}
 
 // This rounds down, so that nobody is promised time that they don't have.
 pub fn span(duration: Duration) -> Text {

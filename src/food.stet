@@ -1,0 +1,145 @@
+// The clocks that run on a quantity of food, and the stages that it may pass through.
+//
+// Food keeps only facts, such as when its stage began. Its deadlines are worked out from those and
+// the kitchen's rules.
+import server/store
+import ./holding { HoldingRules }
+import ./refusal { Refusal }
+import ./units { Celsius }
+
+// Food that's `serving` is off temperature control, in a carrier or on the counter.
+pub type Stage = cooking | hot | cooling | cold | reheating | serving
+
+pub table may_follow(from: Stage, to: Stage) -> Bool {
+  :cooking or :reheating | :hot or :cooling or :serving => true
+  :hot                   | :cooling or :serving         => true
+  :cooling               | :cold                        => true
+  :cold                  | :reheating or :serving       => true
+  _                      | _                            => false
+}
+
+pub table Limit | title: Str {
+  shelf_life    | "shelf life"
+  cooking       | "cooking time"
+  hot_holding   | "hot holding time"
+  first_cooling | "first cooling step"
+  cooling       | "cooling time"
+  reheating     | "reheating time"
+  serving       | "serving time"
+}
+
+pub data Deadline { at: Moment, limit: Limit }
+
+pub type Food {
+  pub readonly stage: Stage = :cooking,
+  pub readonly opened: Moment,
+  pub readonly stage_began: Moment,
+  // The hot holding time goes on running while food is served, so losing heat never buys time.
+  pub readonly hot_since: Moment? = none,
+  pub readonly checked: Moment,  // When the latest reading was taken, or else `opened`.
+  pub readonly temperature: Celsius? = none,
+  pub readonly coolings: u8 = 0,
+}
+
+pub Food is store.Row
+
+pub fn Food.new(now: Moment) -> Food { Food { opened: now, stage_began: now, checked: now } }
+
+// ## Time limits
+
+// The first limit that the food will reach. From that moment on it has to be discarded.
+pub fn Food.deadline(self, rules: HoldingRules) -> Deadline {
+  var first = after(@opened, rules.shelf_life_minutes, :shelf_life)
+  if @hot_since is some(since) {
+    first = earlier(first, after(since, rules.hot.max_minutes, :hot_holding))
+  }
+
+  if @stage_deadline(rules) is some(deadline) { earlier(first, deadline) } else { first }
+}
+
+fn Food.stage_deadline(self, rules: HoldingRules) -> Deadline? {
+  match @stage {
+    :cooking => after(@stage_began, rules.cooking.within_minutes, :cooking)
+    :cooling if @is_warm(rules) => after(@stage_began, rules.cooling.first_minutes, :first_cooling)
+    :cooling => after(@stage_began, rules.cooling.within_minutes, :cooling)
+    :reheating => after(@stage_began, rules.reheating.within_minutes, :reheating)
+    :serving => after(@stage_began, rules.serving.max_minutes, :serving)
+    :hot | :cold => none
+  }
+}
+
+fn after(start: Moment, minutes: units.Minutes, limit: Limit) -> Deadline {
+  Deadline { at: start + minutes * 1m, limit }
+}
+
+fn earlier(a: Deadline, b: Deadline) -> Deadline {
+  if b.at < a.at { b } else { a }
+}
+
+// This goes by the latest reading, so food that warms up again is back under the first limit.
+fn Food.is_warm(self, rules: HoldingRules) -> Bool {
+  not (@temperature is some(reading) and reading <= rules.cooling.first_celsius)
+}
+
+// ## Temperatures
+
+// The temperature that food has to be at before it leaves a stage.
+pub type Target = at_least(Celsius) | at_most(Celsius)
+
+pub fn target(stage: Stage, rules: HoldingRules) -> Target? {
+  match stage {
+    :cooking => :at_least(rules.cooking.reach_celsius)
+    :hot => :at_least(rules.hot.at_least_celsius)
+    :cooling | :cold => :at_most(rules.cold.at_most_celsius)
+    :reheating => :at_least(rules.reheating.reach_celsius)
+    :serving => none
+  }
+}
+
+fn Target.is_met_by(self, temperature: Celsius?) -> Bool {
+  reading = temperature else return false
+  match self {
+    :at_least(lowest) => reading >= lowest
+    :at_most(highest) => reading <= highest
+  }
+}
+
+pub fn Food.is_on_target(self, rules: HoldingRules) -> Bool {
+  wanted = target(@stage, rules) else return true
+  wanted.is_met_by(@temperature)
+}
+
+fn Food.has_fresh_reading(self, rules: HoldingRules, now: Moment) -> Bool {
+  @temperature is not none and now - @checked <= rules.fresh_reading_minutes * 1m
+}
+
+// ## Steps
+
+pub fn Food.after_reading(self, temperature: Celsius, rules: HoldingRules, now: Moment) -> Food {
+  measured = Food { ..self, temperature, checked: now }
+  if @stage is :hot | :cold and not measured.is_on_target(rules) {
+    // For all that anyone knows, it left its temperature just after the reading before this one.
+    return Food { ..measured, stage: :serving, stage_began: @checked }
+  }
+
+  measured
+}
+
+// The new stage's clock starts at the reading that allowed the move, and not at `now`.
+pub fn Food.after_move(self, to: Stage, rules: HoldingRules, now: Moment) -> Food {
+  if not may_follow(@stage, to) { fail Refusal.wrong_order(@stage, to) }
+  if to is :cooling and @coolings >= rules.max_coolings { fail Refusal.cooled_too_often }
+  if not @has_fresh_reading(rules, now) { fail Refusal.needs_reading }
+  if target(@stage, rules) is some(wanted) and not wanted.is_met_by(@temperature) {
+    fail Refusal.off_target(wanted)
+  }
+
+  hot_since: Moment? = match to {
+    :hot => @checked
+    :serving => @hot_since
+    :cooking | :cooling | :cold | :reheating => none
+  }
+
+  coolings = if to is :cooling { @coolings + 1 } else { @coolings }
+  Food { ..self, stage: to, stage_began: @checked, hot_since, coolings }
+}
