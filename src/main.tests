@@ -25,7 +25,7 @@ fn send(terminal: Str, line: Str) -> Text {
 test "a terminal is greeted, and blank lines and letter case don't matter" {
   with_server(() => {
     expect write_bytes("cook", "", 1s).bytes() == greeting
-    expect send("cook", "\n  \n open  120  bean stew ").starts_with("OK batch 1, bean stew, 120 ")
+    expect send("cook", "\n  \n open  120  bean stew ").starts_with("OK #1 bean stew, 120 ")
   })
 }
 
@@ -35,9 +35,9 @@ test "a first line that isn't a command closes the connection, but a later typo 
     expect reply.bytes() == "{greeting}ERR unknown: that isn't a command. Connect again\r\n"
     expect reply.is_closed()
 
-    expect send("cook", "OPEN 5 soup").starts_with("OK batch 1,")
+    expect send("cook", "OPEN 5 soup").starts_with("OK #1 ")
     expect send("cook", "OPNE 5 soup").starts_with("ERR unknown")
-    expect send("cook", "OPEN 5 soup").starts_with("OK batch 2,")
+    expect send("cook", "OPEN 5 soup").starts_with("OK #2 ")
   })
 }
 
@@ -46,27 +46,26 @@ test "a line that's too long or is cut off isn't run" {
     expect send("long", "OPEN 5 soup{" ".repeat(3_000)}").starts_with("ERR long")
     _ = write_bytes("cut", "OPEN 5 so", 1s)
     scenarios.close("cut")
-    expect send("cook", "OPEN 5 soup").starts_with("OK batch 1,")
+    expect send("cook", "OPEN 5 soup").starts_with("OK #1 ")
   })
 }
 
 test "cooks who open batches at once get different numbers" {
   with_server(() => {
     replies = simulate(only: [], () => tasks.map_index(3, i => send("cook-{i}", "OPEN 5 soup")))
-    expect replies.map(reply => reply.first_bytes(10)).sorted()
-      == ["OK batch 1", "OK batch 2", "OK batch 3"]
+    expect replies.map(reply => reply.first_bytes(6)).sorted() == ["OK #1 ", "OK #2 ", "OK #3 "]
   })
 }
 
 test "a confirmed batch survives a power cut, and one that couldn't be saved is refused" {
   with_server(() => {
-    expect send("cook", "OPEN 5 soup").starts_with("OK batch 1,")
+    expect send("cook", "OPEN 5 soup").starts_with("OK #1 ")
     set_disk_fault(:full)
     expect send("cook", "OPEN 5 soup").starts_with("ERR unsaved")
     set_disk_fault(:ok)
     power_loss()
     start([])
-    expect send("later", "OPEN 5 soup").starts_with("OK batch 2,")
+    expect send("later", "OPEN 5 soup").starts_with("OK #2 ")
   })
 }
 

@@ -1,15 +1,22 @@
 // Parses a line into a request.
+import ./food { Stage }
 import ./refusal { Refusal }
-import ./units { BatchId, Label, Portions }
+import ./units { BatchId, Celsius, Label, Portions, Tenths }
 
 pub type Request = command(Command) | query(Query) | quit
 
-pub type Query = rules | help
+pub type Query = show(BatchId) | rules | help
 
-pub type Command = open(dish: Label, portions: Portions)
+pub type Command =
+  | open(dish: Label, portions: Portions)
+  | record(id: BatchId, temperature: Celsius)
+  | move(id: BatchId, to: Stage)
 
 table Verb | form: Str            | purpose: Str {
   open     | "OPEN portions dish" | "start cooking a batch"
+  temp     | "TEMP batch celsius" | "record a temperature"
+  stage    | "STAGE batch stage"  | "move to hot, cooling, cold, reheating or serving"
+  show     | "SHOW batch"         | "how a batch stands"
   rules    | "RULES"              | "the kitchen's holding rules"
   help     | "HELP"               | "this list"
   quit     | "QUIT"               | "disconnect"
@@ -25,6 +32,9 @@ pub fn parse(line: Str) -> Request {
   verb = Verb.from_name(first.lower_ascii()) else fail Refusal.unknown_command
   match (verb, words[1..]) {
     (:open, [portions, _, ..]) => :command(:open(parse_label(words[2..]), parse_portions(portions)))
+    (:temp, [id, celsius]) => :command(:record(parse_id(id), parse_celsius(celsius)))
+    (:stage, [id, stage]) => :command(:move(parse_id(id), parse_stage(stage)))
+    (:show, [id]) => :query(:show(parse_id(id)))
     (:rules, []) => :query(:rules)
     (:help, _) => :query(:help)
     (:quit, []) => :quit
@@ -38,3 +48,16 @@ fn parse_portions(word: Str) -> Portions {
 }
 
 fn parse_label(words: [Str]) -> Label { Label.of(words.join(" ")) else fail Refusal.bad_label }
+
+fn parse_id(word: Str) -> BatchId {
+  BatchId(word.trim_prefix("#").parse_digits(10) else fail Refusal.bad_number)
+}
+
+fn parse_celsius(word: Str) -> Celsius {
+  number = Tenths.read(word) else fail Refusal.bad_temperature
+  Celsius.of(number) else fail Refusal.bad_temperature
+}
+
+fn parse_stage(word: Str) -> Stage {
+  Stage.from_name(word.lower_ascii()) else fail Refusal.bad_stage
+}

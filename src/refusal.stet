@@ -1,5 +1,5 @@
 // Why a line was refused.
-import ./food { Stage, Target }
+import ./food { Limit, Stage, Target }
 import ./units { BatchId }
 import ./wording
 
@@ -9,8 +9,11 @@ pub type Refusal =
   | bad_number
   | bad_portions
   | bad_label
+  | bad_temperature
+  | bad_stage
   | missing(BatchId)
   | full
+  | must_discard(Limit)
   | wrong_order(from: Stage, to: Stage)
   | cooled_too_often
   | needs_reading
@@ -24,8 +27,11 @@ pub fn Refusal.message(self) -> Text {
     :bad_number => "value: a batch is named by its number"
     :bad_portions => "value: a batch has from 1 to {units.max_portions} portions"
     :bad_label => "value: a name or a reason is up to {units.max_label_size} bytes of plain text"
-    :missing(id) => "missing: there is no batch {Int(id)}"
+    :bad_temperature => "value: a temperature is from -40 to 110 Celsius, to one decimal place"
+    :bad_stage => "value: the stages are {Stage.all.map(stage => "{stage.name}").join(", ")}"
+    :missing(id) => "missing: there is no batch {wording.number(id)}"
     :full => "full: too many batches are on hand"
+    :must_discard(limit) => "discard: its {limit.title} ran out"
     :wrong_order(from, to) => "order: {from.name} food can't move to {to.name}{next_stages(from)}"
     :cooled_too_often => "cooled: the rules don't allow this food to be cooled any more"
     :needs_reading => "check: take its temperature first"

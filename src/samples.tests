@@ -1,9 +1,45 @@
 // What the tests share.
 import json
+import ./commands
 import ./holding { HoldingRules }
+import ./kitchen { Kitchen }
+import ./protocol
+import ./queries
 
 pub const rules_file: [u8] = embed "../rules.example.json"
 
 pub fn example_rules() -> HoldingRules {
   json.try_decode<HoldingRules>(rules_file.utf8_lossy()) else panic("the example rules are valid")
+}
+
+// Handles lines as talk.stet does, but with no disk, and with a clock that the test moves.
+pub data Terminal { kitchen: Kitchen, wall: Moment }
+
+pub fn Terminal.new() -> Terminal {
+  var kitchen = Kitchen.new()
+  kitchen.adopt(example_rules())
+  Terminal { kitchen, wall: Moment.from_seconds(1_800_000_000) }
+}
+
+pub fn Terminal.wait(edit self, time: Duration) { @wall += time }
+
+pub fn Terminal.send(edit self, line: Str) -> Text {
+  @kitchen.catch_up(@wall)
+  var draft = copy @kitchen
+  reply = respond(edit draft, line) catch refusal { return "ERR {refusal.message()}" }
+  @kitchen = draft
+  reply
+}
+
+// Sends lines that all have to be accepted.
+pub fn Terminal.run(edit self, lines: [Str]) {
+  for line in lines { expect not @send(line).starts_with("ERR") }
+}
+
+fn respond(edit kitchen: Kitchen, line: Str) -> Text {
+  match protocol.parse(line) {
+    :command(command) => commands.run(edit kitchen, command)
+    :query(query) => queries.run(kitchen, query)
+    :quit => "OK goodbye"
+  }
 }

@@ -5,7 +5,7 @@ import tasks
 import server/listener
 import server/rules
 import ./commands
-import ./kitchen { database }
+import ./kitchen { database, Kitchen }
 import ./protocol { Command }
 import ./queries
 import ./refusal { Refusal }
@@ -61,13 +61,22 @@ pub fn send_goodbye(socket: net.Conn, reason: listener.EndReason) {
 fn respond(line: [u8]) -> Text? {
   match protocol.parse(line.utf8() else fail Refusal.unknown_command) {
     :command(command) => carry_out(command)
-    :query(query) => queries.run(database.state(), query)
+    :query(query) => queries.run(current_kitchen(), query)
     :quit => none
   }
 }
 
 fn carry_out(command: Command) -> Text {
-  database.change(rules.no_caller(), (kitchen, _) => commands.run(edit kitchen, command))
+  database.change(rules.no_caller(), (kitchen, tx) => {
+    kitchen.catch_up(tx.now)
+    commands.run(edit kitchen, command)
+  })
+}
+
+fn current_kitchen() -> Kitchen {
+  var kitchen = copy database.state().value
+  kitchen.catch_up(Clock.now())
+  kitchen
 }
 
 fn report_unsaved(failure: error.Error) -> Text {

@@ -1,7 +1,10 @@
 // How values are written on a cook's terminal.
+import ./batch { Batch }
 import ./food { Target }
 import ./holding { HoldingRules }
-import ./units { Celsius }
+import ./units { BatchId, Celsius }
+
+pub fn number(id: BatchId) -> Text { "#{Int(id)}" }
 
 pub fn degrees(temperature: Celsius) -> Text { "{temperature.text().without_trailing_zeros()}C" }
 
@@ -17,6 +20,15 @@ pub fn span(duration: Duration) -> Text {
   count = duration / 1m
   if count < 1 { return "under 1m" }
   if count < 60 { "{count}m" } else { "{count / 60}h{(count % 60).zero_pad(2)}m" }
+}
+
+// One line that says how a batch stands.
+pub fn summary(id: BatchId, batch: Batch, rules: HoldingRules, now: Moment) -> Text {
+  var line = "{number(id)} {batch.dish}, {batch.portions.with_noun("portion", "portions")}: "
+  line.add(batch.food.stage.name)
+  if batch.food.temperature is some(reading) { line.add(", {degrees(reading)}") }
+  deadline = batch.food.deadline(rules)
+  "{line}, {span(deadline.at - now)} left ({deadline.limit.title})"
 }
 
 pub fn holding_rules(rules: HoldingRules) -> Text {

@@ -22,7 +22,7 @@ fn main() {
   var terminal = listener.wrap_outgoing(socket.id(), 30s)
   _ = read_line(edit terminal)
   terminal.send("OPEN 120 bean stew\n")
-  if not read_line(edit terminal).starts_with("OK batch 1,") { panic("no batch was opened") }
+  if not read_line(edit terminal).starts_with("OK #1 ") { panic("no batch was opened") }
 
   if exec.stop(server, :term, 10s) is not :exited(0) { panic("the server didn't stop cleanly") }
 }

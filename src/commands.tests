@@ -1,0 +1,51 @@
+import ./samples { Terminal }
+
+test "a pot is followed from cooking to serving" {
+  var cook = Terminal()
+  expect cook.send("OPEN 120 bean stew")
+    == "OK #1 bean stew, 120 portions: cooking, 4h00m left (cooking time)"
+  cook.wait(50m)
+  expect cook.send("TEMP 1 78.5")
+    == "OK #1 bean stew, 120 portions: cooking, 78.5C, 3h10m left (cooking time)"
+  expect cook.send("STAGE #1 hot")
+    == "OK #1 bean stew, 120 portions: hot, 78.5C, 8h00m left (hot holding time)"
+  cook.wait(1h)
+  expect cook.send("STAGE 1 serving") == "ERR check: take its temperature first"
+  cook.run(["TEMP 1 64", "stage 1 SERVING"])
+  cook.wait(10m)
+  expect cook.send("SHOW 1")
+    == "OK #1 bean stew, 120 portions: serving, 64C, 3h50m left (serving time)"
+}
+
+test "a cook is warned when held food has lost its temperature" {
+  var cook = Terminal()
+  cook.run(["OPEN 9 rice", "TEMP 1 90", "STAGE 1 hot"])
+  cook.wait(90m)
+  expect cook.send("TEMP 1 50").lines() == [
+    "  WARNING: it wasn't kept hot, so it counts as serving since its last good reading",
+    "OK #1 rice, 9 portions: serving, 50C, 2h30m left (serving time)",
+  ]
+}
+
+test "a refused line is told why" {
+  var cook = Terminal()
+  cook.run(["OPEN 9 rice", "TEMP 1 60"])
+  for (line, reply) in [
+    ("BOIL 1", "unknown: that isn't a command. Type HELP"),
+    ("OPEN 9", "usage: OPEN portions dish"),
+    ("TEMP 1 60 70", "usage: TEMP batch celsius"),
+    ("OPEN 0 rice", "value: a batch has from 1 to 1000000 portions"),
+    ("OPEN 1000001 rice", "value: a batch has from 1 to 1000000 portions"),
+    ("OPEN 9 \u{1b}[2J", "value: a name or a reason is up to 120 bytes of plain text"),
+    ("SHOW rice", "value: a batch is named by its number"),
+    ("SHOW 99999999999999999999", "value: a batch is named by its number"),
+    ("SHOW 2", "missing: there is no batch #2"),
+    ("TEMP 1 165", "value: a temperature is from -40 to 110 Celsius, to one decimal place"),
+    ("TEMP 1 73.96", "value: a temperature is from -40 to 110 Celsius, to one decimal place"),
+    ("STAGE 1 warm", "value: the stages are cooking, hot, cooling, cold, reheating, serving"),
+    ("STAGE 1 cold", "order: cooking food can't move to cold, only to hot or cooling or serving"),
+    ("STAGE 1 hot", "temperature: it has to be 74C or above first"),
+  ] {
+    expect cook.send(line) == "ERR {reply}"
+  }
+}
