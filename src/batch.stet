@@ -1,15 +1,23 @@
 // One pot or carrier of food, and what may be done with it. Other modules can't write its fields,
 // and each method makes its own checks.
 import server/store
-import ./food { Food, Stage }
+import ./food { Food, Limit, Stage }
 import ./holding { HoldingRules }
 import ./refusal { Refusal }
 import ./units { Celsius, Label, Portions }
+
+pub type Reason = expired(Limit) | by_cook(Label)
+
+pub type Status =
+  | usable
+  | marked(Reason)  // It's marked for discard, and is still in the kitchen.
+  | dumped(Reason)
 
 pub type Batch {
   pub readonly dish: Label,
   pub readonly portions: Portions,
   pub readonly food: Food,
+  pub readonly status: Status = :usable,
 }
 
 pub Batch is store.Row
@@ -18,10 +26,14 @@ pub fn Batch.open(dish: Label, portions: Portions, now: Moment) -> Batch {
   Batch { dish, portions, food: Food(now) }
 }
 
+pub fn Batch.is_on_hand(self) -> Bool { @status is :usable | :marked(_) }
+
 fn Batch.check_usable(self, rules: HoldingRules, now: Moment) {
-  deadline = @food.deadline(rules)
-  if now >= deadline.at { fail Refusal.must_discard(deadline.limit) }
+  if @status is not :usable { fail Refusal.unusable(@status) }
+  if @after_expiry(rules, now) is some(expired) { fail Refusal.unusable(expired.status) }
 }
+
+// ## Cooking
 
 pub fn Batch.after_reading(self, temperature: Celsius, rules: HoldingRules, now: Moment) -> Batch {
   @check_usable(rules, now)
@@ -31,4 +43,24 @@ pub fn Batch.after_reading(self, temperature: Celsius, rules: HoldingRules, now:
 pub fn Batch.after_move(self, to: Stage, rules: HoldingRules, now: Moment) -> Batch {
   @check_usable(rules, now)
   Batch { ..self, food: @food.after_move(to, rules, now) }
+}
+
+// ## Discarding
+
+// Returns none unless the batch has run out of time and hasn't been marked yet.
+pub fn Batch.after_expiry(self, rules: HoldingRules, now: Moment) -> Batch? {
+  deadline = @food.deadline(rules)
+  if @status is not :usable or now < deadline.at { return none }
+  Batch { ..self, status: :marked(:expired(deadline.limit)) }
+}
+
+pub fn Batch.after_marking(self, reason: Label) -> Batch {
+  if @status is not :usable { fail Refusal.unusable(@status) }
+  Batch { ..self, status: :marked(:by_cook(reason)) }
+}
+
+pub fn Batch.after_dumping(self) -> Batch {
+  if @status is :usable { fail Refusal.not_marked }
+  :marked(reason) = @status else fail Refusal.unusable(@status)
+  Batch { ..self, status: :dumped(reason) }
 }

@@ -4,8 +4,17 @@ import ./protocol { Command }
 import ./queries
 import ./units { BatchId }
 
-// Returns the reply.
-pub fn run(edit kitchen: Kitchen, command: Command) -> Text {
+// Returns the reply. A refused command changes nothing, but what ran out of time before it stays
+// marked, so that a cook who is told to discard a batch is never told otherwise later.
+pub fn run(edit kitchen: Kitchen, command: Command, wall: Moment) -> Text {
+  _ = kitchen.catch_up(wall)
+  var draft = copy kitchen
+  reply = apply(edit draft, command) catch refusal { return "ERR {refusal.message()}" }
+  kitchen = draft
+  reply
+}
+
+fn apply(edit kitchen: Kitchen, command: Command) -> Text {
   match command {
     :open(dish, portions) => {
       id = kitchen.open(dish, portions)
@@ -20,6 +29,14 @@ pub fn run(edit kitchen: Kitchen, command: Command) -> Text {
     }
     :move(id, stage) => {
       kitchen.move(id, stage)
+      confirm(kitchen, id)
+    }
+    :discard(id, reason) => {
+      kitchen.discard(id, reason)
+      confirm(kitchen, id)
+    }
+    :dump(id) => {
+      kitchen.dump(id)
       confirm(kitchen, id)
     }
   }

@@ -49,3 +49,35 @@ test "a refused line is told why" {
     expect cook.send(line) == "ERR {reply}"
   }
 }
+
+test "a batch is marked at the moment that its time runs out, and reheating doesn't save it" {
+  var cook = Terminal()
+  cook.run(["OPEN 9 rice", "TEMP 1 90", "STAGE 1 cooling"])
+  cook.wait(2h - 1ms)
+  expect cook.send("SHOW 1").ends_with("cooling, 90C, under 1m left (first cooling step)")
+  cook.wait(1ms)
+  for line in ["TEMP 1 4", "STAGE 1 reheating", "TEMP 1 100", "STAGE 1 hot"] {
+    expect cook.send(line) == "ERR discard: it must be discarded, as its first cooling step ran out"
+  }
+
+  expect cook.send("DUMPED 1")
+    == "OK #1 rice, 9 portions: thrown out, as its first cooling step ran out"
+  expect cook.send("DUMPED 1").starts_with("ERR gone: it was thrown out")
+}
+
+test "a reading that shows a fridge failed overnight marks the batch at once" {
+  var cook = Terminal()
+  cook.run(["OPEN 9 rice", "TEMP 1 90", "STAGE 1 cooling", "TEMP 1 4", "STAGE 1 cold"])
+  cook.wait(10h)
+  expect cook.send("TEMP 1 12").ends_with("marked for DISCARD, as its serving time ran out")
+}
+
+test "a cook can mark a batch, and only a marked batch can be thrown out" {
+  var cook = Terminal()
+  cook.run(["OPEN 9 rice"])
+  expect cook.send("DUMPED 1") == "ERR unmarked: mark it with DISCARD first"
+  expect cook.send("DISCARD 1 broken glass")
+    == `OK #1 rice, 9 portions: marked for DISCARD, as a cook said "broken glass"`
+  expect cook.send("TEMP 1 100").starts_with("ERR discard")
+  expect cook.send("DISCARD 1 again").starts_with("ERR discard")
+}

@@ -9,10 +9,19 @@ import ./units { BatchId, Celsius, Label, Portions }
 
 pub const max_on_hand = 5_000
 
+// A batch is kept for its history after it has left, so those on hand have an index.
+data BatchIndexes { on_hand: store.Index<BatchId> }
+
+BatchIndexes is store.Indexes<BatchId, Batch> {
+  fn add_keys(edit self, id: BatchId, batch: Batch) {
+    if batch.is_on_hand() { @on_hand.add(id) }
+  }
+}
+
 pub type Kitchen {
   pub readonly now: Moment = Moment.epoch(),
   rules_in_force: HoldingRules? = none,
-  batches: store.Table<BatchId, Batch> = store.Table(),
+  batches: store.Table<BatchId, Batch, store.InMemory, BatchIndexes> = store.Table(),
 }
 
 pub Kitchen is store.Tables
@@ -20,33 +29,92 @@ pub Kitchen is store.Tables
 pub const database = saved_state.Database<Kitchen>.new()
 
 pub Kitchen is saved_state.Stored {
-  fn rules(_before: Kitchen, _after: Kitchen, edit _tx: saved_state.Tx) {}
+  // This runs after every change, and nothing is saved if a rule is broken.
+  fn rules(before: Kitchen, after: Kitchen, edit tx: saved_state.Tx) {
+    marks_stay = after.batches.all_changes(before.batches, (_, was, now) => keeps_mark(was, now))
+    tx.guard_rule("a batch that's marked for discard can only be thrown out", marks_stay)
+  }
+}
+
+fn keeps_mark(was: Batch?, now: Batch?) -> Bool {
+  match was?.status {
+    some(:marked(_)) => now?.status is some(:marked(_) | :dumped(_))
+    some(:dumped(_)) => now?.status is some(:dumped(_))
+    else => true
+  }
 }
 
 pub fn Kitchen.new() -> Kitchen { Kitchen {} }
 
-// Call this before each step or report.
-pub fn Kitchen.catch_up(edit self, wall: Moment) { @now = wall }
+// ## Reading
 
 pub fn Kitchen.holding_rules(self) -> HoldingRules {
   @rules_in_force else panic("main adopts the rules before it serves anyone")
 }
 
-pub fn Kitchen.adopt(edit self, rules: HoldingRules) { @rules_in_force = rules }
-
 pub fn Kitchen.batch(self, id: BatchId) -> Batch { @batches.get(id) else fail Refusal.missing(id) }
 
+// The batches that are in the kitchen, in order of their numbers.
+pub fn Kitchen.on_hand(self) -> List<(BatchId, Batch)> {
+  @batches.all_by(it => it.on_hand).to_list()
+}
+
+// ## Time
+
+// Moves the time on, marks the batches that have run out of it, and returns how many there were.
+// Call this before each step or report.
+pub fn Kitchen.catch_up(edit self, wall: Moment) -> Int {
+  @now = wall
+  var marked = 0
+  for id in @batches.all_by(it => it.on_hand).keys() {
+    if @mark_if_expired(id) { marked += 1 }
+  }
+
+  marked
+}
+
+fn Kitchen.mark_if_expired(edit self, id: BatchId) -> Bool {
+  batch = @batches.get(id) else panic("the id is that of a stored batch")
+  @batches.put(id, batch.after_expiry(@holding_rules(), @now) else return false)
+  true
+}
+
+// What ran out of time under the old rules is marked first, so that looser ones can't revive it.
+pub fn Kitchen.adopt(edit self, rules: HoldingRules, wall: Moment) {
+  _ = @catch_up(wall)
+  @rules_in_force = rules
+  _ = @catch_up(wall)
+}
+
+// ## Steps
+
 pub fn Kitchen.open(edit self, dish: Label, portions: Portions) -> BatchId {
-  if @batches.size() >= max_on_hand { fail Refusal.full }
+  @check_room(1)
   id = BatchId(@batches.size() + 1)
   @batches.insert(id, Batch.open(dish, portions, @now))
   id
 }
 
+fn Kitchen.check_room(self, added: Int) {
+  if @batches.all_by(it => it.on_hand).count() + added > max_on_hand { fail Refusal.full }
+}
+
 pub fn Kitchen.record(edit self, id: BatchId, temperature: Celsius) {
   @batches.put(id, @batch(id).after_reading(temperature, @holding_rules(), @now))
+
+  // A bad reading can show that the time ran out earlier.
+  _ = @mark_if_expired(id)
 }
 
 pub fn Kitchen.move(edit self, id: BatchId, to: Stage) {
   @batches.put(id, @batch(id).after_move(to, @holding_rules(), @now))
+
+  // The new stage's clock began at the last reading, so a short limit may have run out already.
+  _ = @mark_if_expired(id)
 }
+
+pub fn Kitchen.discard(edit self, id: BatchId, reason: Label) {
+  @batches.put(id, @batch(id).after_marking(reason))
+}
+
+pub fn Kitchen.dump(edit self, id: BatchId) { @batches.put(id, @batch(id).after_dumping()) }

@@ -42,7 +42,7 @@ fn main() {
   holding_rules = settings.json_file<HoldingRules>(options.rules.path())
   data: Path = options.data?.path() else "data"
   with saved_state.Store = database.open_in(data, saved_state.Options {}) {
-    database.change(rules.no_caller(), (kitchen, _) => kitchen.adopt(holding_rules))
+    database.change(rules.no_caller(), (kitchen, tx) => kitchen.adopt(holding_rules, tx.now))
     database.upkeep().run(() => serve(options.listen))
   }
 }

@@ -1,6 +1,6 @@
 // These tests run the real main on a simulated network, disk and clock.
 import tasks
-import server/scenarios { power_loss, set_disk_fault, start, write_bytes }
+import server/scenarios { kill, power_loss, set_disk_fault, start, wait, write_bytes, write_file }
 import ./samples
 
 with scenarios
@@ -86,5 +86,32 @@ test "a cook can read the commands and the kitchen's rules, and leave" {
 
     reply = write_bytes("cook", "QUIT\n", 1s)
     expect reply.bytes() == "OK goodbye\r\n" and reply.is_closed()
+  })
+}
+
+fn restart_with_rule(old_text: Str, new_text: Str, downtime: Duration) {
+  kill()
+  wait(downtime)
+  write_file("rules.json", samples.rules_file.replace(old_text, new_text))
+  start([])
+}
+
+test "looser rules apply to food on hand, but not to what ran out of time under the old ones" {
+  with_server(() => {
+    expect send("cook", "OPEN 5 soup").starts_with("OK")
+    wait(2h)
+    expect send("cook", "OPEN 5 rice").starts_with("OK")
+    restart_with_rule(`"within_minutes": 240`, `"within_minutes": 600`, downtime: 3h)
+    expect send("later", "SHOW 1").ends_with("DISCARD, as its cooking time ran out")
+    expect send("later", "SHOW 2").ends_with("6h59m left (cooking time)")
+  })
+}
+
+test "reports go on, and show what has run out of time, while nothing can be saved" {
+  with_server(() => {
+    expect send("cook", "OPEN 5 soup").starts_with("OK")
+    set_disk_fault(:full)
+    wait(5h)
+    expect send("cook", "SHOW 1").ends_with("DISCARD, as its cooking time ran out")
   })
 }

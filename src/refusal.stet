@@ -1,5 +1,6 @@
 // Why a line was refused.
-import ./food { Limit, Stage, Target }
+import ./batch { Status }
+import ./food { Stage, Target }
 import ./units { BatchId }
 import ./wording
 
@@ -13,7 +14,8 @@ pub type Refusal =
   | bad_stage
   | missing(BatchId)
   | full
-  | must_discard(Limit)
+  | unusable(Status)
+  | not_marked
   | wrong_order(from: Stage, to: Stage)
   | cooled_too_often
   | needs_reading
@@ -31,7 +33,9 @@ pub fn Refusal.message(self) -> Text {
     :bad_stage => "value: the stages are {Stage.all.map(stage => "{stage.name}").join(", ")}"
     :missing(id) => "missing: there is no batch {wording.number(id)}"
     :full => "full: too many batches are on hand"
-    :must_discard(limit) => "discard: its {limit.title} ran out"
+    :unusable(:marked(reason)) => "discard: it must be discarded, as {wording.reason(reason)}"
+    :unusable(status) => "gone: it was {wording.status(status)}"
+    :not_marked => "unmarked: mark it with DISCARD first"
     :wrong_order(from, to) => "order: {from.name} food can't move to {to.name}{next_stages(from)}"
     :cooled_too_often => "cooled: the rules don't allow this food to be cooled any more"
     :needs_reading => "check: take its temperature first"

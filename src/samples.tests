@@ -17,18 +17,15 @@ pub data Terminal { kitchen: Kitchen, wall: Moment }
 
 pub fn Terminal.new() -> Terminal {
   var kitchen = Kitchen.new()
-  kitchen.adopt(example_rules())
-  Terminal { kitchen, wall: Moment.from_seconds(1_800_000_000) }
+  wall = Moment.from_seconds(1_800_000_000)
+  kitchen.adopt(example_rules(), wall)
+  Terminal { kitchen, wall }
 }
 
 pub fn Terminal.wait(edit self, time: Duration) { @wall += time }
 
 pub fn Terminal.send(edit self, line: Str) -> Text {
-  @kitchen.catch_up(@wall)
-  var draft = copy @kitchen
-  reply = respond(edit draft, line) catch refusal { return "ERR {refusal.message()}" }
-  @kitchen = draft
-  reply
+  @respond(line) catch refusal { "ERR {refusal.message()}" }
 }
 
 // Sends lines that all have to be accepted.
@@ -36,10 +33,13 @@ pub fn Terminal.run(edit self, lines: [Str]) {
   for line in lines { expect not @send(line).starts_with("ERR") }
 }
 
-fn respond(edit kitchen: Kitchen, line: Str) -> Text {
+fn Terminal.respond(edit self, line: Str) -> Text {
   match protocol.parse(line) {
-    :command(command) => commands.run(edit kitchen, command)
-    :query(query) => queries.run(kitchen, query)
+    :command(command) => commands.run(edit @kitchen, command, @wall)
+    :query(query) => {
+      _ = @kitchen.catch_up(@wall)
+      queries.run(@kitchen, query)
+    }
     :quit => "OK goodbye"
   }
 }

@@ -67,16 +67,21 @@ fn respond(line: [u8]) -> Text? {
 }
 
 fn carry_out(command: Command) -> Text {
-  database.change(rules.no_caller(), (kitchen, tx) => {
-    kitchen.catch_up(tx.now)
-    commands.run(edit kitchen, command)
-  })
+  database.change(rules.no_caller(), (kitchen, tx) => commands.run(edit kitchen, command, tx.now))
 }
 
+// If a report would show a new mark, that's saved first. Cooks still get reports when the disk
+// fails.
 fn current_kitchen() -> Kitchen {
   var kitchen = copy database.state().value
-  kitchen.catch_up(Clock.now())
+  if kitchen.catch_up(Clock.now()) > 0 { save_time() }
   kitchen
+}
+
+fn save_time() {
+  _ = database.change(rules.no_caller(), (kitchen, tx) => kitchen.catch_up(tx.now)) catch failure {
+    Log.line("can't save which batches have run out of time: {failure}")
+  }
 }
 
 fn report_unsaved(failure: error.Error) -> Text {

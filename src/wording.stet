@@ -1,5 +1,5 @@
 // How values are written on a cook's terminal.
-import ./batch { Batch }
+import ./batch { Batch, Reason, Status }
 import ./food { Target }
 import ./holding { HoldingRules }
 import ./units { BatchId, Celsius }
@@ -22,9 +22,26 @@ pub fn span(duration: Duration) -> Text {
   if count < 60 { "{count}m" } else { "{count / 60}h{(count % 60).zero_pad(2)}m" }
 }
 
+pub fn reason(why: Reason) -> Text {
+  match why {
+    :expired(limit) => "its {limit.title} ran out"
+    :by_cook(words) => "a cook said \"{words}\""
+  }
+}
+
+pub fn status(current: Status) -> Text {
+  match current {
+    :usable => "usable"
+    :marked(why) => "marked for DISCARD, as {reason(why)}"
+    :dumped(why) => "thrown out, as {reason(why)}"
+  }
+}
+
 // One line that says how a batch stands.
 pub fn summary(id: BatchId, batch: Batch, rules: HoldingRules, now: Moment) -> Text {
   var line = "{number(id)} {batch.dish}, {batch.portions.with_noun("portion", "portions")}: "
+  if batch.status is not :usable { return line + status(batch.status) }
+
   line.add(batch.food.stage.name)
   if batch.food.temperature is some(reading) { line.add(", {degrees(reading)}") }
   deadline = batch.food.deadline(rules)

@@ -1,0 +1,25 @@
+// These tests break each rule in `Kitchen.rules` on purpose, which the commands never do.
+import ./samples { Terminal }
+
+const first = BatchId(1)
+
+// Returns whether the rules allow this edit, after these lines.
+fn is_allowed(lines: [Str], make_edit: fn(edit Kitchen) fails Refusal) -> Bool {
+  var cook = Terminal()
+  cook.run(lines)
+  var after = copy cook.kitchen, tx = saved_state.fake_tx("", cook.wall)
+  make_edit(edit after)
+  saved_state.run_rules(cook.kitchen, after, edit tx)
+  tx.broken_rule is none
+}
+
+fn start_over(edit kitchen: Kitchen) {
+  kitchen.batches.put(first, Batch.open("rice", 9, kitchen.now))
+}
+
+test "a mark can't be taken back" {
+  marked: List<Str> = ["OPEN 9 rice", "DISCARD 1 burnt"]
+  expect is_allowed(marked, kitchen => kitchen.dump(first))
+  expect not is_allowed(marked, kitchen => start_over(edit kitchen))
+  expect not is_allowed(marked + ["DUMPED 1"], kitchen => start_over(edit kitchen))
+}
