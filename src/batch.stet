@@ -1,7 +1,7 @@
 // One pot or carrier of food, and what may be done with it. Other modules can't write its fields,
 // and each method makes its own checks.
 import server/store
-import ./food { Food, Limit, Stage }
+import ./food { Deadline, Food, Limit, Stage }
 import ./holding { HoldingRules }
 import ./refusal { Refusal }
 import ./units { Celsius, Label, Portions }
@@ -12,6 +12,7 @@ pub type Status =
   | usable
   | marked(Reason)  // It's marked for discard, and is still in the kitchen.
   | dumped(Reason)
+  | released(shelter: Label, deadline: Deadline)
 
 pub type Batch {
   pub readonly dish: Label,
@@ -43,6 +44,18 @@ pub fn Batch.after_reading(self, temperature: Celsius, rules: HoldingRules, now:
 pub fn Batch.after_move(self, to: Stage, rules: HoldingRules, now: Moment) -> Batch {
   @check_usable(rules, now)
   Batch { ..self, food: @food.after_move(to, rules, now) }
+}
+
+// ## Releasing
+
+pub fn Batch.after_release(self, shelter: Label, rules: HoldingRules, now: Moment) -> Batch {
+  // **Release.** Food goes out exactly when it's unmarked, is being served, and has time left.
+  claim succeeds
+    == (@status is :usable and @food.stage is :serving and now < @food.deadline(rules).at)
+
+  @check_usable(rules, now)
+  if @food.stage is not :serving { fail Refusal.not_serving }
+  Batch { ..self, status: :released(shelter, @food.deadline(rules)) }
 }
 
 // ## Discarding

@@ -31,6 +31,10 @@ fn apply(edit kitchen: Kitchen, command: Command) -> Text {
       kitchen.move(id, stage)
       confirm(kitchen, id)
     }
+    :release(id, shelter) => {
+      kitchen.release(id, shelter)
+      confirm(kitchen, id)
+    }
     :discard(id, reason) => {
       kitchen.discard(id, reason)
       confirm(kitchen, id)

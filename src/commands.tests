@@ -56,7 +56,7 @@ test "a batch is marked at the moment that its time runs out, and reheating does
   cook.wait(2h - 1ms)
   expect cook.send("SHOW 1").ends_with("cooling, 90C, under 1m left (first cooling step)")
   cook.wait(1ms)
-  for line in ["TEMP 1 4", "STAGE 1 reheating", "TEMP 1 100", "STAGE 1 hot"] {
+  for line in ["TEMP 1 4", "STAGE 1 reheating", "TEMP 1 100", "STAGE 1 hot", "RELEASE 1 north"] {
     expect cook.send(line) == "ERR discard: it must be discarded, as its first cooling step ran out"
   }
 
@@ -80,4 +80,30 @@ test "a cook can mark a batch, and only a marked batch can be thrown out" {
     == `OK #1 rice, 9 portions: marked for DISCARD, as a cook said "broken glass"`
   expect cook.send("TEMP 1 100").starts_with("ERR discard")
   expect cook.send("DISCARD 1 again").starts_with("ERR discard")
+}
+
+test "a batch is released once, from serving, and its clock goes on running" {
+  var cook = Terminal()
+  cook.run(["OPEN 9 rice", "TEMP 1 90"])
+  expect cook.send("RELEASE 1 North school")
+    == "ERR order: move it to serving before you release it"
+  cook.run(["STAGE 1 serving"])
+  cook.wait(30m)
+  expect cook.send("RELEASE 1 North school")
+    == "OK #1 rice, 9 portions: released to North school, 3h30m left (serving time)"
+  expect cook.send("RELEASE 1 South hall") == "ERR gone: it was released to North school"
+  cook.wait(4h)
+  expect cook.send("SHOW 1").ends_with("released to North school, and its serving time has run out")
+}
+
+test "a batch that's marked or out of time isn't released" {
+  var cook = Terminal()
+  for id in 1..=2 {
+    cook.run(["OPEN 9 rice", "TEMP {id} 90", "STAGE {id} serving"])
+  }
+
+  cook.run(["DISCARD 1 dropped"])
+  expect cook.send("RELEASE 1 north").starts_with("ERR discard")
+  cook.wait(4h)
+  expect cook.send("RELEASE 2 north").starts_with("ERR discard")
 }

@@ -33,6 +33,9 @@ pub Kitchen is saved_state.Stored {
   fn rules(before: Kitchen, after: Kitchen, edit tx: saved_state.Tx) {
     marks_stay = after.batches.all_changes(before.batches, (_, was, now) => keeps_mark(was, now))
     tx.guard_rule("a batch that's marked for discard can only be thrown out", marks_stay)
+
+    only_on_hand = after.batches.all_old_rows(before.batches, batch => batch.is_on_hand())
+    tx.guard_rule("a batch that has left the kitchen never changes", only_on_hand)
   }
 }
 
@@ -111,6 +114,10 @@ pub fn Kitchen.move(edit self, id: BatchId, to: Stage) {
 
   // The new stage's clock began at the last reading, so a short limit may have run out already.
   _ = @mark_if_expired(id)
+}
+
+pub fn Kitchen.release(edit self, id: BatchId, shelter: Label) {
+  @batches.put(id, @batch(id).after_release(shelter, @holding_rules(), @now))
 }
 
 pub fn Kitchen.discard(edit self, id: BatchId, reason: Label) {

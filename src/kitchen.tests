@@ -23,3 +23,8 @@ test "a mark can't be taken back" {
   expect not is_allowed(marked, kitchen => start_over(edit kitchen))
   expect not is_allowed(marked + ["DUMPED 1"], kitchen => start_over(edit kitchen))
 }
+
+test "a released batch can't come back" {
+  released: List<Str> = ["OPEN 9 rice", "TEMP 1 90", "STAGE 1 serving", "RELEASE 1 north"]
+  expect not is_allowed(released, kitchen => start_over(edit kitchen))
+}

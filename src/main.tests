@@ -115,3 +115,32 @@ test "reports go on, and show what has run out of time, while nothing can be sav
     expect send("cook", "SHOW 1").ends_with("DISCARD, as its cooking time ran out")
   })
 }
+
+// Leaves batch 1 ready to release.
+fn serve_a_pot() {
+  for line in ["OPEN 60 stew", "TEMP 1 90", "STAGE 1 serving"] {
+    expect send("cook", line).starts_with("OK")
+  }
+}
+
+test "when cooks release and discard one batch at once, only one of them succeeds" {
+  with_server(() => {
+    serve_a_pot()
+    lines = ["RELEASE 1 north", "RELEASE 1 south", "DISCARD 1 glass"]
+    replies = simulate(only: [], () => tasks.map(lines, line => send(line, line)))
+    expect replies.filter(reply => not reply.starts_with("ERR")) == [send("cook", "SHOW 1")]
+  })
+}
+
+// This runs many times, with a crash, a power cut or a disk fault at each write in turn.
+test "whatever fails, a confirmed mark is kept" {
+  with_server(() => {
+    serve_a_pot()
+    reply = simulate(() => send("cook", "DISCARD 1 glass"))
+    power_loss()
+    start([])
+    release = send("later", "RELEASE 1 north")
+    if reply.starts_with("OK") { expect release.starts_with("ERR discard") }
+    if reply.starts_with("ERR unsaved") { expect release.starts_with("OK") }
+  })
+}

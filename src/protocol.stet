@@ -11,19 +11,21 @@ pub type Command =
   | open(dish: Label, portions: Portions)
   | record(id: BatchId, temperature: Celsius)
   | move(id: BatchId, to: Stage)
+  | release(id: BatchId, shelter: Label)
   | discard(id: BatchId, reason: Label)
   | dump(BatchId)
 
-table Verb | form: Str              | purpose: Str {
-  open     | "OPEN portions dish"   | "start cooking a batch"
-  temp     | "TEMP batch celsius"   | "record a temperature"
-  stage    | "STAGE batch stage"    | "move to hot, cooling, cold, reheating or serving"
-  discard  | "DISCARD batch reason" | "mark a batch for discard, for good"
-  dumped   | "DUMPED batch"         | "confirm that a marked batch was thrown out"
-  show     | "SHOW batch"           | "how a batch stands"
-  rules    | "RULES"                | "the kitchen's holding rules"
-  help     | "HELP"                 | "this list"
-  quit     | "QUIT"                 | "disconnect"
+table Verb | form: Str               | purpose: Str {
+  open     | "OPEN portions dish"    | "start cooking a batch"
+  temp     | "TEMP batch celsius"    | "record a temperature"
+  stage    | "STAGE batch stage"     | "move to hot, cooling, cold, reheating or serving"
+  release  | "RELEASE batch shelter" | "hand over a batch that's serving"
+  discard  | "DISCARD batch reason"  | "mark a batch for discard, for good"
+  dumped   | "DUMPED batch"          | "confirm that a marked batch was thrown out"
+  show     | "SHOW batch"            | "how a batch stands"
+  rules    | "RULES"                 | "the kitchen's holding rules"
+  help     | "HELP"                  | "this list"
+  quit     | "QUIT"                  | "disconnect"
 }
 
 pub fn help() -> Text {
@@ -38,6 +40,7 @@ pub fn parse(line: Str) -> Request {
     (:open, [portions, _, ..]) => :command(:open(parse_label(words[2..]), parse_portions(portions)))
     (:temp, [id, celsius]) => :command(:record(parse_id(id), parse_celsius(celsius)))
     (:stage, [id, stage]) => :command(:move(parse_id(id), parse_stage(stage)))
+    (:release, [id, _, ..]) => :command(:release(parse_id(id), parse_label(words[2..])))
     (:discard, [id, _, ..]) => :command(:discard(parse_id(id), parse_label(words[2..])))
     (:dumped, [id]) => :command(:dump(parse_id(id)))
     (:show, [id]) => :query(:show(parse_id(id)))

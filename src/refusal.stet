@@ -16,6 +16,7 @@ pub type Refusal =
   | full
   | unusable(Status)
   | not_marked
+  | not_serving
   | wrong_order(from: Stage, to: Stage)
   | cooled_too_often
   | needs_reading
@@ -35,6 +36,7 @@ pub fn Refusal.message(self) -> Text {
     :full => "full: too many batches are on hand"
     :unusable(:marked(reason)) => "discard: it must be discarded, as {wording.reason(reason)}"
     :unusable(status) => "gone: it was {wording.status(status)}"
+    :not_serving => "order: move it to serving before you release it"
     :not_marked => "unmarked: mark it with DISCARD first"
     :wrong_order(from, to) => "order: {from.name} food can't move to {to.name}{next_stages(from)}"
     :cooled_too_often => "cooled: the rules don't allow this food to be cooled any more"

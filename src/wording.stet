@@ -1,6 +1,6 @@
 // How values are written on a cook's terminal.
 import ./batch { Batch, Reason, Status }
-import ./food { Target }
+import ./food { Deadline, Target }
 import ./holding { HoldingRules }
 import ./units { BatchId, Celsius }
 
@@ -34,18 +34,27 @@ pub fn status(current: Status) -> Text {
     :usable => "usable"
     :marked(why) => "marked for DISCARD, as {reason(why)}"
     :dumped(why) => "thrown out, as {reason(why)}"
+    :released(shelter, _) => "released to {shelter}"
   }
 }
 
 // One line that says how a batch stands.
 pub fn summary(id: BatchId, batch: Batch, rules: HoldingRules, now: Moment) -> Text {
   var line = "{number(id)} {batch.dish}, {batch.portions.with_noun("portion", "portions")}: "
+  if batch.status is :released(_, deadline) {
+    return "{line}{status(batch.status)}, {time_left(deadline, now)}"
+  }
+
   if batch.status is not :usable { return line + status(batch.status) }
 
   line.add(batch.food.stage.name)
   if batch.food.temperature is some(reading) { line.add(", {degrees(reading)}") }
-  deadline = batch.food.deadline(rules)
-  "{line}, {span(deadline.at - now)} left ({deadline.limit.title})"
+  "{line}, {time_left(batch.food.deadline(rules), now)}"
+}
+
+fn time_left(deadline: Deadline, now: Moment) -> Text {
+  if now >= deadline.at { return "and its {deadline.limit.title} has run out" }
+  "{span(deadline.at - now)} left ({deadline.limit.title})"
 }
 
 pub fn holding_rules(rules: HoldingRules) -> Text {
