@@ -3,6 +3,7 @@ import server/saved_state
 import server/store
 import ./batch { Batch }
 import ./food { Stage }
+import ./history { Entry, Event }
 import ./holding { HoldingRules }
 import ./refusal { Refusal }
 import ./units { BatchId, Celsius, Label, Portions }
@@ -22,6 +23,7 @@ pub type Kitchen {
   pub readonly now: Moment = Moment.epoch(),
   rules_in_force: HoldingRules? = none,
   batches: store.Table<BatchId, Batch, store.InMemory, BatchIndexes> = store.Table(),
+  entries: store.Table<(BatchId, Int), Entry> = store.Table(),  // Each batch's count from 0.
 }
 
 pub Kitchen is store.Tables
@@ -36,6 +38,9 @@ pub Kitchen is saved_state.Stored {
 
     only_on_hand = after.batches.all_old_rows(before.batches, batch => batch.is_on_hand())
     tx.guard_rule("a batch that has left the kitchen never changes", only_on_hand)
+
+    history_is_fixed = after.entries.all_old_rows(before.entries, _ => false)
+    tx.guard_rule("an entry in a history is never changed or removed", history_is_fixed)
   }
 }
 
@@ -78,7 +83,7 @@ pub fn Kitchen.catch_up(edit self, wall: Moment) -> Int {
 
 fn Kitchen.mark_if_expired(edit self, id: BatchId) -> Bool {
   batch = @batches.get(id) else panic("the id is that of a stored batch")
-  @batches.put(id, batch.after_expiry(@holding_rules(), @now) else return false)
+  @save_status(id, batch.after_expiry(@holding_rules(), @now) else return false)
   true
 }
 
@@ -95,15 +100,16 @@ pub fn Kitchen.open(edit self, dish: Label, portions: Portions) -> BatchId {
   @check_room(1)
   id = BatchId(@batches.size() + 1)
   @batches.insert(id, Batch.open(dish, portions, @now))
+  @note(id, :opened(dish, portions))
   id
 }
 
-fn Kitchen.check_room(self, added: Int) {
-  if @batches.all_by(it => it.on_hand).count() + added > max_on_hand { fail Refusal.full }
-}
-
 pub fn Kitchen.record(edit self, id: BatchId, temperature: Celsius) {
-  @batches.put(id, @batch(id).after_reading(temperature, @holding_rules(), @now))
+  batch = @batch(id)
+  measured = batch.after_reading(temperature, @holding_rules(), @now)
+  @batches.put(id, measured)
+  @note(id, :measured(temperature))
+  if measured.food.stage != batch.food.stage { @note(id, :lapsed(batch.food.stage)) }
 
   // A bad reading can show that the time ran out earlier.
   _ = @mark_if_expired(id)
@@ -111,17 +117,42 @@ pub fn Kitchen.record(edit self, id: BatchId, temperature: Celsius) {
 
 pub fn Kitchen.move(edit self, id: BatchId, to: Stage) {
   @batches.put(id, @batch(id).after_move(to, @holding_rules(), @now))
+  @note(id, :moved(to))
 
   // The new stage's clock began at the last reading, so a short limit may have run out already.
   _ = @mark_if_expired(id)
 }
 
 pub fn Kitchen.release(edit self, id: BatchId, shelter: Label) {
-  @batches.put(id, @batch(id).after_release(shelter, @holding_rules(), @now))
+  @save_status(id, @batch(id).after_release(shelter, @holding_rules(), @now))
 }
 
 pub fn Kitchen.discard(edit self, id: BatchId, reason: Label) {
-  @batches.put(id, @batch(id).after_marking(reason))
+  @save_status(id, @batch(id).after_marking(reason))
 }
 
-pub fn Kitchen.dump(edit self, id: BatchId) { @batches.put(id, @batch(id).after_dumping()) }
+pub fn Kitchen.dump(edit self, id: BatchId) { @save_status(id, @batch(id).after_dumping()) }
+
+fn Kitchen.check_room(self, added: Int) {
+  if @batches.all_by(it => it.on_hand).count() + added > max_on_hand { fail Refusal.full }
+}
+
+// Saves a batch whose status has changed.
+fn Kitchen.save_status(edit self, id: BatchId, take batch: Batch) {
+  @note(id, :became(batch.status))
+  @batches.put(id, batch)
+}
+
+// ## History
+
+fn Kitchen.note(edit self, id: BatchId, take event: Event) {
+  @entries.insert((id, @entries.count_under(id)), Entry { at: @now, event })
+}
+
+// Returns up to `count` entries, oldest first, leaving out the last `skipped` of them.
+pub fn Kitchen.history(self, id: BatchId, skipped: Size, count: Size) -> List<(BatchId, Entry)> {
+  if not @batches.has(id) { fail Refusal.missing(id) }
+  end = @entries.count_under(id) - skipped
+  rows = @entries.all().under(id).before((id, end)).reversed().limit(count).values()
+  rows.reversed().map(entry => (id, entry))
+}

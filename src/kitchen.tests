@@ -28,3 +28,8 @@ test "a released batch can't come back" {
   released: List<Str> = ["OPEN 9 rice", "TEMP 1 90", "STAGE 1 serving", "RELEASE 1 north"]
   expect not is_allowed(released, kitchen => start_over(edit kitchen))
 }
+
+test "a history can grow, but can't be rewritten" {
+  expect is_allowed(["OPEN 9 rice"], kitchen => kitchen.record(first, 50))
+  expect not is_allowed(["OPEN 9 rice", "TEMP 1 50"], kitchen => kitchen.entries.remove((first, 1)))
+}

@@ -1,11 +1,11 @@
 // Parses a line into a request.
 import ./food { Stage }
 import ./refusal { Refusal }
-import ./units { BatchId, Celsius, Label, Portions, Tenths }
+import ./units { BatchId, Celsius, Label, Page, Portions, Tenths }
 
 pub type Request = command(Command) | query(Query) | quit
 
-pub type Query = show(BatchId) | rules | help
+pub type Query = show(BatchId) | history(id: BatchId, page: Page) | rules | help
 
 pub type Command =
   | open(dish: Label, portions: Portions)
@@ -23,6 +23,7 @@ table Verb | form: Str               | purpose: Str {
   discard  | "DISCARD batch reason"  | "mark a batch for discard, for good"
   dumped   | "DUMPED batch"          | "confirm that a marked batch was thrown out"
   show     | "SHOW batch"            | "how a batch stands"
+  history  | "HISTORY batch [page]"  | "all that has happened to its food"
   rules    | "RULES"                 | "the kitchen's holding rules"
   help     | "HELP"                  | "this list"
   quit     | "QUIT"                  | "disconnect"
@@ -44,6 +45,8 @@ pub fn parse(line: Str) -> Request {
     (:discard, [id, _, ..]) => :command(:discard(parse_id(id), parse_label(words[2..])))
     (:dumped, [id]) => :command(:dump(parse_id(id)))
     (:show, [id]) => :query(:show(parse_id(id)))
+    (:history, [id]) => :query(:history(parse_id(id), 1))
+    (:history, [id, page]) => :query(:history(parse_id(id), parse_page(page)))
     (:rules, []) => :query(:rules)
     (:help, _) => :query(:help)
     (:quit, []) => :quit
@@ -60,6 +63,11 @@ fn parse_label(words: [Str]) -> Label { Label.of(words.join(" ")) else fail Refu
 
 fn parse_id(word: Str) -> BatchId {
   BatchId(word.trim_prefix("#").parse_digits(10) else fail Refusal.bad_number)
+}
+
+fn parse_page(word: Str) -> Page {
+  number = word.parse_digits(10) else fail Refusal.bad_page
+  Page.of(number) else fail Refusal.bad_page
 }
 
 fn parse_celsius(word: Str) -> Celsius {

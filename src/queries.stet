@@ -1,13 +1,17 @@
 // Answers the requests that only read.
 import ./kitchen { Kitchen }
 import ./protocol { Query }
-import ./units { BatchId }
+import ./refusal { Refusal }
+import ./units { BatchId, Page }
 import ./wording
+
+const entries_per_page = 200
 
 // Returns the reply.
 pub fn run(kitchen: Kitchen, query: Query) -> Text {
   match query {
     :show(id) => "OK {summary(kitchen, id)}"
+    :history(id, page) => history(kitchen, id, page)
     :help => "{protocol.help()}OK"
     :rules => "{wording.holding_rules(kitchen.holding_rules())}OK"
   }
@@ -15,4 +19,21 @@ pub fn run(kitchen: Kitchen, query: Query) -> Text {
 
 pub fn summary(kitchen: Kitchen, id: BatchId) -> Text {
   wording.summary(id, kitchen.batch(id), kitchen.holding_rules(), kitchen.now)
+}
+
+fn history(kitchen: Kitchen, id: BatchId, page: Page) -> Text {
+  // One entry more than a page shows whether there's another page.
+  entries = kitchen.history(id, (page - 1) * entries_per_page, entries_per_page + 1)
+  if entries.is_empty() { fail Refusal.bad_page }
+
+  var reply = ""
+  if entries.size > entries_per_page {
+    reply.add("  For earlier entries, type HISTORY {Int(id)} {page + 1}\n")
+  }
+
+  for (owner, entry) in entries.last_items(entries_per_page) {
+    reply.add("  {wording.entry(owner, entry)}\n")
+  }
+
+  "{reply}OK {summary(kitchen, id)}"
 }

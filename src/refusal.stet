@@ -12,6 +12,7 @@ pub type Refusal =
   | bad_label
   | bad_temperature
   | bad_stage
+  | bad_page
   | missing(BatchId)
   | full
   | unusable(Status)
@@ -32,6 +33,7 @@ pub fn Refusal.message(self) -> Text {
     :bad_label => "value: a name or a reason is up to {units.max_label_size} bytes of plain text"
     :bad_temperature => "value: a temperature is from -40 to 110 Celsius, to one decimal place"
     :bad_stage => "value: the stages are {Stage.all.map(stage => "{stage.name}").join(", ")}"
+    :bad_page => "value: there is no such page"
     :missing(id) => "missing: there is no batch {wording.number(id)}"
     :full => "full: too many batches are on hand"
     :unusable(:marked(reason)) => "discard: it must be discarded, as {wording.reason(reason)}"

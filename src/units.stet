@@ -9,6 +9,9 @@ pub type BatchId = distinct Int
 
 pub type Portions = Int where 1 <= it <= max_portions
 
+// A page of a history. The first has the latest entries.
+pub type Page = Int where 1 <= it <= 1_000_000_000
+
 // The name of a dish or a shelter, or a cook's reason. It's shown on other cooks' terminals.
 pub type Label = Text where is_label(it)
 

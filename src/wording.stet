@@ -1,10 +1,14 @@
 // How values are written on a cook's terminal.
+import time
 import ./batch { Batch, Reason, Status }
 import ./food { Deadline, Target }
+import ./history { Entry }
 import ./holding { HoldingRules }
 import ./units { BatchId, Celsius }
 
 pub fn number(id: BatchId) -> Text { "#{Int(id)}" }
+
+pub fn portions(count: Int) -> Text { count.with_noun("portion", "portions") }
 
 pub fn degrees(temperature: Celsius) -> Text { "{temperature.text().without_trailing_zeros()}C" }
 
@@ -40,7 +44,7 @@ pub fn status(current: Status) -> Text {
 
 // One line that says how a batch stands.
 pub fn summary(id: BatchId, batch: Batch, rules: HoldingRules, now: Moment) -> Text {
-  var line = "{number(id)} {batch.dish}, {batch.portions.with_noun("portion", "portions")}: "
+  var line = "{number(id)} {batch.dish}, {portions(batch.portions)}: "
   if batch.status is :released(_, deadline) {
     return "{line}{status(batch.status)}, {time_left(deadline, now)}"
   }
@@ -55,6 +59,23 @@ pub fn summary(id: BatchId, batch: Batch, rules: HoldingRules, now: Moment) -> T
 fn time_left(deadline: Deadline, now: Moment) -> Text {
   if now >= deadline.at { return "and its {deadline.limit.title} has run out" }
   "{span(deadline.at - now)} left ({deadline.limit.title})"
+}
+
+pub fn entry(id: BatchId, recorded: Entry) -> Text {
+  what: Text = match recorded.event {
+    :opened(dish, count) => "opened as {portions(count)} of {dish}"
+    :measured(temperature) => "measured {degrees(temperature)}"
+    :moved(stage) => "moved to {stage.name}"
+    :lapsed(stage) => "wasn't kept {stage.name}, so counts as serving since its last good reading"
+    :became(current) => status(current)
+  }
+
+  "{timestamp(recorded.at)} {number(id)} {what}"
+}
+
+fn timestamp(at: Moment) -> Text {
+  minute = (at - at.round_down(24h)) / 1m
+  "{time.date(at)} {(minute / 60).zero_pad(2)}:{(minute % 60).zero_pad(2)} UTC"
 }
 
 pub fn holding_rules(rules: HoldingRules) -> Text {

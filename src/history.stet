@@ -1,0 +1,13 @@
+// What's recorded about each batch.
+import ./batch { Status }
+import ./food { Stage }
+import ./units { Celsius, Label, Portions }
+
+pub type Event =
+  | opened(dish: Label, portions: Portions)
+  | measured(Celsius)
+  | moved(Stage)
+  | lapsed(from: Stage)  // A reading showed that it wasn't kept hot or cold.
+  | became(Status)
+
+pub data Entry { at: Moment, event: Event }

@@ -1,0 +1,38 @@
+import ./samples { Terminal }
+
+test "a history has each step that was taken, and none that was refused" {
+  var cook = Terminal()
+  cook.run(["OPEN 9 rice"])
+  cook.wait(45m)
+  cook.run(["TEMP 1 90", "STAGE 1 hot"])
+  expect cook.send("STAGE 1 cold").starts_with("ERR")
+  cook.wait(5h)
+  cook.run(["TEMP 1 30", "DUMPED 1"])
+  expect cook.send("HISTORY 1").lines() == [
+    "  2027-01-15 08:00 UTC #1 opened as 9 portions of rice",
+    "  2027-01-15 08:45 UTC #1 measured 90C",
+    "  2027-01-15 08:45 UTC #1 moved to hot",
+    "  2027-01-15 13:45 UTC #1 measured 30C",
+    "  2027-01-15 13:45 UTC #1 wasn't kept hot, so counts as serving since its last good reading",
+    "  2027-01-15 13:45 UTC #1 marked for DISCARD, as its serving time ran out",
+    "  2027-01-15 13:45 UTC #1 thrown out, as its serving time ran out",
+    "OK #1 rice, 9 portions: thrown out, as its serving time ran out",
+  ]
+  expect cook.send("HISTORY 2") == "ERR missing: there is no batch #2"
+}
+
+test "a long history comes in pages, from the latest back" {
+  var cook = Terminal()
+  cook.run(["OPEN 9 rice"])
+  for _ in 0..199 { cook.run(["TEMP 1 50"]) }
+  expect cook.send("HISTORY 1").lines()[0].ends_with("opened as 9 portions of rice")
+  for page in ["0", "2", "x"] {
+    expect cook.send("HISTORY 1 {page}") == "ERR value: there is no such page"
+  }
+
+  cook.run(["TEMP 1 51"])
+  latest = cook.send("HISTORY 1").lines().map(line => "{line}")
+  expect latest[0] == "  For earlier entries, type HISTORY 1 2"
+  expect latest.size == 202 and latest[200].ends_with("measured 51C")
+  expect cook.send("HISTORY 1 2").contains("#1 opened as 9 portions of rice\nOK")
+}
