@@ -4,7 +4,7 @@ import server/store
 import ./food { Deadline, Food, Limit, Stage }
 import ./holding { HoldingRules }
 import ./refusal { Refusal }
-import ./units { Celsius, Label, Portions }
+import ./units { BatchId, Celsius, Label, Portions }
 
 pub type Reason = expired(Limit) | by_cook(Label)
 
@@ -13,12 +13,14 @@ pub type Status =
   | marked(Reason)  // It's marked for discard, and is still in the kitchen.
   | dumped(Reason)
   | released(shelter: Label, deadline: Deadline)
+  | split(first: BatchId, last: BatchId)
 
 pub type Batch {
   pub readonly dish: Label,
   pub readonly portions: Portions,
   pub readonly food: Food,
   pub readonly status: Status = :usable,
+  pub readonly parents: List<BatchId> = [],  // The batches that its food came from.
 }
 
 pub Batch is store.Row
@@ -44,6 +46,37 @@ pub fn Batch.after_reading(self, temperature: Celsius, rules: HoldingRules, now:
 pub fn Batch.after_move(self, to: Stage, rules: HoldingRules, now: Moment) -> Batch {
   @check_usable(rules, now)
   Batch { ..self, food: @food.after_move(to, rules, now) }
+}
+
+// ## Splitting and mixing
+//
+// Both end the batches that they start from and make new ones, so a number always means the same
+// food, and a line that's sent twice is refused the second time.
+
+// Returns what's left of this batch, whose number is `id`, and its pieces, numbered from `first`.
+pub fn Batch.split(
+  self,
+  id: BatchId,
+  sizes: [Portions],
+  first: BatchId,
+  rules: HoldingRules,
+  now: Moment,
+) -> (Batch, List<Batch>) {
+  claim succeeds
+    == (@status is :usable and now < @food.deadline(rules).at and sizes.sum() == @portions)
+
+  // **Splitting.** The pieces have all of the portions, and the same clocks and history.
+  claim if succeeds { result.1.sum(piece => piece.portions) == @portions }
+  claim if succeeds { result.1.map(piece => piece.portions) == sizes }
+  claim if succeeds {
+    every piece in result.1 { piece.food == @food and piece.parents == [id] }
+  }
+
+  @check_usable(rules, now)
+  if sizes.sum() != @portions { fail Refusal.wrong_total(sizes.sum(), @portions) }
+  last = BatchId(Int(first) + sizes.size - 1)
+  pieces = sizes.map(portions => Batch { dish: @dish, portions, food: @food, parents: [id] })
+  (Batch { ..self, status: :split(first, last) }, pieces)
 }
 
 // ## Releasing

@@ -31,6 +31,10 @@ fn apply(edit kitchen: Kitchen, command: Command) -> Text {
       kitchen.move(id, stage)
       confirm(kitchen, id)
     }
+    :split(id, sizes) => {
+      pieces = kitchen.split(id, sizes)
+      pieces.map(piece => "  {queries.summary(kitchen, piece)}\n").join("") + confirm(kitchen, id)
+    }
     :release(id, shelter) => {
       kitchen.release(id, shelter)
       confirm(kitchen, id)

@@ -107,3 +107,25 @@ test "a batch that's marked or out of time isn't released" {
   cook.wait(4h)
   expect cook.send("RELEASE 2 north").starts_with("ERR discard")
 }
+
+test "one pot fills six carriers, which each carry its clock" {
+  var cook = Terminal()
+  cook.run(["OPEN 120 stew", "TEMP 1 90", "STAGE 1 serving"])
+  cook.wait(1h)
+  expect cook.send("SPLIT 1 20 20 20 20 20")
+    == "ERR portions: those add up to 100, but the batch has 120"
+  expect cook.send("SPLIT 1 120") == "ERR usage: SPLIT batch portions..."
+  expect cook.send("SPLIT 1 120 0").starts_with("ERR value")
+  expect cook.send("SPLIT 1 20 20 20 20 39 1").lines() == [
+    "  #2 stew, 20 portions: serving, 90C, 3h00m left (serving time)",
+    "  #3 stew, 20 portions: serving, 90C, 3h00m left (serving time)",
+    "  #4 stew, 20 portions: serving, 90C, 3h00m left (serving time)",
+    "  #5 stew, 20 portions: serving, 90C, 3h00m left (serving time)",
+    "  #6 stew, 39 portions: serving, 90C, 3h00m left (serving time)",
+    "  #7 stew, 1 portion: serving, 90C, 3h00m left (serving time)",
+    "OK #1 stew, 120 portions: split into #2 to #7",
+  ]
+  expect cook.send("RELEASE 1 north") == "ERR gone: it was split into #2 to #7"
+  cook.run(["DISCARD 6 spilled", "RELEASE 5 north"])
+  expect cook.send("SPLIT 6 38 1").starts_with("ERR discard")
+}

@@ -1,10 +1,11 @@
 // What's recorded about each batch.
 import ./batch { Status }
 import ./food { Stage }
-import ./units { Celsius, Label, Portions }
+import ./units { BatchId, Celsius, Label, Portions }
 
 pub type Event =
   | opened(dish: Label, portions: Portions)
+  | taken_from(parents: List<BatchId>, dish: Label, portions: Portions)
   | measured(Celsius)
   | moved(Stage)
   | lapsed(from: Stage)  // A reading showed that it wasn't kept hot or cold.

@@ -21,6 +21,7 @@ BatchIndexes is store.Indexes<BatchId, Batch> {
 
 pub type Kitchen {
   pub readonly now: Moment = Moment.epoch(),
+  portions_opened: Int = 0,
   rules_in_force: HoldingRules? = none,
   batches: store.Table<BatchId, Batch, store.InMemory, BatchIndexes> = store.Table(),
   entries: store.Table<(BatchId, Int), Entry> = store.Table(),  // Each batch's count from 0.
@@ -41,7 +42,16 @@ pub Kitchen is saved_state.Stored {
 
     history_is_fixed = after.entries.all_old_rows(before.entries, _ => false)
     tx.guard_rule("an entry in a history is never changed or removed", history_is_fixed)
+
+    gained = after.batches.total_change(before.batches, batch => portions_held(batch))
+    opened = i128(after.portions_opened) - i128(before.portions_opened)
+    tx.guard_rule("every portion is on hand, released or thrown out", gained == opened)
   }
+}
+
+// Once a batch's food has gone into others, its portions count there.
+fn portions_held(batch: Batch) -> Int {
+  if batch.status is :split(_, _) { 0 } else { batch.portions }
 }
 
 fn keeps_mark(was: Batch?, now: Batch?) -> Bool {
@@ -98,7 +108,8 @@ pub fn Kitchen.adopt(edit self, rules: HoldingRules, wall: Moment) {
 
 pub fn Kitchen.open(edit self, dish: Label, portions: Portions) -> BatchId {
   @check_room(1)
-  id = BatchId(@batches.size() + 1)
+  id = @next_id()
+  @portions_opened += portions
   @batches.insert(id, Batch.open(dish, portions, @now))
   @note(id, :opened(dish, portions))
   id
@@ -123,6 +134,17 @@ pub fn Kitchen.move(edit self, id: BatchId, to: Stage) {
   _ = @mark_if_expired(id)
 }
 
+// Returns the pieces' numbers.
+pub fn Kitchen.split(edit self, id: BatchId, sizes: [Portions]) -> List<BatchId> {
+  (emptied, pieces) = @batch(id).split(id, sizes, @next_id(), @holding_rules(), @now)
+  @check_room(pieces.size - 1)
+  @save_status(id, emptied)
+
+  var ids = List<BatchId>()
+  for piece in pieces { ids.push(@add_child(piece)) }
+  ids
+}
+
 pub fn Kitchen.release(edit self, id: BatchId, shelter: Label) {
   @save_status(id, @batch(id).after_release(shelter, @holding_rules(), @now))
 }
@@ -132,6 +154,16 @@ pub fn Kitchen.discard(edit self, id: BatchId, reason: Label) {
 }
 
 pub fn Kitchen.dump(edit self, id: BatchId) { @save_status(id, @batch(id).after_dumping()) }
+
+fn Kitchen.next_id(self) -> BatchId { BatchId(@batches.size() + 1) }
+
+// Saves a batch that was made from others.
+fn Kitchen.add_child(edit self, take batch: Batch) -> BatchId {
+  id = @next_id()
+  @note(id, :taken_from(batch.parents, batch.dish, batch.portions))
+  @batches.insert(id, batch)
+  id
+}
 
 fn Kitchen.check_room(self, added: Int) {
   if @batches.all_by(it => it.on_hand).count() + added > max_on_hand { fail Refusal.full }
@@ -149,10 +181,22 @@ fn Kitchen.note(edit self, id: BatchId, take event: Event) {
   @entries.insert((id, @entries.count_under(id)), Entry { at: @now, event })
 }
 
-// Returns up to `count` entries, oldest first, leaving out the last `skipped` of them.
+// A batch's history is its own entries, after those of every batch that its food came from. This
+// returns up to `count` entries, in order of their batches, leaving out the last `skipped`.
 pub fn Kitchen.history(self, id: BatchId, skipped: Size, count: Size) -> List<(BatchId, Entry)> {
-  if not @batches.has(id) { fail Refusal.missing(id) }
-  end = @entries.count_under(id) - skipped
-  rows = @entries.all().under(id).before((id, end)).reversed().limit(count).values()
-  rows.reversed().map(entry => (id, entry))
+  var found = List<(BatchId, Entry)>(), to_skip = skipped
+
+  // Parents have lower numbers than their children, so going downward reads only what's needed.
+  var to_read = Heap.of([id], (a, b) => a > b)
+  while found.size < count and to_read.pop((a, b) => a > b) is some(owner) {
+    if to_read.peek() is some(next) and next == owner { continue }
+    for parent in @batch(owner).parents { to_read.push(parent, (a, b) => a > b) }
+
+    size = @entries.count_under(owner)
+    wanted = @entries.all().under(owner).before((owner, size - to_skip))
+    for entry in wanted.reversed().limit(count - found.size).values() { found.push((owner, entry)) }
+    to_skip = max(to_skip - size, 0)
+  }
+
+  found.reversed()
 }

@@ -33,3 +33,9 @@ test "a history can grow, but can't be rewritten" {
   expect is_allowed(["OPEN 9 rice"], kitchen => kitchen.record(first, 50))
   expect not is_allowed(["OPEN 9 rice", "TEMP 1 50"], kitchen => kitchen.entries.remove((first, 1)))
 }
+
+test "portions can't appear or vanish" {
+  expect is_allowed(["OPEN 9 rice"], kitchen => { _ = kitchen.split(first, [4, 5]) })
+  expect not is_allowed(["OPEN 9 rice"], kitchen => { _ = kitchen.add_child(kitchen.batch(first)) })
+  expect not is_allowed(["OPEN 10 rice"], kitchen => start_over(edit kitchen))
+}

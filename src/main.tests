@@ -144,3 +144,13 @@ test "whatever fails, a confirmed mark is kept" {
     if reply.starts_with("ERR unsaved") { expect release.starts_with("OK") }
   })
 }
+
+test "whatever fails, a split happens whole or not at all, and a confirmed one is kept" {
+  with_server(() => {
+    serve_a_pot()
+    reply = simulate(() => send("cook", "SPLIT 1 20 40"))
+    accepted = ["1", "2", "3"].map(id => send("later", "RELEASE {id} north").starts_with("OK"))
+    expect accepted == [false, true, true]
+      or (accepted == [true, false, false] and not reply.contains("OK"))
+  })
+}

@@ -11,22 +11,24 @@ pub type Command =
   | open(dish: Label, portions: Portions)
   | record(id: BatchId, temperature: Celsius)
   | move(id: BatchId, to: Stage)
+  | split(id: BatchId, sizes: List<Portions>)
   | release(id: BatchId, shelter: Label)
   | discard(id: BatchId, reason: Label)
   | dump(BatchId)
 
-table Verb | form: Str               | purpose: Str {
-  open     | "OPEN portions dish"    | "start cooking a batch"
-  temp     | "TEMP batch celsius"    | "record a temperature"
-  stage    | "STAGE batch stage"     | "move to hot, cooling, cold, reheating or serving"
-  release  | "RELEASE batch shelter" | "hand over a batch that's serving"
-  discard  | "DISCARD batch reason"  | "mark a batch for discard, for good"
-  dumped   | "DUMPED batch"          | "confirm that a marked batch was thrown out"
-  show     | "SHOW batch"            | "how a batch stands"
-  history  | "HISTORY batch [page]"  | "all that has happened to its food"
-  rules    | "RULES"                 | "the kitchen's holding rules"
-  help     | "HELP"                  | "this list"
-  quit     | "QUIT"                  | "disconnect"
+table Verb | form: Str                 | purpose: Str {
+  open     | "OPEN portions dish"      | "start cooking a batch"
+  temp     | "TEMP batch celsius"      | "record a temperature"
+  stage    | "STAGE batch stage"       | "move to hot, cooling, cold, reheating or serving"
+  split    | "SPLIT batch portions..." | "divide all of a batch, as in SPLIT 1 40 40 20"
+  release  | "RELEASE batch shelter"   | "hand over a batch that's serving"
+  discard  | "DISCARD batch reason"    | "mark a batch for discard, for good"
+  dumped   | "DUMPED batch"            | "confirm that a marked batch was thrown out"
+  show     | "SHOW batch"              | "how a batch stands"
+  history  | "HISTORY batch [page]"    | "all that has happened to its food"
+  rules    | "RULES"                   | "the kitchen's holding rules"
+  help     | "HELP"                    | "this list"
+  quit     | "QUIT"                    | "disconnect"
 }
 
 pub fn help() -> Text {
@@ -41,6 +43,8 @@ pub fn parse(line: Str) -> Request {
     (:open, [portions, _, ..]) => :command(:open(parse_label(words[2..]), parse_portions(portions)))
     (:temp, [id, celsius]) => :command(:record(parse_id(id), parse_celsius(celsius)))
     (:stage, [id, stage]) => :command(:move(parse_id(id), parse_stage(stage)))
+    (:split, [id, _, _, ..]) =>
+      :command(:split(parse_id(id), words[2..].map(word => parse_portions(word))))
     (:release, [id, _, ..]) => :command(:release(parse_id(id), parse_label(words[2..])))
     (:discard, [id, _, ..]) => :command(:discard(parse_id(id), parse_label(words[2..])))
     (:dumped, [id]) => :command(:dump(parse_id(id)))

@@ -36,3 +36,15 @@ test "a long history comes in pages, from the latest back" {
   expect latest.size == 202 and latest[200].ends_with("measured 51C")
   expect cook.send("HISTORY 1 2").contains("#1 opened as 9 portions of rice\nOK")
 }
+
+test "a piece's history has its pot's, but not the other pieces'" {
+  var cook = Terminal()
+  cook.run(["OPEN 9 rice", "TEMP 1 50", "SPLIT 1 4 5", "TEMP 2 60", "TEMP 3 70"])
+  expect cook.send("HISTORY 3").lines()[..5] == [
+    "  2027-01-15 08:00 UTC #1 opened as 9 portions of rice",
+    "  2027-01-15 08:00 UTC #1 measured 50C",
+    "  2027-01-15 08:00 UTC #1 split into #2 to #3",
+    "  2027-01-15 08:00 UTC #3 made from #1 as 5 portions of rice",
+    "  2027-01-15 08:00 UTC #3 measured 70C",
+  ]
+}

@@ -1,7 +1,7 @@
 // Why a line was refused.
 import ./batch { Status }
 import ./food { Stage, Target }
-import ./units { BatchId }
+import ./units { BatchId, Portions }
 import ./wording
 
 pub type Refusal =
@@ -18,6 +18,7 @@ pub type Refusal =
   | unusable(Status)
   | not_marked
   | not_serving
+  | wrong_total(given: Int, held: Portions)
   | wrong_order(from: Stage, to: Stage)
   | cooled_too_often
   | needs_reading
@@ -39,6 +40,7 @@ pub fn Refusal.message(self) -> Text {
     :unusable(:marked(reason)) => "discard: it must be discarded, as {wording.reason(reason)}"
     :unusable(status) => "gone: it was {wording.status(status)}"
     :not_serving => "order: move it to serving before you release it"
+    :wrong_total(given, held) => "portions: those add up to {given}, but the batch has {held}"
     :not_marked => "unmarked: mark it with DISCARD first"
     :wrong_order(from, to) => "order: {from.name} food can't move to {to.name}{next_stages(from)}"
     :cooled_too_often => "cooled: the rules don't allow this food to be cooled any more"

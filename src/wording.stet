@@ -39,6 +39,7 @@ pub fn status(current: Status) -> Text {
     :marked(why) => "marked for DISCARD, as {reason(why)}"
     :dumped(why) => "thrown out, as {reason(why)}"
     :released(shelter, _) => "released to {shelter}"
+    :split(first, last) => "split into {number(first)} to {number(last)}"
   }
 }
 
@@ -64,6 +65,8 @@ fn time_left(deadline: Deadline, now: Moment) -> Text {
 pub fn entry(id: BatchId, recorded: Entry) -> Text {
   what: Text = match recorded.event {
     :opened(dish, count) => "opened as {portions(count)} of {dish}"
+    :taken_from(parents, dish, count) =>
+      "made from {parents.map(parent => number(parent)).join(" + ")} as {portions(count)} of {dish}"
     :measured(temperature) => "measured {degrees(temperature)}"
     :moved(stage) => "moved to {stage.name}"
     :lapsed(stage) => "wasn't kept {stage.name}, so counts as serving since its last good reading"
