@@ -14,6 +14,7 @@ pub type Status =
   | dumped(Reason)
   | released(shelter: Label, deadline: Deadline)
   | split(first: BatchId, last: BatchId)
+  | mixed(into: BatchId)
 
 pub type Batch {
   pub readonly dish: Label,
@@ -77,6 +78,53 @@ pub fn Batch.split(
   last = BatchId(Int(first) + sizes.size - 1)
   pieces = sizes.map(portions => Batch { dish: @dish, portions, food: @food, parents: [id] })
   (Batch { ..self, status: :split(first, last) }, pieces)
+}
+
+pub data Part { id: BatchId, batch: Batch }
+
+// Returns the mixture. Follow this with `after_mixing` on each of the parts.
+pub fn mix(parts: [Part], dish: Label, rules: HoldingRules, now: Moment) -> Batch {
+  require not parts.is_empty()
+
+  // **Mixing.** A mixture runs out of time no later than any of its parts would have.
+  claim if succeeds {
+    every part in parts {
+      result.food.deadline(rules).at <= part.batch.food.deadline(rules).at
+    }
+  }
+
+  // Food that's marked or out of time can't be hidden in a mixture.
+  claim if succeeds {
+    every part in parts {
+      part.batch.status is :usable and now < part.batch.food.deadline(rules).at
+    }
+  }
+
+  claim if succeeds { result.portions == parts.sum(part => part.batch.portions) }
+  claim if succeeds { result.parents == parts.map(part => part.id) }
+
+  var mixture = parts[0].batch.food
+  for part in parts {
+    part.batch.check_can_mix(rules, now) catch refusal { fail Refusal.about(part.id, refusal) }
+    mixture = mixture.mixed_with(part.batch.food)
+  }
+
+  // Warm food would put a part that's past its first cooling step back under that limit.
+  deadline = mixture.deadline(rules)
+  if now >= deadline.at { fail Refusal.would_spoil(deadline.limit) }
+
+  portions = Portions.of(parts.sum(part => part.batch.portions)) else fail Refusal.bad_portions
+  Batch { dish, portions, food: mixture, parents: parts.map(part => part.id) }
+}
+
+fn Batch.check_can_mix(self, rules: HoldingRules, now: Moment) {
+  @check_usable(rules, now)
+  @food.check_can_mix(rules, now)
+}
+
+pub fn Batch.after_mixing(self, into: BatchId) -> Batch {
+  if @status is not :usable { fail Refusal.unusable(@status) }
+  Batch { ..self, status: :mixed(into) }
 }
 
 // ## Releasing

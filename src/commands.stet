@@ -35,6 +35,10 @@ fn apply(edit kitchen: Kitchen, command: Command) -> Text {
       pieces = kitchen.split(id, sizes)
       pieces.map(piece => "  {queries.summary(kitchen, piece)}\n").join("") + confirm(kitchen, id)
     }
+    :mix(ids, dish) => {
+      id = kitchen.mix(ids, dish)
+      confirm(kitchen, id)
+    }
     :release(id, shelter) => {
       kitchen.release(id, shelter)
       confirm(kitchen, id)

@@ -129,3 +129,56 @@ test "one pot fills six carriers, which each carry its clock" {
   cook.run(["DISCARD 6 spilled", "RELEASE 5 north"])
   expect cook.send("SPLIT 6 38 1").starts_with("ERR discard")
 }
+
+test "topping up an old pot with a fresh one keeps the old one's clock" {
+  var cook = Terminal()
+  cook.run(["OPEN 10 stew", "TEMP 1 90", "STAGE 1 hot"])
+  cook.wait(7h)
+  cook.run(["OPEN 90 stew", "TEMP 2 95", "STAGE 2 hot"])
+  expect cook.send("MIX 2 1 AS big stew") == "ERR check: take its temperature first (#1)"
+  cook.run(["TEMP 1 60"])
+  expect cook.send("MIX 2 1 AS big stew")
+    == "OK #3 big stew, 100 portions: hot, 60C, 1h00m left (hot holding time)"
+  expect cook.send("MIX 2 1 AS big stew") == "ERR gone: it was mixed into #3 (#2)"
+  expect cook.send("STAGE 3 serving").ends_with("1h00m left (hot holding time)")
+}
+
+test "a mixture is uncooked if any part is, and has been cooled if any part has" {
+  var cook = Terminal()
+  cook.run(["OPEN 5 stew", "TEMP 1 90", "OPEN 5 raw beans", "MIX 1 2 as stew"])
+  expect cook.send("STAGE 3 hot") == "ERR check: take its temperature first"
+
+  cook.run(["TEMP 3 90", "STAGE 3 cooling", "TEMP 3 4", "STAGE 3 cold", "STAGE 3 reheating"])
+  cook.run(["TEMP 3 90", "STAGE 3 hot", "OPEN 90 stew", "TEMP 4 90", "STAGE 4 hot"])
+  cook.run(["MIX 4 3 AS stew"])
+  expect cook.send("STAGE 5 cooling").starts_with("ERR cooled")
+}
+
+test "warm food can't go into food that's past its first cooling step" {
+  var cook = Terminal()
+  cook.run(["OPEN 5 stew", "TEMP 1 90", "STAGE 1 cooling", "TEMP 1 20"])
+  cook.wait(2h)
+  cook.run(["OPEN 5 stew", "TEMP 2 90", "STAGE 2 cooling", "TEMP 1 10"])
+  expect cook.send("MIX 1 2 AS stew")
+    == "ERR mix: the mixture would be past its first cooling step at once"
+  cook.run(["TEMP 2 21"])
+  expect cook.send("MIX 1 2 AS stew").ends_with("cooling, 21C, 4h00m left (cooling time)")
+}
+
+test "a refused mixture is told why" {
+  var cook = Terminal()
+  cook.run(["OPEN 5 a", "OPEN 5 b", "OPEN 5 c", "OPEN 999996 d"])
+  cook.run(["TEMP 2 90", "STAGE 2 hot", "DISCARD 3 burnt"])
+  for (line, reply) in [
+    ("MIX 1 2", "usage: MIX batch batch... AS dish"),
+    ("MIX 1 2 AS", "usage: MIX batch batch... AS dish"),
+    ("MIX 1 AS x", "usage: MIX batch batch... AS dish"),
+    ("MIX 1 1 AS x", "value: #1 is named twice"),
+    ("MIX 1 5 AS x", "missing: there is no batch #5"),
+    ("MIX 1 2 AS x", "mix: cooking food can't be mixed with hot food"),
+    ("MIX 1 3 AS x", `discard: it must be discarded, as a cook said "burnt" (#3)`),
+    ("MIX 1 4 AS x", "value: a batch has from 1 to 1000000 portions"),
+  ] {
+    expect cook.send(line) == "ERR {reply}"
+  }
+}

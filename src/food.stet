@@ -143,3 +143,33 @@ pub fn Food.after_move(self, to: Stage, rules: HoldingRules, now: Moment) -> Foo
   coolings = if to is :cooling { @coolings + 1 } else { @coolings }
   Food { ..self, stage: to, stage_began: @checked, hot_since, coolings }
 }
+
+// ## Mixing
+
+// Once food is mixed, no reading can show that one part of it had lost its temperature. So food
+// that's being held or cooled needs a fresh one first.
+pub fn Food.check_can_mix(self, rules: HoldingRules, now: Moment) {
+  if @stage is :hot | :cooling | :cold and not @has_fresh_reading(rules, now) {
+    fail Refusal.needs_reading
+  }
+}
+
+// A mixture takes the worse of each fact.
+pub fn Food.mixed_with(self, other: Food) -> Food {
+  if @stage != other.stage { fail Refusal.different_stages(@stage, other.stage) }
+  Food {
+    stage: @stage,
+    opened: min(@opened, other.opened),
+    stage_began: min(@stage_began, other.stage_began),
+    hot_since: earliest(@hot_since, other.hot_since),
+    checked: min(@checked, other.checked),
+    temperature: worse_reading(@stage, @temperature, other.temperature),
+    coolings: max(@coolings, other.coolings),
+  }
+}
+
+fn earliest(a: Moment?, b: Moment?) -> Moment? { min(a else return b, b else return a) }
+
+fn worse_reading(stage: Stage, a: Celsius?, b: Celsius?) -> Celsius? {
+  if stage is :cooling | :cold { max(try a, try b) } else { min(try a, try b) }
+}

@@ -1,12 +1,12 @@
 // All that the server saves, and the steps that change it. Nothing here waits or reads a clock.
 import server/saved_state
 import server/store
-import ./batch { Batch }
+import ./batch { Batch, Part }
 import ./food { Stage }
 import ./history { Entry, Event }
 import ./holding { HoldingRules }
 import ./refusal { Refusal }
-import ./units { BatchId, Celsius, Label, Portions }
+import ./units { BatchId, BatchIds, Celsius, Label, Portions }
 
 pub const max_on_hand = 5_000
 
@@ -51,7 +51,7 @@ pub Kitchen is saved_state.Stored {
 
 // Once a batch's food has gone into others, its portions count there.
 fn portions_held(batch: Batch) -> Int {
-  if batch.status is :split(_, _) { 0 } else { batch.portions }
+  if batch.status is :split(_, _) | :mixed(_) { 0 } else { batch.portions }
 }
 
 fn keeps_mark(was: Batch?, now: Batch?) -> Bool {
@@ -143,6 +143,20 @@ pub fn Kitchen.split(edit self, id: BatchId, sizes: [Portions]) -> List<BatchId>
   var ids = List<BatchId>()
   for piece in pieces { ids.push(@add_child(piece)) }
   ids
+}
+
+// Returns the mixture's number.
+pub fn Kitchen.mix(edit self, ids: BatchIds, dish: Label) -> BatchId {
+  for at, id in ids {
+    if ids[..at].has(id) { fail Refusal.repeated(id) }
+  }
+
+  parts = ids.map(id => Part { id, batch: @batch(id) })
+  mixture = batch.mix(parts, dish, @holding_rules(), @now)
+  into = @next_id()
+  for id in ids { @save_status(id, @batch(id).after_mixing(into)) }
+
+  @add_child(mixture)
 }
 
 pub fn Kitchen.release(edit self, id: BatchId, shelter: Label) {

@@ -154,3 +154,14 @@ test "whatever fails, a split happens whole or not at all, and a confirmed one i
       or (accepted == [true, false, false] and not reply.contains("OK"))
   })
 }
+
+test "when cooks mix, split and release one batch at once, its food goes just one way" {
+  with_server(() => {
+    serve_a_pot()
+    expect send("cook", "SPLIT 1 20 40").contains("OK")
+    lines = ["MIX 2 3 AS stew", "SPLIT 2 5 15", "RELEASE 2 north"]
+    replies = simulate(only: [], () => tasks.map(lines, line => send(line, line)))
+    expect replies.count(reply => reply.contains("OK #")) == 1
+    expect replies.count(reply => reply.starts_with("ERR gone")) == 2
+  })
+}

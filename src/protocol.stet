@@ -1,7 +1,7 @@
 // Parses a line into a request.
 import ./food { Stage }
 import ./refusal { Refusal }
-import ./units { BatchId, Celsius, Label, Page, Portions, Tenths }
+import ./units { BatchId, BatchIds, Celsius, Label, Page, Portions, Tenths }
 
 pub type Request = command(Command) | query(Query) | quit
 
@@ -12,23 +12,25 @@ pub type Command =
   | record(id: BatchId, temperature: Celsius)
   | move(id: BatchId, to: Stage)
   | split(id: BatchId, sizes: List<Portions>)
+  | mix(ids: BatchIds, dish: Label)
   | release(id: BatchId, shelter: Label)
   | discard(id: BatchId, reason: Label)
   | dump(BatchId)
 
-table Verb | form: Str                 | purpose: Str {
-  open     | "OPEN portions dish"      | "start cooking a batch"
-  temp     | "TEMP batch celsius"      | "record a temperature"
-  stage    | "STAGE batch stage"       | "move to hot, cooling, cold, reheating or serving"
-  split    | "SPLIT batch portions..." | "divide all of a batch, as in SPLIT 1 40 40 20"
-  release  | "RELEASE batch shelter"   | "hand over a batch that's serving"
-  discard  | "DISCARD batch reason"    | "mark a batch for discard, for good"
-  dumped   | "DUMPED batch"            | "confirm that a marked batch was thrown out"
-  show     | "SHOW batch"              | "how a batch stands"
-  history  | "HISTORY batch [page]"    | "all that has happened to its food"
-  rules    | "RULES"                   | "the kitchen's holding rules"
-  help     | "HELP"                    | "this list"
-  quit     | "QUIT"                    | "disconnect"
+table Verb | form: Str                    | purpose: Str {
+  open     | "OPEN portions dish"         | "start cooking a batch"
+  temp     | "TEMP batch celsius"         | "record a temperature"
+  stage    | "STAGE batch stage"          | "move to hot, cooling, cold, reheating or serving"
+  split    | "SPLIT batch portions..."    | "divide all of a batch, as in SPLIT 1 40 40 20"
+  mix      | "MIX batch batch... AS dish" | "combine batches that are at the same stage"
+  release  | "RELEASE batch shelter"      | "hand over a batch that's serving"
+  discard  | "DISCARD batch reason"       | "mark a batch for discard, for good"
+  dumped   | "DUMPED batch"               | "confirm that a marked batch was thrown out"
+  show     | "SHOW batch"                 | "how a batch stands"
+  history  | "HISTORY batch [page]"       | "all that has happened to its food"
+  rules    | "RULES"                      | "the kitchen's holding rules"
+  help     | "HELP"                       | "this list"
+  quit     | "QUIT"                       | "disconnect"
 }
 
 pub fn help() -> Text {
@@ -45,6 +47,7 @@ pub fn parse(line: Str) -> Request {
     (:stage, [id, stage]) => :command(:move(parse_id(id), parse_stage(stage)))
     (:split, [id, _, _, ..]) =>
       :command(:split(parse_id(id), words[2..].map(word => parse_portions(word))))
+    (:mix, arguments) => :command(parse_mix(arguments))
     (:release, [id, _, ..]) => :command(:release(parse_id(id), parse_label(words[2..])))
     (:discard, [id, _, ..]) => :command(:discard(parse_id(id), parse_label(words[2..])))
     (:dumped, [id]) => :command(:dump(parse_id(id)))
@@ -56,6 +59,14 @@ pub fn parse(line: Str) -> Request {
     (:quit, []) => :quit
     else => fail Refusal.usage(verb.form)
   }
+}
+
+fn parse_mix(arguments: [Str]) -> Command {
+  usage = Refusal.usage(Verb.mix.form)
+  at = arguments.find_where(word => word.equals_no_case_ascii("as")) else fail usage
+  if at == arguments.size - 1 { fail usage }
+  ids = BatchIds.of(arguments[..at].map(word => parse_id(word))) else fail usage
+  :mix(ids, parse_label(arguments[at + 1..]))
 }
 
 fn parse_portions(word: Str) -> Portions {

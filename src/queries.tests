@@ -48,3 +48,36 @@ test "a piece's history has its pot's, but not the other pieces'" {
     "  2027-01-15 08:00 UTC #3 measured 70C",
   ]
 }
+
+test "a mixture's history has each of its parts', and a pot that they share just once" {
+  var cook = Terminal()
+  cook.run(["OPEN 9 rice", "SPLIT 1 4 5", "MIX 3 2 AS pilaf"])
+  expect cook.send("HISTORY 4").lines() == [
+    "  2027-01-15 08:00 UTC #1 opened as 9 portions of rice",
+    "  2027-01-15 08:00 UTC #1 split into #2 to #3",
+    "  2027-01-15 08:00 UTC #2 made from #1 as 4 portions of rice",
+    "  2027-01-15 08:00 UTC #2 mixed into #4",
+    "  2027-01-15 08:00 UTC #3 made from #1 as 5 portions of rice",
+    "  2027-01-15 08:00 UTC #3 mixed into #4",
+    "  2027-01-15 08:00 UTC #4 made from #3 + #2 as 9 portions of pilaf",
+    "OK #4 pilaf, 9 portions: cooking, 4h00m left (cooking time)",
+  ]
+}
+
+test "the pages of a history that was split and mixed many times have every entry once" {
+  var cook = Terminal()
+  cook.run(["OPEN 9 rice"])
+  for id in 1..300 by 3 {
+    cook.run(["SPLIT {id} 4 5", "MIX {id + 1} {id + 2} AS rice"])
+  }
+
+  var entries = List<Text>()
+  for page in 1..=4 {
+    reply = cook.send("HISTORY 301 {page}")
+    for line in reply.lines() {
+      if line.contains("UTC") { entries.push(line) }
+    }
+  }
+
+  expect entries.size == 601 and Set.of(entries).size == 601
+}

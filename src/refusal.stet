@@ -1,6 +1,6 @@
 // Why a line was refused.
 import ./batch { Status }
-import ./food { Stage, Target }
+import ./food { Limit, Stage, Target }
 import ./units { BatchId, Portions }
 import ./wording
 
@@ -23,6 +23,10 @@ pub type Refusal =
   | cooled_too_often
   | needs_reading
   | off_target(Target)
+  | repeated(BatchId)
+  | different_stages(Stage, Stage)
+  | would_spoil(Limit)
+  | about(part: BatchId, refusal: Refusal)
 
 // A word for programs to match on, a colon, and a sentence for the cook.
 pub fn Refusal.message(self) -> Text {
@@ -46,6 +50,10 @@ pub fn Refusal.message(self) -> Text {
     :cooled_too_often => "cooled: the rules don't allow this food to be cooled any more"
     :needs_reading => "check: take its temperature first"
     :off_target(target) => "temperature: it has to be {wording.target(target)} first"
+    :repeated(id) => "value: {wording.number(id)} is named twice"
+    :different_stages(a, b) => "mix: {a.name} food can't be mixed with {b.name} food"
+    :would_spoil(limit) => "mix: the mixture would be past its {limit.title} at once"
+    :about(part, refusal) => "{refusal.message()} ({wording.number(part)})"
   }
 }
 

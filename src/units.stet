@@ -7,6 +7,9 @@ pub const max_label_size = 120
 // Batches are numbered from 1, and a number is never used twice.
 pub type BatchId = distinct Int
 
+// The batches that go into a mixture.
+pub type BatchIds = List<BatchId> where it.size >= 2
+
 pub type Portions = Int where 1 <= it <= max_portions
 
 // A page of a history. The first has the latest entries.

@@ -40,6 +40,7 @@ pub fn status(current: Status) -> Text {
     :dumped(why) => "thrown out, as {reason(why)}"
     :released(shelter, _) => "released to {shelter}"
     :split(first, last) => "split into {number(first)} to {number(last)}"
+    :mixed(into) => "mixed into {number(into)}"
   }
 }
 
