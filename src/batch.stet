@@ -80,10 +80,10 @@ pub fn Batch.split(
   (Batch { ..self, status: :split(first, last) }, pieces)
 }
 
-pub data Part { id: BatchId, batch: Batch }
+pub data Numbered { id: BatchId, batch: Batch }
 
 // Returns the mixture. Follow this with `after_mixing` on each of the parts.
-pub fn mix(parts: [Part], dish: Label, rules: HoldingRules, now: Moment) -> Batch {
+pub fn mix(parts: [Numbered], dish: Label, rules: HoldingRules, now: Moment) -> Batch {
   require not parts.is_empty()
 
   // **Mixing.** A mixture runs out of time no later than any of its parts would have.

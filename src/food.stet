@@ -109,7 +109,7 @@ pub fn Food.is_on_target(self, rules: HoldingRules) -> Bool {
   wanted.is_met_by(@temperature)
 }
 
-fn Food.has_fresh_reading(self, rules: HoldingRules, now: Moment) -> Bool {
+pub fn Food.has_fresh_reading(self, rules: HoldingRules, now: Moment) -> Bool {
   @temperature is not none and now - @checked <= rules.fresh_reading_minutes * 1m
 }
 

@@ -1,7 +1,7 @@
 // All that the server saves, and the steps that change it. Nothing here waits or reads a clock.
 import server/saved_state
 import server/store
-import ./batch { Batch, Part }
+import ./batch { Batch, Numbered }
 import ./food { Stage }
 import ./history { Entry, Event }
 import ./holding { HoldingRules }
@@ -73,8 +73,8 @@ pub fn Kitchen.holding_rules(self) -> HoldingRules {
 pub fn Kitchen.batch(self, id: BatchId) -> Batch { @batches.get(id) else fail Refusal.missing(id) }
 
 // The batches that are in the kitchen, in order of their numbers.
-pub fn Kitchen.on_hand(self) -> List<(BatchId, Batch)> {
-  @batches.all_by(it => it.on_hand).to_list()
+pub fn Kitchen.on_hand(self) -> List<Numbered> {
+  @batches.all_by(it => it.on_hand).to_list().map(((id, batch)) => Numbered { id, batch })
 }
 
 // ## Time
@@ -151,7 +151,7 @@ pub fn Kitchen.mix(edit self, ids: BatchIds, dish: Label) -> BatchId {
     if ids[..at].has(id) { fail Refusal.repeated(id) }
   }
 
-  parts = ids.map(id => Part { id, batch: @batch(id) })
+  parts = ids.map(id => Numbered { id, batch: @batch(id) })
   mixture = batch.mix(parts, dish, @holding_rules(), @now)
   into = @next_id()
   for id in ids { @save_status(id, @batch(id).after_mixing(into)) }

@@ -5,7 +5,7 @@ import ./units { BatchId, BatchIds, Celsius, Label, Page, Portions, Tenths }
 
 pub type Request = command(Command) | query(Query) | quit
 
-pub type Query = show(BatchId) | history(id: BatchId, page: Page) | rules | help
+pub type Query = board | show(BatchId) | history(id: BatchId, page: Page) | rules | help
 
 pub type Command =
   | open(dish: Label, portions: Portions)
@@ -26,6 +26,7 @@ table Verb | form: Str                    | purpose: Str {
   release  | "RELEASE batch shelter"      | "hand over a batch that's serving"
   discard  | "DISCARD batch reason"       | "mark a batch for discard, for good"
   dumped   | "DUMPED batch"               | "confirm that a marked batch was thrown out"
+  board    | "BOARD"                      | "what to discard, check and serve first"
   show     | "SHOW batch"                 | "how a batch stands"
   history  | "HISTORY batch [page]"       | "all that has happened to its food"
   rules    | "RULES"                      | "the kitchen's holding rules"
@@ -51,6 +52,7 @@ pub fn parse(line: Str) -> Request {
     (:release, [id, _, ..]) => :command(:release(parse_id(id), parse_label(words[2..])))
     (:discard, [id, _, ..]) => :command(:discard(parse_id(id), parse_label(words[2..])))
     (:dumped, [id]) => :command(:dump(parse_id(id)))
+    (:board, []) => :query(:board)
     (:show, [id]) => :query(:show(parse_id(id)))
     (:history, [id]) => :query(:history(parse_id(id), 1))
     (:history, [id, page]) => :query(:history(parse_id(id), parse_page(page)))

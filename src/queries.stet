@@ -1,4 +1,5 @@
 // Answers the requests that only read.
+import ./board
 import ./kitchen { Kitchen }
 import ./protocol { Query }
 import ./refusal { Refusal }
@@ -10,6 +11,7 @@ const entries_per_page = 200
 // Returns the reply.
 pub fn run(kitchen: Kitchen, query: Query) -> Text {
   match query {
+    :board => board.report(kitchen.on_hand(), kitchen.holding_rules(), kitchen.now)
     :show(id) => "OK {summary(kitchen, id)}"
     :history(id, page) => history(kitchen, id, page)
     :help => "{protocol.help()}OK"
