@@ -9,6 +9,7 @@ import ./refusal { Refusal }
 import ./units { BatchId, BatchIds, Celsius, Label, Portions }
 
 pub const max_on_hand = 5_000
+const clock_tolerance = 1m
 
 // A batch is kept for its history after it has left, so those on hand have an index.
 data BatchIndexes { on_hand: store.Index<BatchId> }
@@ -20,7 +21,10 @@ BatchIndexes is store.Indexes<BatchId, Batch> {
 }
 
 pub type Kitchen {
+  // The time that limits run on. It advances with the machine's clock, but doesn't follow it back,
+  // so it may be ahead of that clock and is never shown.
   pub readonly now: Moment = Moment.epoch(),
+  wall: Moment = Moment.epoch(),  // What the machine's clock said at `now`.
   portions_opened: Int = 0,
   rules_in_force: HoldingRules? = none,
   batches: store.Table<BatchId, Batch, store.InMemory, BatchIndexes> = store.Table(),
@@ -34,6 +38,8 @@ pub const database = saved_state.Database<Kitchen>.new()
 pub Kitchen is saved_state.Stored {
   // This runs after every change, and nothing is saved if a rule is broken.
   fn rules(before: Kitchen, after: Kitchen, edit tx: saved_state.Tx) {
+    tx.guard_rule("time never goes back", after.now >= before.now)
+
     marks_stay = after.batches.all_changes(before.batches, (_, was, now) => keeps_mark(was, now))
     tx.guard_rule("a batch that's marked for discard can only be thrown out", marks_stay)
 
@@ -82,7 +88,8 @@ pub fn Kitchen.on_hand(self) -> List<Numbered> {
 // Moves the time on, marks the batches that have run out of it, and returns how many there were.
 // Call this before each step or report.
 pub fn Kitchen.catch_up(edit self, wall: Moment) -> Int {
-  @now = wall
+  @now += max(wall - @wall, 0s)
+  @wall = wall
   var marked = 0
   for id in @batches.all_by(it => it.on_hand).keys() {
     if @mark_if_expired(id) { marked += 1 }
@@ -95,6 +102,15 @@ fn Kitchen.mark_if_expired(edit self, id: BatchId) -> Bool {
   batch = @batches.get(id) else panic("the id is that of a stored batch")
   @save_status(id, batch.after_expiry(@holding_rules(), @now) else return false)
   true
+}
+
+pub fn Kitchen.has_running_clocks(self) -> Bool {
+  @on_hand().any(item => item.batch.status is :usable)
+}
+
+// If the machine starts with its clock behind, nothing says how long the food stood meanwhile.
+pub fn Kitchen.has_lost_time(self, wall: Moment) -> Bool {
+  @wall - wall > clock_tolerance and @has_running_clocks()
 }
 
 // What ran out of time under the old rules is marked first, so that looser ones can't revive it.
@@ -192,7 +208,7 @@ fn Kitchen.save_status(edit self, id: BatchId, take batch: Batch) {
 // ## History
 
 fn Kitchen.note(edit self, id: BatchId, take event: Event) {
-  @entries.insert((id, @entries.count_under(id)), Entry { at: @now, event })
+  @entries.insert((id, @entries.count_under(id)), Entry { at: @wall, event })
 }
 
 // A batch's history is its own entries, after those of every batch that its food came from. This

@@ -39,3 +39,8 @@ test "portions can't appear or vanish" {
   expect not is_allowed(["OPEN 9 rice"], kitchen => { _ = kitchen.add_child(kitchen.batch(first)) })
   expect not is_allowed(["OPEN 10 rice"], kitchen => start_over(edit kitchen))
 }
+
+test "time can't go back" {
+  expect is_allowed([], kitchen => { _ = kitchen.catch_up(Moment.epoch()) })
+  expect not is_allowed([], kitchen => { kitchen.now -= 1s })
+}

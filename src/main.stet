@@ -1,4 +1,4 @@
-// batch-clock --listen HOST:PORT --rules FILE [--data DIR]
+// batch-clock --listen HOST:PORT --rules FILE [--data DIR] [--trust-clock]
 //
 // A console that follows a relief kitchen's food through cooking, cooling and serving.
 import cli
@@ -6,18 +6,21 @@ import net
 import settings
 import system
 import tasks
+import server/config
 import server/listener
 import server/rules
 import server/saved_state
 import ./holding { HoldingRules }
 import ./kitchen { database }
 import ./talk
+import ./timekeeper
 
 // Follows a relief kitchen's food through cooking, cooling and serving.
 data Options is cli.Cli {
   listen: net.Address,  // where terminals connect
   rules: cli.File,      // the kitchen's holding rules, in JSON
   data: cli.File?,      // the folder that holds the kitchen's records (data by default)
+  trust_clock: Bool,    // start even if the clock is behind the last saved time
 }
 
 fn serve(address: net.Address) {
@@ -28,6 +31,7 @@ fn serve(address: net.Address) {
     port => Console.line("listening on {address.line_with_port(port)}"),
     connection => talk.handle_connection(edit connection),
     talk.send_goodbye,
+    background: timekeeper.run,
   )
   if not has_listened { tasks.quit(1) }
 }
@@ -42,6 +46,13 @@ fn main() {
   holding_rules = settings.json_file<HoldingRules>(options.rules.path())
   data: Path = options.data?.path() else "data"
   with saved_state.Store = database.open_in(data, saved_state.Options {}) {
+    if database.state().has_lost_time(Clock.now()) and not options.trust_clock {
+      fail config.exit_error(
+        2,
+        "the clock is behind the last saved time, so the age of the food on hand is unknown. Set the clock. If it's right, start with --trust-clock, and discard any food that stood while the server was off",
+      )
+    }
+
     database.change(rules.no_caller(), (kitchen, tx) => kitchen.adopt(holding_rules, tx.now))
     database.upkeep().run(() => serve(options.listen))
   }

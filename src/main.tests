@@ -1,6 +1,8 @@
 // These tests run the real main on a simulated network, disk and clock.
 import tasks
-import server/scenarios { kill, power_loss, set_disk_fault, start, wait, write_bytes, write_file }
+import server/scenarios {
+  kill, move_clock, power_loss, run_command, set_disk_fault, start, wait, write_bytes, write_file,
+}
 import ./samples
 
 with scenarios
@@ -163,5 +165,51 @@ test "when cooks mix, split and release one batch at once, its food goes just on
     replies = simulate(only: [], () => tasks.map(lines, line => send(line, line)))
     expect replies.count(reply => reply.contains("OK #")) == 1
     expect replies.count(reply => reply.starts_with("ERR gone")) == 2
+  })
+}
+
+test "a batch is marked when its time runs out, though nobody is connected" {
+  with_server(() => {
+    serve_a_pot()
+    wait(4h + 1m)
+    move_clock(-3h)
+    power_loss()
+    start([])
+    expect send("later", "RELEASE 1 north").starts_with("ERR discard")
+  })
+}
+
+test "setting the clock back neither adds time nor stops it" {
+  with_server(() => {
+    serve_a_pot()
+    wait(1h + 30s)
+    move_clock(-24h)
+    wait(1m)
+    expect send("cook", "SHOW 1").ends_with("2h58m left (serving time)")
+    wait(3h)
+    expect send("cook", "RELEASE 1 north").starts_with("ERR discard")
+  })
+}
+
+test "time passes while the server is off" {
+  with_server(() => {
+    serve_a_pot()
+    power_loss()
+    wait(4h)
+    start([])
+    expect send("later", "RELEASE 1 north").starts_with("ERR discard")
+  })
+}
+
+test "with food on hand, the server starts on a clock that's behind only if it's told to" {
+  with_server(() => {
+    serve_a_pot()
+    power_loss()
+    move_clock(-24h)
+    refused = run_command("--listen 127.0.0.1:8090 --rules rules.json")
+    expect refused.exit_code == 2 and refused.stderr.contains("the clock is behind")
+
+    start(["--listen", "127.0.0.1:8090", "--rules", "rules.json", "--trust-clock"])
+    expect send("later", "SHOW 1").ends_with("3h59m left (serving time)")
   })
 }

@@ -5,10 +5,11 @@ import tasks
 import server/listener
 import server/rules
 import ./commands
-import ./kitchen { database, Kitchen }
+import ./kitchen { database }
 import ./protocol { Command }
 import ./queries
 import ./refusal { Refusal }
+import ./timekeeper
 
 const max_line_size = 2_048
 
@@ -61,27 +62,13 @@ pub fn send_goodbye(socket: net.Conn, reason: listener.EndReason) {
 fn respond(line: [u8]) -> Text? {
   match protocol.parse(line.utf8() else fail Refusal.unknown_command) {
     :command(command) => carry_out(command)
-    :query(query) => queries.run(current_kitchen(), query)
+    :query(query) => queries.run(timekeeper.current_kitchen(), query)
     :quit => none
   }
 }
 
 fn carry_out(command: Command) -> Text {
   database.change(rules.no_caller(), (kitchen, tx) => commands.run(edit kitchen, command, tx.now))
-}
-
-// If a report would show a new mark, that's saved first. Cooks still get reports when the disk
-// fails.
-fn current_kitchen() -> Kitchen {
-  var kitchen = copy database.state().value
-  if kitchen.catch_up(Clock.now()) > 0 { save_time() }
-  kitchen
-}
-
-fn save_time() {
-  _ = database.change(rules.no_caller(), (kitchen, tx) => kitchen.catch_up(tx.now)) catch failure {
-    Log.line("can't save which batches have run out of time: {failure}")
-  }
 }
 
 fn report_unsaved(failure: error.Error) -> Text {
