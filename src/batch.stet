@@ -93,6 +93,10 @@ pub fn mix(parts: [Numbered], dish: Label, rules: HoldingRules, now: Moment) -> 
     }
   }
 
+  claim if succeeds {
+    every part in parts { result.food.is_no_better_than(part.batch.food, rules) }
+  }
+
   // Food that's marked or out of time can't be hidden in a mixture.
   claim if succeeds {
     every part in parts {
@@ -101,7 +105,9 @@ pub fn mix(parts: [Numbered], dish: Label, rules: HoldingRules, now: Moment) -> 
   }
 
   claim if succeeds { result.portions == parts.sum(part => part.batch.portions) }
-  claim if succeeds { result.parents == parts.map(part => part.id) }
+  claim if succeeds {
+    result.status is :usable and result.parents == parts.map(part => part.id)
+  }
 
   var mixture = parts[0].batch.food
   for part in parts {

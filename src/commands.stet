@@ -7,6 +7,8 @@ import ./units { BatchId }
 // Returns the reply. A refused command changes nothing, but what ran out of time before it stays
 // marked, so that a cook who is told to discard a batch is never told otherwise later.
 pub fn run(edit kitchen: Kitchen, command: Command, wall: Moment) -> Text {
+  claim kitchen.follows(old kitchen)
+
   _ = kitchen.catch_up(wall)
   var draft = copy kitchen
   reply = apply(edit draft, command) catch refusal { return "ERR {refusal.message()}" }
@@ -15,6 +17,8 @@ pub fn run(edit kitchen: Kitchen, command: Command, wall: Moment) -> Text {
 }
 
 fn apply(edit kitchen: Kitchen, command: Command) -> Text {
+  claim if succeeds { kitchen.follows(old kitchen) }
+
   match command {
     :open(dish, portions) => {
       id = kitchen.open(dish, portions)

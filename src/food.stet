@@ -43,18 +43,42 @@ pub type Food {
 
 pub Food is store.Row
 
-pub fn Food.new(now: Moment) -> Food { Food { opened: now, stage_began: now, checked: now } }
+pub fn Food.new(now: Moment) -> Food {
+  claim result.stage is :cooking and result.temperature is none and result.opened == now
+
+  Food { opened: now, stage_began: now, checked: now }
+}
 
 // ## Time limits
 
 // The first limit that the food will reach. From that moment on it has to be discarded.
 pub fn Food.deadline(self, rules: HoldingRules) -> Deadline {
+  // Food has time left exactly while it's within every limit that applies to it.
+  claim every now: Moment { (now < result.at) == @is_within_limits(rules, now) }
+
   var first = after(@opened, rules.shelf_life_minutes, :shelf_life)
   if @hot_since is some(since) {
     first = earlier(first, after(since, rules.hot.max_minutes, :hot_holding))
   }
 
   if @stage_deadline(rules) is some(deadline) { earlier(first, deadline) } else { first }
+}
+
+// The time limits as the kitchen's rules state them, for claims.
+spec fn Food.is_within_limits(self, rules: HoldingRules, now: Moment) -> Bool {
+  is_within_stage = match @stage {
+    :cooking => now < @stage_began + rules.cooking.within_minutes * 1m
+    :cooling => now < @stage_began + rules.cooling.within_minutes * 1m
+      and (now < @stage_began + rules.cooling.first_minutes * 1m
+        or (@temperature is some(reading) and reading <= rules.cooling.first_celsius))
+    :reheating => now < @stage_began + rules.reheating.within_minutes * 1m
+    :serving => now < @stage_began + rules.serving.max_minutes * 1m
+    :hot | :cold => true
+  }
+
+  is_within_stage
+    and now < @opened + rules.shelf_life_minutes * 1m
+    and if @hot_since is some(since) { now < since + rules.hot.max_minutes * 1m } else { true }
 }
 
 fn Food.stage_deadline(self, rules: HoldingRules) -> Deadline? {
@@ -116,6 +140,17 @@ pub fn Food.has_fresh_reading(self, rules: HoldingRules, now: Moment) -> Bool {
 // ## Steps
 
 pub fn Food.after_reading(self, temperature: Celsius, rules: HoldingRules, now: Moment) -> Food {
+  spec has_lapsed = (@stage is :hot and temperature < rules.hot.at_least_celsius)
+    or (@stage is :cold and temperature > rules.cold.at_most_celsius)
+  claim result.stage == if has_lapsed { :serving } else { @stage }
+  claim result.stage_began == if has_lapsed { @checked } else { @stage_began }
+  claim result.temperature == temperature and result.checked == now
+  claim result.opened == @opened and result.coolings == @coolings
+
+  // The only reading that earns time is one that shows the first cooling step is done.
+  claim result.deadline(rules).at <= @deadline(rules).at
+    or (@stage is :cooling and temperature <= rules.cooling.first_celsius)
+
   measured = Food { ..self, temperature, checked: now }
   if @stage is :hot | :cold and not measured.is_on_target(rules) {
     // For all that anyone knows, it left its temperature just after the reading before this one.
@@ -127,6 +162,32 @@ pub fn Food.after_reading(self, temperature: Celsius, rules: HoldingRules, now: 
 
 // The new stage's clock starts at the reading that allowed the move, and not at `now`.
 pub fn Food.after_move(self, to: Stage, rules: HoldingRules, now: Moment) -> Food {
+  // **Steps.** Food moves on exactly when a fresh reading shows that it has met its stage's rule.
+  spec has_met_rule = @temperature is some(reading)
+    and now - @checked <= rules.fresh_reading_minutes * 1m
+    and match @stage {
+      :cooking => reading >= rules.cooking.reach_celsius and to is :hot | :cooling | :serving
+      :hot => reading >= rules.hot.at_least_celsius and to is :cooling | :serving
+      :cooling => reading <= rules.cold.at_most_celsius and to is :cold
+      :cold => reading <= rules.cold.at_most_celsius and to is :reheating | :serving
+      :reheating => reading >= rules.reheating.reach_celsius and to is :hot | :cooling | :serving
+      :serving => false
+    }
+
+  claim succeeds == (has_met_rule and (to is not :cooling or @coolings < rules.max_coolings))
+  claim if succeeds { result.stage == to and result.stage_began == @checked }
+  claim if succeeds {
+    result.coolings == @coolings + if to is :cooling { 1 } else { 0 }
+  }
+
+  claim if succeeds and to is :hot { result.hot_since == @checked }
+
+  // No move renews the shelf life, and taking held food out to serve never earns it time.
+  claim if succeeds { result.opened == @opened }
+  claim if succeeds and @stage is :hot | :cold and to is :serving {
+    result.deadline(rules).at <= @deadline(rules).at
+  }
+
   if not may_follow(@stage, to) { fail Refusal.wrong_order(@stage, to) }
   if to is :cooling and @coolings >= rules.max_coolings { fail Refusal.cooled_too_often }
   if not @has_fresh_reading(rules, now) { fail Refusal.needs_reading }
@@ -156,6 +217,13 @@ pub fn Food.check_can_mix(self, rules: HoldingRules, now: Moment) {
 
 // A mixture takes the worse of each fact.
 pub fn Food.mixed_with(self, other: Food) -> Food {
+  claim succeeds == (@stage == other.stage)
+  claim if succeeds {
+    every rules: HoldingRules {
+      result.is_no_better_than(self, rules) and result.is_no_better_than(other, rules)
+    }
+  }
+
   if @stage != other.stage { fail Refusal.different_stages(@stage, other.stage) }
   Food {
     stage: @stage,
@@ -172,4 +240,60 @@ fn earliest(a: Moment?, b: Moment?) -> Moment? { min(a else return b, b else ret
 
 fn worse_reading(stage: Stage, a: Celsius?, b: Celsius?) -> Celsius? {
   if stage is :cooling | :cold { max(try a, try b) } else { min(try a, try b) }
+}
+
+// ## Why mixing never gains time, now or later
+//
+// A mixture starts out no better than each of its parts. These lemmas show that it then has no more
+// time left than that part, and stays no better through any readings and moves that follow.
+
+pub spec fn Food.is_no_better_than(self, part: Food, rules: HoldingRules) -> Bool {
+  @stage == part.stage
+    and @opened <= part.opened
+    and @stage_began <= part.stage_began
+    and @checked <= part.checked
+    and @coolings >= part.coolings
+    and (part.hot_since is none
+      or (@hot_since is some(since) and part.hot_since is some(other) and since <= other))
+    and (@temperature is none or part.temperature is not none)
+    and (not @is_on_target(rules) or part.is_on_target(rules))
+    and (@stage is not :cooling or @is_warm(rules) or not part.is_warm(rules))
+}
+
+pub proof fn no_more_time(mixture: Food, part: Food, rules: HoldingRules) {
+  require mixture.is_no_better_than(part, rules)
+
+  claim mixture.deadline(rules).at <= part.deadline(rules).at
+}
+
+pub proof fn no_better_after_reading(
+  mixture: Food,
+  part: Food,
+  temperature: Celsius,
+  rules: HoldingRules,
+  now: Moment,
+) {
+  require mixture.is_no_better_than(part, rules)
+
+  claim mixture.after_reading(temperature, rules, now)
+    .is_no_better_than(part.after_reading(temperature, rules, now), rules)
+}
+
+// Any move that the mixture may make, the part could have made too.
+pub proof fn no_better_after_move(
+  mixture: Food,
+  part: Food,
+  to: Stage,
+  rules: HoldingRules,
+  now: Moment,
+) {
+  require mixture.is_no_better_than(part, rules)
+
+  claim if mixture.moved_or_none(to, rules, now) is some(moved) {
+    part.moved_or_none(to, rules, now) is some(alone) and moved.is_no_better_than(alone, rules)
+  }
+}
+
+fn Food.moved_or_none(self, to: Stage, rules: HoldingRules, now: Moment) -> Food? {
+  @after_move(to, rules, now) catch _ { none }
 }

@@ -38,20 +38,29 @@ pub const database = saved_state.Database<Kitchen>.new()
 pub Kitchen is saved_state.Stored {
   // This runs after every change, and nothing is saved if a rule is broken.
   fn rules(before: Kitchen, after: Kitchen, edit tx: saved_state.Tx) {
-    tx.guard_rule("time never goes back", after.now >= before.now)
+    kept_time = tx.keeps_rule("time never goes back", after.now >= before.now)
+    proved require kept_time
 
     marks_stay = after.batches.all_changes(before.batches, (_, was, now) => keeps_mark(was, now))
-    tx.guard_rule("a batch that's marked for discard can only be thrown out", marks_stay)
+    kept_marks_stay =
+      tx.keeps_rule("a batch that's marked for discard can only be thrown out", marks_stay)
+    proved require kept_marks_stay
 
     only_on_hand = after.batches.all_old_rows(before.batches, batch => batch.is_on_hand())
-    tx.guard_rule("a batch that has left the kitchen never changes", only_on_hand)
+    kept_only_on_hand =
+      tx.keeps_rule("a batch that has left the kitchen never changes", only_on_hand)
+    proved require kept_only_on_hand
 
     history_is_fixed = after.entries.all_old_rows(before.entries, _ => false)
-    tx.guard_rule("an entry in a history is never changed or removed", history_is_fixed)
+    kept_history_is_fixed =
+      tx.keeps_rule("an entry in a history is never changed or removed", history_is_fixed)
+    proved require kept_history_is_fixed
 
     gained = after.batches.total_change(before.batches, batch => portions_held(batch))
     opened = i128(after.portions_opened) - i128(before.portions_opened)
-    tx.guard_rule("every portion is on hand, released or thrown out", gained == opened)
+    kept_portions =
+      tx.keeps_rule("every portion is on hand, released or thrown out", gained == opened)
+    proved require kept_portions
   }
 }
 
@@ -66,6 +75,35 @@ fn keeps_mark(was: Batch?, now: Batch?) -> Bool {
     some(:dumped(_)) => now?.status is some(:dumped(_))
     else => true
   }
+}
+
+// The rules above as one claim, which lets each step be proved by itself.
+pub spec fn Kitchen.follows(self, before: Kitchen) -> Bool {
+  @keeps_records(before) and @portions_add_up(before, in_transit: 0)
+}
+
+spec fn Kitchen.keeps_records(self, before: Kitchen) -> Bool {
+  keeps_batches = every id: BatchId {
+    if before.batches.row(id) is some(was) {
+      @batches.row(id) is some(now)
+        and keeps_mark(was, now)
+        and (was.is_on_hand() or identical(now, was))
+    }
+  }
+
+  keeps_entries = every key: (BatchId, Int) {
+    if before.entries.row(key) is some(was) {
+      @entries.row(key) is some(now) and identical(now, was)
+    }
+  }
+
+  @now >= before.now and keeps_batches and keeps_entries
+}
+
+// Partway through a split or a mix, some portions have left one batch and not yet reached the next.
+spec fn Kitchen.portions_add_up(self, before: Kitchen, in_transit: Int) -> Bool {
+  @batches.sum_change(before.batches, batch => portions_held(batch))
+    == @portions_opened - before.portions_opened - in_transit
 }
 
 pub fn Kitchen.new() -> Kitchen { Kitchen {} }
@@ -88,6 +126,8 @@ pub fn Kitchen.on_hand(self) -> List<Numbered> {
 // Moves the time on, marks the batches that have run out of it, and returns how many there were.
 // Call this before each step or report.
 pub fn Kitchen.catch_up(edit self, wall: Moment) -> Int {
+  claim @follows(old self)
+
   @now += max(wall - @wall, 0s)
   @wall = wall
   var marked = 0
@@ -115,6 +155,8 @@ pub fn Kitchen.has_lost_time(self, wall: Moment) -> Bool {
 
 // What ran out of time under the old rules is marked first, so that looser ones can't revive it.
 pub fn Kitchen.adopt(edit self, rules: HoldingRules, wall: Moment) {
+  claim @follows(old self)
+
   _ = @catch_up(wall)
   @rules_in_force = rules
   _ = @catch_up(wall)
@@ -152,17 +194,47 @@ pub fn Kitchen.move(edit self, id: BatchId, to: Stage) {
 
 // Returns the pieces' numbers.
 pub fn Kitchen.split(edit self, id: BatchId, sizes: [Portions]) -> List<BatchId> {
+  claim if succeeds { @follows(old self) }
+
+  // Each saved piece has the portions that were asked for, and the pot's clocks and history.
+  claim if succeeds {
+    result.size == sizes.size and (old @batches).row(id) is some(pot) and every i in 0..sizes.size {
+      @batches.row(result[i]) is some(piece)
+        and piece.portions == sizes[i]
+        and piece.food == pot.food
+        and piece.parents == [id]
+    }
+  }
+
   (emptied, pieces) = @batch(id).split(id, sizes, @next_id(), @holding_rules(), @now)
   @check_room(pieces.size - 1)
   @save_status(id, emptied)
 
   var ids = List<BatchId>()
-  for piece in pieces { ids.push(@add_child(piece)) }
+  for done, piece in pieces {
+    invariant @keeps_records(old self)
+    invariant @portions_add_up(old self, pieces[done..].sum(each => each.portions))
+    invariant ids.size == done and every i in 0..done { @batches.row(ids[i]) == pieces[i] }
+
+    ids.push(@add_child(piece))
+  }
+
   ids
 }
 
 // Returns the mixture's number.
 pub fn Kitchen.mix(edit self, ids: BatchIds, dish: Label) -> BatchId {
+  claim if succeeds { @follows(old self) }
+
+  // The saved mixture has no more time than any batch that was named had.
+  claim if succeeds {
+    @rules_in_force is some(rules) and @batches.row(result) is some(saved) and every id in ids {
+      (old @batches).row(id) is some(part)
+        and part.status is :usable
+        and saved.food.deadline(rules).at <= part.food.deadline(rules).at
+    }
+  }
+
   for at, id in ids {
     if ids[..at].has(id) { fail Refusal.repeated(id) }
   }
@@ -170,12 +242,28 @@ pub fn Kitchen.mix(edit self, ids: BatchIds, dish: Label) -> BatchId {
   parts = ids.map(id => Numbered { id, batch: @batch(id) })
   mixture = batch.mix(parts, dish, @holding_rules(), @now)
   into = @next_id()
-  for id in ids { @save_status(id, @batch(id).after_mixing(into)) }
+  for done, part in parts {
+    invariant @keeps_records(old self)
+    invariant @portions_add_up(old self, parts[..done].sum(each => each.batch.portions))
+    invariant every i in done..parts.size { @batches.row(parts[i].id) == parts[i].batch }
 
+    @save_status(part.id, part.batch.after_mixing(into))
+  }
+
+  prove @portions_add_up(old self, mixture.portions)
   @add_child(mixture)
 }
 
 pub fn Kitchen.release(edit self, id: BatchId, shelter: Label) {
+  claim if succeeds { @follows(old self) }
+  claim if succeeds {
+    @rules_in_force is some(rules)
+      and (old @batches).row(id) is some(was)
+      and was.status is :usable
+      and was.food.stage is :serving
+      and @now < was.food.deadline(rules).at
+  }
+
   @save_status(id, @batch(id).after_release(shelter, @holding_rules(), @now))
 }
 
