@@ -11,7 +11,7 @@ test "a pot is followed from cooking to serving" {
     == "OK #1 bean stew, 120 portions: hot, 78.5C, 8h00m left (hot holding time)"
   cook.wait(1h)
   expect cook.send("STAGE 1 serving") == "ERR check: take its temperature first"
-  cook.run(["TEMP 1 64", "stage 1 SERVING"])
+  cook.run(["TEMP 1 64C", "stage 1 SERVING"])
   cook.wait(10m)
   expect cook.send("SHOW 1")
     == "OK #1 bean stew, 120 portions: serving, 64C, 3h50m left (serving time)"
@@ -42,6 +42,8 @@ test "a refused line is told why" {
     ("SHOW 2", "missing: there is no batch #2"),
     ("TEMP 1 165", "value: a temperature is from -40 to 110 Celsius, to one decimal place"),
     ("TEMP 1 73.96", "value: a temperature is from -40 to 110 Celsius, to one decimal place"),
+    ("TEMP 1 8e1", "value: a temperature is from -40 to 110 Celsius, to one decimal place"),
+    ("TEMP 1 80F", "value: a temperature is from -40 to 110 Celsius, to one decimal place"),
     ("STAGE 1 warm", "value: the stages are cooking, hot, cooling, cold, reheating, serving"),
     ("STAGE 1 cold", "order: cooking food can't move to cold, only to hot or cooling or serving"),
     ("STAGE 1 hot", "temperature: it has to be 74C or above first"),

@@ -43,6 +43,14 @@ test "a first line that isn't a command closes the connection, but a later typo 
   })
 }
 
+test "a line that isn't UTF-8 is refused as that" {
+  with_server(() => {
+    expect send("cook", "OPEN 5 crème").starts_with("OK #1 crème")
+    reply = write_bytes("cook", concat(["OPEN 5 cr", [0xe8], "me\n"]), 1s)
+    expect reply.bytes() == "ERR value: that line isn't UTF-8 text\r\n"
+  })
+}
+
 test "a line that's too long or is cut off isn't run" {
   with_server(() => {
     expect send("long", "OPEN 5 soup{" ".repeat(3_000)}").starts_with("ERR long")

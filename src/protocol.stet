@@ -88,7 +88,11 @@ fn parse_page(word: Str) -> Page {
 }
 
 fn parse_celsius(word: Str) -> Celsius {
-  number = Tenths.read(word) else fail Refusal.bad_temperature
+  digits = word.trim_suffix("C").trim_suffix("c")
+
+  // A decimal may have an exponent, but from a cook "8e1" is a slip of the finger.
+  if digits.has('e') or digits.has('E') { fail Refusal.bad_temperature }
+  number = Tenths.read(digits) else fail Refusal.bad_temperature
   Celsius.of(number) else fail Refusal.bad_temperature
 }
 

@@ -6,6 +6,7 @@ import ./wording
 
 pub type Refusal =
   | unknown_command
+  | not_text
   | usage(form: Text)
   | bad_number
   | bad_portions
@@ -32,6 +33,7 @@ pub type Refusal =
 pub fn Refusal.message(self) -> Text {
   match self {
     :unknown_command => "unknown: that isn't a command. Type HELP"
+    :not_text => "value: that line isn't UTF-8 text"
     :usage(form) => "usage: {form}"
     :bad_number => "value: a batch is named by its number"
     :bad_portions => "value: a batch has from 1 to {units.max_portions} portions"

@@ -33,7 +33,7 @@ pub fn handle_connection(edit connection: listener.Connection) {
       match e {
         // A cook may mistype, but a client that begins this way may be speaking another protocol,
         // and its later lines mustn't run as commands.
-        Refusal(:unknown_command) if not has_sent_command =>
+        Refusal(:unknown_command | :not_text) if not has_sent_command =>
           return send(edit connection, "ERR unknown: that isn't a command. Connect again")
         Refusal(refusal) => "ERR {refusal.message()}"
         error.Error(failure) => report_unsaved(failure)
@@ -60,7 +60,7 @@ pub fn send_goodbye(socket: net.Conn, reason: listener.EndReason) {
 
 // Returns none if the cook is leaving.
 fn respond(line: [u8]) -> Text? {
-  match protocol.parse(line.utf8() else fail Refusal.unknown_command) {
+  match protocol.parse(line.utf8() else fail Refusal.not_text) {
     :command(command) => carry_out(command)
     :query(query) => queries.run(timekeeper.current_kitchen(), query)
     :quit => none
