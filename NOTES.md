@@ -10,6 +10,8 @@
   reheated or chilled again.
 - **Who may connect?** SPEC.md names no accounts, so there is no sign-in. Anyone who can reach the
   address can record any step.
+- **Should a missed check alone condemn food?** Taken as no. The board asks for a check and stops
+  listing the batch to serve, and it can't be moved or mixed until it has a fresh reading.
 
 ## Rules that must always hold
 1. Mixing food never extends the time left on any part of it.
@@ -19,3 +21,29 @@
 5. A batch takes only the steps that its history and the kitchen's rules allow.
 6. No portion appears or vanishes: each is on hand, released or thrown out.
 7. A step that was answered with OK is never lost, even in a power cut.
+
+## Other rules that a user would notice
+- Time has run out at the very moment of the limit. Time left is shown rounded down to a minute.
+- Only the latest reading counts, and a mistyped one can't be taken back.
+- A marked batch refuses everything but DUMPED, including readings. Only a marked batch can be dumped.
+- A mixture takes the earliest of its parts' clocks, their worst reading, and their most coolings.
+- Hot, cooling and cold batches each need a fresh reading before they're mixed.
+- A mixture that would be out of time at once is refused, and its parts stay as they were.
+- Cooling food that warms past the first step's temperature again is back under that step's limit.
+- A batch is released, marked or mixed whole. To use part of one, split it first.
+- A released batch is off the board and can't be marked, but SHOW still counts its time down.
+- The board asks for a check when the stage's interval has passed. It also does for food that's
+  cooking, cooling or reheating and is within `fresh_reading_minutes` of its limit, or that reached
+  its temperature at a reading that's no longer fresh. Ties go by batch number.
+- A history is in UTC, grouped by batch, in pages of 200 entries of which the first is the latest.
+- Changed rules apply to all food on hand from the next start. What had run out of time under the
+  old ones stays marked.
+- Time passes while the server is off. If the machine's clock is set back while it runs, the food's
+  clocks lose about a minute at most, and carry on. If it's set forward, they jump with it.
+- With usable food on hand, the server won't start on a clock that's over a minute behind its last
+  save, unless it's given `--trust-clock`. The time that it was off then goes uncounted.
+- While nothing can be saved, steps are refused and reports go on.
+- Commands may be in any letter case, and blank lines are ignored. A connection is closed if its
+  first line isn't a command, if a line is over 2,048 bytes, or after 12 idle hours.
+- There may be 5,000 batches on hand, of up to 1,000,000 portions each. Temperatures are from -40 to
+  110C, to a tenth. Names and reasons are up to 120 bytes. Records are kept for ever.
