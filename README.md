@@ -83,8 +83,9 @@ These hold for any rules file. The proofs take the storage library on trust.
 - **A batch marked for discard can only ever be thrown out,** and one that has been released, thrown
   out, split or mixed never changes again.
 - A batch is released only if it's unmarked, is serving, and is within every time limit.
-- Food can be moved on exactly when the table above allows it. A reading changes the stage only when
-  it shows that hot or cold food has lost its temperature, and that never earns it time.
+- Food is moved on only when the table above allows it, and never once it's marked or out of time.
+  A reading changes the stage only when it shows that hot or cold food has lost its temperature, and
+  that never earns it time.
 - No saved change makes portions appear or vanish, or turns the kitchen's time back.
 - The board's sections leave no batch out and are in order of time left. The one to discard has
   exactly the batches that are marked or out of time.
@@ -92,8 +93,8 @@ These hold for any rules file. The proofs take the storage library on trust.
 ## What's only tested
 
 - Parsing, the wording of replies, and that each command calls the right step.
-- That a fair mixture is accepted, and that a batch is marked as soon as its time runs out. Random
-  runs compare these with a separate model, in which every helping keeps its own clocks.
+- That a fair move or mixture is accepted, and that a batch is marked as soon as its time runs out.
+  Random runs compare these with a separate model, in which every helping keeps its own clocks.
 - Which batches are on hand, and when the board asks for a check.
 - Cooks who act at the same time, power cuts, disk faults, changed rules and a clock that's set back.
 - The built server, with 100 terminals and 5,000 batches on hand.

@@ -30,7 +30,11 @@ pub fn Batch.open(dish: Label, portions: Portions, now: Moment) -> Batch {
   Batch { dish, portions, food: Food(now) }
 }
 
-pub fn Batch.is_on_hand(self) -> Bool { @status is :usable | :marked(_) }
+pub fn Batch.is_on_hand(self) -> Bool {
+  claim result == not (@status is :dumped(_) | :released(_, _) | :split(_, _) | :mixed(_))
+
+  @status is :usable | :marked(_)
+}
 
 fn Batch.check_usable(self, rules: HoldingRules, now: Moment) {
   if @status is not :usable { fail Refusal.unusable(@status) }
@@ -45,6 +49,9 @@ pub fn Batch.after_reading(self, temperature: Celsius, rules: HoldingRules, now:
 }
 
 pub fn Batch.after_move(self, to: Stage, rules: HoldingRules, now: Moment) -> Batch {
+  // A move can't restart the clock of food whose time has run out.
+  claim if succeeds { @status is :usable and now < @food.deadline(rules).at }
+
   @check_usable(rules, now)
   Batch { ..self, food: @food.after_move(to, rules, now) }
 }
