@@ -42,7 +42,8 @@
   clocks lose about a minute at most, and carry on. If it's set forward, they jump with it.
 - With usable food on hand, the server won't start on a clock that's over a minute behind its last
   save, unless it's given `--trust-clock`. The time that it was off then goes uncounted.
-- While nothing can be saved, steps are refused and reports go on.
+- While nothing can be saved, steps are refused and reports go on. A report shows only saved marks.
+  Food that's out of time but not yet marked is on the board to discard, as "due for DISCARD".
 - Commands may be in any letter case, and blank lines are ignored. A connection is closed if its
   first line isn't a command, if a line is over 2,048 bytes, or after 12 idle hours.
 - There may be 5,000 batches on hand, of up to 1,000,000 portions each. Temperatures are from -40 to

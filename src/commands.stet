@@ -9,7 +9,7 @@ import ./units { BatchId }
 pub fn run(edit kitchen: Kitchen, command: Command, wall: Moment) -> Text {
   claim kitchen.follows(old kitchen)
 
-  _ = kitchen.catch_up(wall)
+  kitchen.catch_up(wall)
   var draft = copy kitchen
   reply = apply(edit draft, command) catch refusal { return "ERR {refusal.message()}" }
   kitchen = draft
@@ -37,7 +37,7 @@ fn apply(edit kitchen: Kitchen, command: Command) -> Text {
     }
     :split(id, sizes) => {
       pieces = kitchen.split(id, sizes)
-      pieces.map(piece => "  {queries.summary(kitchen, piece)}\n").join("") + confirm(kitchen, id)
+      pieces.map(piece => "  {summary(kitchen, piece)}\n").join("") + confirm(kitchen, id)
     }
     :mix(ids, dish) => {
       id = kitchen.mix(ids, dish)
@@ -58,4 +58,6 @@ fn apply(edit kitchen: Kitchen, command: Command) -> Text {
   }
 }
 
-fn confirm(kitchen: Kitchen, id: BatchId) -> Text { "OK {queries.summary(kitchen, id)}" }
+fn confirm(kitchen: Kitchen, id: BatchId) -> Text { "OK {summary(kitchen, id)}" }
+
+fn summary(kitchen: Kitchen, id: BatchId) -> Text { queries.summary(kitchen, id, kitchen.now) }

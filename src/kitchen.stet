@@ -123,25 +123,25 @@ pub fn Kitchen.on_hand(self) -> List<Numbered> {
 
 // ## Time
 
-// Moves the time on, marks the batches that have run out of it, and returns how many there were.
-// Call this before each step or report.
-pub fn Kitchen.catch_up(edit self, wall: Moment) -> Int {
+// What `now` would be if the kitchen caught up with the machine's clock.
+pub fn Kitchen.time_at(self, wall: Moment) -> Moment { @now + max(wall - @wall, 0s) }
+
+// Moves the time on, and marks the batches that have run out of it. Call this before each step.
+pub fn Kitchen.catch_up(edit self, wall: Moment) {
   claim @follows(old self)
 
-  @now += max(wall - @wall, 0s)
+  @now = @time_at(wall)
   @wall = wall
-  var marked = 0
-  for id in @batches.all_by(it => it.on_hand).keys() {
-    if @mark_if_expired(id) { marked += 1 }
-  }
-
-  marked
+  for id in @batches.all_by(it => it.on_hand).keys() { @mark_if_expired(id) }
 }
 
-fn Kitchen.mark_if_expired(edit self, id: BatchId) -> Bool {
+fn Kitchen.mark_if_expired(edit self, id: BatchId) {
   batch = @batches.get(id) else panic("the id is that of a stored batch")
-  @save_status(id, batch.after_expiry(@holding_rules(), @now) else return false)
-  true
+  if batch.after_expiry(@holding_rules(), @now) is some(marked) { @save_status(id, marked) }
+}
+
+pub fn Kitchen.has_marks_due(self, now: Moment) -> Bool {
+  @on_hand().any(item => item.batch.after_expiry(@holding_rules(), now) is not none)
 }
 
 pub fn Kitchen.has_running_clocks(self) -> Bool {
@@ -157,9 +157,9 @@ pub fn Kitchen.has_lost_time(self, wall: Moment) -> Bool {
 pub fn Kitchen.adopt(edit self, rules: HoldingRules, wall: Moment) {
   claim @follows(old self)
 
-  _ = @catch_up(wall)
+  @catch_up(wall)
   @rules_in_force = rules
-  _ = @catch_up(wall)
+  @catch_up(wall)
 }
 
 // ## Steps
@@ -181,7 +181,7 @@ pub fn Kitchen.record(edit self, id: BatchId, temperature: Celsius) {
   if measured.food.stage != batch.food.stage { @note(id, :lapsed(batch.food.stage)) }
 
   // A bad reading can show that the time ran out earlier.
-  _ = @mark_if_expired(id)
+  @mark_if_expired(id)
 }
 
 pub fn Kitchen.move(edit self, id: BatchId, to: Stage) {
@@ -189,7 +189,7 @@ pub fn Kitchen.move(edit self, id: BatchId, to: Stage) {
   @note(id, :moved(to))
 
   // The new stage's clock began at the last reading, so a short limit may have run out already.
-  _ = @mark_if_expired(id)
+  @mark_if_expired(id)
 }
 
 // Returns the pieces' numbers.

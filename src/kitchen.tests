@@ -41,6 +41,6 @@ test "portions can't appear or vanish" {
 }
 
 test "time can't go back" {
-  expect is_allowed([], kitchen => { _ = kitchen.catch_up(Moment.epoch()) })
+  expect is_allowed([], kitchen => kitchen.catch_up(Moment.epoch()))
   expect not is_allowed([], kitchen => { kitchen.now -= 1s })
 }

@@ -142,6 +142,67 @@ test "when cooks release and discard one batch at once, only one of them succeed
   })
 }
 
+// Sends a step just before batch 1's time runs out, and asks for a report just after, while the
+// step is still being saved. Returns both replies.
+fn race_the_limit(line: Str) -> (Text, Text) {
+  wait(4h - 2s)
+  set_disk_fault(:slow(3s))
+  tasks.all(
+    () => send("cook", line),
+    () => {
+      wait(2.5s)
+      send("other", "SHOW 1")
+    },
+  )
+}
+
+test "a batch that's released in its last second isn't reported as marked" {
+  with_server(() => {
+    serve_a_pot()
+    (release, report) = race_the_limit("RELEASE 1 north")
+    expect release.starts_with("OK #1 stew, 60 portions: released to north")
+    expect report.starts_with("OK #1 stew, 60 portions: released to north")
+  })
+}
+
+test "a report calls a batch marked only once the mark is saved" {
+  with_server(() => {
+    serve_a_pot()
+    set_disk_fault(:full)
+    wait(5h)
+    expect send("cook", "BOARD").lines() == [
+      "DISCARD, and then type DUMPED",
+      "  #1 stew, 60 portions: due for DISCARD, as its serving time ran out",
+      "OK 1 batch on hand, 60 portions",
+    ]
+    expect not send("cook", "HISTORY 1").contains("marked")
+
+    set_disk_fault(:ok)
+    expect scenarios.becomes_true(1m, () => send("cook", "SHOW 1").contains("marked for DISCARD"))
+  })
+}
+
+// The restart loses all that wasn't saved, and the clock then says that the food has time left.
+test "whatever fails, a batch that a report showed as marked is never released" {
+  with_server(() => {
+    serve_a_pot()
+    wait(4h - 1s, jumps: 10)
+    set_disk_fault(each(:ok, :full), optional: true)
+    report = simulate(() => {
+      wait(1s)
+      send("cook", "SHOW 1")
+    })
+
+    power_loss()
+    set_disk_fault(:ok)
+    move_clock(-1h)
+    start(["--listen", "127.0.0.1:8090", "--rules", "rules.json", "--trust-clock"])
+    if report.contains("marked") {
+      expect send("later", "RELEASE 1 north").starts_with("ERR discard")
+    }
+  })
+}
+
 // This runs many times, with a crash, a power cut or a disk fault at each write in turn.
 test "whatever fails, a confirmed mark is kept" {
   with_server(() => {

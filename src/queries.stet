@@ -8,22 +8,22 @@ import ./wording
 
 const entries_per_page = 200
 
-// Returns the reply.
-pub fn run(kitchen: Kitchen, query: Query) -> Text {
+// Returns the reply. `now` may be later than the time at which the kitchen was saved.
+pub fn run(kitchen: Kitchen, query: Query, now: Moment) -> Text {
   match query {
-    :board => board.report(kitchen.on_hand(), kitchen.holding_rules(), kitchen.now)
-    :show(id) => "OK {summary(kitchen, id)}"
-    :history(id, page) => history(kitchen, id, page)
+    :board => board.report(kitchen.on_hand(), kitchen.holding_rules(), now)
+    :show(id) => "OK {summary(kitchen, id, now)}"
+    :history(id, page) => history(kitchen, id, page, now)
     :help => "{protocol.help()}OK"
     :rules => "{wording.holding_rules(kitchen.holding_rules())}OK"
   }
 }
 
-pub fn summary(kitchen: Kitchen, id: BatchId) -> Text {
-  wording.summary(id, kitchen.batch(id), kitchen.holding_rules(), kitchen.now)
+pub fn summary(kitchen: Kitchen, id: BatchId, now: Moment) -> Text {
+  wording.summary(id, kitchen.batch(id), kitchen.holding_rules(), now)
 }
 
-fn history(kitchen: Kitchen, id: BatchId, page: Page) -> Text {
+fn history(kitchen: Kitchen, id: BatchId, page: Page, now: Moment) -> Text {
   // One entry more than a page shows whether there's another page.
   entries = kitchen.history(id, (page - 1) * entries_per_page, entries_per_page + 1)
   if entries.is_empty() { fail Refusal.bad_page }
@@ -37,5 +37,5 @@ fn history(kitchen: Kitchen, id: BatchId, page: Page) -> Text {
     reply.add("  {wording.entry(owner, entry)}\n")
   }
 
-  "{reply}OK {summary(kitchen, id)}"
+  "{reply}OK {summary(kitchen, id, now)}"
 }

@@ -37,8 +37,8 @@ fn Terminal.respond(edit self, line: Str) -> Text {
   match protocol.parse(line) {
     :command(command) => commands.run(edit @kitchen, command, @wall)
     :query(query) => {
-      _ = @kitchen.catch_up(@wall)
-      queries.run(@kitchen, query)
+      @kitchen.catch_up(@wall)
+      queries.run(@kitchen, query, @kitchen.now)
     }
     :quit => "OK goodbye"
   }

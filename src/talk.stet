@@ -4,9 +4,10 @@ import net
 import tasks
 import server/listener
 import server/rules
+import server/saved_state
 import ./commands
-import ./kitchen { database }
-import ./protocol { Command }
+import ./kitchen { database, Kitchen }
+import ./protocol { Command, Query }
 import ./queries
 import ./refusal { Refusal }
 import ./timekeeper
@@ -60,11 +61,22 @@ pub fn send_goodbye(socket: net.Conn, reason: listener.EndReason) {
 
 // Returns none if the cook is leaving.
 fn respond(line: [u8]) -> Text? {
+  // A report is made from the kitchen just as it's saved, so a mark that it shows is there to stay.
+  claim before queries.run(shown, _, _) {
+    last saved_state.Database<Kitchen>.state returned saved and identical(saved.value, shown)
+  }
+
   match protocol.parse(line.utf8() else fail Refusal.not_text) {
     :command(command) => carry_out(command)
-    :query(query) => queries.run(timekeeper.current_kitchen(), query)
+    :query(query) => answer(query)
     :quit => none
   }
+}
+
+fn answer(query: Query) -> Text {
+  timekeeper.save_due_marks()
+  saved = database.state()
+  queries.run(saved, query, saved.time_at(Clock.now()))
 }
 
 fn carry_out(command: Command) -> Text {

@@ -1,7 +1,7 @@
 // Keeps the saved kitchen in step with the machine's clock between commands.
 import tasks
 import server/rules
-import ./kitchen { database, Kitchen }
+import ./kitchen { database }
 
 // If the machine's clock is set back, the time since the last save goes uncounted.
 const save_interval = 10s
@@ -12,16 +12,15 @@ pub fn run() {
   }
 }
 
-// If a report would show a new mark, that's saved first. Cooks still get reports when the disk
+// Marks what has run out of time, if that can be saved. Cooks still get reports when the disk
 // fails.
-pub fn current_kitchen() -> Kitchen {
-  var kitchen = copy database.state().value
-  if kitchen.catch_up(Clock.now()) > 0 { save_time() }
-  kitchen
+pub fn save_due_marks() {
+  saved = database.state()
+  if saved.has_marks_due(saved.time_at(Clock.now())) { save_time() }
 }
 
 fn save_time() {
-  _ = database.change(rules.no_caller(), (kitchen, tx) => kitchen.catch_up(tx.now)) catch failure {
+  database.change(rules.no_caller(), (kitchen, tx) => kitchen.catch_up(tx.now)) catch failure {
     Log.line("can't save which batches have run out of time: {failure}")
   }
 }

@@ -53,9 +53,15 @@ pub fn summary(id: BatchId, batch: Batch, rules: HoldingRules, now: Moment) -> T
 
   if batch.status is not :usable { return line + status(batch.status) }
 
+  // Only a saved mark is called one, since only that is sure to last.
+  deadline = batch.food.deadline(rules)
+  if now >= deadline.at {
+    return "{line}due for DISCARD, as {reason(:expired(deadline.limit))}"
+  }
+
   line.add(batch.food.stage.name)
   if batch.food.temperature is some(reading) { line.add(", {degrees(reading)}") }
-  "{line}, {time_left(batch.food.deadline(rules), now)}"
+  "{line}, {time_left(deadline, now)}"
 }
 
 fn time_left(deadline: Deadline, now: Moment) -> Text {
