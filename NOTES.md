@@ -39,7 +39,7 @@
 - Changed rules apply to all food on hand from the next start. What had run out of time under the
   old ones stays marked.
 - Time passes while the server is off. If the machine's clock is set back while it runs, the food's
-  clocks lose about a minute at most, and carry on. If it's set forward, they jump with it.
+  clocks carry on, even while nothing can be saved. If it's set forward, they jump with it.
 - With usable food on hand, the server won't start on a clock that's over a minute behind its last
   save, unless it's given `--trust-clock`. The time that it was off then goes uncounted.
 - While nothing can be saved, steps are refused and reports go on. A report shows only saved marks.

@@ -6,10 +6,10 @@ import ./units { BatchId }
 
 // Returns the reply. A refused command changes nothing, but what ran out of time before it stays
 // marked, so that a cook who is told to discard a batch is never told otherwise later.
-pub fn run(edit kitchen: Kitchen, command: Command, wall: Moment) -> Text {
+pub fn run(edit kitchen: Kitchen, command: Command, wall: Moment, reached: Moment) -> Text {
   claim kitchen.follows(old kitchen)
 
-  kitchen.catch_up(wall)
+  kitchen.catch_up(wall, reached)
   var draft = copy kitchen
   reply = apply(edit draft, command) catch refusal { return "ERR {refusal.message()}" }
   kitchen = draft

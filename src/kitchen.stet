@@ -127,10 +127,12 @@ pub fn Kitchen.on_hand(self) -> List<Numbered> {
 pub fn Kitchen.time_at(self, wall: Moment) -> Moment { @now + max(wall - @wall, 0s) }
 
 // Moves the time on, and marks the batches that have run out of it. Call this before each step.
-pub fn Kitchen.catch_up(edit self, wall: Moment) {
+// `reached` is a time that's known to have come, whatever the machine's clock says.
+pub fn Kitchen.catch_up(edit self, wall: Moment, reached: Moment = Moment.epoch()) {
   claim @follows(old self)
+  claim @now >= reached
 
-  @now = @time_at(wall)
+  @now = max(@time_at(wall), reached)
   @wall = wall
   for id in @batches.all_by(it => it.on_hand).keys() { @mark_if_expired(id) }
 }

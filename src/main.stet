@@ -54,6 +54,8 @@ fn main() {
     }
 
     database.change(rules.no_caller(), (kitchen, tx) => kitchen.adopt(holding_rules, tx.now))
-    database.upkeep().run(() => serve(options.listen))
+    with timekeeper.KitchenClock = timekeeper.Stopwatch() {
+      database.upkeep().run(() => serve(options.listen))
+    }
   }
 }

@@ -260,6 +260,45 @@ test "setting the clock back neither adds time nor stops it" {
   })
 }
 
+test "food that was reported as out of time isn't released, though nothing could be saved" {
+  with_server(() => {
+    serve_a_pot()
+    set_disk_fault(:full)
+    wait(5h)
+    expect send("cook", "SHOW 1").ends_with("DISCARD, as its serving time ran out")
+    move_clock(-3h)
+    expect send("cook", "SHOW 1").ends_with("DISCARD, as its serving time ran out")
+    set_disk_fault(:ok)
+    wait(1m)
+    expect send("cook", "RELEASE 1 north").starts_with("ERR discard")
+  })
+}
+
+test "a step isn't judged at an earlier time than a report has shown" {
+  with_server(() => {
+    serve_a_pot()
+    move_clock(3h + 30s)
+    expect send("cook", "SHOW 1").ends_with("59m left (serving time)")
+    move_clock(-3h)
+    expect send("cook", "RELEASE 1 north").ends_with("north, 59m left (serving time)")
+  })
+}
+
+test "no time is lost when the clock is set back while nothing can be saved" {
+  with_server(() => {
+    serve_a_pot()
+    set_disk_fault(:full)
+    wait(1h + 30s)
+    move_clock(-24h)
+    wait(1h)
+    set_disk_fault(:ok)
+    wait(1m)
+    power_loss()
+    start([])
+    expect send("later", "SHOW 1").ends_with("1h58m left (serving time)")
+  })
+}
+
 test "time passes while the server is off" {
   with_server(() => {
     serve_a_pot()

@@ -35,7 +35,7 @@ pub fn Terminal.run(edit self, lines: [Str]) {
 
 fn Terminal.respond(edit self, line: Str) -> Text {
   match protocol.parse(line) {
-    :command(command) => commands.run(edit @kitchen, command, @wall)
+    :command(command) => commands.run(edit @kitchen, command, @wall, @kitchen.now)
     :query(query) => {
       @kitchen.catch_up(@wall)
       queries.run(@kitchen, query, @kitchen.now)

@@ -76,11 +76,14 @@ fn respond(line: [u8]) -> Text? {
 fn answer(query: Query) -> Text {
   timekeeper.save_due_marks()
   saved = database.state()
-  queries.run(saved, query, saved.time_at(Clock.now()))
+  queries.run(saved, query, max(saved.now, timekeeper.now()))
 }
 
 fn carry_out(command: Command) -> Text {
-  database.change(rules.no_caller(), (kitchen, tx) => commands.run(edit kitchen, command, tx.now))
+  reached = timekeeper.now()
+  database.change(rules.no_caller(), (kitchen, tx) => {
+    commands.run(edit kitchen, command, tx.now, reached)
+  })
 }
 
 fn report_unsaved(failure: error.Error) -> Text {
