@@ -1,138 +1,135 @@
-// Compares the kitchen with a slow model of the example rules, which uses none of its code. The
-// model never merges clocks: a mixture is a list of helpings, and each keeps its own. Its times are
-// in minutes.
-import random
+// Compares the kitchen with a slow model, which uses none of its code. The model never merges
+// clocks: a mixture is a list of helpings, and each keeps its own. Its times are in minutes.
+import random { Rng }
+import ./holding { ColdRule, CoolingRule, HeatingRule, HoldingRules, HotRule, ServingRule }
 import ./samples { Terminal }
-import ./units
+import ./units { Celsius, Minutes, Tenths }
+
+// ## The model
 
 data Helping {
   opened: Int,
   began: Int,
   checked: Int,
   hot_since: Int? = none,
-  reading: Int? = none,
-  was_cooled: Bool = false,
+  reading: Celsius? = none,
+  coolings: Int = 0,
 }
 
 type Fate = usable | marked | gone
 
 data Pot { portions: Int, stage: Text, helpings: List<Helping>, fate: Fate = :usable }
 
-data Model { now: Int = 0, pots: List<Pot> = [] }
+// A pot's number is its position plus one. Each step returns whether it's allowed.
+data Model { rules: HoldingRules, now: Int = 0, pots: List<Pot> = [] }
 
-fn Pot.ends(self) -> Int {
-  is_warm = @helpings.any(helping => not (helping.reading is some(reading) and reading <= 21))
-  stage_limit = match @stage[..] {
-    "cooking" | "serving" => 240
-    "cooling" => if is_warm { 120 } else { 360 }
-    "reheating" => 120
-    else => 1_000_000
+fn Pot.all_read(self, is_good: fn(Celsius) -> Bool) -> Bool {
+  @helpings.all(it => it.reading is some(reading) and is_good(reading))
+}
+
+fn Model.ends(self, pot: Pot) -> Int {
+  stage_limit = match pot.stage[..] {
+    "cooking" => @rules.cooking.within_minutes
+    "cooling" if pot.all_read(it => it <= @rules.cooling.first_celsius) =>
+      @rules.cooling.within_minutes
+    "cooling" => @rules.cooling.first_minutes
+    "reheating" => @rules.reheating.within_minutes
+    "serving" => @rules.serving.max_minutes
+    else => @rules.shelf_life_minutes
   }
 
   var ends = List<Int>()
-  for helping in @helpings {
-    ends.extend([helping.opened + 4_320, helping.began + stage_limit])
-    if helping.hot_since is some(since) { ends.push(since + 480) }
+  for helping in pot.helpings {
+    ends.extend([helping.opened + @rules.shelf_life_minutes, helping.began + stage_limit])
+    if helping.hot_since is some(since) { ends.push(since + @rules.hot.max_minutes) }
   }
 
   ends.min() else panic("a pot has food in it")
 }
 
-fn Pot.all_read(self, now: Int, is_good: fn(Int) -> Bool) -> Bool {
-  @helpings.all(it => it.reading is some(reading) and is_good(reading) and now - it.checked <= 15)
+fn Model.is_fresh(self, pot: Pot) -> Bool {
+  pot.all_read(_ => true)
+    and pot.helpings.all(it => @now - it.checked <= @rules.fresh_reading_minutes)
 }
 
-fn Pot.measure(edit self, reading: Int, now: Int) {
-  has_lapsed = (@stage == "hot" and reading < 57) or (@stage == "cold" and reading > 5)
-  if has_lapsed { @stage = "serving" }
-  for edit helping in @helpings {
+fn Model.is_at_temperature(self, pot: Pot) -> Bool {
+  match pot.stage[..] {
+    "cooking" => pot.all_read(it => it >= @rules.cooking.reach_celsius)
+    "hot" => pot.all_read(it => it >= @rules.hot.at_least_celsius)
+    "cooling" | "cold" => pot.all_read(it => it <= @rules.cold.at_most_celsius)
+    "reheating" => pot.all_read(it => it >= @rules.reheating.reach_celsius)
+    else => true
+  }
+}
+
+fn next_stages(stage: Str) -> List<Text> {
+  match stage {
+    "cooking" | "reheating" => ["hot", "cooling", "serving"]
+    "hot" => ["cooling", "serving"]
+    "cooling" => ["cold"]
+    "cold" => ["reheating", "serving"]
+    else => []
+  }
+}
+
+fn Model.open(edit self, portions: Int) {
+  helping = Helping { opened: @now, began: @now, checked: @now }
+  @pots.push(Pot { portions, stage: "cooking", helpings: [helping] })
+}
+
+fn Model.measure(edit self, at: Int, reading: Celsius) -> Bool {
+  if @pots[at].fate is not :usable { return false }
+  has_lapsed = (@pots[at].stage == "hot" and reading < @rules.hot.at_least_celsius)
+    or (@pots[at].stage == "cold" and reading > @rules.cold.at_most_celsius)
+  if has_lapsed { @pots[at].stage = "serving" }
+  for edit helping in @pots[at].helpings {
     if has_lapsed { helping.began = helping.checked }
-    helping.checked = now
+    helping.checked = @now
     helping.reading = reading
   }
+
+  true
 }
 
-fn Pot.move(edit self, to: Str, now: Int) -> Bool {
-  is_allowed = match (@stage[..], to) {
-    ("cooking" | "reheating", "hot" | "cooling" | "serving") => @all_read(now, it => it >= 74)
-    ("hot", "cooling" | "serving") => @all_read(now, it => it >= 57)
-    ("cooling", "cold") | ("cold", "reheating" | "serving") => @all_read(now, it => it <= 5)
-    else => false
-  }
+fn Model.move(edit self, at: Int, to: Str) -> Bool {
+  pot = @pots[at]
+  if pot.fate is not :usable or not next_stages(pot.stage).has(to) { return false }
+  if not @is_fresh(pot) or not @is_at_temperature(pot) { return false }
+  if to == "cooling" and pot.helpings.any(it => it.coolings >= @rules.max_coolings) { return false }
 
-  if not is_allowed or (to == "cooling" and @helpings.any(it => it.was_cooled)) { return false }
-  @stage = to
-  for edit helping in @helpings {
+  @pots[at].stage = to
+  for edit helping in @pots[at].helpings {
     helping.began = helping.checked
     if to == "hot" { helping.hot_since = helping.checked }
     if to == "cooling" {
-      helping = Helping { ..helping, hot_since: none, was_cooled: true }
+      helping = Helping { ..helping, hot_since: none, coolings: helping.coolings + 1 }
     }
   }
 
   true
 }
 
-fn Model.mix(edit self, a: Int, b: Int) -> Bool {
-  (first, second) = (@pots[a], @pots[b])
-  if a == b or second.fate is not :usable or first.stage != second.stage { return false }
-  var helpings = copy first.helpings
-  for helping in second.helpings { helpings.push_unique(helping) }
-  mixture = Pot { portions: first.portions + second.portions, stage: first.stage, helpings }
-  needs_reading = mixture.stage[..] is "hot" | "cooling" | "cold"
-  if (needs_reading and not mixture.all_read(@now, _ => true)) or mixture.ends() <= @now {
-    return false
+fn Model.split(edit self, at: Int, sizes: [Int]) -> Bool {
+  if @pots[at].fate is not :usable or sizes.sum() != @pots[at].portions { return false }
+  for size in sizes { @pots.push(Pot { ..@pots[at], portions: size }) }
+  @pots[at].fate = :gone
+  true
+}
+
+fn Model.mix(edit self, parts: [Int]) -> Bool {
+  if Set.of(parts).size < parts.size { return false }
+  var mixture = Pot { portions: 0, stage: @pots[parts[0]].stage, helpings: [] }
+  for at in parts {
+    if @pots[at].fate is not :usable or @pots[at].stage != mixture.stage { return false }
+    mixture.portions += @pots[at].portions
+    for helping in @pots[at].helpings { mixture.helpings.push_unique(helping) }
   }
 
-  for part in [a, b] { @pots[part].fate = :gone }
+  needs_reading = mixture.stage[..] is "hot" | "cooling" | "cold"
+  if (needs_reading and not @is_fresh(mixture)) or @ends(mixture) <= @now { return false }
+  for at in parts { @pots[at].fate = :gone }
   @pots.push(mixture)
   true
-}
-
-// Takes a random step. Returns its line, and whether the kitchen should accept that.
-fn Model.step(edit self, edit rng: random.Rng) -> (Text, Bool) {
-  if @pots.count(pot => pot.fate is :usable) < 3 {
-    helping = Helping { opened: @now, began: @now, checked: @now }
-    @pots.push(Pot { portions: 40, stage: "cooking", helpings: [helping] })
-    return ("OPEN 40 stew", true)
-  }
-
-  (at, other) = (@pick(edit rng), @pick(edit rng))
-  (id, is_usable, portions) = (at + 1, @pots[at].fate is :usable, @pots[at].portions)
-  match rng.below(40) {
-    0..=13 => {
-      readings = if @pots[at].stage[..] is "cooling" | "cold" {
-        [3, 4, 5, 5, 6, 21, 22]
-      } else {
-        [56, 57, 73, 74, 74, 80, 90]
-      }
-
-      reading = readings[rng.below(7)]
-      if is_usable { @pots[at].measure(reading, @now) }
-      ("TEMP {id} {reading}", is_usable)
-    }
-    14..=27 => {
-      to = ["hot", "hot", "cooling", "cooling", "cold", "cold", "reheating", "serving"][rng.below(
-        8
-      )]
-      ("STAGE {id} {to}", is_usable and @pots[at].move(to, @now))
-    }
-    28..=33 => ("MIX {id} {other + 1} AS stew", is_usable and @mix(at, other))
-    34 => {
-      sizes = [portions / 2, portions - portions / 2]
-      is_allowed = is_usable and portions > 1
-      if is_allowed {
-        for size in sizes { @pots.push(Pot { ..@pots[at], portions: size }) }
-        @pots[at].fate = :gone
-      }
-
-      ("SPLIT {id} {sizes[0]} {sizes[1]}", is_allowed)
-    }
-    35..=37 =>
-      ("RELEASE {id} north", @end_if(is_usable and @pots[at].stage == "serving", at, :gone))
-    38 => ("DISCARD {id} burnt", @end_if(is_usable, at, :marked))
-    else => ("DUMPED {id}", @end_if(@pots[at].fate is :marked, at, :gone))
-  }
 }
 
 fn Model.end_if(edit self, is_allowed: Bool, at: Int, fate: Fate) -> Bool {
@@ -140,41 +137,197 @@ fn Model.end_if(edit self, is_allowed: Bool, at: Int, fate: Fate) -> Bool {
   is_allowed
 }
 
-// This is usually a usable pot, so that runs reach the later stages.
-fn Model.pick(self, edit rng: random.Rng) -> Int {
-  loop {
-    at = rng.below(@pots.size)
-    if @pots[at].fate is :usable or rng.below(30) == 0 { return at }
+fn Model.mark_expired(edit self) {
+  for at in 0..@pots.size {
+    if @pots[at].fate is :usable and @ends(@pots[at]) <= @now { @pots[at].fate = :marked }
   }
 }
 
-fn Model.mark_expired(edit self) {
-  for edit pot in @pots {
-    if pot.fate is :usable and pot.ends() <= @now { pot.fate = :marked }
+// ## Drawn rules
+
+// The choices are few, so that limits often tie, and that waits often end just on one.
+fn draw_minutes(edit rng: Rng) -> Minutes {
+  choices: List<Minutes> = [5, 15, 30, 60, 120, 120, 240, 240, 480]
+  choices[rng.below(choices.size)]
+}
+
+fn degrees(tenths: Int) -> Celsius { Celsius.of(Tenths.units(tenths)) else panic("it's in range") }
+
+fn draw_heating(edit rng: Rng, hot: Int) -> HeatingRule {
+  HeatingRule {
+    reach_celsius: degrees(hot + 85 * rng.below(3)),
+    within_minutes: draw_minutes(edit rng),
+    check_every_minutes: draw_minutes(edit rng),
+  }
+}
+
+fn draw_rules(edit rng: Rng) -> HoldingRules {
+  (cold, hot) = (-10 + 45 * rng.below(3), 540 + 45 * rng.below(3))
+  (one, other) = (draw_minutes(edit rng), draw_minutes(edit rng))
+  HoldingRules {
+    shelf_life_minutes: draw_minutes(edit rng) * 8,
+    fresh_reading_minutes: draw_minutes(edit rng) / 4,
+    max_coolings: u8(rng.below(4)),
+    cooking: draw_heating(edit rng, hot),
+    hot: HotRule {
+      at_least_celsius: degrees(hot),
+      max_minutes: draw_minutes(edit rng),
+      check_every_minutes: draw_minutes(edit rng),
+    },
+    cooling: CoolingRule {
+      first_celsius: degrees(cold + 80 * rng.below(3)),
+      first_minutes: min(one, other),
+      within_minutes: max(one, other),
+      check_every_minutes: draw_minutes(edit rng),
+    },
+    cold: ColdRule { at_most_celsius: degrees(cold), check_every_minutes: draw_minutes(edit rng) },
+    reheating: draw_heating(edit rng, hot),
+    serving: ServingRule { max_minutes: draw_minutes(edit rng) },
+  }
+}
+
+// ## Drawn steps
+
+// The kitchen and the model, which take the same steps.
+data Run { cook: Terminal, model: Model, rng: Rng }
+
+fn Run.new(rules: HoldingRules, take rng: Rng) -> Run {
+  var run = Run { cook: Terminal(), model: Model { rules }, rng }
+  run.adopt(rules)
+  run
+}
+
+fn Run.adopt(edit self, rules: HoldingRules) {
+  @cook.kitchen.adopt(rules, @cook.wall)
+  @model.rules = rules
+  @model.mark_expired()
+}
+
+fn Run.wait(edit self) {
+  minutes = [1, 1, 4, 5, 15, 15, 16, 30, 60, 120][@rng.below(10)]
+  @cook.wait(minutes * 1m)
+  @model.now += minutes
+  @model.mark_expired()
+}
+
+// Call this once the model has taken the step.
+fn Run.send(edit self, line: Str, is_allowed: Bool) {
+  @model.mark_expired()
+  expect (line, not @cook.send(line).starts_with("ERR")) == (line, is_allowed)
+
+  for at, pot in @model.pots {
+    batch = @cook.kitchen.batch(units.BatchId(at + 1))
+    expect batch.portions == pot.portions and batch.food.stage.name == pot.stage
+    expect (batch.status is :usable) == (pot.fate is :usable)
+    expect (batch.status is :marked(_)) == (pot.fate is :marked)
+    expect pot.helpings.map(it => it.coolings).max() == Int(batch.food.coolings)
+    time_left = batch.food.deadline(@model.rules).at - @cook.kitchen.now
+    expect time_left == (@model.ends(pot) - @model.now) * 1m
+  }
+}
+
+// This is usually a usable pot, so that runs reach the later stages.
+fn Run.pick(edit self) -> Int {
+  loop {
+    at = @rng.below(@model.pots.size)
+    if @model.pots[at].fate is :usable or @rng.below(30) == 0 { return at }
+  }
+}
+
+// A reading is usually good. The others are just off a temperature that the rules name, or on the
+// first cooling step's.
+fn Run.measure(edit self, at: Int) {
+  rules = @model.rules
+  (target, better) = match @model.pots[at].stage[..] {
+    "cooking" => (rules.cooking.reach_celsius, 1)
+    "reheating" => (rules.reheating.reach_celsius, 1)
+    "cooling" | "cold" => (rules.cold.at_most_celsius, -1)
+    else => (rules.hot.at_least_celsius, 1)
+  }
+
+  reading = degrees(match @rng.below(12) {
+    0 => target.units - better
+    1 => rules.cooling.first_celsius.units + @rng.below(2)
+    2..=6 => target.units
+    else => target.units + better * @rng.below(100)
+  })
+
+  @send("TEMP {at + 1} {reading.text()}", @model.measure(at, reading))
+}
+
+fn Run.move(edit self, at: Int) {
+  // Food that's serving goes no further, so that move is drawn less often than the others.
+  var stages = next_stages(@model.pots[at].stage).filter(stage => stage != "serving")
+  if stages.is_empty() or @rng.below(4) == 0 {
+    stages = ["cooking", "hot", "cooling", "cold", "reheating", "serving", "serving"]
+  }
+
+  if @rng.below(4) > 0 { @measure(at) }
+  to = stages[@rng.below(stages.size)]
+  @send("STAGE {at + 1} {to}", @model.move(at, to))
+}
+
+fn Run.split(edit self, at: Int) {
+  var sizes: List<Int> = [@model.pots[at].portions]
+  for _ in 0..=@rng.below(3) {
+    size = 1 + @rng.below(sizes[0] / 2 + 1)
+    sizes[0] = max(sizes[0] - size, 1)  // If the pot runs out, they add up to too many.
+    sizes.push(size)
+  }
+
+  if @rng.below(10) == 0 { sizes[0] += 1 }
+  @send("SPLIT {at + 1} {sizes.map(size => "{size}").join(" ")}", @model.split(at, sizes))
+}
+
+// Mixes up to five pots in any order, which are usually at one stage.
+fn Run.mix(edit self, at: Int) {
+  var parts: List<Int> = [at]
+  for other, pot in @model.pots {
+    if other != at and pot.fate is :usable and pot.stage == @model.pots[at].stage {
+      parts.push(other)
+    }
+  }
+
+  @rng.shuffle(edit parts)
+  parts.truncate(2 + @rng.below(3))
+  if parts.size < 2 or @rng.below(10) == 0 { parts.push(@pick()) }
+  for part in parts {
+    if @rng.below(3) == 0 { @measure(part) }
+  }
+
+  @send("MIX {parts.map(part => "{part + 1}").join(" ")} AS stew", @model.mix(parts))
+}
+
+fn Run.step(edit self) {
+  if @rng.below(7) == 0 { @wait() }
+  if @model.pots.count(pot => pot.fate is :usable) < 4 {
+    @model.open(40)
+    return @send("OPEN 40 stew", true)
+  }
+
+  at = @pick()
+  (id, fate, is_serving) = (at + 1, @model.pots[at].fate, @model.pots[at].stage == "serving")
+  match @rng.below(40) {
+    0..=4 => @measure(at)
+    5..=23 => @move(at)
+    24..=29 => @mix(at)
+    30..=32 => @split(at)
+    33..=37 => @send("RELEASE {id} north", @model.end_if(fate is :usable and is_serving, at, :gone))
+    38 => @send("DISCARD {id} burnt", @model.end_if(fate is :usable, at, :marked))
+    else => @send("DUMPED {id}", @model.end_if(fate is :marked, at, :gone))
   }
 }
 
 test "the kitchen agrees with a model in which every helping keeps its own clocks" (seed: u32) {
-  var cook = Terminal(), model = Model {}, rng = random.new(seed)
+  var run = Run(samples.example_rules(), random.new(seed))
+  for _ in 0..200 { run.step() }
+}
+
+test "the kitchen agrees with the model under other rules, and when they're changed" (seed: u32) {
+  var rng = random.new(seed)
+  var run = Run(draw_rules(edit rng), rng)
   for _ in 0..200 {
-    if rng.below(6) == 0 {
-      minutes = [1, 5, 15, 15, 16, 30, 60, 120][rng.below(8)]
-      cook.wait(minutes * 1m)
-      model.now += minutes
-      model.mark_expired()
-    }
-
-    (line, is_allowed) = model.step(edit rng)
-    model.mark_expired()
-    expect (line, not cook.send(line).starts_with("ERR")) == (line, is_allowed)
-
-    for at, pot in model.pots {
-      batch = cook.kitchen.batch(units.BatchId(at + 1))
-      expect batch.portions == pot.portions and batch.food.stage.name == pot.stage
-      expect (batch.status is :usable) == (pot.fate is :usable)
-      expect (batch.status is :marked(_)) == (pot.fate is :marked)
-      time_left = batch.food.deadline(cook.kitchen.holding_rules()).at - cook.kitchen.now
-      expect time_left == (pot.ends() - model.now) * 1m
-    }
+    if run.rng.below(50) == 0 { run.adopt(draw_rules(edit run.rng)) }
+    run.step()
   }
 }
