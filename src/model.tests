@@ -1,9 +1,11 @@
 // Compares the kitchen with a slow model, which uses none of its code. The model never merges
-// clocks: a mixture is a list of helpings, and each keeps its own. Its times are in minutes.
+// clocks: a mixture is a list of helpings, and each keeps its own. Nor does it look up a pot's
+// parents: each has a copy of its whole history. Its times are in minutes.
 import random { Rng }
 import ./holding { ColdRule, CoolingRule, HeatingRule, HoldingRules, HotRule, ServingRule }
 import ./samples { Terminal }
 import ./units { Celsius, Minutes, Tenths }
+import ./wording
 
 // ## The model
 
@@ -18,10 +20,31 @@ data Helping {
 
 type Fate = usable | marked | gone
 
-data Pot { portions: Int, stage: Text, helpings: List<Helping>, fate: Fate = :usable }
+// The `count`th thing that happened in the kitchen, and how its line in a history begins.
+data Note { pot: Int, count: Int, line: Text }
+
+data Pot {
+  portions: Int,
+  stage: Text,
+  helpings: List<Helping>,
+  fate: Fate = :usable,
+  notes: List<Note> = [],  // It has its own copy of its parents'.
+}
 
 // A pot's number is its position plus one. Each step returns whether it's allowed.
-data Model { rules: HoldingRules, now: Int = 0, pots: List<Pot> = [] }
+data Model { rules: HoldingRules, now: Int = 0, pots: List<Pot> = [], note_count: Int = 0 }
+
+// A Terminal's clock starts at 08:00.
+fn Model.note(edit self, at: Int, what: Str) {
+  time = "{((8 + @now / 60) % 24).zero_pad(2)}:{(@now % 60).zero_pad(2)} UTC"
+  @pots[at].notes.push(Note { pot: at, count: @note_count, line: "{time} #{at + 1} {what}" })
+  @note_count += 1
+}
+
+fn Model.add(edit self, take pot: Pot, what: Str) {
+  @pots.push(pot)
+  @note(@pots.size - 1, what)
+}
 
 fn Pot.all_read(self, is_good: fn(Celsius) -> Bool) -> Bool {
   @helpings.all(it => it.reading is some(reading) and is_good(reading))
@@ -74,14 +97,19 @@ fn next_stages(stage: Str) -> List<Text> {
 
 fn Model.open(edit self, portions: Int) {
   helping = Helping { opened: @now, began: @now, checked: @now }
-  @pots.push(Pot { portions, stage: "cooking", helpings: [helping] })
+  @add(Pot { portions, stage: "cooking", helpings: [helping] }, "opened as {portions} portion")
 }
 
 fn Model.measure(edit self, at: Int, reading: Celsius) -> Bool {
   if @pots[at].fate is not :usable { return false }
   has_lapsed = (@pots[at].stage == "hot" and reading < @rules.hot.at_least_celsius)
     or (@pots[at].stage == "cold" and reading > @rules.cold.at_most_celsius)
-  if has_lapsed { @pots[at].stage = "serving" }
+  @note(at, "measured {reading.text().without_trailing_zeros()}C")
+  if has_lapsed {
+    @note(at, "wasn't kept {@pots[at].stage},")
+    @pots[at].stage = "serving"
+  }
+
   for edit helping in @pots[at].helpings {
     if has_lapsed { helping.began = helping.checked }
     helping.checked = @now
@@ -97,6 +125,7 @@ fn Model.move(edit self, at: Int, to: Str) -> Bool {
   if not @is_fresh(pot) or not @is_at_temperature(pot) { return false }
   if to == "cooling" and pot.helpings.any(it => it.coolings >= @rules.max_coolings) { return false }
 
+  @note(at, "moved to {to}")
   @pots[at].stage = to
   for edit helping in @pots[at].helpings {
     helping.began = helping.checked
@@ -111,7 +140,11 @@ fn Model.move(edit self, at: Int, to: Str) -> Bool {
 
 fn Model.split(edit self, at: Int, sizes: [Int]) -> Bool {
   if @pots[at].fate is not :usable or sizes.sum() != @pots[at].portions { return false }
-  for size in sizes { @pots.push(Pot { ..@pots[at], portions: size }) }
+  @note(at, "split into #{@pots.size + 1} to #{@pots.size + sizes.size}")
+  for size in sizes {
+    @add(Pot { ..@pots[at], portions: size }, "made from #{at + 1} as {size} portion")
+  }
+
   @pots[at].fate = :gone
   true
 }
@@ -127,20 +160,67 @@ fn Model.mix(edit self, parts: [Int]) -> Bool {
 
   needs_reading = mixture.stage[..] is "hot" | "cooling" | "cold"
   if (needs_reading and not @is_fresh(mixture)) or @ends(mixture) <= @now { return false }
-  for at in parts { @pots[at].fate = :gone }
-  @pots.push(mixture)
+  for at in parts {
+    @pots[at].fate = :gone
+    @note(at, "mixed into #{@pots.size + 1}")
+    for note in @pots[at].notes { mixture.notes.push_unique(note) }
+  }
+
+  names = parts.map(at => "#{at + 1}").join(" + ")
+  @add(mixture, "made from {names} as {mixture.portions} portion")
   true
 }
 
-fn Model.end_if(edit self, is_allowed: Bool, at: Int, fate: Fate) -> Bool {
-  if is_allowed { @pots[at].fate = fate }
-  is_allowed
+fn Model.end_if(edit self, is_allowed: Bool, at: Int, fate: Fate, what: Str) -> Bool {
+  if not is_allowed { return false }
+  @pots[at].fate = fate
+  @note(at, what)
+  true
 }
 
 fn Model.mark_expired(edit self) {
   for at in 0..@pots.size {
-    if @pots[at].fate is :usable and @ends(@pots[at]) <= @now { @pots[at].fate = :marked }
+    has_run_out = @pots[at].fate is :usable and @ends(@pots[at]) <= @now
+    _ = @end_if(has_run_out, at, :marked, "marked for DISCARD, as its")
   }
+}
+
+// The first word of the heading that the board has this pot under.
+fn Model.heading(self, pot: Pot) -> Text {
+  if pot.fate is :marked { return "DISCARD" }
+  interval = match pot.stage[..] {
+    "cooking" => @rules.cooking.check_every_minutes
+    "hot" => @rules.hot.check_every_minutes
+    "cooling" => @rules.cooling.check_every_minutes
+    "cold" => @rules.cold.check_every_minutes
+    "reheating" => @rules.reheating.check_every_minutes
+    else => return "SERVE"
+  }
+
+  is_overdue = pot.helpings.any(it => it.checked + interval <= @now)
+  is_near_limit = @ends(pot) <= @now + @rules.fresh_reading_minutes
+  match (pot.stage[..] is "hot" | "cold", @is_at_temperature(pot)) {
+    (true, true) => if is_overdue { "CHECK" } else { "SERVE" }
+    (true, false) => "CHECK"
+    (false, true) => if @is_fresh(pot) { "MOVE" } else { "CHECK" }
+    (false, false) => if is_overdue or is_near_limit { "CHECK" } else { "WAIT" }
+  }
+}
+
+// How each line of the board begins.
+fn Model.board(self) -> List<Text> {
+  on_hand = List.filled_by(@pots.size, at => at).filter(at => @pots[at].fate is not :gone)
+  var lines = List<Text>()
+  for heading in ["DISCARD", "CHECK", "MOVE", "SERVE", "WAIT"] {
+    listed = on_hand.filter(at => @heading(@pots[at]) == heading)
+    if not listed.is_empty() { lines.push(heading) }
+    for at in listed.sorted_by(at => (@ends(@pots[at]), at)) {
+      lines.push("  #{at + 1} stew, {@pots[at].portions} portion")
+    }
+  }
+
+  portions = on_hand.sum(at => @pots[at].portions).with_commas()
+  lines + ["OK {on_hand.size.with_noun("batch", "batches")} on hand, {portions} portion"]
 }
 
 // ## Drawn rules
@@ -224,6 +304,32 @@ fn Run.send(edit self, line: Str, is_allowed: Bool) {
     time_left = batch.food.deadline(@model.rules).at - @cook.kitchen.now
     expect time_left == (@model.ends(pot) - @model.now) * 1m
   }
+}
+
+fn expect_beginnings(lines: [Text], beginnings: [Text]) {
+  expect lines.size == beginnings.size
+  for at, line in lines {
+    expect line.first_bytes(beginnings[at].size) == beginnings[at]
+  }
+}
+
+fn Run.check_board(edit self) {
+  expect_beginnings(@cook.send("BOARD").lines().map(line => "{line}"), @model.board())
+}
+
+// A drawn history seldom fills a page, so this also reads a short stretch from inside it.
+fn Run.check_history(edit self, at: Int) {
+  notes = @model.pots[at].notes.sorted_by(note => (note.pot, note.count))
+  reply = @cook.send("HISTORY {at + 1}")
+  listed = reply.lines().filter(line => line.contains("UTC")).map(line => "{line[13..]}")
+  expect_beginnings(listed, notes.last_items(200).map(note => note.line))
+
+  (skipped, count) = (@rng.below(notes.size + 2), @rng.below(12))
+  stretch = @cook.kitchen.history(units.BatchId(at + 1), skipped, count)
+  expect_beginnings(
+    stretch.map(((id, entry)) => "{wording.entry(id, entry)[11..]}"),
+    notes.first_items(max(notes.size - skipped, 0)).last_items(count).map(note => note.line),
+  )
 }
 
 // This is usually a usable pot, so that runs reach the later stages.
@@ -312,10 +418,19 @@ fn Run.step(edit self) {
     5..=23 => @move(at)
     24..=29 => @mix(at)
     30..=32 => @split(at)
-    33..=37 => @send("RELEASE {id} north", @model.end_if(fate is :usable and is_serving, at, :gone))
-    38 => @send("DISCARD {id} burnt", @model.end_if(fate is :usable, at, :marked))
-    else => @send("DUMPED {id}", @model.end_if(fate is :marked, at, :gone))
+    33..=37 => {
+      is_allowed = @model.end_if(fate is :usable and is_serving, at, :gone, "released to north")
+      @send("RELEASE {id} north", is_allowed)
+    }
+    38 => {
+      is_allowed = @model.end_if(fate is :usable, at, :marked, "marked for DISCARD, as a cook said")
+      @send("DISCARD {id} burnt", is_allowed)
+    }
+    else => @send("DUMPED {id}", @model.end_if(fate is :marked, at, :gone, "thrown out"))
   }
+
+  if @rng.below(3) == 0 { @check_board() }
+  if @rng.below(10) == 0 { @check_history(@pick()) }
 }
 
 test "the kitchen agrees with a model in which every helping keeps its own clocks" (seed: u32) {
