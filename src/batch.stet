@@ -89,6 +89,13 @@ pub fn Batch.split(
 
 pub data Numbered { id: BatchId, batch: Batch }
 
+// Whether the numbers rise, so that none comes twice.
+pub spec fn is_in_order(items: [Numbered]) -> Bool {
+  every j in 0..items.size {
+    every i in 0..j { items[i].id < items[j].id }
+  }
+}
+
 // Returns the mixture. Follow this with `after_mixing` on each of the parts.
 pub fn mix(parts: [Numbered], dish: Label, rules: HoldingRules, now: Moment) -> Batch {
   require not parts.is_empty()

@@ -16,11 +16,19 @@ pub table Advice | heading: Str {
 
 // This is for a batch that's on hand.
 pub fn advise(batch: Batch, rules: HoldingRules, now: Moment) -> Advice {
-  claim (result is :discard)
-    == (batch.status is not :usable or now >= batch.food.deadline(rules).at)
-  claim if result is :serve {
-    batch.food.stage is :hot | :cold | :serving and batch.food.is_on_target(rules)
-  }
+  spec is_good = batch.status is :usable and now < batch.food.deadline(rules).at
+  spec is_ready = batch.food.stage is :hot | :cold | :serving
+  spec is_on_target = batch.food.is_on_target(rules)
+  spec is_overdue = is_check_overdue(batch.food, rules, now)
+  spec has_time = now + rules.fresh_reading_minutes * 1m < batch.food.deadline(rules).at
+
+  // A batch that gets none of these is to be checked.
+  claim (result is :discard) == not is_good
+  claim (result is :serve) == (is_good and is_ready and is_on_target and not is_overdue)
+  claim (result is :move_on)
+    == (is_good and not is_ready and is_on_target and batch.food.has_fresh_reading(rules, now))
+  claim (result is :wait)
+    == (is_good and not is_ready and not is_on_target and not is_overdue and has_time)
 
   food = batch.food
   time_left = food.deadline(rules).at - now
@@ -38,6 +46,18 @@ pub fn advise(batch: Batch, rules: HoldingRules, now: Moment) -> Advice {
       // Without a last reading before its deadline, good food would be lost.
       if is_due or time_left <= rules.fresh_reading_minutes * 1m { :check } else { :wait }
     }
+  }
+}
+
+// The checks as the kitchen's rules state them, for claims.
+spec fn is_check_overdue(food: Food, rules: HoldingRules, now: Moment) -> Bool {
+  match food.stage {
+    :cooking => now >= food.checked + rules.cooking.check_every_minutes * 1m
+    :hot => now >= food.checked + rules.hot.check_every_minutes * 1m
+    :cooling => now >= food.checked + rules.cooling.check_every_minutes * 1m
+    :cold => now >= food.checked + rules.cold.check_every_minutes * 1m
+    :reheating => now >= food.checked + rules.reheating.check_every_minutes * 1m
+    :serving => false
   }
 }
 
@@ -59,13 +79,25 @@ pub fn section(
   rules: HoldingRules,
   now: Moment,
 ) -> List<Numbered> {
-  claim every item in result { advise(item.batch, rules, now) == advice }
+  claim every item in result {
+    advise(item.batch, rules, now) == advice and on_hand.has(item)
+  }
+
   claim every item in on_hand {
     if advise(item.batch, rules, now) == advice { result.has(item) }
   }
 
   claim every i in 1..result.size {
     result[i - 1].batch.food.deadline(rules).at <= result[i].batch.food.deadline(rules).at
+  }
+
+  // No batch is listed twice, and ties go by number.
+  claim if batch.is_in_order(on_hand) { result.all_distinct(item => item.id) }
+  claim if batch.is_in_order(on_hand) {
+    every i in 1..result.size {
+      result[i - 1].batch.food.deadline(rules).at < result[i].batch.food.deadline(rules).at
+        or result[i - 1].id < result[i].id
+    }
   }
 
   on_hand

@@ -129,11 +129,22 @@ fn Target.is_met_by(self, temperature: Celsius?) -> Bool {
 }
 
 pub fn Food.is_on_target(self, rules: HoldingRules) -> Bool {
+  claim result == match (@stage, @temperature) {
+    (:serving, _) => true
+    (_, none) => false
+    (:cooking, some(reading)) => reading >= rules.cooking.reach_celsius
+    (:hot, some(reading)) => reading >= rules.hot.at_least_celsius
+    (:cooling | :cold, some(reading)) => reading <= rules.cold.at_most_celsius
+    (:reheating, some(reading)) => reading >= rules.reheating.reach_celsius
+  }
+
   wanted = target(@stage, rules) else return true
   wanted.is_met_by(@temperature)
 }
 
 pub fn Food.has_fresh_reading(self, rules: HoldingRules, now: Moment) -> Bool {
+  claim result == (@temperature is not none and now <= @checked + rules.fresh_reading_minutes * 1m)
+
   @temperature is not none and now - @checked <= rules.fresh_reading_minutes * 1m
 }
 

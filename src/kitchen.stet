@@ -12,11 +12,11 @@ pub const max_on_hand = 5_000
 const clock_tolerance = 1m
 
 // A batch is kept for its history after it has left, so those on hand have an index.
-data BatchIndexes { on_hand: store.Index<BatchId> }
+data BatchIndexes { is_on_hand: store.Index<Bool> }
 
 BatchIndexes is store.Indexes<BatchId, Batch> {
-  fn add_keys(edit self, id: BatchId, batch: Batch) {
-    if batch.is_on_hand() { @on_hand.add(id) }
+  fn add_keys(edit self, _id: BatchId, batch: Batch) {
+    if batch.is_on_hand() { @is_on_hand.add(true) }
   }
 }
 
@@ -116,9 +116,25 @@ pub fn Kitchen.holding_rules(self) -> HoldingRules {
 
 pub fn Kitchen.batch(self, id: BatchId) -> Batch { @batches.get(id) else fail Refusal.missing(id) }
 
+pub spec fn Kitchen.has_on_hand(self, id: BatchId) -> Bool {
+  @batches.row(id) is some(batch) and batch.is_on_hand()
+}
+
 // The batches that are in the kitchen, in order of their numbers.
 pub fn Kitchen.on_hand(self) -> List<Numbered> {
-  @batches.all_by(it => it.on_hand).to_list().map(((id, batch)) => Numbered { id, batch })
+  claim batch.is_in_order(result)
+  claim every item in result {
+    @has_on_hand(item.id) and @batches.row(item.id) == item.batch
+  }
+
+  claim every id: BatchId {
+    if @has_on_hand(id) { result.any(item => item.id == id) }
+  }
+
+  @batches
+    .all_with_key(it => it.is_on_hand, true)
+    .to_list()
+    .map(((id, batch)) => Numbered { id, batch })
 }
 
 // ## Time
@@ -134,7 +150,7 @@ pub fn Kitchen.catch_up(edit self, wall: Moment, reached: Moment = Moment.epoch(
 
   @now = max(@time_at(wall), reached)
   @wall = wall
-  for id in @batches.all_by(it => it.on_hand).keys() { @mark_if_expired(id) }
+  for id in @batches.all_with_key(it => it.is_on_hand, true).keys() { @mark_if_expired(id) }
 }
 
 fn Kitchen.mark_if_expired(edit self, id: BatchId) {
@@ -286,7 +302,9 @@ fn Kitchen.add_child(edit self, take batch: Batch) -> BatchId {
 }
 
 fn Kitchen.check_room(self, added: Int) {
-  if @batches.all_by(it => it.on_hand).count() + added > max_on_hand { fail Refusal.full }
+  if @batches.all_with_key(it => it.is_on_hand, true).count() + added > max_on_hand {
+    fail Refusal.full
+  }
 }
 
 // Saves a batch whose status has changed.
