@@ -4,7 +4,7 @@ part kitchen_history, kitchen_rules
 import server/saved_state
 import server/store
 import ./batch { Batch, Numbered }
-import ./food { Stage }
+import ./food { Food, Stage }
 import ./history { Entry, Event }
 import ./holding { HoldingRules }
 import ./refusal { Refusal }
@@ -76,8 +76,8 @@ pub fn Kitchen.time_at(self, wall: Moment) -> Moment { @now + max(wall - @wall, 
 // Moves the time on, and marks the batches that have run out of it. Call this before each step.
 // `reached` is a time that's known to have come, whatever the machine's clock says.
 pub fn Kitchen.catch_up(edit self, wall: Moment, reached: Moment = Moment.epoch()) {
-  claim @follows(old self)
-  claim @now >= reached
+  claim @follows(old self) and @has_only_marked(old self)
+  claim @now >= reached and @rules_in_force == old @rules_in_force
 
   @now = max(@time_at(wall), reached)
   @wall = wall
@@ -161,7 +161,7 @@ pub fn Kitchen.split(edit self, id: BatchId, sizes: [Portions]) -> List<BatchId>
 
   var ids = List<BatchId>()
   for done, piece in pieces {
-    invariant @keeps_records(old self)
+    invariant @keeps_records(old self) and @keeps_food_safe(old self)
     invariant @portions_add_up(old self, pieces[done..].sum(each => each.portions))
     invariant ids.size == done and every i in 0..done { @batches.row(ids[i]) == pieces[i] }
 
@@ -192,7 +192,7 @@ pub fn Kitchen.mix(edit self, ids: BatchIds, dish: Label) -> BatchId {
   mixture = batch.mix(parts, dish, @holding_rules(), @now)
   into = @next_id()
   for done, part in parts {
-    invariant @keeps_records(old self)
+    invariant @keeps_records(old self) and @keeps_food_safe(old self)
     invariant @portions_add_up(old self, parts[..done].sum(each => each.batch.portions))
     invariant every i in done..parts.size { @batches.row(parts[i].id) == parts[i].batch }
 

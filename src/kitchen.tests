@@ -44,3 +44,62 @@ test "time can't go back" {
   expect is_allowed([], kitchen => kitchen.catch_up(Moment.epoch()))
   expect not is_allowed([], kitchen => { kitchen.now -= 1s })
 }
+
+const serving: List<Str> = ["OPEN 9 rice", "TEMP 1 90", "STAGE 1 serving"]
+
+test "food can't be given new clocks" {
+  expect is_allowed(["OPEN 9 rice"], kitchen => { kitchen.now += 1h })
+  expect not is_allowed(["OPEN 9 rice"], kitchen => {
+    kitchen.now += 1h
+    start_over(edit kitchen)
+  })
+}
+
+// Replaces the first batch with the second, as a slip with their numbers might.
+fn swap_in_second(edit kitchen: Kitchen) { kitchen.batches.put(first, kitchen.batch(BatchId(2))) }
+
+test "a batch can't skip a stage, or turn into another dish" {
+  raw: List<Str> = ["OPEN 9 rice", "OPEN 9 rice", "TEMP 2 90", "STAGE 2 serving"]
+  expect not is_allowed(raw, swap_in_second)
+  expect not is_allowed(raw + ["TEMP 1 73.9"], swap_in_second)
+  expect is_allowed(raw + ["TEMP 1 90"], swap_in_second)
+  expect not is_allowed(["OPEN 9 rice", "OPEN 9 soup"], swap_in_second)
+}
+
+test "a step can't go by other rules than those in force" {
+  rules = samples.example_rules()
+  lax = HoldingRules {
+    ..rules,
+    cooking: holding.HeatingRule { ..rules.cooking, reach_celsius: 60 },
+  }
+
+  expect not is_allowed(["OPEN 9 rice", "TEMP 1 60"], kitchen => {
+    kitchen.rules_in_force = lax
+    kitchen.move(first, :serving)
+  })
+}
+
+test "a step can't rest on a stale reading, or be taken once the time has run out" {
+  expect is_allowed(["OPEN 9 rice", "TEMP 1 90"], kitchen => {
+    kitchen.move(first, :serving)
+    kitchen.now += 15m
+  })
+
+  expect not is_allowed(["OPEN 9 rice", "TEMP 1 90"], kitchen => {
+    kitchen.move(first, :serving)
+    kitchen.now += 15m + 1ms
+  })
+
+  late = each(-1ms, 0s)
+  expect (late < 0s) == is_allowed(serving, kitchen => {
+    kitchen.release(first, "north")
+    kitchen.now += 4h + late
+  })
+}
+
+test "food that isn't serving can't be released" {
+  expect not is_allowed(["OPEN 9 rice", "TEMP 1 90"], kitchen => {
+    kitchen.move(first, :serving)
+    kitchen.release(first, "north")
+  })
+}

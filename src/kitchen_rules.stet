@@ -27,6 +27,22 @@ pub Kitchen is saved_state.Stored {
     kept_portions =
       tx.keeps_rule("every portion is on hand, released or thrown out", gained == opened)
     proved require kept_portions
+
+    steps_are_fair = after.batches.all_changes(before.batches, (_, was, now) => {
+      is_fair_step(was, now, before.rules_in_force, after.now)
+    })
+
+    kept_steps_are_fair =
+      tx.keeps_rule("food takes only the steps that the holding rules allow", steps_are_fair)
+    proved require kept_steps_are_fair
+
+    releases_are_fair = after.batches.all_changes(before.batches, (_, was, now) => {
+      is_fair_release(was, now, before.rules_in_force, after.now)
+    })
+
+    kept_releases_are_fair =
+      tx.keeps_rule("only food that's serving and has time left is released", releases_are_fair)
+    proved require kept_releases_are_fair
   }
 }
 
@@ -43,9 +59,94 @@ fn keeps_mark(was: Batch?, now: Batch?) -> Bool {
   }
 }
 
+// These say again what a step may do to food, and don't call the steps, so as not to share a slip.
+fn is_fair_step(earlier: Batch?, later: Batch?, in_force: HoldingRules?, time: Moment) -> Bool {
+  was = earlier else return true
+  now = later else return false
+  if now.dish != was.dish or now.portions != was.portions or now.parents != was.parents {
+    return false
+  }
+
+  if now.food == was.food { return true }
+  rules = in_force else return false
+  is_good(was, rules, time)
+    and now.food.opened == was.food.opened
+    and (is_reading(was.food, now.food, rules, time) or is_move(was.food, now.food, rules, time))
+}
+
+fn is_good(batch: Batch, rules: HoldingRules, time: Moment) -> Bool {
+  batch.status is :usable and time < batch.food.deadline(rules).at
+}
+
+fn is_reading(was: Food, now: Food, rules: HoldingRules, time: Moment) -> Bool {
+  reading = now.temperature else return false
+  has_lapsed = (was.stage is :hot and reading < rules.hot.at_least_celsius)
+    or (was.stage is :cold and reading > rules.cold.at_most_celsius)
+  now.checked == time
+    and now.stage == (if has_lapsed { :serving } else { was.stage })
+    and now.stage_began == (if has_lapsed { was.checked } else { was.stage_began })
+    and now.hot_since == was.hot_since
+    and now.coolings == was.coolings
+}
+
+fn is_move(was: Food, now: Food, rules: HoldingRules, time: Moment) -> Bool {
+  is_cooled = now.stage is :cooling
+  keeps_hot_clock = match now.stage {
+    :hot => now.hot_since == was.checked
+    :serving => now.hot_since == was.hot_since
+    :cooking | :cooling | :cold | :reheating => now.hot_since is none
+  }
+
+  food.may_follow(was.stage, now.stage)
+    and was.is_on_target(rules)
+    and was.has_fresh_reading(rules, time)
+    and now.temperature == was.temperature
+    and now.checked == was.checked
+    and now.stage_began == was.checked
+    and keeps_hot_clock
+    and Int(now.coolings) == Int(was.coolings) + Int(is_cooled)
+    and (not is_cooled or now.coolings <= rules.max_coolings)
+}
+
+fn is_fair_release(earlier: Batch?, later: Batch?, in_force: HoldingRules?, time: Moment) -> Bool {
+  now = later else return true
+  :released(_, deadline) = now.status else return true
+  was = earlier else return false
+  if was.status is :released(_, _) { return true }
+  rules = in_force else return false
+  is_good(was, rules, time)
+    and was.food.stage is :serving
+    and now.food == was.food
+    and deadline == was.food.deadline(rules)
+}
+
+// ## The rules as claims
+
 // The rules above as one claim, which lets each step be proved by itself.
 pub spec fn Kitchen.follows(self, before: Kitchen) -> Bool {
-  @keeps_records(before) and @portions_add_up(before, in_transit: 0)
+  @keeps_records(before) and @portions_add_up(before, in_transit: 0) and @keeps_food_safe(before)
+}
+
+spec fn Kitchen.keeps_food_safe(self, before: Kitchen) -> Bool {
+  every id: BatchId {
+    is_fair_step(before.batches.row(id), @batches.row(id), before.rules_in_force, @now)
+      and is_fair_release(before.batches.row(id), @batches.row(id), before.rules_in_force, @now)
+  }
+}
+
+// Whether all that has happened to the batches since `before` is that some were marked.
+pub spec fn Kitchen.has_only_marked(self, before: Kitchen) -> Bool {
+  every id: BatchId { is_same_or_marked(before.batches.row(id), @batches.row(id)) }
+}
+
+spec fn is_same_or_marked(earlier: Batch?, later: Batch?) -> Bool {
+  was = earlier else return later is none
+  now = later else return false
+  now.dish == was.dish
+    and now.portions == was.portions
+    and now.parents == was.parents
+    and now.food == was.food
+    and (now.status == was.status or (was.status is :usable and now.status is :marked(_)))
 }
 
 spec fn Kitchen.keeps_records(self, before: Kitchen) -> Bool {
