@@ -77,7 +77,16 @@ pub fn Batch.split(
   claim if succeeds { result.1.sum(piece => piece.portions) == @portions }
   claim if succeeds { result.1.map(piece => piece.portions) == sizes }
   claim if succeeds {
-    every piece in result.1 { piece.food == @food and piece.parents == [id] }
+    every piece in result.1 {
+      piece.food == @food
+        and piece.parents == [id]
+        and piece.dish == @dish
+        and piece.status is :usable
+    }
+  }
+
+  claim if succeeds {
+    result.0.status is :split(from, to) and from == first and Int(to) == Int(first) + sizes.size - 1
   }
 
   @check_usable(rules, now)

@@ -258,7 +258,7 @@ fn worse_reading(stage: Stage, a: Celsius?, b: Celsius?) -> Celsius? {
 // A mixture starts out no better than each of its parts. These lemmas show that it then has no more
 // time left than that part, and stays no better through any readings and moves that follow.
 
-pub spec fn Food.is_no_better_than(self, part: Food, rules: HoldingRules) -> Bool {
+pub fn Food.is_no_better_than(self, part: Food, rules: HoldingRules) -> Bool {
   @stage == part.stage
     and @opened <= part.opened
     and @stage_began <= part.stage_began

@@ -145,25 +145,38 @@ pub fn Kitchen.move(edit self, id: BatchId, to: Stage) {
 pub fn Kitchen.split(edit self, id: BatchId, sizes: [Portions]) -> List<BatchId> {
   claim if succeeds { @follows(old self) }
 
-  // Each saved piece has the portions that were asked for, and the pot's clocks and history.
+  // Each saved piece is usable, and has the portions that were asked for, and the pot's dish,
+  // clocks and history.
   claim if succeeds {
     result.size == sizes.size and (old @batches).row(id) is some(pot) and every i in 0..sizes.size {
       @batches.row(result[i]) is some(piece)
         and piece.portions == sizes[i]
+        and piece.status is :usable
+        and piece.dish == pot.dish
         and piece.food == pot.food
         and piece.parents == [id]
     }
   }
 
-  (emptied, pieces) = @batch(id).split(id, sizes, @next_id(), @holding_rules(), @now)
+  first = @next_id()
+  (emptied, pieces) = @batch(id).split(id, sizes, first, @holding_rules(), @now)
   @check_room(pieces.size - 1)
   @save_status(id, emptied)
+  spec pot_after = @batches.row(id)
 
   var ids = List<BatchId>()
   for done, piece in pieces {
     invariant @keeps_records(old self) and @keeps_food_safe(old self)
     invariant @portions_add_up(old self, pieces[done..].sum(each => each.portions))
-    invariant ids.size == done and every i in 0..done { @batches.row(ids[i]) == pieces[i] }
+    invariant ids.size == done and every i in 0..done { Int(ids[i]) == Int(first) + i }
+    invariant @batches.count_in(:all) == Int(first) - 1 + done and @batches.row(id) == pot_after
+    invariant every other: BatchId {
+      if Int(first) <= Int(other) < Int(first) + done {
+        (old @batches).row(other) is none and @batches.row(other) == pieces[Int(other) - Int(first)]
+      } else {
+        other == id or @batches.row(other) == (old @batches).row(other)
+      }
+    }
 
     ids.push(@add_child(piece))
   }
@@ -191,16 +204,53 @@ pub fn Kitchen.mix(edit self, ids: BatchIds, dish: Label) -> BatchId {
   parts = ids.map(id => Numbered { id, batch: @batch(id) })
   mixture = batch.mix(parts, dish, @holding_rules(), @now)
   into = @next_id()
+  @empty_parts(parts, into)
+  prove @portions_add_up(old self, mixture.portions)
+  prove every id in ids {
+    (old @batches).row(id) is some(was)
+      and @batches.row(id) is some(now)
+      and now.status == :mixed(into)
+      and was.status is :usable
+      and @rules_in_force is some(rules)
+      and is_good(was, rules, @now)
+      and mixture.food.is_no_better_than(was.food, rules)
+  }
+
+  prove mixture.parents == ids
+  added = @add_child(mixture)
+  prove added == into
+  prove @is_fair_start(old self, into, @batches.row(into))
+  prove every id in ids { @has_new_child(old self, id, into) }
+  prove @keeps_descent(old self)
+  added
+}
+
+// Saves that each of the parts has been mixed.
+fn Kitchen.empty_parts(edit self, parts: [Numbered], into: BatchId) {
+  proved require parts.all_distinct(part => part.id)
+  proved require every part in parts { @batches.row(part.id) == part.batch }
+  claim if succeeds { @has_emptied(old self, parts, into) }
+
   for done, part in parts {
-    invariant @keeps_records(old self) and @keeps_food_safe(old self)
-    invariant @portions_add_up(old self, parts[..done].sum(each => each.batch.portions))
+    invariant @has_emptied(old self, parts[..done], into)
     invariant every i in done..parts.size { @batches.row(parts[i].id) == parts[i].batch }
 
     @save_status(part.id, part.batch.after_mixing(into))
   }
+}
 
-  prove @portions_add_up(old self, mixture.portions)
-  @add_child(mixture)
+spec fn Kitchen.has_emptied(self, before: Kitchen, parts: [Numbered], into: BatchId) -> Bool {
+  are_mixed = every part in parts { @batches.row(part.id)?.status == some(:mixed(into)) }
+  keeps_others = every other: BatchId {
+    parts.any(part => part.id == other) or @batches.row(other) == before.batches.row(other)
+  }
+
+  are_mixed
+    and keeps_others
+    and @batches.count_in(:all) == before.batches.count_in(:all)
+    and @keeps_records(before)
+    and @keeps_food_safe(before)
+    and @portions_add_up(before, parts.sum(part => part.batch.portions))
 }
 
 pub fn Kitchen.release(edit self, id: BatchId, shelter: Label) {

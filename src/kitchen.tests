@@ -7,6 +7,10 @@ const first = BatchId(1)
 fn is_allowed(lines: [Str], make_edit: fn(edit Kitchen) fails Refusal) -> Bool {
   var cook = Terminal()
   cook.run(lines)
+  allows(cook, make_edit)
+}
+
+fn allows(cook: Terminal, make_edit: fn(edit Kitchen) fails Refusal) -> Bool {
   var after = copy cook.kitchen, tx = saved_state.fake_tx("", cook.wall)
   make_edit(edit after)
   saved_state.run_rules(cook.kitchen, after, edit tx)
@@ -102,4 +106,53 @@ test "food that isn't serving can't be released" {
     kitchen.move(first, :serving)
     kitchen.release(first, "north")
   })
+}
+
+test "a new batch can't start out cooked" {
+  expect is_allowed(serving, kitchen => { _ = kitchen.open("rice", 9) })
+  expect not is_allowed(serving, kitchen => {
+    id = kitchen.open("rice", 9)
+    kitchen.batches.put(id, kitchen.batch(first))
+  })
+}
+
+// The first pot has been cooking for an hour, and the others have just been opened.
+fn old_and_fresh_pots() -> Terminal {
+  var cook = Terminal()
+  cook.run(["OPEN 9 rice"])
+  cook.wait(1h)
+  cook.run(["OPEN 9 rice", "OPEN 9 rice"])
+  cook
+}
+
+// Mixes the old pot with a fresh one, but makes the mixture from `names`, with the food of `foods`.
+fn mix_carelessly(edit kitchen: Kitchen, names: [Int], foods: [Int]) {
+  parts =
+    [0, 1].map(i => Numbered { id: BatchId(names[i]), batch: kitchen.batch(BatchId(foods[i])) })
+  mixture = batch.mix(parts, "rice", kitchen.holding_rules(), kitchen.now)
+  into = kitchen.mix([first, BatchId(2)], "rice")
+  kitchen.batches.put(into, mixture)
+}
+
+test "a mixture can't leave out a part, or that part's clocks" {
+  cook = old_and_fresh_pots()
+  expect allows(cook, kitchen => mix_carelessly(edit kitchen, [1, 2], [1, 2]))
+  expect not allows(cook, kitchen => mix_carelessly(edit kitchen, [1, 2], [3, 2]))
+  expect not allows(cook, kitchen => mix_carelessly(edit kitchen, [2, 2], [2, 2]))
+}
+
+// Splits the old pot, but saves its first piece as a piece of `name`, with the food of `source`.
+fn split_carelessly(edit kitchen: Kitchen, name: Int, source: Int) {
+  rules = kitchen.holding_rules()
+  (_, pieces) =
+    kitchen.batch(BatchId(source)).split(BatchId(name), [4, 5], first, rules, kitchen.now)
+  ids = kitchen.split(first, [4, 5])
+  kitchen.batches.put(ids[0], pieces[0])
+}
+
+test "a piece has its own pot's clocks and history" {
+  cook = old_and_fresh_pots()
+  expect allows(cook, kitchen => split_carelessly(edit kitchen, name: 1, source: 1))
+  expect not allows(cook, kitchen => split_carelessly(edit kitchen, name: 1, source: 2))
+  expect not allows(cook, kitchen => split_carelessly(edit kitchen, name: 2, source: 2))
 }

@@ -43,6 +43,22 @@ pub Kitchen is saved_state.Stored {
     kept_releases_are_fair =
       tx.keeps_rule("only food that's serving and has time left is released", releases_are_fair)
     proved require kept_releases_are_fair
+
+    starts_are_fair = after.batches.all_changes(before.batches, (id, was, now) => {
+      was is not none or after.is_fair_start(before, id, now)
+    })
+
+    kept_starts_are_fair =
+      tx.keeps_rule("a new batch is raw, or is no better than its parents", starts_are_fair)
+    proved require kept_starts_are_fair
+
+    parents_are_named = after.batches.all_changes(before.batches, (id, was, now) => {
+      after.names_parent(before, id, was, now)
+    })
+
+    kept_parents_are_named =
+      tx.keeps_rule("a batch that's split or mixed is named by what it became", parents_are_named)
+    proved require kept_parents_are_named
   }
 }
 
@@ -120,11 +136,57 @@ fn is_fair_release(earlier: Batch?, later: Batch?, in_force: HoldingRules?, time
     and deadline == was.food.deadline(rules)
 }
 
+fn Kitchen.is_fair_start(self, before: Kitchen, id: BatchId, later: Batch?) -> Bool {
+  now = later else return true
+  if now.status is not :usable { return false }
+  if now.parents.is_empty() {
+    return now.food.stage is :cooking and now.food.temperature is none and now.food.opened == @now
+  }
+
+  rules = before.rules_in_force else return false
+  now.parents.all(parent => {
+    before.batches.get(parent) is some(was)
+      and is_good(was, rules, @now)
+      and match @batches.get(parent)?.status {
+        some(:split(first, last)) =>
+          first <= id <= last and now.food == was.food and now.dish == was.dish
+        some(:mixed(into)) => into == id and now.food.is_no_better_than(was.food, rules)
+        else => false
+      }
+  })
+}
+
+// Otherwise old food could go into a batch that didn't take on its clocks or its history.
+fn Kitchen.names_parent(self, before: Kitchen, id: BatchId, was: Batch?, now: Batch?) -> Bool {
+  if was?.status == now?.status { return true }
+  match now?.status {
+    some(:mixed(into)) => @has_new_child(before, id, into)
+    some(:split(first, last)) => every child in Int(first)..=Int(last) {
+      @has_new_child(before, id, BatchId(child))
+    }
+    else => true
+  }
+}
+
+fn Kitchen.has_new_child(self, before: Kitchen, parent: BatchId, child: BatchId) -> Bool {
+  not before.batches.has(child) and @batches.get(child) is some(batch) and batch.parents.has(parent)
+}
+
 // ## The rules as claims
 
 // The rules above as one claim, which lets each step be proved by itself.
 pub spec fn Kitchen.follows(self, before: Kitchen) -> Bool {
-  @keeps_records(before) and @portions_add_up(before, in_transit: 0) and @keeps_food_safe(before)
+  @keeps_records(before)
+    and @portions_add_up(before, in_transit: 0)
+    and @keeps_food_safe(before)
+    and @keeps_descent(before)
+}
+
+spec fn Kitchen.keeps_descent(self, before: Kitchen) -> Bool {
+  every id: BatchId {
+    (before.batches.row(id) is not none or @is_fair_start(before, id, @batches.row(id)))
+      and @names_parent(before, id, before.batches.row(id), @batches.row(id))
+  }
 }
 
 spec fn Kitchen.keeps_food_safe(self, before: Kitchen) -> Bool {
