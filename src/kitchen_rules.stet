@@ -59,6 +59,11 @@ pub Kitchen is saved_state.Stored {
     kept_parents_are_named =
       tx.keeps_rule("a batch that's split or mixed is named by what it became", parents_are_named)
     proved require kept_parents_are_named
+
+    // kitchen_life.stet builds on this.
+    if not tx.skips_proof {
+      proved require after.follows(before)
+    }
   }
 }
 

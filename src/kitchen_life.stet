@@ -1,0 +1,65 @@
+// What can never happen in a kitchen's whole life, given that each saved change keeps the rules.
+part of kitchen
+
+// Whether these are the states that a kitchen has saved, in order, since it had no batches.
+pub spec fn is_life(states: [Kitchen]) -> Bool {
+  states.size >= 1
+    and (every id: BatchId { states[0].batches.row(id) is none })
+    and every i in 1..states.size { states[i].follows(states[i - 1]) }
+}
+
+pub proof fn new_kitchen_begins_a_life() { claim is_life([Kitchen.new()]) }
+
+// Whether all of a batch's food has been cooked through. Either it was once cooking with a reading
+// at the temperature that the rules then asked for, or that's so of every batch that it came from.
+pub spec fn was_cooked(states: [Kitchen], id: BatchId) -> Bool {
+  kitchen = states.last() else return false
+  batch = kitchen.batches.row(id) else return false
+  earlier = states[..states.size - 1]
+  is_cooked_now = batch.food.stage is :cooking
+    and batch.food.temperature is some(reading)
+    and kitchen.rules_in_force is some(rules)
+    and reading >= rules.cooking.reach_celsius
+  has_cooked_parents = not batch.parents.is_empty()
+    and every parent in batch.parents { was_cooked(earlier, parent) }
+  is_cooked_now or has_cooked_parents or was_cooked(earlier, id)
+}
+
+// **Cooking.** No food gets past cooking, or is released, unless it was cooked through.
+pub proof fn only_cooked_food_is_released(states: [Kitchen], id: BatchId) {
+  require is_life(states)
+  decreases states.size
+
+  claim if states[states.size - 1].batches.row(id) is some(batch) {
+    (batch.food.stage is :cooking and batch.status is not :released(_, _)) or was_cooked(states, id)
+  }
+
+  if states.size >= 2 and states[states.size - 1].batches.row(id) is some(batch) {
+    earlier = states[..states.size - 1]
+    only_cooked_food_is_released(earlier, id)
+    prove every parent in batch.parents {
+      if earlier[earlier.size - 1].batches.row(parent) is some(was) {
+        was.food.stage is :cooking or was_cooked(earlier, parent)
+      }
+    } by {
+      only_cooked_food_is_released(earlier, parent)
+    }
+  }
+}
+
+// **Discarding.** Once a batch is marked, it's never released, and none of its food goes into a new
+// batch that could be.
+pub proof fn marked_food_is_never_released(states: [Kitchen], id: BatchId, at: Int, later: Int) {
+  require is_life(states), 0 <= at <= later < states.size
+  require states[at].batches.row(id)?.status is some(:marked(_))
+  decreases later
+
+  claim states[later].batches.row(id)?.status is some(:marked(_) | :dumped(_))
+  claim every other: BatchId {
+    if states[at].batches.row(other) is none and states[later].batches.row(other) is some(added) {
+      not added.parents.has(id)
+    }
+  }
+
+  if later > at { marked_food_is_never_released(states, id, at, later - 1) }
+}
