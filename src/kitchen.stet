@@ -81,10 +81,19 @@ pub fn Kitchen.catch_up(edit self, wall: Moment, reached: Moment = Moment.epoch(
 
   @now = max(@time_at(wall), reached)
   @wall = wall
-  for id in @batches.all_with_key(it => it.is_on_hand, true).keys() { @mark_if_expired(id) }
+  for id in @batches.all_with_key(it => it.is_on_hand, true).keys() {
+    invariant @keeps_records(old self) and @portions_add_up(old self, in_transit: 0)
+    invariant @has_only_marked(old self)
+
+    spec before = self
+    @mark_if_expired(id)
+    proof records_stay_kept(old self, before, self)
+  }
 }
 
 fn Kitchen.mark_if_expired(edit self, id: BatchId) {
+  claim @keeps_records(old self) and @has_only_marked(old self)
+
   batch = @batches.get(id) else panic("the id is that of a stored batch")
   if batch.after_expiry(@holding_rules(), @now) is some(marked) { @save_status(id, marked) }
 }
@@ -178,7 +187,9 @@ pub fn Kitchen.split(edit self, id: BatchId, sizes: [Portions]) -> List<BatchId>
       }
     }
 
+    spec before = self
     ids.push(@add_child(piece))
+    proof records_stay_kept(old self, before, self)
   }
 
   ids
@@ -217,7 +228,10 @@ pub fn Kitchen.mix(edit self, ids: BatchIds, dish: Label) -> BatchId {
   }
 
   prove mixture.parents == ids
+  spec emptied = self
   added = @add_child(mixture)
+  prove @keeps_records(emptied)
+  proof records_stay_kept(old self, emptied, self)
   prove added == into
   prove @is_fair_start(old self, into, @batches.row(into))
   prove every id in ids { @has_new_child(old self, id, into) }
@@ -276,6 +290,9 @@ fn Kitchen.next_id(self) -> BatchId { BatchId(@batches.size() + 1) }
 
 // Saves a batch that was made from others.
 fn Kitchen.add_child(edit self, take batch: Batch) -> BatchId {
+  proved require every parent in batch.parents { @batches.row(parent) is not none }
+  claim @keeps_records(old self)
+
   id = @next_id()
   @note(id, :taken_from(batch.parents, batch.dish, batch.portions))
   @batches.insert(id, batch)

@@ -1,116 +1,130 @@
-// These tests break each rule in `Kitchen.rules` on purpose, which the commands never do.
+// These tests break each rule in `Kitchen.rules` on purpose, which the commands never do. They name
+// the rule, so that one can't stand in for another that has stopped working.
 import ./samples { Terminal }
 
 const first = BatchId(1)
+const serving: List<Str> = ["OPEN 9 rice", "TEMP 1 90", "STAGE 1 serving"]
 
-// Returns whether the rules allow this edit, after these lines.
-fn is_allowed(lines: [Str], make_edit: fn(edit Kitchen) fails Refusal) -> Bool {
+const allowed = "allowed"
+const time_rule = "time never goes back"
+const mark_rule = "a batch that's marked for discard can only be thrown out"
+const gone_rule = "a batch that has left the kitchen never changes"
+const entry_rule = "an entry in a history is never changed or removed"
+const writing_rule = "each change to a batch adds to its history"
+const portion_rule = "every portion is on hand, released or thrown out"
+const step_rule = "food takes only the steps that the holding rules allow"
+const release_rule = "only food that's serving and has time left is released"
+const start_rule = "a new batch is raw, or is no better than its parents"
+const parent_rule = "a batch that's split or mixed is named by what it became"
+
+// Returns the first rule that this edit breaks, after these lines.
+fn verdict(lines: [Str], make_edit: fn(edit Kitchen) fails Refusal) -> Text {
   var cook = Terminal()
   cook.run(lines)
-  allows(cook, make_edit)
+  verdict_for(cook, make_edit)
 }
 
-fn allows(cook: Terminal, make_edit: fn(edit Kitchen) fails Refusal) -> Bool {
+fn verdict_for(cook: Terminal, make_edit: fn(edit Kitchen) fails Refusal) -> Text {
   var after = copy cook.kitchen, tx = saved_state.fake_tx("", cook.wall)
   make_edit(edit after)
   saved_state.run_rules(cook.kitchen, after, edit tx)
-  tx.broken_rule is none
+  if tx.broken_rule is some(rule) { "{rule.text()}" } else { allowed }
 }
 
 fn start_over(edit kitchen: Kitchen) {
-  kitchen.batches.put(first, Batch.open("rice", 9, kitchen.now))
+  kitchen.save_status(first, Batch.open("rice", 9, kitchen.now))
 }
 
 test "a mark can't be taken back" {
   marked: List<Str> = ["OPEN 9 rice", "DISCARD 1 burnt"]
-  expect is_allowed(marked, kitchen => kitchen.dump(first))
-  expect not is_allowed(marked, kitchen => start_over(edit kitchen))
-  expect not is_allowed(marked + ["DUMPED 1"], kitchen => start_over(edit kitchen))
+  expect verdict(marked, kitchen => kitchen.dump(first)) == allowed
+  expect verdict(marked, start_over) == mark_rule
+  expect verdict(marked + ["DUMPED 1"], start_over) == mark_rule
 }
 
 test "a released batch can't come back" {
-  released: List<Str> = ["OPEN 9 rice", "TEMP 1 90", "STAGE 1 serving", "RELEASE 1 north"]
-  expect not is_allowed(released, kitchen => start_over(edit kitchen))
+  expect verdict(serving + ["RELEASE 1 north"], start_over) == gone_rule
 }
 
 test "a history can grow, but can't be rewritten" {
-  expect is_allowed(["OPEN 9 rice"], kitchen => kitchen.record(first, 50))
-  expect not is_allowed(["OPEN 9 rice", "TEMP 1 50"], kitchen => kitchen.entries.remove((first, 1)))
+  expect verdict(["OPEN 9 rice"], kitchen => kitchen.record(first, 50)) == allowed
+  expect verdict(["OPEN 9 rice", "TEMP 1 50"], kitchen => kitchen.entries.remove((first, 1)))
+    == entry_rule
+}
+
+test "a step can't be left out of the history" {
+  expect writing_rule == verdict(["OPEN 9 rice"], kitchen => {
+    kitchen.record(first, 50)
+    kitchen.entries.remove((first, 1))
+  })
 }
 
 test "portions can't appear or vanish" {
-  expect is_allowed(["OPEN 9 rice"], kitchen => { _ = kitchen.split(first, [4, 5]) })
-  expect not is_allowed(["OPEN 9 rice"], kitchen => { _ = kitchen.add_child(kitchen.batch(first)) })
-  expect not is_allowed(["OPEN 10 rice"], kitchen => start_over(edit kitchen))
+  expect verdict(["OPEN 9 rice"], kitchen => { _ = kitchen.split(first, [4, 5]) }) == allowed
+  expect verdict(["OPEN 9 rice"], kitchen => { _ = kitchen.add_child(kitchen.batch(first)) })
+    == portion_rule
+  expect verdict(["OPEN 10 rice"], start_over) == portion_rule
 }
 
 test "time can't go back" {
-  expect is_allowed([], kitchen => kitchen.catch_up(Moment.epoch()))
-  expect not is_allowed([], kitchen => { kitchen.now -= 1s })
+  expect verdict([], kitchen => kitchen.catch_up(Moment.epoch())) == allowed
+  expect verdict([], kitchen => { kitchen.now -= 1s }) == time_rule
 }
 
-const serving: List<Str> = ["OPEN 9 rice", "TEMP 1 90", "STAGE 1 serving"]
-
 test "food can't be given new clocks" {
-  expect is_allowed(["OPEN 9 rice"], kitchen => { kitchen.now += 1h })
-  expect not is_allowed(["OPEN 9 rice"], kitchen => {
+  expect verdict(["OPEN 9 rice"], kitchen => { kitchen.now += 1h }) == allowed
+  expect step_rule == verdict(["OPEN 9 rice"], kitchen => {
     kitchen.now += 1h
     start_over(edit kitchen)
   })
 }
 
 // Replaces the first batch with the second, as a slip with their numbers might.
-fn swap_in_second(edit kitchen: Kitchen) { kitchen.batches.put(first, kitchen.batch(BatchId(2))) }
+fn swap_in_second(edit kitchen: Kitchen) { kitchen.save_status(first, kitchen.batch(BatchId(2))) }
 
 test "a batch can't skip a stage, or turn into another dish" {
   raw: List<Str> = ["OPEN 9 rice", "OPEN 9 rice", "TEMP 2 90", "STAGE 2 serving"]
-  expect not is_allowed(raw, swap_in_second)
-  expect not is_allowed(raw + ["TEMP 1 73.9"], swap_in_second)
-  expect is_allowed(raw + ["TEMP 1 90"], swap_in_second)
-  expect not is_allowed(["OPEN 9 rice", "OPEN 9 soup"], swap_in_second)
+  expect verdict(raw, swap_in_second) == step_rule
+  expect verdict(raw + ["TEMP 1 73.9"], swap_in_second) == step_rule
+  expect verdict(raw + ["TEMP 1 90"], swap_in_second) == allowed
+  expect verdict(["OPEN 9 rice", "OPEN 9 soup"], swap_in_second) == step_rule
 }
 
 test "a step can't go by other rules than those in force" {
   rules = samples.example_rules()
-  lax = HoldingRules {
-    ..rules,
-    cooking: holding.HeatingRule { ..rules.cooking, reach_celsius: 60 },
-  }
-
-  expect not is_allowed(["OPEN 9 rice", "TEMP 1 60"], kitchen => {
-    kitchen.rules_in_force = lax
+  cooking = holding.HeatingRule { ..rules.cooking, reach_celsius: 60 }
+  expect step_rule == verdict(["OPEN 9 rice", "TEMP 1 60"], kitchen => {
+    kitchen.rules_in_force = HoldingRules { ..rules, cooking }
     kitchen.move(first, :serving)
   })
 }
 
-test "a step can't rest on a stale reading, or be taken once the time has run out" {
-  expect is_allowed(["OPEN 9 rice", "TEMP 1 90"], kitchen => {
+test "a step can't rest on a stale reading" {
+  (age, expected) = each((15m, allowed), (15m + 1ms, step_rule))
+  expect expected == verdict(["OPEN 9 rice", "TEMP 1 90"], kitchen => {
     kitchen.move(first, :serving)
-    kitchen.now += 15m
+    kitchen.now += age
   })
+}
 
-  expect not is_allowed(["OPEN 9 rice", "TEMP 1 90"], kitchen => {
-    kitchen.move(first, :serving)
-    kitchen.now += 15m + 1ms
-  })
-
-  late = each(-1ms, 0s)
-  expect (late < 0s) == is_allowed(serving, kitchen => {
+test "food can't be released once its time has run out" {
+  (age, expected) = each((4h - 1ms, allowed), (4h, release_rule))
+  expect expected == verdict(serving, kitchen => {
     kitchen.release(first, "north")
-    kitchen.now += 4h + late
+    kitchen.now += age
   })
 }
 
-test "food that isn't serving can't be released" {
-  expect not is_allowed(["OPEN 9 rice", "TEMP 1 90"], kitchen => {
+test "food that wasn't serving can't be released" {
+  expect release_rule == verdict(["OPEN 9 rice", "TEMP 1 90"], kitchen => {
     kitchen.move(first, :serving)
     kitchen.release(first, "north")
   })
 }
 
 test "a new batch can't start out cooked" {
-  expect is_allowed(serving, kitchen => { _ = kitchen.open("rice", 9) })
-  expect not is_allowed(serving, kitchen => {
+  expect verdict(serving, kitchen => { _ = kitchen.open("rice", 9) }) == allowed
+  expect start_rule == verdict(serving, kitchen => {
     id = kitchen.open("rice", 9)
     kitchen.batches.put(id, kitchen.batch(first))
   })
@@ -136,9 +150,9 @@ fn mix_carelessly(edit kitchen: Kitchen, names: [Int], foods: [Int]) {
 
 test "a mixture can't leave out a part, or that part's clocks" {
   cook = old_and_fresh_pots()
-  expect allows(cook, kitchen => mix_carelessly(edit kitchen, [1, 2], [1, 2]))
-  expect not allows(cook, kitchen => mix_carelessly(edit kitchen, [1, 2], [3, 2]))
-  expect not allows(cook, kitchen => mix_carelessly(edit kitchen, [2, 2], [2, 2]))
+  expect verdict_for(cook, kitchen => mix_carelessly(edit kitchen, [1, 2], [1, 2])) == allowed
+  expect verdict_for(cook, kitchen => mix_carelessly(edit kitchen, [1, 2], [3, 2])) == start_rule
+  expect verdict_for(cook, kitchen => mix_carelessly(edit kitchen, [2, 2], [2, 2])) == parent_rule
 }
 
 // Splits the old pot, but saves its first piece as a piece of `name`, with the food of `source`.
@@ -152,7 +166,9 @@ fn split_carelessly(edit kitchen: Kitchen, name: Int, source: Int) {
 
 test "a piece has its own pot's clocks and history" {
   cook = old_and_fresh_pots()
-  expect allows(cook, kitchen => split_carelessly(edit kitchen, name: 1, source: 1))
-  expect not allows(cook, kitchen => split_carelessly(edit kitchen, name: 1, source: 2))
-  expect not allows(cook, kitchen => split_carelessly(edit kitchen, name: 2, source: 2))
+  expect verdict_for(cook, kitchen => split_carelessly(edit kitchen, name: 1, source: 1)) == allowed
+  expect verdict_for(cook, kitchen => split_carelessly(edit kitchen, name: 1, source: 2))
+    == start_rule
+  expect verdict_for(cook, kitchen => split_carelessly(edit kitchen, name: 2, source: 2))
+    == start_rule
 }

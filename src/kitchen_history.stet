@@ -209,3 +209,15 @@ proof fn Kitchen.ends_with_later(self, id: BatchId, low: BatchId, high: BatchId)
 
   if low < high { @ends_with_later(id, BatchId(Int(low) + 1), high) }
 }
+
+proof fn Kitchen.lists_entry(self, id: BatchId, key: (BatchId, Int), low: BatchId) {
+  require low < key.0, @comes_from(id, key.0), 0 <= key.1 < @entries.count_in(:under(key.0))
+  decreases Int(key.0) - Int(low)
+  claim @history_after(id, low).has(key)
+
+  if Int(low) + 1 < Int(key.0) {
+    @lists_entry(id, key, BatchId(Int(low) + 1))
+  } else {
+    prove @history_after(id, low)[key.1] == key
+  }
+}

@@ -1,10 +1,11 @@
 // What can never happen in a kitchen's whole life, given that each saved change keeps the rules.
 part of kitchen
 
-// Whether these are the states that a kitchen has saved, in order, since it had no batches.
+// Whether these are the states that a kitchen has saved, in order, since it was empty.
 pub spec fn is_life(states: [Kitchen]) -> Bool {
   states.size >= 1
     and (every id: BatchId { states[0].batches.row(id) is none })
+    and (every key: (BatchId, Int) { states[0].entries.row(key) is none })
     and every i in 1..states.size { states[i].follows(states[i - 1]) }
 }
 
@@ -44,6 +45,17 @@ pub proof fn only_cooked_food_is_released(states: [Kitchen], id: BatchId) {
     } by {
       only_cooked_food_is_released(earlier, parent)
     }
+
+    // Whatever has just left cooking had reached its temperature, or has parents that had.
+    spec before = earlier[earlier.size - 1]
+    spec after = states[states.size - 1]
+    if before.batches.row(id) is some(was) {
+      prove is_fair_step(was, batch, before.rules_in_force, after.now)
+        and is_fair_release(was, batch, before.rules_in_force, after.now)
+        and (batch.food.stage is :cooking or was_cooked(earlier, id))
+    } else {
+      prove after.is_fair_start(before, id, batch)
+    }
   }
 }
 
@@ -62,4 +74,39 @@ pub proof fn marked_food_is_never_released(states: [Kitchen], id: BatchId, at: I
   }
 
   if later > at { marked_food_is_never_released(states, id, at, later - 1) }
+}
+
+// **History.** An entry that was ever saved for a batch is in the history of each batch that was
+// split or mixed from it, just as it was written.
+pub proof fn no_entry_is_lost(states: [Kitchen], at: Int, key: (BatchId, Int), child: BatchId) {
+  require is_life(states), 0 <= at < states.size
+
+  spec kitchen = states[states.size - 1]
+
+  require states[at].entries.row(key) is not none
+  require kitchen.batches.row(child) is some(batch) and batch.parents.has(key.0)
+
+  claim kitchen.whole_history(child).has(key)
+  claim kitchen.entries.row(key) == states[at].entries.row(key)
+
+  stays_numbered(states, states.size - 1)
+  keeps_entry(states, key, at, states.size - 1)
+  prove kitchen.comes_from(key.0, key.0)
+  kitchen.lists_entry(child, key, BatchId(0))
+}
+
+proof fn stays_numbered(states: [Kitchen], at: Int) {
+  require is_life(states), 0 <= at < states.size
+  decreases at
+  claim states[at].is_numbered()
+
+  if at > 0 { stays_numbered(states, at - 1) }
+}
+
+proof fn keeps_entry(states: [Kitchen], key: (BatchId, Int), at: Int, later: Int) {
+  require is_life(states), 0 <= at <= later < states.size, states[at].entries.row(key) is not none
+  decreases later
+  claim states[later].entries.row(key) == states[at].entries.row(key)
+
+  if later > at { keeps_entry(states, key, at, later - 1) }
 }

@@ -22,6 +22,13 @@ pub Kitchen is saved_state.Stored {
       tx.keeps_rule("an entry in a history is never changed or removed", history_is_fixed)
     proved require kept_history_is_fixed
 
+    is_written_down = after.batches.all_changes(before.batches, (id, _, _) => {
+      after.entries.count_under(id) > before.entries.count_under(id)
+    })
+
+    kept_written_down = tx.keeps_rule("each change to a batch adds to its history", is_written_down)
+    proved require kept_written_down
+
     gained = after.batches.total_change(before.batches, batch => portions_held(batch))
     opened = i128(after.portions_opened) - i128(before.portions_opened)
     kept_portions =
@@ -231,7 +238,38 @@ spec fn Kitchen.keeps_records(self, before: Kitchen) -> Bool {
     }
   }
 
-  @now >= before.now and keeps_batches and keeps_entries
+  writes_changes = every id: BatchId {
+    added = @entries.count_in(:under(id)) - before.entries.count_in(:under(id))
+    added > 0 or (added == 0 and identical(@batches.row(id), before.batches.row(id)))
+  }
+
+  @now >= before.now
+    and keeps_batches
+    and keeps_entries
+    and writes_changes
+    and (not before.is_numbered() or @is_numbered())
+}
+
+proof fn records_stay_kept(first: Kitchen, second: Kitchen, third: Kitchen) {
+  require second.keeps_records(first), third.keeps_records(second)
+  claim third.keeps_records(first)
+}
+
+// Batches count from 1 and come after their parents, and each one's entries count from 0. Listing a
+// history relies on that.
+spec fn Kitchen.is_numbered(self) -> Bool {
+  numbers_batches = every id: BatchId {
+    if @batches.row(id) is some(batch) {
+      1 <= Int(id) <= @batches.count_in(:all)
+        and every parent in batch.parents { BatchId(0) < parent < id }
+    }
+  }
+
+  numbers_entries = every key: (BatchId, Int) {
+    if @entries.row(key) is not none { 0 <= key.1 < @entries.count_in(:under(key.0)) }
+  }
+
+  numbers_batches and numbers_entries
 }
 
 // Partway through a split or a mix, some portions have left one batch and not yet reached the next.
