@@ -127,6 +127,11 @@ pub fn mix(parts: [Numbered], dish: Label, rules: HoldingRules, now: Moment) -> 
     }
   }
 
+  // Nor can held or cooling food that has no fresh reading.
+  claim if succeeds and result.food.stage is :hot | :cooling | :cold {
+    every part in parts { part.batch.food.has_fresh_reading(rules, now) }
+  }
+
   claim if succeeds { result.portions == parts.sum(part => part.batch.portions) }
   claim if succeeds {
     result.status is :usable and result.parents == parts.map(part => part.id)

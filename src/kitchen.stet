@@ -79,11 +79,30 @@ pub fn Kitchen.catch_up(edit self, wall: Moment, reached: Moment = Moment.epoch(
   claim @follows(old self) and @has_only_marked(old self)
   claim @now >= reached and @rules_in_force == old @rules_in_force
 
+  // No time is lost, and a batch is left usable exactly when it has some left.
+  claim @now >= old @now + (wall - old @wall) and @wall == wall
+  claim every id: BatchId {
+    if (old @batches).row(id) is some(was)
+        and was.status is :usable
+        and @rules_in_force is some(rules) {
+      (@batches.row(id)?.status is some(:usable)) == (@now < was.food.deadline(rules).at)
+    }
+  }
+
   @now = max(@time_at(wall), reached)
   @wall = wall
-  for id in @batches.all_with_key(it => it.is_on_hand, true).keys() {
+  ids = @batches.all_with_key(it => it.is_on_hand, true).keys()
+  for done, id in ids {
     invariant @keeps_records(old self) and @portions_add_up(old self, in_transit: 0)
     invariant @has_only_marked(old self)
+    invariant every other: BatchId {
+      if (old @batches).row(other) is some(was)
+          and was.status is :usable
+          and @rules_in_force is some(rules) {
+        (@batches.row(other)?.status is some(:usable))
+          == (@now < was.food.deadline(rules).at or not ids[..done].has(other))
+      }
+    }
 
     spec before = self
     @mark_if_expired(id)
