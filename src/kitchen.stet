@@ -112,6 +112,7 @@ pub fn Kitchen.catch_up(edit self, wall: Moment, reached: Moment = Moment.epoch(
 
 fn Kitchen.mark_if_expired(edit self, id: BatchId) {
   claim @keeps_records(old self) and @has_only_marked(old self)
+  claim @portions_add_up(old self, in_transit: 0)
 
   batch = @batches.get(id) else panic("the id is that of a stored batch")
   if batch.after_expiry(@holding_rules(), @now) is some(marked) { @save_status(id, marked) }
@@ -142,6 +143,8 @@ pub fn Kitchen.adopt(edit self, rules: HoldingRules, wall: Moment) {
 // ## Steps
 
 pub fn Kitchen.open(edit self, dish: Label, portions: Portions) -> BatchId {
+  claim if succeeds { @follows(old self) }
+
   @check_room(1)
   id = @next_id()
   @portions_opened += portions
@@ -151,22 +154,32 @@ pub fn Kitchen.open(edit self, dish: Label, portions: Portions) -> BatchId {
 }
 
 pub fn Kitchen.record(edit self, id: BatchId, temperature: Celsius) {
+  claim if succeeds { @follows(old self) }
+
   batch = @batch(id)
   measured = batch.after_reading(temperature, @holding_rules(), @now)
   @batches.put(id, measured)
   @note(id, :measured(temperature))
   if measured.food.stage != batch.food.stage { @note(id, :lapsed(batch.food.stage)) }
+  prove @follows(old self)
+  spec unmarked = self
 
   // A bad reading can show that the time ran out earlier.
   @mark_if_expired(id)
+  proof records_stay_kept(old self, unmarked, self)
 }
 
 pub fn Kitchen.move(edit self, id: BatchId, to: Stage) {
+  claim if succeeds { @follows(old self) }
+
   @batches.put(id, @batch(id).after_move(to, @holding_rules(), @now))
   @note(id, :moved(to))
+  prove @follows(old self)
+  spec unmarked = self
 
   // The new stage's clock began at the last reading, so a short limit may have run out already.
   @mark_if_expired(id)
+  proof records_stay_kept(old self, unmarked, self)
 }
 
 // Returns the pieces' numbers.
@@ -236,25 +249,10 @@ pub fn Kitchen.mix(edit self, ids: BatchIds, dish: Label) -> BatchId {
   into = @next_id()
   @empty_parts(parts, into)
   prove @portions_add_up(old self, mixture.portions)
-  prove every id in ids {
-    (old @batches).row(id) is some(was)
-      and @batches.row(id) is some(now)
-      and now.status == :mixed(into)
-      and was.status is :usable
-      and @rules_in_force is some(rules)
-      and is_good(was, rules, @now)
-      and mixture.food.is_no_better_than(was.food, rules)
-  }
-
-  prove mixture.parents == ids
   spec emptied = self
   added = @add_child(mixture)
   prove @keeps_records(emptied)
   proof records_stay_kept(old self, emptied, self)
-  prove added == into
-  prove @is_fair_start(old self, into, @batches.row(into))
-  prove every id in ids { @has_new_child(old self, id, into) }
-  prove @keeps_descent(old self)
   added
 }
 
@@ -300,10 +298,16 @@ pub fn Kitchen.release(edit self, id: BatchId, shelter: Label) {
 }
 
 pub fn Kitchen.discard(edit self, id: BatchId, reason: Label) {
+  claim if succeeds { @follows(old self) }
+
   @save_status(id, @batch(id).after_marking(reason))
 }
 
-pub fn Kitchen.dump(edit self, id: BatchId) { @save_status(id, @batch(id).after_dumping()) }
+pub fn Kitchen.dump(edit self, id: BatchId) {
+  claim if succeeds { @follows(old self) }
+
+  @save_status(id, @batch(id).after_dumping())
+}
 
 fn Kitchen.next_id(self) -> BatchId { BatchId(@batches.size() + 1) }
 

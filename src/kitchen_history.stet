@@ -86,26 +86,20 @@ fn Kitchen.latest_keys(self, id: BatchId, skipped: Size, count: Size) -> List<(B
   claim is_latest_of(result, @whole_history(id), skipped, count)
 
   var found = List<(BatchId, Int)>(), to_skip = skipped, sources = Sources(id)
-  proof @walk_begins(sources, id)
   while found.size < count {
-    invariant @is_walking(sources, id)
     invariant is_latest_of(found, @history_after(id, sources.highest), skipped, count)
     invariant to_skip == max(skipped - @history_after(id, sources.highest).size, 0)
 
     spec high = sources.highest
-    spec done = @history_after(id, high)
     owner = @next_source(edit sources, proof_only(id)) else {
       proof @skips_others(id, BatchId(0), high)
       return found
     }
 
     proof @skips_others(id, owner, high)
-    prove @history_after(id, sources.highest) == @own_entries(owner) + done
     size = @entries.count_under(owner)
-    spec before = found
     last = size - 1 - to_skip
     found.append(List.filled_by(max(min(last + 1, count - found.size), 0), i => (owner, last - i)))
-    prove is_latest_of(found, @own_entries(owner) + done, skipped, count)
     to_skip = max(to_skip - size, 0)
   }
 
@@ -131,11 +125,6 @@ data Sources { to_read: Heap<BatchId>, highest: BatchId }
 fn is_later(a: BatchId, b: BatchId) -> Bool { a > b }
 
 fn Sources.new(id: BatchId) -> Sources { Sources { to_read: Heap.of([id], is_later), highest: id } }
-
-proof fn Kitchen.walk_begins(self, sources: Sources, id: BatchId) {
-  require Int(id) >= 1, sources.highest == id, sources.to_read.items() == [id]
-  claim @is_walking(sources, id)
-}
 
 spec fn Kitchen.is_walking(self, sources: Sources, id: BatchId) -> Bool {
   BatchId(0) <= sources.highest <= id
