@@ -11,7 +11,10 @@
 - **Who may connect?** SPEC.md names no accounts, so there is no sign-in. Anyone who can reach the
   address can record any step.
 - **Should a missed check alone condemn food?** Taken as no. The board asks for a check and stops
-  listing the batch to serve, and it can't be moved or mixed until it has a fresh reading.
+  listing the batch to serve. A move, or mixing hot, cooling or cold food, needs a fresh reading.
+- **Should a restart be refused after a time when nothing could be saved?** Taken as no, since the
+  server can't tell. If the clock was also set back then, but not to before the last save, that much
+  time goes uncounted. Food that was "due for DISCARD" can then be usable again.
 
 ## Rules that must always hold
 1. Mixing food never extends the time left on any part of it.

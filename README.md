@@ -72,29 +72,51 @@ Food may be cooled once, and keeps for 72 hours from OPEN at most. NOTES.md has 
 
 ## What's proved
 
-These hold for any rules file. The proofs take the storage library on trust.
+These hold for any rules file. The proofs take the storage library on trust, and take a reading to
+be what the cook typed. Those about a kitchen's whole life start from an empty one, so they don't
+vouch for what an earlier build saved.
 
-- **Mixing never extends the time left on any part.** It doesn't pay off later either: after the
-  same readings and moves, the mixture has no more time than the part would have had alone, and can
-  make no move that the part couldn't. Food that's marked or out of time can't go into a mixture.
-- **Splitting preserves the portions and the clocks.** Each piece has the portions that were asked
-  for, they add up to the pot's, and each names the pot as its parent. No entry in a history is ever
-  changed or removed. Writing the entries, and listing a parent's under its pieces, is only tested.
+- **Mixing never extends the time left on any part.** Nor does it pay off later, while the rules
+  stay the same: after the same readings and moves, the mixture has no more time than the part would
+  have had alone, and can make no move that the part couldn't. Food that's marked or out of time
+  can't go into a mixture, and nor can hot, cooling or cold food without a fresh reading.
+- **Splitting preserves the portions, the clocks and the history.** Each piece is usable, and has
+  the pot's dish and clocks, and the portions that were asked for, which add up to the pot's. Its
+  history is the whole of the pot's, and then its own entries.
 - **A batch marked for discard can only ever be thrown out,** and one that has been released, thrown
-  out, split or mixed never changes again.
-- A batch is released only if it's unmarked, is serving, and is within every time limit.
-- Food is moved on only when the table above allows it, and never once it's marked or out of time.
-  A reading changes the stage only when it shows that hot or cold food has lost its temperature, and
+  out, split or mixed never changes again. Reports are made from the kitchen as it's saved, so this
+  covers the marks that they show.
+- **No food is released that wasn't cooked through.** In a kitchen's whole life, a released batch
+  was once cooking with a reading at the temperature then required, or the same goes for every batch
+  that it came from. It was also unmarked, serving and within every time limit.
+- **Whatever command makes it, a saved change alters food only by a reading or a move** that the
+  rules allow, and never once it's marked or out of time. A new batch is raw, or is no better than
+  each batch that went into it. No portions appear or vanish, and time never goes back.
+- A reading changes the stage only when it shows that hot or cold food has lost its temperature, and
   that never earns it time.
-- No saved change makes portions appear or vanish, or turns the kitchen's time back.
-- The board's sections leave no batch out and are in order of time left. The one to discard has
-  exactly the batches that are marked or out of time.
+- When the kitchen's time is moved on, just the batches that have run out of it are marked.
+- Each change to a batch adds to its history, and no entry is ever changed or removed. Every entry
+  of a batch is in the history of each batch that's split or mixed from it. The entries that are
+  fetched for a page are just that stretch of the history, in order.
+- Each batch on hand is in one section of the board, once, and no other batch is. The sections are
+  in order of time left, and then of number. Which one a batch is in is just as NOTES.md says, so
+  held food whose check is overdue is never among those to serve, and the one to discard has exactly
+  the batches that are marked or out of time.
+
+The rules on a saved change, in src/kitchen_rules.stet, are also checked as the server runs. A
+change that broke one wouldn't be saved.
 
 ## What's only tested
 
-- Parsing, the wording of replies, and that each command calls the right step.
-- That a fair move or mixture is accepted, and that a batch is marked as soon as its time runs out.
-  Random runs compare these with a separate model, in which every helping keeps its own clocks.
-- Which batches are on hand, and when the board asks for a check.
-- Cooks who act at the same time, power cuts, disk faults, changed rules and a clock that's set back.
+- Parsing, and that each command calls the right step. What a history's entries say, how a page
+  number becomes a stretch of it, and how the board and other replies are written out.
+- That a fair command is accepted, and that a reading or a move which leaves a batch out of time
+  marks it at once. Random runs compare these, BOARD and HISTORY with a separate model, in which
+  every helping keeps its own clocks. They draw the rules, change them partway, and mix up to five
+  batches.
+- That the kitchen's time follows real time: through a restart, a clock that's set back, and a disk
+  that fails meanwhile. So it's only tested that food which a report calls "due for DISCARD", since
+  its mark couldn't be saved, is refused afterward. NOTES.md says when a restart can lose time.
+- That a step which was answered with OK survives a power cut or a disk fault.
+- Cooks who act at the same time, and a restart with other rules.
 - The built server, with 100 terminals and 5,000 batches on hand.
