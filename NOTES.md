@@ -35,9 +35,11 @@
 - Cooling food that warms past the first step's temperature again is back under that step's limit.
 - A batch is released, marked or mixed whole. To use part of one, split it first.
 - A released batch is off the board and can't be marked, but SHOW still counts its time down.
-- The board asks for a check when the stage's interval has passed. It also does for food that's
-  cooking, cooling or reheating and is within `fresh_reading_minutes` of its limit, or that reached
-  its temperature at a reading that's no longer fresh. Ties go by batch number.
+- The board asks for a check of hot or cold food when the stage's interval has passed, or when its
+  reading doesn't meet the rules. Food that's cooking, cooling or reheating is to be moved on if a
+  fresh reading shows that it has reached its temperature. It's to be checked if that reading is no
+  longer fresh, if the interval has passed, or if it's within `fresh_reading_minutes` of its limit.
+  Ties go by batch number.
 - A history is in UTC, grouped by batch, in pages of 200 entries of which the first is the latest.
 - Changed rules apply to all food on hand from the next start. What had run out of time under the
   old ones stays marked.
