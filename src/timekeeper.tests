@@ -17,3 +17,39 @@ test "asking for the time doesn't use any up" {
 
   expect stopwatch.now == start + 10ms
 }
+
+// What happens to the machine before its clocks are next read. Times are in milliseconds.
+type Happening = runs(u16) | sleeps(u32) | is_set_back(u32) | is_set_forward(u32)
+
+// The machine's clock is read first, so it may be this many milliseconds out of date.
+type Lag = Int where 0 <= it <= 200
+
+test "the kitchen's time is the time that has passed, and any jumps forward" (
+  events: List<(Happening, Lag)>,
+) {
+  var wall = start, steady = Clock.monotonic(), due = start
+  var stopwatch = stopwatch_at(steady)
+
+  // A jump can't be measured more closely than the clock is read. Nothing else may add an error.
+  var margin = 0s
+  for (happening, lag) in events {
+    match happening {
+      :runs(ms) => {
+        steady += Int(ms) * 1ms
+        wall += Int(ms) * 1ms
+        due += Int(ms) * 1ms
+      }
+      :sleeps(ms) | :is_set_forward(ms) => {
+        wall += Int(ms) * 1ms
+        due += Int(ms) * 1ms
+        margin += 200ms
+      }
+      :is_set_back(ms) => {
+        wall -= Int(ms) * 1ms
+        margin += min(Int(ms) * 1ms, 1s)
+      }
+    }
+
+    expect due - margin <= stopwatch.advance(wall - lag * 1ms, steady) <= due + margin
+  }
+}
