@@ -6,24 +6,34 @@ import ./kitchen { database }
 // If the server restarts on a clock that was set back, the time since the last save goes uncounted.
 const save_interval = 10s
 
-// The kitchen's time, and what the machine's two clocks said at that time.
-pub type Stopwatch { now: Moment, wall: Moment, steady: MonotonicTime }
+// The two clocks are read one after the other, so they can seem to differ by this much.
+const jitter = 1s
+
+// The kitchen's time, what the steady clock said then, and how far it's ahead of the other clock.
+pub type Stopwatch { now: Moment, steady: MonotonicTime, lead: Duration }
 
 pub shared port KitchenClock = Stopwatch { advance }
 
 pub fn Stopwatch.new() -> Stopwatch {
   wall = Clock.now()
-  Stopwatch { now: database.state().time_at(wall), wall, steady: Clock.monotonic() }
+  now = database.state().time_at(wall)
+  Stopwatch { now, steady: Clock.monotonic(), lead: now - wall }
 }
 
 // The steady clock can't be set back, but only the other counts the time that a machine sleeps.
 pub fn Stopwatch.advance(edit self, wall: Moment, steady: MonotonicTime) -> Moment {
-  claim result == @now and @wall == wall and @steady == steady
+  claim result == @now and @steady == steady
   claim @now >= old @now and @now >= old @now + (steady - old @steady)
 
-  @now += max(max(wall - @wall, steady - @steady), 0s)
-  @wall = wall
+  // It gains on the steady clock only to keep up with the other.
+  claim @now >= wall + old @lead
+  claim @now <= old @now + max(steady - old @steady, 0s) or @now == wall + old @lead
+
+  @now = max(@now + max(steady - @steady, 0s), wall + @lead)
   @steady = steady
+
+  // The lead grows only when the clock has been set back, or else the jitter would add up.
+  if @now - wall > @lead + jitter { @lead = @now - wall }
   @now
 }
 

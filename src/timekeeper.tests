@@ -1,9 +1,7 @@
 const start = Moment.from_seconds(1_800_000_000)
 
 // Stopwatch.new needs a store.
-fn stopwatch_at(steady: MonotonicTime) -> Stopwatch {
-  Stopwatch { now: start, wall: start, steady }
-}
+fn stopwatch_at(steady: MonotonicTime) -> Stopwatch { Stopwatch { now: start, steady, lead: 0s } }
 
 test "asking for the time doesn't use any up" {
   steady = Clock.monotonic()
