@@ -182,6 +182,26 @@ test "a report calls a batch marked only once the mark is saved" {
   })
 }
 
+test "the board is shown while a save hangs" {
+  with_server(() => {
+    serve_a_pot()
+    set_disk_fault(:slow(1h))
+    move_clock(5h)
+    expect send("cook", "BOARD").contains("#1 stew, 60 portions: due for DISCARD")
+  })
+}
+
+test "the board is shown after a restart on a full disk" {
+  with_server(() => {
+    serve_a_pot()
+    power_loss()
+    set_disk_fault(:full)
+    wait(5h)
+    start([])
+    expect send("later", "BOARD").contains("#1 stew, 60 portions: due for DISCARD")
+  })
+}
+
 // The restart loses all that wasn't saved, and the clock then says that the food has time left.
 test "whatever fails, a batch that a report showed as marked is never released" {
   with_server(() => {
