@@ -202,6 +202,32 @@ test "the board is shown after a restart on a full disk" {
   })
 }
 
+test "however the disk fails, each report is right, and no food is released late" {
+  // A disk that hangs would hold up the opening of the data too.
+  (fault, restarts): (scenarios.DiskFault, Bool) =
+    each((:full, false), (:full, true), (:error, false), (:error, true), (:slow(1h), false))
+  (age, standing, release) =
+    each((1h + 10m, "serving, 90C, 2h4", "OK"), (5h, "due for DISCARD", "ERR discard"))
+
+  with_server(() => {
+    serve_a_pot()
+    if restarts { power_loss() }
+    set_disk_fault(fault)
+    move_clock(age)
+    if restarts { start([]) }
+    wait(15s)  // The server tries to save its time.
+    for line in ["BOARD", "SHOW 1", "HISTORY 1"] {
+      expect send("later", line).contains("#1 stew, 60 portions: {standing}")
+    }
+
+    for line in ["RULES", "HELP"] { expect send("later", line).ends_with("\nOK") }
+
+    set_disk_fault(:ok)
+    wait(1m)
+    expect send("later", "RELEASE 1 north").starts_with(release)
+  })
+}
+
 // The restart loses all that wasn't saved, and the clock then says that the food has time left.
 test "whatever fails, a batch that a report showed as marked is never released" {
   with_server(() => {
