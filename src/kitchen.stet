@@ -28,7 +28,7 @@ pub type Kitchen {
   pub readonly now: Moment = Moment.epoch(),
   wall: Moment = Moment.epoch(),  // What the machine's clock said at `now`.
   portions_opened: Int = 0,
-  rules_in_force: HoldingRules? = none,
+  pub readonly rules_in_force: HoldingRules? = none,
   batches: store.Table<BatchId, Batch, store.InMemory, BatchIndexes> = store.Table(),
   entries: store.Table<(BatchId, Int), Entry> = store.Table(),  // Each batch's count from 0.
 }

@@ -23,6 +23,18 @@ data Options is cli.Cli {
   trust_clock: Bool,    // start even if the clock is behind the last saved time
 }
 
+// Other rules can't come into force until they're saved. With the same ones, cooks can have their
+// reports though the disk has failed.
+fn adopt(holding_rules: HoldingRules) {
+  database.change(
+    rules.no_caller(),
+    (kitchen, tx) => kitchen.adopt(holding_rules, tx.now),
+  ) catch e {
+    if database.state().rules_in_force != holding_rules { fail e }
+    Log.line("starting, though nothing can be saved: {e}")
+  }
+}
+
 fn serve(address: net.Address) {
   has_listened = listener.serve(
     address.host,
@@ -53,8 +65,9 @@ fn main() {
       )
     }
 
-    database.change(rules.no_caller(), (kitchen, tx) => kitchen.adopt(holding_rules, tx.now))
-    with timekeeper.KitchenClock = timekeeper.Stopwatch() {
+    adopt(holding_rules)
+    with timekeeper.KitchenClock = timekeeper.Stopwatch(),
+        timekeeper.TimeSaves = timekeeper.Saves() {
       database.upkeep().run(() => serve(options.listen))
     }
   }

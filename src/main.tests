@@ -117,6 +117,25 @@ test "looser rules apply to food on hand, but not to what ran out of time under 
   })
 }
 
+test "the server doesn't start with other rules unless it can save them" {
+  with_server(() => {
+    serve_a_pot()
+    kill()
+    write_file("rules.json", samples.rules_file.replace(`"max_minutes": 240`, `"max_minutes": 60`))
+    set_disk_fault(:full)
+    expect run_command("--listen 127.0.0.1:8090 --rules rules.json").exit_code == 1
+  })
+}
+
+test "the server doesn't start on a disk that fails its syncs" {
+  with_server(() => {
+    serve_a_pot()
+    power_loss()
+    set_disk_fault(:error)
+    expect run_command("--listen 127.0.0.1:8090 --rules rules.json").exit_code == 1
+  })
+}
+
 test "reports go on, and show what has run out of time, while nothing can be saved" {
   with_server(() => {
     expect send("cook", "OPEN 5 soup").starts_with("OK")
@@ -182,6 +201,15 @@ test "a report calls a batch marked only once the mark is saved" {
   })
 }
 
+test "cooks who ask at once about food that has just run out of time all see its mark" {
+  with_server(() => {
+    serve_a_pot()
+    move_clock(4h)
+    replies = simulate(only: [], () => tasks.map_index(3, i => send("cook-{i}", "SHOW 1")))
+    for reply in replies { expect reply.contains("marked for DISCARD") }
+  })
+}
+
 test "the board is shown while a save hangs" {
   with_server(() => {
     serve_a_pot()
@@ -203,9 +231,9 @@ test "the board is shown after a restart on a full disk" {
 }
 
 test "however the disk fails, each report is right, and no food is released late" {
-  // A disk that hangs would hold up the opening of the data too.
+  // The data can't be opened at all on a disk that hangs or fails its syncs.
   (fault, restarts): (scenarios.DiskFault, Bool) =
-    each((:full, false), (:full, true), (:error, false), (:error, true), (:slow(1h), false))
+    each((:full, false), (:full, true), (:error, false), (:slow(1h), false))
   (age, standing, release) =
     each((1h + 10m, "serving, 90C, 2h4", "OK"), (5h, "due for DISCARD", "ERR discard"))
 
@@ -216,6 +244,7 @@ test "however the disk fails, each report is right, and no food is released late
     move_clock(age)
     if restarts { start([]) }
     wait(15s)  // The server tries to save its time.
+    expect write_bytes("later", "", 1s).bytes() == greeting
     for line in ["BOARD", "SHOW 1", "HISTORY 1"] {
       expect send("later", line).contains("#1 stew, 60 portions: {standing}")
     }

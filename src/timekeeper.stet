@@ -40,20 +40,55 @@ pub fn Stopwatch.advance(edit self, wall: Moment, steady: MonotonicTime) -> Mome
 // Give this to each change, so that none is judged at an earlier time than a report has shown.
 pub fn now() -> Moment { KitchenClock.advance(Clock.now(), Clock.monotonic()) }
 
+// ## Saving it
+//
+// A save can't be interrupted, and a bad disk can hang it. So a report leaves that to `run`.
+
+const max_report_delay = 2s
+
+// The latest times that a report has asked to have saved, and that a save has been tried for.
+pub type Saves { asked: Moment, tried: Moment }
+
+pub shared port TimeSaves = Saves { ask, is_asked, finish, has_tried }
+
+const saves_changed = tasks.Notify.new()
+
+pub fn Saves.new() -> Saves { Saves { asked: Moment.epoch(), tried: Moment.epoch() } }
+
+pub fn Saves.ask(edit self, time: Moment) {
+  @asked = time
+  saves_changed.wake_all()
+}
+
+pub fn Saves.is_asked(self) -> Bool { @asked > @tried }
+
+pub fn Saves.finish(edit self, time: Moment) {
+  @tried = time
+  saves_changed.wake_all()
+}
+
+pub fn Saves.has_tried(self, time: Moment) -> Bool { @tried >= time }
+
 pub fn run() {
-  while tasks.sleep(save_interval) is :woke {
-    if database.state().has_running_clocks() { save_time() }
+  loop {
+    _ = saves_changed.wait_until(save_interval, () => TimeSaves.is_asked())
+    if tasks.is_canceled() { return }
+    reached = now()
+    if database.state().has_running_clocks() { save_time(reached) }
+    TimeSaves.finish(reached)
   }
 }
 
-// Marks what has run out of time, if that can be saved. Cooks still get reports when the disk
+// Marks what has run out of time, if that can be saved soon. Cooks still get reports when the disk
 // fails.
 pub fn save_due_marks() {
-  if database.state().has_marks_due(now()) { save_time() }
+  reached = now()
+  if not database.state().has_marks_due(reached) { return }
+  TimeSaves.ask(reached)
+  _ = saves_changed.wait_until(max_report_delay, () => TimeSaves.has_tried(reached))
 }
 
-fn save_time() {
-  reached = now()
+fn save_time(reached: Moment) {
   database.change(rules.no_caller(), (kitchen, tx) => kitchen.catch_up(tx.now, reached)) catch e {
     Log.line("can't save which batches have run out of time: {e}")
   }
