@@ -1,0 +1,21 @@
+// Fills the built server's memory, and then marks a batch. See slow/full.stet for time limits.
+import exec
+import ./harness { ask, fill_memory, start_server, with_terminal }
+
+fn main() {
+  port = harness.free_port()
+  server = start_server(port, memory: "48M")
+  with_terminal(port, terminal => {
+    for line in ["OPEN 60 stew", "TEMP 1 90", "STAGE 1 serving", "SPLIT 1 30 30"] {
+      _ = ask(edit terminal, line, "OK #1 ")
+    }
+
+    fill_memory(edit terminal, first: 4)
+    _ = ask(edit terminal, "DISCARD 2 glass", "OK #2 stew, 30 portions: marked for DISCARD")
+    _ = ask(edit terminal, "RELEASE 2 north", "ERR discard")
+    _ = ask(edit terminal, "DUMPED 2", "OK #2 stew, 30 portions: thrown out")
+    _ = ask(edit terminal, "RELEASE 3 north", "OK #3 stew, 30 portions: released")
+  })
+
+  _ = exec.stop(server, :kill, 10s)
+}

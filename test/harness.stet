@@ -1,0 +1,82 @@
+// What the scripts share. PROGRAM is the built server's path, and PORT is a free port.
+import exec
+import io
+import net
+import settings
+import server/listener
+
+pub const example_rules: [u8] = embed "../rules.example.json"
+
+pub fn free_port() -> net.Port { settings.port("PORT") else panic("PORT isn't set") }
+
+// `memory` is its limit, such as "48M".
+pub fn start_server(
+  port: net.Port,
+  rules: [u8] = example_rules,
+  memory: Literal = "1G",
+) -> exec.Child {
+  io.save("rules.json", rules)
+  program = Env.get("PROGRAM") else panic("PROGRAM isn't set")
+  command = exec.any_program(program, ["--listen", "127.0.0.1:{port}", "--rules", "rules.json"])
+  limit = exec.EnvVar { name: "STET_MEMORY", value: "{memory}" }
+  options = exec.Start { output: :pipe, error: :inherit, settings: [limit] }
+  :started(server) = exec.start(command, options) else panic("the server didn't start")
+  if Exec.stream(server, :output)?.next() is none { panic("the server didn't start") }
+  server
+}
+
+// Returns a reply's lines, of which only the last begins with OK or ERR.
+fn read_reply(edit terminal: listener.Connection) -> List<Text> {
+  var lines = List<Text>()
+  loop {
+    line = terminal.read_line(10_000).utf8_lossy()
+    lines.push(line)
+    if line.starts_with("OK") or line.starts_with("ERR") { return lines }
+  }
+}
+
+// Sends a line, checks how the reply's last line begins, and returns the number of lines.
+pub fn ask(edit terminal: listener.Connection, line: Str, expected: Str) -> Int {
+  terminal.send("{line}\r\n")
+  reply = read_reply(edit terminal)
+  last = reply[reply.size - 1]
+  if not last.starts_with(expected) { panic("{line.first_bytes(40)} got {last}") }
+  reply.size
+}
+
+pub fn with_terminal<E>(port: net.Port, work: fn(edit listener.Connection) fails E) {
+  socket = net.connect("127.0.0.1", port)
+  var terminal = listener.wrap_outgoing(socket.id(), 60s)
+  _ = read_reply(edit terminal)
+  work(edit terminal)
+}
+
+// Returns whether the step was saved.
+fn try_step(edit terminal: listener.Connection, line: Str) -> Bool {
+  terminal.send("{line}\r\n")
+  reply = read_reply(edit terminal)
+  last = reply[reply.size - 1]
+  if last.starts_with("ERR unsaved") { return false }
+  if not last.starts_with("OK") { panic("{line.first_bytes(40)} got {last}") }
+  true
+}
+
+// Splits and mixes pots until the server's memory has no room for another. The first is `first`.
+pub fn fill_memory(edit terminal: listener.Connection, first: Int) {
+  dish = "x".repeat(120)
+  var next = first
+
+  // Small steps are still saved for a while after large ones are refused.
+  for pieces in [250, 2] {
+    if not try_step(edit terminal, "OPEN {pieces} {dish}") { return }
+    next += 1
+    while try_step(edit terminal, "SPLIT {next - 1}{" 1".repeat(pieces)}") {
+      parts = List.filled_by(pieces, i => "{next + i}").join(" ")
+      next += pieces
+      if not try_step(edit terminal, "MIX {parts} AS {dish}") { break }
+      next += 1
+    }
+  }
+
+  while try_step(edit terminal, "OPEN 1 {dish}") {}
+}
