@@ -16,6 +16,7 @@ pub type Refusal =
   | bad_page
   | missing(BatchId)
   | full
+  | out_of_memory
   | unusable(Status)
   | not_marked
   | not_serving
@@ -43,6 +44,7 @@ pub fn Refusal.message(self) -> Text {
     :bad_page => "value: there is no such page"
     :missing(id) => "missing: there is no batch {wording.number(id)}"
     :full => "full: too many batches are on hand"
+    :out_of_memory => "full: the server has no memory left for new batches"
     :unusable(:marked(reason)) => "discard: it must be discarded, as {wording.reason(reason)}"
     :unusable(status) => "gone: it was {wording.status(status)}"
     :not_serving => "order: move it to serving before you release it"

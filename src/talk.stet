@@ -2,6 +2,7 @@
 import error
 import net
 import tasks
+import server/config
 import server/listener
 import server/rules
 import server/saved_state
@@ -80,8 +81,15 @@ fn answer(query: Query) -> Text {
 }
 
 fn carry_out(command: Command) -> Text {
+  // The last of the memory is kept for the food that's already on hand.
+  if command is :open(_, _) | :split(_, _) | :mix(_, _) and not config.has_memory_for_growth() {
+    fail Refusal.out_of_memory
+  }
+
   reached = timekeeper.now()
   database.change(rules.no_caller(), (kitchen, tx) => {
+    // A full store goes on accepting a release, so it mustn't refuse the mark that would stop one.
+    if command is :discard(_, _) { tx.allow_when_full() }
     commands.run(edit kitchen, command, tx.now, reached)
   })
 }

@@ -1,4 +1,4 @@
-// Fills the built server's memory, and then marks a batch. See slow/full.stet for time limits.
+// Fills the built server's memory, and then sees to the food on hand. slow/full.stet goes further.
 import exec
 import ./harness { ask, fill_memory, start_server, with_terminal }
 
@@ -11,6 +11,7 @@ fn main() {
     }
 
     fill_memory(edit terminal, first: 4)
+    _ = ask(edit terminal, "TEMP 2 70", "OK #2 stew, 30 portions: serving, 70C")
     _ = ask(edit terminal, "DISCARD 2 glass", "OK #2 stew, 30 portions: marked for DISCARD")
     _ = ask(edit terminal, "RELEASE 2 north", "ERR discard")
     _ = ask(edit terminal, "DUMPED 2", "OK #2 stew, 30 portions: thrown out")

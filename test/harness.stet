@@ -51,32 +51,24 @@ pub fn with_terminal<E>(port: net.Port, work: fn(edit listener.Connection) fails
   work(edit terminal)
 }
 
-// Returns whether the step was saved.
-fn try_step(edit terminal: listener.Connection, line: Str) -> Bool {
+// Returns whether the step was taken. If it wasn't, the reply has to begin with `refusal`.
+pub fn try_step(edit terminal: listener.Connection, line: Str, refusal: Str) -> Bool {
   terminal.send("{line}\r\n")
   reply = read_reply(edit terminal)
   last = reply[reply.size - 1]
-  if last.starts_with("ERR unsaved") { return false }
+  if last.starts_with(refusal) { return false }
   if not last.starts_with("OK") { panic("{line.first_bytes(40)} got {last}") }
   true
 }
 
-// Splits and mixes pots until the server's memory has no room for another. The first is `first`.
+// Splits and mixes a new pot, whose number is `first`, until there's no memory for more batches.
 pub fn fill_memory(edit terminal: listener.Connection, first: Int) {
-  dish = "x".repeat(120)
-  var next = first
-
-  // Small steps are still saved for a while after large ones are refused.
-  for pieces in [250, 2] {
-    if not try_step(edit terminal, "OPEN {pieces} {dish}") { return }
-    next += 1
-    while try_step(edit terminal, "SPLIT {next - 1}{" 1".repeat(pieces)}") {
-      parts = List.filled_by(pieces, i => "{next + i}").join(" ")
-      next += pieces
-      if not try_step(edit terminal, "MIX {parts} AS {dish}") { break }
-      next += 1
-    }
+  (dish, refusal) = ("x".repeat(120), "ERR full: the server has no memory")
+  _ = ask(edit terminal, "OPEN 250 {dish}", "OK #{first} ")
+  var pot = first
+  while try_step(edit terminal, "SPLIT {pot}{" 1".repeat(250)}", refusal) {
+    parts = List.filled_by(250, i => "{pot + 1 + i}").join(" ")
+    if not try_step(edit terminal, "MIX {parts} AS {dish}", refusal) { return }
+    pot += 251
   }
-
-  while try_step(edit terminal, "OPEN 1 {dish}") {}
 }
