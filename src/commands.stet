@@ -9,6 +9,10 @@ import ./units { BatchId }
 pub fn run(edit kitchen: Kitchen, command: Command, wall: Moment, reached: Moment) -> Text {
   claim kitchen.follows(old kitchen)
 
+  // The rules above go by the kitchen's own time and holding rules, so those have to be right too.
+  claim kitchen.now == max((old kitchen).time_at(wall), reached)
+  claim kitchen.rules_in_force == (old kitchen).rules_in_force
+
   kitchen.catch_up(wall, reached)
   var draft = copy kitchen
   reply = apply(edit draft, command) catch refusal { return "ERR {refusal.message()}" }

@@ -44,7 +44,8 @@ pub type Food {
 pub Food is store.Row
 
 pub fn Food.new(now: Moment) -> Food {
-  claim result.stage is :cooking and result.temperature is none and result.opened == now
+  claim result.stage is :cooking and result.temperature is none
+  claim result.opened == now and result.stage_began == now and result.checked == now
 
   Food { opened: now, stage_began: now, checked: now }
 }

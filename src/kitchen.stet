@@ -77,7 +77,7 @@ pub fn Kitchen.time_at(self, wall: Moment) -> Moment { @now + max(wall - @wall, 
 // `reached` is a time that's known to have come, whatever the machine's clock says.
 pub fn Kitchen.catch_up(edit self, wall: Moment, reached: Moment = Moment.epoch()) {
   claim @follows(old self) and @has_only_marked(old self)
-  claim @now >= reached and @rules_in_force == old @rules_in_force
+  claim @now == max((old self).time_at(wall), reached) and @rules_in_force == old @rules_in_force
 
   // No time is lost, and a batch is left usable exactly when it has some left.
   claim @now >= old @now + (wall - old @wall) and @wall == wall
@@ -133,7 +133,17 @@ pub fn Kitchen.has_lost_time(self, wall: Moment) -> Bool {
 
 // What ran out of time under the old rules is marked first, so that looser ones can't revive it.
 pub fn Kitchen.adopt(edit self, rules: HoldingRules, wall: Moment) {
-  claim @follows(old self)
+  claim @follows(old self) and @rules_in_force == rules
+
+  // A batch is left usable exactly when it has time left under both the old rules and the new.
+  claim every id: BatchId {
+    if (old @batches).row(id) is some(was)
+        and was.status is :usable
+        and old @rules_in_force is some(earlier) {
+      (@batches.row(id)?.status is some(:usable))
+        == (@now < was.food.deadline(earlier).at and @now < was.food.deadline(rules).at)
+    }
+  }
 
   @catch_up(wall)
   @rules_in_force = rules

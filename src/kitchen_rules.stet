@@ -152,7 +152,11 @@ fn Kitchen.is_fair_start(self, before: Kitchen, id: BatchId, later: Batch?) -> B
   now = later else return true
   if now.status is not :usable { return false }
   if now.parents.is_empty() {
-    return now.food.stage is :cooking and now.food.temperature is none and now.food.opened == @now
+    return now.food.stage is :cooking
+      and now.food.temperature is none
+      and now.food.opened == @now
+      and now.food.stage_began == @now
+      and now.food.checked == @now
   }
 
   rules = before.rules_in_force else return false
