@@ -12,9 +12,21 @@
   address can record any step.
 - **Should a missed check alone condemn food?** Taken as no. The board asks for a check and stops
   listing the batch to serve. A move, or mixing hot, cooling or cold food, needs a fresh reading.
-- **Should a restart be refused after a time when nothing could be saved?** Taken as no, since the
-  server can't tell. If the clock was also set back then, but not to before the last save, that much
-  time goes uncounted. Food that was "due for DISCARD" can then be usable again.
+- **Does the kitchen's machine keep time while it's off?** Taken as yes. If it comes back with its
+  clock slow, but no more than a minute before the last save, the server can't tell, and that much
+  time goes uncounted. A machine with no clock battery often starts at just the time it stopped, so
+  food that stood all night could be released. The same goes for a clock that was set back while
+  nothing could be saved, so food that was "due for DISCARD" can be usable after a restart. The
+  alternative is to have a cook confirm the time at each start with food on hand.
+- **Should a jump forward of the clock count against food?** Taken as yes, since it looks just like
+  a machine that slept. So setting the clock a day back and then right again marks all hot food.
+- **Should DISCARD reach other batches?** Taken as no. It's refused for a pot that was split or
+  mixed, and says where the food went. `DISCARD 5 6 glass` marks only #5, with the reason "6 glass".
+  The alternative is a recall, which marks all that came from a pot and lists what was released.
+- **How long must records be kept?** Taken as for ever, and they're all in memory, at about 400
+  bytes a batch and more for each reading. A terminal that splits and mixes without end can add some
+  6 MB a second, and only more memory or a new data folder then makes room. The alternatives are to
+  drop old records, or to read them from the disk.
 
 ## Rules that must always hold
 1. Mixing food never extends the time left on any part of it.

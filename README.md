@@ -10,7 +10,8 @@ history allows, and says what to serve first, what needs checking and what must 
     tmp/main --listen 127.0.0.1:7000 --rules rules.example.json --data data
 
 Connect with any line terminal, such as `nc 127.0.0.1 7000`. There is no sign-in, so listen only
-where just the kitchen's own terminals can reach.
+where just the kitchen's own terminals can reach. The machine's clock has to keep time while it's
+off, or food that stood meanwhile can be released late.
 
     OPEN 120 bean stew
     OK #1 bean stew, 120 portions: cooking, 4h00m left (cooking time)
@@ -94,7 +95,10 @@ vouch for what an earlier build saved.
   each batch that went into it. No portions appear or vanish, and time never goes back.
 - A reading changes the stage only when it shows that hot or cold food has lost its temperature, and
   that never earns it time.
-- When the kitchen's time is moved on, just the batches that have run out of it are marked.
+- When the kitchen's time is moved on, just the batches that have run out of it are marked. Each
+  command first moves it on to the time that it's given, and none changes the rules.
+- When other rules are adopted, a batch is left usable exactly if it has time under both the old
+  ones and the new.
 - Each change to a batch adds to its history, and no entry is ever changed or removed. Every entry
   of a batch is in the history of each batch that's split or mixed from it. The entries that are
   fetched for a page are just that stretch of the history, in order.
@@ -114,9 +118,12 @@ change that broke one wouldn't be saved.
   marks it at once. Random runs compare these, BOARD and HISTORY with a separate model, in which
   every helping keeps its own clocks. They draw the rules, change them partway, and mix up to five
   batches.
-- That the kitchen's time follows real time: through a restart, a clock that's set back, and a disk
-  that fails meanwhile. So it's only tested that food which a report calls "due for DISCARD", since
-  its mark couldn't be saved, is refused afterward. NOTES.md says when a restart can lose time.
-- That a step which was answered with OK survives a power cut or a disk fault.
+- That the kitchen's time follows real time, neither slower nor faster: through a restart, a clock
+  that's set back, and a disk that fails meanwhile. So it's only tested that food which a report
+  calls "due for DISCARD", since its mark couldn't be saved, is refused afterward. NOTES.md has the
+  exceptions: a restart on a slow clock, and a step that's still being saved.
+- That a step which was answered with OK survives a power cut or a disk fault, and that reports go
+  on while the disk is full, failing or hung.
 - Cooks who act at the same time, and a restart with other rules.
-- The built server, with 100 terminals and 5,000 batches on hand.
+- The built server, with 100 terminals and 5,000 batches on hand, and with its memory full. The
+  longer of those runs is slow/full.stet, which `stet test --scripts` leaves out.
