@@ -63,7 +63,8 @@
   Food that's out of time but not yet marked is on the board to discard, as "due for DISCARD".
 - If the disk hangs, steps wait for it, but a report waits 2 seconds at most. So it can call a batch
   "due for DISCARD" while a step that was taken in time is still being saved. That step stands.
-- The server starts on a full disk if the rules haven't changed. It can't on one that fails its syncs.
+- The server starts on a full disk if the rules haven't changed. It can't on one that fails its
+  syncs.
 - Once the records take 70% of the server's memory, OPEN, SPLIT and MIX are refused with "ERR full",
   and the rest is kept for the food on hand. If that runs out too, DISCARD has a small reserve.
 - Commands may be in any letter case, and blank lines are ignored. A connection is closed if its

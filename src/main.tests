@@ -259,6 +259,7 @@ test "however the disk fails, each report is right, and no food is released late
 
 // The restart loses all that wasn't saved, and the clock then says that the food has time left.
 test "whatever fails, a batch that a report showed as marked is never released" {
+  set_time_limit(120s)
   with_server(() => {
     serve_a_pot()
     wait(4h - 1s, jumps: 10)
