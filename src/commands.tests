@@ -184,3 +184,16 @@ test "a refused mixture is told why" {
     expect cook.send(line) == "ERR {reply}"
   }
 }
+
+test "a DISCARD that names more than one batch is refused, and marks none" {
+  var cook = Terminal()
+  cook.run(["OPEN 60 stew", "TEMP 1 90", "STAGE 1 serving", "SPLIT 1 20 20 20"])
+  for line in ["DISCARD 2 3 glass", "DISCARD 2 #3 glass", "DISCARD 2 3, 4 glass", "DISCARD 2 3"] {
+    expect cook.send(line)
+      == "ERR value: discard one batch at a time, and begin the reason with a word"
+    for id in 2..=4 { expect cook.send("SHOW {id}").contains(": serving,") }
+  }
+
+  expect cook.send("DISCARD 2 40C in the van").ends_with(`as a cook said "40C in the van"`)
+  expect cook.send("DISCARD 3 found 2 flies").ends_with(`as a cook said "found 2 flies"`)
+}
