@@ -197,3 +197,32 @@ test "a DISCARD that names more than one batch is refused, and marks none" {
   expect cook.send("DISCARD 2 40C in the van").ends_with(`as a cook said "40C in the van"`)
   expect cook.send("DISCARD 3 found 2 flies").ends_with(`as a cook said "found 2 flies"`)
 }
+
+// How a cook might write one more number in a list.
+table Joint   | text: Str {
+  space       | " "
+  hash        | " #"
+  comma       | ","
+  comma_space | ", "
+  comma_hash  | ", #"
+  space_comma | " ,"
+  loose_comma | " , "
+  loose_hash  | " # "
+}
+
+type Carrier = Int where 2 <= it <= 13
+
+test "however a DISCARD lists its batches, it marks them all or is refused and marks none" (
+  first: Carrier,
+  others: List<(Joint, Carrier)>,
+) {
+  var cook = Terminal()
+  cook.run(["OPEN 12 stew", "SPLIT 1{" 1".repeat(12)}"])
+  list = others.map(((joint, id)) => "{joint.text}{id}").join("")
+  reply = cook.send("DISCARD {first}{list} glass")
+  if others.is_empty() { expect reply.starts_with("OK") }
+  for id in 2..=13 {
+    is_named = id == first or others.any(other => other.1 == id)
+    expect cook.send("SHOW {id}").contains("marked") == (is_named and reply.starts_with("OK"))
+  }
+}
