@@ -21,7 +21,7 @@
 - **Should a jump forward of the clock count against food?** Taken as yes, since it looks just like
   a machine that slept. So setting the clock a day back and then right again marks all hot food.
 - **Should DISCARD reach other batches?** Taken as no. It's refused for a pot that was split or
-  mixed, and says where the food went. `DISCARD 5 6 glass` marks only #5, with the reason "6 glass".
+  mixed, and says where the food went.
   The alternative is a recall, which marks all that came from a pot and lists what was released.
 - **How long must records be kept?** Taken as for ever, and they're all in memory, at about 400
   bytes a batch and more for each reading. A terminal that splits and mixes without end can add some

@@ -51,6 +51,9 @@ off, or food that stood meanwhile can be released late.
 | `SHOW batch`, `HISTORY batch [page]` | How it stands, and all that has happened to its food |
 | `RULES`, `HELP`, `QUIT` | |
 
+DISCARD takes one batch at a time. It's refused if the reason's first word has only digits, `#` and
+commas, so `DISCARD 2 3 glass` marks nothing, and `DISCARD 2 40C in the van` marks #2.
+
 The last line of a reply, and no other, begins with `OK` or `ERR word:`. After `ERR unsure` or a
 lost connection a step may or may not have been recorded, so look before you repeat it.
 

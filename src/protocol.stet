@@ -50,7 +50,7 @@ pub fn parse(line: Str) -> Request {
       :command(:split(parse_id(id), words[2..].map(word => parse_portions(word))))
     (:mix, arguments) => :command(parse_mix(arguments))
     (:release, [id, _, ..]) => :command(:release(parse_id(id), parse_label(words[2..])))
-    (:discard, [id, _, ..]) => :command(:discard(parse_id(id), parse_label(words[2..])))
+    (:discard, [id, _, ..]) => :command(:discard(parse_id(id), parse_reason(words[2..])))
     (:dumped, [id]) => :command(:dump(parse_id(id)))
     (:board, []) => :query(:board)
     (:show, [id]) => :query(:show(parse_id(id)))
@@ -77,6 +77,12 @@ fn parse_portions(word: Str) -> Portions {
 }
 
 fn parse_label(words: [Str]) -> Label { Label.of(words.join(" ")) else fail Refusal.bad_label }
+
+// MIX takes several numbers, so a cook may try that with DISCARD, and must not be told OK.
+fn parse_reason(words: [Str]) -> Label {
+  if words[0].bytes.all(c => c is '0'..='9' | '#' | ',') { fail Refusal.several_batches }
+  parse_label(words)
+}
 
 fn parse_id(word: Str) -> BatchId {
   BatchId(word.trim_prefix("#").parse_digits(10) else fail Refusal.bad_number)
