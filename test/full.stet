@@ -10,7 +10,11 @@ fn main() {
       _ = ask(edit terminal, line, "OK #1 ")
     }
 
-    fill_memory(edit terminal, first: 4)
+    for line in ["OPEN 60 stew", "TEMP 4 90", "STAGE 4 serving"] {
+      _ = ask(edit terminal, line, "OK #4 ")
+    }
+
+    fill_memory(edit terminal, first: 5)
     _ = ask(edit terminal, "TEMP 2 70", "OK #2 stew, 30 portions: serving, 70C")
     _ = ask(edit terminal, "DISCARD 2 glass", "OK #2 stew, 30 portions: marked for DISCARD")
     _ = ask(edit terminal, "RELEASE 2 north", "ERR discard")
@@ -19,4 +23,13 @@ fn main() {
   })
 
   _ = exec.stop(server, :kill, 10s)
+
+  // With a lower limit, not even the store's reserve is left.
+  restarted = start_server(port, memory: "40M")
+  with_terminal(port, terminal => {
+    _ = ask(edit terminal, "DISCARD 4 glass", "ERR unsaved")
+    _ = ask(edit terminal, "RELEASE 4 North", "ERR unsaved")
+  })
+
+  _ = exec.stop(restarted, :kill, 10s)
 }
