@@ -1,6 +1,6 @@
 // Fills the built server's memory, and then sees to the food on hand. slow/full.stet goes further.
 import exec
-import ./harness { ask, fill_memory, start_server, with_terminal }
+import ./harness { ask, expect_no_release, fill_memory, start_server, with_terminal }
 
 fn main() {
   port = harness.free_port()
@@ -28,7 +28,7 @@ fn main() {
   restarted = start_server(port, memory: "40M")
   with_terminal(port, terminal => {
     _ = ask(edit terminal, "DISCARD 4 glass", "ERR unsaved")
-    _ = ask(edit terminal, "RELEASE 4 North", "ERR unsaved")
+    expect_no_release(edit terminal, 4, "ERR unsaved")
   })
 
   _ = exec.stop(restarted, :kill, 10s)

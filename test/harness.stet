@@ -72,3 +72,8 @@ pub fn fill_memory(edit terminal: listener.Connection, first: Int) {
     pot += 251
   }
 }
+
+// The store goes by how much a change adds, so this tries a shelter's name of every size.
+pub fn expect_no_release(edit terminal: listener.Connection, id: Int, refusal: Str) {
+  for size in 1..=120 { _ = ask(edit terminal, "RELEASE {id} {"n".repeat(size)}", refusal) }
+}
