@@ -36,6 +36,7 @@
 5. A batch takes only the steps that its history and the kitchen's rules allow.
 6. No portion appears or vanishes: each is on hand, released or thrown out.
 7. A step that was answered with OK is never lost, even in a power cut.
+8. Food that can't be marked for lack of room can't be released.
 
 ## Other rules that a user would notice
 - Time has run out at the very moment of the limit. Time left is shown rounded down to a minute.
@@ -66,7 +67,8 @@
 - The server starts on a full disk if the rules haven't changed. It can't on one that fails its
   syncs.
 - Once the records take 70% of the server's memory, OPEN, SPLIT and MIX are refused with "ERR full",
-  and the rest is kept for the food on hand. If that runs out too, DISCARD has a small reserve.
+  and the rest is kept for the food on hand. If that runs out too, DISCARD has a small reserve,
+  which RELEASE can't use.
 - Commands may be in any letter case, and blank lines are ignored. A connection is closed if its
   first line isn't a command, if a line is over 2,048 bytes, or after 12 idle hours.
 - There may be 5,000 batches on hand, of up to 1,000,000 portions each. Temperatures are from -40 to

@@ -1,5 +1,6 @@
 // The last of the built server's memory is for marks, so releases have to stop before marks do.
-// Filling it by readings takes about a minute. Run it in an empty folder, with PROGRAM and PORT set.
+// Filling it by readings takes about a minute. Run it in an empty folder, with PROGRAM and PORT
+// set.
 import exec
 import tasks
 import ../test/harness { ask, expect_no_release, fill_memory, try_step, with_terminal }

@@ -18,7 +18,9 @@ data BatchIndexes { is_on_hand: store.Index<Bool> }
 
 BatchIndexes is store.Indexes<BatchId, Batch> {
   fn add_keys(edit self, _id: BatchId, batch: Batch) {
-    if batch.is_on_hand() { @is_on_hand.add(true) }
+    // A full store accepts any change that frees more than it adds. So a released batch keeps a
+    // key, or it could go out when there's no room to mark it.
+    if batch.is_on_hand() or batch.status is :released(_, _) { @is_on_hand.add(batch.is_on_hand()) }
   }
 }
 

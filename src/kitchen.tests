@@ -46,6 +46,14 @@ test "a released batch can't come back" {
   expect verdict(serving + ["RELEASE 1 north"], start_over) == gone_rule
 }
 
+// A scene can't show what this is for. slow/reserve.stet does.
+test "a release frees no key of the index, which a full store would take for making room" {
+  var cook = Terminal()
+  cook.run(serving + ["RELEASE 1 north"])
+  expect cook.kitchen.batches.count_by(it => it.is_on_hand, false) == 1
+  expect cook.kitchen.on_hand().is_empty()
+}
+
 test "a history can grow, but can't be rewritten" {
   expect verdict(["OPEN 9 rice"], kitchen => kitchen.record(first, 50)) == allowed
   expect verdict(["OPEN 9 rice", "TEMP 1 50"], kitchen => kitchen.entries.remove((first, 1)))

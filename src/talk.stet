@@ -88,7 +88,7 @@ fn carry_out(command: Command) -> Text {
 
   reached = timekeeper.now()
   database.change(rules.no_caller(), (kitchen, tx) => {
-    // A full store goes on accepting a release, so it mustn't refuse the mark that would stop one.
+    // The store's reserve is for marks, so a batch can be marked for as long as it can be released.
     if command is :discard(_, _) { tx.allow_when_full() }
     commands.run(edit kitchen, command, tx.now, reached)
   })

@@ -75,5 +75,7 @@ pub fn fill_memory(edit terminal: listener.Connection, first: Int) {
 
 // The store goes by how much a change adds, so this tries a shelter's name of every size.
 pub fn expect_no_release(edit terminal: listener.Connection, id: Int, refusal: Str) {
-  for size in 1..=120 { _ = ask(edit terminal, "RELEASE {id} {"n".repeat(size)}", refusal) }
+  for size in 1..=120 {
+    _ = ask(edit terminal, "RELEASE {id} {"n".repeat(size)}", refusal)
+  }
 }
