@@ -397,3 +397,12 @@ test "with food on hand, the server starts on a clock that's behind only if it's
     expect send("later", "SHOW 1").ends_with("3h59m left (serving time)")
   })
 }
+
+test "food that stood all night isn't released, though the clock stood still too" {
+  with_server(() => {
+    serve_a_pot()
+    power_loss()
+    start([])
+    expect send("later", "RELEASE 1 north").starts_with("ERR resume:")
+  })
+}
