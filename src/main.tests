@@ -406,3 +406,52 @@ test "food that stood all night isn't released, though the clock stood still too
     expect send("later", "RELEASE 1 north").starts_with("ERR resume:")
   })
 }
+
+// What the machine's clock does while it's off.
+type ClockHabit = keeps_time | stands_still | loses_a_day
+
+// A number of stretches of 25 minutes, so that no total comes near the limit of 4 hours.
+type Stretches = Int where 0 <= it <= 5
+
+data Outage {
+  off: Stretches,
+  clock: ClockHabit,
+  is_disk_full: Bool,  // From the start until just before the cook answers, or the next cut.
+  unanswered: Stretches,
+  does_cook_answer: Bool,
+}
+
+type Outages = List<Outage> where it.size <= 4
+
+test "however the power and the clock fail, food goes out just when its true age is known and good" (
+  outages: Outages,
+) {
+  set_time_limit(120s)
+  with_server(() => {
+    serve_a_pot()
+    expect send("cook", "SPLIT 1 15 15 15 15").contains("OK")
+    var age = 0m, untold = 0m
+    for at, outage in outages {
+      (cook, release) = ("cook-{at}", "RELEASE {at + 2} north")
+      power_loss()
+      match outage.clock {
+        :keeps_time => move_clock(outage.off * 25m)
+        :stands_still => {}
+        :loses_a_day => move_clock(-24h)
+      }
+
+      set_disk_fault(if outage.is_disk_full { :full } else { :ok }, optional: true)
+      start([])
+      wait(outage.unanswered * 25m, jumps: 2)
+      age += (outage.off + outage.unanswered) * 25m
+      untold += (outage.off + outage.unanswered) * 25m
+      expect send(cook, release).starts_with("ERR")
+      if not outage.does_cook_answer { continue }
+
+      set_disk_fault(:ok, optional: true)
+      _ = send(cook, "RESUME {untold / 1m}m")
+      untold = 0m
+      expect send(cook, release).starts_with(if age < 4h { "OK" } else { "ERR discard" })
+    }
+  })
+}
