@@ -52,6 +52,6 @@ test "held food that doesn't meet tightened rules is to be checked, and not serv
   expect cook.send("BOARD").starts_with("SERVE")
   rules = samples.example_rules()
   hot = holding.HotRule { ..rules.hot, at_least_celsius: 63 }
-  cook.kitchen.adopt(HoldingRules { ..rules, hot }, cook.wall)
+  cook.kitchen.adopt(HoldingRules { ..rules, hot }, cook.start, cook.wall)
   expect cook.send("BOARD").starts_with("CHECK")
 }

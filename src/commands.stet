@@ -1,28 +1,46 @@
 // Carries out the commands that change the kitchen.
-import ./kitchen { Kitchen }
+import ./kitchen { Kitchen, StartId }
 import ./protocol { Command }
 import ./queries
+import ./refusal { Refusal }
 import ./units { BatchId }
+import ./wording
 
 // Returns the reply. A refused command changes nothing, but what ran out of time before it stays
 // marked, so that a cook who is told to discard a batch is never told otherwise later.
-pub fn run(edit kitchen: Kitchen, command: Command, wall: Moment, reached: Moment) -> Text {
+pub fn run(
+  edit kitchen: Kitchen,
+  command: Command,
+  start: StartId,
+  wall: Moment,
+  reached: Moment,
+) -> Text {
   claim kitchen.follows(old kitchen)
 
   // The rules above go by the kitchen's own time and holding rules, so those have to be right too.
   claim kitchen.now == max((old kitchen).time_at(wall), reached)
   claim kitchen.rules_in_force == (old kitchen).rules_in_force
 
-  kitchen.catch_up(wall, reached)
+  kitchen.catch_up(start, wall, reached)
   var draft = copy kitchen
   reply = apply(edit draft, command) catch refusal { return "ERR {refusal.message()}" }
   kitchen = draft
   reply
 }
 
+// While the kitchen waits for RESUME, food can only be got rid of.
+pub fn check_turn(command: Command, is_waiting: Bool) {
+  match command {
+    :discard(_, _) | :dump(_) => {}
+    :resume(_) => if not is_waiting { fail Refusal.not_waiting }
+    else => if is_waiting { fail Refusal.waiting }
+  }
+}
+
 fn apply(edit kitchen: Kitchen, command: Command) -> Text {
   claim if succeeds { kitchen.follows(old kitchen) }
 
+  check_turn(command, is_waiting: kitchen.stopped is not none)
   match command {
     :open(dish, portions) => {
       id = kitchen.open(dish, portions)
@@ -58,6 +76,11 @@ fn apply(edit kitchen: Kitchen, command: Command) -> Text {
     :dump(id) => {
       kitchen.dump(id)
       confirm(kitchen, id)
+    }
+    :resume(ago) => {
+      resumed = kitchen.resume(ago)
+      marked = resumed.marked.with_noun("batch", "batches")
+      "OK {wording.span(resumed.counted)} counted since the server stopped, {marked} marked"
     }
   }
 }

@@ -226,3 +226,68 @@ test "however a DISCARD lists its batches, it marks them all or is refused and m
     expect cook.send("SHOW {id}").contains("marked") == (is_named and reply.starts_with("OK"))
   }
 }
+
+test "while the kitchen waits for RESUME, food can only be got rid of" {
+  var cook = Terminal()
+  cook.run(["OPEN 60 stew", "TEMP 1 90", "STAGE 1 serving", "SPLIT 1 20 20 20"])
+  cook.run(["OPEN 5 rice", "TEMP 5 90"])
+  cook.restart()
+  for line in [
+    "OPEN 5 rice", "TEMP 2 80", "STAGE 5 hot", "SPLIT 2 5 15", "MIX 2 3 AS stew", "RELEASE 2 north",
+  ] {
+    expect cook.send(line).starts_with("ERR resume:")
+  }
+
+  cook.run(["DISCARD 2 glass", "DUMPED 2", "DISCARD 3 glass"])
+  expect cook.send("RESUME 4h") == "OK 4h00m counted since the server stopped, 2 batches marked"
+  for id in 1..=5 {
+    expect cook.send("HISTORY {id}").contains("the server stopped 4h00m ago") == (id >= 4)
+  }
+}
+
+test "the wait ends when no batch is usable, and doesn't come back with a new one" {
+  var cook = Terminal()
+  cook.run(["OPEN 9 rice"])
+  cook.restart()
+  expect cook.send("OPEN 9 rice").starts_with("ERR resume:")
+  if each(true, false) { cook.run(["DISCARD 1 cold"]) } else { cook.wait(4h) }
+  cook.run(["OPEN 9 rice", "TEMP 2 90"])
+  expect cook.send("RESUME 1h").starts_with("ERR order:")
+}
+
+test "RESUME takes minutes, hours or both" {
+  (figure, shown) = each(
+    ("0m", "0m"),
+    ("45m", "45m"),
+    ("90M", "1h30m"),
+    ("9H", "9h00m"),
+    ("9h05m", "9h05m"),
+    ("9H5m", "9h05m"),
+    ("9998h59m", "9998h59m"),
+    ("9999h", "9999h00m"),
+    ("599940m", "9999h00m"),
+  )
+
+  var cook = Terminal()
+  cook.run(["OPEN 9 rice"])
+  cook.restart()
+  cook.run(["RESUME {figure}"])
+  expect cook.send("HISTORY 1").contains("#1 a cook said that the server stopped {shown} ago\n")
+}
+
+test "RESUME refuses a time with no unit, or that's out of range, and goes on waiting" {
+  var cook = Terminal()
+  cook.run(["OPEN 9 rice"])
+  cook.restart()
+  for figure in [
+    "9", "0", "9h05", "9h60m", "h", "m", "9hm", "h5m", "5m9h", "9h5h", "-1h", "+1h", "1.5h", "9:05",
+    "2d", "10000h", "9999h01m", "599941m", "999999999999999999h", "99999999999999999999m",
+  ] {
+    expect cook.send("RESUME {figure}")
+      == "ERR value: a time is written as 45m, 9h or 9h05m, up to 9999h"
+  }
+
+  for line in ["RESUME", "RESUME 9h 05m"] { expect cook.send(line) == "ERR usage: RESUME time" }
+  expect cook.send("TEMP 1 90").starts_with("ERR resume:")
+  expect cook.send("HELP").contains("\n  RESUME time ")
+}

@@ -1,7 +1,7 @@
 // What's recorded about each batch.
 import ./batch { Status }
 import ./food { Stage }
-import ./units { BatchId, Celsius, Label, Portions }
+import ./units { BatchId, Celsius, Downtime, Label, Portions }
 
 pub type Event =
   | opened(dish: Label, portions: Portions)
@@ -10,5 +10,6 @@ pub type Event =
   | moved(Stage)
   | lapsed(from: Stage)  // A reading showed that it wasn't kept hot or cold.
   | became(Status)
+  | resumed(Downtime)
 
 pub data Entry { at: Moment, event: Event }

@@ -8,10 +8,13 @@ import ./food { Food, Stage }
 import ./history { Entry, Event }
 import ./holding { HoldingRules }
 import ./refusal { Refusal }
-import ./units { BatchId, BatchIds, Celsius, Label, Portions }
+import ./units { BatchId, BatchIds, Celsius, Downtime, Label, Portions }
 
 pub const max_on_hand = 5_000
-const clock_tolerance = 1m
+
+// Which of the server's starts a change is made in. A start can't always be saved when it happens,
+// so each change brings this, and the first one to be saved begins the wait for RESUME.
+pub type StartId = distinct Int
 
 // A batch is kept for its history after it has left, so those on hand have an index.
 data BatchIndexes { is_on_hand: store.Index<Bool> }
@@ -29,6 +32,10 @@ pub type Kitchen {
   // so it may be ahead of that clock and is never shown.
   pub readonly now: Moment = Moment.epoch(),
   wall: Moment = Moment.epoch(),  // What the machine's clock said at `now`.
+  pub readonly last_start: StartId = StartId(0),
+  // While the kitchen waits for RESUME, what `now` was at the last save before the server stopped.
+  pub readonly stopped: Moment? = none,
+  pub readonly time_added: Duration = 0s,  // How much of `now` came from RESUME, and from no clock.
   portions_opened: Int = 0,
   pub readonly rules_in_force: HoldingRules? = none,
   batches: store.Table<BatchId, Batch, store.InMemory, BatchIndexes> = store.Table(),
@@ -77,7 +84,7 @@ pub fn Kitchen.time_at(self, wall: Moment) -> Moment { @now + max(wall - @wall, 
 
 // Moves the time on, and marks the batches that have run out of it. Call this before each step.
 // `reached` is a time that's known to have come, whatever the machine's clock says.
-pub fn Kitchen.catch_up(edit self, wall: Moment, reached: Moment = Moment.epoch()) {
+pub fn Kitchen.catch_up(edit self, start: StartId, wall: Moment, reached: Moment = Moment.epoch()) {
   claim @follows(old self) and @has_only_marked(old self)
   claim @now == max((old self).time_at(wall), reached) and @rules_in_force == old @rules_in_force
 
@@ -91,6 +98,8 @@ pub fn Kitchen.catch_up(edit self, wall: Moment, reached: Moment = Moment.epoch(
     }
   }
 
+  @stopped = @untold_stop(start)
+  @last_start = start
   @now = max(@time_at(wall), reached)
   @wall = wall
   ids = @batches.all_with_key(it => it.is_on_hand, true).keys()
@@ -110,6 +119,8 @@ pub fn Kitchen.catch_up(edit self, wall: Moment, reached: Moment = Moment.epoch(
     @mark_if_expired(id)
     proof records_stay_kept(old self, before, self)
   }
+
+  if @stopped is not none and not @has_running_clocks() { @stopped = none }
 }
 
 fn Kitchen.mark_if_expired(edit self, id: BatchId) {
@@ -128,13 +139,8 @@ pub fn Kitchen.has_running_clocks(self) -> Bool {
   @on_hand().any(item => item.batch.status is :usable)
 }
 
-// If the machine starts with its clock behind, nothing says how long the food stood meanwhile.
-pub fn Kitchen.has_lost_time(self, wall: Moment) -> Bool {
-  @wall - wall > clock_tolerance and @has_running_clocks()
-}
-
 // What ran out of time under the old rules is marked first, so that looser ones can't revive it.
-pub fn Kitchen.adopt(edit self, rules: HoldingRules, wall: Moment) {
+pub fn Kitchen.adopt(edit self, rules: HoldingRules, start: StartId, wall: Moment) {
   claim @follows(old self) and @rules_in_force == rules
 
   // A batch is left usable exactly when it has time left under both the old rules and the new.
@@ -147,9 +153,47 @@ pub fn Kitchen.adopt(edit self, rules: HoldingRules, wall: Moment) {
     }
   }
 
-  @catch_up(wall)
+  @catch_up(start, wall)
   @rules_in_force = rules
-  @catch_up(wall)
+  @catch_up(start, wall)
+}
+
+// ## Waiting for RESUME
+//
+// A clock that stood still while the power was off looks just like a quick restart. So after each
+// start, only a cook can say how old the food is.
+
+pub fn Kitchen.next_start(self) -> StartId { StartId(Int(@last_start) + 1) }
+
+// The time of the last save before the first stop that no cook has accounted for.
+pub fn Kitchen.untold_stop(self, start: StartId) -> Moment? {
+  if @stopped is none and start != @last_start { @now } else { @stopped }
+}
+
+// `now` may be later than the time at which the kitchen was saved.
+pub fn Kitchen.is_waiting(self, start: StartId, now: Moment) -> Bool {
+  @untold_stop(start) is not none and @on_hand().any(item => {
+    item.batch.status is :usable and now < item.batch.food.deadline(@holding_rules()).at
+  })
+}
+
+pub data Resumed { counted: Duration, marked: Int }
+
+pub fn Kitchen.resume(edit self, ago: Downtime) -> Resumed {
+  claim if succeeds { @follows(old self) }
+
+  stopped = @stopped else fail Refusal.not_waiting
+  usable = @usable_ids()
+  for id in usable { @note(id, :resumed(ago)) }
+  by_clock = @now
+  @stopped = none
+  @catch_up(@last_start, @wall, reached: stopped + ago * 1m)
+  @time_added += @now - by_clock
+  Resumed { counted: @now - stopped, marked: usable.size - @usable_ids().size }
+}
+
+fn Kitchen.usable_ids(self) -> List<BatchId> {
+  @on_hand().filter(item => item.batch.status is :usable).map(item => item.id)
 }
 
 // ## Steps

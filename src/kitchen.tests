@@ -75,7 +75,7 @@ test "portions can't appear or vanish" {
 }
 
 test "time can't go back" {
-  expect verdict([], kitchen => kitchen.catch_up(Moment.epoch())) == allowed
+  expect verdict([], kitchen => kitchen.catch_up(kitchen.last_start, Moment.epoch())) == allowed
   expect verdict([], kitchen => { kitchen.now -= 1s }) == time_rule
 }
 

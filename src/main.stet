@@ -1,4 +1,4 @@
-// batch-clock --listen HOST:PORT --rules FILE [--data DIR] [--trust-clock]
+// batch-clock --listen HOST:PORT --rules FILE [--data DIR]
 //
 // A console that follows a relief kitchen's food through cooking, cooling and serving.
 import cli
@@ -6,12 +6,11 @@ import net
 import settings
 import system
 import tasks
-import server/config
 import server/listener
 import server/rules
 import server/saved_state
 import ./holding { HoldingRules }
-import ./kitchen { database }
+import ./kitchen { database, StartId }
 import ./talk
 import ./timekeeper
 
@@ -20,15 +19,14 @@ data Options is cli.Cli {
   listen: net.Address,  // where terminals connect
   rules: cli.File,      // the kitchen's holding rules, in JSON
   data: cli.File?,      // the folder that holds the kitchen's records (data by default)
-  trust_clock: Bool,    // start even if the clock is behind the last saved time
 }
 
 // Other rules can't come into force until they're saved. With the same ones, cooks can have their
 // reports though the disk has failed.
-fn adopt(holding_rules: HoldingRules) {
+fn adopt(holding_rules: HoldingRules, start: StartId) {
   database.change(
     rules.no_caller(),
-    (kitchen, tx) => kitchen.adopt(holding_rules, tx.now),
+    (kitchen, tx) => kitchen.adopt(holding_rules, start, tx.now),
   ) catch e {
     if database.state().rules_in_force != holding_rules { fail e }
     Log.line("starting, though nothing can be saved: {e}")
@@ -58,15 +56,10 @@ fn main() {
   holding_rules = settings.json_file<HoldingRules>(options.rules.path())
   data: Path = options.data?.path() else "data"
   with saved_state.Store = database.open_in(data, saved_state.Options {}) {
-    if database.state().has_lost_time(Clock.now()) and not options.trust_clock {
-      fail config.exit_error(
-        2,
-        "the clock is behind the last saved time, so the age of the food on hand is unknown. Set the clock. If it's right, start with --trust-clock, and discard any food that stood while the server was off",
-      )
-    }
-
-    adopt(holding_rules)
-    with timekeeper.KitchenClock = timekeeper.Stopwatch(),
+    start = database.state().next_start()
+    adopt(holding_rules, start)
+    with timekeeper.ThisStart = timekeeper.Start { id: start },
+        timekeeper.KitchenClock = timekeeper.Stopwatch(),
         timekeeper.TimeSaves = timekeeper.Saves() {
       database.upkeep().run(() => serve(options.listen))
     }

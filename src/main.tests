@@ -75,6 +75,7 @@ test "a confirmed batch survives a power cut, and one that couldn't be saved is 
     set_disk_fault(:ok)
     power_loss()
     start([])
+    expect send("later", "RESUME 0m").starts_with("OK")
     expect send("later", "OPEN 5 soup").starts_with("OK #2 ")
   })
 }
@@ -150,6 +151,12 @@ fn serve_a_pot() {
   for line in ["OPEN 60 stew", "TEMP 1 90", "STAGE 1 serving"] {
     expect send("cook", line).starts_with("OK")
   }
+}
+
+// Ends any wait without adding time, so that a test sees what was saved.
+fn resume_if_asked(terminal: Str) {
+  reply = send(terminal, "RESUME 0m")
+  expect reply.starts_with("OK") or reply.starts_with("ERR order:")
 }
 
 test "when cooks release and discard one batch at once, only one of them succeeds" {
@@ -253,6 +260,7 @@ test "however the disk fails, each report is right, and no food is released late
 
     set_disk_fault(:ok)
     wait(1m)
+    if restarts { resume_if_asked("later") }
     expect send("later", "RELEASE 1 north").starts_with(release)
   })
 }
@@ -272,7 +280,8 @@ test "whatever fails, a batch that a report showed as marked is never released" 
     power_loss()
     set_disk_fault(:ok)
     move_clock(-1h)
-    start(["--listen", "127.0.0.1:8090", "--rules", "rules.json", "--trust-clock"])
+    start([])
+    resume_if_asked("later")
     if report.contains("marked") {
       expect send("later", "RELEASE 1 north").starts_with("ERR discard")
     }
@@ -286,6 +295,7 @@ test "whatever fails, a confirmed mark is kept" {
     reply = simulate(() => send("cook", "DISCARD 1 glass"))
     power_loss()
     start([])
+    resume_if_asked("later")
     release = send("later", "RELEASE 1 north")
     if reply.starts_with("OK") { expect release.starts_with("ERR discard") }
     if reply.starts_with("ERR unsaved") { expect release.starts_with("OK") }
@@ -296,6 +306,7 @@ test "whatever fails, a split happens whole or not at all, and a confirmed one i
   with_server(() => {
     serve_a_pot()
     reply = simulate(() => send("cook", "SPLIT 1 20 40"))
+    resume_if_asked("later")
     accepted = ["1", "2", "3"].map(id => send("later", "RELEASE {id} north").starts_with("OK"))
     expect accepted == [false, true, true]
       or (accepted == [true, false, false] and not reply.contains("OK"))
@@ -385,25 +396,143 @@ test "time passes while the server is off" {
   })
 }
 
-test "with food on hand, the server starts on a clock that's behind only if it's told to" {
-  with_server(() => {
-    serve_a_pot()
-    power_loss()
-    move_clock(-24h)
-    refused = run_command("--listen 127.0.0.1:8090 --rules rules.json")
-    expect refused.exit_code == 2 and refused.stderr.contains("the clock is behind")
-
-    start(["--listen", "127.0.0.1:8090", "--rules", "rules.json", "--trust-clock"])
-    expect send("later", "SHOW 1").ends_with("3h59m left (serving time)")
-  })
+// Cuts the power, and starts the server once the machine's clock has moved this far.
+fn cut_power(clock_moves: Duration) {
+  power_loss()
+  move_clock(clock_moves)
+  start([])
 }
 
 test "food that stood all night isn't released, though the clock stood still too" {
   with_server(() => {
     serve_a_pot()
+    cut_power(clock_moves: 0s)
+    for line in ["RELEASE 1 north", "OPEN 5 rice"] {
+      expect send("later", line)
+        == "ERR resume: type RESUME and how long ago the server stopped, as in RESUME 9h05m"
+    }
+
+    expect send("later", "RESUME 9").starts_with("ERR value:")
+    expect send("later", "RESUME 9h") == "OK 9h00m counted since the server stopped, 1 batch marked"
+    expect send("later", "RELEASE 1 north").starts_with("ERR discard:")
+    history = send("later", "HISTORY 1")
+    expect history.lines()[3].ends_with("#1 a cook said that the server stopped 9h00m ago")
+    expect history.lines()[4].ends_with("#1 marked for DISCARD, as its serving time ran out")
+    expect send("later", "OPEN 5 rice")
+      == "OK #2 rice, 5 portions: cooking, 4h00m left (cooking time)"
+  })
+}
+
+test "RESUME counts the larger of the cook's figure and the clock's, and only once" {
+  (figure, counted, left) = each(("90m", "1h30m", "2h29m"), ("0m", "1h00m", "2h59m"))
+  with_server(() => {
+    serve_a_pot()
+    cut_power(clock_moves: 1h)
+    expect send("later", "RESUME {figure}")
+      == "OK {counted} counted since the server stopped, 0 batches marked"
+    standing = "OK #1 stew, 60 portions: serving, 90C, {left} left (serving time)"
+    expect send("later", "SHOW 1") == standing
+    expect send("later", "RESUME 90m") == "ERR order: the server isn't waiting for RESUME"
+    expect send("later", "SHOW 1") == standing
+    expect send("later", "RELEASE 1 north").starts_with("OK")
+  })
+}
+
+test "after a start during a wait, RESUME counts from the first stop" {
+  with_server(() => {
+    serve_a_pot()
+    cut_power(clock_moves: 0s)
+    wait(30m)
+    cut_power(clock_moves: 0s)
+    expect send("second", "RELEASE 1 north").starts_with("ERR resume:")
+    expect send("second", "RESUME 2h").starts_with("OK 2h00m counted")
+    expect send("second", "SHOW 1").ends_with("1h59m left (serving time)")
+
+    cut_power(clock_moves: 0s)
+    expect send("third", "RELEASE 1 north").starts_with("ERR resume:")
+    expect send("third", "RESUME 1h").starts_with("OK 1h00m counted")
+    expect send("third", "SHOW 1").ends_with(" 59m left (serving time)")
+  })
+}
+
+test "the server starts on a clock that's a day behind, and RESUME ages the readings" {
+  with_server(() => {
+    serve_a_pot()
+    for line in ["OPEN 20 rice", "TEMP 2 80"] { expect send("cook", line).starts_with("OK") }
+    cut_power(clock_moves: -24h)
+    expect send("later", "SHOW 1").ends_with("3h59m left (serving time)")
+    for line in ["DISCARD 1 glass", "DUMPED 1"] { expect send("later", line).starts_with("OK") }
+    expect send("later", "TEMP 2 80").starts_with("ERR resume:")
+    expect send("later", "RESUME 20m").starts_with("OK 20m counted")
+    expect send("later", "STAGE 2 hot").starts_with("ERR check:")
+  })
+}
+
+test "with no usable batch, there's no wait" {
+  with_server(() => {
+    serve_a_pot()
+    cut_power(clock_moves: 5h)
+    expect send("later", "RELEASE 1 north").starts_with("ERR discard:")
+    expect send("later", "RESUME 5h").starts_with("ERR order:")
+    expect send("later", "OPEN 5 rice").starts_with("OK")
+  })
+}
+
+test "the server waits though its start couldn't be saved, until a RESUME has been" {
+  with_server(() => {
+    serve_a_pot()
     power_loss()
+    set_disk_fault(:full)
     start([])
     expect send("later", "RELEASE 1 north").starts_with("ERR resume:")
+    expect send("later", "RESUME 0m").starts_with("ERR unsaved:")
+    set_disk_fault(:ok)
+    expect send("later", "RELEASE 1 north").starts_with("ERR resume:")
+    wait(1m)
+    expect send("later", "RELEASE 1 north").starts_with("ERR resume:")
+    expect send("later", "RESUME 0m").starts_with("OK")
+    expect send("later", "RELEASE 1 north").starts_with("OK")
+  })
+}
+
+test "after RESUME, time runs on from the cook's figure, whatever the clock and the disk do" {
+  with_server(() => {
+    serve_a_pot()
+    cut_power(clock_moves: 0s)
+    expect send("later", "RESUME 3h").starts_with("OK")
+    set_disk_fault(:full)
+    move_clock(-24h)
+    wait(30m)
+    expect send("later", "SHOW 1").ends_with(" 29m left (serving time)")
+    wait(30m)
+    set_disk_fault(:ok)
+    wait(1m)
+    expect send("later", "RELEASE 1 north").starts_with("ERR discard:")
+  })
+}
+
+test "when cooks resume and release at once, one figure counts, and nothing slips out before it" {
+  with_server(() => {
+    serve_a_pot()
+    cut_power(clock_moves: 0s)
+    lines = ["RESUME 5h", "RESUME 6h", "RELEASE 1 north"]
+    replies = simulate(only: [], () => tasks.map(lines, line => send(line, line)))
+    expect replies.count(reply => reply.starts_with("OK")) == 1
+    expect replies.count(reply => reply.starts_with("ERR order:")) == 1
+    expect replies[2].starts_with("ERR resume:") or replies[2].starts_with("ERR discard:")
+  })
+}
+
+test "whatever fails, a confirmed RESUME is kept, and a refused one adds no time" {
+  with_server(() => {
+    serve_a_pot()
+    cut_power(clock_moves: 0s)
+    reply = simulate(() => send("cook-2", "RESUME 9h"))
+    cut_power(clock_moves: 0s)
+    release = send("later", "RELEASE 1 north")
+    if reply.starts_with("OK") { expect release.starts_with("ERR discard:") }
+    if reply.starts_with("ERR unsaved") { expect release.starts_with("ERR resume:") }
+    expect release.starts_with("ERR")
   })
 }
 
@@ -449,7 +578,9 @@ test "however the power and the clock fail, food goes out just when its true age
       if not outage.does_cook_answer { continue }
 
       set_disk_fault(:ok, optional: true)
-      _ = send(cook, "RESUME {untold / 1m}m")
+      wait(1m)  // The store takes a little while to try the disk again.
+      age += 1m
+      _ = send(cook, "RESUME {untold / 1m + 1}m")
       untold = 0m
       expect send(cook, release).starts_with(if age < 4h { "OK" } else { "ERR discard" })
     }

@@ -278,7 +278,7 @@ fn Run.new(rules: HoldingRules, take rng: Rng) -> Run {
 }
 
 fn Run.adopt(edit self, rules: HoldingRules) {
-  @cook.kitchen.adopt(rules, @cook.wall)
+  @cook.kitchen.adopt(rules, @cook.start, @cook.wall)
   @model.rules = rules
   @model.mark_expired()
 }

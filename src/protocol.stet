@@ -1,7 +1,7 @@
 // Parses a line into a request.
 import ./food { Stage }
 import ./refusal { Refusal }
-import ./units { BatchId, BatchIds, Celsius, Label, Page, Portions, Tenths }
+import ./units { BatchId, BatchIds, Celsius, Downtime, Label, Page, Portions, Tenths }
 
 pub type Request = command(Command) | query(Query) | quit
 
@@ -16,6 +16,7 @@ pub type Command =
   | release(id: BatchId, shelter: Label)
   | discard(id: BatchId, reason: Label)
   | dump(BatchId)
+  | resume(Downtime)
 
 table Verb | form: Str                    | purpose: Str {
   open     | "OPEN portions dish"         | "start cooking a batch"
@@ -26,6 +27,7 @@ table Verb | form: Str                    | purpose: Str {
   release  | "RELEASE batch shelter"      | "hand over a batch that's serving"
   discard  | "DISCARD batch reason"       | "mark a batch for discard, for good"
   dumped   | "DUMPED batch"               | "confirm that a marked batch was thrown out"
+  resume   | "RESUME time"                | "say how long ago the server stopped, as in RESUME 9h05m"
   board    | "BOARD"                      | "what to discard, check and serve first"
   show     | "SHOW batch"                 | "how a batch stands"
   history  | "HISTORY batch [page]"       | "all that has happened to its food"
@@ -52,6 +54,7 @@ pub fn parse(line: Str) -> Request {
     (:release, [id, _, ..]) => :command(:release(parse_id(id), parse_label(words[2..])))
     (:discard, [id, _, ..]) => :command(:discard(parse_id(id), parse_reason(words[2..])))
     (:dumped, [id]) => :command(:dump(parse_id(id)))
+    (:resume, [time]) => :command(:resume(parse_downtime(time) else fail Refusal.bad_downtime))
     (:board, []) => :query(:board)
     (:show, [id]) => :query(:show(parse_id(id)))
     (:history, [id]) => :query(:history(parse_id(id), 1))
@@ -101,6 +104,19 @@ fn parse_celsius(word: Str) -> Celsius {
   number = Tenths.read(digits) else fail Refusal.bad_temperature
   Celsius.of(number) else fail Refusal.bad_temperature
 }
+
+// A number needs its unit, since a bare one could be hours or minutes.
+fn parse_downtime(word: Str) -> Downtime? {
+  text = word.lower_ascii()
+  (first, after_hours) = text.cut('h')
+  rest = after_hours else return Downtime.of(try parse_minutes(first))
+  hours = try first.parse_digits(10)
+  minutes = if rest.is_empty() { 0 } else { try parse_minutes(rest) }
+  if hours > units.max_downtime_hours or minutes >= 60 { return none }
+  Downtime.of(hours * 60 + minutes)
+}
+
+fn parse_minutes(text: Str) -> Int? { (try text.strip_suffix("m")).parse_digits(10) }
 
 fn parse_stage(word: Str) -> Stage {
   Stage.from_name(word.lower_ascii()) else fail Refusal.bad_stage

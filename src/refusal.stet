@@ -15,6 +15,9 @@ pub type Refusal =
   | bad_temperature
   | bad_stage
   | bad_page
+  | bad_downtime
+  | waiting
+  | not_waiting
   | missing(BatchId)
   | full
   | out_of_memory
@@ -44,6 +47,10 @@ pub fn Refusal.message(self) -> Text {
     :bad_temperature => "value: a temperature is from -40 to 110 Celsius, to one decimal place"
     :bad_stage => "value: the stages are {Stage.all.map(stage => "{stage.name}").join(", ")}"
     :bad_page => "value: there is no such page"
+    :bad_downtime =>
+      "value: a time is written as 45m, 9h or 9h05m, up to {units.max_downtime_hours}h"
+    :waiting => "resume: type RESUME and how long ago the server stopped, as in RESUME 9h05m"
+    :not_waiting => "order: the server isn't waiting for RESUME"
     :missing(id) => "missing: there is no batch {wording.number(id)}"
     :full => "full: too many batches are on hand"
     :out_of_memory => "full: the server has no memory left for new batches"

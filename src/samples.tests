@@ -2,7 +2,7 @@
 import json
 import ./commands
 import ./holding { HoldingRules }
-import ./kitchen { Kitchen }
+import ./kitchen { Kitchen, StartId }
 import ./protocol
 import ./queries
 
@@ -13,14 +13,17 @@ pub fn example_rules() -> HoldingRules {
 }
 
 // Handles lines as talk.stet does, but with no disk, and with a clock that the test moves.
-pub data Terminal { kitchen: Kitchen, wall: Moment }
+pub data Terminal { kitchen: Kitchen, start: StartId, wall: Moment }
 
 pub fn Terminal.new() -> Terminal {
   var kitchen = Kitchen.new()
-  wall = Moment.from_seconds(1_800_000_000)
-  kitchen.adopt(example_rules(), wall)
-  Terminal { kitchen, wall }
+  (start, wall) = (kitchen.next_start(), Moment.from_seconds(1_800_000_000))
+  kitchen.adopt(example_rules(), start, wall)
+  Terminal { kitchen, start, wall }
 }
+
+// Starts the server again, which saves nothing until the next line.
+pub fn Terminal.restart(edit self) { @start = @kitchen.next_start() }
 
 pub fn Terminal.wait(edit self, time: Duration) { @wall += time }
 
@@ -35,9 +38,9 @@ pub fn Terminal.run(edit self, lines: [Str]) {
 
 fn Terminal.respond(edit self, line: Str) -> Text {
   match protocol.parse(line) {
-    :command(command) => commands.run(edit @kitchen, command, @wall, @kitchen.now)
+    :command(command) => commands.run(edit @kitchen, command, @start, @wall, @kitchen.now)
     :query(query) => {
-      @kitchen.catch_up(@wall)
+      @kitchen.catch_up(@start, @wall)
       queries.run(@kitchen, query, @kitchen.now)
     }
     :quit => "OK goodbye"

@@ -11,7 +11,7 @@ import ./kitchen { database, Kitchen }
 import ./protocol { Command, Query }
 import ./queries
 import ./refusal { Refusal }
-import ./timekeeper
+import ./timekeeper { ThisStart }
 
 const max_line_size = 2_048
 
@@ -76,21 +76,26 @@ fn respond(line: [u8]) -> Text? {
 
 fn answer(query: Query) -> Text {
   timekeeper.save_due_marks()
+  reached = timekeeper.now()
   saved = database.state()
-  queries.run(saved, query, max(saved.now, timekeeper.now()))
+  queries.run(saved, query, max(saved.now, reached))
 }
 
 fn carry_out(command: Command) -> Text {
+  (start, reached) = (ThisStart.number(), timekeeper.now())
+
+  // The change checks this too, but its refusal is given only if the time can be saved.
+  commands.check_turn(command, database.state().is_waiting(start, reached))
+
   // The last of the memory is kept for the food that's already on hand.
   if command is :open(_, _) | :split(_, _) | :mix(_, _) and not config.has_memory_for_growth() {
     fail Refusal.out_of_memory
   }
 
-  reached = timekeeper.now()
   database.change(rules.no_caller(), (kitchen, tx) => {
     // The store's reserve is for marks, so a batch can be marked for as long as it can be released.
     if command is :discard(_, _) { tx.allow_when_full() }
-    commands.run(edit kitchen, command, tx.now, reached)
+    commands.run(edit kitchen, command, start, tx.now, reached)
   })
 }
 

@@ -1,22 +1,30 @@
 // Keeps the kitchen's time between commands, even while nothing can be saved.
 import tasks
 import server/rules
-import ./kitchen { database }
+import ./kitchen { database, StartId }
 
-// If the server restarts on a clock that was set back, the time since the last save goes uncounted.
+// RESUME counts from the last save, so up to this much time before a stop can go uncounted.
 const save_interval = 10s
 
 // The two clocks are read one after the other, so they can seem to differ by this much.
 const jitter = 1s
 
-// The kitchen's time, what the steady clock said then, and how far it's ahead of the other clock.
+pub data Start { id: StartId }
+
+pub shared port ThisStart = Start { number }
+
+pub fn Start.number(self) -> StartId { @id }
+
+// The kitchen's time without what RESUME has added, what the steady clock said then, and how far
+// it's ahead of the other clock.
 pub type Stopwatch { now: Moment, steady: MonotonicTime, lead: Duration }
 
 pub shared port KitchenClock = Stopwatch { advance }
 
 pub fn Stopwatch.new() -> Stopwatch {
   wall = Clock.now()
-  now = database.state().time_at(wall)
+  saved = database.state()
+  now = saved.time_at(wall) - saved.time_added
   Stopwatch { now, steady: Clock.monotonic(), lead: now - wall }
 }
 
@@ -38,7 +46,9 @@ pub fn Stopwatch.advance(edit self, wall: Moment, steady: MonotonicTime) -> Mome
 }
 
 // Give this to each change, so that none is judged at an earlier time than a report has shown.
-pub fn now() -> Moment { KitchenClock.advance(Clock.now(), Clock.monotonic()) }
+pub fn now() -> Moment {
+  KitchenClock.advance(Clock.now(), Clock.monotonic()) + database.state().time_added
+}
 
 // ## Saving it
 //
@@ -89,7 +99,11 @@ pub fn save_due_marks() {
 }
 
 fn save_time(reached: Moment) {
-  database.change(rules.no_caller(), (kitchen, tx) => kitchen.catch_up(tx.now, reached)) catch e {
+  start = ThisStart.number()
+  database.change(
+    rules.no_caller(),
+    (kitchen, tx) => kitchen.catch_up(start, tx.now, reached),
+  ) catch e {
     Log.line("can't save which batches have run out of time: {e}")
   }
 }

@@ -27,3 +27,7 @@ pub type Celsius = Tenths where -40 <= it <= 110
 pub type Tenths = Decimal(1)
 
 pub type Minutes = Int where 1 <= it <= 366 * 24 * 60
+
+// How many minutes ago the server stopped, as a cook says.
+pub const max_downtime_hours = 9_999
+pub type Downtime = Int where 0 <= it <= max_downtime_hours * 60

@@ -78,6 +78,8 @@ pub fn entry(id: BatchId, recorded: Entry) -> Text {
     :moved(stage) => "moved to {stage.name}"
     :lapsed(stage) => "wasn't kept {stage.name}, so counts as serving since its last good reading"
     :became(current) => status(current)
+    :resumed(ago) =>
+      "a cook said that the server stopped {if ago == 0 { "0m" } else { span(ago * 1m) }} ago"
   }
 
   "{timestamp(recorded.at)} {number(id)} {what}"

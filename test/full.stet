@@ -1,6 +1,6 @@
 // Fills the built server's memory, and then sees to the food on hand. slow/full.stet goes further.
 import exec
-import ./harness { ask, expect_no_release, fill_memory, start_server, with_terminal }
+import ./harness { ask, expect_no_release, fill_memory, start_server, try_step, with_terminal }
 
 fn main() {
   port = harness.free_port()
@@ -24,11 +24,12 @@ fn main() {
 
   _ = exec.stop(server, :kill, 10s)
 
-  // With a lower limit, not even the store's reserve is left.
+  // With a lower limit, little or none of the reserve is left.
   restarted = start_server(port, memory: "40M")
   with_terminal(port, terminal => {
-    _ = ask(edit terminal, "DISCARD 4 glass", "ERR unsaved")
-    expect_no_release(edit terminal, 4, "ERR unsaved")
+    _ = ask(edit terminal, "RESUME 0m", "ERR unsaved")
+    _ = try_step(edit terminal, "DISCARD 4 glass", "ERR unsaved")
+    expect_no_release(edit terminal, 4, "ERR resume")
   })
 
   _ = exec.stop(restarted, :kill, 10s)

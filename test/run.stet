@@ -16,6 +16,8 @@ fn fill_kitchen(edit terminal: listener.Connection) {
 }
 
 fn use_full_kitchen(edit terminal: listener.Connection) {
+  _ = ask(edit terminal, "OPEN 1 soup", "ERR resume")
+  _ = ask(edit terminal, "RESUME 1h", "OK 1h00m counted since the server stopped, 0 batches marked")
   _ = ask(edit terminal, "OPEN 1 soup", "ERR full")
   _ = ask(edit terminal, "SPLIT 1 1 999999", "ERR full")
   if ask(edit terminal, "BOARD", "OK 5,000 batches on hand, 100,004,900 portions") != 5_002 {
@@ -25,7 +27,7 @@ fn use_full_kitchen(edit terminal: listener.Connection) {
   parts = List.filled_by(500, i => "{102 + i}").join(" ")
   _ = ask(edit terminal, "MIX {parts} AS stew", "OK #5006 stew, 500 portions")
   if ask(edit terminal, "HISTORY 5006", "OK") != 202 { panic("the page isn't full") }
-  if ask(edit terminal, "HISTORY 5006 6", "OK") != 4 { panic("the last page is wrong") }
+  if ask(edit terminal, "HISTORY 5006 8", "OK") != 104 { panic("the last page is wrong") }
 }
 
 fn main() {
