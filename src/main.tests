@@ -412,6 +412,7 @@ test "food that stood all night isn't released, though the clock stood still too
         == "ERR resume: type RESUME and how long ago the server stopped, as in RESUME 9h05m"
     }
 
+    expect send("later", "BOARD").starts_with("  WARNING: these times may be too long")
     expect send("later", "RESUME 9").starts_with("ERR value:")
     expect send("later", "RESUME 9h") == "OK 9h00m counted since the server stopped, 1 batch marked"
     expect send("later", "RELEASE 1 north").starts_with("ERR discard:")
@@ -484,6 +485,8 @@ test "the server waits though its start couldn't be saved, until a RESUME has be
     power_loss()
     set_disk_fault(:full)
     start([])
+    board = send("later", "BOARD")
+    expect board.starts_with("  WARNING: these times may be too long") and board.contains("#1 stew")
     expect send("later", "RELEASE 1 north").starts_with("ERR resume:")
     expect send("later", "RESUME 0m").starts_with("ERR unsaved:")
     set_disk_fault(:ok)

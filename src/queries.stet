@@ -1,6 +1,6 @@
 // Answers the requests that only read.
 import ./board
-import ./kitchen { Kitchen }
+import ./kitchen { Kitchen, StartId }
 import ./protocol { Query }
 import ./refusal { Refusal }
 import ./units { BatchId, Page }
@@ -8,12 +8,16 @@ import ./wording
 
 const entries_per_page = 200
 
+const waiting_warning =
+  "  WARNING: these times may be too long, until RESUME says how long ago the server stopped\n"
+
 // Returns the reply. `now` may be later than the time at which the kitchen was saved.
-pub fn run(kitchen: Kitchen, query: Query, now: Moment) -> Text {
+pub fn run(kitchen: Kitchen, query: Query, start: StartId, now: Moment) -> Text {
+  warning = if kitchen.is_waiting(start, now) { waiting_warning } else { "" }
   match query {
-    :board => board.report(kitchen.on_hand(), kitchen.holding_rules(), now)
-    :show(id) => "OK {summary(kitchen, id, now)}"
-    :history(id, page) => history(kitchen, id, page, now)
+    :board => "{warning}{board.report(kitchen.on_hand(), kitchen.holding_rules(), now)}"
+    :show(id) => "{warning}OK {summary(kitchen, id, now)}"
+    :history(id, page) => "{warning}{history(kitchen, id, page, now)}"
     :help => "{protocol.help()}OK"
     :rules => "{wording.holding_rules(kitchen.holding_rules())}OK"
   }

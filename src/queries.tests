@@ -81,3 +81,17 @@ test "the pages of a history that was split and mixed many times have every entr
 
   expect entries.size == 601 and Set.of(entries).size == 601
 }
+
+test "while the kitchen waits for RESUME, each report of times begins with a warning" {
+  var cook = Terminal()
+  cook.run(["OPEN 9 rice"])
+  (line, has_times) =
+    each(("BOARD", true), ("SHOW 1", true), ("HISTORY 1", true), ("RULES", false), ("HELP", false))
+  usual = cook.send(line)
+  cook.restart()
+  warning =
+    "  WARNING: these times may be too long, until RESUME says how long ago the server stopped\n"
+  expect cook.send(line) == if has_times { "{warning}{usual}" } else { usual }
+  cook.run([each("RESUME 0m", "DISCARD 1 cold")])
+  expect not cook.send(line).contains("WARNING")
+}

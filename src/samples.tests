@@ -41,7 +41,7 @@ fn Terminal.respond(edit self, line: Str) -> Text {
     :command(command) => commands.run(edit @kitchen, command, @start, @wall, @kitchen.now)
     :query(query) => {
       @kitchen.catch_up(@start, @wall)
-      queries.run(@kitchen, query, @kitchen.now)
+      queries.run(@kitchen, query, @start, @kitchen.now)
     }
     :quit => "OK goodbye"
   }

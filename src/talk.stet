@@ -63,7 +63,7 @@ pub fn send_goodbye(socket: net.Conn, reason: listener.EndReason) {
 // Returns none if the cook is leaving.
 fn respond(line: [u8]) -> Text? {
   // A report is made from the kitchen just as it's saved, so a mark that it shows is there to stay.
-  claim before queries.run(shown, _, _) {
+  claim before queries.run(shown, _, _, _) {
     last saved_state.Database<Kitchen>.state returned saved and identical(saved.value, shown)
   }
 
@@ -78,7 +78,7 @@ fn answer(query: Query) -> Text {
   timekeeper.save_due_marks()
   reached = timekeeper.now()
   saved = database.state()
-  queries.run(saved, query, max(saved.now, reached))
+  queries.run(saved, query, ThisStart.number(), max(saved.now, reached))
 }
 
 fn carry_out(command: Command) -> Text {

@@ -17,6 +17,7 @@ fn fill_kitchen(edit terminal: listener.Connection) {
 
 fn use_full_kitchen(edit terminal: listener.Connection) {
   _ = ask(edit terminal, "OPEN 1 soup", "ERR resume")
+  if ask(edit terminal, "BOARD", "OK 5,000 batches") != 5_003 { panic("the warning is missing") }
   _ = ask(edit terminal, "RESUME 1h", "OK 1h00m counted since the server stopped, 0 batches marked")
   _ = ask(edit terminal, "OPEN 1 soup", "ERR full")
   _ = ask(edit terminal, "SPLIT 1 1 999999", "ERR full")
