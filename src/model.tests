@@ -32,7 +32,13 @@ data Pot {
 }
 
 // A pot's number is its position plus one. Each step returns whether it's allowed.
-data Model { rules: HoldingRules, now: Int = 0, pots: List<Pot> = [], note_count: Int = 0 }
+data Model {
+  rules: HoldingRules,
+  now: Int = 0,
+  pots: List<Pot> = [],
+  note_count: Int = 0,
+  counted_since_stop: Int? = none,  // This is none unless it's waiting for RESUME.
+}
 
 // A Terminal's clock starts at 08:00.
 fn Model.note(edit self, at: Int, what: Str) {
@@ -183,6 +189,26 @@ fn Model.mark_expired(edit self) {
     has_run_out = @pots[at].fate is :usable and @ends(@pots[at]) <= @now
     _ = @end_if(has_run_out, at, :marked, "marked for DISCARD, as its")
   }
+
+  if not @pots.any(pot => pot.fate is :usable) { @counted_since_stop = none }
+}
+
+fn Model.is_waiting(self) -> Bool { @counted_since_stop is not none }
+
+// The model's clock stays as it is, and what it didn't count comes off each helping's times.
+fn Model.resume(edit self, figure: Int) -> Bool {
+  uncounted = max(figure - (@counted_since_stop.take() else return false), 0)
+  for at in 0..@pots.size {
+    if @pots[at].fate is :usable { @note(at, "a cook said that the server stopped") }
+    for edit helping in @pots[at].helpings {
+      helping.opened -= uncounted
+      helping.began -= uncounted
+      helping.checked -= uncounted
+      helping.hot_since = helping.hot_since.map(since => since - uncounted)
+    }
+  }
+
+  true
 }
 
 // The first word of the heading that the board has this pot under.
@@ -211,6 +237,7 @@ fn Model.heading(self, pot: Pot) -> Text {
 fn Model.board(self) -> List<Text> {
   on_hand = List.filled_by(@pots.size, at => at).filter(at => @pots[at].fate is not :gone)
   var lines = List<Text>()
+  if @is_waiting() { lines.push("  WARNING") }
   for heading in ["DISCARD", "CHECK", "MOVE", "SERVE", "WAIT"] {
     listed = on_hand.filter(at => @heading(@pots[at]) == heading)
     if not listed.is_empty() { lines.push(heading) }
@@ -287,7 +314,19 @@ fn Run.wait(edit self) {
   minutes = [1, 1, 4, 5, 15, 15, 16, 30, 60, 120][@rng.below(10)]
   @cook.wait(minutes * 1m)
   @model.now += minutes
+  @model.counted_since_stop = @model.counted_since_stop.map(counted => counted + minutes)
   @model.mark_expired()
+}
+
+fn Run.restart(edit self) {
+  @cook.restart()
+  @model.counted_since_stop = @model.counted_since_stop else 0
+  @model.mark_expired()
+}
+
+fn Run.resume(edit self) {
+  figure = [0, 1, 5, 15, 16, 30, 60, 120, 240][@rng.below(9)]
+  @send("RESUME {figure}m", @model.resume(figure))
 }
 
 // Call this once the model has taken the step.
@@ -404,7 +443,40 @@ fn Run.mix(edit self, at: Int) {
   @send("MIX {parts.map(part => "{part + 1}").join(" ")} AS stew", @model.mix(parts))
 }
 
+fn Run.get_rid_of(edit self, at: Int, is_marking: Bool) {
+  (id, fate) = (at + 1, @model.pots[at].fate)
+  if is_marking {
+    is_allowed = @model.end_if(fate is :usable, at, :marked, "marked for DISCARD, as a cook said")
+    @send("DISCARD {id} burnt", is_allowed)
+  } else {
+    @send("DUMPED {id}", @model.end_if(fate is :marked, at, :gone, "thrown out"))
+  }
+}
+
+fn Run.step_while_waiting(edit self) {
+  at = @pick()
+  match @rng.below(10) {
+    0 => @restart()
+    1 => @wait()
+    2 => @get_rid_of(at, is_marking: @rng.below(2) == 0)
+    3 => @check_board()
+    4 | 5 => {
+      lines = [
+        "OPEN 40 stew",
+        "TEMP {at + 1} 80",
+        "STAGE {at + 1} serving",
+        "RELEASE {at + 1} north",
+      ]
+      @send(lines[@rng.below(4)], false)
+    }
+    else => @resume()
+  }
+}
+
 fn Run.step(edit self) {
+  if @rng.below(40) == 0 { @restart() }
+  while @model.is_waiting() { @step_while_waiting() }
+  if @rng.below(100) == 0 { @resume() }
   if @rng.below(7) == 0 { @wait() }
   if @model.pots.count(pot => pot.fate is :usable) < 4 {
     @model.open(40)
@@ -422,11 +494,8 @@ fn Run.step(edit self) {
       is_allowed = @model.end_if(fate is :usable and is_serving, at, :gone, "released to north")
       @send("RELEASE {id} north", is_allowed)
     }
-    38 => {
-      is_allowed = @model.end_if(fate is :usable, at, :marked, "marked for DISCARD, as a cook said")
-      @send("DISCARD {id} burnt", is_allowed)
-    }
-    else => @send("DUMPED {id}", @model.end_if(fate is :marked, at, :gone, "thrown out"))
+    38 => @get_rid_of(at, is_marking: true)
+    else => @get_rid_of(at, is_marking: false)
   }
 
   if @rng.below(3) == 0 { @check_board() }
