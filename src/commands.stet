@@ -17,8 +17,19 @@ pub fn run(
 ) -> Text {
   claim kitchen.follows(old kitchen)
 
+  // After a start, nothing but RESUME lets usable food move again.
+  claim kitchen.last_start == start and kitchen.holds_food_back(old kitchen)
+  claim command is :resume(_) or kitchen.goes_on_waiting(old kitchen)
+
   // The rules above go by the kitchen's own time and holding rules, so those have to be right too.
-  claim kitchen.now == max((old kitchen).time_at(wall), reached)
+  spec by_clock = max((old kitchen).time_at(wall), reached)
+  claim if command is :resume(ago) and (old kitchen).untold_stop(start) is some(stopped) {
+    kitchen.now == max(by_clock, stopped + ago * 1m)
+      or (kitchen.now == by_clock and every id: BatchId { not kitchen.has_usable(id) })
+  } else {
+    kitchen.now == by_clock
+  }
+
   claim kitchen.rules_in_force == (old kitchen).rules_in_force
 
   kitchen.catch_up(start, wall, reached)
@@ -38,7 +49,16 @@ pub fn check_turn(command: Command, is_waiting: Bool) {
 }
 
 fn apply(edit kitchen: Kitchen, command: Command) -> Text {
-  claim if succeeds { kitchen.follows(old kitchen) }
+  claim if succeeds {
+    kitchen.follows(old kitchen) and kitchen.holds_food_back(old kitchen)
+  }
+
+  claim kitchen.last_start == (old kitchen).last_start
+  claim if command is :resume(ago) and (old kitchen).stopped is some(stopped) {
+    succeeds and kitchen.now == max((old kitchen).now, stopped + ago * 1m)
+  } else {
+    kitchen.now == (old kitchen).now and kitchen.stopped == (old kitchen).stopped
+  }
 
   check_turn(command, is_waiting: kitchen.stopped is not none)
   match command {

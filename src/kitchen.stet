@@ -60,6 +60,10 @@ pub spec fn Kitchen.has_on_hand(self, id: BatchId) -> Bool {
   @batches.row(id) is some(batch) and batch.is_on_hand()
 }
 
+pub spec fn Kitchen.has_usable(self, id: BatchId) -> Bool {
+  @batches.row(id)?.status is some(:usable)
+}
+
 // The batches that are in the kitchen, in order of their numbers.
 pub fn Kitchen.on_hand(self) -> List<Numbered> {
   claim batch.is_in_order(result)
@@ -87,6 +91,10 @@ pub fn Kitchen.time_at(self, wall: Moment) -> Moment { @now + max(wall - @wall, 
 pub fn Kitchen.catch_up(edit self, start: StartId, wall: Moment, reached: Moment = Moment.epoch()) {
   claim @follows(old self) and @has_only_marked(old self)
   claim @now == max((old self).time_at(wall), reached) and @rules_in_force == old @rules_in_force
+
+  // A start begins a wait, which ends here only if no batch is usable.
+  claim @last_start == start and @goes_on_waiting(old self)
+  claim @stopped is none or (@was_waiting(old self) and any id: BatchId { @has_usable(id) })
 
   // No time is lost, and a batch is left usable exactly when it has some left.
   claim @now >= old @now + (wall - old @wall) and @wall == wall
@@ -136,12 +144,15 @@ pub fn Kitchen.has_marks_due(self, now: Moment) -> Bool {
 }
 
 pub fn Kitchen.has_running_clocks(self) -> Bool {
+  claim result == any id: BatchId { @has_usable(id) }
+
   @on_hand().any(item => item.batch.status is :usable)
 }
 
 // What ran out of time under the old rules is marked first, so that looser ones can't revive it.
 pub fn Kitchen.adopt(edit self, rules: HoldingRules, start: StartId, wall: Moment) {
   claim @follows(old self) and @rules_in_force == rules
+  claim @last_start == start and @holds_food_back(old self) and @goes_on_waiting(old self)
 
   // A batch is left usable exactly when it has time left under both the old rules and the new.
   claim every id: BatchId {
@@ -180,11 +191,29 @@ pub fn Kitchen.is_waiting(self, start: StartId, now: Moment) -> Bool {
 pub data Resumed { counted: Duration, marked: Int }
 
 pub fn Kitchen.resume(edit self, ago: Downtime) -> Resumed {
-  claim if succeeds { @follows(old self) }
+  claim succeeds == (old @stopped is not none)
+  claim if succeeds { @follows(old self) and @stopped is none }
+  claim @last_start == old @last_start
+
+  // It counts the larger of the cook's figure and the clocks', and marks what's then out of time.
+  claim if old @stopped is some(stopped) { @now == max(old @now, stopped + ago * 1m) }
+  claim every id: BatchId {
+    if succeeds and (old @batches).row(id) is some(was) and @rules_in_force is some(rules) {
+      @has_usable(id) == (was.status is :usable and @now < was.food.deadline(rules).at)
+    }
+  }
+
+  // It gives no food more time, and undoes no mark.
+  claim @now >= old @now and @rules_in_force == old @rules_in_force and @has_only_marked(old self)
 
   stopped = @stopped else fail Refusal.not_waiting
   usable = @usable_ids()
-  for id in usable { @note(id, :resumed(ago)) }
+  for id in usable {
+    invariant @keeps_records(old self)
+
+    @note(id, :resumed(ago))
+  }
+
   by_clock = @now
   @stopped = none
   @catch_up(@last_start, @wall, reached: stopped + ago * 1m)

@@ -16,6 +16,7 @@ const step_rule = "food takes only the steps that the holding rules allow"
 const release_rule = "only food that's serving and has time left is released"
 const start_rule = "a new batch is raw, or is no better than its parents"
 const parent_rule = "a batch that's split or mixed is named by what it became"
+const wait_rule = "food can only be got rid of during a wait"
 
 // Returns the first rule that this edit breaks, after these lines.
 fn verdict(lines: [Str], make_edit: fn(edit Kitchen) fails Refusal) -> Text {
@@ -179,4 +180,30 @@ test "a piece has its own pot's clocks and history" {
     == start_rule
   expect verdict_for(cook, kitchen => split_carelessly(edit kitchen, name: 2, source: 2))
     == start_rule
+}
+
+test "food can't move on or go out after a start, whether or not that has been saved" {
+  var cook = Terminal()
+  cook.run(serving)
+  cook.restart()
+  if each(false, true) { cook.run(["BOARD"]) }
+  (step, expected) = each(
+    ("discard", allowed),
+    ("resume", allowed),
+    ("open", wait_rule),
+    ("record", wait_rule),
+    ("split", wait_rule),
+    ("release", wait_rule),
+    ("resume and release", wait_rule),
+  )
+
+  expect expected == verdict_for(cook, kitchen => {
+    kitchen.catch_up(cook.start, cook.wall)
+    if step.starts_with("resume") { _ = kitchen.resume(0) }
+    if step.ends_with("release") { kitchen.release(first, "north") }
+    if step == "discard" { kitchen.discard(first, "glass") }
+    if step == "open" { _ = kitchen.open("rice", 9) }
+    if step == "record" { kitchen.record(first, 80) }
+    if step == "split" { _ = kitchen.split(first, [4, 5]) }
+  })
 }

@@ -67,6 +67,11 @@ pub Kitchen is saved_state.Stored {
       tx.keeps_rule("a batch that's split or mixed is named by what it became", parents_are_named)
     proved require kept_parents_are_named
 
+    food_waits = not after.was_waiting(before)
+      or after.batches.all_changes(before.batches, (_, was, now) => after.is_held_back(was, now))
+    kept_food_waits = tx.keeps_rule("food can only be got rid of during a wait", food_waits)
+    proved require kept_food_waits
+
     // kitchen_life.stet builds on this.
     if not tx.skips_proof {
       proved require after.follows(before)
@@ -188,9 +193,37 @@ fn Kitchen.has_new_child(self, before: Kitchen, parent: BatchId, child: BatchId)
   not before.batches.has(child) and @batches.get(child) is some(batch) and batch.parents.has(parent)
 }
 
+// Whether the change from `before` is the first since a start, or was made during the wait after
+// one.
+fn Kitchen.was_waiting(self, before: Kitchen) -> Bool {
+  @last_start != before.last_start or before.stopped is not none
+}
+
+fn Kitchen.is_held_back(self, earlier: Batch?, later: Batch?) -> Bool {
+  now = later else return earlier is none
+  was = earlier else return @stopped is none
+  now.food == was.food and (now.status == was.status or now.status is :marked(_) | :dumped(_))
+}
+
 // ## The rules as claims
 
-// The rules above as one claim, which lets each step be proved by itself.
+// **Waiting.** After a start, no food moves on or goes out.
+pub spec fn Kitchen.holds_food_back(self, before: Kitchen) -> Bool {
+  not @was_waiting(before)
+    or every id: BatchId { @is_held_back(before.batches.row(id), @batches.row(id)) }
+}
+
+// Whether a wait goes on, and still counts from the first stop, while any of its food is usable.
+// Only RESUME may break this.
+pub spec fn Kitchen.goes_on_waiting(self, before: Kitchen) -> Bool {
+  every id: BatchId {
+    if @was_waiting(before) and before.has_usable(id) and @has_usable(id) {
+      @stopped == (before.stopped else before.now)
+    }
+  }
+}
+
+// The other rules as one claim, which lets each step be proved by itself.
 pub spec fn Kitchen.follows(self, before: Kitchen) -> Bool {
   @keeps_records(before)
     and @portions_add_up(before, in_transit: 0)
