@@ -1,32 +1,10 @@
 # Notes
 
 ## Open questions for the owner
-- **What form do the kitchen's holding rules take?** SPEC.md doesn't say. They are a JSON file of
-  temperatures in Celsius and times in minutes, with one set for every dish.
-- **May batches at different stages be mixed?** Taken as no, since hot stew poured on chilled stew
-  is at neither stage.
-- **May hot or cold food that's found outside its temperature be rescued?** Taken as: it may be
-  served for what's left of the serving time, counted from its last good reading, but it can't be
-  reheated or chilled again.
-- **Who may connect?** SPEC.md names no accounts, so there is no sign-in. Anyone who can reach the
-  address can record any step.
-- **Should a missed check alone condemn food?** Taken as no. The board asks for a check and stops
-  listing the batch to serve. A move, or mixing hot, cooling or cold food, needs a fresh reading.
-- **Does the kitchen's machine keep time while it's off?** Taken as yes. If it comes back with its
-  clock slow, but no more than a minute before the last save, the server can't tell, and that much
-  time goes uncounted. A machine with no clock battery often starts at just the time it stopped, so
-  food that stood all night could be released. The same goes for a clock that was set back while
-  nothing could be saved, so food that was "due for DISCARD" can be usable after a restart. The
-  alternative is to have a cook confirm the time at each start with food on hand.
-- **Should a jump forward of the clock count against food?** Taken as yes, since it looks just like
-  a machine that slept. So setting the clock a day back and then right again marks all hot food.
-- **Should DISCARD reach other batches?** Taken as no. It's refused for a pot that was split or
-  mixed, and says where the food went.
-  The alternative is a recall, which marks all that came from a pot and lists what was released.
-- **How long must records be kept?** Taken as for ever, and they're all in memory, at about 400
-  bytes a batch and more for each reading. A terminal that splits and mixes without end can add some
-  6 MB a second, and only more memory or a new data folder then makes room. The alternatives are to
-  drop old records, or to read them from the disk.
+- **Should putting right a clock that started behind the last save count against the food?** Taken
+  as yes, like any jump forward. So if a machine starts in 1970 and its clock is then set, by hand
+  or from the network, all of its food is marked, even before RESUME. The alternative is to leave
+  out, during a wait, the part of a jump that only gets the clock back to the last save.
 
 ## Rules that must always hold
 1. Mixing food never extends the time left on any part of it.
@@ -37,11 +15,22 @@
 6. No portion appears or vanishes: each is on hand, released or thrown out.
 7. A step that was answered with OK is never lost, even in a power cut.
 8. Food that can't be marked for lack of room can't be released.
+9. After a start, no food moves on or goes out until a cook has said how long the server was off.
+10. RESUME never gives food more time, and never undoes a mark.
 
 ## Other rules that a user would notice
+- The holding rules are one JSON file, in Celsius and minutes, with one set for every dish.
+- There is no sign-in. Anyone who can reach the address can record any step.
 - Time has run out at the very moment of the limit. Time left is shown rounded down to a minute.
 - Only the latest reading counts, and a mistyped one can't be taken back.
-- A marked batch refuses everything but DUMPED, including readings. Only a marked batch can be dumped.
+- Hot or cold food that's found outside its temperature may be served for what's left of the serving
+  time, counted from its last good reading. It can't be reheated or chilled again.
+- A missed check alone doesn't condemn food. The board asks for one, and stops listing it to serve.
+- DISCARD marks only the batch that's named. It's refused for a pot that was split or mixed, and
+  says where the food went.
+- A marked batch refuses everything but DUMPED, including readings. Only a marked batch can be
+  dumped.
+- Only batches at the same stage may be mixed.
 - A mixture takes the earliest of its parts' clocks, their worst reading, and their most coolings.
 - Hot, cooling and cold batches each need a fresh reading before they're mixed.
 - A mixture that would be out of time at once is refused, and its parts stay as they were.
@@ -55,11 +44,17 @@
   Ties go by batch number.
 - A history is in UTC, grouped by batch, in pages of 200 entries of which the first is the latest.
 - Changed rules apply to all food on hand from the next start. What had run out of time under the
-  old ones stays marked.
+  old ones, by the server's own count, stays marked.
 - Time passes while the server is off. If the machine's clock is set back while it runs, the food's
-  clocks carry on, even while nothing can be saved. If it's set forward, they jump with it.
-- With usable food on hand, the server won't start on a clock that's over a minute behind its last
-  save, unless it's given `--trust-clock`. The time that it was off then goes uncounted.
+  clocks carry on, even while nothing can be saved. If it's set forward, they jump with it, as
+  that looks just like a machine that slept. So setting it a day back and then right again marks all
+  hot food.
+- While the server waits for RESUME, OPEN, TEMP, STAGE, SPLIT, MIX and RELEASE get "ERR resume",
+  even if nothing can be saved. BOARD, SHOW and HISTORY begin with a warning. Food that's "due for
+  DISCARD" doesn't keep the wait going. At any other time, RESUME gets "ERR order".
+- RESUME adds the cook's figure to the history of each usable batch, with `90m` shown as 1h30m. A
+  figure needs its unit, and minutes that follow hours are under 60, so `9h5m` is taken, and `9`,
+  `9h05` and `9h75m` aren't.
 - While nothing can be saved, steps are refused and reports go on. A report shows only saved marks.
   Food that's out of time but not yet marked is on the board to discard, as "due for DISCARD".
 - If the disk hangs, steps wait for it, but a report waits 2 seconds at most. So it can call a batch
@@ -68,8 +63,10 @@
   syncs.
 - Once the records take 70% of the server's memory, OPEN, SPLIT and MIX are refused with "ERR full",
   and the rest is kept for the food on hand. If that runs out too, DISCARD has a small reserve,
-  which RELEASE can't use.
+  which RELEASE and RESUME can't use. They get "ERR unsaved".
+- Records are kept for ever, and all in memory, at about 400 bytes a batch and more for each
+  reading. Only more memory or a new data folder makes room.
 - Commands may be in any letter case, and blank lines are ignored. A connection is closed if its
   first line isn't a command, if a line is over 2,048 bytes, or after 12 idle hours.
 - There may be 5,000 batches on hand, of up to 1,000,000 portions each. Temperatures are from -40 to
-  110C, to a tenth. Names and reasons are up to 120 bytes. Records are kept for ever.
+  110C, to a tenth. Names and reasons are up to 120 bytes.

@@ -10,8 +10,7 @@ history allows, and says what to serve first, what needs checking and what must 
     tmp/main --listen 127.0.0.1:7000 --rules rules.example.json --data data
 
 Connect with any line terminal, such as `nc 127.0.0.1 7000`. There is no sign-in, so listen only
-where just the kitchen's own terminals can reach. The machine's clock has to keep time while it's
-off, or food that stood meanwhile can be released late.
+where just the kitchen's own terminals can reach.
 
     OPEN 120 bean stew
     OK #1 bean stew, 120 portions: cooking, 4h00m left (cooking time)
@@ -47,6 +46,7 @@ off, or food that stood meanwhile can be released late.
 | `RELEASE batch shelter` | Hands over a batch that's serving |
 | `DISCARD batch reason` | Marks it for discard, for good. Running out of time does that too |
 | `DUMPED batch` | Confirms that a marked batch was thrown out |
+| `RESUME time` | Says how long ago the server stopped, as `45m`, `9h` or `9h05m`, up to `9999h` |
 | `BOARD` | What to discard, check, move on and serve, with the least time left first |
 | `SHOW batch`, `HISTORY batch [page]` | How it stands, and all that has happened to its food |
 | `RULES`, `HELP`, `QUIT` | |
@@ -56,6 +56,29 @@ commas, so `DISCARD 2 3 glass` marks nothing, and `DISCARD 2 40C in the van` mar
 
 The last line of a reply, and no other, begins with `OK` or `ERR word:`. After `ERR unsure` or a
 lost connection a step may or may not have been recorded, so look before you repeat it.
+
+## After a start
+
+The machine's clock may have stood still while it was off, and the server can't tell. So whenever it
+starts with a usable batch on hand, it waits for a cook to type RESUME. Until then, or until no
+batch is usable, only DISCARD, DUMPED and reports work, and the clocks keep running.
+
+    RELEASE 4 North school
+    ERR resume: type RESUME and how long ago the server stopped, as in RESUME 9h05m
+    RESUME 9h
+    OK 9h00m counted since the server stopped, 1 batch marked
+
+If the server has started again during the wait, count from the first of those stops. The food ages
+by the larger of the cook's figure and what the server has counted itself, and what's then out of
+time under the rules now in force is marked. RESUME can't be taken back, and has these limits:
+
+- The cook's word is trusted. Too short a figure can let food out late, and too long a one marks
+  good food.
+- The figure is counted from the last save, which is normally within 10 seconds of the stop. Time in
+  which nothing could be saved may go uncounted.
+- Set a wrong clock before RESUME, since a later jump forward counts again. If the clock is behind
+  the time at which the server stopped, set it before you start the server, since the whole of a
+  jump forward counts.
 
 ## Stages and rules
 
@@ -96,10 +119,18 @@ vouch for what an earlier build saved.
 - **Whatever command makes it, a saved change alters food only by a reading or a move** that the
   rules allow, and never once it's marked or out of time. A new batch is raw, or is no better than
   each batch that went into it. No portions appear or vanish, and time never goes back.
+- **After a start, no food moves on or goes out until RESUME.** A batch that was on hand can only be
+  marked or thrown out. While any of them is usable, no batch is opened, and nothing else ends the
+  wait or changes the stop that it counts from. That the server tells the kitchen of each start is
+  only tested.
+- **RESUME never gives food more time, and never undoes a mark.** The time since the last save
+  before the stop becomes exactly the larger of the cook's figure and the server's count, and just
+  the batches that are then out of time are marked.
 - A reading changes the stage only when it shows that hot or cold food has lost its temperature, and
   that never earns it time.
 - When the kitchen's time is moved on, just the batches that have run out of it are marked. Each
-  command first moves it on to the time that it's given, and none changes the rules.
+  command first moves it on to the time that it's given, only RESUME moves it further, and none
+  changes the rules.
 - When other rules are adopted, a batch is left usable exactly if it has time under both the old
   ones and the new.
 - Each change to a batch adds to its history, and no entry is ever changed or removed. Every entry
@@ -119,14 +150,18 @@ change that broke one wouldn't be saved.
   number becomes a stretch of it, and how the board and other replies are written out.
 - That a fair command is accepted, and that a reading or a move which leaves a batch out of time
   marks it at once. Random runs compare these, BOARD and HISTORY with a separate model, in which
-  every helping keeps its own clocks. They draw the rules, change them partway, and mix up to five
-  batches.
+  every helping keeps its own clocks. They draw the rules, change them partway, restart and resume,
+  and mix up to five batches.
+- That a DISCARD which lists several batches marks none.
+- That each start begins a wait, even on a full disk, and that reports warn of it. Random runs cut
+  the power, stop or set back the clock, and compare each release with the food's true age.
 - That the kitchen's time follows real time, neither slower nor faster: through a restart, a clock
   that's set back, and a disk that fails meanwhile. So it's only tested that food which a report
-  calls "due for DISCARD", since its mark couldn't be saved, is refused afterward. NOTES.md has the
-  exceptions: a restart on a slow clock, and a step that's still being saved.
+  calls "due for DISCARD", since its mark couldn't be saved, is refused afterward. The exceptions
+  are the limits of RESUME, above, and a step that's still being saved (NOTES.md).
 - That a step which was answered with OK survives a power cut or a disk fault, and that reports go
   on while the disk is full, failing or hung.
 - Cooks who act at the same time, and a restart with other rules.
-- The built server, with 100 terminals and 5,000 batches on hand, and with its memory full. The
-  longer of those runs is slow/full.stet, which `stet test --scripts` leaves out.
+- The built server, with 100 terminals and 5,000 batches on hand, and with its memory full, where
+  releases have to stop before marks do. The longer runs are in slow/, which `stet test --scripts`
+  leaves out. A full disk is only simulated, as one that refuses every write.

@@ -555,7 +555,7 @@ data Outage {
 
 type Outages = List<Outage> where it.size <= 4
 
-test "however the power and the clock fail, food goes out just when its true age is known and good" (
+test "however the power and the clock fail, food goes out just if its true age is known and good" (
   outages: Outages,
 ) {
   set_time_limit(120s)
