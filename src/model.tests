@@ -457,7 +457,10 @@ fn Run.step_while_waiting(edit self) {
   at = @pick()
   match @rng.below(10) {
     0 => @restart()
-    1 => @wait()
+    1 => {
+      @wait()
+      @check_board()  // A Terminal makes its marks at the next line, and the model at each wait.
+    }
     2 => @get_rid_of(at, is_marking: @rng.below(2) == 0)
     3 => @check_board()
     4 | 5 => {
@@ -514,4 +517,9 @@ test "the kitchen agrees with the model under other rules, and when they're chan
     if run.rng.below(50) == 0 { run.adopt(draw_rules(edit run.rng)) }
     run.step()
   }
+}
+
+test "the kitchen agrees with the model when food runs out of time during a wait" {
+  var run = Run(samples.example_rules(), random.new(1_103_135_817))
+  for _ in 0..200 { run.step() }
 }
