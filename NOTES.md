@@ -1,10 +1,7 @@
 # Notes
 
 ## Open questions for the owner
-- **Should putting right a clock that started behind the last save count against the food?** Taken
-  as yes, like any jump forward. So if a machine starts in 1970 and its clock is then set, by hand
-  or from the network, all of its food is marked, even before RESUME. The alternative is to leave
-  out, during a wait, the part of a jump that only gets the clock back to the last save.
+None.
 
 ## Rules that must always hold
 1. Mixing food never extends the time left on any part of it.
@@ -17,6 +14,10 @@
 8. Food that can't be marked for lack of room can't be released.
 9. After a start, no food moves on or goes out until a cook has said how long the server was off.
 10. RESUME never gives food more time, and never undoes a mark.
+11. Once a RECALL is answered OK, no food that it reaches can ever be released.
+12. Every batch of that food which went out stays on the board until its shelter has been told.
+13. TRACE lists exactly a batch's ends, and RECALL marks or recalls nothing else.
+14. Apart from its recall and its call, a batch that has left the kitchen never changes.
 
 ## Other rules that a user would notice
 - The holding rules are one JSON file, in Celsius and minutes, with one set for every dish.
@@ -26,8 +27,16 @@
 - Hot or cold food that's found outside its temperature may be served for what's left of the serving
   time, counted from its last good reading. It can't be reheated or chilled again.
 - A missed check alone doesn't condemn food. The board asks for one, and stops listing it to serve.
-- DISCARD marks only the batch that's named. It's refused for a pot that was split or mixed, and
-  says where the food went.
+- DISCARD marks only the batch that's named. It's refused for one that was split, mixed or released,
+  says where the food went, and suggests RECALL.
+- RECALL leaves an end that's already marked, out of time, thrown out or recalled as it is, with its
+  first reason and no new entry. It recalls a released one even if its time has run out.
+- TRACE counts a marked batch's portions as on hand, and a recalled one's as released.
+- A recalled batch isn't on hand, so it doesn't count toward the 5,000 or keep a wait going. Its
+  line shows no time left, and the note of its call is only in its history. Any step on it but
+  RECALL and CALLED gets "ERR gone".
+- CALLED gets "ERR order" for any batch that isn't waiting for a call.
+- The calls on the board are in order of shelter, ignoring ASCII letter case, and then of number.
 - A marked batch refuses everything but DUMPED, including readings. Only a marked batch can be
   dumped.
 - Only batches at the same stage may be mixed.
@@ -36,7 +45,8 @@
 - A mixture that would be out of time at once is refused, and its parts stay as they were.
 - Cooling food that warms past the first step's temperature again is back under that step's limit.
 - A batch is released, marked or mixed whole. To use part of one, split it first.
-- A released batch is off the board and can't be marked, but SHOW still counts its time down.
+- A released batch can't be marked. Until it's recalled, it's off the board, and SHOW still counts
+  its time down.
 - The board asks for a check of hot or cold food when the stage's interval has passed, or when its
   reading doesn't meet the rules. Food that's cooking, cooling or reheating is to be moved on if a
   fresh reading shows that it has reached its temperature. It's to be checked if that reading is no
@@ -49,9 +59,12 @@
   clocks carry on, even while nothing can be saved. If it's set forward, they jump with it, as
   that looks just like a machine that slept. So setting it a day back and then right again marks all
   hot food.
+- Putting right a clock that started behind the last save counts as a jump forward too, even before
+  RESUME. So if a machine starts in 1970 and its clock is then set, all of its food is marked.
 - While the server waits for RESUME, OPEN, TEMP, STAGE, SPLIT, MIX and RELEASE get "ERR resume",
-  even if nothing can be saved. BOARD, SHOW and HISTORY begin with a warning. Food that's "due for
-  DISCARD" doesn't keep the wait going. At any other time, RESUME gets "ERR order".
+  even if nothing can be saved. BOARD, SHOW, HISTORY and TRACE begin with a warning, and so does the
+  reply to a RECALL that leaves the wait going. Food that's "due for DISCARD" doesn't keep it going.
+  At any other time, RESUME gets "ERR order".
 - RESUME adds the cook's figure to the history of each usable batch, with `90m` shown as 1h30m. A
   figure needs its unit, and minutes that follow hours are under 60, so `9h5m` is taken, and `9`,
   `9h05` and `9h75m` aren't.
@@ -62,11 +75,11 @@
 - The server starts on a full disk if the rules haven't changed. It can't on one that fails its
   syncs.
 - Once the records take 70% of the server's memory, OPEN, SPLIT and MIX are refused with "ERR full",
-  and the rest is kept for the food on hand. If that runs out too, DISCARD has a small reserve,
-  which RELEASE and RESUME can't use. They get "ERR unsaved".
+  and the rest is kept for the food on hand. If that runs out too, DISCARD and RECALL have a small
+  reserve, which RELEASE, RESUME and CALLED can't use. They get "ERR unsaved".
 - Records are kept for ever, and all in memory, at about 400 bytes a batch and more for each
   reading. Only more memory or a new data folder makes room.
 - Commands may be in any letter case, and blank lines are ignored. A connection is closed if its
   first line isn't a command, if a line is over 2,048 bytes, or after 12 idle hours.
 - There may be 5,000 batches on hand, of up to 1,000,000 portions each. Temperatures are from -40 to
-  110C, to a tenth. Names and reasons are up to 120 bytes.
+  110C, to a tenth. Names, reasons and notes are up to 120 bytes.
