@@ -96,6 +96,18 @@ pub fn Batch.split(
   (Batch { ..self, status: :split(first, last) }, pieces)
 }
 
+// Whether its food hasn't gone on into other batches.
+pub fn Batch.is_end(self) -> Bool { @status is not :split(_, _) | :mixed(_) }
+
+// The batches that its food went straight into.
+pub fn Batch.children(self) -> List<BatchId> {
+  match @status {
+    :split(first, last) => List.filled_by(Int(last) - Int(first) + 1, i => BatchId(Int(first) + i))
+    :mixed(into) => [into]
+    :usable | :marked(_) | :dumped(_) | :released(_, _) => []
+  }
+}
+
 pub data Numbered { id: BatchId, batch: Batch }
 
 // Whether the numbers rise, so that none comes twice.

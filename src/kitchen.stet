@@ -1,5 +1,5 @@
 // All that the server saves, and the steps that change it. Nothing here waits or reads a clock.
-part kitchen_history, kitchen_life, kitchen_rules
+part kitchen_history, kitchen_life, kitchen_rules, kitchen_trace
 
 import server/saved_state
 import server/store

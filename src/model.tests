@@ -18,7 +18,7 @@ data Helping {
   coolings: Int = 0,
 }
 
-type Fate = usable | marked | gone
+type Fate = usable | marked | dumped | released | emptied
 
 // The `count`th thing that happened in the kitchen, and how its line in a history begins.
 data Note { pot: Int, count: Int, line: Text }
@@ -151,7 +151,7 @@ fn Model.split(edit self, at: Int, sizes: [Int]) -> Bool {
     @add(Pot { ..@pots[at], portions: size }, "made from #{at + 1} as {size} portion")
   }
 
-  @pots[at].fate = :gone
+  @pots[at].fate = :emptied
   true
 }
 
@@ -167,7 +167,7 @@ fn Model.mix(edit self, parts: [Int]) -> Bool {
   needs_reading = mixture.stage[..] is "hot" | "cooling" | "cold"
   if (needs_reading and not @is_fresh(mixture)) or @ends(mixture) <= @now { return false }
   for at in parts {
-    @pots[at].fate = :gone
+    @pots[at].fate = :emptied
     @note(at, "mixed into #{@pots.size + 1}")
     for note in @pots[at].notes { mixture.notes.push_unique(note) }
   }
@@ -235,7 +235,7 @@ fn Model.heading(self, pot: Pot) -> Text {
 
 // How each line of the board begins.
 fn Model.board(self) -> List<Text> {
-  on_hand = List.filled_by(@pots.size, at => at).filter(at => @pots[at].fate is not :gone)
+  on_hand = List.filled_by(@pots.size, at => at).filter(at => @pots[at].fate is :usable | :marked)
   var lines = List<Text>()
   if @is_waiting() { lines.push("  WARNING") }
   for heading in ["DISCARD", "CHECK", "MOVE", "SERVE", "WAIT"] {
@@ -248,6 +248,33 @@ fn Model.board(self) -> List<Text> {
 
   portions = on_hand.sum(at => @pots[at].portions).with_commas()
   lines + ["OK {on_hand.size.with_noun("batch", "batches")} on hand, {portions} portion"]
+}
+
+// The pots that have some of this one's food, and so its history, and haven't passed it on.
+fn Model.pots_with_food_of(self, source: Int) -> List<Int> {
+  List.filled_by(@pots.size, at => at).filter(at => {
+    @pots[at].fate is not :emptied and @pots[at].notes.any(note => note.pot == source)
+  })
+}
+
+// How each line of a trace begins.
+fn Model.trace(self, source: Int) -> List<Text> {
+  listed = @pots_with_food_of(source)
+  var lines = List<Text>()
+  if @is_waiting() { lines.push("  WARNING") }
+  for at in listed { lines.push("  #{at + 1} stew, {@pots[at].portions} portion") }
+  if @pots[source].notes.any(note => note.pot != source) {
+    lines.push("  NOTE: #{source + 1} was made from #")
+  }
+
+  pots = listed.map(at => @pots[at])
+  on_hand = pots.filter(pot => pot.fate is :usable | :marked).sum(pot => pot.portions)
+  dumped = pots.filter(pot => pot.fate is :dumped).sum(pot => pot.portions)
+  released = pots.sum(pot => pot.portions) - on_hand - dumped
+  lines + [
+    "OK {pots.size.with_noun("batch", "batches")}: {on_hand.with_noun("portion", "portions")}"
+      + " on hand, {released.with_commas()} released, {dumped.with_commas()} thrown out",
+  ]
 }
 
 // ## Drawn rules
@@ -356,6 +383,11 @@ fn Run.check_board(edit self) {
   expect_beginnings(@cook.send("BOARD").lines().map(line => "{line}"), @model.board())
 }
 
+fn Run.check_trace(edit self) {
+  at = @rng.below(@model.pots.size)
+  expect_beginnings(@cook.send("TRACE {at + 1}").lines().map(line => "{line}"), @model.trace(at))
+}
+
 // A drawn history seldom fills a page, so this also reads a short stretch from inside it.
 fn Run.check_history(edit self, at: Int) {
   notes = @model.pots[at].notes.sorted_by(note => (note.pot, note.count))
@@ -449,7 +481,7 @@ fn Run.get_rid_of(edit self, at: Int, is_marking: Bool) {
     is_allowed = @model.end_if(fate is :usable, at, :marked, "marked for DISCARD, as a cook said")
     @send("DISCARD {id} burnt", is_allowed)
   } else {
-    @send("DUMPED {id}", @model.end_if(fate is :marked, at, :gone, "thrown out"))
+    @send("DUMPED {id}", @model.end_if(fate is :marked, at, :dumped, "thrown out"))
   }
 }
 
@@ -494,7 +526,7 @@ fn Run.step(edit self) {
     24..=29 => @mix(at)
     30..=32 => @split(at)
     33..=37 => {
-      is_allowed = @model.end_if(fate is :usable and is_serving, at, :gone, "released to north")
+      is_allowed = @model.end_if(fate is :usable and is_serving, at, :released, "released to north")
       @send("RELEASE {id} north", is_allowed)
     }
     38 => @get_rid_of(at, is_marking: true)
@@ -505,9 +537,17 @@ fn Run.step(edit self) {
   if @rng.below(10) == 0 { @check_history(@pick()) }
 }
 
+// This is apart from `step`, so that the run with a fixed seed, below, keeps its steps.
+fn Run.follow_food(edit self) {
+  if @rng.below(10) == 0 { @check_trace() }
+}
+
 test "the kitchen agrees with a model in which every helping keeps its own clocks" (seed: u32) {
   var run = Run(samples.example_rules(), random.new(seed))
-  for _ in 0..200 { run.step() }
+  for _ in 0..200 {
+    run.step()
+    run.follow_food()
+  }
 }
 
 test "the kitchen agrees with the model under other rules, and when they're changed" (seed: u32) {
@@ -516,6 +556,7 @@ test "the kitchen agrees with the model under other rules, and when they're chan
   for _ in 0..200 {
     if run.rng.below(50) == 0 { run.adopt(draw_rules(edit run.rng)) }
     run.step()
+    run.follow_food()
   }
 }
 

@@ -5,7 +5,13 @@ import ./units { BatchId, BatchIds, Celsius, Downtime, Label, Page, Portions, Te
 
 pub type Request = command(Command) | query(Query) | quit
 
-pub type Query = board | show(BatchId) | history(id: BatchId, page: Page) | rules | help
+pub type Query =
+  | board
+  | show(BatchId)
+  | history(id: BatchId, page: Page)
+  | trace(BatchId)
+  | rules
+  | help
 
 pub type Command =
   | open(dish: Label, portions: Portions)
@@ -31,6 +37,7 @@ table Verb | form: Str                    | purpose: Str {
   board    | "BOARD"                      | "what to discard, check and serve first"
   show     | "SHOW batch"                 | "how a batch stands"
   history  | "HISTORY batch [page]"       | "all that has happened to its food"
+  trace    | "TRACE batch"                | "where all of its food is now"
   rules    | "RULES"                      | "the kitchen's holding rules"
   help     | "HELP"                       | "this list"
   quit     | "QUIT"                       | "disconnect"
@@ -59,6 +66,7 @@ pub fn parse(line: Str) -> Request {
     (:show, [id]) => :query(:show(parse_id(id)))
     (:history, [id]) => :query(:history(parse_id(id), 1))
     (:history, [id, page]) => :query(:history(parse_id(id), parse_page(page)))
+    (:trace, [id]) => :query(:trace(parse_id(id)))
     (:rules, []) => :query(:rules)
     (:help, _) => :query(:help)
     (:quit, []) => :quit

@@ -1,4 +1,5 @@
 // Answers the requests that only read.
+import ./batch { Numbered }
 import ./board
 import ./kitchen { Kitchen, StartId }
 import ./protocol { Query }
@@ -18,6 +19,7 @@ pub fn run(kitchen: Kitchen, query: Query, start: StartId, now: Moment) -> Text 
     :board => "{warning}{board.report(kitchen.on_hand(), kitchen.holding_rules(), now)}"
     :show(id) => "{warning}OK {summary(kitchen, id, now)}"
     :history(id, page) => "{warning}{history(kitchen, id, page, now)}"
+    :trace(id) => "{warning}{trace_report(kitchen, id, now)}"
     :help => "{protocol.help()}OK"
     :rules => "{wording.holding_rules(kitchen.holding_rules())}OK"
   }
@@ -42,4 +44,35 @@ fn history(kitchen: Kitchen, id: BatchId, page: Page, now: Moment) -> Text {
   }
 
   "{reply}OK {summary(kitchen, id, now)}"
+}
+
+fn trace_report(kitchen: Kitchen, id: BatchId, now: Moment) -> Text {
+  ends = kitchen.ends(id)
+  var reply = ""
+  for end in ends {
+    reply.add("  {wording.summary(end.id, end.batch, kitchen.holding_rules(), now)}\n")
+  }
+
+  parents = kitchen.batch(id).parents
+  if not parents.is_empty() {
+    reply.add("  NOTE: {wording.number(id)} was made from {wording.numbers(parents)}")
+    reply.add(", so the trouble may have begun there\n")
+  }
+
+  "{reply}OK {totals(ends)}"
+}
+
+fn totals(ends: [Numbered]) -> Text {
+  var on_hand = 0, released = 0, dumped = 0
+  for end in ends {
+    match end.batch.status {
+      :usable | :marked(_) => on_hand += end.batch.portions
+      :released(_, _) => released += end.batch.portions
+      :dumped(_) => dumped += end.batch.portions
+      :split(_, _) | :mixed(_) => panic("an end wasn't split or mixed")
+    }
+  }
+
+  "{ends.size.with_noun("batch", "batches")}: {wording.portions(on_hand)} on hand,"
+    + " {released.with_commas()} released, {dumped.with_commas()} thrown out"
 }

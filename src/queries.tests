@@ -1,4 +1,4 @@
-import ./samples { Terminal }
+import ./samples { outline, stew_and_rice, Terminal }
 
 test "a history has each step that was taken, and none that was refused" {
   var cook = Terminal()
@@ -85,8 +85,14 @@ test "the pages of a history that was split and mixed many times have every entr
 test "while the kitchen waits for RESUME, each report of times begins with a warning" {
   var cook = Terminal()
   cook.run(["OPEN 9 rice"])
-  (line, has_times) =
-    each(("BOARD", true), ("SHOW 1", true), ("HISTORY 1", true), ("RULES", false), ("HELP", false))
+  (line, has_times) = each(
+    ("BOARD", true),
+    ("SHOW 1", true),
+    ("HISTORY 1", true),
+    ("TRACE 1", true),
+    ("RULES", false),
+    ("HELP", false),
+  )
   usual = cook.send(line)
   cook.restart()
   warning =
@@ -94,4 +100,43 @@ test "while the kitchen waits for RESUME, each report of times begins with a war
   expect cook.send(line) == if has_times { "{warning}{usual}" } else { usual }
   cook.run([each("RESUME 0m", "DISCARD 1 cold")])
   expect not cook.send(line).contains("WARNING")
+}
+
+test "a trace lists where a batch's food has gone, and nothing backward or sideways" {
+  var cook = Terminal()
+  cook.run(stew_and_rice)
+  expect cook.send("TRACE 1").lines() == [
+    "  #2 bean stew, 30 portions: released to South hall, 4h00m left (serving time)",
+    "  #3 bean stew, 30 portions: released to north school, 4h00m left (serving time)",
+    "  #4 bean stew, 30 portions: serving, 90C, 4h00m left (serving time)",
+    "  #10 stew and rice, 25 portions: released to North school, 4h00m left (serving time)",
+    "  #11 stew and rice, 25 portions: serving, 90C, 4h00m left (serving time)",
+    "OK 5 batches: 55 portions on hand, 85 released, 0 thrown out",
+  ]
+  expect outline(cook.send("TRACE 6"))
+    == "#8 #10 #11 OK 3 batches: 55 portions on hand, 25 released, 0 thrown out"
+  expect outline(cook.send("TRACE 9"))
+    == "#10 #11 NOTE OK 2 batches: 25 portions on hand, 25 released, 0 thrown out"
+  expect cook.send("TRACE 9").contains("#9 was made from #5 and #7,")
+  expect cook.send("TRACE 4").lines() == [
+    "  #4 bean stew, 30 portions: serving, 90C, 4h00m left (serving time)",
+    "  NOTE: #4 was made from #1, so the trouble may have begun there",
+    "OK 1 batch: 30 portions on hand, 0 released, 0 thrown out",
+  ]
+  expect cook.send("TRACE 12") == "ERR missing: there is no batch #12"
+  expect cook.send("TRACE 1 6") == "ERR usage: TRACE batch"
+  expect cook.send("BOARD").ends_with("\nOK 3 batches on hand, 85 portions")
+  expect cook.send("HELP").contains("\n  TRACE batch ")
+}
+
+test "a trace lists a batch once, however many ways the food got there" {
+  var cook = Terminal()
+  cook.run(["OPEN 9 rice"])
+  for id in 1..400 by 4 {
+    cook.run(["SPLIT {id} 2 3 4", "MIX {id + 1} {id + 2} {id + 3} AS rice"])
+  }
+
+  expect outline(cook.send("TRACE 1"))
+    == "#401 OK 1 batch: 9 portions on hand, 0 released, 0 thrown out"
+  expect cook.send("TRACE 5").contains("#5 was made from #2, #3 and #4,")
 }

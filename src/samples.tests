@@ -46,3 +46,30 @@ fn Terminal.respond(edit self, line: Str) -> Text {
     :quit => "OK goodbye"
   }
 }
+
+// Stew (#1) and rice (#6) are split, a piece of each is mixed (#9), and that's split again. #4, #8
+// and #11 are left on hand.
+pub const stew_and_rice: List<Str> = [
+  "OPEN 120 bean stew",
+  "TEMP 1 90",
+  "STAGE 1 serving",
+  "SPLIT 1 30 30 30 30",
+  "OPEN 50 rice",
+  "TEMP 6 90",
+  "STAGE 6 serving",
+  "SPLIT 6 20 30",
+  "MIX 5 7 AS stew and rice",
+  "SPLIT 9 25 25",
+  "RELEASE 2 South hall",
+  "RELEASE 3 north school",
+  "RELEASE 10 North school",
+]
+
+// A reply in short: the numbers of the batches that it lists, and the first word of each other
+// line, but all of the last.
+pub fn outline(reply: Str) -> Text {
+  lines = reply.lines()
+  words =
+    lines[..lines.size - 1].map(line => "{line.trim().cut(' ').0.trim_chars(ascii_set(",:"))} ")
+  words.join("") + lines[lines.size - 1]
+}

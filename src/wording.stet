@@ -8,6 +8,20 @@ import ./units { BatchId, Celsius }
 
 pub fn number(id: BatchId) -> Text { "#{Int(id)}" }
 
+// As in "#5, #6 and #7".
+pub fn numbers(ids: [BatchId]) -> Text {
+  var list = ""
+  for at, id in ids {
+    if at > 0 {
+      list.add(if at == ids.size - 1 { " and " } else { ", " })
+    }
+
+    list.add(number(id))
+  }
+
+  list
+}
+
 pub fn portions(count: Int) -> Text { count.with_noun("portion", "portions") }
 
 pub fn degrees(temperature: Celsius) -> Text { "{temperature.text().without_trailing_zeros()}C" }
