@@ -6,7 +6,11 @@ import ./holding { HoldingRules }
 import ./refusal { Refusal }
 import ./units { BatchId, Celsius, Label, Portions }
 
-pub type Reason = expired(Limit) | by_cook(Label)
+// The batch that a RECALL named, and the cook's reason. It's held as a Frozen, so that it doesn't
+// make every saved batch and entry larger.
+pub data Recall { source: BatchId, reason: Label }
+
+pub type Reason = expired(Limit) | by_cook(Label) | by_recall(Frozen<Recall>)
 
 pub type Status =
   | usable
@@ -15,6 +19,7 @@ pub type Status =
   | released(shelter: Label, deadline: Deadline)
   | split(first: BatchId, last: BatchId)
   | mixed(into: BatchId)
+  | recalled(shelter: Label, recall: Frozen<Recall>, is_told: Bool)  // It had been released.
 
 pub type Batch {
   pub readonly dish: Label,
@@ -31,10 +36,13 @@ pub fn Batch.open(dish: Label, portions: Portions, now: Moment) -> Batch {
 }
 
 pub fn Batch.is_on_hand(self) -> Bool {
-  claim result == not (@status is :dumped(_) | :released(_, _) | :split(_, _) | :mixed(_))
+  claim result
+    == not (@status is :dumped(_) | :released(_, _) | :recalled(_, _, _) | :split(_, _) | :mixed(_))
 
   @status is :usable | :marked(_)
 }
+
+pub fn Batch.has_gone_out(self) -> Bool { @status is :released(_, _) | :recalled(_, _, _) }
 
 fn Batch.check_usable(self, rules: HoldingRules, now: Moment) {
   if @status is not :usable { fail Refusal.unusable(@status) }
@@ -104,7 +112,7 @@ pub fn Batch.children(self) -> List<BatchId> {
   match @status {
     :split(first, last) => List.filled_by(Int(last) - Int(first) + 1, i => BatchId(Int(first) + i))
     :mixed(into) => [into]
-    :usable | :marked(_) | :dumped(_) | :released(_, _) => []
+    :usable | :marked(_) | :dumped(_) | :released(_, _) | :recalled(_, _, _) => []
   }
 }
 
@@ -203,4 +211,15 @@ pub fn Batch.after_dumping(self) -> Batch {
   if @status is :usable { fail Refusal.not_marked }
   :marked(reason) = @status else fail Refusal.unusable(@status)
   Batch { ..self, status: :dumped(reason) }
+}
+
+// ## Recalling
+
+// Returns none if there's nothing to change, so a batch keeps its first reason.
+pub fn Batch.after_recall(self, recall: Frozen<Recall>) -> Batch? {
+  match @status {
+    :usable => Batch { ..self, status: :marked(:by_recall(recall)) }
+    :released(shelter, _) => Batch { ..self, status: :recalled(shelter, recall, is_told: false) }
+    :marked(_) | :dumped(_) | :recalled(_, _, _) | :split(_, _) | :mixed(_) => none
+  }
 }

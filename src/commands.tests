@@ -1,4 +1,4 @@
-import ./samples { Terminal }
+import ./samples { outline, stew_and_rice, Terminal }
 
 test "a pot is followed from cooking to serving" {
   var cook = Terminal()
@@ -290,4 +290,92 @@ test "RESUME refuses a time with no unit, or that's out of range, and goes on wa
   for line in ["RESUME", "RESUME 9h 05m"] { expect cook.send(line) == "ERR usage: RESUME time" }
   expect cook.send("TEMP 1 90").starts_with("ERR resume:")
   expect cook.send("HELP").contains("\n  RESUME time ")
+}
+
+// The last entry of a batch's history, without its time.
+fn last_entry(edit cook: Terminal, id: Int) -> Text {
+  reply = cook.send("HISTORY {id}")
+  lines = reply.lines()
+  lines[lines.size - 2][23..]
+}
+
+test "a recall marks the food that's on hand and recalls what went out, and nothing else" {
+  var cook = Terminal()
+  cook.run(stew_and_rice)
+  others = [1, 5, 6, 7, 8, 9].map(id => (id, cook.send("HISTORY {id}")))
+  why = `as a cook recalled #1 and said "glass in the pot"`
+  expect cook.send("RECALL 1 glass in the pot").lines() == [
+    "  #2 bean stew, 30 portions: RECALLED from South hall, {why}",
+    "  #3 bean stew, 30 portions: RECALLED from north school, {why}",
+    "  #4 bean stew, 30 portions: marked for DISCARD, {why}",
+    "  #10 stew and rice, 25 portions: RECALLED from North school, {why}",
+    "  #11 stew and rice, 25 portions: marked for DISCARD, {why}",
+    "OK 2 batches marked, 3 to call",
+  ]
+  for line in ["RELEASE 11 West", "MIX 4 8 AS stew"] {
+    expect cook.send(line).starts_with("ERR discard:")
+  }
+
+  expect last_entry(edit cook, 11) == "#11 marked for DISCARD, {why}"
+  expect last_entry(edit cook, 10) == "#10 RECALLED from North school, {why}"
+  for (id, history) in others { expect cook.send("HISTORY {id}") == history }
+  expect cook.send("TRACE 1").ends_with("55 portions on hand, 85 released, 0 thrown out")
+  expect cook.send("DUMPED 4") == "OK #4 bean stew, 30 portions: thrown out, {why}"
+  cook.run(["RELEASE 8 West"])
+}
+
+test "a second recall leaves each batch its first reason, and adds no entry" {
+  var cook = Terminal()
+  cook.run(stew_and_rice + ["RECALL 1 glass"])
+  ends = [2, 3, 4, 10, 11].map(id => (id, cook.send("HISTORY {id}")))
+  expect outline(cook.send("RECALL 1 glass")) == "#2 #3 #4 #10 #11 OK 0 batches marked, 0 to call"
+  expect outline(cook.send("RECALL 6 mould")) == "#8 #10 #11 OK 1 batch marked, 0 to call"
+  expect cook.send("SHOW 8").ends_with(`recalled #6 and said "mould"`)
+  for (id, history) in ends { expect cook.send("HISTORY {id}") == history }
+}
+
+test "a recall finds food that's out of time or thrown out, and recalls what went out long ago" {
+  var cook = Terminal()
+  cook.run(stew_and_rice + ["DISCARD 4 burnt", "DUMPED 4"])
+  cook.wait(each(5h, 24h * 3_650))
+  expect cook.send("RECALL 1 people are ill").ends_with("\nOK 0 batches marked, 3 to call")
+  expect last_entry(edit cook, 11) == "#11 marked for DISCARD, as its serving time ran out"
+  expect last_entry(edit cook, 4) == `#4 thrown out, as a cook said "burnt"`
+  expect cook.send("TRACE 1")
+    .ends_with("\nOK 5 batches: 25 portions on hand, 85 released, 30 thrown out")
+}
+
+test "a refused recall is told why, and so is any other step on a recalled batch" {
+  var cook = Terminal()
+  cook.run(stew_and_rice)
+  for (line, reply) in [
+    ("RECALL 12 glass", "missing: there is no batch #12"),
+    ("RECALL 1", "usage: RECALL batch reason"),
+    ("RECALL 1 6 glass", "value: recall one batch at a time, and begin the reason with a word"),
+    ("RECALL 1 {"x".repeat(121)}", "value: a name or a reason is up to 120 bytes of plain text"),
+  ] {
+    expect cook.send(line) == "ERR {reply}"
+  }
+
+  expect outline(cook.send("RECALL 2 glass")) == "#2 NOTE OK 0 batches marked, 1 to call"
+  for line in [
+    "TEMP 2 80", "STAGE 2 hot", "SPLIT 2 15 15", "RELEASE 2 West", "DISCARD 2 glass", "DUMPED 2",
+  ] {
+    expect cook.send(line)
+      == `ERR gone: it was RECALLED from South hall, as a cook recalled #2 and said "glass"`
+  }
+
+  expect cook.send("MIX 4 2 AS stew").starts_with("ERR gone: it was RECALLED")
+  expect cook.send("HELP").contains("\n  RECALL batch reason ")
+}
+
+test "a recall works during a wait, which ends if it leaves no batch usable" {
+  var cook = Terminal()
+  cook.run(stew_and_rice)
+  cook.restart()
+  expect outline(cook.send("RECALL 1 glass"))
+    == "WARNING #2 #3 #4 #10 #11 OK 2 batches marked, 3 to call"
+  expect cook.send("RELEASE 8 West").starts_with("ERR resume:")
+  expect outline(cook.send("RECALL 6 mould")) == "#8 #10 #11 OK 1 batch marked, 0 to call"
+  cook.run(["OPEN 9 rice"])
 }

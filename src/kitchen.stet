@@ -3,7 +3,7 @@ part kitchen_history, kitchen_life, kitchen_rules, kitchen_trace
 
 import server/saved_state
 import server/store
-import ./batch { Batch, Numbered }
+import ./batch { Batch, Numbered, Recall }
 import ./food { Food, Stage }
 import ./history { Entry, Event }
 import ./holding { HoldingRules }
@@ -23,7 +23,7 @@ BatchIndexes is store.Indexes<BatchId, Batch> {
   fn add_keys(edit self, _id: BatchId, batch: Batch) {
     // A full store accepts any change that frees more than it adds. So a released batch keeps a
     // key, or it could go out when there's no room to mark it.
-    if batch.is_on_hand() or batch.status is :released(_, _) { @is_on_hand.add(batch.is_on_hand()) }
+    if batch.is_on_hand() or batch.has_gone_out() { @is_on_hand.add(batch.is_on_hand()) }
   }
 }
 

@@ -8,7 +8,7 @@ const serving: List<Str> = ["OPEN 9 rice", "TEMP 1 90", "STAGE 1 serving"]
 const allowed = "allowed"
 const time_rule = "time never goes back"
 const mark_rule = "a batch that's marked for discard can only be thrown out"
-const gone_rule = "a batch that has left the kitchen never changes"
+const gone_rule = "a batch that has left changes only by its recall and its call"
 const entry_rule = "an entry in a history is never changed or removed"
 const writing_rule = "each change to a batch adds to its history"
 const portion_rule = "every portion is on hand, released or thrown out"
@@ -45,6 +45,23 @@ test "a mark can't be taken back" {
 
 test "a released batch can't come back" {
   expect verdict(serving + ["RELEASE 1 north"], start_over) == gone_rule
+}
+
+test "a batch that has left can be recalled, but only once, and only from where it went" {
+  released = serving + ["RELEASE 1 north"]
+  expect verdict(released, kitchen => { _ = kitchen.recall(first, "glass") }) == allowed
+  expect verdict(released + ["RECALL 1 glass"], start_over) == gone_rule
+
+  // The second batch is just like the first, but for what became of it.
+  second: List<Str> = ["OPEN 9 rice", "TEMP 2 90", "STAGE 2 serving"]
+  both = released + second + ["RELEASE 2 north"]
+  expect verdict(both + ["RECALL 2 glass"], swap_in_second) == allowed
+  expect verdict(both + ["RECALL 1 glass"], swap_in_second) == gone_rule
+  expect verdict(both + ["RECALL 1 mould", "RECALL 2 glass"], swap_in_second) == gone_rule
+  expect verdict(released + second + ["RELEASE 2 south", "RECALL 2 glass"], swap_in_second)
+    == gone_rule
+  expect verdict(serving + second + ["RELEASE 2 north", "RECALL 2 glass"], swap_in_second)
+    == release_rule
 }
 
 // A scene can't show what this is for. slow/reserve.stet does.
@@ -189,6 +206,7 @@ test "food can't move on or go out after a start, whether or not that has been s
   if each(false, true) { cook.run(["BOARD"]) }
   (step, expected) = each(
     ("discard", allowed),
+    ("recall", allowed),
     ("resume", allowed),
     ("open", wait_rule),
     ("record", wait_rule),
@@ -202,6 +220,7 @@ test "food can't move on or go out after a start, whether or not that has been s
     if step.starts_with("resume") { _ = kitchen.resume(0) }
     if step.ends_with("release") { kitchen.release(first, "north") }
     if step == "discard" { kitchen.discard(first, "glass") }
+    if step == "recall" { _ = kitchen.recall(first, "glass") }
     if step == "open" { _ = kitchen.open("rice", 9) }
     if step == "record" { kitchen.record(first, 80) }
     if step == "split" { _ = kitchen.split(first, [4, 5]) }

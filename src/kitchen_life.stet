@@ -32,7 +32,7 @@ pub proof fn only_cooked_food_is_released(states: [Kitchen], id: BatchId) {
   decreases states.size
 
   claim if states[states.size - 1].batches.row(id) is some(batch) {
-    (batch.food.stage is :cooking and batch.status is not :released(_, _)) or was_cooked(states, id)
+    (batch.food.stage is :cooking and not batch.has_gone_out()) or was_cooked(states, id)
   }
 
   if states.size >= 2 and states[states.size - 1].batches.row(id) is some(batch) {

@@ -12,10 +12,10 @@ pub Kitchen is saved_state.Stored {
       tx.keeps_rule("a batch that's marked for discard can only be thrown out", marks_stay)
     proved require kept_marks_stay
 
-    only_on_hand = after.batches.all_old_rows(before.batches, batch => batch.is_on_hand())
-    kept_only_on_hand =
-      tx.keeps_rule("a batch that has left the kitchen never changes", only_on_hand)
-    proved require kept_only_on_hand
+    gone_stay = after.batches.all_changes(before.batches, (_, was, now) => stays_gone(was, now))
+    kept_gone_stay =
+      tx.keeps_rule("a batch that has left changes only by its recall and its call", gone_stay)
+    proved require kept_gone_stay
 
     history_is_fixed = after.entries.all_old_rows(before.entries, _ => false)
     kept_history_is_fixed =
@@ -92,6 +92,24 @@ fn keeps_mark(was: Batch?, now: Batch?) -> Bool {
   }
 }
 
+fn stays_gone(earlier: Batch?, later: Batch?) -> Bool {
+  was = earlier else return true
+  now = later else return false
+  if was.is_on_hand() or now == was { return true }
+  :recalled(shelter, recall, is_told) = now.status else return false
+  is_next = match was.status {
+    :released(place, _) => place == shelter
+    :recalled(place, first, false) => place == shelter and first == recall and is_told
+    else => false
+  }
+
+  is_next
+    and now.dish == was.dish
+    and now.portions == was.portions
+    and now.parents == was.parents
+    and now.food == was.food
+}
+
 // These say again what a step may do to food, and don't call the steps, so as not to share a slip.
 fn is_fair_step(earlier: Batch?, later: Batch?, in_force: HoldingRules?, time: Moment) -> Bool {
   was = earlier else return true
@@ -143,6 +161,10 @@ fn is_move(was: Food, now: Food, rules: HoldingRules, time: Moment) -> Bool {
 
 fn is_fair_release(earlier: Batch?, later: Batch?, in_force: HoldingRules?, time: Moment) -> Bool {
   now = later else return true
+  if now.status is :recalled(_, _, _) {
+    return earlier?.status is some(:released(_, _) | :recalled(_, _, _))
+  }
+
   :released(_, deadline) = now.status else return true
   was = earlier else return false
   if was.status is :released(_, _) { return true }
@@ -202,7 +224,9 @@ fn Kitchen.was_waiting(self, before: Kitchen) -> Bool {
 fn Kitchen.is_held_back(self, earlier: Batch?, later: Batch?) -> Bool {
   now = later else return earlier is none
   was = earlier else return @stopped is none
-  now.food == was.food and (now.status == was.status or now.status is :marked(_) | :dumped(_))
+  is_recalled = was.has_gone_out() and now.status is :recalled(_, _, _)
+  now.food == was.food
+    and (now.status == was.status or now.status is :marked(_) | :dumped(_) or is_recalled)
 }
 
 // ## The rules as claims
@@ -263,9 +287,7 @@ spec fn is_same_or_marked(earlier: Batch?, later: Batch?) -> Bool {
 spec fn Kitchen.keeps_records(self, before: Kitchen) -> Bool {
   keeps_batches = every id: BatchId {
     if before.batches.row(id) is some(was) {
-      @batches.row(id) is some(now)
-        and keeps_mark(was, now)
-        and (was.is_on_hand() or identical(now, was))
+      @batches.row(id) is some(now) and keeps_mark(was, now) and stays_gone(was, now)
     }
   }
 

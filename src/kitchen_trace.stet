@@ -1,4 +1,4 @@
-// Following a batch's food forward, to wherever it has gone.
+// Following a batch's food forward, to wherever it has gone, and recalling it.
 part of kitchen
 
 // The ends of a batch are those that it reaches, through any splits and mixtures, and that weren't
@@ -23,3 +23,20 @@ pub fn Kitchen.ends(self, id: BatchId) -> List<Numbered> {
 }
 
 fn is_earlier(a: BatchId, b: BatchId) -> Bool { a < b }
+
+pub data Recalled { marked: Int = 0, to_call: Int = 0 }
+
+// Returns how many batches it changed.
+pub fn Kitchen.recall(edit self, id: BatchId, reason: Label) -> Recalled {
+  claim if succeeds { @follows(old self) }
+
+  recall = Frozen.of(Recall { source: id, reason })
+  var counts = Recalled {}
+  for end in @ends(id) {
+    changed = end.batch.after_recall(recall) else continue
+    if changed.is_on_hand() { counts.marked += 1 } else { counts.to_call += 1 }
+    @save_status(end.id, changed)
+  }
+
+  counts
+}

@@ -18,7 +18,7 @@ data Helping {
   coolings: Int = 0,
 }
 
-type Fate = usable | marked | dumped | released | emptied
+type Fate = usable | marked | dumped | released | recalled | emptied
 
 // The `count`th thing that happened in the kitchen, and how its line in a history begins.
 data Note { pot: Int, count: Int, line: Text }
@@ -257,6 +257,19 @@ fn Model.pots_with_food_of(self, source: Int) -> List<Int> {
   })
 }
 
+// Returns the reply's last line.
+fn Model.recall(edit self, source: Int) -> Text {
+  why = "as a cook recalled #{source + 1} and said \"glass\""
+  var marked = 0, to_call = 0
+  for at in @pots_with_food_of(source) {
+    fate = @pots[at].fate
+    if @end_if(fate is :usable, at, :marked, "marked for DISCARD, {why}") { marked += 1 }
+    if @end_if(fate is :released, at, :recalled, "RECALLED from north, {why}") { to_call += 1 }
+  }
+
+  "OK {marked.with_noun("batch", "batches")} marked, {to_call} to call"
+}
+
 // How each line of a trace begins.
 fn Model.trace(self, source: Int) -> List<Text> {
   listed = @pots_with_food_of(source)
@@ -360,12 +373,16 @@ fn Run.resume(edit self) {
 fn Run.send(edit self, line: Str, is_allowed: Bool) {
   @model.mark_expired()
   expect (line, not @cook.send(line).starts_with("ERR")) == (line, is_allowed)
+  @check_pots()
+}
 
+fn Run.check_pots(self) {
   for at, pot in @model.pots {
     batch = @cook.kitchen.batch(units.BatchId(at + 1))
     expect batch.portions == pot.portions and batch.food.stage.name == pot.stage
     expect (batch.status is :usable) == (pot.fate is :usable)
     expect (batch.status is :marked(_)) == (pot.fate is :marked)
+    expect (batch.status is :recalled(_, _, _)) == (pot.fate is :recalled)
     expect pot.helpings.map(it => it.coolings).max() == Int(batch.food.coolings)
     time_left = batch.food.deadline(@model.rules).at - @cook.kitchen.now
     expect time_left == (@model.ends(pot) - @model.now) * 1m
@@ -537,9 +554,23 @@ fn Run.step(edit self) {
   if @rng.below(10) == 0 { @check_history(@pick()) }
 }
 
+fn Run.recall(edit self) {
+  at = @rng.below(@model.pots.size)
+  last = @model.recall(at)
+  @model.mark_expired()
+  lines = @model.trace(at)
+  reply = @cook.send("RECALL {at + 1} glass")
+  expect_beginnings(reply.lines().map(line => "{line}"), lines[..lines.size - 1] + [last])
+  @check_pots()
+  for end in @model.pots_with_food_of(at) { @check_history(end) }
+}
+
 // This is apart from `step`, so that the run with a fixed seed, below, keeps its steps.
 fn Run.follow_food(edit self) {
-  if @rng.below(10) == 0 { @check_trace() }
+  if @rng.below(10) > 0 { return }
+  if @rng.below(6) == 0 { @restart() }
+  @check_trace()
+  if @rng.below(2) == 0 { @recall() }
 }
 
 test "the kitchen agrees with a model in which every helping keeps its own clocks" (seed: u32) {

@@ -22,6 +22,7 @@ pub type Command =
   | release(id: BatchId, shelter: Label)
   | discard(id: BatchId, reason: Label)
   | dump(BatchId)
+  | recall(id: BatchId, reason: Label)
   | resume(Downtime)
 
 table Verb | form: Str                    | purpose: Str {
@@ -33,6 +34,7 @@ table Verb | form: Str                    | purpose: Str {
   release  | "RELEASE batch shelter"      | "hand over a batch that's serving"
   discard  | "DISCARD batch reason"       | "mark a batch for discard, for good"
   dumped   | "DUMPED batch"               | "confirm that a marked batch was thrown out"
+  recall   | "RECALL batch reason"        | "mark or recall all of its food, wherever it is, for good"
   resume   | "RESUME time"                | "say how long ago the server stopped, as in RESUME 9h05m"
   board    | "BOARD"                      | "what to discard, check and serve first"
   show     | "SHOW batch"                 | "how a batch stands"
@@ -59,8 +61,9 @@ pub fn parse(line: Str) -> Request {
       :command(:split(parse_id(id), words[2..].map(word => parse_portions(word))))
     (:mix, arguments) => :command(parse_mix(arguments))
     (:release, [id, _, ..]) => :command(:release(parse_id(id), parse_label(words[2..])))
-    (:discard, [id, _, ..]) => :command(:discard(parse_id(id), parse_reason(words[2..])))
+    (:discard, [id, _, ..]) => :command(:discard(parse_id(id), parse_reason(verb, words[2..])))
     (:dumped, [id]) => :command(:dump(parse_id(id)))
+    (:recall, [id, _, ..]) => :command(:recall(parse_id(id), parse_reason(verb, words[2..])))
     (:resume, [time]) => :command(:resume(parse_downtime(time) else fail Refusal.bad_downtime))
     (:board, []) => :query(:board)
     (:show, [id]) => :query(:show(parse_id(id)))
@@ -89,9 +92,10 @@ fn parse_portions(word: Str) -> Portions {
 
 fn parse_label(words: [Str]) -> Label { Label.of(words.join(" ")) else fail Refusal.bad_label }
 
-// MIX takes several numbers, so a cook may try that with DISCARD, and must not be told OK.
-fn parse_reason(words: [Str]) -> Label {
-  if words[0].bytes.all(c => c is '0'..='9' | '#' | ',') { fail Refusal.several_batches }
+// MIX takes several numbers, so a cook may try that with DISCARD or RECALL, and must not be told
+// OK.
+fn parse_reason(verb: Verb, words: [Str]) -> Label {
+  if words[0].bytes.all(c => c is '0'..='9' | '#' | ',') { fail Refusal.several_batches(verb.name) }
   parse_label(words)
 }
 

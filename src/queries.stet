@@ -9,17 +9,22 @@ import ./wording
 
 const entries_per_page = 200
 
-const waiting_warning =
+fn waiting_warning(kitchen: Kitchen, start: StartId, now: Moment) -> Str {
+  if not kitchen.is_waiting(start, now) { return "" }
   "  WARNING: these times may be too long, until RESUME says how long ago the server stopped\n"
+}
 
 // Returns the reply. `now` may be later than the time at which the kitchen was saved.
 pub fn run(kitchen: Kitchen, query: Query, start: StartId, now: Moment) -> Text {
-  warning = if kitchen.is_waiting(start, now) { waiting_warning } else { "" }
+  warning = waiting_warning(kitchen, start, now)
   match query {
     :board => "{warning}{board.report(kitchen.on_hand(), kitchen.holding_rules(), now)}"
     :show(id) => "{warning}OK {summary(kitchen, id, now)}"
     :history(id, page) => "{warning}{history(kitchen, id, page, now)}"
-    :trace(id) => "{warning}{trace_report(kitchen, id, now)}"
+    :trace(id) => {
+      ends = kitchen.ends(id)
+      trace_lines(kitchen, id, ends, start, now) + "OK {totals(ends)}"
+    }
     :help => "{protocol.help()}OK"
     :rules => "{wording.holding_rules(kitchen.holding_rules())}OK"
   }
@@ -46,9 +51,15 @@ fn history(kitchen: Kitchen, id: BatchId, page: Page, now: Moment) -> Text {
   "{reply}OK {summary(kitchen, id, now)}"
 }
 
-fn trace_report(kitchen: Kitchen, id: BatchId, now: Moment) -> Text {
-  ends = kitchen.ends(id)
-  var reply = ""
+// All of a trace but its last line.
+pub fn trace_lines(
+  kitchen: Kitchen,
+  id: BatchId,
+  ends: [Numbered],
+  start: StartId,
+  now: Moment,
+) -> Text {
+  var reply: Text = waiting_warning(kitchen, start, now)
   for end in ends {
     reply.add("  {wording.summary(end.id, end.batch, kitchen.holding_rules(), now)}\n")
   }
@@ -59,7 +70,7 @@ fn trace_report(kitchen: Kitchen, id: BatchId, now: Moment) -> Text {
     reply.add(", so the trouble may have begun there\n")
   }
 
-  "{reply}OK {totals(ends)}"
+  reply
 }
 
 fn totals(ends: [Numbered]) -> Text {
@@ -67,7 +78,7 @@ fn totals(ends: [Numbered]) -> Text {
   for end in ends {
     match end.batch.status {
       :usable | :marked(_) => on_hand += end.batch.portions
-      :released(_, _) => released += end.batch.portions
+      :released(_, _) | :recalled(_, _, _) => released += end.batch.portions
       :dumped(_) => dumped += end.batch.portions
       :split(_, _) | :mixed(_) => panic("an end wasn't split or mixed")
     }

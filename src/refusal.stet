@@ -11,7 +11,7 @@ pub type Refusal =
   | bad_number
   | bad_portions
   | bad_label
-  | several_batches
+  | several_batches(verb: Text)
   | bad_temperature
   | bad_stage
   | bad_page
@@ -43,7 +43,7 @@ pub fn Refusal.message(self) -> Text {
     :bad_number => "value: a batch is named by its number"
     :bad_portions => "value: a batch has from 1 to {units.max_portions} portions"
     :bad_label => "value: a name or a reason is up to {units.max_label_size} bytes of plain text"
-    :several_batches => "value: discard one batch at a time, and begin the reason with a word"
+    :several_batches(verb) => "value: {verb} one batch at a time, and begin the reason with a word"
     :bad_temperature => "value: a temperature is from -40 to 110 Celsius, to one decimal place"
     :bad_stage => "value: the stages are {Stage.all.map(stage => "{stage.name}").join(", ")}"
     :bad_page => "value: there is no such page"

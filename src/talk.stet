@@ -94,7 +94,7 @@ fn carry_out(command: Command) -> Text {
 
   database.change(rules.no_caller(), (kitchen, tx) => {
     // The store's reserve is for marks, so a batch can be marked for as long as it can be released.
-    if command is :discard(_, _) { tx.allow_when_full() }
+    if command is :discard(_, _) | :recall(_, _) { tx.allow_when_full() }
     commands.run(edit kitchen, command, start, tx.now, reached)
   })
 }

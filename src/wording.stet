@@ -44,6 +44,7 @@ pub fn reason(why: Reason) -> Text {
   match why {
     :expired(limit) => "its {limit.title} ran out"
     :by_cook(words) => "a cook said \"{words}\""
+    :by_recall(recall) => "a cook recalled {number(recall.source)} and said \"{recall.reason}\""
   }
 }
 
@@ -53,6 +54,7 @@ pub fn status(current: Status) -> Text {
     :marked(why) => "marked for DISCARD, as {reason(why)}"
     :dumped(why) => "thrown out, as {reason(why)}"
     :released(shelter, _) => "released to {shelter}"
+    :recalled(shelter, recall, _) => "RECALLED from {shelter}, as {reason(:by_recall(recall))}"
     :split(first, last) => "split into {number(first)} to {number(last)}"
     :mixed(into) => "mixed into {number(into)}"
   }
