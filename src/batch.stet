@@ -223,3 +223,10 @@ pub fn Batch.after_recall(self, recall: Frozen<Recall>) -> Batch? {
     :marked(_) | :dumped(_) | :recalled(_, _, _) | :split(_, _) | :mixed(_) => none
   }
 }
+
+pub fn Batch.needs_call(self) -> Bool { @status is :recalled(_, _, false) }
+
+pub fn Batch.after_call(self) -> Batch {
+  :recalled(shelter, recall, false) = @status else fail Refusal.no_call_due
+  Batch { ..self, status: :recalled(shelter, recall, is_told: true) }
+}

@@ -1,11 +1,11 @@
-// What to serve first, what needs checking and what must be discarded.
+// Whom to call, what to serve first, what needs checking and what must be discarded.
 import ./batch { Batch, Numbered }
 import ./food { Food }
 import ./holding { HoldingRules }
 import ./units { Minutes }
 import ./wording
 
-// The board has a section for each of these, in this order.
+// After the calls, the board has a section for each of these, in this order.
 pub table Advice | heading: Str {
   discard        | "DISCARD, and then type DUMPED"
   check          | "CHECK the temperature"
@@ -105,16 +105,38 @@ pub fn section(
     .sorted_by(item => item.batch.food.deadline(rules).at)
 }
 
-pub fn report(on_hand: [Numbered], rules: HoldingRules, now: Moment) -> Text {
+// Puts each shelter's batches together, so that one call covers them. Ties stay in their order.
+pub fn calls(to_call: [Numbered]) -> List<Numbered> {
+  to_call.sorted_by(item => shelter_key(item.batch))
+}
+
+fn shelter_key(batch: Batch) -> Text {
+  :recalled(shelter, _, _) = batch.status else panic("only a recalled batch needs a call")
+  shelter.lower_ascii()
+}
+
+pub fn report(on_hand: [Numbered], to_call: [Numbered], rules: HoldingRules, now: Moment) -> Text {
   var reply = ""
+  add_section(edit reply, "CALL the shelter, and then type CALLED", calls(to_call), rules, now)
   for advice in Advice.all {
-    items = section(on_hand, advice, rules, now)
-    if not items.is_empty() { reply.add("{advice.heading}\n") }
-    for item in items {
-      reply.add("  {wording.summary(item.id, item.batch, rules, now)}\n")
-    }
+    add_section(edit reply, advice.heading, section(on_hand, advice, rules, now), rules, now)
   }
 
   portions = wording.portions(on_hand.sum(item => item.batch.portions))
-  "{reply}OK {on_hand.size.with_noun("batch", "batches")} on hand, {portions}"
+  reply.add("OK {on_hand.size.with_noun("batch", "batches")} on hand, {portions}")
+  if not to_call.is_empty() { reply.add(", {to_call.size.with_commas()} to call") }
+  reply
+}
+
+fn add_section(
+  edit reply: Text,
+  heading: Str,
+  items: [Numbered],
+  rules: HoldingRules,
+  now: Moment,
+) {
+  if not items.is_empty() { reply.add("{heading}\n") }
+  for item in items {
+    reply.add("  {wording.summary(item.id, item.batch, rules, now)}\n")
+  }
 }

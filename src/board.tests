@@ -1,4 +1,4 @@
-import ./samples { Terminal }
+import ./samples { outline, stew_and_rice, Terminal }
 
 test "the board says what to discard, check and serve first" {
   var cook = Terminal()
@@ -54,4 +54,38 @@ test "held food that doesn't meet tightened rules is to be checked, and not serv
   hot = holding.HotRule { ..rules.hot, at_least_celsius: 63 }
   cook.kitchen.adopt(HoldingRules { ..rules, hot }, cook.start, cook.wall)
   expect cook.send("BOARD").starts_with("CHECK")
+}
+
+test "the board begins with the shelters to call" {
+  var cook = Terminal()
+  cook.run(stew_and_rice + ["RECALL 1 glass in the pot"])
+  why = `as a cook recalled #1 and said "glass in the pot"`
+  expect cook.send("BOARD").lines() == [
+    "CALL the shelter, and then type CALLED",
+    "  #3 bean stew, 30 portions: RECALLED from north school, {why}",
+    "  #10 stew and rice, 25 portions: RECALLED from North school, {why}",
+    "  #2 bean stew, 30 portions: RECALLED from South hall, {why}",
+    "DISCARD, and then type DUMPED",
+    "  #4 bean stew, 30 portions: marked for DISCARD, {why}",
+    "  #11 stew and rice, 25 portions: marked for DISCARD, {why}",
+    "SERVE, from the top down",
+    "  #8 rice, 30 portions: serving, 90C, 4h00m left (serving time)",
+    "OK 3 batches on hand, 85 portions, 3 to call",
+  ]
+
+  cook.run(["CALLED 2 told", "CALLED 3 told", "CALLED 10 told"])
+  expect outline(cook.send("BOARD")) == "DISCARD #4 #11 SERVE #8 OK 3 batches on hand, 85 portions"
+}
+
+test "one shelter's calls come together, whichever recall made them and whenever" {
+  var cook = Terminal()
+  cook.run(["OPEN 7 rice", "TEMP 1 90", "STAGE 1 serving", "SPLIT 1{" 1".repeat(7)}"])
+  for at, shelter in ["north 2", "École", "NORTH", "école", "Zoo", "north", "east"] {
+    cook.run(["RELEASE {at + 2} {shelter}"])
+  }
+
+  cook.run(["RECALL 7 glass", "RECALL 1 glass"])
+  cook.wait(24h * 3_650)
+  expect outline(cook.send("BOARD"))
+    == "CALL #8 #4 #7 #2 #6 #3 #5 OK 0 batches on hand, 0 portions, 7 to call"
 }

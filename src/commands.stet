@@ -42,7 +42,7 @@ pub fn run(
 // While the kitchen waits for RESUME, food can only be got rid of.
 pub fn check_turn(command: Command, is_waiting: Bool) {
   match command {
-    :discard(_, _) | :dump(_) | :recall(_, _) => {}
+    :discard(_, _) | :dump(_) | :recall(_, _) | :record_call(_, _) => {}
     :resume(_) => if not is_waiting { fail Refusal.not_waiting }
     else => if is_waiting { fail Refusal.waiting }
   }
@@ -102,6 +102,10 @@ fn apply(edit kitchen: Kitchen, command: Command) -> Text {
       marked = counts.marked.with_noun("batch", "batches")
       queries.trace_lines(kitchen, id, kitchen.ends(id), kitchen.last_start, kitchen.now)
         + "OK {marked} marked, {counts.to_call.with_commas()} to call"
+    }
+    :record_call(id, note) => {
+      kitchen.record_call(id, note)
+      confirm(kitchen, id)
     }
     :resume(ago) => {
       resumed = kitchen.resume(ago)

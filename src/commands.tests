@@ -379,3 +379,53 @@ test "a recall works during a wait, which ends if it leaves no batch usable" {
   expect outline(cook.send("RECALL 6 mould")) == "#8 #10 #11 OK 1 batch marked, 0 to call"
   cook.run(["OPEN 9 rice"])
 }
+
+test "CALLED takes just that batch off the board, and no later recall puts it back" {
+  var cook = Terminal()
+  cook.run(stew_and_rice + ["RECALL 1 glass"])
+  told = "OK #3 bean stew, 30 portions: RECALLED from north school,"
+    + ` as a cook recalled #1 and said "glass", and the shelter was told`
+  expect cook.send("CALLED 3 they binned it") == told
+  expect cook.send("SHOW 3") == told
+  expect last_entry(edit cook, 3) == `#3 the shelter was told, and a cook noted "they binned it"`
+  expect outline(cook.send("BOARD"))
+    == "CALL #10 #2 DISCARD #4 #11 SERVE #8 OK 3 batches on hand, 85 portions, 2 to call"
+
+  expect cook.send("RECALL 1 glass").ends_with("\nOK 0 batches marked, 0 to call")
+  expect cook.send("RECALL 6 mould").ends_with("\nOK 1 batch marked, 0 to call")
+  expect outline(cook.send("BOARD"))
+    == "CALL #10 #2 DISCARD #4 #8 #11 OK 3 batches on hand, 85 portions, 2 to call"
+}
+
+test "a refused CALLED is told why" {
+  var cook = Terminal()
+  cook.run(stew_and_rice)
+  not_due = "order: that batch isn't waiting for a call"
+  expect cook.send("CALLED 2 told") == "ERR {not_due}"
+  cook.run(["RECALL 1 glass", "CALLED 3 they binned it", "DUMPED 11"])
+  for id in [3, 4, 1, 5, 8, 11] { expect cook.send("CALLED {id} told") == "ERR {not_due}" }
+  for (line, reply) in [
+    ("CALLED 12 told", "missing: there is no batch #12"),
+    ("CALLED 10", "usage: CALLED batch note"),
+    ("CALLED 10 2 told", "value: name one batch at a time, and begin the note with a word"),
+    ("CALLED 10 {"x".repeat(121)}", "value: a name or a reason is up to 120 bytes of plain text"),
+  ] {
+    expect cook.send(line) == "ERR {reply}"
+  }
+
+  for id in [2, 3] { expect cook.send("DUMPED {id}").starts_with("ERR gone:") }
+  expect cook.send("BOARD").ends_with(", 2 to call")
+  expect cook.send("HELP").contains("\n  CALLED batch note ")
+}
+
+test "recalling one carrier leaves the others, until their pot is recalled" {
+  var cook = Terminal()
+  cook.run(stew_and_rice)
+  reply = cook.send("RECALL 10 glass")
+  expect outline(reply) == "#10 NOTE OK 0 batches marked, 1 to call"
+  expect reply.contains("#10 was made from #9,")
+  cook.run(["RELEASE 11 West"])
+  expect cook.send("RECALL 9 glass").ends_with("\nOK 0 batches marked, 1 to call")
+  expect outline(cook.send("BOARD"))
+    == "CALL #10 #11 SERVE #4 #8 OK 2 batches on hand, 60 portions, 2 to call"
+}

@@ -11,5 +11,6 @@ pub type Event =
   | lapsed(from: Stage)  // A reading showed that it wasn't kept hot or cold.
   | became(Status)
   | resumed(Downtime)
+  | called(note: Label)  // Its shelter was told of its recall.
 
 pub data Entry { at: Moment, event: Event }

@@ -16,14 +16,17 @@ pub const max_on_hand = 5_000
 // so each change brings this, and the first one to be saved begins the wait for RESUME.
 pub type StartId = distinct Int
 
-// A batch is kept for its history after it has left, so those on hand have an index.
-data BatchIndexes { is_on_hand: store.Index<Bool> }
+// A batch is kept for its history after it has left, so those on hand have an index, and so do
+// those that wait for a call.
+data BatchIndexes { is_on_hand: store.Index<Bool>, needs_call: store.Index<Bool> }
 
 BatchIndexes is store.Indexes<BatchId, Batch> {
   fn add_keys(edit self, _id: BatchId, batch: Batch) {
     // A full store accepts any change that frees more than it adds. So a released batch keeps a
-    // key, or it could go out when there's no room to mark it.
-    if batch.is_on_hand() or batch.has_gone_out() { @is_on_hand.add(batch.is_on_hand()) }
+    // key, or it could go out when there's no room to mark it. A called one does too, or calls
+    // could use up that room.
+    if batch.is_on_hand() or batch.status is :released(_, _) { @is_on_hand.add(batch.is_on_hand()) }
+    if batch.status is :recalled(_, _, _) { @needs_call.add(batch.needs_call()) }
   }
 }
 

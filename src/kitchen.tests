@@ -64,12 +64,37 @@ test "a batch that has left can be recalled, but only once, and only from where 
     == release_rule
 }
 
+test "a call can't be taken back, or change the reason for the recall" {
+  recalled = serving + ["RELEASE 1 north", "RECALL 1 glass"]
+  expect verdict(recalled, kitchen => kitchen.record_call(first, "told")) == allowed
+  expect gone_rule == verdict(
+    recalled + [
+      "OPEN 9 rice", "TEMP 2 90", "STAGE 2 serving", "RELEASE 2 north", "RECALL 2 glass",
+      "CALLED 2 told",
+    ],
+    swap_in_second,
+  )
+
+  var cook = Terminal()
+  cook.run(recalled)
+  untold = copy cook.kitchen.batch(first)
+  cook.run(["CALLED 1 told"])
+  expect verdict_for(cook, kitchen => kitchen.save_status(first, untold)) == gone_rule
+}
+
 // A scene can't show what this is for. slow/reserve.stet does.
 test "a release frees no key of the index, which a full store would take for making room" {
   var cook = Terminal()
   cook.run(serving + ["RELEASE 1 north"])
   expect cook.kitchen.batches.count_by(it => it.is_on_hand, false) == 1
   expect cook.kitchen.on_hand().is_empty()
+}
+
+test "a call frees no key either" {
+  var cook = Terminal()
+  cook.run(serving + ["RELEASE 1 north", "RECALL 1 glass", "CALLED 1 told"])
+  expect cook.kitchen.batches.count_by(it => it.needs_call, false) == 1
+  expect cook.kitchen.to_call().is_empty()
 }
 
 test "a history can grow, but can't be rewritten" {

@@ -40,3 +40,18 @@ pub fn Kitchen.recall(edit self, id: BatchId, reason: Label) -> Recalled {
 
   counts
 }
+
+// The recalled batches whose shelters haven't been told, in order of their numbers.
+pub fn Kitchen.to_call(self) -> List<Numbered> {
+  @batches
+    .all_with_key(it => it.needs_call, true)
+    .to_list()
+    .map(((id, batch)) => Numbered { id, batch })
+}
+
+pub fn Kitchen.record_call(edit self, id: BatchId, note: Label) {
+  claim if succeeds { @follows(old self) }
+
+  @batches.put(id, @batch(id).after_call())
+  @note(id, :called(note))
+}

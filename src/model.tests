@@ -18,7 +18,7 @@ data Helping {
   coolings: Int = 0,
 }
 
-type Fate = usable | marked | dumped | released | recalled | emptied
+type Fate = usable | marked | dumped | released | recalled | called | emptied
 
 // The `count`th thing that happened in the kitchen, and how its line in a history begins.
 data Note { pot: Int, count: Int, line: Text }
@@ -28,6 +28,7 @@ data Pot {
   stage: Text,
   helpings: List<Helping>,
   fate: Fate = :usable,
+  shelter: Text = "",
   notes: List<Note> = [],  // It has its own copy of its parents'.
 }
 
@@ -238,6 +239,9 @@ fn Model.board(self) -> List<Text> {
   on_hand = List.filled_by(@pots.size, at => at).filter(at => @pots[at].fate is :usable | :marked)
   var lines = List<Text>()
   if @is_waiting() { lines.push("  WARNING") }
+  to_call = @to_call()
+  if not to_call.is_empty() { lines.push("CALL the shelter") }
+  for at in to_call { lines.push("  #{at + 1} stew, {@pots[at].portions} portion") }
   for heading in ["DISCARD", "CHECK", "MOVE", "SERVE", "WAIT"] {
     listed = on_hand.filter(at => @heading(@pots[at]) == heading)
     if not listed.is_empty() { lines.push(heading) }
@@ -246,8 +250,17 @@ fn Model.board(self) -> List<Text> {
     }
   }
 
-  portions = on_hand.sum(at => @pots[at].portions).with_commas()
-  lines + ["OK {on_hand.size.with_noun("batch", "batches")} on hand, {portions} portion"]
+  portions = on_hand.sum(at => @pots[at].portions).with_noun("portion", "portions")
+  calls: Text = if to_call.is_empty() { "" } else { ", {to_call.size} to call" }
+  lines + ["OK {on_hand.size.with_noun("batch", "batches")} on hand, {portions}{calls}"]
+}
+
+// The ways of writing each shelter's name, in the order that they're called in.
+const shelters: List<List<Str>> = [["east"], ["north", "North", "NORTH"], ["South"]]
+
+fn Model.to_call(self) -> List<Int> {
+  recalled = List.filled_by(@pots.size, at => at).filter(at => @pots[at].fate is :recalled)
+  shelters.flat_map(names => recalled.filter(at => names.has(@pots[at].shelter)))
 }
 
 // The pots that have some of this one's food, and so its history, and haven't passed it on.
@@ -264,7 +277,9 @@ fn Model.recall(edit self, source: Int) -> Text {
   for at in @pots_with_food_of(source) {
     fate = @pots[at].fate
     if @end_if(fate is :usable, at, :marked, "marked for DISCARD, {why}") { marked += 1 }
-    if @end_if(fate is :released, at, :recalled, "RECALLED from north, {why}") { to_call += 1 }
+    if @end_if(fate is :released, at, :recalled, "RECALLED from {@pots[at].shelter}, {why}") {
+      to_call += 1
+    }
   }
 
   "OK {marked.with_noun("batch", "batches")} marked, {to_call} to call"
@@ -382,7 +397,7 @@ fn Run.check_pots(self) {
     expect batch.portions == pot.portions and batch.food.stage.name == pot.stage
     expect (batch.status is :usable) == (pot.fate is :usable)
     expect (batch.status is :marked(_)) == (pot.fate is :marked)
-    expect (batch.status is :recalled(_, _, _)) == (pot.fate is :recalled)
+    expect (batch.status is :recalled(_, _, _)) == (pot.fate is :recalled | :called)
     expect pot.helpings.map(it => it.coolings).max() == Int(batch.food.coolings)
     time_left = batch.food.deadline(@model.rules).at - @cook.kitchen.now
     expect time_left == (@model.ends(pot) - @model.now) * 1m
@@ -543,8 +558,12 @@ fn Run.step(edit self) {
     24..=29 => @mix(at)
     30..=32 => @split(at)
     33..=37 => {
-      is_allowed = @model.end_if(fate is :usable and is_serving, at, :released, "released to north")
-      @send("RELEASE {id} north", is_allowed)
+      names = shelters.flat_map(names => names)
+      shelter = names[at % names.size]
+      is_allowed =
+        @model.end_if(fate is :usable and is_serving, at, :released, "released to {shelter}")
+      if is_allowed { @model.pots[at].shelter = shelter }
+      @send("RELEASE {id} {shelter}", is_allowed)
     }
     38 => @get_rid_of(at, is_marking: true)
     else => @get_rid_of(at, is_marking: false)
@@ -565,12 +584,23 @@ fn Run.recall(edit self) {
   for end in @model.pots_with_food_of(at) { @check_history(end) }
 }
 
+// This is usually for a pot that needs it.
+fn Run.call(edit self) {
+  choices = @model.to_call() + [@rng.below(@model.pots.size)]
+  at = choices[@rng.below(choices.size)]
+  is_allowed = @model.end_if(@model.pots[at].fate is :recalled, at, :called, "the shelter was told")
+  @send("CALLED {at + 1} binned", is_allowed)
+  @check_history(at)
+}
+
 // This is apart from `step`, so that the run with a fixed seed, below, keeps its steps.
 fn Run.follow_food(edit self) {
   if @rng.below(10) > 0 { return }
   if @rng.below(6) == 0 { @restart() }
   @check_trace()
   if @rng.below(2) == 0 { @recall() }
+  if @rng.below(4) == 0 { @call() }
+  @check_board()
 }
 
 test "the kitchen agrees with a model in which every helping keeps its own clocks" (seed: u32) {

@@ -23,6 +23,7 @@ pub type Command =
   | discard(id: BatchId, reason: Label)
   | dump(BatchId)
   | recall(id: BatchId, reason: Label)
+  | record_call(id: BatchId, note: Label)
   | resume(Downtime)
 
 table Verb | form: Str                    | purpose: Str {
@@ -35,8 +36,9 @@ table Verb | form: Str                    | purpose: Str {
   discard  | "DISCARD batch reason"       | "mark a batch for discard, for good"
   dumped   | "DUMPED batch"               | "confirm that a marked batch was thrown out"
   recall   | "RECALL batch reason"        | "mark or recall all of its food, wherever it is, for good"
+  called   | "CALLED batch note"          | "confirm that a recalled batch's shelter was told"
   resume   | "RESUME time"                | "say how long ago the server stopped, as in RESUME 9h05m"
-  board    | "BOARD"                      | "what to discard, check and serve first"
+  board    | "BOARD"                      | "whom to call, and what to discard, check and serve first"
   show     | "SHOW batch"                 | "how a batch stands"
   history  | "HISTORY batch [page]"       | "all that has happened to its food"
   trace    | "TRACE batch"                | "where all of its food is now"
@@ -64,6 +66,7 @@ pub fn parse(line: Str) -> Request {
     (:discard, [id, _, ..]) => :command(:discard(parse_id(id), parse_reason(verb, words[2..])))
     (:dumped, [id]) => :command(:dump(parse_id(id)))
     (:recall, [id, _, ..]) => :command(:recall(parse_id(id), parse_reason(verb, words[2..])))
+    (:called, [id, _, ..]) => :command(:record_call(parse_id(id), parse_note(words[2..])))
     (:resume, [time]) => :command(:resume(parse_downtime(time) else fail Refusal.bad_downtime))
     (:board, []) => :query(:board)
     (:show, [id]) => :query(:show(parse_id(id)))
@@ -92,10 +95,16 @@ fn parse_portions(word: Str) -> Portions {
 
 fn parse_label(words: [Str]) -> Label { Label.of(words.join(" ")) else fail Refusal.bad_label }
 
-// MIX takes several numbers, so a cook may try that with DISCARD or RECALL, and must not be told
-// OK.
+// MIX takes several numbers, so a cook may try that with other commands, and must not be told OK.
+fn looks_like_number(word: Str) -> Bool { word.bytes.all(c => c is '0'..='9' | '#' | ',') }
+
 fn parse_reason(verb: Verb, words: [Str]) -> Label {
-  if words[0].bytes.all(c => c is '0'..='9' | '#' | ',') { fail Refusal.several_batches(verb.name) }
+  if looks_like_number(words[0]) { fail Refusal.several_batches(verb.name) }
+  parse_label(words)
+}
+
+fn parse_note(words: [Str]) -> Label {
+  if looks_like_number(words[0]) { fail Refusal.several_calls }
   parse_label(words)
 }
 

@@ -18,7 +18,8 @@ fn waiting_warning(kitchen: Kitchen, start: StartId, now: Moment) -> Str {
 pub fn run(kitchen: Kitchen, query: Query, start: StartId, now: Moment) -> Text {
   warning = waiting_warning(kitchen, start, now)
   match query {
-    :board => "{warning}{board.report(kitchen.on_hand(), kitchen.holding_rules(), now)}"
+    :board =>
+      "{warning}{board.report(kitchen.on_hand(), kitchen.to_call(), kitchen.holding_rules(), now)}"
     :show(id) => "{warning}OK {summary(kitchen, id, now)}"
     :history(id, page) => "{warning}{history(kitchen, id, page, now)}"
     :trace(id) => {

@@ -12,6 +12,7 @@ pub type Refusal =
   | bad_portions
   | bad_label
   | several_batches(verb: Text)
+  | several_calls
   | bad_temperature
   | bad_stage
   | bad_page
@@ -24,6 +25,7 @@ pub type Refusal =
   | unusable(Status)
   | not_marked
   | not_serving
+  | no_call_due
   | wrong_total(given: Int, held: Portions)
   | wrong_order(from: Stage, to: Stage)
   | cooled_too_often
@@ -44,6 +46,7 @@ pub fn Refusal.message(self) -> Text {
     :bad_portions => "value: a batch has from 1 to {units.max_portions} portions"
     :bad_label => "value: a name or a reason is up to {units.max_label_size} bytes of plain text"
     :several_batches(verb) => "value: {verb} one batch at a time, and begin the reason with a word"
+    :several_calls => "value: name one batch at a time, and begin the note with a word"
     :bad_temperature => "value: a temperature is from -40 to 110 Celsius, to one decimal place"
     :bad_stage => "value: the stages are {Stage.all.map(stage => "{stage.name}").join(", ")}"
     :bad_page => "value: there is no such page"
@@ -57,6 +60,7 @@ pub fn Refusal.message(self) -> Text {
     :unusable(:marked(reason)) => "discard: it must be discarded, as {wording.reason(reason)}"
     :unusable(status) => "gone: it was {wording.status(status)}"
     :not_serving => "order: move it to serving before you release it"
+    :no_call_due => "order: that batch isn't waiting for a call"
     :wrong_total(given, held) => "portions: those add up to {given}, but the batch has {held}"
     :not_marked => "unmarked: mark it with DISCARD first"
     :wrong_order(from, to) => "order: {from.name} food can't move to {to.name}{next_stages(from)}"

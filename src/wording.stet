@@ -54,7 +54,10 @@ pub fn status(current: Status) -> Text {
     :marked(why) => "marked for DISCARD, as {reason(why)}"
     :dumped(why) => "thrown out, as {reason(why)}"
     :released(shelter, _) => "released to {shelter}"
-    :recalled(shelter, recall, _) => "RECALLED from {shelter}, as {reason(:by_recall(recall))}"
+    :recalled(shelter, recall, is_told) => {
+      told = if is_told { ", and the shelter was told" } else { "" }
+      "RECALLED from {shelter}, as {reason(:by_recall(recall))}{told}"
+    }
     :split(first, last) => "split into {number(first)} to {number(last)}"
     :mixed(into) => "mixed into {number(into)}"
   }
@@ -94,6 +97,7 @@ pub fn entry(id: BatchId, recorded: Entry) -> Text {
     :moved(stage) => "moved to {stage.name}"
     :lapsed(stage) => "wasn't kept {stage.name}, so counts as serving since its last good reading"
     :became(current) => status(current)
+    :called(note) => "the shelter was told, and a cook noted \"{note}\""
     :resumed(ago) =>
       "a cook said that the server stopped {if ago == 0 { "0m" } else { span(ago * 1m) }} ago"
   }
