@@ -6,11 +6,11 @@ import ./holding { HoldingRules }
 import ./refusal { Refusal }
 import ./units { BatchId, Celsius, Label, Portions }
 
-// The batch that a RECALL named, and the cook's reason. It's held as a Frozen, so that it doesn't
-// make every saved batch and entry larger.
+// The batch that a RECALL named, and the cook's reason. Each batch has its own copy, since sharing
+// it as a Frozen makes all of the store's rows take nearly twice the memory.
 pub data Recall { source: BatchId, reason: Label }
 
-pub type Reason = expired(Limit) | by_cook(Label) | by_recall(Frozen<Recall>)
+pub type Reason = expired(Limit) | by_cook(Label) | by_recall(Recall)
 
 pub type Status =
   | usable
@@ -19,7 +19,7 @@ pub type Status =
   | released(shelter: Label, deadline: Deadline)
   | split(first: BatchId, last: BatchId)
   | mixed(into: BatchId)
-  | recalled(shelter: Label, recall: Frozen<Recall>, is_told: Bool)  // It had been released.
+  | recalled(shelter: Label, recall: Recall, is_told: Bool)  // It had been released.
 
 pub type Batch {
   pub readonly dish: Label,
@@ -216,7 +216,7 @@ pub fn Batch.after_dumping(self) -> Batch {
 // ## Recalling
 
 // Returns none if there's nothing to change, so a batch keeps its first reason.
-pub fn Batch.after_recall(self, recall: Frozen<Recall>) -> Batch? {
+pub fn Batch.after_recall(self, recall: Recall) -> Batch? {
   match @status {
     :usable => Batch { ..self, status: :marked(:by_recall(recall)) }
     :released(shelter, _) => Batch { ..self, status: :recalled(shelter, recall, is_told: false) }

@@ -30,7 +30,7 @@ pub data Recalled { marked: Int = 0, to_call: Int = 0 }
 pub fn Kitchen.recall(edit self, id: BatchId, reason: Label) -> Recalled {
   claim if succeeds { @follows(old self) }
 
-  recall = Frozen.of(Recall { source: id, reason })
+  recall = Recall { source: id, reason }
   var counts = Recalled {}
   for end in @ends(id) {
     changed = end.batch.after_recall(recall) else continue

@@ -15,6 +15,9 @@ fn main() {
     }
 
     fill_memory(edit terminal, first: 5)
+
+    // About 82,000 fit. If rows grew much, a full store from an earlier build couldn't be used.
+    _ = ask(edit terminal, "SHOW 75000", "OK #75000 ")
     _ = ask(edit terminal, "TEMP 2 70", "OK #2 stew, 30 portions: serving, 70C")
     _ = ask(edit terminal, "DISCARD 2 glass", "OK #2 stew, 30 portions: marked for DISCARD")
     _ = ask(edit terminal, "RELEASE 2 north", "ERR discard")
