@@ -203,6 +203,7 @@ pub fn Batch.after_expiry(self, rules: HoldingRules, now: Moment) -> Batch? {
 }
 
 pub fn Batch.after_marking(self, reason: Label) -> Batch {
+  if @status is :split(_, _) | :mixed(_) | :released(_, _) { fail Refusal.needs_recall(@status) }
   if @status is not :usable { fail Refusal.unusable(@status) }
   Batch { ..self, status: :marked(:by_cook(reason)) }
 }

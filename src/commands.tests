@@ -429,3 +429,21 @@ test "recalling one carrier leaves the others, until their pot is recalled" {
   expect outline(cook.send("BOARD"))
     == "CALL #10 #11 SERVE #4 #8 OK 2 batches on hand, 60 portions, 2 to call"
 }
+
+test "a DISCARD of food that has gone elsewhere suggests RECALL, and marks nothing" {
+  var cook = Terminal()
+  cook.run(stew_and_rice)
+  board = cook.send("BOARD")
+  for (id, where_to) in [
+    (1, "split into #2 to #5"),
+    (5, "mixed into #9"),
+    (2, "released to South hall"),
+  ] {
+    expect cook.send("DISCARD {id} glass")
+      == "ERR gone: it was {where_to}. Type RECALL to stop its food, wherever it is now"
+  }
+
+  expect cook.send("BOARD") == board
+  cook.run(["DISCARD 4 burnt", "DUMPED 4"])
+  expect cook.send("DISCARD 4 glass") == `ERR gone: it was thrown out, as a cook said "burnt"`
+}

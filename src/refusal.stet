@@ -23,6 +23,7 @@ pub type Refusal =
   | full
   | out_of_memory
   | unusable(Status)
+  | needs_recall(Status)
   | not_marked
   | not_serving
   | no_call_due
@@ -59,6 +60,8 @@ pub fn Refusal.message(self) -> Text {
     :out_of_memory => "full: the server has no memory left for new batches"
     :unusable(:marked(reason)) => "discard: it must be discarded, as {wording.reason(reason)}"
     :unusable(status) => "gone: it was {wording.status(status)}"
+    :needs_recall(status) =>
+      "gone: it was {wording.status(status)}. Type RECALL to stop its food, wherever it is now"
     :not_serving => "order: move it to serving before you release it"
     :no_call_due => "order: that batch isn't waiting for a call"
     :wrong_total(given, held) => "portions: those add up to {given}, but the batch has {held}"
