@@ -3,7 +3,7 @@ import tasks
 import server/scenarios {
   kill, move_clock, power_loss, run_command, set_disk_fault, start, wait, write_bytes, write_file,
 }
-import ./samples
+import ./samples { outline }
 
 with scenarios
 
@@ -587,5 +587,100 @@ test "however the power and the clock fail, food goes out just if its true age i
       untold = 0m
       expect send(cook, release).starts_with(if age < 4h { "OK" } else { "ERR discard" })
     }
+  })
+}
+
+// ## Recalls
+
+fn serve_stew_and_rice() {
+  for line in samples.stew_and_rice { expect not send("cook", line).starts_with("ERR") }
+}
+
+test "the shelters are still to call after a power cut, and don't keep a wait going" {
+  with_server(() => {
+    serve_stew_and_rice()
+    for line in ["DISCARD 4 burnt", "DUMPED 4"] { expect send("cook", line).starts_with("OK") }
+    move_clock(5h)
+    expect send("cook", "RECALL 1 people are ill").ends_with("\nOK 0 batches marked, 3 to call")
+    expect send("cook", "SHOW 11").ends_with("as its serving time ran out")
+    cut_power(clock_moves: 0s)
+    expect outline(send("later", "BOARD"))
+      == "CALL #3 #10 #2 DISCARD #11 #8 OK 2 batches on hand, 55 portions, 3 to call"
+    expect send("later", "OPEN 5 rice").starts_with("OK")
+  })
+}
+
+test "a recall and a call are saved during a wait, once the disk has room" {
+  with_server(() => {
+    serve_stew_and_rice()
+    cut_power(clock_moves: 0s)
+    expect send("later", "TRACE 1").starts_with("  WARNING: these times may be too long")
+    set_disk_fault(:full)
+    expect send("later", "RECALL 1 glass").starts_with("ERR unsaved:")
+    expect outline(send("later", "BOARD"))
+      == "WARNING SERVE #4 #11 #8 OK 3 batches on hand, 85 portions"
+
+    set_disk_fault(:ok)
+    wait(1m)  // The store takes a little while to try the disk again.
+    expect send("later", "RECALL 1 glass").ends_with("\nOK 2 batches marked, 3 to call")
+    expect send("later", "CALLED 2 they binned it").starts_with("OK")
+    expect send("later", "RELEASE 8 West").starts_with("ERR resume:")
+    cut_power(clock_moves: 0s)
+    expect outline(send("last", "BOARD"))
+      == "WARNING CALL #3 #10 DISCARD #4 #11 SERVE #8 OK 3 batches on hand, 85 portions, 2 to call"
+  })
+}
+
+test "a batch that's released just as its pot is recalled is refused, or is on the board to call" {
+  with_server(() => {
+    serve_stew_and_rice()
+    (recall, release) = simulate(only: [], () => {
+      tasks.all(() => send("one", "RECALL 1 glass"), () => send("other", "RELEASE 4 West"))
+    })
+
+    board = outline(send("cook", "BOARD"))
+    if release.starts_with("OK") {
+      expect recall.ends_with("\nOK 1 batch marked, 4 to call")
+      expect board.starts_with("CALL #3 #10 #2 #4 DISCARD #11 SERVE")
+    } else {
+      expect release.starts_with("ERR discard:")
+      expect board.starts_with("CALL #3 #10 #2 DISCARD #4 #11 SERVE")
+    }
+  })
+}
+
+test "food that's split or mixed just as its pot is recalled doesn't get away" {
+  with_server(() => {
+    serve_stew_and_rice()
+    lines = ["SPLIT 11 5 20", "RECALL 1 glass", "MIX 4 8 AS stew"]
+    replies = simulate(only: [], () => tasks.map(lines, line => send(line, line)))
+    accepted = List
+      .filled_by(14, at => at + 1)
+      .filter(id => send("cook", "RELEASE {id} West").starts_with("OK"))
+    expect accepted == if replies[2].starts_with("OK") { [] } else { [8] }
+  })
+}
+
+test "when cooks confirm one call at once, only one of them succeeds" {
+  with_server(() => {
+    serve_stew_and_rice()
+    expect send("cook", "RECALL 1 glass").ends_with("3 to call")
+    replies = simulate(only: [], () => tasks.map_index(2, i => send("cook-{i}", "CALLED 3 told")))
+    expect replies.map(reply => reply.first_bytes(5)).sorted() == ["ERR o", "OK #3"]
+  })
+}
+
+test "whatever fails, a recall happens whole or not at all, and a confirmed one is kept" {
+  set_time_limit(120s)
+  with_server(() => {
+    serve_a_pot()
+    for line in ["SPLIT 1 20 20 20", "RELEASE 2 north"] { expect send("cook", line).contains("OK") }
+    reply = simulate(() => send("cook", "RECALL 1 glass"))
+    cut_power(clock_moves: 0s)
+    board = outline(send("later", "BOARD"))
+    is_whole = board == "CALL #2 DISCARD #3 #4 OK 2 batches on hand, 40 portions, 1 to call"
+    expect is_whole or board == "WARNING SERVE #3 #4 OK 2 batches on hand, 40 portions"
+    if reply.contains("OK") { expect is_whole }
+    if reply.starts_with("ERR unsaved") { expect not is_whole }
   })
 }

@@ -14,10 +14,18 @@ pub fn start_server(
   port: net.Port,
   rules: [u8] = example_rules,
   memory: Literal = "1G",
+  data: Literal = "data",
 ) -> exec.Child {
   io.save("rules.json", rules)
   program = Env.get("PROGRAM") else panic("PROGRAM isn't set")
-  command = exec.any_program(program, ["--listen", "127.0.0.1:{port}", "--rules", "rules.json"])
+  command = exec.any_program(program, [
+    "--listen",
+    "127.0.0.1:{port}",
+    "--rules",
+    "rules.json",
+    "--data",
+    data,
+  ])
   limit = exec.EnvVar { name: "STET_MEMORY", value: "{memory}" }
   options = exec.Start { output: :pipe, error: :inherit, settings: [limit] }
   :started(server) = exec.start(command, options) else panic("the server didn't start")

@@ -31,6 +31,40 @@ fn use_full_kitchen(edit terminal: listener.Connection) {
   if ask(edit terminal, "HISTORY 5006 8", "OK") != 104 { panic("the last page is wrong") }
 }
 
+// Remixes one pot 100 times, shares it out into 5,000 batches, and releases half of them.
+fn share_out_one_pot(edit terminal: listener.Connection) {
+  for line in ["OPEN 5000 stew", "TEMP 1 90", "STAGE 1 serving"] {
+    _ = ask(edit terminal, line, "OK")
+  }
+
+  for pot in 1..300 by 3 {
+    _ = ask(edit terminal, "SPLIT {pot} 2500 2500", "OK")
+    _ = ask(edit terminal, "MIX {pot + 1} {pot + 2} AS stew", "OK")
+  }
+
+  _ = ask(edit terminal, "SPLIT 301{" 1000".repeat(5)}", "OK")
+  for pot in 302..=306 {
+    _ = ask(edit terminal, "SPLIT {pot}{" 1".repeat(1_000)}", "OK")
+  }
+
+  for id in 307..5_307 by 2 { _ = ask(edit terminal, "RELEASE {id} hall {id % 7}", "OK") }
+}
+
+fn recall_that_pot(edit terminal: listener.Connection) {
+  for (line, last, size) in [
+    ("TRACE 1", "OK 5,000 batches: 2,500 portions on hand, 2,500 released, 0 thrown out", 5_001),
+    ("RECALL 1 glass", "OK 2,500 batches marked, 2,500 to call", 5_001),
+    ("BOARD", "OK 2,500 batches on hand, 2,500 portions, 2,500 to call", 5_003),
+  ] {
+    began = Clock.monotonic()
+    if ask(edit terminal, line, last) != size { panic("{line} has the wrong number of lines") }
+    if Clock.monotonic() - began > 5s { panic("{line} is slow") }
+  }
+
+  // The batches to call don't count toward the 5,000.
+  _ = ask(edit terminal, "OPEN 9 soup", "OK")
+}
+
 fn main() {
   port = harness.free_port()
   server = start_server(port)
@@ -44,4 +78,12 @@ fn main() {
   restarted = start_server(port)
   with_terminal(port, terminal => use_full_kitchen(edit terminal))
   if exec.stop(restarted, :term, 10s) is not :exited(0) { panic("the server didn't stop cleanly") }
+
+  other = start_server(port, data: "other")
+  with_terminal(port, terminal => {
+    share_out_one_pot(edit terminal)
+    recall_that_pot(edit terminal)
+  })
+
+  _ = exec.stop(other, :kill, 10s)
 }
