@@ -13,11 +13,23 @@ fn main() {
       _ = ask(edit terminal, line, "OK #1 ")
     }
 
-    fill_memory(edit terminal, first: 1_002)
+    for line in [
+      "OPEN 9 rice", "TEMP 1002 90", "STAGE 1002 serving", "SPLIT 1002 4 5", "RELEASE 1003 north",
+    ] {
+      _ = ask(edit terminal, line, "OK #100")
+    }
+
+    fill_memory(edit terminal, first: 1_005)
     for _ in 0..5 {
       _ = tasks.sleep(1s)  // The store may free a little meanwhile.
       while try_step(edit terminal, "TEMP 2 80", "ERR unsaved") {}
     }
+
+    // A recall may use the store's reserve, if it's small, and a call may not.
+    _ = ask(edit terminal, "RECALL 1002 glass", "OK 1 batch marked, 1 to call")
+    _ = ask(edit terminal, "CALLED 1003 told", "ERR unsaved")
+    _ = ask(edit terminal, "RECALL 1 glass", "ERR unsaved")
+    expect_no_release(edit terminal, 2, "ERR unsaved")
 
     // These marks go into the store's reserve.
     for id in 3..=1_001 {

@@ -23,6 +23,8 @@ fn main() {
     _ = ask(edit terminal, "RELEASE 2 north", "ERR discard")
     _ = ask(edit terminal, "DUMPED 2", "OK #2 stew, 30 portions: thrown out")
     _ = ask(edit terminal, "RELEASE 3 north", "OK #3 stew, 30 portions: released")
+    _ = ask(edit terminal, "RECALL 1 glass", "OK 0 batches marked, 1 to call")
+    _ = ask(edit terminal, "CALLED 3 binned", "OK #3 stew, 30 portions: RECALLED")
   })
 
   _ = exec.stop(server, :kill, 10s)
