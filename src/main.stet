@@ -55,7 +55,10 @@ fn main() {
   // allow(mass-assignment): the file is the kitchen's own, and is meant to set every rule.
   holding_rules = settings.json_file<HoldingRules>(options.rules.path())
   data: Path = options.data?.path() else "data"
-  with saved_state.Store = database.open_in(data, saved_state.Options {}) {
+
+  // A recall is one change, however many batches it reaches.
+  store_options = saved_state.Options { max_change_bytes: system.no_limit }
+  with saved_state.Store = database.open_in(data, store_options) {
     start = database.state().next_start()
     adopt(holding_rules, start)
     with timekeeper.ThisStart = timekeeper.Start { id: start },

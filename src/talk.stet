@@ -1,6 +1,7 @@
 // Handles one terminal. A command gets its reply only once it's safely on disk.
 import error
 import net
+import system
 import tasks
 import server/config
 import server/listener
@@ -16,11 +17,12 @@ import ./timekeeper { ThisStart }
 const max_line_size = 2_048
 
 // A terminal stays open for a whole shift, and a cook may be called away in the middle of a line.
+// Any number of batches may have gone out, so only the server's memory limits a recall or a reply.
 pub const options: listener.Options = listener.Options {
   idle_timeout: 12h,
   request_read_timeout: 10m,
   shutdown_timeout: 4s,
-  limits: tasks.Limits { cpu: :per_slice(10s), memory: 64 << 20 },
+  limits: tasks.Limits { cpu: :per_slice(10s), memory: system.no_limit },
 }
 
 pub fn handle_connection(edit connection: listener.Connection) {
