@@ -107,8 +107,14 @@ pub fn Batch.split(
 // Whether its food hasn't gone on into other batches.
 pub fn Batch.is_end(self) -> Bool { @status is not :split(_, _) | :mixed(_) }
 
+pub spec fn Batch.went_into(self, child: BatchId) -> Bool {
+  (@status is :split(first, last) and first <= child <= last) or @status == :mixed(child)
+}
+
 // The batches that its food went straight into.
 pub fn Batch.children(self) -> List<BatchId> {
+  claim every child: BatchId { result.has(child) == @went_into(child) }
+
   match @status {
     :split(first, last) => List.filled_by(Int(last) - Int(first) + 1, i => BatchId(Int(first) + i))
     :mixed(into) => [into]

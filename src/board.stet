@@ -107,6 +107,16 @@ pub fn section(
 
 // Puts each shelter's batches together, so that one call covers them. Ties stay in their order.
 pub fn calls(to_call: [Numbered]) -> List<Numbered> {
+  claim is_permutation(result, to_call)
+  claim if batch.is_in_order(to_call) {
+    every i in 1..result.size {
+      result[i - 1].batch.status is :recalled(first, _, _)
+        and result[i].batch.status is :recalled(second, _, _)
+        and (first.lower_ascii() < second.lower_ascii()
+          or (first.lower_ascii() == second.lower_ascii() and result[i - 1].id < result[i].id))
+    }
+  }
+
   to_call.sorted_by(item => shelter_key(item.batch))
 }
 

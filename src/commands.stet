@@ -21,6 +21,10 @@ pub fn run(
   claim kitchen.last_start == start and kitchen.holds_food_back(old kitchen)
   claim command is :resume(_) or kitchen.goes_on_waiting(old kitchen)
 
+  // A RECALL stops all of a batch's food, and only a CALLED that names a batch ends its call.
+  claim if command is :recall(id, _) and (old kitchen).has_batch(id) { kitchen.has_stopped(id) }
+  claim keeps_calls(old kitchen, kitchen, command)
+
   // The rules above go by the kitchen's own time and holding rules, so those have to be right too.
   spec by_clock = max((old kitchen).time_at(wall), reached)
   claim if command is :resume(ago) and (old kitchen).untold_stop(start) is some(stopped) {
@@ -39,6 +43,14 @@ pub fn run(
   reply
 }
 
+spec fn keeps_calls(before: Kitchen, after: Kitchen, command: Command) -> Bool {
+  every id: BatchId {
+    if before.awaits_call(id) {
+      after.awaits_call(id) or (command is :record_call(named, _) and named == id)
+    }
+  }
+}
+
 // While the kitchen waits for RESUME, food can only be got rid of.
 pub fn check_turn(command: Command, is_waiting: Bool) {
   match command {
@@ -51,6 +63,11 @@ pub fn check_turn(command: Command, is_waiting: Bool) {
 fn apply(edit kitchen: Kitchen, command: Command) -> Text {
   claim if succeeds {
     kitchen.follows(old kitchen) and kitchen.holds_food_back(old kitchen)
+  }
+
+  claim if succeeds { keeps_calls(old kitchen, kitchen, command) }
+  claim if command is :recall(id, reason) and (old kitchen).has_batch(id) {
+    succeeds and kitchen.has_recalled(old kitchen, id, reason) and kitchen.has_stopped(id)
   }
 
   claim kitchen.last_start == (old kitchen).last_start

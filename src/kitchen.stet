@@ -59,6 +59,8 @@ pub fn Kitchen.holding_rules(self) -> HoldingRules {
 
 pub fn Kitchen.batch(self, id: BatchId) -> Batch { @batches.get(id) else fail Refusal.missing(id) }
 
+pub spec fn Kitchen.has_batch(self, id: BatchId) -> Bool { @batches.row(id) is not none }
+
 pub spec fn Kitchen.has_on_hand(self, id: BatchId) -> Bool {
   @batches.row(id) is some(batch) and batch.is_on_hand()
 }
@@ -318,6 +320,11 @@ pub fn Kitchen.split(edit self, id: BatchId, sizes: [Portions]) -> List<BatchId>
 // Returns the mixture's number.
 pub fn Kitchen.mix(edit self, ids: BatchIds, dish: Label) -> BatchId {
   claim if succeeds { @follows(old self) }
+  claim if succeeds {
+    every id: BatchId {
+      if (old self).awaits_call(id) { @awaits_call(id) }
+    }
+  }
 
   // The saved mixture has no more time than any batch that was named had.
   claim if succeeds {

@@ -110,3 +110,154 @@ proof fn keeps_entry(states: [Kitchen], key: (BatchId, Int), at: Int, later: Int
 
   if later > at { keeps_entry(states, key, at, later - 1) }
 }
+
+// **Recalling.** Once a recall has stopped a batch's food, none of it is ever usable or released
+// again. Whatever is later found to have gone out had already been recalled.
+pub proof fn recalled_food_is_never_released(states: [Kitchen], id: BatchId, at: Int, later: Int) {
+  require is_life(states), 0 <= at <= later < states.size, states[at].has_stopped(id)
+  decreases later
+
+  claim states[later].has_stopped(id)
+  claim every other: BatchId {
+    if states[later].reaches(id, other)
+        and states[later].batches.row(other) is some(batch)
+        and batch.has_gone_out() {
+      states[at].batches.row(other)?.status is some(:recalled(_, _, _))
+    }
+  }
+
+  if later > at {
+    recalled_food_is_never_released(states, id, at, later - 1)
+    prove every other: BatchId {
+      states[later].reaches(id, other) == states[later - 1].reaches(id, other)
+    } by {
+      same_reach(states[later - 1], states[later], id, other)
+    }
+  }
+}
+
+// **Tracing.** A batch reaches just those that have its food, and so its history.
+pub proof fn reaches_just_its_food(states: [Kitchen], id: BatchId, other: BatchId) {
+  require is_life(states)
+
+  spec kitchen = states[states.size - 1]
+  claim kitchen.reaches(id, other) == kitchen.comes_from(other, id)
+
+  stays_linked(states, states.size - 1)
+  if kitchen.reaches(id, other) { kitchen.reach_leads_back(id, other) }
+  if kitchen.comes_from(other, id) { kitchen.descent_leads_on(id, other) }
+}
+
+// Whether each batch names as its parents just those that went into it.
+spec fn Kitchen.is_linked(self) -> Bool {
+  every parent: BatchId {
+    every child: BatchId { @has_link(parent, child) }
+  }
+}
+
+spec fn Kitchen.has_link(self, parent: BatchId, child: BatchId) -> Bool {
+  (@batches.row(parent) is some(pot) and pot.went_into(child))
+    == (@batches.row(child) is some(batch) and batch.parents.has(parent))
+}
+
+proof fn stays_linked(states: [Kitchen], at: Int) {
+  require is_life(states), 0 <= at < states.size
+  decreases at
+  claim states[at].is_linked()
+
+  if at > 0 {
+    stays_linked(states, at - 1)
+    prove every parent: BatchId {
+      every child: BatchId { states[at].has_link(parent, child) }
+    } by {
+      keeps_link(states[at - 1], states[at], parent, child)
+    }
+  }
+}
+
+proof fn keeps_link(before: Kitchen, after: Kitchen, parent: BatchId, child: BatchId) {
+  require after.follows(before), before.has_link(parent, child)
+  claim after.has_link(parent, child)
+
+  prove after.names_parent(before, parent, before.batches.row(parent), after.batches.row(parent))
+  prove is_fair_step(
+    before.batches.row(child),
+    after.batches.row(child),
+    before.rules_in_force,
+    after.now,
+  )
+  prove before.has_batch(child) or after.is_fair_start(before, child, after.batches.row(child))
+  prove before.has_batch(parent) or after.is_fair_start(before, parent, after.batches.row(parent))
+  prove stays_gone(before.batches.row(parent), after.batches.row(parent))
+  prove if after.batches.row(parent) is some(pot)
+      and pot.went_into(child)
+      and before.batches.row(parent)?.status != pot.status {
+    after.has_new_child(before, parent, BatchId(Int(child)))
+  }
+}
+
+proof fn Kitchen.reach_leads_back(self, id: BatchId, other: BatchId) {
+  require @is_linked()
+  decreases Int(other) - Int(id)
+  claim if @reaches(id, other) { @comes_from(other, id) }
+
+  prove every child: BatchId {
+    if id < child <= other
+        and @batches.row(id) is some(pot)
+        and pot.went_into(child)
+        and @reaches(child, other) {
+      @comes_from(other, id)
+    }
+  } by {
+    @reach_leads_back(child, other)
+    @comes_from_parent(other, child, id)
+  }
+}
+
+proof fn Kitchen.comes_from_parent(self, id: BatchId, source: BatchId, parent: BatchId) {
+  require @comes_from(id, source),
+    parent < source,
+    @batches.row(source) is some(batch) and batch.parents.has(parent)
+  decreases Int(id) - Int(source)
+  claim @comes_from(id, parent)
+
+  prove @comes_from(parent, parent)
+  prove every between: BatchId {
+    if between < id and @comes_from(between, source) { @comes_from(between, parent) }
+  } by {
+    @comes_from_parent(between, source, parent)
+  }
+}
+
+proof fn Kitchen.descent_leads_on(self, id: BatchId, other: BatchId) {
+  require @is_linked()
+  decreases Int(other) - Int(id)
+  claim if @comes_from(other, id) { @reaches(id, other) }
+
+  prove every parent: BatchId {
+    if id <= parent < other
+        and @batches.row(other) is some(batch)
+        and batch.parents.has(parent)
+        and @comes_from(parent, id) {
+      @reaches(id, other)
+    }
+  } by {
+    @descent_leads_on(id, parent)
+    @reaches_child(id, parent, other)
+  }
+}
+
+proof fn Kitchen.reaches_child(self, id: BatchId, pot: BatchId, child: BatchId) {
+  require @reaches(id, pot),
+    pot < child,
+    @batches.row(pot) is some(batch) and batch.went_into(child)
+  decreases Int(pot) - Int(id)
+  claim @reaches(id, child)
+
+  prove @reaches(child, child)
+  prove every between: BatchId {
+    if id < between and @reaches(between, pot) { @reaches(between, child) }
+  } by {
+    @reaches_child(between, pot, child)
+  }
+}

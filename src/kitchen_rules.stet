@@ -103,8 +103,11 @@ fn stays_gone(earlier: Batch?, later: Batch?) -> Bool {
     else => false
   }
 
-  is_next
-    and now.dish == was.dish
+  is_next and is_same_but_for_status(was, now)
+}
+
+fn is_same_but_for_status(was: Batch, now: Batch) -> Bool {
+  now.dish == was.dish
     and now.portions == was.portions
     and now.parents == was.parents
     and now.food == was.food

@@ -60,6 +60,8 @@ pub fn trace_lines(
   start: StartId,
   now: Moment,
 ) -> Text {
+  claim succeeds == kitchen.has_batch(id)
+
   var reply: Text = waiting_warning(kitchen, start, now)
   for end in ends {
     reply.add("  {wording.summary(end.id, end.batch, kitchen.holding_rules(), now)}\n")
