@@ -178,22 +178,6 @@ proof fn stays_linked(states: [Kitchen], at: Int) {
 proof fn keeps_link(before: Kitchen, after: Kitchen, parent: BatchId, child: BatchId) {
   require after.follows(before), before.has_link(parent, child)
   claim after.has_link(parent, child)
-
-  prove after.names_parent(before, parent, before.batches.row(parent), after.batches.row(parent))
-  prove is_fair_step(
-    before.batches.row(child),
-    after.batches.row(child),
-    before.rules_in_force,
-    after.now,
-  )
-  prove before.has_batch(child) or after.is_fair_start(before, child, after.batches.row(child))
-  prove before.has_batch(parent) or after.is_fair_start(before, parent, after.batches.row(parent))
-  prove stays_gone(before.batches.row(parent), after.batches.row(parent))
-  prove if after.batches.row(parent) is some(pot)
-      and pot.went_into(child)
-      and before.batches.row(parent)?.status != pot.status {
-    after.has_new_child(before, parent, BatchId(Int(child)))
-  }
 }
 
 proof fn Kitchen.reach_leads_back(self, id: BatchId, other: BatchId) {
@@ -221,7 +205,6 @@ proof fn Kitchen.comes_from_parent(self, id: BatchId, source: BatchId, parent: B
   decreases Int(id) - Int(source)
   claim @comes_from(id, parent)
 
-  prove @comes_from(parent, parent)
   prove every between: BatchId {
     if between < id and @comes_from(between, source) { @comes_from(between, parent) }
   } by {
@@ -254,7 +237,6 @@ proof fn Kitchen.reaches_child(self, id: BatchId, pot: BatchId, child: BatchId) 
   decreases Int(pot) - Int(id)
   claim @reaches(id, child)
 
-  prove @reaches(child, child)
   prove every between: BatchId {
     if id < between and @reaches(between, pot) { @reaches(between, child) }
   } by {

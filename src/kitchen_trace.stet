@@ -97,9 +97,6 @@ pub fn Kitchen.recall(edit self, id: BatchId, reason: Label) -> Recalled {
 
   counts = @recall_each(@ends(id), Recall { source: id, reason })
   prove @has_recalled(old self, id, reason)
-  prove every other: BatchId { @reaches(id, other) == (old self).reaches(id, other) } by {
-    same_reach(old self, self, id, other)
-  }
 
   counts
 }
@@ -198,16 +195,11 @@ proof fn same_reach(before: Kitchen, after: Kitchen, id: BatchId, end: BatchId) 
   decreases Int(end) - Int(id)
   claim after.reaches(id, end) == before.reaches(id, end)
 
-  prove before.reaches(id, id)
   prove every child: BatchId {
     if before.batches.row(id) is some(was) and was.went_into(child) and id < child <= end {
       after.reaches(child, end) == before.reaches(child, end)
     }
   } by {
-    prove every other: BatchId {
-      if before.reaches(child, other) { before.reaches(id, other) }
-    }
-
     same_reach(before, after, child, end)
   }
 }
