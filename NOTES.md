@@ -1,7 +1,10 @@
 # Notes
 
 ## Open questions for the owner
-None.
+- **Is it enough that only a small RECALL can use DISCARD's reserve?** Taken as yes. The store keeps
+  its reserve for small changes, and a recall has to be one change. So once memory is full, a RECALL
+  that changes 20 batches is saved, and one that changes 50 gets "ERR unsaved". Nothing can be
+  released by then, and the cook can TRACE the pot and recall its ends one at a time.
 
 ## Rules that must always hold
 1. Mixing food never extends the time left on any part of it.
@@ -77,6 +80,8 @@ None.
 - Once the records take 70% of the server's memory, OPEN, SPLIT and MIX are refused with "ERR full",
   and the rest is kept for the food on hand. If that runs out too, DISCARD and RECALL have a small
   reserve, which RELEASE, RESUME and CALLED can't use. They get "ERR unsaved".
+- While it runs, a RECALL needs up to 3 KB of free memory for each end, and it may take 10 seconds,
+  which is enough for about 250,000. Otherwise the connection is closed.
 - Records are kept for ever, and all in memory, at about 400 bytes a batch and more for each
   reading. Only more memory or a new data folder makes room.
 - Commands may be in any letter case, and blank lines are ignored. A connection is closed if its

@@ -46,22 +46,47 @@ where just the kitchen's own terminals can reach.
 | `RELEASE batch shelter` | Hands over a batch that's serving |
 | `DISCARD batch reason` | Marks it for discard, for good. Running out of time does that too |
 | `DUMPED batch` | Confirms that a marked batch was thrown out |
+| `RECALL batch reason` | Marks or recalls all of its food, wherever that has gone, for good |
+| `CALLED batch note` | Confirms that a recalled batch's shelter was told |
 | `RESUME time` | Says how long ago the server stopped, as `45m`, `9h` or `9h05m`, up to `9999h` |
-| `BOARD` | What to discard, check, move on and serve, with the least time left first |
+| `BOARD` | Whom to call, and what to discard, check, move on and serve, with the least time left first |
 | `SHOW batch`, `HISTORY batch [page]` | How it stands, and all that has happened to its food |
+| `TRACE batch` | Where all of its food is now |
 | `RULES`, `HELP`, `QUIT` | |
 
-DISCARD takes one batch at a time. It's refused if the reason's first word has only digits, `#` and
-commas, so `DISCARD 2 3 glass` marks nothing, and `DISCARD 2 40C in the van` marks #2.
+DISCARD, RECALL and CALLED take one batch at a time. They're refused if the first word of the reason
+or note has only digits, `#` and commas, so `DISCARD 2 3 glass` marks nothing, and
+`DISCARD 2 40C in the van` marks #2.
 
 The last line of a reply, and no other, begins with `OK` or `ERR word:`. After `ERR unsure` or a
 lost connection a step may or may not have been recorded, so look before you repeat it.
+
+## Recalling food
+
+A batch reaches itself and everything made from it, through any splits and mixtures. A mixture is
+reached whole, and nothing is reached backward or sideways. Its ends are the batches that it reaches
+which weren't split or mixed. TRACE lists them, and names any batches that it was made from, since
+the trouble may have begun there. RECALL marks the ends that are usable, and recalls those that were
+released. After the steps at the top of this page:
+
+    RECALL 1 glass
+      #2 bean stew, 40 portions: RECALLED from North school, as a cook recalled #1 and said "glass"
+      #3 bean stew, 40 portions: marked for DISCARD, as a cook said "lid came off"
+      #4 bean stew, 40 portions: marked for DISCARD, as a cook recalled #1 and said "glass"
+    OK 1 batch marked, 1 to call
+
+BOARD then begins with the batches to call about, by shelter, and each stays there until a line such
+as `CALLED 2 they binned it`. A recall is saved whole or not at all, and can't be taken back.
+Repeating one is harmless.
+
+If a RECALL of very many batches gets `ERR unsaved` or loses the connection, recall the pieces one
+at a time. NOTES.md says when that can happen.
 
 ## After a start
 
 The machine's clock may have stood still while it was off, and the server can't tell. So whenever it
 starts with a usable batch on hand, it waits for a cook to type RESUME. Until then, or until no
-batch is usable, only DISCARD, DUMPED and reports work, and the clocks keep running.
+batch is usable, only DISCARD, DUMPED, RECALL, CALLED and reports work, and the clocks keep running.
 
     RELEASE 4 North school
     ERR resume: type RESUME and how long ago the server stopped, as in RESUME 9h05m
@@ -111,8 +136,17 @@ vouch for what an earlier build saved.
   the pot's dish and clocks, and the portions that were asked for, which add up to the pot's. Its
   history is the whole of the pot's, and then its own entries.
 - **A batch marked for discard can only ever be thrown out,** and one that has been released, thrown
-  out, split or mixed never changes again. Reports are made from the kitchen as it's saved, so this
-  covers the marks that they show.
+  out, split or mixed never changes again, but for a released one's recall and its call. Reports are
+  made from the kitchen as it's saved, so this covers the marks that they show.
+- **After a RECALL, none of the batch's food is ever usable or released again,** and all of it that
+  had gone out is recalled. A RECALL of any batch that exists does that, even during a wait, if it
+  can be saved.
+- **The batches that TRACE fetches are exactly a batch's ends,** once each and by number. The
+  batches that it reaches are just those that have its history. RECALL marks the usable ends and
+  recalls the released ones, each with the named batch, the reason and one new entry. It changes no
+  other batch or history, though like any command it first marks what has run out of time.
+- **A recalled batch waits for its call until a CALLED names it.** The calls that are fetched for
+  the board are exactly those batches, once each, in order of shelter and then of number.
 - **No food is released that wasn't cooked through.** In a kitchen's whole life, a released batch
   was once cooking with a reading at the temperature then required, or the same goes for every batch
   that it came from. It was also unmarked, serving and within every time limit.
@@ -136,10 +170,10 @@ vouch for what an earlier build saved.
 - Each change to a batch adds to its history, and no entry is ever changed or removed. Every entry
   of a batch is in the history of each batch that's split or mixed from it. The entries that are
   fetched for a page are just that stretch of the history, in order.
-- Each batch on hand is in one section of the board, once, and no other batch is. The sections are
-  in order of time left, and then of number. Which one a batch is in is just as NOTES.md says, so
-  held food whose check is overdue is never among those to serve, and the one to discard has exactly
-  the batches that are marked or out of time.
+- Each batch on hand is in one section of the board, once, and no other batch is, apart from the
+  calls. Those sections are in order of time left, and then of number. Which one a batch is in is
+  just as NOTES.md says, so held food whose check is overdue is never among those to serve, and the
+  one to discard has exactly the batches that are marked or out of time.
 
 The rules on a saved change, in src/kitchen_rules.stet, are also checked as the server runs. A
 change that broke one wouldn't be saved.
@@ -147,11 +181,12 @@ change that broke one wouldn't be saved.
 ## What's only tested
 
 - Parsing, and that each command calls the right step. What a history's entries say, how a page
-  number becomes a stretch of it, and how the board and other replies are written out.
+  number becomes a stretch of it, and how the board and other replies are written out, with the
+  counts that end TRACE and RECALL.
 - That a fair command is accepted, and that a reading or a move which leaves a batch out of time
-  marks it at once. Random runs compare these, BOARD and HISTORY with a separate model, in which
-  every helping keeps its own clocks. They draw the rules, change them partway, restart and resume,
-  and mix up to five batches.
+  marks it at once. Random runs compare these, BOARD, HISTORY, TRACE and RECALL with a separate
+  model, in which every helping keeps its own clocks. They draw the rules, change them partway,
+  restart and resume, and mix up to five batches.
 - That a DISCARD which lists several batches marks none.
 - That each start begins a wait, even on a full disk, and that reports warn of it. Random runs cut
   the power, stop or set back the clock, and compare each release with the food's true age.
@@ -159,9 +194,9 @@ change that broke one wouldn't be saved.
   that's set back, and a disk that fails meanwhile. So it's only tested that food which a report
   calls "due for DISCARD", since its mark couldn't be saved, is refused afterward. The exceptions
   are the limits of RESUME, above, and a step that's still being saved (NOTES.md).
-- That a step which was answered with OK survives a power cut or a disk fault, and that reports go
-  on while the disk is full, failing or hung.
+- That a step which was answered with OK survives a power cut or a disk fault, that a recall is
+  saved whole or not at all, and that reports go on while the disk is full, failing or hung.
 - Cooks who act at the same time, and a restart with other rules.
-- The built server, with 100 terminals and 5,000 batches on hand, and with its memory full, where
-  releases have to stop before marks do. The longer runs are in slow/, which `stet test --scripts`
-  leaves out. A full disk is only simulated, as one that refuses every write.
+- The built server, with 100 terminals and 5,000 batches on hand, with a recall of 100,000, and with
+  its memory full, where releases have to stop before marks do. The longer runs are in slow/, which
+  `stet test --scripts` leaves out. A full disk is only simulated, as one that refuses every write.
