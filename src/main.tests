@@ -621,7 +621,6 @@ test "a recall and a call are saved during a wait, once the disk has room" {
       == "WARNING SERVE #4 #11 #8 OK 3 batches on hand, 85 portions"
 
     set_disk_fault(:ok)
-    wait(1m)  // The store takes a little while to try the disk again.
     expect send("later", "RECALL 1 glass").ends_with("\nOK 2 batches marked, 3 to call")
     expect send("later", "CALLED 2 they binned it").starts_with("OK")
     expect send("later", "RELEASE 8 West").starts_with("ERR resume:")
