@@ -80,8 +80,8 @@
 - Once the records take 70% of the server's memory, OPEN, SPLIT and MIX are refused with "ERR full",
   and the rest is kept for the food on hand. If that runs out too, DISCARD and RECALL have a small
   reserve, which RELEASE, RESUME and CALLED can't use. They get "ERR unsaved".
-- While it runs, a RECALL needs up to 3 KB of free memory for each end, and it may take 10 seconds,
-  which is enough for about 250,000. Otherwise the connection is closed.
+- While it runs, a RECALL needs free memory, about 3 KB for each end with the longest names, and it
+  may take 10 seconds (150,000 ends took 5). Past either limit, the connection is closed.
 - Records are kept for ever, and all in memory, at about 400 bytes a batch and more for each
   reading. Only more memory or a new data folder makes room.
 - Commands may be in any letter case, and blank lines are ignored. A connection is closed if its

@@ -49,7 +49,7 @@ where just the kitchen's own terminals can reach.
 | `RECALL batch reason` | Marks or recalls all of its food, wherever that has gone, for good |
 | `CALLED batch note` | Confirms that a recalled batch's shelter was told |
 | `RESUME time` | Says how long ago the server stopped, as `45m`, `9h` or `9h05m`, up to `9999h` |
-| `BOARD` | Whom to call, and what to discard, check, move on and serve, with the least time left first |
+| `BOARD` | Whom to call, then what to discard, check, move on and serve, least time left first |
 | `SHOW batch`, `HISTORY batch [page]` | How it stands, and all that has happened to its food |
 | `TRACE batch` | Where all of its food is now |
 | `RULES`, `HELP`, `QUIT` | |
@@ -79,7 +79,7 @@ BOARD then begins with the batches to call about, by shelter, and each stays the
 as `CALLED 2 they binned it`. A recall is saved whole or not at all, and can't be taken back.
 Repeating one is harmless.
 
-If a RECALL of very many batches gets `ERR unsaved` or loses the connection, recall the pieces one
+If a large RECALL gets `ERR unsaved` or loses the connection, TRACE the pot and recall its ends one
 at a time. NOTES.md says when that can happen.
 
 ## After a start

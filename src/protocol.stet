@@ -35,10 +35,10 @@ table Verb | form: Str                    | purpose: Str {
   release  | "RELEASE batch shelter"      | "hand over a batch that's serving"
   discard  | "DISCARD batch reason"       | "mark a batch for discard, for good"
   dumped   | "DUMPED batch"               | "confirm that a marked batch was thrown out"
-  recall   | "RECALL batch reason"        | "mark or recall all of its food, wherever it is, for good"
+  recall   | "RECALL batch reason"        | "mark or recall all of its food, for good"
   called   | "CALLED batch note"          | "confirm that a recalled batch's shelter was told"
   resume   | "RESUME time"                | "say how long ago the server stopped, as in RESUME 9h05m"
-  board    | "BOARD"                      | "whom to call, and what to discard, check and serve first"
+  board    | "BOARD"                      | "what to call about, discard, check and serve first"
   show     | "SHOW batch"                 | "how a batch stands"
   history  | "HISTORY batch [page]"       | "all that has happened to its food"
   trace    | "TRACE batch"                | "where all of its food is now"
