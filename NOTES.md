@@ -1,10 +1,14 @@
 # Notes
 
 ## Open questions for the owner
-- **Is it enough that only a small RECALL can use DISCARD's reserve?** Taken as yes. The store keeps
-  its reserve for small changes, and a recall has to be one change. So once memory is full, a RECALL
-  that changes 20 batches is saved, and one that changes 50 gets "ERR unsaved". Nothing can be
-  released by then, and the cook can TRACE the pot and recall its ends one at a time.
+- **Does a recalled carrier that comes back still need its call?** Taken as yes, by rules 11 and 12.
+  RETURN takes it back marked for discard. If its shelter hasn't been told, it also stays among the
+  board's calls until CALLED, even once it's thrown out.
+- **Should a start wait for RESUME when the only good food is out at shelters?** Taken as no, which
+  is how it was. But then no cook has said how long that food stood, and rule 9 won't let it go out
+  again. So a RETURN that brings it back usable begins the wait, and its OK comes after the warning.
+  Once a new batch has been opened, RESUME would age that too, so from then on the older carriers
+  come back marked for discard. Waiting at such a start would save them, but would hold up OPEN.
 
 ## Rules that must always hold
 1. Mixing food never extends the time left on any part of it.
@@ -20,7 +24,9 @@
 11. Once a RECALL is answered OK, no food that it reaches can ever be released.
 12. Every batch of that food which went out stays on the board until its shelter has been told.
 13. TRACE lists exactly a batch's ends, and RECALL marks or recalls nothing else.
-14. Apart from its recall and its call, a batch that has left the kitchen never changes.
+14. Apart from its recall, its call and its return, a batch that has left the kitchen never changes.
+15. Coming back never restarts a batch's clocks, and loses none of its history.
+16. A returned batch's portions are counted once, and no longer as released.
 
 ## Other rules that a user would notice
 - The holding rules are one JSON file, in Celsius and minutes, with one set for every dish.
@@ -37,7 +43,7 @@
 - TRACE counts a marked batch's portions as on hand, and a recalled one's as released.
 - A recalled batch isn't on hand, so it doesn't count toward the 5,000 or keep a wait going. Its
   line shows no time left, and the note of its call is only in its history. Any step on it but
-  RECALL and CALLED gets "ERR gone".
+  RECALL, CALLED and RETURN gets "ERR gone".
 - CALLED gets "ERR order" for any batch that isn't waiting for a call.
 - The calls on the board are in order of shelter, ignoring ASCII letter case, and then of number.
 - A marked batch refuses everything but DUMPED, including readings. Only a marked batch can be
@@ -48,8 +54,15 @@
 - A mixture that would be out of time at once is refused, and its parts stay as they were.
 - Cooling food that warms past the first step's temperature again is back under that step's limit.
 - A batch is released, marked or mixed whole. To use part of one, split it first.
-- A released batch can't be marked. Until it's recalled, it's off the board, and SHOW still counts
-  its time down.
+- A released batch can't be marked while it's out. Until it's recalled or returned, it's off the
+  board, and SHOW still counts its time down.
+- A batch that comes back out of time is marked for the limit that it reached first, under the rules
+  that it left with or those in force. Its history has the return, and then the mark. If it was
+  recalled as well, its line gives both reasons.
+- A batch that comes back in time goes by the rules in force from then on. A later RECALL marks it,
+  and asks for no call to a shelter that it has come back from.
+- RETURN gets "ERR order" for a batch that isn't out, even with 5,000 on hand. It makes no new
+  batch, so it isn't refused when memory is 70% full.
 - The board asks for a check of hot or cold food when the stage's interval has passed, or when its
   reading doesn't meet the rules. Food that's cooking, cooling or reheating is to be moved on if a
   fresh reading shows that it has reached its temperature. It's to be checked if that reading is no
@@ -64,10 +77,10 @@
   hot food.
 - Putting right a clock that started behind the last save counts as a jump forward too, even before
   RESUME. So if a machine starts in 1970 and its clock is then set, all of its food is marked.
-- While the server waits for RESUME, OPEN, TEMP, STAGE, SPLIT, MIX and RELEASE get "ERR resume",
-  even if nothing can be saved. BOARD, SHOW, HISTORY and TRACE begin with a warning, and so does the
-  reply to a RECALL that leaves the wait going. Food that's "due for DISCARD" doesn't keep it going.
-  At any other time, RESUME gets "ERR order".
+- While the server waits for RESUME, OPEN, TEMP, STAGE, SPLIT, MIX, RELEASE and RETURN get
+  "ERR resume", even if nothing can be saved. BOARD, SHOW, HISTORY and TRACE begin with a warning,
+  and so does the reply to a RECALL that leaves the wait going. Food that's "due for DISCARD" doesn't
+  keep it going. At any other time, RESUME gets "ERR order".
 - RESUME adds the cook's figure to the history of each usable batch, with `90m` shown as 1h30m. A
   figure needs its unit, and minutes that follow hours are under 60, so `9h5m` is taken, and `9`,
   `9h05` and `9h75m` aren't.
@@ -79,7 +92,10 @@
   syncs.
 - Once the records take 70% of the server's memory, OPEN, SPLIT and MIX are refused with "ERR full",
   and the rest is kept for the food on hand. If that runs out too, DISCARD and RECALL have a small
-  reserve, which RELEASE, RESUME and CALLED can't use. They get "ERR unsaved".
+  reserve, which RELEASE, RETURN, RESUME and CALLED can't use. They get "ERR unsaved".
+- Only a small change can use that reserve, and a recall is one change. So once memory is full, a
+  RECALL that changes 20 batches is saved, and one that changes 50 gets "ERR unsaved". Nothing can be
+  released by then, and the cook can TRACE the pot and recall its ends one at a time.
 - While it runs, a RECALL needs free memory, about 3 KB for each end with the longest names, and it
   may take 10 seconds (150,000 ends took 5). Past either limit, the connection is closed.
 - Records are kept for ever, and all in memory, at about 400 bytes a batch and more for each
