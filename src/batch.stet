@@ -199,6 +199,20 @@ pub fn Batch.after_release(self, shelter: Label, rules: HoldingRules, now: Momen
   Batch { ..self, status: :released(shelter, @food.deadline(rules)) }
 }
 
+// ## Coming back
+
+// Its time has run out if it has under the rules that it left with, which gave it the deadline
+// `left_with`, or under those in force.
+pub fn Batch.after_return(self, left_with: Deadline, rules: HoldingRules, now: Moment) -> Batch {
+  if @status is not :released(_, _) { fail Refusal.not_out }
+  deadline = food.earlier(left_with, @food.deadline(rules))
+  if now >= deadline.at {
+    return Batch { ..self, status: :marked(:expired(deadline.limit)) }
+  }
+
+  Batch { ..self, status: :usable }
+}
+
 // ## Discarding
 
 // Returns none unless the batch has run out of time and hasn't been marked yet.

@@ -106,6 +106,10 @@ fn apply(edit kitchen: Kitchen, command: Command) -> Text {
       kitchen.release(id, shelter)
       confirm(kitchen, id)
     }
+    :take_back(id, reason) => {
+      kitchen.take_back(id, reason)
+      confirm(kitchen, id)
+    }
     :discard(id, reason) => {
       kitchen.discard(id, reason)
       confirm(kitchen, id)

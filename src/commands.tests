@@ -1,4 +1,4 @@
-import ./samples { outline, stew_and_rice, Terminal }
+import ./samples { outline, stew_and_rice, Terminal, three_carriers }
 
 test "a pot is followed from cooking to serving" {
   var cook = Terminal()
@@ -293,11 +293,7 @@ test "RESUME refuses a time with no unit, or that's out of range, and goes on wa
 }
 
 // The last entry of a batch's history, without its time.
-fn last_entry(edit cook: Terminal, id: Int) -> Text {
-  reply = cook.send("HISTORY {id}")
-  lines = reply.lines()
-  lines[lines.size - 2][23..]
-}
+fn last_entry(edit cook: Terminal, id: Int) -> Text { last_entries(edit cook, id, 1)[0] }
 
 test "a recall marks the food that's on hand and recalls what went out, and nothing else" {
   var cook = Terminal()
@@ -446,4 +442,141 @@ test "a DISCARD of food that has gone elsewhere suggests RECALL, and marks nothi
   expect cook.send("BOARD") == board
   cook.run(["DISCARD 4 burnt", "DUMPED 4"])
   expect cook.send("DISCARD 4 glass") == `ERR gone: it was thrown out, as a cook said "burnt"`
+}
+
+// ## Returns
+
+// The last entries of a batch's history, without their times.
+fn last_entries(edit cook: Terminal, id: Int, count: Size) -> List<Text> {
+  reply = cook.send("HISTORY {id}")
+  reply.lines().filter(line => line.contains("UTC")).last_items(count).map(line => "{line[23..]}")
+}
+
+test "a carrier comes back under its own number, with clocks that kept running" {
+  var cook = Terminal()
+  cook.run(three_carriers)
+  cook.wait(1h)
+  line = "OK #2 bean stew, 40 portions: serving, 90C, 3h00m left (serving time)"
+  expect cook.send("RETURN 2 road closed") == line
+  expect cook.send("SHOW 2") == line
+  expect outline(cook.send("BOARD")) == "SERVE #2 #4 OK 2 batches on hand, 80 portions"
+  expect cook.send("TRACE 1")
+    .ends_with("\nOK 3 batches: 80 portions on hand, 40 released, 0 thrown out")
+  expect last_entries(edit cook, 2, 2) == [
+    "#2 released to North school",
+    `#2 returned from North school, as a cook said "road closed"`,
+  ]
+}
+
+test "a carrier can go out and come back again" {
+  var cook = Terminal()
+  cook.run(three_carriers)
+  cook.wait(1h)
+  cook.run(["RETURN 2 road closed"])
+  expect cook.send("RELEASE 2 West")
+    == "OK #2 bean stew, 40 portions: released to West, 3h00m left (serving time)"
+  cook.wait(1h)
+  expect cook.send("RETURN 2 hall is full")
+    == "OK #2 bean stew, 40 portions: serving, 90C, 2h00m left (serving time)"
+  expect last_entries(edit cook, 2, 4) == [
+    "#2 released to North school",
+    `#2 returned from North school, as a cook said "road closed"`,
+    "#2 released to West",
+    `#2 returned from West, as a cook said "hall is full"`,
+  ]
+}
+
+test "a carrier that has come back takes its clocks and its history into a mixture" {
+  var cook = Terminal()
+  cook.run(three_carriers)
+  cook.wait(1h)
+  cook.run(["RETURN 2 road closed", "OPEN 20 rice", "TEMP 5 90", "STAGE 5 serving"])
+  expect cook.send("MIX 2 5 AS stew and rice")
+    == "OK #6 stew and rice, 60 portions: serving, 90C, 3h00m left (serving time)"
+  expect outline(cook.send("TRACE 1"))
+    == "#3 #4 #6 OK 3 batches: 100 portions on hand, 40 released, 0 thrown out"
+  history = cook.send("HISTORY 6")
+  expect history.contains("#2 released to North") and history.contains("#2 returned from North")
+}
+
+test "a carrier that's out of time comes back marked" {
+  var cook = Terminal()
+  cook.run(three_carriers)
+  cook.wait(3h + 59m)
+  expect cook.send("RETURN 2 road closed").ends_with(", 1m left (serving time)")
+  cook.wait(each(1m, 24h * 3_650))
+  expect cook.send("RETURN 3 road closed")
+    == "OK #3 bean stew, 40 portions: marked for DISCARD, as its serving time ran out"
+  expect last_entries(edit cook, 3, 2) == [
+    `#3 returned from South hall, as a cook said "road closed"`,
+    "#3 marked for DISCARD, as its serving time ran out",
+  ]
+  expect cook.send("RELEASE 3 West").starts_with("ERR discard:")
+  cook.run(["DUMPED 3"])
+  expect cook.send("TRACE 1")
+    .ends_with("\nOK 3 batches: 80 portions on hand, 0 released, 40 thrown out")
+}
+
+test "a carrier needs time under the rules that it left with and the new, and then goes by the new" {
+  (serving_minutes, age, standing): (units.Minutes, Duration, Str) = each(
+    (60, 59m, "serving, 90C, 1m left (serving time)"),
+    (60, 1h, "marked for DISCARD, as its serving time ran out"),
+    (480, 3h, "serving, 90C, 5h00m left (serving time)"),
+    (480, 4h, "marked for DISCARD, as its serving time ran out"),
+  )
+
+  var cook = Terminal()
+  cook.run(three_carriers)
+  cook.adopt_serving_time(serving_minutes)
+  cook.wait(age)
+  expect cook.send("RETURN 2 road closed") == "OK #2 bean stew, 40 portions: {standing}"
+}
+
+test "a carrier that's out of time under both sets of rules names the limit that it reached first" {
+  (serving_minutes, limit): (units.Minutes, Str) = each((60, "serving"), (480, "hot holding"))
+  var cook = Terminal()
+  cook.run(["OPEN 9 rice", "TEMP 1 90", "STAGE 1 hot"])
+  cook.wait(6h)
+  cook.run(["TEMP 1 60", "STAGE 1 serving", "RELEASE 1 north"])
+  cook.adopt_serving_time(serving_minutes)
+  cook.wait(9h)
+  expect cook.send("RETURN 1 road closed").ends_with("as its {limit} time ran out")
+}
+
+test "a refused return is told why" {
+  var cook = Terminal()
+  cook.run(three_carriers)
+  not_out = "order: that batch isn't out at a shelter"
+  for (line, reply) in [
+    ("RETURN 4 road closed", not_out),
+    ("RETURN 1 road closed", not_out),
+    ("RETURN 5 road closed", "missing: there is no batch #5"),
+    (
+      "RETURN 2 3 road closed",
+      "value: return one batch at a time, and begin the reason with a word",
+    ),
+    ("RETURN 2 {"x".repeat(121)}", "value: a name or a reason is up to 120 bytes of plain text"),
+    ("RETURN 2", "usage: RETURN batch reason"),
+  ] {
+    expect cook.send(line) == "ERR {reply}"
+  }
+
+  expect cook.send("BOARD").ends_with("\nOK 1 batch on hand, 40 portions")
+  cook.run(["return #2 road closed"])
+  expect cook.send("return #2 road closed") == "ERR {not_out}"
+  for (step, id) in [("MIX 2 4 AS stew", 2), ("DISCARD 5 burnt", 5), ("DUMPED 5", 5)] {
+    cook.run([step])
+    expect cook.send("RETURN {id} road closed") == "ERR {not_out}"
+  }
+
+  expect cook.send("HELP").contains("\n  RETURN batch reason ")
+}
+
+test "a return is refused during a wait, and RESUME ages the food that's out too" {
+  var cook = Terminal()
+  cook.run(three_carriers)
+  cook.restart()
+  expect cook.send("RETURN 2 road closed").starts_with("ERR resume:")
+  cook.run(["RESUME 1h"])
+  expect cook.send("RETURN 2 road closed").ends_with(", 3h00m left (serving time)")
 }

@@ -97,7 +97,7 @@ fn after(start: Moment, minutes: units.Minutes, limit: Limit) -> Deadline {
   Deadline { at: start + minutes * 1m, limit }
 }
 
-fn earlier(a: Deadline, b: Deadline) -> Deadline {
+pub fn earlier(a: Deadline, b: Deadline) -> Deadline {
   if b.at < a.at { b } else { a }
 }
 

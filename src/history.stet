@@ -12,5 +12,6 @@ pub type Event =
   | became(Status)
   | resumed(Downtime)
   | called(note: Label)  // Its shelter was told of its recall.
+  | returned(shelter: Label, reason: Label)
 
 pub data Entry { at: Moment, event: Event }

@@ -392,6 +392,17 @@ pub fn Kitchen.release(edit self, id: BatchId, shelter: Label) {
   @save_status(id, @batch(id).after_release(shelter, @holding_rules(), @now))
 }
 
+pub fn Kitchen.take_back(edit self, id: BatchId, reason: Label) {
+  claim if succeeds { @follows(old self) }
+
+  batch = @batch(id)
+  :released(shelter, left_with) = batch.status else fail Refusal.not_out
+  @check_room(1)
+  returned = batch.after_return(left_with, @holding_rules(), @now)
+  @note(id, :returned(shelter, reason))
+  if returned.status is :usable { @batches.put(id, returned) } else { @save_status(id, returned) }
+}
+
 pub fn Kitchen.discard(edit self, id: BatchId, reason: Label) {
   claim if succeeds { @follows(old self) }
 

@@ -8,12 +8,13 @@ const serving: List<Str> = ["OPEN 9 rice", "TEMP 1 90", "STAGE 1 serving"]
 const allowed = "allowed"
 const time_rule = "time never goes back"
 const mark_rule = "a batch that's marked for discard can only be thrown out"
-const gone_rule = "a batch that has left changes only by its recall and its call"
+const gone_rule = "a batch that has left changes only by its recall, call or return"
 const entry_rule = "an entry in a history is never changed or removed"
 const writing_rule = "each change to a batch adds to its history"
 const portion_rule = "every portion is on hand, released or thrown out"
 const step_rule = "food takes only the steps that the holding rules allow"
 const release_rule = "only food that's serving and has time left is released"
+const return_rule = "only food that's known to have time left comes back usable"
 const start_rule = "a new batch is raw, or is no better than its parents"
 const parent_rule = "a batch that's split or mixed is named by what it became"
 const wait_rule = "food can only be got rid of during a wait"
@@ -43,8 +44,28 @@ test "a mark can't be taken back" {
   expect verdict(marked + ["DUMPED 1"], start_over) == mark_rule
 }
 
-test "a released batch can't come back" {
-  expect verdict(serving + ["RELEASE 1 north"], start_over) == gone_rule
+test "a released batch can come back only as it left" {
+  released = serving + ["RELEASE 1 north"]
+  expect verdict(released, kitchen => kitchen.take_back(first, "road closed")) == allowed
+  expect verdict(released, start_over) == gone_rule
+
+  var cook = Terminal()
+  cook.run(released)
+  cook.wait(1h)
+  cook.run(["OPEN 9 rice", "TEMP 2 90", "STAGE 2 serving"])
+  expect verdict_for(cook, swap_in_second) == gone_rule
+}
+
+test "food can't come back usable once its time has run out, under its old rules or the new" {
+  (serving_minutes, limit): (units.Minutes, Duration) = each((60, 1h), (480, 4h))
+  (age, expected) = each((limit - 1ms, allowed), (limit, return_rule))
+  var cook = Terminal()
+  cook.run(serving + ["RELEASE 1 north"])
+  cook.adopt_serving_time(serving_minutes)
+  expect expected == verdict_for(cook, kitchen => {
+    kitchen.take_back(first, "road closed")
+    kitchen.now += age
+  })
 }
 
 test "a batch that has left can be recalled, but only once, and only from where it went" {

@@ -14,7 +14,7 @@ pub Kitchen is saved_state.Stored {
 
     gone_stay = after.batches.all_changes(before.batches, (_, was, now) => stays_gone(was, now))
     kept_gone_stay =
-      tx.keeps_rule("a batch that has left changes only by its recall and its call", gone_stay)
+      tx.keeps_rule("a batch that has left changes only by its recall, call or return", gone_stay)
     proved require kept_gone_stay
 
     history_is_fixed = after.entries.all_old_rows(before.entries, _ => false)
@@ -50,6 +50,14 @@ pub Kitchen is saved_state.Stored {
     kept_releases_are_fair =
       tx.keeps_rule("only food that's serving and has time left is released", releases_are_fair)
     proved require kept_releases_are_fair
+
+    returns_are_fair = after.batches.all_changes(before.batches, (_, was, now) => {
+      is_fair_return(was, now, before.rules_in_force, after.now)
+    })
+
+    kept_returns_are_fair =
+      tx.keeps_rule("only food that's known to have time left comes back usable", returns_are_fair)
+    proved require kept_returns_are_fair
 
     starts_are_fair = after.batches.all_changes(before.batches, (id, was, now) => {
       was is not none or after.is_fair_start(before, id, now)
@@ -96,10 +104,11 @@ fn stays_gone(earlier: Batch?, later: Batch?) -> Bool {
   was = earlier else return true
   now = later else return false
   if was.is_on_hand() or now == was { return true }
-  :recalled(shelter, recall, is_told) = now.status else return false
-  is_next = match was.status {
-    :released(place, _) => place == shelter
-    :recalled(place, first, false) => place == shelter and first == recall and is_told
+  is_next = match (was.status, now.status) {
+    (:released(_, _), :usable | :marked(_)) => true
+    (:released(place, _), :recalled(shelter, _, _)) => place == shelter
+    (:recalled(place, first, false), :recalled(shelter, recall, true)) =>
+      place == shelter and first == recall
     else => false
   }
 
@@ -176,6 +185,13 @@ fn is_fair_release(earlier: Batch?, later: Batch?, in_force: HoldingRules?, time
     and was.food.stage is :serving
     and now.food == was.food
     and deadline == was.food.deadline(rules)
+}
+
+fn is_fair_return(earlier: Batch?, later: Batch?, in_force: HoldingRules?, time: Moment) -> Bool {
+  some(:released(_, left_with)) = earlier?.status else return true
+  now = later else return true
+  now.status is not :usable
+    or (time < left_with.at and in_force is some(rules) and is_good(now, rules, time))
 }
 
 fn Kitchen.is_fair_start(self, before: Kitchen, id: BatchId, later: Batch?) -> Bool {
@@ -269,6 +285,8 @@ spec fn Kitchen.keeps_food_safe(self, before: Kitchen) -> Bool {
   every id: BatchId {
     is_fair_step(before.batches.row(id), @batches.row(id), before.rules_in_force, @now)
       and is_fair_release(before.batches.row(id), @batches.row(id), before.rules_in_force, @now)
+      and is_fair_return(before.batches.row(id), @batches.row(id), before.rules_in_force, @now)
+      and stays_gone(before.batches.row(id), @batches.row(id))
   }
 }
 
@@ -287,10 +305,14 @@ spec fn is_same_or_marked(earlier: Batch?, later: Batch?) -> Bool {
     and (now.status == was.status or (was.status is :usable and now.status is :marked(_)))
 }
 
+// This has to hold over any number of steps, so it leaves a batch that may come back to
+// `keeps_food_safe`.
 spec fn Kitchen.keeps_records(self, before: Kitchen) -> Bool {
   keeps_batches = every id: BatchId {
     if before.batches.row(id) is some(was) {
-      @batches.row(id) is some(now) and keeps_mark(was, now) and stays_gone(was, now)
+      @batches.row(id) is some(now)
+        and keeps_mark(was, now)
+        and (was.has_gone_out() or stays_gone(was, now))
     }
   }
 

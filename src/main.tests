@@ -683,3 +683,36 @@ test "whatever fails, a recall happens whole or not at all, and a confirmed one 
     if reply.starts_with("ERR unsaved") { expect not is_whole }
   })
 }
+
+// ## Returns
+
+fn send_out_carriers() {
+  for line in samples.three_carriers { expect not send("cook", line).starts_with("ERR") }
+}
+
+test "a return waits for RESUME, and survives a power cut" {
+  with_server(() => {
+    send_out_carriers()
+    cut_power(clock_moves: 0s)
+    expect send("later", "RETURN 2 road closed").starts_with("ERR resume:")
+    expect send("later", "RESUME 1h").starts_with("OK")
+
+    // A few moments pass in a scene, and time left is rounded down.
+    expect send("later", "RETURN 2 road closed")
+      == "OK #2 bean stew, 40 portions: serving, 90C, 2h59m left (serving time)"
+    cut_power(clock_moves: 0s)
+    expect send("last", "BOARD").ends_with("\nOK 2 batches on hand, 80 portions")
+  })
+}
+
+test "looser rules don't revive a carrier that ran out of time while it was away" {
+  with_server(() => {
+    send_out_carriers()
+    move_clock(5h)
+    expect send("cook", "OPEN 20 rice").starts_with("OK")
+    restart_with_rule(`"max_minutes": 240`, `"max_minutes": 480`, downtime: 0s)
+    expect send("later", "RESUME 0m").starts_with("OK")
+    expect send("later", "RETURN 2 road closed")
+      == "OK #2 bean stew, 40 portions: marked for DISCARD, as its serving time ran out"
+  })
+}

@@ -20,6 +20,7 @@ pub type Command =
   | split(id: BatchId, sizes: List<Portions>)
   | mix(ids: BatchIds, dish: Label)
   | release(id: BatchId, shelter: Label)
+  | take_back(id: BatchId, reason: Label)
   | discard(id: BatchId, reason: Label)
   | dump(BatchId)
   | recall(id: BatchId, reason: Label)
@@ -33,6 +34,7 @@ table Verb | form: Str                    | purpose: Str {
   split    | "SPLIT batch portions..."    | "divide all of a batch, as in SPLIT 1 40 40 20"
   mix      | "MIX batch batch... AS dish" | "combine batches that are at the same stage"
   release  | "RELEASE batch shelter"      | "hand over a batch that's serving"
+  return   | "RETURN batch reason"        | "take back a carrier that's whole and unopened"
   discard  | "DISCARD batch reason"       | "mark a batch for discard, for good"
   dumped   | "DUMPED batch"               | "confirm that a marked batch was thrown out"
   recall   | "RECALL batch reason"        | "mark or recall all of its food, for good"
@@ -63,6 +65,7 @@ pub fn parse(line: Str) -> Request {
       :command(:split(parse_id(id), words[2..].map(word => parse_portions(word))))
     (:mix, arguments) => :command(parse_mix(arguments))
     (:release, [id, _, ..]) => :command(:release(parse_id(id), parse_label(words[2..])))
+    (:return, [id, _, ..]) => :command(:take_back(parse_id(id), parse_reason(verb, words[2..])))
     (:discard, [id, _, ..]) => :command(:discard(parse_id(id), parse_reason(verb, words[2..])))
     (:dumped, [id]) => :command(:dump(parse_id(id)))
     (:recall, [id, _, ..]) => :command(:recall(parse_id(id), parse_reason(verb, words[2..])))

@@ -26,6 +26,7 @@ pub type Refusal =
   | needs_recall(Status)
   | not_marked
   | not_serving
+  | not_out
   | no_call_due
   | wrong_total(given: Int, held: Portions)
   | wrong_order(from: Stage, to: Stage)
@@ -63,6 +64,7 @@ pub fn Refusal.message(self) -> Text {
     :needs_recall(status) =>
       "gone: it was {wording.status(status)}. Type RECALL to stop its food, wherever it is now"
     :not_serving => "order: move it to serving before you release it"
+    :not_out => "order: that batch isn't out at a shelter"
     :no_call_due => "order: that batch isn't waiting for a call"
     :wrong_total(given, held) => "portions: those add up to {given}, but the batch has {held}"
     :not_marked => "unmarked: mark it with DISCARD first"

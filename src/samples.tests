@@ -5,6 +5,7 @@ import ./holding { HoldingRules }
 import ./kitchen { Kitchen, StartId }
 import ./protocol
 import ./queries
+import ./units
 
 pub const rules_file: [u8] = embed "../rules.example.json"
 
@@ -24,6 +25,11 @@ pub fn Terminal.new() -> Terminal {
 
 // Starts the server again, which saves nothing until the next line.
 pub fn Terminal.restart(edit self) { @start = @kitchen.next_start() }
+
+pub fn Terminal.adopt_serving_time(edit self, max_minutes: units.Minutes) {
+  rules = HoldingRules { ..example_rules(), serving: holding.ServingRule { max_minutes } }
+  @kitchen.adopt(rules, @start, @wall)
+}
 
 pub fn Terminal.wait(edit self, time: Duration) { @wall += time }
 
@@ -63,6 +69,16 @@ pub const stew_and_rice: List<Str> = [
   "RELEASE 2 South hall",
   "RELEASE 3 north school",
   "RELEASE 10 North school",
+]
+
+// #2 and #3 have gone out, and #4 is left on hand.
+pub const three_carriers: List<Str> = [
+  "OPEN 120 bean stew",
+  "TEMP 1 90",
+  "STAGE 1 serving",
+  "SPLIT 1 40 40 40",
+  "RELEASE 2 North school",
+  "RELEASE 3 South hall",
 ]
 
 // A reply in short: the numbers of the batches that it lists, and the first word of each other

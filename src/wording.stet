@@ -98,6 +98,7 @@ pub fn entry(id: BatchId, recorded: Entry) -> Text {
     :lapsed(stage) => "wasn't kept {stage.name}, so counts as serving since its last good reading"
     :became(current) => status(current)
     :called(note) => "the shelter was told, and a cook noted \"{note}\""
+    :returned(shelter, words) => "returned from {shelter}, as {reason(:by_cook(words))}"
     :resumed(ago) =>
       "a cook said that the server stopped {if ago == 0 { "0m" } else { span(ago * 1m) }} ago"
   }

@@ -65,6 +65,32 @@ fn recall_that_pot(edit terminal: listener.Connection) {
   _ = ask(edit terminal, "OPEN 9 soup", "OK")
 }
 
+fn return_to_full_kitchen(edit terminal: listener.Connection) {
+  for line in [
+    "OPEN 120 bean stew",
+    "TEMP 1 90",
+    "STAGE 1 serving",
+    "SPLIT 1 40 40 40",
+    "RELEASE 2 North school",
+    "RELEASE 3 South hall",
+  ] {
+    _ = ask(edit terminal, line, "OK")
+  }
+
+  for _ in 0..4_999 { _ = ask(edit terminal, "OPEN 1 soup", "OK") }
+  for (line, reply) in [
+    ("RETURN 2 road closed", "ERR full:"),
+    ("RETURN 4 road closed", "ERR order:"),
+    ("SHOW 2", "OK #2 bean stew, 40 portions: released to North school"),
+    ("DISCARD 4 burnt", "OK"),
+    ("DUMPED 4", "OK"),
+    ("RETURN 2 road closed", "OK #2 bean stew, 40 portions: serving"),
+    ("RETURN 3 road closed", "ERR full:"),
+  ] {
+    _ = ask(edit terminal, line, reply)
+  }
+}
+
 fn main() {
   port = harness.free_port()
   server = start_server(port)
@@ -86,4 +112,8 @@ fn main() {
   })
 
   _ = exec.stop(other, :kill, 10s)
+
+  third = start_server(port, data: "third")
+  with_terminal(port, terminal => return_to_full_kitchen(edit terminal))
+  _ = exec.stop(third, :kill, 10s)
 }
