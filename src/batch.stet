@@ -10,7 +10,12 @@ import ./units { BatchId, Celsius, Label, Portions }
 // it as a Frozen makes all of the store's rows take nearly twice the memory.
 pub data Recall { source: BatchId, reason: Label }
 
-pub type Reason = expired(Limit) | by_cook(Label) | by_recall(Recall)
+pub type Reason =
+  | expired(Limit)
+  | by_cook(Label)
+  | by_recall(Recall)
+  // It was recalled while it was out, and has come back with its call, and perhaps out of time.
+  | recalled_from(shelter: Label, recall: Recall, is_told: Bool, ran_out: Limit?)
 
 pub type Status =
   | usable
@@ -204,13 +209,17 @@ pub fn Batch.after_release(self, shelter: Label, rules: HoldingRules, now: Momen
 // Its time has run out if it has under the rules that it left with, which gave it the deadline
 // `left_with`, or under those in force.
 pub fn Batch.after_return(self, left_with: Deadline, rules: HoldingRules, now: Moment) -> Batch {
-  if @status is not :released(_, _) { fail Refusal.not_out }
   deadline = food.earlier(left_with, @food.deadline(rules))
-  if now >= deadline.at {
-    return Batch { ..self, status: :marked(:expired(deadline.limit)) }
+  ran_out: Limit? = if now >= deadline.at { deadline.limit } else { none }
+  status: Status = match @status {
+    :recalled(shelter, recall, is_told) =>
+      :marked(:recalled_from(shelter, recall, is_told, ran_out))
+    :released(_, _) if ran_out is some(limit) => :marked(:expired(limit))
+    :released(_, _) => :usable
+    :usable | :marked(_) | :dumped(_) | :split(_, _) | :mixed(_) => fail Refusal.not_out
   }
 
-  Batch { ..self, status: :usable }
+  Batch { ..self, status }
 }
 
 // ## Discarding
@@ -245,9 +254,35 @@ pub fn Batch.after_recall(self, recall: Recall) -> Batch? {
   }
 }
 
-pub fn Batch.needs_call(self) -> Bool { @status is :recalled(_, _, false) }
+// The shelter that it was recalled from, whether or not it has come back.
+pub fn Batch.recalled_from(self) -> Str? {
+  match @status {
+    :recalled(shelter, _, _) => shelter
+    :marked(:recalled_from(shelter, _, _, _)) | :dumped(:recalled_from(shelter, _, _, _)) => shelter
+    else => none
+  }
+}
+
+pub fn Batch.needs_call(self) -> Bool {
+  match @status {
+    :recalled(_, _, is_told) => not is_told
+    :marked(reason) | :dumped(reason) => reason is :recalled_from(_, _, false, _)
+    :usable | :released(_, _) | :split(_, _) | :mixed(_) => false
+  }
+}
 
 pub fn Batch.after_call(self) -> Batch {
-  :recalled(shelter, recall, false) = @status else fail Refusal.no_call_due
-  Batch { ..self, status: :recalled(shelter, recall, is_told: true) }
+  status: Status = match @status {
+    :recalled(shelter, recall, false) => :recalled(shelter, recall, is_told: true)
+    :marked(reason) => :marked(reason.after_call())
+    :dumped(reason) => :dumped(reason.after_call())
+    else => fail Refusal.no_call_due
+  }
+
+  Batch { ..self, status }
+}
+
+fn Reason.after_call(self) -> Reason {
+  :recalled_from(shelter, recall, false, ran_out) = self else fail Refusal.no_call_due
+  :recalled_from(shelter, recall, is_told: true, ran_out: ran_out)
 }

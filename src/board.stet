@@ -110,8 +110,8 @@ pub fn calls(to_call: [Numbered]) -> List<Numbered> {
   claim is_permutation(result, to_call)
   claim if batch.is_in_order(to_call) {
     every i in 1..result.size {
-      result[i - 1].batch.status is :recalled(first, _, _)
-        and result[i].batch.status is :recalled(second, _, _)
+      result[i - 1].batch.recalled_from() is some(first)
+        and result[i].batch.recalled_from() is some(second)
         and (first.lower_ascii() < second.lower_ascii()
           or (first.lower_ascii() == second.lower_ascii() and result[i - 1].id < result[i].id))
     }
@@ -121,7 +121,7 @@ pub fn calls(to_call: [Numbered]) -> List<Numbered> {
 }
 
 fn shelter_key(batch: Batch) -> Text {
-  :recalled(shelter, _, _) = batch.status else panic("only a recalled batch needs a call")
+  shelter = batch.recalled_from() else panic("only a recalled batch needs a call")
   shelter.lower_ascii()
 }
 

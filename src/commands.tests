@@ -580,3 +580,49 @@ test "a return is refused during a wait, and RESUME ages the food that's out too
   cook.run(["RESUME 1h"])
   expect cook.send("RETURN 2 road closed").ends_with(", 3h00m left (serving time)")
 }
+
+test "a recalled carrier comes back marked, and is on the board until its shelter is told" {
+  var cook = Terminal()
+  cook.run(three_carriers + ["RECALL 1 glass"])
+  why = `as a cook recalled #1 and said "glass", and North school`
+  expect cook.send("RETURN 2 road closed")
+    == "OK #2 bean stew, 40 portions: marked for DISCARD, {why} is still to be told"
+  expect cook.send("RELEASE 2 West").starts_with("ERR discard:")
+  expect cook.send("RETURN 2 road closed").starts_with("ERR order:")
+  expect cook.send("RECALL 1 mould").ends_with("\nOK 0 batches marked, 0 to call")
+  expect cook.send("TRACE 1").ends_with("80 portions on hand, 40 released, 0 thrown out")
+  expect outline(cook.send("BOARD"))
+    == "CALL #2 #3 DISCARD #2 #4 OK 2 batches on hand, 80 portions, 2 to call"
+
+  if each(true, false) {
+    expect cook.send("CALLED 2 told").ends_with("marked for DISCARD, {why} was told")
+    cook.run(["DUMPED 2"])
+  } else {
+    cook.run(["DUMPED 2"])
+    expect outline(cook.send("BOARD")).starts_with("CALL #2 #3 DISCARD #4 OK")
+    cook.run(["CALLED 2 told"])
+  }
+
+  expect cook.send("SHOW 2") == "OK #2 bean stew, 40 portions: thrown out, {why} was told"
+  expect cook.send("CALLED 2 told").starts_with("ERR order:")
+  expect outline(cook.send("BOARD")).starts_with("CALL #3 DISCARD #4 OK")
+}
+
+test "a recalled carrier whose shelter was told needs no second call, and says if it's out of time" {
+  (age, ran_out) = each((4h - 1ms, ""), (4h, ", and its serving time ran out"))
+  var cook = Terminal()
+  cook.run(three_carriers + ["RECALL 2 glass", "CALLED 2 it's on its way back"])
+  cook.adopt_serving_time(each(240, 480))
+  cook.wait(age)
+  expect cook.send("RETURN 2 recalled").ends_with(
+    `DISCARD, as a cook recalled #2 and said "glass"` + "{ran_out}, and North school was told"
+  )
+  expect cook.send("BOARD").ends_with("\nOK 2 batches on hand, 80 portions")
+}
+
+test "a recall marks a carrier that has come back, and calls only where one is now" {
+  var cook = Terminal()
+  cook.run(three_carriers + ["RETURN 2 road closed", "RETURN 3 hall is full", "RELEASE 3 West"])
+  expect cook.send("RECALL 1 glass").ends_with("\nOK 2 batches marked, 1 to call")
+  expect cook.send("SHOW 3").contains("RECALLED from West")
+}

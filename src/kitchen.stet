@@ -4,7 +4,7 @@ part kitchen_history, kitchen_life, kitchen_rules, kitchen_trace
 import server/saved_state
 import server/store
 import ./batch { Batch, Numbered, Recall }
-import ./food { Food, Stage }
+import ./food { Deadline, Food, Stage }
 import ./history { Entry, Event }
 import ./holding { HoldingRules }
 import ./refusal { Refusal }
@@ -26,7 +26,7 @@ BatchIndexes is store.Indexes<BatchId, Batch> {
     // key, or it could go out when there's no room to mark it. A called one does too, or calls
     // could use up that room.
     if batch.is_on_hand() or batch.status is :released(_, _) { @is_on_hand.add(batch.is_on_hand()) }
-    if batch.status is :recalled(_, _, _) { @needs_call.add(batch.needs_call()) }
+    if batch.recalled_from() is not none { @needs_call.add(batch.needs_call()) }
   }
 }
 
@@ -396,11 +396,27 @@ pub fn Kitchen.take_back(edit self, id: BatchId, reason: Label) {
   claim if succeeds { @follows(old self) }
 
   batch = @batch(id)
-  :released(shelter, left_with) = batch.status else fail Refusal.not_out
+  (shelter, left_with) = match batch.status {
+    :released(place, deadline) => (place, deadline)
+    :recalled(place, _, _) => (place, @deadline_at_release(id))
+    :usable | :marked(_) | :dumped(_) | :split(_, _) | :mixed(_) => fail Refusal.not_out
+  }
+
   @check_room(1)
   returned = batch.after_return(left_with, @holding_rules(), @now)
   @note(id, :returned(shelter, reason))
   if returned.status is :usable { @batches.put(id, returned) } else { @save_status(id, returned) }
+}
+
+// Once a batch is recalled, only its history has this.
+fn Kitchen.deadline_at_release(self, id: BatchId) -> Deadline {
+  for number in reverse 0..@entries.count_under(id) {
+    if @entries.get((id, number))?.event is some(:became(:released(_, deadline))) {
+      return deadline
+    }
+  }
+
+  panic("a batch that went out has its release in its history")
 }
 
 pub fn Kitchen.discard(edit self, id: BatchId, reason: Label) {

@@ -103,6 +103,19 @@ test "a call can't be taken back, or change the reason for the recall" {
   expect verdict_for(cook, kitchen => kitchen.save_status(first, untold)) == gone_rule
 }
 
+test "a recalled batch can come back only marked, and with its call" {
+  recalled = serving + ["RELEASE 1 north", "RECALL 1 glass"]
+  expect verdict(recalled, kitchen => kitchen.take_back(first, "road closed")) == allowed
+  second = recalled + ["OPEN 9 rice", "TEMP 2 90", "STAGE 2 serving"]
+  expect verdict(second, swap_in_second) == gone_rule
+  expect verdict(second + ["RECALL 2 glass"], swap_in_second) == gone_rule
+
+  dumped = recalled + ["RETURN 1 road closed", "DUMPED 1"]
+  expect verdict(dumped, kitchen => kitchen.record_call(first, "told")) == allowed
+  expect verdict(dumped + ["OPEN 9 rice", "DISCARD 2 burnt", "DUMPED 2"], swap_in_second)
+    == gone_rule
+}
+
 // A scene can't show what this is for. slow/reserve.stet does.
 test "a release frees no key of the index, which a full store would take for making room" {
   var cook = Terminal()
@@ -113,7 +126,9 @@ test "a release frees no key of the index, which a full store would take for mak
 
 test "a call frees no key either" {
   var cook = Terminal()
-  cook.run(serving + ["RELEASE 1 north", "RECALL 1 glass", "CALLED 1 told"])
+  cook.run(serving + ["RELEASE 1 north", "RECALL 1 glass"])
+  if each(false, true) { cook.run(["RETURN 1 road closed"]) }
+  cook.run(["CALLED 1 told"])
   expect cook.kitchen.batches.count_by(it => it.needs_call, false) == 1
   expect cook.kitchen.to_call().is_empty()
 }

@@ -109,6 +109,10 @@ fn stays_gone(earlier: Batch?, later: Batch?) -> Bool {
     (:released(place, _), :recalled(shelter, _, _)) => place == shelter
     (:recalled(place, first, false), :recalled(shelter, recall, true)) =>
       place == shelter and first == recall
+    (:recalled(place, first, was_told), :marked(:recalled_from(shelter, recall, is_told, _))) =>
+      place == shelter and first == recall and was_told == is_told
+    (:dumped(:recalled_from(place, first, false, ran_out)), :dumped(reason)) =>
+      reason == :recalled_from(place, first, true, ran_out)
     else => false
   }
 

@@ -207,7 +207,11 @@ proof fn same_reach(before: Kitchen, after: Kitchen, id: BatchId, end: BatchId) 
 // ## Calling the shelters
 
 pub spec fn Kitchen.awaits_call(self, id: BatchId) -> Bool {
-  @batches.row(id)?.status is some(:recalled(_, _, false))
+  match @batches.row(id)?.status {
+    some(:recalled(_, _, false)) => true
+    some(:marked(reason) | :dumped(reason)) => reason is :recalled_from(_, _, false, _)
+    else => false
+  }
 }
 
 // The recalled batches whose shelters haven't been told, in order of their numbers.

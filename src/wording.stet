@@ -45,6 +45,11 @@ pub fn reason(why: Reason) -> Text {
     :expired(limit) => "its {limit.title} ran out"
     :by_cook(words) => "a cook said \"{words}\""
     :by_recall(recall) => "a cook recalled {number(recall.source)} and said \"{recall.reason}\""
+    :recalled_from(shelter, recall, is_told, ran_out) => {
+      var words = reason(:by_recall(recall))
+      if ran_out is some(limit) { words.add(", and {reason(:expired(limit))}") }
+      "{words}, and {shelter} {if is_told { "was told" } else { "is still to be told" }}"
+    }
   }
 }
 
