@@ -16,6 +16,7 @@ pub type Reason =
   | by_recall(Recall)
   // It was recalled while it was out, and has come back with its call, and perhaps out of time.
   | recalled_from(shelter: Label, recall: Recall, is_told: Bool, ran_out: Limit?)
+  | untimed  // It was out during a stop of the server, whose length is unknown.
 
 pub type Status =
   | usable
@@ -207,15 +208,21 @@ pub fn Batch.after_release(self, shelter: Label, rules: HoldingRules, now: Momen
 // ## Coming back
 
 // Its time has run out if it has under the rules that it left with, which gave it the deadline
-// `left_with`, or under those in force.
-pub fn Batch.after_return(self, left_with: Deadline, rules: HoldingRules, now: Moment) -> Batch {
+// `left_with`, or under those in force. Unless `is_timed`, its clocks may have missed some time.
+pub fn Batch.after_return(
+  self,
+  left_with: Deadline,
+  is_timed: Bool,
+  rules: HoldingRules,
+  now: Moment,
+) -> Batch {
   deadline = food.earlier(left_with, @food.deadline(rules))
   ran_out: Limit? = if now >= deadline.at { deadline.limit } else { none }
   status: Status = match @status {
     :recalled(shelter, recall, is_told) =>
       :marked(:recalled_from(shelter, recall, is_told, ran_out))
     :released(_, _) if ran_out is some(limit) => :marked(:expired(limit))
-    :released(_, _) => :usable
+    :released(_, _) => if is_timed { :usable } else { :marked(:untimed) }
     :usable | :marked(_) | :dumped(_) | :split(_, _) | :mixed(_) => fail Refusal.not_out
   }
 

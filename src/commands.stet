@@ -77,7 +77,7 @@ fn apply(edit kitchen: Kitchen, command: Command) -> Text {
     kitchen.now == (old kitchen).now and kitchen.stopped == (old kitchen).stopped
   }
 
-  check_turn(command, is_waiting: kitchen.stopped is not none)
+  check_turn(command, is_waiting: kitchen.stopped is not none and kitchen.has_running_clocks())
   match command {
     :open(dish, portions) => {
       id = kitchen.open(dish, portions)
@@ -108,7 +108,7 @@ fn apply(edit kitchen: Kitchen, command: Command) -> Text {
     }
     :take_back(id, reason) => {
       kitchen.take_back(id, reason)
-      confirm(kitchen, id)
+      "{queries.waiting_warning(kitchen, kitchen.last_start, kitchen.now)}{confirm(kitchen, id)}"
     }
     :discard(id, reason) => {
       kitchen.discard(id, reason)

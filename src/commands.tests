@@ -626,3 +626,57 @@ test "a recall marks a carrier that has come back, and calls only where one is n
   expect cook.send("RECALL 1 glass").ends_with("\nOK 2 batches marked, 1 to call")
   expect cook.send("SHOW 3").contains("RECALLED from West")
 }
+
+// Starts the server again with #2 and #3 out, and leaves no batch usable.
+fn restart_with_carriers_out() -> Terminal {
+  var cook = Terminal()
+  cook.run(three_carriers)
+  if each(true, false) {
+    cook.run(["RELEASE 4 West"])
+    cook.restart()
+  } else {
+    cook.restart()
+    cook.run(["DISCARD 4 cold"])
+  }
+
+  expect cook.send("RESUME 1h").starts_with("ERR order:")
+  cook
+}
+
+test "a carrier that was out during a stop begins a wait, if no cook has accounted for that" {
+  var cook = restart_with_carriers_out()
+  reply = cook.send("RETURN 2 road closed")
+  expect reply == cook.send("SHOW 2")
+  expect outline(reply)
+    == "WARNING OK #2 bean stew, 40 portions: serving, 90C, 4h00m left (serving time)"
+  for line in ["RELEASE 2 West", "RETURN 3 road closed", "OPEN 9 rice"] {
+    expect cook.send(line).starts_with("ERR resume:")
+  }
+
+  cook.run(["RESUME 1h"])
+  for line in ["RELEASE 2 West", "RETURN 3 road closed"] {
+    expect cook.send(line).ends_with(", 3h00m left (serving time)")
+  }
+}
+
+test "once a batch is opened after such a stop, the older carriers come back marked" {
+  var cook = restart_with_carriers_out()
+  cook.run(["OPEN 9 rice", "TEMP 5 90", "STAGE 5 serving", "RELEASE 5 West"])
+  expect cook.send("RETURN 5 road closed").starts_with("OK #5 rice, 9 portions: serving,")
+
+  // A later RESUME is about a later stop.
+  cook.restart()
+  cook.run(["RESUME 0m"])
+  expect cook.send("RETURN 2 road closed")
+    == "OK #2 bean stew, 40 portions: marked for DISCARD,"
+      + " as the server stopped while it was out, so its age isn't known"
+  cook.wait(4h)
+  expect cook.send("RETURN 3 road closed").ends_with("as its serving time ran out")
+}
+
+test "a carrier that comes back marked begins no wait" {
+  var cook = restart_with_carriers_out()
+  if each(true, false) { cook.wait(4h) } else { cook.run(["RECALL 2 glass"]) }
+  expect cook.send("RETURN 2 road closed").starts_with("OK #2 bean stew, 40 portions: marked")
+  cook.run(["OPEN 9 rice"])
+}

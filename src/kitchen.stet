@@ -36,8 +36,12 @@ pub type Kitchen {
   pub readonly now: Moment = Moment.epoch(),
   wall: Moment = Moment.epoch(),  // What the machine's clock said at `now`.
   pub readonly last_start: StartId = StartId(0),
-  // While the kitchen waits for RESUME, what `now` was at the last save before the server stopped.
+  // What `now` was at the last save before a stop that no cook has accounted for. The kitchen waits
+  // for RESUME while it has both this and a usable batch.
   pub readonly stopped: Moment? = none,
+  // Batches with lower numbers are from before a stop that can no longer be accounted for.
+  first_timed: BatchId = BatchId(1),
+  out_until: Moment = Moment.epoch(),      // The latest deadline that a batch has left with.
   pub readonly time_added: Duration = 0s,  // How much of `now` came from RESUME, and from no clock.
   portions_opened: Int = 0,
   pub readonly rules_in_force: HoldingRules? = none,
@@ -97,9 +101,9 @@ pub fn Kitchen.catch_up(edit self, start: StartId, wall: Moment, reached: Moment
   claim @follows(old self) and @has_only_marked(old self)
   claim @now == max((old self).time_at(wall), reached) and @rules_in_force == old @rules_in_force
 
-  // A start begins a wait, which ends here only if no batch is usable.
+  // A start is remembered until a cook accounts for it.
   claim @last_start == start and @goes_on_waiting(old self)
-  claim @stopped is none or (@was_waiting(old self) and any id: BatchId { @has_usable(id) })
+  claim @stopped == (old self).untold_stop(start) and @first_timed == old @first_timed
 
   // No time is lost, and a batch is left usable exactly when it has some left.
   claim @now >= old @now + (wall - old @wall) and @wall == wall
@@ -132,8 +136,6 @@ pub fn Kitchen.catch_up(edit self, start: StartId, wall: Moment, reached: Moment
     @mark_if_expired(id)
     proof records_stay_kept(old self, before, self)
   }
-
-  if @stopped is not none and not @has_running_clocks() { @stopped = none }
 }
 
 fn Kitchen.mark_if_expired(edit self, id: BatchId) {
@@ -153,6 +155,9 @@ pub fn Kitchen.has_running_clocks(self) -> Bool {
 
   @on_hand().any(item => item.batch.status is :usable)
 }
+
+// Whether a batch that went out might still come back with time left.
+pub fn Kitchen.has_clocks_out(self) -> Bool { @now < @out_until }
 
 // What ran out of time under the old rules is marked first, so that looser ones can't revive it.
 pub fn Kitchen.adopt(edit self, rules: HoldingRules, start: StartId, wall: Moment) {
@@ -177,7 +182,8 @@ pub fn Kitchen.adopt(edit self, rules: HoldingRules, start: StartId, wall: Momen
 // ## Waiting for RESUME
 //
 // A clock that stood still while the power was off looks just like a quick restart. So after each
-// start, only a cook can say how old the food is.
+// start, only a cook can say how old the food is. With no usable batch there's no wait, but the
+// stop is kept, so that one begins if a batch comes back usable.
 
 pub fn Kitchen.next_start(self) -> StartId { StartId(Int(@last_start) + 1) }
 
@@ -237,6 +243,13 @@ pub fn Kitchen.open(edit self, dish: Label, portions: Portions) -> BatchId {
 
   @check_room(1)
   id = @next_id()
+
+  // RESUME would age this batch too, so it's now too late to account for the stop.
+  if @stopped is not none and not @has_running_clocks() {
+    @stopped = none
+    @first_timed = id
+  }
+
   @portions_opened += portions
   @batches.insert(id, Batch.open(dish, portions, @now))
   @note(id, :opened(dish, portions))
@@ -389,7 +402,9 @@ pub fn Kitchen.release(edit self, id: BatchId, shelter: Label) {
       and @now < was.food.deadline(rules).at
   }
 
-  @save_status(id, @batch(id).after_release(shelter, @holding_rules(), @now))
+  released = @batch(id).after_release(shelter, @holding_rules(), @now)
+  @out_until = max(@out_until, released.food.deadline(@holding_rules()).at)
+  @save_status(id, released)
 }
 
 pub fn Kitchen.take_back(edit self, id: BatchId, reason: Label) {
@@ -403,7 +418,7 @@ pub fn Kitchen.take_back(edit self, id: BatchId, reason: Label) {
   }
 
   @check_room(1)
-  returned = batch.after_return(left_with, @holding_rules(), @now)
+  returned = batch.after_return(left_with, is_timed: id >= @first_timed, @holding_rules(), @now)
   @note(id, :returned(shelter, reason))
   if returned.status is :usable { @batches.put(id, returned) } else { @save_status(id, returned) }
 }

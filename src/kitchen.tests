@@ -68,6 +68,18 @@ test "food can't come back usable once its time has run out, under its old rules
   })
 }
 
+test "food can't come back usable after a stop that can no longer be accounted for" {
+  var cook = Terminal()
+  cook.run(serving + ["RELEASE 1 north"])
+  cook.restart()
+  cook.run(["OPEN 9 rice"])
+  expect verdict_for(cook, kitchen => kitchen.take_back(first, "road closed")) == allowed
+  expect return_rule == verdict_for(cook, kitchen => {
+    kitchen.first_timed = first
+    kitchen.take_back(first, "road closed")
+  })
+}
+
 test "a batch that has left can be recalled, but only once, and only from where it went" {
   released = serving + ["RELEASE 1 north"]
   expect verdict(released, kitchen => { _ = kitchen.recall(first, "glass") }) == allowed

@@ -51,8 +51,8 @@ pub Kitchen is saved_state.Stored {
       tx.keeps_rule("only food that's serving and has time left is released", releases_are_fair)
     proved require kept_releases_are_fair
 
-    returns_are_fair = after.batches.all_changes(before.batches, (_, was, now) => {
-      is_fair_return(was, now, before.rules_in_force, after.now)
+    returns_are_fair = after.batches.all_changes(before.batches, (id, was, now) => {
+      after.is_fair_return(before, id, was, now)
     })
 
     kept_returns_are_fair =
@@ -191,11 +191,12 @@ fn is_fair_release(earlier: Batch?, later: Batch?, in_force: HoldingRules?, time
     and deadline == was.food.deadline(rules)
 }
 
-fn is_fair_return(earlier: Batch?, later: Batch?, in_force: HoldingRules?, time: Moment) -> Bool {
-  some(:released(_, left_with)) = earlier?.status else return true
+fn Kitchen.is_fair_return(self, before: Kitchen, id: BatchId, was: Batch?, later: Batch?) -> Bool {
+  some(:released(_, left_with)) = was?.status else return true
   now = later else return true
-  now.status is not :usable
-    or (time < left_with.at and in_force is some(rules) and is_good(now, rules, time))
+  if now.status is not :usable { return true }
+  rules = before.rules_in_force else return false
+  @now < left_with.at and is_good(now, rules, @now) and id >= before.first_timed
 }
 
 fn Kitchen.is_fair_start(self, before: Kitchen, id: BatchId, later: Batch?) -> Bool {
@@ -238,8 +239,8 @@ fn Kitchen.has_new_child(self, before: Kitchen, parent: BatchId, child: BatchId)
   not before.batches.has(child) and @batches.get(child) is some(batch) and batch.parents.has(parent)
 }
 
-// Whether the change from `before` is the first since a start, or was made during the wait after
-// one.
+// Whether the change from `before` is the first since a start, or was made before a cook accounted
+// for one.
 fn Kitchen.was_waiting(self, before: Kitchen) -> Bool {
   @last_start != before.last_start or before.stopped is not none
 }
@@ -248,8 +249,9 @@ fn Kitchen.is_held_back(self, earlier: Batch?, later: Batch?) -> Bool {
   now = later else return earlier is none
   was = earlier else return @stopped is none
   is_recalled = was.has_gone_out() and now.status is :recalled(_, _, _)
-  now.food == was.food
-    and (now.status == was.status or now.status is :marked(_) | :dumped(_) or is_recalled)
+  begins_wait = was.has_gone_out() and now.status is :usable and @stopped is not none
+  is_got_rid_of = now.status is :marked(_) | :dumped(_) or is_recalled
+  now.food == was.food and (now.status == was.status or is_got_rid_of or begins_wait)
 }
 
 // ## The rules as claims
@@ -289,7 +291,7 @@ spec fn Kitchen.keeps_food_safe(self, before: Kitchen) -> Bool {
   every id: BatchId {
     is_fair_step(before.batches.row(id), @batches.row(id), before.rules_in_force, @now)
       and is_fair_release(before.batches.row(id), @batches.row(id), before.rules_in_force, @now)
-      and is_fair_return(before.batches.row(id), @batches.row(id), before.rules_in_force, @now)
+      and @is_fair_return(before, id, before.batches.row(id), @batches.row(id))
       and stays_gone(before.batches.row(id), @batches.row(id))
   }
 }

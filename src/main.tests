@@ -716,3 +716,19 @@ test "looser rules don't revive a carrier that ran out of time while it was away
       == "OK #2 bean stew, 40 portions: marked for DISCARD, as its serving time ran out"
   })
 }
+
+test "a carrier ages through a stop, though nothing was on hand and the clock failed" {
+  clock_moves = each(0s, -24h)
+  (figure, release) = each(("1h", "West, 59m left (serving time)"), ("2h", "serving time ran out"))
+  with_server(() => {
+    serve_a_pot()
+    expect send("cook", "RELEASE 1 north").starts_with("OK")
+    wait(2h + 30s)
+    cut_power(clock_moves)
+    expect send("later", "RETURN 1 road closed").starts_with("  WARNING: these times may be too")
+    cut_power(clock_moves: 0s)
+    expect send("last", "RELEASE 1 West").starts_with("ERR resume:")
+    expect send("last", "RESUME {figure}").starts_with("OK")
+    expect send("last", "RELEASE 1 West").ends_with(release)
+  })
+}

@@ -9,7 +9,7 @@ import ./wording
 
 const entries_per_page = 200
 
-fn waiting_warning(kitchen: Kitchen, start: StartId, now: Moment) -> Str {
+pub fn waiting_warning(kitchen: Kitchen, start: StartId, now: Moment) -> Str {
   if not kitchen.is_waiting(start, now) { return "" }
   "  WARNING: these times may be too long, until RESUME says how long ago the server stopped\n"
 }

@@ -43,6 +43,7 @@ pub fn span(duration: Duration) -> Text {
 pub fn reason(why: Reason) -> Text {
   match why {
     :expired(limit) => "its {limit.title} ran out"
+    :untimed => "the server stopped while it was out, so its age isn't known"
     :by_cook(words) => "a cook said \"{words}\""
     :by_recall(recall) => "a cook recalled {number(recall.source)} and said \"{recall.reason}\""
     :recalled_from(shelter, recall, is_told, ran_out) => {
