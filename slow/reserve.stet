@@ -25,8 +25,10 @@ fn main() {
       while try_step(edit terminal, "TEMP 2 80", "ERR unsaved") {}
     }
 
-    // A recall may use the store's reserve, if it's small, and a call may not.
+    // A recall may use the store's reserve, if it's small, and a return or a call may not.
+    _ = ask(edit terminal, "RETURN 1003 closed", "ERR unsaved")
     _ = ask(edit terminal, "RECALL 1002 glass", "OK 1 batch marked, 1 to call")
+    _ = ask(edit terminal, "RETURN 1003 closed", "ERR unsaved")
     _ = ask(edit terminal, "CALLED 1003 told", "ERR unsaved")
     _ = ask(edit terminal, "RECALL 1 glass", "ERR unsaved")
     expect_no_release(edit terminal, 2, "ERR unsaved")

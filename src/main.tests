@@ -732,3 +732,38 @@ test "a carrier ages through a stop, though nothing was on hand and the clock fa
     expect send("last", "RELEASE 1 West").ends_with(release)
   })
 }
+
+test "when cooks take one carrier back at once, it's counted once" {
+  with_server(() => {
+    send_out_carriers()
+    replies = simulate(only: [], () => tasks.map_index(2, i => send("cook-{i}", "RETURN 2 closed")))
+    expect replies.map(reply => reply.first_bytes(5)).sorted() == ["ERR o", "OK #2"]
+    expect send("cook", "BOARD").ends_with("\nOK 2 batches on hand, 80 portions")
+  })
+}
+
+test "a carrier that comes back just as its pot is recalled doesn't go out again" {
+  with_server(() => {
+    send_out_carriers()
+    lines = ["RETURN 2 road closed", "RECALL 1 glass"]
+    replies = simulate(only: [], () => tasks.map(lines, line => send(line, line)))
+    expect send("cook", "RELEASE 2 West").starts_with("ERR discard:")
+    calls = if replies[0].contains("marked") { "#2 #3" } else { "#3" }
+    expect outline(send("cook", "BOARD")).starts_with("CALL {calls} DISCARD #2 #4 OK")
+  })
+}
+
+test "whatever fails, a return happens whole or not at all, and a confirmed one is kept" {
+  set_time_limit(120s)
+  with_server(() => {
+    send_out_carriers()
+    reply = simulate(() => send("cook", "RETURN 2 road closed"))
+    cut_power(clock_moves: 0s)
+    board = outline(send("later", "BOARD"))
+    is_back = board == "WARNING SERVE #2 #4 OK 2 batches on hand, 80 portions"
+    expect is_back or board == "WARNING SERVE #4 OK 1 batch on hand, 40 portions"
+    expect send("later", "HISTORY 2").contains("returned from North school") == is_back
+    if reply.starts_with("OK") { expect is_back }
+    if reply.starts_with("ERR unsaved") { expect not is_back }
+  })
+}

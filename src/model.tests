@@ -18,7 +18,7 @@ data Helping {
   coolings: Int = 0,
 }
 
-type Fate = usable | marked | dumped | released | recalled | called | emptied
+type Fate = usable | marked | dumped | released | recalled | emptied
 
 // The `count`th thing that happened in the kitchen, and how its line in a history begins.
 data Note { pot: Int, count: Int, line: Text }
@@ -29,6 +29,9 @@ data Pot {
   helpings: List<Helping>,
   fate: Fate = :usable,
   shelter: Text = "",
+  needs_call: Bool = false,
+  ends_as_released: Int = 0,  // Under the rules that it last left with.
+  has_missed_stop: Bool = false,
   notes: List<Note> = [],  // It has its own copy of its parents'.
 }
 
@@ -38,7 +41,7 @@ data Model {
   now: Int = 0,
   pots: List<Pot> = [],
   note_count: Int = 0,
-  counted_since_stop: Int? = none,  // This is none unless it's waiting for RESUME.
+  counted_since_stop: Int? = none,  // This is none unless RESUME could account for a stop.
 }
 
 // A Terminal's clock starts at 08:00.
@@ -103,6 +106,10 @@ fn next_stages(stage: Str) -> List<Text> {
 }
 
 fn Model.open(edit self, portions: Int) {
+  if @counted_since_stop.take() is not none {
+    for edit pot in @pots { pot.has_missed_stop = true }
+  }
+
   helping = Helping { opened: @now, began: @now, checked: @now }
   @add(Pot { portions, stage: "cooking", helpings: [helping] }, "opened as {portions} portion")
 }
@@ -185,22 +192,57 @@ fn Model.end_if(edit self, is_allowed: Bool, at: Int, fate: Fate, what: Str) -> 
   true
 }
 
+fn Model.release(edit self, at: Int, shelter: Str) -> Bool {
+  is_ready = @pots[at].fate is :usable and @pots[at].stage == "serving"
+  if not @end_if(is_ready, at, :released, "released to {shelter}") { return false }
+  @pots[at].shelter = shelter
+  @pots[at].ends_as_released = @ends(@pots[at])
+  true
+}
+
+fn Model.take_back(edit self, at: Int) -> Bool {
+  pot = copy @pots[at]
+  is_allowed = pot.fate is :released | :recalled and not @is_waiting()
+  if not @end_if(
+    is_allowed,
+    at,
+    :usable,
+    "returned from {pot.shelter}, as a cook said \"closed\"",
+  ) {
+    return false
+  }
+
+  why = if pot.fate is :recalled {
+    "a cook recalled"
+  } else if pot.ends_as_released <= @now or @ends(pot) <= @now {
+    "its"
+  } else if pot.has_missed_stop {
+    "the server stopped"
+  } else {
+    return true
+  }
+
+  @end_if(true, at, :marked, "marked for DISCARD, as {why}")
+}
+
 fn Model.mark_expired(edit self) {
   for at in 0..@pots.size {
     has_run_out = @pots[at].fate is :usable and @ends(@pots[at]) <= @now
     _ = @end_if(has_run_out, at, :marked, "marked for DISCARD, as its")
   }
-
-  if not @pots.any(pot => pot.fate is :usable) { @counted_since_stop = none }
 }
 
-fn Model.is_waiting(self) -> Bool { @counted_since_stop is not none }
+fn Model.is_waiting(self) -> Bool {
+  @counted_since_stop is not none and @pots.any(pot => pot.fate is :usable)
+}
 
 // The model's clock stays as it is, and what it didn't count comes off each helping's times.
 fn Model.resume(edit self, figure: Int) -> Bool {
+  if not @is_waiting() { return false }
   uncounted = max(figure - (@counted_since_stop.take() else return false), 0)
   for at in 0..@pots.size {
     if @pots[at].fate is :usable { @note(at, "a cook said that the server stopped") }
+    @pots[at].ends_as_released -= uncounted
     for edit helping in @pots[at].helpings {
       helping.opened -= uncounted
       helping.began -= uncounted
@@ -259,7 +301,7 @@ fn Model.board(self) -> List<Text> {
 const shelters: List<List<Str>> = [["east"], ["north", "North", "NORTH"], ["South"]]
 
 fn Model.to_call(self) -> List<Int> {
-  recalled = List.filled_by(@pots.size, at => at).filter(at => @pots[at].fate is :recalled)
+  recalled = List.filled_by(@pots.size, at => at).filter(at => @pots[at].needs_call)
   shelters.flat_map(names => recalled.filter(at => names.has(@pots[at].shelter)))
 }
 
@@ -278,6 +320,7 @@ fn Model.recall(edit self, source: Int) -> Text {
     fate = @pots[at].fate
     if @end_if(fate is :usable, at, :marked, "marked for DISCARD, {why}") { marked += 1 }
     if @end_if(fate is :released, at, :recalled, "RECALLED from {@pots[at].shelter}, {why}") {
+      @pots[at].needs_call = true
       to_call += 1
     }
   }
@@ -397,7 +440,7 @@ fn Run.check_pots(self) {
     expect batch.portions == pot.portions and batch.food.stage.name == pot.stage
     expect (batch.status is :usable) == (pot.fate is :usable)
     expect (batch.status is :marked(_)) == (pot.fate is :marked)
-    expect (batch.status is :recalled(_, _, _)) == (pot.fate is :recalled | :called)
+    expect (batch.status is :recalled(_, _, _)) == (pot.fate is :recalled)
     expect pot.helpings.map(it => it.coolings).max() == Int(batch.food.coolings)
     time_left = batch.food.deadline(@model.rules).at - @cook.kitchen.now
     expect time_left == (@model.ends(pot) - @model.now) * 1m
@@ -507,6 +550,12 @@ fn Run.mix(edit self, at: Int) {
   @send("MIX {parts.map(part => "{part + 1}").join(" ")} AS stew", @model.mix(parts))
 }
 
+fn Run.release(edit self, at: Int) {
+  names = shelters.flat_map(names => names)
+  shelter = names[(at + @model.pots[at].shelter.size) % names.size]
+  @send("RELEASE {at + 1} {shelter}", @model.release(at, shelter))
+}
+
 fn Run.get_rid_of(edit self, at: Int, is_marking: Bool) {
   (id, fate) = (at + 1, @model.pots[at].fate)
   if is_marking {
@@ -551,20 +600,12 @@ fn Run.step(edit self) {
   }
 
   at = @pick()
-  (id, fate, is_serving) = (at + 1, @model.pots[at].fate, @model.pots[at].stage == "serving")
   match @rng.below(40) {
     0..=4 => @measure(at)
     5..=23 => @move(at)
     24..=29 => @mix(at)
     30..=32 => @split(at)
-    33..=37 => {
-      names = shelters.flat_map(names => names)
-      shelter = names[at % names.size]
-      is_allowed =
-        @model.end_if(fate is :usable and is_serving, at, :released, "released to {shelter}")
-      if is_allowed { @model.pots[at].shelter = shelter }
-      @send("RELEASE {id} {shelter}", is_allowed)
-    }
+    33..=37 => @release(at)
     38 => @get_rid_of(at, is_marking: true)
     else => @get_rid_of(at, is_marking: false)
   }
@@ -588,8 +629,20 @@ fn Run.recall(edit self) {
 fn Run.call(edit self) {
   choices = @model.to_call() + [@rng.below(@model.pots.size)]
   at = choices[@rng.below(choices.size)]
-  is_allowed = @model.end_if(@model.pots[at].fate is :recalled, at, :called, "the shelter was told")
+  is_allowed = replace(edit @model.pots[at].needs_call, false)
+  if is_allowed { @model.note(at, "the shelter was told") }
   @send("CALLED {at + 1} binned", is_allowed)
+  @check_history(at)
+}
+
+// This is usually for one of the latest pots that are out.
+fn Run.take_back(edit self) {
+  out = List
+    .filled_by(@model.pots.size, at => at)
+    .filter(at => @model.pots[at].fate is :released | :recalled)
+  choices = out.last_items(3) + [@rng.below(@model.pots.size)]
+  at = choices[@rng.below(choices.size)]
+  @send("RETURN {at + 1} closed", @model.take_back(at))
   @check_history(at)
 }
 
@@ -600,7 +653,37 @@ fn Run.follow_food(edit self) {
   @check_trace()
   if @rng.below(2) == 0 { @recall() }
   if @rng.below(4) == 0 { @call() }
+  if @rng.below(2) == 0 { @take_back() }
   @check_board()
+}
+
+fn Run.serve_a_pot(edit self) {
+  @model.open(40)
+  @send("OPEN 40 stew", true)
+  id = @model.pots.size
+  @send("TEMP {id} 90", @model.measure(id - 1, 90))
+  @send("STAGE {id} serving", @model.move(id - 1, "serving"))
+}
+
+// `step` keeps food on hand, so it seldom starts the server with all of the food out.
+fn Run.deliver(edit self) {
+  at = @model.pots.find_where(pot => pot.fate is :usable) else @rng.below(@model.pots.size)
+  match @rng.below(24) {
+    0 | 1 => @restart()
+    2 | 3 => @wait()
+    4 => @recall()
+    5 => @call()
+    6 => @get_rid_of(@rng.below(@model.pots.size), is_marking: @rng.below(2) == 0)
+    7 => @adopt(draw_rules(edit @rng))
+    8..=12 => @take_back()
+    _ if @model.is_waiting() => @step_while_waiting()
+    13 => @resume()
+    14..=16 => @serve_a_pot()
+    else => @release(at)
+  }
+
+  @check_board()
+  @check_trace()
 }
 
 test "the kitchen agrees with a model in which every helping keeps its own clocks" (seed: u32) {
@@ -624,4 +707,10 @@ test "the kitchen agrees with the model under other rules, and when they're chan
 test "the kitchen agrees with the model when food runs out of time during a wait" {
   var run = Run(samples.example_rules(), random.new(1_103_135_817))
   for _ in 0..200 { run.step() }
+}
+
+test "the kitchen agrees with the model as carriers go out and come back" (seed: u32) {
+  var run = Run(samples.example_rules(), random.new(seed))
+  run.serve_a_pot()
+  for _ in 0..100 { run.deliver() }
 }
