@@ -110,14 +110,23 @@ pub fn calls(to_call: [Numbered]) -> List<Numbered> {
   claim is_permutation(result, to_call)
   claim if batch.is_in_order(to_call) {
     every i in 1..result.size {
-      result[i - 1].batch.recalled_from() is some(first)
-        and result[i].batch.recalled_from() is some(second)
+      shelter_to_call(result[i - 1].batch) is some(first)
+        and shelter_to_call(result[i].batch) is some(second)
         and (first.lower_ascii() < second.lower_ascii()
           or (first.lower_ascii() == second.lower_ascii() and result[i - 1].id < result[i].id))
     }
   }
 
   to_call.sorted_by(item => shelter_key(item.batch))
+}
+
+// This is for claims, and doesn't call `recalled_from`, so as not to share a slip.
+spec fn shelter_to_call(batch: Batch) -> Text? {
+  match batch.status {
+    :recalled(shelter, _, _) => shelter
+    :marked(reason) | :dumped(reason) if reason is :recalled_from(shelter, _, _, _) => shelter
+    else => none
+  }
 }
 
 fn shelter_key(batch: Batch) -> Text {

@@ -20,6 +20,8 @@ pub fn run(
   // After a start, nothing but RESUME lets usable food move again.
   claim kitchen.last_start == start and kitchen.holds_food_back(old kitchen)
   claim command is :resume(_) or kitchen.goes_on_waiting(old kitchen)
+  claim kitchen.keeps_stop(old kitchen)
+    or (command is :resume(_) and kitchen.first_timed == (old kitchen).first_timed)
 
   // A RECALL stops all of a batch's food, and only a CALLED that names a batch ends its call.
   claim if command is :recall(id, _) and (old kitchen).has_batch(id) { kitchen.has_stopped(id) }
@@ -71,10 +73,16 @@ fn apply(edit kitchen: Kitchen, command: Command) -> Text {
   }
 
   claim kitchen.last_start == (old kitchen).last_start
-  claim if command is :resume(ago) and (old kitchen).stopped is some(stopped) {
-    succeeds and kitchen.now == max((old kitchen).now, stopped + ago * 1m)
+  spec was_waiting = (old kitchen).stopped is not none
+    and any id: BatchId { (old kitchen).has_usable(id) }
+  claim if was_waiting and command is :take_back(_, _) { fails }
+  claim if not was_waiting and command is :resume(_) { fails }
+  claim if command is :resume(ago) and was_waiting and (old kitchen).stopped is some(stopped) {
+    succeeds
+      and kitchen.now == max((old kitchen).now, stopped + ago * 1m)
+      and kitchen.first_timed == (old kitchen).first_timed
   } else {
-    kitchen.now == (old kitchen).now and kitchen.stopped == (old kitchen).stopped
+    kitchen.now == (old kitchen).now and (fails or kitchen.keeps_stop(old kitchen))
   }
 
   check_turn(command, is_waiting: kitchen.stopped is not none and kitchen.has_running_clocks())

@@ -40,7 +40,7 @@ pub type Kitchen {
   // for RESUME while it has both this and a usable batch.
   pub readonly stopped: Moment? = none,
   // Batches with lower numbers are from before a stop that can no longer be accounted for.
-  first_timed: BatchId = BatchId(1),
+  pub readonly first_timed: BatchId = BatchId(1),
   out_until: Moment = Moment.epoch(),      // The latest deadline that a batch has left with.
   pub readonly time_added: Duration = 0s,  // How much of `now` came from RESUME, and from no clock.
   portions_opened: Int = 0,
@@ -104,6 +104,7 @@ pub fn Kitchen.catch_up(edit self, start: StartId, wall: Moment, reached: Moment
   // A start is remembered until a cook accounts for it.
   claim @last_start == start and @goes_on_waiting(old self)
   claim @stopped == (old self).untold_stop(start) and @first_timed == old @first_timed
+  claim @batches.count_in(:all) == (old @batches).count_in(:all)
 
   // No time is lost, and a batch is left usable exactly when it has some left.
   claim @now >= old @now + (wall - old @wall) and @wall == wall
@@ -123,6 +124,7 @@ pub fn Kitchen.catch_up(edit self, start: StartId, wall: Moment, reached: Moment
   for done, id in ids {
     invariant @keeps_records(old self) and @portions_add_up(old self, in_transit: 0)
     invariant @has_only_marked(old self)
+    invariant @batches.count_in(:all) == (old @batches).count_in(:all)
     invariant every other: BatchId {
       if (old @batches).row(other) is some(was)
           and was.status is :usable
@@ -163,6 +165,7 @@ pub fn Kitchen.has_clocks_out(self) -> Bool { @now < @out_until }
 pub fn Kitchen.adopt(edit self, rules: HoldingRules, start: StartId, wall: Moment) {
   claim @follows(old self) and @rules_in_force == rules
   claim @last_start == start and @holds_food_back(old self) and @goes_on_waiting(old self)
+  claim @keeps_stop(old self)
 
   // A batch is left usable exactly when it has time left under both the old rules and the new.
   claim every id: BatchId {
@@ -204,7 +207,7 @@ pub data Resumed { counted: Duration, marked: Int }
 pub fn Kitchen.resume(edit self, ago: Downtime) -> Resumed {
   claim succeeds == (old @stopped is not none)
   claim if succeeds { @follows(old self) and @stopped is none }
-  claim @last_start == old @last_start
+  claim @last_start == old @last_start and @first_timed == old @first_timed
 
   // It counts the larger of the cook's figure and the clocks', and marks what's then out of time.
   claim if old @stopped is some(stopped) { @now == max(old @now, stopped + ago * 1m) }
@@ -239,7 +242,7 @@ fn Kitchen.usable_ids(self) -> List<BatchId> {
 // ## Steps
 
 pub fn Kitchen.open(edit self, dish: Label, portions: Portions) -> BatchId {
-  claim if succeeds { @follows(old self) }
+  claim if succeeds { @follows(old self) and @keeps_stop(old self) }
 
   @check_room(1)
   id = @next_id()
@@ -257,7 +260,9 @@ pub fn Kitchen.open(edit self, dish: Label, portions: Portions) -> BatchId {
 }
 
 pub fn Kitchen.record(edit self, id: BatchId, temperature: Celsius) {
-  claim if succeeds { @follows(old self) }
+  claim if succeeds {
+    @follows(old self) and (old self).has_usable(id) and @keeps_calls(old self)
+  }
 
   batch = @batch(id)
   measured = batch.after_reading(temperature, @holding_rules(), @now)
@@ -273,7 +278,9 @@ pub fn Kitchen.record(edit self, id: BatchId, temperature: Celsius) {
 }
 
 pub fn Kitchen.move(edit self, id: BatchId, to: Stage) {
-  claim if succeeds { @follows(old self) }
+  claim if succeeds {
+    @follows(old self) and (old self).has_usable(id) and @keeps_calls(old self)
+  }
 
   @batches.put(id, @batch(id).after_move(to, @holding_rules(), @now))
   @note(id, :moved(to))
@@ -287,7 +294,9 @@ pub fn Kitchen.move(edit self, id: BatchId, to: Stage) {
 
 // Returns the pieces' numbers.
 pub fn Kitchen.split(edit self, id: BatchId, sizes: [Portions]) -> List<BatchId> {
-  claim if succeeds { @follows(old self) }
+  claim if succeeds {
+    @follows(old self) and (old self).has_usable(id) and @keeps_calls(old self)
+  }
 
   // Each saved piece is usable, and has the portions that were asked for, and the pot's dish,
   // clocks and history.
@@ -332,11 +341,8 @@ pub fn Kitchen.split(edit self, id: BatchId, sizes: [Portions]) -> List<BatchId>
 
 // Returns the mixture's number.
 pub fn Kitchen.mix(edit self, ids: BatchIds, dish: Label) -> BatchId {
-  claim if succeeds { @follows(old self) }
   claim if succeeds {
-    every id: BatchId {
-      if (old self).awaits_call(id) { @awaits_call(id) }
-    }
+    @follows(old self) and (old self).has_usable(ids[0]) and @keeps_calls(old self)
   }
 
   // The saved mixture has no more time than any batch that was named had.
@@ -374,7 +380,10 @@ fn Kitchen.empty_parts(edit self, parts: [Numbered], into: BatchId) {
     invariant @has_emptied(old self, parts[..done], into)
     invariant every i in done..parts.size { @batches.row(parts[i].id) == parts[i].batch }
 
+    spec before = self
     @save_status(part.id, part.batch.after_mixing(into))
+    proof records_stay_kept(old self, before, self)
+    prove @keeps_food_safe(old self)
   }
 }
 
@@ -408,7 +417,12 @@ pub fn Kitchen.release(edit self, id: BatchId, shelter: Label) {
 }
 
 pub fn Kitchen.take_back(edit self, id: BatchId, reason: Label) {
-  claim if succeeds { @follows(old self) }
+  claim if succeeds { @follows(old self) and @has_taken_back(old self, id, reason) }
+  claim every other: BatchId {
+    other == id or @batches.row(other) == (old @batches).row(other)
+  }
+
+  claim if succeeds { @awaits_call(id) == (old self).awaits_call(id) }
 
   batch = @batch(id)
   (shelter, left_with) = match batch.status {
@@ -421,6 +435,25 @@ pub fn Kitchen.take_back(edit self, id: BatchId, reason: Label) {
   returned = batch.after_return(left_with, is_timed: id >= @first_timed, @holding_rules(), @now)
   @note(id, :returned(shelter, reason))
   if returned.status is :usable { @batches.put(id, returned) } else { @save_status(id, returned) }
+}
+
+// **Returning.** It's on hand just as it left, and is usable exactly if it wasn't recalled and is
+// known to have time left. Its next entry has the shelter and the reason.
+spec fn Kitchen.has_taken_back(self, before: Kitchen, id: BatchId, reason: Label) -> Bool {
+  was = before.batches.row(id) else return false
+  now = @batches.row(id) else return false
+  rules = @rules_in_force else return false
+  entry = @entries.row((id, before.entries.count_in(:under(id)))) else return false
+  (shelter, is_good) = match was.status {
+    :released(place, left_with) =>
+      (place, @now < left_with.at and @now < was.food.deadline(rules).at and id >= @first_timed)
+    :recalled(place, _, _) => (place, false)
+    else => return false
+  }
+
+  is_same_but_for_status(was, now)
+    and (if is_good { now.status is :usable } else { now.status is :marked(_) })
+    and entry.event == :returned(shelter, reason)
 }
 
 // Once a batch is recalled, only its history has this.

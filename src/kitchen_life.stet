@@ -76,6 +76,24 @@ pub proof fn marked_food_is_never_released(states: [Kitchen], id: BatchId, at: I
   if later > at { marked_food_is_never_released(states, id, at, later - 1) }
 }
 
+// **Returning.** Once food is serving, its clocks never start again, however often it goes out and
+// comes back.
+pub proof fn serving_clocks_never_restart(states: [Kitchen], id: BatchId, at: Int, later: Int) {
+  require is_life(states), 0 <= at <= later < states.size
+  decreases later
+
+  claim if states[at].batches.row(id) is some(was) and was.food.stage is :serving {
+    states[later].batches.row(id) is some(now)
+      and now.portions == was.portions
+      and now.food.stage is :serving
+      and now.food.opened == was.food.opened
+      and now.food.stage_began == was.food.stage_began
+      and now.food.hot_since == was.food.hot_since
+  }
+
+  if later > at { serving_clocks_never_restart(states, id, at, later - 1) }
+}
+
 // **History.** An entry that was ever saved for a batch is in the history of each batch that was
 // split or mixed from it, just as it was written.
 pub proof fn no_entry_is_lost(states: [Kitchen], at: Int, key: (BatchId, Int), child: BatchId) {

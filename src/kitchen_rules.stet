@@ -272,6 +272,15 @@ pub spec fn Kitchen.goes_on_waiting(self, before: Kitchen) -> Bool {
   }
 }
 
+// Whether a stop that no cook has accounted for is still kept, or else all of the batches from
+// before it are untimed. Only RESUME may break this.
+pub spec fn Kitchen.keeps_stop(self, before: Kitchen) -> Bool {
+  if @stopped == before.untold_stop(@last_start) { return @first_timed == before.first_timed }
+  @stopped is none
+    and Int(@first_timed) == before.batches.count_in(:all) + 1
+    and every id: BatchId { not (before.has_usable(id) and @has_usable(id)) }
+}
+
 // The other rules as one claim, which lets each step be proved by itself.
 pub spec fn Kitchen.follows(self, before: Kitchen) -> Bool {
   @keeps_records(before)

@@ -214,6 +214,12 @@ pub spec fn Kitchen.awaits_call(self, id: BatchId) -> Bool {
   }
 }
 
+spec fn Kitchen.keeps_calls(self, before: Kitchen) -> Bool {
+  every id: BatchId {
+    if before.awaits_call(id) { @awaits_call(id) }
+  }
+}
+
 // The recalled batches whose shelters haven't been told, in order of their numbers.
 pub fn Kitchen.to_call(self) -> List<Numbered> {
   claim batch.is_in_order(result)

@@ -1,7 +1,7 @@
 // How values are written on a cook's terminal.
 import time
-import ./batch { Batch, Reason, Status }
-import ./food { Deadline, Target }
+import ./batch { Batch, Reason, Recall, Status }
+import ./food { Deadline, Limit, Target }
 import ./history { Entry }
 import ./holding { HoldingRules }
 import ./units { BatchId, Celsius }
@@ -42,16 +42,22 @@ pub fn span(duration: Duration) -> Text {
 
 pub fn reason(why: Reason) -> Text {
   match why {
-    :expired(limit) => "its {limit.title} ran out"
+    :expired(limit) => expiry(limit)
     :untimed => "the server stopped while it was out, so its age isn't known"
     :by_cook(words) => "a cook said \"{words}\""
-    :by_recall(recall) => "a cook recalled {number(recall.source)} and said \"{recall.reason}\""
+    :by_recall(recall) => recall_reason(recall)
     :recalled_from(shelter, recall, is_told, ran_out) => {
-      var words = reason(:by_recall(recall))
-      if ran_out is some(limit) { words.add(", and {reason(:expired(limit))}") }
+      var words = recall_reason(recall)
+      if ran_out is some(limit) { words.add(", and {expiry(limit)}") }
       "{words}, and {shelter} {if is_told { "was told" } else { "is still to be told" }}"
     }
   }
+}
+
+fn expiry(limit: Limit) -> Text { "its {limit.title} ran out" }
+
+fn recall_reason(recall: Recall) -> Text {
+  "a cook recalled {number(recall.source)} and said \"{recall.reason}\""
 }
 
 pub fn status(current: Status) -> Text {
