@@ -13,11 +13,12 @@ fn main() {
       _ = ask(edit terminal, line, "OK #1 ")
     }
 
-    for line in [
-      "OPEN 9 rice", "TEMP 1002 90", "STAGE 1002 serving", "SPLIT 1002 4 5", "RELEASE 1003 north",
-    ] {
+    for line in ["OPEN 9 rice", "TEMP 1002 90", "STAGE 1002 serving", "SPLIT 1002 4 5"] {
       _ = ask(edit terminal, line, "OK #100")
     }
+
+    // The longer the shelter's name, the more of its row a return frees.
+    _ = ask(edit terminal, "RELEASE 1003 {"n".repeat(120)}", "OK #1003 ")
 
     fill_memory(edit terminal, first: 1_005)
     for _ in 0..5 {
