@@ -79,8 +79,8 @@
   RESUME. So if a machine starts in 1970 and its clock is then set, all of its food is marked.
 - While the server waits for RESUME, OPEN, TEMP, STAGE, SPLIT, MIX, RELEASE and RETURN get
   "ERR resume", even if nothing can be saved. BOARD, SHOW, HISTORY and TRACE begin with a warning,
-  and so does the reply to a RECALL that leaves the wait going. Food that's "due for DISCARD" doesn't
-  keep it going. At any other time, RESUME gets "ERR order".
+  and so does the reply to a RECALL that leaves the wait going. Food that's "due for DISCARD"
+  doesn't keep it going. At any other time, RESUME gets "ERR order".
 - RESUME adds the cook's figure to the history of each usable batch, with `90m` shown as 1h30m. A
   figure needs its unit, and minutes that follow hours are under 60, so `9h5m` is taken, and `9`,
   `9h05` and `9h75m` aren't.
@@ -94,8 +94,8 @@
   and the rest is kept for the food on hand. If that runs out too, DISCARD and RECALL have a small
   reserve, which RELEASE, RETURN, RESUME and CALLED can't use. They get "ERR unsaved".
 - Only a small change can use that reserve, and a recall is one change. So once memory is full, a
-  RECALL that changes 20 batches is saved, and one that changes 50 gets "ERR unsaved". Nothing can be
-  released by then, and the cook can TRACE the pot and recall its ends one at a time.
+  RECALL that changes 20 batches is saved, and one that changes 50 gets "ERR unsaved". Nothing can
+  be released by then, and the cook can TRACE the pot and recall its ends one at a time.
 - While it runs, a RECALL needs free memory, about 3 KB for each end with the longest names, and it
   may take 10 seconds (150,000 ends took 5). Past either limit, the connection is closed.
 - Records are kept for ever, and all in memory, at about 400 bytes a batch and more for each

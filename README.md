@@ -44,6 +44,7 @@ where just the kitchen's own terminals can reach.
 | `SPLIT batch portions...` | Divides all of it into new batches |
 | `MIX batch batch... AS dish` | Combines batches at the same stage into a new one |
 | `RELEASE batch shelter` | Hands over a batch that's serving |
+| `RETURN batch reason` | Takes back a carrier that came back whole and unopened |
 | `DISCARD batch reason` | Marks it for discard, for good. Running out of time does that too |
 | `DUMPED batch` | Confirms that a marked batch was thrown out |
 | `RECALL batch reason` | Marks or recalls all of its food, wherever that has gone, for good |
@@ -54,12 +55,29 @@ where just the kitchen's own terminals can reach.
 | `TRACE batch` | Where all of its food is now |
 | `RULES`, `HELP`, `QUIT` | |
 
-DISCARD, RECALL and CALLED take one batch at a time. They're refused if the first word of the reason
-or note has only digits, `#` and commas, so `DISCARD 2 3 glass` marks nothing, and
+RETURN, DISCARD, RECALL and CALLED take one batch at a time. They're refused if the first word of
+the reason or note has only digits, `#` and commas, so `DISCARD 2 3 glass` marks nothing, and
 `DISCARD 2 40C in the van` marks #2.
 
 The last line of a reply, and no other, begins with `OK` or `ERR word:`. After `ERR unsure` or a
 lost connection a step may or may not have been recorded, so look before you repeat it.
+
+## Taking a carrier back
+
+RETURN is only for a carrier that came back whole and unopened, and the cook's word is trusted on
+that. The batch is on hand again under its own number, with the portions, the reading and the clocks
+that it left with, which kept running. Its history keeps the release, and gains the shelter and the
+reason. It may go out and come back any number of times.
+
+    RETURN 2 road closed
+    OK #2 bean stew, 40 portions: serving, 82C, 2h58m left (serving time)
+
+The reply is still OK if it comes back marked for discard, which it does in three cases:
+
+- Its time has run out, under the rules that it left with or those now in force.
+- It was recalled. If its shelter hasn't been told, the call stays on the board until CALLED.
+- Its age isn't known, as the server stopped while it was out, and a batch was then opened with no
+  RESUME (see "After a start").
 
 ## Recalling food
 
@@ -93,14 +111,20 @@ batch is usable, only DISCARD, DUMPED, RECALL, CALLED and reports work, and the 
     RESUME 9h
     OK 9h00m counted since the server stopped, 1 batch marked
 
-If the server has started again during the wait, count from the first of those stops. The food ages
-by the larger of the cook's figure and what the server has counted itself, and what's then out of
-time under the rules now in force is marked. RESUME can't be taken back, and has these limits:
+If there was no wait, or it ended without RESUME, nobody has said how long the carriers that are out
+have stood. So a RETURN that brings one back usable begins the wait. **Take such carriers back
+before you open a new batch,** since after that they come back marked.
+
+If the server has stopped more than once since the last RESUME or OPEN, count from the first of
+those stops. The food ages by the larger of the cook's figure and what the server has counted
+itself, wherever it is, and what's then on hand and out of time under the rules now in force is
+marked. RESUME can't be taken back, and has these limits:
 
 - The cook's word is trusted. Too short a figure can let food out late, and too long a one marks
   good food.
 - The figure is counted from the last save, which is normally within 10 seconds of the stop. Time in
-  which nothing could be saved may go uncounted.
+  which nothing could be saved may go uncounted. For a carrier that a build without RETURN released,
+  so may time in which nothing on hand was usable, and a stop that that build didn't ask about.
 - Set a wrong clock before RESUME, since a later jump forward counts again. If the clock is behind
   the time at which the server stopped, set it before you start the server, since the whole of a
   jump forward counts.
@@ -136,17 +160,24 @@ vouch for what an earlier build saved.
   the pot's dish and clocks, and the portions that were asked for, which add up to the pot's. Its
   history is the whole of the pot's, and then its own entries.
 - **A batch marked for discard can only ever be thrown out,** and one that has been released, thrown
-  out, split or mixed never changes again, but for a released one's recall and its call. Reports are
-  made from the kitchen as it's saved, so this covers the marks that they show.
+  out, split or mixed never changes again, but for a released one's recall, its call and its return.
+  Reports are made from the kitchen as it's saved, so this covers the marks that they show.
+- **Coming back never restarts a batch's clocks, and loses none of its history.** Only a batch
+  that's out can come back. It's then on hand and no longer released, with the same portions,
+  reading and clocks, and its next entry has the shelter and the reason. It's usable exactly if it
+  wasn't recalled, has time left under both sets of rules, and its age is known, and is otherwise
+  marked. Once food is serving, its clocks keep their starts however often it goes out and comes
+  back.
 - **After a RECALL, none of the batch's food is ever usable or released again,** and all of it that
-  had gone out is recalled. A RECALL of any batch that exists does that, even during a wait, if it
-  can be saved.
+  is out at a shelter is recalled. A RECALL of any batch that exists does that, even during a wait,
+  if it can be saved.
 - **The batches that TRACE fetches are exactly a batch's ends,** once each and by number. The
   batches that it reaches are just those that have its history. RECALL marks the usable ends and
   recalls the released ones, each with the named batch, the reason and one new entry. It changes no
   other batch or history, though like any command it first marks what has run out of time.
-- **A recalled batch waits for its call until a CALLED names it.** The calls that are fetched for
-  the board are exactly those batches, once each, in order of shelter and then of number.
+- **A recalled batch waits for its call until a CALLED names it,** even if it comes back or is then
+  thrown out. The calls that are fetched for the board are exactly those batches, once each, in
+  order of shelter and then of number.
 - **No food is released that wasn't cooked through.** In a kitchen's whole life, a released batch
   was once cooking with a reading at the temperature then required, or the same goes for every batch
   that it came from. It was also unmarked, serving and within every time limit.
@@ -154,9 +185,10 @@ vouch for what an earlier build saved.
   rules allow, and never once it's marked or out of time. A new batch is raw, or is no better than
   each batch that went into it. No portions appear or vanish, and time never goes back.
 - **After a start, no food moves on or goes out until RESUME.** A batch that was on hand can only be
-  marked or thrown out. While any of them is usable, no batch is opened, and nothing else ends the
-  wait or changes the stop that it counts from. That the server tells the kitchen of each start is
-  only tested.
+  marked or thrown out. While any of them is usable, no batch is opened or taken back, and nothing
+  else ends the wait or changes the stop that it counts from. A batch that was out can come back
+  usable only into a wait. If the stop is dropped without RESUME, no batch from before it can come
+  back usable. That the server tells the kitchen of each start is only tested.
 - **RESUME never gives food more time, and never undoes a mark.** The time since the last save
   before the stop becomes exactly the larger of the cook's figure and the server's count, and just
   the batches that are then out of time are marked.
@@ -182,20 +214,22 @@ change that broke one wouldn't be saved.
 
 - Parsing, and that each command calls the right step. What a history's entries say, how a page
   number becomes a stretch of it, and how the board and other replies are written out, with the
-  counts that end TRACE and RECALL.
+  counts that end TRACE and RECALL. Which reason a batch is given when it comes back marked.
 - That a fair command is accepted, and that a reading or a move which leaves a batch out of time
-  marks it at once. Random runs compare these, BOARD, HISTORY, TRACE and RECALL with a separate
-  model, in which every helping keeps its own clocks. They draw the rules, change them partway,
-  restart and resume, and mix up to five batches.
+  marks it at once. Random runs compare these, BOARD, HISTORY, TRACE, RECALL and RETURN with a
+  separate model, in which every helping keeps its own clocks. They draw the rules, change them
+  partway, restart and resume, and mix up to five batches.
 - That a DISCARD which lists several batches marks none.
 - That each start begins a wait, even on a full disk, and that reports warn of it. Random runs cut
   the power, stop or set back the clock, and compare each release with the food's true age.
 - That the kitchen's time follows real time, neither slower nor faster: through a restart, a clock
-  that's set back, and a disk that fails meanwhile. So it's only tested that food which a report
-  calls "due for DISCARD", since its mark couldn't be saved, is refused afterward. The exceptions
-  are the limits of RESUME, above, and a step that's still being saved (NOTES.md).
-- That a step which was answered with OK survives a power cut or a disk fault, that a recall is
-  saved whole or not at all, and that reports go on while the disk is full, failing or hung.
+  that's set back, and a disk that fails meanwhile, and while all of the food is out. So it's only
+  tested that food which a report calls "due for DISCARD", since its mark couldn't be saved, is
+  refused afterward. The exceptions are the limits of RESUME, above, and a step that's still being
+  saved (NOTES.md).
+- That a step which was answered with OK survives a power cut or a disk fault, that a recall or a
+  return is saved whole or not at all, and that reports go on while the disk is full, failing or
+  hung.
 - Cooks who act at the same time, and a restart with other rules.
 - The built server, with 100 terminals and 5,000 batches on hand, with a recall of 100,000, and with
   its memory full, where releases have to stop before marks do. The longer runs are in slow/, which
