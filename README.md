@@ -148,9 +148,15 @@ Food may be cooled once, and keeps for 72 hours from OPEN at most. NOTES.md has 
 
 ## What's proved
 
-These hold for any rules file. The proofs take the storage library on trust, and take a reading to
-be what the cook typed. Those about a kitchen's whole life start from an empty one, so they don't
-vouch for what an earlier build saved.
+These hold for any rules file, within three limits:
+
+- Times are by the server's own count, and a reading is whatever the cook typed. That the count
+  follows real time is only tested, and it can fall short (see "After a start").
+- They're about steps that were saved, and don't promise that a step can be saved or answered. When
+  memory is short, even a DISCARD or a RECALL of one batch can fail (see REVIEWS.md).
+- They take on trust the storage library, and whatever an earlier build saved.
+
+A batch is *usable* if it's on hand and isn't marked for discard.
 
 - **Mixing never extends the time left on any part.** Nor does it pay off later, while the rules
   stay the same: after the same readings and moves, the mixture has no more time than the part would
@@ -159,53 +165,52 @@ vouch for what an earlier build saved.
 - **Splitting preserves the portions, the clocks and the history.** Each piece is usable, and has
   the pot's dish and clocks, and the portions that were asked for, which add up to the pot's. Its
   history is the whole of the pot's, and then its own entries.
-- **A batch marked for discard can only ever be thrown out,** and one that has been released, thrown
-  out, split or mixed never changes again, but for a released one's recall, its call and its return.
-  Reports are made from the kitchen as it's saved, so this covers the marks that they show.
-- **Coming back never restarts a batch's clocks, and loses none of its history.** Only a batch
-  that's out can come back. It's then on hand and no longer released, with the same portions,
-  reading and clocks, and its next entry has the shelter and the reason. It's usable exactly if it
-  wasn't recalled, has time left under both sets of rules, and its age is known, and is otherwise
-  marked. Once food is serving, its clocks keep their starts however often it goes out and comes
-  back.
+- **A batch marked for discard can only ever be thrown out.** That covers any batch that a report
+  shows as marked, but not one that's only "due for DISCARD".
+- **A batch that has been released, thrown out, split or mixed never changes again,** except that
+  one which went to a shelter may be recalled, called about or taken back.
+- **Coming back never restarts a batch's clocks, and loses none of its history,** however often it
+  goes out. Only a batch that's out can come back. It's then on hand and no longer released, with
+  the same portions and reading, and its next entry has the shelter and the reason. It's marked in
+  just the three cases under "Taking a carrier back". Otherwise it goes by the rules now in force,
+  so looser ones can give it more time than it left with.
 - **After a RECALL, none of the batch's food is ever usable or released again,** and all of it that
-  is out at a shelter is recalled. A RECALL of any batch that exists does that, even during a wait,
-  if it can be saved.
-- **The batches that TRACE fetches are exactly a batch's ends,** once each and by number. The
-  batches that it reaches are just those that have its history. RECALL marks the usable ends and
+  is out at a shelter is recalled. Any batch can be recalled, even during a wait for RESUME.
+- **TRACE finds exactly a batch's ends,** once each and by number. RECALL marks the usable ends and
   recalls the released ones, each with the named batch, the reason and one new entry. It changes no
   other batch or history, though like any command it first marks what has run out of time.
 - **A recalled batch waits for its call until a CALLED names it,** even if it comes back or is then
-  thrown out. The calls that are fetched for the board are exactly those batches, once each, in
-  order of shelter and then of number.
-- **No food is released that wasn't cooked through.** In a kitchen's whole life, a released batch
-  was once cooking with a reading at the temperature then required, or the same goes for every batch
-  that it came from. It was also unmarked, serving and within every time limit.
-- **Whatever command makes it, a saved change alters food only by a reading or a move** that the
-  rules allow, and never once it's marked or out of time. A new batch is raw, or is no better than
-  each batch that went into it. No portions appear or vanish, and time never goes back.
-- **After a start, no food moves on or goes out until RESUME.** A batch that was on hand can only be
-  marked or thrown out. While any of them is usable, no batch is opened or taken back, and nothing
-  else ends the wait or changes the stop that it counts from. A batch that was out can come back
-  usable only into a wait. If the stop is dropped without RESUME, no batch from before it can come
-  back usable. That the server tells the kitchen of each start is only tested.
-- **RESUME never gives food more time, and never undoes a mark.** The time since the last save
-  before the stop becomes exactly the larger of the cook's figure and the server's count, and just
-  the batches that are then out of time are marked.
+  thrown out. The board's calls are exactly those batches, once each, in order of shelter and then
+  of number. That the calls outlast a restart is only tested.
+- **No food is released that wasn't cooked through.** All of a released batch's food once had a
+  reading, while it was cooking, at the temperature then required. When it went out, it was
+  unmarked, serving and within every time limit.
+- **Food changes only by a reading or a move that the rules allow,** and never once it's marked or
+  out of time. A new batch either starts at cooking with no reading, or is at least as old, on every
+  clock, as each batch that went into it. No portions appear or vanish, and time never goes back.
+- **After a start, no food from before it moves on or goes out until RESUME.** A batch that was on
+  hand can only be marked or thrown out, and while any is usable, no batch is opened or taken back.
+  A carrier that comes back usable has to wait for RESUME too. Once a batch has been opened without
+  RESUME, the older carriers can only come back marked. That each start is noticed is only tested.
+- **RESUME never gives food more time, and never undoes a mark.** It counts exactly the larger of
+  the cook's figure and the server's own count, from the last save before the first stop that no
+  cook has accounted for. It marks just the usable batches that are then out of time.
 - A reading changes the stage only when it shows that hot or cold food has lost its temperature, and
   that never earns it time.
-- When the kitchen's time is moved on, just the batches that have run out of it are marked. Each
-  command first moves it on to the time that it's given, only RESUME moves it further, and none
-  changes the rules.
-- When other rules are adopted, a batch is left usable exactly if it has time under both the old
-  ones and the new.
+- Each step first brings the kitchen's time up to date, and marks just the usable batches that have
+  run out of it. Only RESUME moves the time on further, and no step changes the rules.
+- When the rules change, a usable batch stays so exactly if it has time under both the old ones and
+  the new.
 - Each change to a batch adds to its history, and no entry is ever changed or removed. Every entry
-  of a batch is in the history of each batch that's split or mixed from it. The entries that are
-  fetched for a page are just that stretch of the history, in order.
-- Each batch on hand is in one section of the board, once, and no other batch is, apart from the
-  calls. Those sections are in order of time left, and then of number. Which one a batch is in is
-  just as NOTES.md says, so held food whose check is overdue is never among those to serve, and the
-  one to discard has exactly the batches that are marked or out of time.
+  of a batch is in the history of each batch that's split or mixed from it. A page has its stretch
+  of the history, whole and in order.
+- Apart from the calls, the board's sections have each batch on hand once, and no other. Each is in
+  order of time left, and then of number. A batch is in the section that NOTES.md gives, so hot or
+  cold food whose check is overdue is never among those to serve, and the section to discard has
+  exactly the batches that are marked or out of time.
+
+For TRACE, HISTORY and BOARD, the proofs cover which batches and entries are picked, and their
+order. Putting those into a reply is only tested.
 
 The rules on a saved change, in src/kitchen_rules.stet, are also checked as the server runs. A
 change that broke one wouldn't be saved.
