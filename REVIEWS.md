@@ -71,3 +71,59 @@ README.md or NOTES.md allows each of these. I saw each one, and each could hurt.
 
 Already settled by the owner, and as described: anyone who can connect can record any step, and
 putting a wrong clock right can mark good food.
+
+## 2027-01-07, a second look, of bf60c8d
+
+One new bug, which takes about a year on a machine that forgets the date. The code is as it was in
+the review above, whose findings I didn't try again.
+
+**Tried on the built server:** 28 odd or broken rules files; rules other than the serving time,
+tightened with food on hand; a start that can't listen; the data folder or its files removed, moved,
+replaced or overwritten while in use; HTTP, telnet options and a byte order mark as a first line;
+pipelined lines, a half-closed connection, and the server's replies fed back to it; the limit on
+terminals, and 100 that never read; SIGTERM, SIGINT and SIGHUP with 16 cooks at work; a history of
+200,000 entries, and 1,200 rounds of splitting and mixing; and recalls too large for memory.
+**In the simulator:** thousands of small steps back of the clock, and a wrong date at every start.
+
+### Bug
+1. **A machine that starts with a 1970s date each day ends up unable to open any usable batch.**
+   - Input, in the simulator, with the example rules and the helpers of src/main.tests: each day,
+     `cut_power(clock_moves: -55 * 365 * 24h)`, and then put the clock right with
+     `move_clock(55 * 365 * 24h + 24h)`. Only then send `OPEN 5 soup`, and DISCARD and DUMPED it, so
+     that no food is ever on hand while the clock is wrong. That's a machine with no clock battery,
+     which gets the time just after the server starts.
+   - Right: every OPEN gets `cooking, 4h00m left`. NOTES.md allows for such a machine, and says only
+     that the food which it has at that moment is marked.
+   - Seen: that for 331 days. On day 332, `OK #333 soup, 5 portions: due for DISCARD, as its shelf
+     life ran out`, and TEMP got `ERR discard:`. After a further restart on a true clock, the next
+     OPEN was out of time at once too.
+
+### For the owner to decide
+README.md or NOTES.md can be read as allowing each of these. I saw each one, and each could hurt.
+
+1. **Tightened rules don't reach what food has already been through, and nothing warns of it.**
+   NOTES.md says that changed rules "apply to all food on hand". In each case below, the rule was
+   then corrected to the example's, with a restart and `RESUME 0m`, and RELEASE got OK with 3h59m
+   left.
+   - With cold at 8C, rice reads 4C, then 8C, and 8C again 48 hours later. Under 5C, `TEMP 1 8` says
+     that it "counts as serving since its last good reading", but counts from the last 8C. Its last
+     reading that meets the rule is two days old. This one is the nearest to a bug.
+   - With cooking at 60C, chicken reads 60C and moves to hot. Under 74C, it's listed to SERVE.
+   - With two coolings allowed, rice is cooled twice. Under one, it's listed to SERVE.
+2. **A RETURN with a mistyped number can take a shelter off a later recall.** Release #2 to North
+   and #3 to South, and let five hours pass. `RETURN 2 road closed`, meant for #3, marks #2, so it
+   can't be released again to put the record right. `RECALL 1 people are ill` then asks for no call
+   to North. Any carrier that ever went out can be hit in this way, however long ago it was eaten.
+3. **After a power cut of days, one cold reading clears the fridge.** Rice is cold at 4C. After
+   `RESUME 60h`, `TEMP 1 4` and `STAGE 1 serving`, RELEASE gets OK. The fridge may have been warm
+   for most of that time, and have chilled again before the reading. The board only asks for a
+   check.
+4. **A RECALL that's too large for memory stops nothing, and releases go on.** With
+   `STET_MEMORY=48M`, release 20,000 single portions of one pot, and keep one. Memory is under 70%,
+   as OPEN still works. `RECALL 1 glass` resets the connection, BOARD shows no trace of it, and the
+   last portion can be released. It's the same with 60,000 at 128M. TRACE works, but the documented
+   way on is 20,001 separate recalls.
+5. **A start that fails can still mark food for good.** With stew that has been serving for 30
+   minutes, start with a serving time of 24 in place of 240, on a port that's in use. The server
+   exits with 1. After a start with the right rules, the stew is marked, "as its serving time ran
+   out". Neither its history nor the log says that the rules had changed.
