@@ -767,3 +767,72 @@ test "whatever fails, a return happens whole or not at all, and a confirmed one 
     if reply.starts_with("ERR unsaved") { expect not is_back }
   })
 }
+
+// ## Corrected rules
+
+fn send_all(terminal: Str, lines: [Str]) {
+  for line in lines { expect not send(terminal, line).starts_with("ERR") }
+}
+
+fn restart_with_rules(rules: [u8]) {
+  kill()
+  write_file("rules.json", rules)
+  start([])
+}
+
+fn mistyped_cooking() -> List<u8> {
+  samples.rules_file.replace(`"cooking": { "reach_celsius": 74`, `"cooking": { "reach_celsius": 60`)
+}
+
+const rejected = "marked for DISCARD, as it doesn't meet the changed rules"
+
+test "correcting the cooking temperature marks undercooked food for good" {
+  with_server(() => {
+    restart_with_rules(mistyped_cooking())
+    send_all("cook", ["OPEN 40 chicken", "TEMP 1 60", "STAGE 1 hot", "TEMP 1 90"])
+    send_all("cook", ["OPEN 40 stew", "TEMP 2 74", "STAGE 2 hot"])
+    restart_with_rules(samples.rules_file)
+    expect send("later", "SHOW 1").ends_with("OK #1 chicken, 40 portions: {rejected}")
+    expect send("later", "HISTORY 1").contains("UTC #1 {rejected}\n")
+    expect send("later", "SHOW 2").contains(": hot, 74C,")
+    send_all("later", ["RESUME 0m"])
+    expect send("later", "STAGE 1 serving").starts_with("ERR discard:")
+    send_all("later", ["STAGE 2 serving", "RELEASE 2 North"])
+    restart_with_rules(mistyped_cooking())
+    expect send("last", "SHOW 1").ends_with(rejected)
+  })
+}
+
+test "corrected rules reach undercooked food in a mixture, and in a carrier that comes back" {
+  with_server(() => {
+    restart_with_rules(mistyped_cooking())
+    send_all("cook", ["OPEN 40 chicken", "TEMP 1 60", "STAGE 1 serving", "SPLIT 1 20 20"])
+    send_all("cook", ["RELEASE 2 North", "OPEN 20 rice", "TEMP 4 60", "TEMP 4 90"])
+    send_all("cook", ["STAGE 4 serving", "SPLIT 4 10 10", "MIX 3 5 AS both"])
+    restart_with_rules(samples.rules_file)
+    send_all("later", ["RESUME 0m"])
+    expect send("later", "SHOW 7").ends_with(rejected)
+    expect send("later", "SHOW 6").contains(": serving, 90C,")
+    expect send("later", "SHOW 2").contains(": released to North,")
+    expect send("later", "RETURN 2 road closed") == "OK #2 chicken, 20 portions: {rejected}"
+  })
+}
+
+test "corrected rules mark food that was held too warm, or cooled too often" {
+  with_server(() => {
+    restart_with_rules(
+      samples.rules_file
+        .replace(`"at_most_celsius": 5`, `"at_most_celsius": 8`)
+        .replace(`"max_coolings": 1`, `"max_coolings": 2`)
+    )
+    for _ in 0..3 { send_all("cook", ["OPEN 9 rice"]) }
+    send_all("cook", ["TEMP 1 90", "STAGE 1 cooling", "TEMP 1 4", "STAGE 1 cold"])
+    send_all("cook", ["TEMP 2 90", "STAGE 2 cooling", "TEMP 2 4", "STAGE 2 cold"])
+    send_all("cook", ["TEMP 3 90", "STAGE 3 cooling", "TEMP 3 4", "STAGE 3 cold"])
+    send_all("cook", ["TEMP 1 8", "TEMP 1 4", "TEMP 2 5", "STAGE 3 reheating"])
+    send_all("cook", ["TEMP 3 90", "STAGE 3 cooling", "TEMP 3 4", "STAGE 3 cold"])
+    restart_with_rules(samples.rules_file)
+    for id in [1, 3] { expect send("later", "SHOW {id}").ends_with(rejected) }
+    expect send("later", "SHOW 2").contains(": cold, 5C,")
+  })
+}
