@@ -16,6 +16,7 @@ data Helping {
   hot_since: Int? = none,
   reading: Celsius? = none,
   coolings: Int = 0,
+  passed: List<(Text, Celsius)> = [],  // Each stage that it left or stayed in, and on what reading.
 }
 
 type Fate = usable | marked | dumped | released | recalled | emptied
@@ -85,14 +86,23 @@ fn Model.is_fresh(self, pot: Pot) -> Bool {
     and pot.helpings.all(it => @now - it.checked <= @rules.fresh_reading_minutes)
 }
 
-fn Model.is_at_temperature(self, pot: Pot) -> Bool {
-  match pot.stage[..] {
-    "cooking" => pot.all_read(it => it >= @rules.cooking.reach_celsius)
-    "hot" => pot.all_read(it => it >= @rules.hot.at_least_celsius)
-    "cooling" | "cold" => pot.all_read(it => it <= @rules.cold.at_most_celsius)
-    "reheating" => pot.all_read(it => it >= @rules.reheating.reach_celsius)
+fn Model.accepts(self, stage: Str, reading: Celsius) -> Bool {
+  match stage {
+    "cooking" => reading >= @rules.cooking.reach_celsius
+    "hot" => reading >= @rules.hot.at_least_celsius
+    "cooling" | "cold" => reading <= @rules.cold.at_most_celsius
+    "reheating" => reading >= @rules.reheating.reach_celsius
     else => true
   }
+}
+
+fn Model.is_at_temperature(self, pot: Pot) -> Bool { pot.all_read(it => @accepts(pot.stage, it)) }
+
+fn Model.rejects(self, pot: Pot) -> Bool {
+  pot.helpings.any(it => {
+    it.coolings > @rules.max_coolings
+      or it.passed.any(((stage, reading)) => not @accepts(stage, reading))
+  })
 }
 
 fn next_stages(stage: Str) -> List<Text> {
@@ -124,7 +134,9 @@ fn Model.measure(edit self, at: Int, reading: Celsius) -> Bool {
     @pots[at].stage = "serving"
   }
 
+  stage = copy @pots[at].stage
   for edit helping in @pots[at].helpings {
+    if stage[..] is "hot" | "cold" { helping.passed.push((stage, reading)) }
     if has_lapsed { helping.began = helping.checked }
     helping.checked = @now
     helping.reading = reading
@@ -142,6 +154,7 @@ fn Model.move(edit self, at: Int, to: Str) -> Bool {
   @note(at, "moved to {to}")
   @pots[at].stage = to
   for edit helping in @pots[at].helpings {
+    if helping.reading is some(reading) { helping.passed.push((pot.stage, reading)) }
     helping.began = helping.checked
     if to == "hot" { helping.hot_since = helping.checked }
     if to == "cooling" {
@@ -216,6 +229,8 @@ fn Model.take_back(edit self, at: Int) -> Bool {
     "a cook recalled"
   } else if pot.ends_as_released <= @now or @ends(pot) <= @now {
     "its"
+  } else if @rejects(pot) {
+    "it doesn't meet the changed rules"
   } else if pot.has_missed_stop {
     "the server stopped"
   } else {
@@ -230,6 +245,21 @@ fn Model.mark_expired(edit self) {
     has_run_out = @pots[at].fate is :usable and @ends(@pots[at]) <= @now
     _ = @end_if(has_run_out, at, :marked, "marked for DISCARD, as its")
   }
+}
+
+fn Model.adopt(edit self, rules: HoldingRules) {
+  @rules = rules
+  for at in 0..@pots.size {
+    is_rejected = @pots[at].fate is :usable and @rejects(@pots[at])
+    _ = @end_if(
+      is_rejected,
+      at,
+      :marked,
+      "marked for DISCARD, as it doesn't meet the changed rules",
+    )
+  }
+
+  @mark_expired()
 }
 
 fn Model.is_waiting(self) -> Bool {
@@ -404,8 +434,33 @@ fn Run.new(rules: HoldingRules, take rng: Rng) -> Run {
 
 fn Run.adopt(edit self, rules: HoldingRules) {
   @cook.kitchen.adopt(rules, @cook.start, @cook.wall)
-  @model.rules = rules
-  @model.mark_expired()
+  @model.adopt(rules)
+  @check_pots()
+}
+
+// Draws one temperature or the number of coolings again, so that no other rule hides its effect.
+fn Run.correct_a_rule(edit self) {
+  rules = @model.rules
+  shift = 10 * (@rng.below(5) - 2)
+  @adopt(match @rng.below(5) {
+    0 => HoldingRules {
+      ..rules,
+      cooking: HeatingRule { ..rules.cooking, reach_celsius: degrees(740 + shift) },
+    }
+    1 => HoldingRules {
+      ..rules,
+      hot: HotRule { ..rules.hot, at_least_celsius: degrees(570 + shift) },
+    }
+    2 => HoldingRules {
+      ..rules,
+      cold: ColdRule { ..rules.cold, at_most_celsius: degrees(50 + shift) },
+    }
+    3 => HoldingRules {
+      ..rules,
+      reheating: HeatingRule { ..rules.reheating, reach_celsius: degrees(740 + shift) },
+    }
+    else => HoldingRules { ..rules, max_coolings: u8(@rng.below(3)) }
+  })
 }
 
 fn Run.wait(edit self) {
@@ -699,6 +754,15 @@ test "the kitchen agrees with the model under other rules, and when they're chan
   var run = Run(draw_rules(edit rng), rng)
   for _ in 0..200 {
     if run.rng.below(50) == 0 { run.adopt(draw_rules(edit run.rng)) }
+    run.step()
+    run.follow_food()
+  }
+}
+
+test "the kitchen agrees with the model on which food a corrected rule rejects" (seed: u32) {
+  var run = Run(samples.example_rules(), random.new(seed))
+  for _ in 0..150 {
+    if run.rng.below(8) == 0 { run.correct_a_rule() }
     run.step()
     run.follow_food()
   }
