@@ -27,12 +27,14 @@
 14. Apart from its recall, its call and its return, a batch that has left the kitchen never changes.
 15. Coming back never restarts a batch's clocks, and loses none of its history.
 16. A returned batch's portions are counted once, and no longer as released.
+17. No food is released on the strength of a reading, or a number of coolings, that the rules now in
+    force reject, within the limits that README.md gives.
 
 ## Other rules that a user would notice
 - The holding rules are one JSON file, in Celsius and minutes, with one set for every dish.
 - There is no sign-in. Anyone who can reach the address can record any step.
 - Time has run out at the very moment of the limit. Time left is shown rounded down to a minute.
-- Only the latest reading counts, and a mistyped one can't be taken back.
+- A step goes by the latest reading, and a mistyped one can't be taken back.
 - Hot or cold food that's found outside its temperature may be served for what's left of the serving
   time, counted from its last good reading. It can't be reheated or chilled again.
 - A missed check alone doesn't condemn food. The board asks for one, and stops listing it to serve.
@@ -70,7 +72,9 @@
   Ties go by batch number.
 - A history is in UTC, grouped by batch, in pages of 200 entries of which the first is the latest.
 - Changed rules apply to all food on hand from the next start. What had run out of time under the
-  old ones, by the server's own count, stays marked.
+  old ones, by the server's own count, stays marked. A batch that the new rules both reject and
+  leave without time is marked as not meeting them, unless it's a carrier that comes back.
+- A reading that ended hot or cold holding isn't judged again, as the food wasn't held on it.
 - Time passes while the server is off. If the machine's clock is set back while it runs, the food's
   clocks carry on, even while nothing can be saved. If it's set forward, they jump with it, as
   that looks just like a machine that slept. So setting it a day back and then right again marks all

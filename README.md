@@ -72,9 +72,10 @@ reason. It may go out and come back any number of times.
     RETURN 2 road closed
     OK #2 bean stew, 40 portions: serving, 82C, 2h58m left (serving time)
 
-The reply is still OK if it comes back marked for discard, which it does in three cases:
+The reply is still OK if it comes back marked for discard, which it does in four cases:
 
 - Its time has run out, under the rules that it left with or those now in force.
+- It doesn't meet the rules now in force (see "Changing the rules").
 - It was recalled. If its shelter hasn't been told, the call stays on the board until CALLED.
 - Its age isn't known, as the server stopped while it was out, and a batch was then opened with no
   RESUME (see "After a start").
@@ -146,6 +147,21 @@ of rules.example.json, which is an example and not advice: put in the ones that 
 A move needs a reading from the last 15 minutes, and the new stage's clock starts at that reading.
 Food may be cooled once, and keeps for 72 hours from OPEN at most. NOTES.md has the finer points.
 
+## Changing the rules
+
+Changed rules apply to all food on hand from the next start. That marks each usable batch, as it
+"doesn't meet the changed rules", if any part of its food:
+
+- left a stage, or stayed hot or cold, on a reading that the temperatures now in force wouldn't
+  accept, whatever it read later; or
+- was cooled more often than is now allowed.
+
+Changing the rules back doesn't undo a mark, so check the file before you start. A carrier that's
+out stays released, and gets the same test if it comes back. To warn its shelter, RECALL it.
+
+Three things aren't judged again: the first cooling step of food that has finished cooling, the time
+limits of finished stages, and readings that were taken under a build from before this test.
+
 ## What's proved
 
 These hold for any rules file, within three limits:
@@ -172,7 +188,7 @@ A batch is *usable* if it's on hand and isn't marked for discard.
 - **Coming back never restarts a batch's clocks, and loses none of its history,** however often it
   goes out. Only a batch that's out can come back. It's then on hand and no longer released, with
   the same portions and reading, and its next entry has the shelter and the reason. It's marked in
-  just the three cases under "Taking a carrier back". Otherwise it goes by the rules now in force,
+  just the four cases under "Taking a carrier back". Otherwise it goes by the rules now in force,
   so looser ones can give it more time than it left with.
 - **After a RECALL, none of the batch's food is ever usable or released again,** and all of it that
   is out at a shelter is recalled. Any batch can be recalled, even during a wait for RESUME.

@@ -17,6 +17,7 @@ pub type Reason =
   // It was recalled while it was out, and has come back with its call, and perhaps out of time.
   | recalled_from(shelter: Label, recall: Recall, is_told: Bool, ran_out: Limit?)
   | untimed  // It was out during a stop of the server, whose length is unknown.
+  | changed_rules
 
 pub type Status =
   | usable
@@ -152,6 +153,10 @@ pub fn mix(parts: [Numbered], dish: Label, rules: HoldingRules, now: Moment) -> 
     every part in parts { result.food.is_no_better_than(part.batch.food, rules) }
   }
 
+  claim if succeeds {
+    every part in parts { result.food.keeps_worst_of(part.batch.food) }
+  }
+
   // Food that's marked or out of time can't be hidden in a mixture.
   claim if succeeds {
     every part in parts {
@@ -196,11 +201,18 @@ pub fn Batch.after_mixing(self, into: BatchId) -> Batch {
 // ## Releasing
 
 pub fn Batch.after_release(self, shelter: Label, rules: HoldingRules, now: Moment) -> Batch {
-  // **Release.** Food goes out exactly when it's unmarked, is being served, and has time left.
+  // **Release.** Food goes out exactly when it's unmarked, is being served, has time left and meets
+  // the rules.
   claim succeeds
-    == (@status is :usable and @food.stage is :serving and now < @food.deadline(rules).at)
+    == (@status is :usable
+      and @food.stage is :serving
+      and now < @food.deadline(rules).at
+      and @food.meets(rules))
 
   @check_usable(rules, now)
+
+  // A start marks such food, but one that couldn't be saved doesn't.
+  if @after_rejection(rules) is some(rejected) { fail Refusal.unusable(rejected.status) }
   if @food.stage is not :serving { fail Refusal.not_serving }
   Batch { ..self, status: :released(shelter, @food.deadline(rules)) }
 }
@@ -222,6 +234,7 @@ pub fn Batch.after_return(
     :recalled(shelter, recall, is_told) =>
       :marked(:recalled_from(shelter, recall, is_told, ran_out))
     :released(_, _) if ran_out is some(limit) => :marked(:expired(limit))
+    :released(_, _) if not @food.meets(rules) => :marked(:changed_rules)
     :released(_, _) => if is_timed { :usable } else { :marked(:untimed) }
     :usable | :marked(_) | :dumped(_) | :split(_, _) | :mixed(_) => fail Refusal.not_out
   }
@@ -236,6 +249,12 @@ pub fn Batch.after_expiry(self, rules: HoldingRules, now: Moment) -> Batch? {
   deadline = @food.deadline(rules)
   if @status is not :usable or now < deadline.at { return none }
   Batch { ..self, status: :marked(:expired(deadline.limit)) }
+}
+
+// Returns none unless the batch is usable, and these rules reject what its food has been through.
+pub fn Batch.after_rejection(self, rules: HoldingRules) -> Batch? {
+  if @status is not :usable or @food.meets(rules) { return none }
+  Batch { ..self, status: :marked(:changed_rules) }
 }
 
 pub fn Batch.after_marking(self, reason: Label) -> Batch {

@@ -36,7 +36,7 @@ pub fn advise(batch: Batch, rules: HoldingRules, now: Moment) -> Advice {
 
   is_due = check_interval(food, rules) is some(minutes) and now - food.checked >= minutes * 1m
   match food.stage {
-    // Held food can be off target after the rules have been tightened.
+    // Held food that an earlier build saved can be off target after the rules have been tightened.
     :hot | :cold | :serving => if is_due or not food.is_on_target(rules) { :check } else { :serve }
     :cooking | :cooling | :reheating => {
       if food.is_on_target(rules) {

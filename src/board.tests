@@ -46,14 +46,17 @@ test "cooling food is checked at its interval, and again just before its limit" 
   expect cook.send("BOARD").starts_with("CHECK")
 }
 
+// A start marks such food, unless an earlier build saved its readings.
 test "held food that doesn't meet tightened rules is to be checked, and not served" {
   var cook = Terminal()
   cook.run(["OPEN 10 rice", "TEMP 1 80", "STAGE 1 hot", "TEMP 1 58"])
   expect cook.send("BOARD").starts_with("SERVE")
   rules = samples.example_rules()
   hot = holding.HotRule { ..rules.hot, at_least_celsius: 63 }
-  cook.kitchen.adopt(HoldingRules { ..rules, hot }, cook.start, cook.wall)
-  expect cook.send("BOARD").starts_with("CHECK")
+  tightened = HoldingRules { ..rules, hot }
+  expect advise(cook.kitchen.batch(units.BatchId(1)), tightened, cook.kitchen.now) == :check
+  cook.kitchen.adopt(tightened, cook.start, cook.wall)
+  expect cook.send("BOARD").starts_with("DISCARD")
 }
 
 test "the board begins with the shelters to call" {

@@ -30,6 +30,15 @@ pub table Limit | title: Str {
 
 pub data Deadline { at: Moment, limit: Limit }
 
+// The worst readings on which any of the food left a stage, or stayed hot or cold. They're kept so
+// that changed rules can judge them again. Food that an earlier build saved starts with none.
+pub data WorstReadings {
+  cooked: Celsius? = none,
+  hot: Celsius? = none,
+  cold: Celsius? = none,  // This covers the end of cooling too.
+  reheated: Celsius? = none,
+}
+
 pub type Food {
   pub readonly stage: Stage = :cooking,
   pub readonly opened: Moment,
@@ -39,6 +48,7 @@ pub type Food {
   pub readonly checked: Moment,  // When the latest reading was taken, or else `opened`.
   pub readonly temperature: Celsius? = none,
   pub readonly coolings: u8 = 0,
+  pub readonly worst: WorstReadings = WorstReadings {},
 }
 
 pub Food is store.Row
@@ -149,6 +159,47 @@ pub fn Food.has_fresh_reading(self, rules: HoldingRules, now: Moment) -> Bool {
   @temperature is not none and now - @checked <= rules.fresh_reading_minutes * 1m
 }
 
+// Whether these rules accept all that the food has been through, apart from how long it took.
+pub fn Food.meets(self, rules: HoldingRules) -> Bool {
+  @coolings <= rules.max_coolings
+    and not (@worst.cooked is some(reading) and reading < rules.cooking.reach_celsius)
+    and not (@worst.hot is some(reading) and reading < rules.hot.at_least_celsius)
+    and not (@worst.cold is some(reading) and reading > rules.cold.at_most_celsius)
+    and not (@worst.reheated is some(reading) and reading < rules.reheating.reach_celsius)
+}
+
+// Whether all rules that reject `earlier` reject this too.
+pub fn Food.keeps_worst_of(self, earlier: Food) -> Bool {
+  claim every rules: HoldingRules {
+    if result and @meets(rules) { earlier.meets(rules) }
+  }
+
+  @coolings >= earlier.coolings and @worst.merged_with(earlier.worst) == @worst
+}
+
+fn WorstReadings.after_passing(self, stage: Stage, reading: Celsius?) -> WorstReadings {
+  @merged_with(match stage {
+    :cooking => WorstReadings { cooked: reading }
+    :hot => WorstReadings { hot: reading }
+    :cooling | :cold => WorstReadings { cold: reading }
+    :reheating => WorstReadings { reheated: reading }
+    :serving => WorstReadings {}
+  })
+}
+
+fn WorstReadings.merged_with(self, other: WorstReadings) -> WorstReadings {
+  WorstReadings {
+    cooked: colder(@cooked, other.cooked),
+    hot: colder(@hot, other.hot),
+    cold: warmer(@cold, other.cold),
+    reheated: colder(@reheated, other.reheated),
+  }
+}
+
+fn colder(a: Celsius?, b: Celsius?) -> Celsius? { min(a else return b, b else return a) }
+
+fn warmer(a: Celsius?, b: Celsius?) -> Celsius? { max(a else return b, b else return a) }
+
 // ## Steps
 
 pub fn Food.after_reading(self, temperature: Celsius, rules: HoldingRules, now: Moment) -> Food {
@@ -163,13 +214,20 @@ pub fn Food.after_reading(self, temperature: Celsius, rules: HoldingRules, now: 
   claim result.deadline(rules).at <= @deadline(rules).at
     or (@stage is :cooling and temperature <= rules.cooling.first_celsius)
 
+  // Any rules accept the result exactly if they accept the food, and a reading that kept it held.
+  claim every other: HoldingRules {
+    result.meets(other)
+      == (@meets(other) and (result.stage is not :hot | :cold or result.is_on_target(other)))
+  }
+
   measured = Food { ..self, temperature, checked: now }
-  if @stage is :hot | :cold and not measured.is_on_target(rules) {
+  if @stage is not :hot | :cold { return measured }
+  if not measured.is_on_target(rules) {
     // For all that anyone knows, it left its temperature just after the reading before this one.
     return Food { ..measured, stage: :serving, stage_began: @checked }
   }
 
-  measured
+  Food { ..measured, worst: @worst.after_passing(@stage, temperature) }
 }
 
 // The new stage's clock starts at the reading that allowed the move, and not at `now`.
@@ -200,6 +258,14 @@ pub fn Food.after_move(self, to: Stage, rules: HoldingRules, now: Moment) -> Foo
     result.deadline(rules).at <= @deadline(rules).at
   }
 
+  // Any rules accept the result exactly if they accept the food, its reading and its coolings.
+  claim if succeeds {
+    every other: HoldingRules {
+      result.meets(other)
+        == (@meets(other) and @is_on_target(other) and result.coolings <= other.max_coolings)
+    }
+  }
+
   if not may_follow(@stage, to) { fail Refusal.wrong_order(@stage, to) }
   if to is :cooling and @coolings >= rules.max_coolings { fail Refusal.cooled_too_often }
   if not @has_fresh_reading(rules, now) { fail Refusal.needs_reading }
@@ -214,7 +280,8 @@ pub fn Food.after_move(self, to: Stage, rules: HoldingRules, now: Moment) -> Foo
   }
 
   coolings = if to is :cooling { @coolings + 1 } else { @coolings }
-  Food { ..self, stage: to, stage_began: @checked, hot_since, coolings }
+  worst = @worst.after_passing(@stage, @temperature)
+  Food { ..self, stage: to, stage_began: @checked, hot_since, coolings, worst }
 }
 
 // ## Mixing
@@ -236,6 +303,12 @@ pub fn Food.mixed_with(self, other: Food) -> Food {
     }
   }
 
+  claim if succeeds {
+    every rules: HoldingRules {
+      result.meets(rules) == (@meets(rules) and other.meets(rules))
+    }
+  }
+
   if @stage != other.stage { fail Refusal.different_stages(@stage, other.stage) }
   Food {
     stage: @stage,
@@ -245,6 +318,7 @@ pub fn Food.mixed_with(self, other: Food) -> Food {
     checked: min(@checked, other.checked),
     temperature: worse_reading(@stage, @temperature, other.temperature),
     coolings: max(@coolings, other.coolings),
+    worst: @worst.merged_with(other.worst),
   }
 }
 

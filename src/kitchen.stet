@@ -167,19 +167,50 @@ pub fn Kitchen.adopt(edit self, rules: HoldingRules, start: StartId, wall: Momen
   claim @last_start == start and @holds_food_back(old self) and @goes_on_waiting(old self)
   claim @keeps_stop(old self)
 
-  // A batch is left usable exactly when it has time left under both the old rules and the new.
+  // A batch is left usable exactly when it has time left under both the old rules and the new, and
+  // the new ones accept what it has been through.
   claim every id: BatchId {
     if (old @batches).row(id) is some(was)
         and was.status is :usable
         and old @rules_in_force is some(earlier) {
       (@batches.row(id)?.status is some(:usable))
-        == (@now < was.food.deadline(earlier).at and @now < was.food.deadline(rules).at)
+        == (@now < was.food.deadline(earlier).at
+          and @now < was.food.deadline(rules).at
+          and was.food.meets(rules))
     }
   }
 
   @catch_up(start, wall)
   @rules_in_force = rules
+  @mark_rejected(rules)
   @catch_up(start, wall)
+}
+
+fn Kitchen.mark_rejected(edit self, rules: HoldingRules) {
+  claim @keeps_records(old self) and @portions_add_up(old self, in_transit: 0)
+  claim @has_only_marked(old self) and @batches.count_in(:all) == (old @batches).count_in(:all)
+  claim every id: BatchId {
+    if (old @batches).row(id) is some(was) and was.status is :usable {
+      @has_usable(id) == was.food.meets(rules)
+    }
+  }
+
+  ids = @batches.all_with_key(it => it.is_on_hand, true).keys()
+  for done, id in ids {
+    invariant @keeps_records(old self) and @portions_add_up(old self, in_transit: 0)
+    invariant @has_only_marked(old self)
+    invariant @batches.count_in(:all) == (old @batches).count_in(:all)
+    invariant every other: BatchId {
+      if (old @batches).row(other) is some(was) and was.status is :usable {
+        @has_usable(other) == (was.food.meets(rules) or not ids[..done].has(other))
+      }
+    }
+
+    spec before = self
+    batch = @batches.get(id) else panic("the id is that of a stored batch")
+    if batch.after_rejection(rules) is some(marked) { @save_status(id, marked) }
+    proof records_stay_kept(old self, before, self)
+  }
 }
 
 // ## Waiting for RESUME
@@ -437,16 +468,21 @@ pub fn Kitchen.take_back(edit self, id: BatchId, reason: Label) {
   if returned.status is :usable { @batches.put(id, returned) } else { @save_status(id, returned) }
 }
 
-// **Returning.** It's on hand just as it left, and is usable exactly if it wasn't recalled and is
-// known to have time left. Its next entry has the shelter and the reason.
+// **Returning.** It's on hand just as it left, and is usable exactly if it wasn't recalled, meets
+// the rules and is known to have time left. Its next entry has the shelter and the reason.
 spec fn Kitchen.has_taken_back(self, before: Kitchen, id: BatchId, reason: Label) -> Bool {
   was = before.batches.row(id) else return false
   now = @batches.row(id) else return false
   rules = @rules_in_force else return false
   entry = @entries.row((id, before.entries.count_in(:under(id)))) else return false
   (shelter, is_good) = match was.status {
-    :released(place, left_with) =>
-      (place, @now < left_with.at and @now < was.food.deadline(rules).at and id >= @first_timed)
+    :released(place, left_with) => (
+      place,
+      @now < left_with.at
+        and @now < was.food.deadline(rules).at
+        and id >= @first_timed
+        and was.food.meets(rules),
+    )
     :recalled(place, _, _) => (place, false)
     else => return false
   }

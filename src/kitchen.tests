@@ -221,6 +221,32 @@ test "food that wasn't serving can't be released" {
   })
 }
 
+test "food that the rules in force reject can't go out or come back usable, though it isn't marked" {
+  var cook = Terminal()
+  cook.run(serving + ["OPEN 9 rice", "TEMP 2 90", "STAGE 2 serving", "RELEASE 2 north"])
+  rules = samples.example_rules()
+  cooking = holding.HeatingRule { ..rules.cooking, reach_celsius: 91 }
+  cook.kitchen.rules_in_force = HoldingRules { ..rules, cooking }
+  expect cook.send("RELEASE 1 north")
+    == "ERR discard: it must be discarded, as it doesn't meet the changed rules"
+  expect release_rule == verdict_for(cook, kitchen => {
+    kitchen.rules_in_force = rules
+    kitchen.release(first, "north")
+  })
+
+  expect return_rule == verdict_for(cook, kitchen => {
+    kitchen.rules_in_force = rules
+    kitchen.take_back(BatchId(2), "road closed")
+  })
+}
+
+test "a step can't forget the reading on which food was cooked" {
+  lines: List<Str> = ["OPEN 9 rice", "TEMP 1 80", "STAGE 1 hot", "OPEN 9 rice"]
+  (cooked, expected) = each((80, allowed), (90, step_rule))
+  expect expected
+    == verdict(lines + ["TEMP 2 {cooked}", "STAGE 2 hot", "TEMP 2 60"], swap_in_second)
+}
+
 test "a new batch can't start out cooked" {
   expect verdict(serving, kitchen => { _ = kitchen.open("rice", 9) }) == allowed
   expect start_rule == verdict(serving, kitchen => {

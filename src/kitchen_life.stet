@@ -76,6 +76,45 @@ pub proof fn marked_food_is_never_released(states: [Kitchen], id: BatchId, at: I
   if later > at { marked_food_is_never_released(states, id, at, later - 1) }
 }
 
+// **Changed rules.** Take any rules, whether or not they were in force at the time. Once they would
+// reject a batch, they always would, and any batch that's made from it. While they're in force, it
+// doesn't go out.
+pub proof fn rejected_food_is_never_released(
+  states: [Kitchen],
+  id: BatchId,
+  rules: HoldingRules,
+  at: Int,
+  later: Int,
+) {
+  require is_life(states), 0 <= at <= later < states.size, states[at].is_rejected(id, rules)
+  decreases later
+
+  claim states[later].is_rejected(id, rules)
+  claim if later > at {
+    every child: BatchId {
+      if states[later - 1].batches.row(child) is none
+          and states[later].batches.row(child) is some(added)
+          and added.parents.has(id) {
+        states[later].is_rejected(child, rules)
+      }
+    }
+  }
+
+  claim if later > at
+      and states[later - 1].rules_in_force == rules
+      and states[later].batches.row(id)?.status is some(:released(_, _)) {
+    states[later - 1].batches.row(id)?.status is some(:released(_, _))
+  }
+
+  if later > at {
+    rejected_food_is_never_released(states, id, rules, at, later - 1)
+  }
+}
+
+spec fn Kitchen.is_rejected(self, id: BatchId, rules: HoldingRules) -> Bool {
+  @batches.row(id) is some(batch) and not batch.food.meets(rules)
+}
+
 // **Returning.** Once food is serving, its clocks never start again, however often it goes out and
 // comes back.
 pub proof fn serving_clocks_never_restart(states: [Kitchen], id: BatchId, at: Int, later: Int) {

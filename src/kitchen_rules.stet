@@ -138,6 +138,7 @@ fn is_fair_step(earlier: Batch?, later: Batch?, in_force: HoldingRules?, time: M
   rules = in_force else return false
   is_good(was, rules, time)
     and now.food.opened == was.food.opened
+    and now.food.keeps_worst_of(was.food)
     and (is_reading(was.food, now.food, rules, time) or is_move(was.food, now.food, rules, time))
 }
 
@@ -154,6 +155,18 @@ fn is_reading(was: Food, now: Food, rules: HoldingRules, time: Moment) -> Bool {
     and now.stage_began == (if has_lapsed { was.checked } else { was.stage_began })
     and now.hot_since == was.hot_since
     and now.coolings == was.coolings
+    and (now.stage is not :hot | :cold or remembers(now, was.stage, reading))
+}
+
+// Whether the food's worst reading for this stage is no better than `reading`.
+fn remembers(food: Food, stage: Stage, reading: Celsius) -> Bool {
+  match stage {
+    :cooking => food.worst.cooked is some(worst) and worst <= reading
+    :hot => food.worst.hot is some(worst) and worst <= reading
+    :cooling | :cold => food.worst.cold is some(worst) and worst >= reading
+    :reheating => food.worst.reheated is some(worst) and worst <= reading
+    :serving => true
+  }
 }
 
 fn is_move(was: Food, now: Food, rules: HoldingRules, time: Moment) -> Bool {
@@ -168,6 +181,7 @@ fn is_move(was: Food, now: Food, rules: HoldingRules, time: Moment) -> Bool {
     and was.is_on_target(rules)
     and was.has_fresh_reading(rules, time)
     and now.temperature == was.temperature
+    and (was.temperature is some(reading) and remembers(now, was.stage, reading))
     and now.checked == was.checked
     and now.stage_began == was.checked
     and keeps_hot_clock
@@ -187,6 +201,7 @@ fn is_fair_release(earlier: Batch?, later: Batch?, in_force: HoldingRules?, time
   rules = in_force else return false
   is_good(was, rules, time)
     and was.food.stage is :serving
+    and was.food.meets(rules)
     and now.food == was.food
     and deadline == was.food.deadline(rules)
 }
@@ -196,7 +211,10 @@ fn Kitchen.is_fair_return(self, before: Kitchen, id: BatchId, was: Batch?, later
   now = later else return true
   if now.status is not :usable { return true }
   rules = before.rules_in_force else return false
-  @now < left_with.at and is_good(now, rules, @now) and id >= before.first_timed
+  @now < left_with.at
+    and is_good(now, rules, @now)
+    and now.food.meets(rules)
+    and id >= before.first_timed
 }
 
 fn Kitchen.is_fair_start(self, before: Kitchen, id: BatchId, later: Batch?) -> Bool {
@@ -217,7 +235,9 @@ fn Kitchen.is_fair_start(self, before: Kitchen, id: BatchId, later: Batch?) -> B
       and match @batches.get(parent)?.status {
         some(:split(first, last)) =>
           first <= id <= last and now.food == was.food and now.dish == was.dish
-        some(:mixed(into)) => into == id and now.food.is_no_better_than(was.food, rules)
+        some(:mixed(into)) => into == id
+          and now.food.is_no_better_than(was.food, rules)
+          and now.food.keeps_worst_of(was.food)
         else => false
       }
   })

@@ -44,6 +44,7 @@ pub fn reason(why: Reason) -> Text {
   match why {
     :expired(limit) => expiry(limit)
     :untimed => "the server stopped while it was out, so its age isn't known"
+    :changed_rules => "it doesn't meet the changed rules"
     :by_cook(words) => "a cook said \"{words}\""
     :by_recall(recall) => recall_reason(recall)
     :recalled_from(shelter, recall, is_told, ran_out) => {
