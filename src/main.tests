@@ -836,3 +836,50 @@ test "corrected rules mark food that was held too warm, or cooled too often" {
     expect send("later", "SHOW 2").contains(": cold, 5C,")
   })
 }
+
+// ## Carriers on the road
+
+fn send_out_every_carrier() {
+  send_out_carriers()
+  send_all("cook", ["RELEASE 4 West"])
+}
+
+test "a restart with all of the food on the road waits for RESUME, and costs none of it" {
+  with_server(() => {
+    send_out_every_carrier()
+    cut_power(clock_moves: 0s)
+    for line in ["BOARD", "SHOW 2", "TRACE 1"] {
+      expect send("later", line).starts_with("  WARNING: these times may be too long")
+    }
+
+    for line in ["OPEN 20 rice", "RETURN 2 road closed"] {
+      expect send("later", line).starts_with("ERR resume:")
+    }
+
+    send_all("later", ["RESUME 30m", "OPEN 20 rice"])
+
+    // A few moments pass in a scene, and time left is rounded down.
+    expect send("later", "RETURN 2 road closed")
+      == "OK #2 bean stew, 40 portions: serving, 90C, 3h29m left (serving time)"
+  })
+}
+
+test "the wait goes on for the carriers once the last batch on hand is discarded" {
+  with_server(() => {
+    send_out_carriers()
+    cut_power(clock_moves: 0s)
+    send_all("later", ["DISCARD 4 burnt"])
+    expect send("later", "OPEN 20 rice").starts_with("ERR resume:")
+    send_all("later", ["RESUME 9h"])
+    expect send("later", "SHOW 2")
+      == "OK #2 bean stew, 40 portions: released to North school, and its serving time has run out"
+  })
+}
+
+test "there's no wait for carriers whose time has run out" {
+  with_server(() => {
+    send_out_carriers()
+    cut_power(clock_moves: 4h)
+    expect send("later", "OPEN 20 rice").starts_with("OK #5 ")
+  })
+}
