@@ -680,3 +680,69 @@ test "a carrier that comes back marked begins no wait" {
   expect cook.send("RETURN 2 road closed").starts_with("OK #2 bean stew, 40 portions: marked")
   cook.run(["OPEN 9 rice"])
 }
+
+// What happens next in a kitchen that delivers. A batch is counted back from the latest.
+type Recent = Int where 0 <= it <= 3
+
+type Delivery =
+  | cook_and_send
+  | cook_and_keep
+  | release(Recent)
+  | take_back(Recent)
+  | discard(Recent)
+  | recall(Recent)
+  | wait(minutes: u8)
+  | restart(minutes_off: u8)
+
+// One kitchen that's restarted on a true clock, and one that never stops. `stopped` is the first
+// stop since the last RESUME or OPEN.
+data Twins { restarted: Terminal, steady: Terminal, stopped: Moment? = none, batches: Int = 0 }
+
+// The cook types RESUME only when a step is refused for the lack of it.
+fn Twins.send(edit self, line: Str) {
+  var reply = @restarted.send(line)
+  if reply.starts_with("ERR resume:") {
+    stopped = @stopped.take() else panic("there's a wait only after a stop")
+    @restarted.run(["RESUME {(@restarted.wall - stopped) / 1m}m"])
+    reply = @restarted.send(line)
+  }
+
+  if line.starts_with("OPEN") { @stopped = none }
+  expect reply.lines().last() == @steady.send(line).lines().last()
+}
+
+fn Twins.wait(edit self, minutes: u8) {
+  @restarted.wait(Int(minutes) * 1m)
+  @steady.wait(Int(minutes) * 1m)
+}
+
+fn Twins.take_step(edit self, step: Delivery) {
+  match step {
+    :cook_and_send | :cook_and_keep => {
+      @batches += 1
+      @send("OPEN 9 rice")
+      @send("TEMP {@batches} 74")
+      @send("STAGE {@batches} serving")
+      if step is :cook_and_send { @send("RELEASE {@batches} north") }
+    }
+    :release(back) => @send("RELEASE {@batches - back} north")
+    :take_back(back) => @send("RETURN {@batches - back} road closed")
+    :discard(back) => @send("DISCARD {@batches - back} burnt")
+    :recall(back) => @send("RECALL {@batches - back} glass")
+    :wait(minutes) => @wait(minutes)
+    :restart(minutes_off) => {
+      @stopped = @stopped else @restarted.wall
+      @wait(minutes_off)
+      @restarted.restart()
+      @restarted.kitchen.adopt(samples.example_rules(), @restarted.start, @restarted.wall)
+    }
+  }
+}
+
+test "a kitchen whose restarts are honestly answered fares just like one that never stops" (
+  steps: List<Delivery>,
+) {
+  var twins = Twins { restarted: Terminal(), steady: Terminal() }
+  for step in steps { twins.take_step(step) }
+  for id in 1..=twins.batches { twins.send("RETURN {id} road closed") }
+}
