@@ -1,14 +1,7 @@
 # Notes
 
 ## Open questions for the owner
-- **Does a recalled carrier that comes back still need its call?** Taken as yes, by rules 11 and 12.
-  RETURN takes it back marked for discard. If its shelter hasn't been told, it also stays among the
-  board's calls until CALLED, even once it's thrown out.
-- **Should a start wait for RESUME when the only good food is out at shelters?** Taken as no, which
-  is how it was. But then no cook has said how long that food stood, and rule 9 won't let it go out
-  again. So a RETURN that brings it back usable begins the wait, and its OK comes after the warning.
-  Once a new batch has been opened, RESUME would age that too, so from then on the older carriers
-  come back marked for discard. Waiting at such a start would save them, but would hold up OPEN.
+None.
 
 ## Rules that must always hold
 1. Mixing food never extends the time left on any part of it.
@@ -29,6 +22,7 @@
 16. A returned batch's portions are counted once, and no longer as released.
 17. No food is released on the strength of a reading, or a number of coolings, that the rules now in
     force reject, within the limits that README.md gives.
+18. An honestly answered restart, with the same rules and a true clock, costs no good food.
 
 ## Other rules that a user would notice
 - The holding rules are one JSON file, in Celsius and minutes, with one set for every dish.
@@ -46,6 +40,8 @@
 - A recalled batch isn't on hand, so it doesn't count toward the 5,000 or keep a wait going. Its
   line shows no time left, and the note of its call is only in its history. Any step on it but
   RECALL, CALLED and RETURN gets "ERR gone".
+- A recalled carrier that comes back still needs its call. If its shelter hasn't been told, it stays
+  among the board's calls until CALLED, even once it's thrown out.
 - CALLED gets "ERR order" for any batch that isn't waiting for a call.
 - The calls on the board are in order of shelter, ignoring ASCII letter case, and then of number.
 - A marked batch refuses everything but DUMPED, including readings. Only a marked batch can be
@@ -85,6 +81,8 @@
   "ERR resume", even if nothing can be saved. BOARD, SHOW, HISTORY and TRACE begin with a warning,
   and so does the reply to a RECALL that leaves the wait going. Food that's "due for DISCARD"
   doesn't keep it going. At any other time, RESUME gets "ERR order".
+- A carrier keeps a wait going for as long as SHOW gives it time, which is by the rules that it left
+  with.
 - RESUME adds the cook's figure to the history of each usable batch, with `90m` shown as 1h30m. A
   figure needs its unit, and minutes that follow hours are under 60, so `9h5m` is taken, and `9`,
   `9h05` and `9h75m` aren't.

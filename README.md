@@ -77,8 +77,7 @@ The reply is still OK if it comes back marked for discard, which it does in four
 - Its time has run out, under the rules that it left with or those now in force.
 - It doesn't meet the rules now in force (see "Changing the rules").
 - It was recalled. If its shelter hasn't been told, the call stays on the board until CALLED.
-- Its age isn't known, as the server stopped while it was out, and a batch was then opened with no
-  RESUME (see "After a start").
+- Its age isn't known, which can only be so if an earlier build released it (see "After a start").
 
 ## Recalling food
 
@@ -103,18 +102,15 @@ at a time. NOTES.md says when that can happen.
 
 ## After a start
 
-The machine's clock may have stood still while it was off, and the server can't tell. So whenever it
-starts with a usable batch on hand, it waits for a cook to type RESUME. Until then, or until no
-batch is usable, only DISCARD, DUMPED, RECALL, CALLED and reports work, and the clocks keep running.
+The machine's clock may have stood still while it was off, and the server can't tell. So it waits
+for a cook to type RESUME whenever it starts with good food: a usable batch on hand, or a carrier
+that's out, isn't recalled and has time left. Until then, or until there's no such food, only
+DISCARD, DUMPED, RECALL, CALLED and reports work, and the clocks keep running.
 
     RELEASE 4 North school
     ERR resume: type RESUME and how long ago the server stopped, as in RESUME 9h05m
     RESUME 9h
     OK 9h00m counted since the server stopped, 1 batch marked
-
-If there was no wait, or it ended without RESUME, nobody has said how long the carriers that are out
-have stood. So a RETURN that brings one back usable begins the wait. **Take such carriers back
-before you open a new batch,** since after that they come back marked.
 
 If the server has stopped more than once since the last RESUME or OPEN, count from the first of
 those stops. The food ages by the larger of the cook's figure and what the server has counted
@@ -124,8 +120,11 @@ marked. RESUME can't be taken back, and has these limits:
 - The cook's word is trusted. Too short a figure can let food out late, and too long a one marks
   good food.
 - The figure is counted from the last save, which is normally within 10 seconds of the stop. Time in
-  which nothing could be saved may go uncounted. For a carrier that a build without RETURN released,
-  so may time in which nothing on hand was usable, and a stop that that build didn't ask about.
+  which nothing could be saved may go uncounted.
+- Earlier builds didn't wait for carriers. One that was out during such a stop comes back marked if
+  a batch has been opened since, as its age isn't known. A carrier that a build without RETURN
+  released may hold no wait until it's taken back, so take it back before you open a batch. Its count
+  may also miss time in which nothing on hand was usable, and a stop that that build didn't ask about.
 - Set a wrong clock before RESUME, since a later jump forward counts again. If the clock is behind
   the time at which the server stopped, set it before you start the server, since the whole of a
   jump forward counts.

@@ -31,7 +31,9 @@ pub fn run(
   spec by_clock = max((old kitchen).time_at(wall), reached)
   claim if command is :resume(ago) and (old kitchen).untold_stop(start) is some(stopped) {
     kitchen.now == max(by_clock, stopped + ago * 1m)
-      or (kitchen.now == by_clock and every id: BatchId { not kitchen.has_usable(id) })
+      or (kitchen.now == by_clock
+        and not kitchen.has_good_carrier(by_clock)
+        and every id: BatchId { not kitchen.has_usable(id) })
   } else {
     kitchen.now == by_clock
   }
@@ -74,8 +76,9 @@ fn apply(edit kitchen: Kitchen, command: Command) -> Text {
 
   claim kitchen.last_start == (old kitchen).last_start
   spec was_waiting = (old kitchen).stopped is not none
-    and any id: BatchId { (old kitchen).has_usable(id) }
-  claim if was_waiting and command is :take_back(_, _) { fails }
+    and ((old kitchen).has_good_carrier((old kitchen).now)
+      or any id: BatchId { (old kitchen).has_usable(id) })
+  claim if was_waiting and command is :open(_, _) | :take_back(_, _) { fails }
   claim if not was_waiting and command is :resume(_) { fails }
   claim if command is :resume(ago) and was_waiting and (old kitchen).stopped is some(stopped) {
     succeeds
@@ -85,7 +88,9 @@ fn apply(edit kitchen: Kitchen, command: Command) -> Text {
     kitchen.now == (old kitchen).now and (fails or kitchen.keeps_stop(old kitchen))
   }
 
-  check_turn(command, is_waiting: kitchen.stopped is not none and kitchen.has_running_clocks())
+  is_waiting = kitchen.stopped is not none
+    and (kitchen.has_running_clocks() or kitchen.has_good_carrier(kitchen.now))
+  check_turn(command, is_waiting)
   match command {
     :open(dish, portions) => {
       id = kitchen.open(dish, portions)

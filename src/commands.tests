@@ -639,45 +639,37 @@ fn restart_with_carriers_out() -> Terminal {
     cook.run(["DISCARD 4 cold"])
   }
 
-  expect cook.send("RESUME 1h").starts_with("ERR order:")
   cook
 }
 
-test "a carrier that was out during a stop begins a wait, if no cook has accounted for that" {
+test "carriers that are out hold a wait, and come back usable after it" {
   var cook = restart_with_carriers_out()
-  reply = cook.send("RETURN 2 road closed")
-  expect reply == cook.send("SHOW 2")
-  expect outline(reply)
-    == "WARNING OK #2 bean stew, 40 portions: serving, 90C, 4h00m left (serving time)"
-  for line in ["RELEASE 2 West", "RETURN 3 road closed", "OPEN 9 rice"] {
+  for line in ["RETURN 2 road closed", "OPEN 20 rice"] {
     expect cook.send(line).starts_with("ERR resume:")
   }
 
-  cook.run(["RESUME 1h"])
-  for line in ["RELEASE 2 West", "RETURN 3 road closed"] {
-    expect cook.send(line).ends_with(", 3h00m left (serving time)")
-  }
-}
-
-test "once a batch is opened after such a stop, the older carriers come back marked" {
-  var cook = restart_with_carriers_out()
-  cook.run(["OPEN 9 rice", "TEMP 5 90", "STAGE 5 serving", "RELEASE 5 West"])
-  expect cook.send("RETURN 5 road closed").starts_with("OK #5 rice, 9 portions: serving,")
-
-  // A later RESUME is about a later stop.
-  cook.restart()
-  cook.run(["RESUME 0m"])
+  cook.run(["RESUME 30m", "OPEN 20 rice"])
   expect cook.send("RETURN 2 road closed")
-    == "OK #2 bean stew, 40 portions: marked for DISCARD,"
-      + " as the server stopped while it was out, so its age isn't known"
-  cook.wait(4h)
-  expect cook.send("RETURN 3 road closed").ends_with("as its serving time ran out")
+    == "OK #2 bean stew, 40 portions: serving, 90C, 3h30m left (serving time)"
 }
 
-test "a carrier that comes back marked begins no wait" {
+test "the wait ends once every carrier is recalled or out of time" {
   var cook = restart_with_carriers_out()
-  if each(true, false) { cook.wait(4h) } else { cook.run(["RECALL 2 glass"]) }
+  cook.wait(4h - 1ms)
+  expect outline(cook.send("RECALL 3 glass")) == "WARNING #3 NOTE OK 0 batches marked, 1 to call"
+  if each(true, false) { cook.wait(1ms) } else { cook.run(["RECALL 1 glass"]) }
+  expect cook.send("RESUME 1h").starts_with("ERR order:")
   expect cook.send("RETURN 2 road closed").starts_with("OK #2 bean stew, 40 portions: marked")
+  cook.run(["OPEN 9 rice"])
+}
+
+test "a carrier holds the wait for as long as SHOW gives it time, whatever the rules are now" {
+  var cook = restart_with_carriers_out()
+  cook.adopt_serving_time(each(60, 480))
+  cook.wait(3h)
+  expect outline(cook.send("SHOW 2"))
+    == "WARNING OK #2 bean stew, 40 portions: released to North school, 1h00m left (serving time)"
+  cook.wait(1h)
   cook.run(["OPEN 9 rice"])
 }
 

@@ -37,7 +37,7 @@ pub type Kitchen {
   wall: Moment = Moment.epoch(),  // What the machine's clock said at `now`.
   pub readonly last_start: StartId = StartId(0),
   // What `now` was at the last save before a stop that no cook has accounted for. The kitchen waits
-  // for RESUME while it has both this and a usable batch.
+  // for RESUME while it has this, and a usable batch or a carrier with time left.
   pub readonly stopped: Moment? = none,
   // Batches with lower numbers are from before a stop that can no longer be accounted for.
   pub readonly first_timed: BatchId = BatchId(1),
@@ -161,6 +161,20 @@ pub fn Kitchen.has_running_clocks(self) -> Bool {
 // Whether a batch that went out might still come back with time left.
 pub fn Kitchen.has_clocks_out(self) -> Bool { @now < @out_until }
 
+// Whether a carrier that's out, and isn't recalled, has time left.
+pub fn Kitchen.has_good_carrier(self, now: Moment) -> Bool {
+  claim result == (now < @out_until and any id: BatchId { @is_good_carrier(id, now) })
+
+  // Released batches have no limit, so they're read only if one might do, and the latest first.
+  now < @out_until and @batches.all_with_key(it => it.is_on_hand, false).reversed().any(row => {
+    row.value().status is :released(_, deadline) and now < deadline.at
+  })
+}
+
+pub spec fn Kitchen.is_good_carrier(self, id: BatchId, now: Moment) -> Bool {
+  @batches.row(id)?.status is some(:released(_, deadline)) and now < deadline.at
+}
+
 // What ran out of time under the old rules is marked first, so that looser ones can't revive it.
 pub fn Kitchen.adopt(edit self, rules: HoldingRules, start: StartId, wall: Moment) {
   claim @follows(old self) and @rules_in_force == rules
@@ -216,8 +230,8 @@ fn Kitchen.mark_rejected(edit self, rules: HoldingRules) {
 // ## Waiting for RESUME
 //
 // A clock that stood still while the power was off looks just like a quick restart. So after each
-// start, only a cook can say how old the food is. With no usable batch there's no wait, but the
-// stop is kept, so that one begins if a batch comes back usable.
+// start, only a cook can say how old the food is. With no good food there's no wait. The stop is
+// kept even so, since `out_until` misses the carriers that a build without RETURN released.
 
 pub fn Kitchen.next_start(self) -> StartId { StartId(Int(@last_start) + 1) }
 
@@ -228,9 +242,10 @@ pub fn Kitchen.untold_stop(self, start: StartId) -> Moment? {
 
 // `now` may be later than the time at which the kitchen was saved.
 pub fn Kitchen.is_waiting(self, start: StartId, now: Moment) -> Bool {
-  @untold_stop(start) is not none and @on_hand().any(item => {
-    item.batch.status is :usable and now < item.batch.food.deadline(@holding_rules()).at
-  })
+  @untold_stop(start) is not none
+    and (@has_good_carrier(now) or @on_hand().any(item => {
+      item.batch.status is :usable and now < item.batch.food.deadline(@holding_rules()).at
+    }))
 }
 
 pub data Resumed { counted: Duration, marked: Int }

@@ -1,6 +1,6 @@
 // These tests break each rule in `Kitchen.rules` on purpose, which the commands never do. They name
 // the rule, so that one can't stand in for another that has stopped working.
-import ./samples { Terminal }
+import ./samples { outline, Terminal }
 
 const first = BatchId(1)
 const serving: List<Str> = ["OPEN 9 rice", "TEMP 1 90", "STAGE 1 serving"]
@@ -71,7 +71,7 @@ test "food can't come back usable once its time has run out, under its old rules
 test "food can't come back usable after a stop that can no longer be accounted for" {
   var cook = Terminal()
   cook.run(serving + ["RELEASE 1 north"])
-  cook.restart()
+  upgrade(edit cook)
   cook.run(["OPEN 9 rice"])
   expect verdict_for(cook, kitchen => kitchen.take_back(first, "road closed")) == allowed
   expect return_rule == verdict_for(cook, kitchen => {
@@ -324,4 +324,51 @@ test "food can't move on or go out after a start, whether or not that has been s
     if step == "record" { kitchen.record(first, 80) }
     if step == "split" { _ = kitchen.split(first, [4, 5]) }
   })
+}
+
+// ## Carriers that a build without RETURN released
+
+// That build didn't save `out_until`, so its carriers hold no wait.
+fn upgrade(edit cook: Terminal) {
+  cook.kitchen.out_until = Moment.epoch()
+  cook.restart()
+}
+
+fn upgrade_with_carriers_out() -> Terminal {
+  var cook = Terminal()
+  cook.run(samples.three_carriers + ["RELEASE 4 West"])
+  upgrade(edit cook)
+  expect cook.send("RESUME 1h").starts_with("ERR order:")
+  cook
+}
+
+test "such a carrier begins a wait when it comes back, if no cook has accounted for the stop" {
+  var cook = upgrade_with_carriers_out()
+  reply = cook.send("RETURN 2 road closed")
+  expect reply == cook.send("SHOW 2")
+  expect outline(reply)
+    == "WARNING OK #2 bean stew, 40 portions: serving, 90C, 4h00m left (serving time)"
+  for line in ["RELEASE 2 West", "RETURN 3 road closed", "OPEN 9 rice"] {
+    expect cook.send(line).starts_with("ERR resume:")
+  }
+
+  cook.run(["RESUME 1h"])
+  for line in ["RELEASE 2 West", "RETURN 3 road closed"] {
+    expect cook.send(line).ends_with(", 3h00m left (serving time)")
+  }
+}
+
+test "once a batch is opened after such a stop, the older carriers come back marked" {
+  var cook = upgrade_with_carriers_out()
+  cook.run(["OPEN 9 rice", "TEMP 5 90", "STAGE 5 serving", "RELEASE 5 West"])
+  expect cook.send("RETURN 5 road closed").starts_with("OK #5 rice, 9 portions: serving,")
+
+  // A later RESUME is about a later stop.
+  cook.restart()
+  cook.run(["RESUME 0m"])
+  expect cook.send("RETURN 2 road closed")
+    == "OK #2 bean stew, 40 portions: marked for DISCARD,"
+      + " as the server stopped while it was out, so its age isn't known"
+  cook.wait(4h)
+  expect cook.send("RETURN 3 road closed").ends_with("as its serving time ran out")
 }

@@ -725,10 +725,11 @@ test "a carrier ages through a stop, though nothing was on hand and the clock fa
     expect send("cook", "RELEASE 1 north").starts_with("OK")
     wait(2h + 30s)
     cut_power(clock_moves)
-    expect send("later", "RETURN 1 road closed").starts_with("  WARNING: these times may be too")
+    expect send("later", "RETURN 1 road closed").starts_with("ERR resume:")
     cut_power(clock_moves: 0s)
-    expect send("last", "RELEASE 1 West").starts_with("ERR resume:")
+    expect send("last", "RETURN 1 road closed").starts_with("ERR resume:")
     expect send("last", "RESUME {figure}").starts_with("OK")
+    expect send("last", "RETURN 1 road closed").starts_with("OK")
     expect send("last", "RELEASE 1 West").ends_with(release)
   })
 }

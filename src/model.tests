@@ -32,8 +32,7 @@ data Pot {
   shelter: Text = "",
   needs_call: Bool = false,
   ends_as_released: Int = 0,  // Under the rules that it last left with.
-  has_missed_stop: Bool = false,
-  notes: List<Note> = [],  // It has its own copy of its parents'.
+  notes: List<Note> = [],     // It has its own copy of its parents'.
 }
 
 // A pot's number is its position plus one. Each step returns whether it's allowed.
@@ -116,10 +115,7 @@ fn next_stages(stage: Str) -> List<Text> {
 }
 
 fn Model.open(edit self, portions: Int) {
-  if @counted_since_stop.take() is not none {
-    for edit pot in @pots { pot.has_missed_stop = true }
-  }
-
+  @counted_since_stop = none
   helping = Helping { opened: @now, began: @now, checked: @now }
   @add(Pot { portions, stage: "cooking", helpings: [helping] }, "opened as {portions} portion")
 }
@@ -231,8 +227,6 @@ fn Model.take_back(edit self, at: Int) -> Bool {
     "its"
   } else if @rejects(pot) {
     "it doesn't meet the changed rules"
-  } else if pot.has_missed_stop {
-    "the server stopped"
   } else {
     return true
   }
@@ -263,7 +257,10 @@ fn Model.adopt(edit self, rules: HoldingRules) {
 }
 
 fn Model.is_waiting(self) -> Bool {
-  @counted_since_stop is not none and @pots.any(pot => pot.fate is :usable)
+  @counted_since_stop is not none
+    and @pots.any(
+      pot => pot.fate is :usable or (pot.fate is :released and pot.ends_as_released > @now)
+    )
 }
 
 // The model's clock stays as it is, and what it didn't count comes off each helping's times.
