@@ -884,3 +884,30 @@ test "there's no wait for carriers whose time has run out" {
     expect send("later", "OPEN 20 rice").starts_with("OK #5 ")
   })
 }
+
+// ## A machine that forgets the date
+
+test "a machine that starts in the 1970s each day can always open usable food" {
+  set_time_limit(120s)
+  is_dumped = each(true, false)
+  with_server(() => {
+    for day in 1..=400 {
+      cook = "cook-{day}"
+      cut_power(clock_moves: -55 * 365 * 24h)
+      move_clock(55 * 365 * 24h + 24h)
+      expect send(cook, "OPEN 5 soup")
+        == "OK #{day} soup, 5 portions: cooking, 4h00m left (cooking time)"
+      if day == 400 { break }
+      if is_dumped { send_all(cook, ["DISCARD {day} cold", "DUMPED {day}"]) }
+    }
+
+    if not is_dumped {
+      expect send("last", "SHOW 399").contains("marked for DISCARD")
+    }
+
+    wait(3h + 59m)
+    expect send("last", "SHOW 400").contains(": cooking,")
+    wait(1m)
+    expect send("last", "SHOW 400").ends_with("marked for DISCARD, as its cooking time ran out")
+  })
+}
