@@ -738,3 +738,19 @@ test "a kitchen whose restarts are honestly answered fares just like one that ne
   for step in steps { twins.take_step(step) }
   for id in 1..=twins.batches { twins.send("RETURN {id} road closed") }
 }
+
+// The machine's clock is set to each of these dates in turn, which may be any that it can show.
+type Dates = List<Moment> where it.size <= 40
+
+test "however the clock jumps, old food is marked by a jump forward, and new food gets its time" (
+  dates: Dates,
+) {
+  var cook = Terminal()
+  cook.run(["OPEN 5 soup"])
+  for at, date in dates {
+    has_run_out = date - cook.wall >= 4h
+    cook.wall = date
+    expect cook.send("OPEN 5 soup").ends_with("cooking, 4h00m left (cooking time)")
+    expect cook.send("SHOW {at + 1}").contains("marked for DISCARD") == has_run_out
+  }
+}

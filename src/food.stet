@@ -57,6 +57,12 @@ pub fn Food.new(now: Moment) -> Food {
   claim result.stage is :cooking and result.temperature is none
   claim result.opened == now and result.stage_began == now and result.checked == now
 
+  // It gets its full time, however far the kitchen's has run.
+  claim every rules: HoldingRules {
+    result.deadline(rules).at - now
+      == min(rules.cooking.within_minutes, rules.shelf_life_minutes) * 1m
+  }
+
   Food { opened: now, stage_began: now, checked: now }
 }
 

@@ -51,3 +51,15 @@ test "the kitchen's time is the time that has passed, and any jumps forward" (
     expect due - margin <= stopwatch.advance(wall - lag * 1ms, steady) <= due + margin
   }
 }
+
+test "time runs on as usual after any number of jumps" (jumps: u8) {
+  steady = Clock.monotonic()
+  var stopwatch = stopwatch_at(steady)
+  for _ in 0..Int(jumps) {
+    _ = stopwatch.advance(start + 10_000 * 365 * 24h, steady)
+    _ = stopwatch.advance(start, steady)
+  }
+
+  before = stopwatch.now
+  expect stopwatch.advance(start + 1m, steady + 1m) - before == 1m
+}
