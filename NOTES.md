@@ -77,6 +77,7 @@ None.
   hot food.
 - Putting right a clock that started behind the last save counts as a jump forward too, even before
   RESUME. So if a machine starts in 1970 and its clock is then set, all of its food is marked.
+  A batch that's opened afterward gets its full time, however many jumps there have been.
 - While the server waits for RESUME, OPEN, TEMP, STAGE, SPLIT, MIX, RELEASE and RETURN get
   "ERR resume", even if nothing can be saved. BOARD, SHOW, HISTORY and TRACE begin with a warning,
   and so does the reply to a RECALL that leaves the wait going. Food that's "due for DISCARD"

@@ -3,6 +3,7 @@
 import server/store
 import ./food { Deadline, Food, Limit, Stage }
 import ./holding { HoldingRules }
+import ./instant { Instant }
 import ./refusal { Refusal }
 import ./units { BatchId, Celsius, Label, Portions }
 
@@ -38,7 +39,7 @@ pub type Batch {
 
 pub Batch is store.Row
 
-pub fn Batch.open(dish: Label, portions: Portions, now: Moment) -> Batch {
+pub fn Batch.open(dish: Label, portions: Portions, now: Instant) -> Batch {
   Batch { dish, portions, food: Food(now) }
 }
 
@@ -51,19 +52,19 @@ pub fn Batch.is_on_hand(self) -> Bool {
 
 pub fn Batch.has_gone_out(self) -> Bool { @status is :released(_, _) | :recalled(_, _, _) }
 
-fn Batch.check_usable(self, rules: HoldingRules, now: Moment) {
+fn Batch.check_usable(self, rules: HoldingRules, now: Instant) {
   if @status is not :usable { fail Refusal.unusable(@status) }
   if @after_expiry(rules, now) is some(expired) { fail Refusal.unusable(expired.status) }
 }
 
 // ## Cooking
 
-pub fn Batch.after_reading(self, temperature: Celsius, rules: HoldingRules, now: Moment) -> Batch {
+pub fn Batch.after_reading(self, temperature: Celsius, rules: HoldingRules, now: Instant) -> Batch {
   @check_usable(rules, now)
   Batch { ..self, food: @food.after_reading(temperature, rules, now) }
 }
 
-pub fn Batch.after_move(self, to: Stage, rules: HoldingRules, now: Moment) -> Batch {
+pub fn Batch.after_move(self, to: Stage, rules: HoldingRules, now: Instant) -> Batch {
   // A move can't restart the clock of food whose time has run out.
   claim if succeeds { @status is :usable and now < @food.deadline(rules).at }
 
@@ -83,7 +84,7 @@ pub fn Batch.split(
   sizes: [Portions],
   first: BatchId,
   rules: HoldingRules,
-  now: Moment,
+  now: Instant,
 ) -> (Batch, List<Batch>) {
   claim succeeds
     == (@status is :usable and now < @food.deadline(rules).at and sizes.sum() == @portions)
@@ -139,7 +140,7 @@ pub spec fn is_in_order(items: [Numbered]) -> Bool {
 }
 
 // Returns the mixture. Follow this with `after_mixing` on each of the parts.
-pub fn mix(parts: [Numbered], dish: Label, rules: HoldingRules, now: Moment) -> Batch {
+pub fn mix(parts: [Numbered], dish: Label, rules: HoldingRules, now: Instant) -> Batch {
   require not parts.is_empty()
 
   // **Mixing.** A mixture runs out of time no later than any of its parts would have.
@@ -188,7 +189,7 @@ pub fn mix(parts: [Numbered], dish: Label, rules: HoldingRules, now: Moment) -> 
   Batch { dish, portions, food: mixture, parents: parts.map(part => part.id) }
 }
 
-fn Batch.check_can_mix(self, rules: HoldingRules, now: Moment) {
+fn Batch.check_can_mix(self, rules: HoldingRules, now: Instant) {
   @check_usable(rules, now)
   @food.check_can_mix(rules, now)
 }
@@ -200,7 +201,7 @@ pub fn Batch.after_mixing(self, into: BatchId) -> Batch {
 
 // ## Releasing
 
-pub fn Batch.after_release(self, shelter: Label, rules: HoldingRules, now: Moment) -> Batch {
+pub fn Batch.after_release(self, shelter: Label, rules: HoldingRules, now: Instant) -> Batch {
   // **Release.** Food goes out exactly when it's unmarked, is being served, has time left and meets
   // the rules.
   claim succeeds
@@ -226,7 +227,7 @@ pub fn Batch.after_return(
   left_with: Deadline,
   is_timed: Bool,
   rules: HoldingRules,
-  now: Moment,
+  now: Instant,
 ) -> Batch {
   deadline = food.earlier(left_with, @food.deadline(rules))
   ran_out: Limit? = if now >= deadline.at { deadline.limit } else { none }
@@ -245,7 +246,7 @@ pub fn Batch.after_return(
 // ## Discarding
 
 // Returns none unless the batch has run out of time and hasn't been marked yet.
-pub fn Batch.after_expiry(self, rules: HoldingRules, now: Moment) -> Batch? {
+pub fn Batch.after_expiry(self, rules: HoldingRules, now: Instant) -> Batch? {
   deadline = @food.deadline(rules)
   if @status is not :usable or now < deadline.at { return none }
   Batch { ..self, status: :marked(:expired(deadline.limit)) }

@@ -2,6 +2,7 @@
 import ./batch { Batch, Numbered }
 import ./food { Food }
 import ./holding { HoldingRules }
+import ./instant { Instant }
 import ./units { Minutes }
 import ./wording
 
@@ -15,12 +16,12 @@ pub table Advice | heading: Str {
 }
 
 // This is for a batch that's on hand.
-pub fn advise(batch: Batch, rules: HoldingRules, now: Moment) -> Advice {
+pub fn advise(batch: Batch, rules: HoldingRules, now: Instant) -> Advice {
   spec is_good = batch.status is :usable and now < batch.food.deadline(rules).at
   spec is_ready = batch.food.stage is :hot | :cold | :serving
   spec is_on_target = batch.food.is_on_target(rules)
   spec is_overdue = is_check_overdue(batch.food, rules, now)
-  spec has_time = now + rules.fresh_reading_minutes * 1m < batch.food.deadline(rules).at
+  spec has_time = now.plus(rules.fresh_reading_minutes * 1m) < batch.food.deadline(rules).at
 
   // A batch that gets none of these is to be checked.
   claim (result is :discard) == not is_good
@@ -31,10 +32,10 @@ pub fn advise(batch: Batch, rules: HoldingRules, now: Moment) -> Advice {
     == (is_good and not is_ready and not is_on_target and not is_overdue and has_time)
 
   food = batch.food
-  time_left = food.deadline(rules).at - now
-  if batch.status is not :usable or time_left <= 0s { return :discard }
+  ends = food.deadline(rules).at
+  if batch.status is not :usable or now >= ends { return :discard }
 
-  is_due = check_interval(food, rules) is some(minutes) and now - food.checked >= minutes * 1m
+  is_due = check_interval(food, rules) is some(minutes) and now >= food.checked.plus(minutes * 1m)
   match food.stage {
     // Held food that an earlier build saved can be off target after the rules have been tightened.
     :hot | :cold | :serving => if is_due or not food.is_on_target(rules) { :check } else { :serve }
@@ -44,19 +45,19 @@ pub fn advise(batch: Batch, rules: HoldingRules, now: Moment) -> Advice {
       }
 
       // Without a last reading before its deadline, good food would be lost.
-      if is_due or time_left <= rules.fresh_reading_minutes * 1m { :check } else { :wait }
+      if is_due or ends <= now.plus(rules.fresh_reading_minutes * 1m) { :check } else { :wait }
     }
   }
 }
 
 // The checks as the kitchen's rules state them, for claims.
-spec fn is_check_overdue(food: Food, rules: HoldingRules, now: Moment) -> Bool {
+spec fn is_check_overdue(food: Food, rules: HoldingRules, now: Instant) -> Bool {
   match food.stage {
-    :cooking => now >= food.checked + rules.cooking.check_every_minutes * 1m
-    :hot => now >= food.checked + rules.hot.check_every_minutes * 1m
-    :cooling => now >= food.checked + rules.cooling.check_every_minutes * 1m
-    :cold => now >= food.checked + rules.cold.check_every_minutes * 1m
-    :reheating => now >= food.checked + rules.reheating.check_every_minutes * 1m
+    :cooking => now >= food.checked.plus(rules.cooking.check_every_minutes * 1m)
+    :hot => now >= food.checked.plus(rules.hot.check_every_minutes * 1m)
+    :cooling => now >= food.checked.plus(rules.cooling.check_every_minutes * 1m)
+    :cold => now >= food.checked.plus(rules.cold.check_every_minutes * 1m)
+    :reheating => now >= food.checked.plus(rules.reheating.check_every_minutes * 1m)
     :serving => false
   }
 }
@@ -77,7 +78,7 @@ pub fn section(
   on_hand: [Numbered],
   advice: Advice,
   rules: HoldingRules,
-  now: Moment,
+  now: Instant,
 ) -> List<Numbered> {
   claim every item in result {
     advise(item.batch, rules, now) == advice and on_hand.has(item)
@@ -134,7 +135,7 @@ fn shelter_key(batch: Batch) -> Text {
   shelter.lower_ascii()
 }
 
-pub fn report(on_hand: [Numbered], to_call: [Numbered], rules: HoldingRules, now: Moment) -> Text {
+pub fn report(on_hand: [Numbered], to_call: [Numbered], rules: HoldingRules, now: Instant) -> Text {
   var reply = ""
   add_section(edit reply, "CALL the shelter, and then type CALLED", calls(to_call), rules, now)
   for advice in Advice.all {
@@ -152,7 +153,7 @@ fn add_section(
   heading: Str,
   items: [Numbered],
   rules: HoldingRules,
-  now: Moment,
+  now: Instant,
 ) {
   if not items.is_empty() { reply.add("{heading}\n") }
   for item in items {

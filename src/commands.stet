@@ -1,4 +1,5 @@
 // Carries out the commands that change the kitchen.
+import ./instant { Instant }
 import ./kitchen { Kitchen, StartId }
 import ./protocol { Command }
 import ./queries
@@ -13,7 +14,7 @@ pub fn run(
   command: Command,
   start: StartId,
   wall: Moment,
-  reached: Moment,
+  reached: Instant,
 ) -> Text {
   claim kitchen.follows(old kitchen)
 
@@ -30,7 +31,7 @@ pub fn run(
   // The rules above go by the kitchen's own time and holding rules, so those have to be right too.
   spec by_clock = max((old kitchen).time_at(wall), reached)
   claim if command is :resume(ago) and (old kitchen).untold_stop(start) is some(stopped) {
-    kitchen.now == max(by_clock, stopped + ago * 1m)
+    kitchen.now == max(by_clock, stopped.plus(ago * 1m))
       or (kitchen.now == by_clock
         and not kitchen.has_good_carrier(by_clock)
         and every id: BatchId { not kitchen.has_usable(id) })
@@ -82,7 +83,7 @@ fn apply(edit kitchen: Kitchen, command: Command) -> Text {
   claim if not was_waiting and command is :resume(_) { fails }
   claim if command is :resume(ago) and was_waiting and (old kitchen).stopped is some(stopped) {
     succeeds
-      and kitchen.now == max((old kitchen).now, stopped + ago * 1m)
+      and kitchen.now == max((old kitchen).now, stopped.plus(ago * 1m))
       and kitchen.first_timed == (old kitchen).first_timed
   } else {
     kitchen.now == (old kitchen).now and (fails or kitchen.keeps_stop(old kitchen))

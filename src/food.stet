@@ -4,6 +4,7 @@
 // the kitchen's rules.
 import server/store
 import ./holding { HoldingRules }
+import ./instant { Instant }
 import ./refusal { Refusal }
 import ./units { Celsius }
 
@@ -28,7 +29,7 @@ pub table Limit | title: Str {
   serving       | "serving time"
 }
 
-pub data Deadline { at: Moment, limit: Limit }
+pub data Deadline { at: Instant, limit: Limit }
 
 // The worst readings on which any of the food left a stage, or stayed hot or cold. They're kept so
 // that changed rules can judge them again. Food that an earlier build saved starts with none.
@@ -41,11 +42,11 @@ pub data WorstReadings {
 
 pub type Food {
   pub readonly stage: Stage = :cooking,
-  pub readonly opened: Moment,
-  pub readonly stage_began: Moment,
+  pub readonly opened: Instant,
+  pub readonly stage_began: Instant,
   // The hot holding time goes on running while food is served, so losing heat never buys time.
-  pub readonly hot_since: Moment? = none,
-  pub readonly checked: Moment,  // When the latest reading was taken, or else `opened`.
+  pub readonly hot_since: Instant? = none,
+  pub readonly checked: Instant,  // When the latest reading was taken, or else `opened`.
   pub readonly temperature: Celsius? = none,
   pub readonly coolings: u8 = 0,
   pub readonly worst: WorstReadings = WorstReadings {},
@@ -53,13 +54,13 @@ pub type Food {
 
 pub Food is store.Row
 
-pub fn Food.new(now: Moment) -> Food {
+pub fn Food.new(now: Instant) -> Food {
   claim result.stage is :cooking and result.temperature is none
   claim result.opened == now and result.stage_began == now and result.checked == now
 
   // It gets its full time, however far the kitchen's has run.
   claim every rules: HoldingRules {
-    result.deadline(rules).at - now
+    result.deadline(rules).at.since(now)
       == min(rules.cooking.within_minutes, rules.shelf_life_minutes) * 1m
   }
 
@@ -71,7 +72,7 @@ pub fn Food.new(now: Moment) -> Food {
 // The first limit that the food will reach. From that moment on it has to be discarded.
 pub fn Food.deadline(self, rules: HoldingRules) -> Deadline {
   // Food has time left exactly while it's within every limit that applies to it.
-  claim every now: Moment { (now < result.at) == @is_within_limits(rules, now) }
+  claim every now: Instant { (now < result.at) == @is_within_limits(rules, now) }
 
   var first = after(@opened, rules.shelf_life_minutes, :shelf_life)
   if @hot_since is some(since) {
@@ -82,20 +83,20 @@ pub fn Food.deadline(self, rules: HoldingRules) -> Deadline {
 }
 
 // The time limits as the kitchen's rules state them, for claims.
-spec fn Food.is_within_limits(self, rules: HoldingRules, now: Moment) -> Bool {
+spec fn Food.is_within_limits(self, rules: HoldingRules, now: Instant) -> Bool {
   is_within_stage = match @stage {
-    :cooking => now < @stage_began + rules.cooking.within_minutes * 1m
-    :cooling => now < @stage_began + rules.cooling.within_minutes * 1m
-      and (now < @stage_began + rules.cooling.first_minutes * 1m
+    :cooking => now < @stage_began.plus(rules.cooking.within_minutes * 1m)
+    :cooling => now < @stage_began.plus(rules.cooling.within_minutes * 1m)
+      and (now < @stage_began.plus(rules.cooling.first_minutes * 1m)
         or (@temperature is some(reading) and reading <= rules.cooling.first_celsius))
-    :reheating => now < @stage_began + rules.reheating.within_minutes * 1m
-    :serving => now < @stage_began + rules.serving.max_minutes * 1m
+    :reheating => now < @stage_began.plus(rules.reheating.within_minutes * 1m)
+    :serving => now < @stage_began.plus(rules.serving.max_minutes * 1m)
     :hot | :cold => true
   }
 
   is_within_stage
-    and now < @opened + rules.shelf_life_minutes * 1m
-    and if @hot_since is some(since) { now < since + rules.hot.max_minutes * 1m } else { true }
+    and now < @opened.plus(rules.shelf_life_minutes * 1m)
+    and if @hot_since is some(since) { now < since.plus(rules.hot.max_minutes * 1m) } else { true }
 }
 
 fn Food.stage_deadline(self, rules: HoldingRules) -> Deadline? {
@@ -109,8 +110,8 @@ fn Food.stage_deadline(self, rules: HoldingRules) -> Deadline? {
   }
 }
 
-fn after(start: Moment, minutes: units.Minutes, limit: Limit) -> Deadline {
-  Deadline { at: start + minutes * 1m, limit }
+fn after(start: Instant, minutes: units.Minutes, limit: Limit) -> Deadline {
+  Deadline { at: start.plus(minutes * 1m), limit }
 }
 
 pub fn earlier(a: Deadline, b: Deadline) -> Deadline {
@@ -159,10 +160,11 @@ pub fn Food.is_on_target(self, rules: HoldingRules) -> Bool {
   wanted.is_met_by(@temperature)
 }
 
-pub fn Food.has_fresh_reading(self, rules: HoldingRules, now: Moment) -> Bool {
-  claim result == (@temperature is not none and now <= @checked + rules.fresh_reading_minutes * 1m)
+pub fn Food.has_fresh_reading(self, rules: HoldingRules, now: Instant) -> Bool {
+  claim result
+    == (@temperature is not none and now <= @checked.plus(rules.fresh_reading_minutes * 1m))
 
-  @temperature is not none and now - @checked <= rules.fresh_reading_minutes * 1m
+  @temperature is not none and now <= @checked.plus(rules.fresh_reading_minutes * 1m)
 }
 
 // Whether these rules accept all that the food has been through, apart from how long it took.
@@ -208,7 +210,7 @@ fn warmer(a: Celsius?, b: Celsius?) -> Celsius? { max(a else return b, b else re
 
 // ## Steps
 
-pub fn Food.after_reading(self, temperature: Celsius, rules: HoldingRules, now: Moment) -> Food {
+pub fn Food.after_reading(self, temperature: Celsius, rules: HoldingRules, now: Instant) -> Food {
   spec has_lapsed = (@stage is :hot and temperature < rules.hot.at_least_celsius)
     or (@stage is :cold and temperature > rules.cold.at_most_celsius)
   claim result.stage == if has_lapsed { :serving } else { @stage }
@@ -237,10 +239,10 @@ pub fn Food.after_reading(self, temperature: Celsius, rules: HoldingRules, now: 
 }
 
 // The new stage's clock starts at the reading that allowed the move, and not at `now`.
-pub fn Food.after_move(self, to: Stage, rules: HoldingRules, now: Moment) -> Food {
+pub fn Food.after_move(self, to: Stage, rules: HoldingRules, now: Instant) -> Food {
   // **Steps.** Food moves on exactly when a fresh reading shows that it has met its stage's rule.
   spec has_met_rule = @temperature is some(reading)
-    and now - @checked <= rules.fresh_reading_minutes * 1m
+    and now <= @checked.plus(rules.fresh_reading_minutes * 1m)
     and match @stage {
       :cooking => reading >= rules.cooking.reach_celsius and to is :hot | :cooling | :serving
       :hot => reading >= rules.hot.at_least_celsius and to is :cooling | :serving
@@ -279,7 +281,7 @@ pub fn Food.after_move(self, to: Stage, rules: HoldingRules, now: Moment) -> Foo
     fail Refusal.off_target(wanted)
   }
 
-  hot_since: Moment? = match to {
+  hot_since: Instant? = match to {
     :hot => @checked
     :serving => @hot_since
     :cooking | :cooling | :cold | :reheating => none
@@ -294,7 +296,7 @@ pub fn Food.after_move(self, to: Stage, rules: HoldingRules, now: Moment) -> Foo
 
 // Once food is mixed, no reading can show that one part of it had lost its temperature. So food
 // that's being held or cooled needs a fresh one first.
-pub fn Food.check_can_mix(self, rules: HoldingRules, now: Moment) {
+pub fn Food.check_can_mix(self, rules: HoldingRules, now: Instant) {
   if @stage is :hot | :cooling | :cold and not @has_fresh_reading(rules, now) {
     fail Refusal.needs_reading
   }
@@ -328,7 +330,7 @@ pub fn Food.mixed_with(self, other: Food) -> Food {
   }
 }
 
-fn earliest(a: Moment?, b: Moment?) -> Moment? { min(a else return b, b else return a) }
+fn earliest(a: Instant?, b: Instant?) -> Instant? { min(a else return b, b else return a) }
 
 fn worse_reading(stage: Stage, a: Celsius?, b: Celsius?) -> Celsius? {
   if stage is :cooling | :cold { max(try a, try b) } else { min(try a, try b) }
@@ -363,7 +365,7 @@ pub proof fn no_better_after_reading(
   part: Food,
   temperature: Celsius,
   rules: HoldingRules,
-  now: Moment,
+  now: Instant,
 ) {
   require mixture.is_no_better_than(part, rules)
 
@@ -377,7 +379,7 @@ pub proof fn no_better_after_move(
   part: Food,
   to: Stage,
   rules: HoldingRules,
-  now: Moment,
+  now: Instant,
 ) {
   require mixture.is_no_better_than(part, rules)
 
@@ -386,6 +388,6 @@ pub proof fn no_better_after_move(
   }
 }
 
-fn Food.moved_or_none(self, to: Stage, rules: HoldingRules, now: Moment) -> Food? {
+fn Food.moved_or_none(self, to: Stage, rules: HoldingRules, now: Instant) -> Food? {
   @after_move(to, rules, now) catch _ { none }
 }

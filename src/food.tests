@@ -2,7 +2,7 @@ import ./samples
 
 const rules = samples.example_rules()
 
-fn at(minute: Int) -> Moment { Moment.epoch() + minute * 1m }
+fn at(minute: Int) -> Instant { instant.zero.plus(minute * 1m) }
 
 fn Food.probed(self, minute: Int, temperature: Celsius) -> Food {
   @after_reading(temperature, rules, at(minute))
@@ -14,7 +14,7 @@ fn Food.moved(self, minute: Int, temperature: Celsius, to: Stage) -> Food {
 
 fn Food.ends(self) -> (Int, Limit) {
   deadline = @deadline(rules)
-  ((deadline.at - at(0)) / 1m, deadline.limit)
+  (deadline.at.since(at(0)) / 1m, deadline.limit)
 }
 
 fn chilled() -> Food {

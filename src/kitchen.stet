@@ -7,6 +7,7 @@ import ./batch { Batch, Numbered, Recall }
 import ./food { Deadline, Food, Stage }
 import ./history { Entry, Event }
 import ./holding { HoldingRules }
+import ./instant { Instant }
 import ./refusal { Refusal }
 import ./units { BatchId, BatchIds, Celsius, Downtime, Label, Portions }
 
@@ -33,15 +34,15 @@ BatchIndexes is store.Indexes<BatchId, Batch> {
 pub type Kitchen {
   // The time that limits run on. It advances with the machine's clock, but doesn't follow it back,
   // so it may be ahead of that clock and is never shown.
-  pub readonly now: Moment = Moment.epoch(),
+  pub readonly now: Instant = instant.zero,
   wall: Moment = Moment.epoch(),  // What the machine's clock said at `now`.
   pub readonly last_start: StartId = StartId(0),
   // What `now` was at the last save before a stop that no cook has accounted for. The kitchen waits
   // for RESUME while it has this, and a usable batch or a carrier with time left.
-  pub readonly stopped: Moment? = none,
+  pub readonly stopped: Instant? = none,
   // Batches with lower numbers are from before a stop that can no longer be accounted for.
   pub readonly first_timed: BatchId = BatchId(1),
-  out_until: Moment = Moment.epoch(),      // The latest deadline that a batch has left with.
+  out_until: Instant = instant.zero,       // The latest deadline that a batch has left with.
   pub readonly time_added: Duration = 0s,  // How much of `now` came from RESUME, and from no clock.
   portions_opened: Int = 0,
   pub readonly rules_in_force: HoldingRules? = none,
@@ -93,11 +94,11 @@ pub fn Kitchen.on_hand(self) -> List<Numbered> {
 // ## Time
 
 // What `now` would be if the kitchen caught up with the machine's clock.
-pub fn Kitchen.time_at(self, wall: Moment) -> Moment { @now + max(wall - @wall, 0s) }
+pub fn Kitchen.time_at(self, wall: Moment) -> Instant { @now.plus(max(wall - @wall, 0s)) }
 
 // Moves the time on, and marks the batches that have run out of it. Call this before each step.
 // `reached` is a time that's known to have come, whatever the machine's clock says.
-pub fn Kitchen.catch_up(edit self, start: StartId, wall: Moment, reached: Moment = Moment.epoch()) {
+pub fn Kitchen.catch_up(edit self, start: StartId, wall: Moment, reached: Instant = instant.zero) {
   claim @follows(old self) and @has_only_marked(old self)
   claim @now == max((old self).time_at(wall), reached) and @rules_in_force == old @rules_in_force
 
@@ -107,7 +108,7 @@ pub fn Kitchen.catch_up(edit self, start: StartId, wall: Moment, reached: Moment
   claim @batches.count_in(:all) == (old @batches).count_in(:all)
 
   // No time is lost, and a batch is left usable exactly when it has some left.
-  claim @now >= old @now + (wall - old @wall) and @wall == wall
+  claim @now >= (old @now).plus(wall - old @wall) and @wall == wall
   claim every id: BatchId {
     if (old @batches).row(id) is some(was)
         and was.status is :usable
@@ -148,7 +149,7 @@ fn Kitchen.mark_if_expired(edit self, id: BatchId) {
   if batch.after_expiry(@holding_rules(), @now) is some(marked) { @save_status(id, marked) }
 }
 
-pub fn Kitchen.has_marks_due(self, now: Moment) -> Bool {
+pub fn Kitchen.has_marks_due(self, now: Instant) -> Bool {
   @on_hand().any(item => item.batch.after_expiry(@holding_rules(), now) is not none)
 }
 
@@ -162,7 +163,7 @@ pub fn Kitchen.has_running_clocks(self) -> Bool {
 pub fn Kitchen.has_clocks_out(self) -> Bool { @now < @out_until }
 
 // Whether a carrier that's out, and isn't recalled, has time left.
-pub fn Kitchen.has_good_carrier(self, now: Moment) -> Bool {
+pub fn Kitchen.has_good_carrier(self, now: Instant) -> Bool {
   claim result == (now < @out_until and any id: BatchId { @is_good_carrier(id, now) })
 
   // Released batches have no limit, so they're read only if one might do, and the latest first.
@@ -171,7 +172,7 @@ pub fn Kitchen.has_good_carrier(self, now: Moment) -> Bool {
   })
 }
 
-pub spec fn Kitchen.is_good_carrier(self, id: BatchId, now: Moment) -> Bool {
+pub spec fn Kitchen.is_good_carrier(self, id: BatchId, now: Instant) -> Bool {
   @batches.row(id)?.status is some(:released(_, deadline)) and now < deadline.at
 }
 
@@ -236,12 +237,12 @@ fn Kitchen.mark_rejected(edit self, rules: HoldingRules) {
 pub fn Kitchen.next_start(self) -> StartId { StartId(Int(@last_start) + 1) }
 
 // The time of the last save before the first stop that no cook has accounted for.
-pub fn Kitchen.untold_stop(self, start: StartId) -> Moment? {
+pub fn Kitchen.untold_stop(self, start: StartId) -> Instant? {
   if @stopped is none and start != @last_start { @now } else { @stopped }
 }
 
 // `now` may be later than the time at which the kitchen was saved.
-pub fn Kitchen.is_waiting(self, start: StartId, now: Moment) -> Bool {
+pub fn Kitchen.is_waiting(self, start: StartId, now: Instant) -> Bool {
   @untold_stop(start) is not none
     and (@has_good_carrier(now) or @on_hand().any(item => {
       item.batch.status is :usable and now < item.batch.food.deadline(@holding_rules()).at
@@ -256,7 +257,7 @@ pub fn Kitchen.resume(edit self, ago: Downtime) -> Resumed {
   claim @last_start == old @last_start and @first_timed == old @first_timed
 
   // It counts the larger of the cook's figure and the clocks', and marks what's then out of time.
-  claim if old @stopped is some(stopped) { @now == max(old @now, stopped + ago * 1m) }
+  claim if old @stopped is some(stopped) { @now == max(old @now, stopped.plus(ago * 1m)) }
   claim every id: BatchId {
     if succeeds and (old @batches).row(id) is some(was) and @rules_in_force is some(rules) {
       @has_usable(id) == (was.status is :usable and @now < was.food.deadline(rules).at)
@@ -276,9 +277,9 @@ pub fn Kitchen.resume(edit self, ago: Downtime) -> Resumed {
 
   by_clock = @now
   @stopped = none
-  @catch_up(@last_start, @wall, reached: stopped + ago * 1m)
-  @time_added += @now - by_clock
-  Resumed { counted: @now - stopped, marked: usable.size - @usable_ids().size }
+  @catch_up(@last_start, @wall, reached: stopped.plus(ago * 1m))
+  @time_added += @now.since(by_clock)
+  Resumed { counted: @now.since(stopped), marked: usable.size - @usable_ids().size }
 }
 
 fn Kitchen.usable_ids(self) -> List<BatchId> {

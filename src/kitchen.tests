@@ -64,7 +64,7 @@ test "food can't come back usable once its time has run out, under its old rules
   cook.adopt_serving_time(serving_minutes)
   expect expected == verdict_for(cook, kitchen => {
     kitchen.take_back(first, "road closed")
-    kitchen.now += age
+    kitchen.now = kitchen.now.plus(age)
   })
 }
 
@@ -167,13 +167,13 @@ test "portions can't appear or vanish" {
 
 test "time can't go back" {
   expect verdict([], kitchen => kitchen.catch_up(kitchen.last_start, Moment.epoch())) == allowed
-  expect verdict([], kitchen => { kitchen.now -= 1s }) == time_rule
+  expect verdict([], kitchen => { kitchen.now = kitchen.now.plus(-1s) }) == time_rule
 }
 
 test "food can't be given new clocks" {
-  expect verdict(["OPEN 9 rice"], kitchen => { kitchen.now += 1h }) == allowed
+  expect verdict(["OPEN 9 rice"], kitchen => { kitchen.now = kitchen.now.plus(1h) }) == allowed
   expect step_rule == verdict(["OPEN 9 rice"], kitchen => {
-    kitchen.now += 1h
+    kitchen.now = kitchen.now.plus(1h)
     start_over(edit kitchen)
   })
 }
@@ -202,7 +202,7 @@ test "a step can't rest on a stale reading" {
   (age, expected) = each((15m, allowed), (15m + 1ms, step_rule))
   expect expected == verdict(["OPEN 9 rice", "TEMP 1 90"], kitchen => {
     kitchen.move(first, :serving)
-    kitchen.now += age
+    kitchen.now = kitchen.now.plus(age)
   })
 }
 
@@ -210,7 +210,7 @@ test "food can't be released once its time has run out" {
   (age, expected) = each((4h - 1ms, allowed), (4h, release_rule))
   expect expected == verdict(serving, kitchen => {
     kitchen.release(first, "north")
-    kitchen.now += age
+    kitchen.now = kitchen.now.plus(age)
   })
 }
 
@@ -330,7 +330,7 @@ test "food can't move on or go out after a start, whether or not that has been s
 
 // That build didn't save `out_until`, so its carriers hold no wait.
 fn upgrade(edit cook: Terminal) {
-  cook.kitchen.out_until = Moment.epoch()
+  cook.kitchen.out_until = instant.zero
   cook.restart()
 }
 

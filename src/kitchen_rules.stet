@@ -127,7 +127,7 @@ fn is_same_but_for_status(was: Batch, now: Batch) -> Bool {
 }
 
 // These say again what a step may do to food, and don't call the steps, so as not to share a slip.
-fn is_fair_step(earlier: Batch?, later: Batch?, in_force: HoldingRules?, time: Moment) -> Bool {
+fn is_fair_step(earlier: Batch?, later: Batch?, in_force: HoldingRules?, time: Instant) -> Bool {
   was = earlier else return true
   now = later else return false
   if now.dish != was.dish or now.portions != was.portions or now.parents != was.parents {
@@ -142,11 +142,11 @@ fn is_fair_step(earlier: Batch?, later: Batch?, in_force: HoldingRules?, time: M
     and (is_reading(was.food, now.food, rules, time) or is_move(was.food, now.food, rules, time))
 }
 
-fn is_good(batch: Batch, rules: HoldingRules, time: Moment) -> Bool {
+fn is_good(batch: Batch, rules: HoldingRules, time: Instant) -> Bool {
   batch.status is :usable and time < batch.food.deadline(rules).at
 }
 
-fn is_reading(was: Food, now: Food, rules: HoldingRules, time: Moment) -> Bool {
+fn is_reading(was: Food, now: Food, rules: HoldingRules, time: Instant) -> Bool {
   reading = now.temperature else return false
   has_lapsed = (was.stage is :hot and reading < rules.hot.at_least_celsius)
     or (was.stage is :cold and reading > rules.cold.at_most_celsius)
@@ -169,7 +169,7 @@ fn remembers(food: Food, stage: Stage, reading: Celsius) -> Bool {
   }
 }
 
-fn is_move(was: Food, now: Food, rules: HoldingRules, time: Moment) -> Bool {
+fn is_move(was: Food, now: Food, rules: HoldingRules, time: Instant) -> Bool {
   is_cooled = now.stage is :cooling
   keeps_hot_clock = match now.stage {
     :hot => now.hot_since == was.checked
@@ -189,7 +189,7 @@ fn is_move(was: Food, now: Food, rules: HoldingRules, time: Moment) -> Bool {
     and (not is_cooled or now.coolings <= rules.max_coolings)
 }
 
-fn is_fair_release(earlier: Batch?, later: Batch?, in_force: HoldingRules?, time: Moment) -> Bool {
+fn is_fair_release(earlier: Batch?, later: Batch?, in_force: HoldingRules?, time: Instant) -> Bool {
   now = later else return true
   if now.status is :recalled(_, _, _) {
     return earlier?.status is some(:released(_, _) | :recalled(_, _, _))

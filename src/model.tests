@@ -494,7 +494,7 @@ fn Run.check_pots(self) {
     expect (batch.status is :marked(_)) == (pot.fate is :marked)
     expect (batch.status is :recalled(_, _, _)) == (pot.fate is :recalled)
     expect pot.helpings.map(it => it.coolings).max() == Int(batch.food.coolings)
-    time_left = batch.food.deadline(@model.rules).at - @cook.kitchen.now
+    time_left = batch.food.deadline(@model.rules).at.since(@cook.kitchen.now)
     expect time_left == (@model.ends(pot) - @model.now) * 1m
   }
 }

@@ -1,6 +1,7 @@
 // Answers the requests that only read.
 import ./batch { Numbered }
 import ./board
+import ./instant { Instant }
 import ./kitchen { Kitchen, StartId }
 import ./protocol { Query }
 import ./refusal { Refusal }
@@ -9,13 +10,13 @@ import ./wording
 
 const entries_per_page = 200
 
-pub fn waiting_warning(kitchen: Kitchen, start: StartId, now: Moment) -> Str {
+pub fn waiting_warning(kitchen: Kitchen, start: StartId, now: Instant) -> Str {
   if not kitchen.is_waiting(start, now) { return "" }
   "  WARNING: these times may be too long, until RESUME says how long ago the server stopped\n"
 }
 
 // Returns the reply. `now` may be later than the time at which the kitchen was saved.
-pub fn run(kitchen: Kitchen, query: Query, start: StartId, now: Moment) -> Text {
+pub fn run(kitchen: Kitchen, query: Query, start: StartId, now: Instant) -> Text {
   warning = waiting_warning(kitchen, start, now)
   match query {
     :board =>
@@ -31,11 +32,11 @@ pub fn run(kitchen: Kitchen, query: Query, start: StartId, now: Moment) -> Text 
   }
 }
 
-pub fn summary(kitchen: Kitchen, id: BatchId, now: Moment) -> Text {
+pub fn summary(kitchen: Kitchen, id: BatchId, now: Instant) -> Text {
   wording.summary(id, kitchen.batch(id), kitchen.holding_rules(), now)
 }
 
-fn history(kitchen: Kitchen, id: BatchId, page: Page, now: Moment) -> Text {
+fn history(kitchen: Kitchen, id: BatchId, page: Page, now: Instant) -> Text {
   // One entry more than a page shows whether there's another page.
   entries = kitchen.history(id, (page - 1) * entries_per_page, entries_per_page + 1)
   if entries.is_empty() { fail Refusal.bad_page }
@@ -58,7 +59,7 @@ pub fn trace_lines(
   id: BatchId,
   ends: [Numbered],
   start: StartId,
-  now: Moment,
+  now: Instant,
 ) -> Text {
   claim succeeds == kitchen.has_batch(id)
 

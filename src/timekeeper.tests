@@ -1,7 +1,9 @@
 const start = Moment.from_seconds(1_800_000_000)
 
 // Stopwatch.new needs a store.
-fn stopwatch_at(steady: MonotonicTime) -> Stopwatch { Stopwatch { now: start, steady, lead: 0s } }
+fn stopwatch_at(steady: MonotonicTime) -> Stopwatch {
+  Stopwatch { now: instant.zero, steady, wall: start }
+}
 
 test "asking for the time doesn't use any up" {
   steady = Clock.monotonic()
@@ -13,7 +15,7 @@ test "asking for the time doesn't use any up" {
     _ = stopwatch.advance(start + passed - (count % 2) * 1us, steady + passed)
   }
 
-  expect stopwatch.now == start + 10ms
+  expect stopwatch.now == instant.zero.plus(10ms)
 }
 
 // What happens to the machine before its clocks are next read. Times are in milliseconds.
@@ -25,7 +27,7 @@ type Lag = Int where 0 <= it <= 200
 test "the kitchen's time is the time that has passed, and any jumps forward" (
   events: List<(Happening, Lag)>,
 ) {
-  var wall = start, steady = Clock.monotonic(), due = start
+  var wall = start, steady = Clock.monotonic(), due = 0s
   var stopwatch = stopwatch_at(steady)
 
   // A jump can't be measured more closely than the clock is read. Nothing else may add an error.
@@ -48,7 +50,8 @@ test "the kitchen's time is the time that has passed, and any jumps forward" (
       }
     }
 
-    expect due - margin <= stopwatch.advance(wall - lag * 1ms, steady) <= due + margin
+    passed = stopwatch.advance(wall - lag * 1ms, steady).since(instant.zero)
+    expect due - margin <= passed <= due + margin
   }
 }
 
@@ -61,5 +64,5 @@ test "time runs on as usual after any number of jumps" (jumps: u8) {
   }
 
   before = stopwatch.now
-  expect stopwatch.advance(start + 1m, steady + 1m) - before == 1m
+  expect stopwatch.advance(start + 1m, steady + 1m).since(before) == 1m
 }

@@ -4,6 +4,7 @@ import ./batch { Batch, Reason, Recall, Status }
 import ./food { Deadline, Limit, Target }
 import ./history { Entry }
 import ./holding { HoldingRules }
+import ./instant { Instant }
 import ./units { BatchId, Celsius }
 
 pub fn number(id: BatchId) -> Text { "#{Int(id)}" }
@@ -77,7 +78,7 @@ pub fn status(current: Status) -> Text {
 }
 
 // One line that says how a batch stands.
-pub fn summary(id: BatchId, batch: Batch, rules: HoldingRules, now: Moment) -> Text {
+pub fn summary(id: BatchId, batch: Batch, rules: HoldingRules, now: Instant) -> Text {
   var line = "{number(id)} {batch.dish}, {portions(batch.portions)}: "
   if batch.status is :released(_, deadline) {
     return "{line}{status(batch.status)}, {time_left(deadline, now)}"
@@ -96,9 +97,9 @@ pub fn summary(id: BatchId, batch: Batch, rules: HoldingRules, now: Moment) -> T
   "{line}, {time_left(deadline, now)}"
 }
 
-fn time_left(deadline: Deadline, now: Moment) -> Text {
+fn time_left(deadline: Deadline, now: Instant) -> Text {
   if now >= deadline.at { return "and its {deadline.limit.title} has run out" }
-  "{span(deadline.at - now)} left ({deadline.limit.title})"
+  "{span(deadline.at.since(now))} left ({deadline.limit.title})"
 }
 
 pub fn entry(id: BatchId, recorded: Entry) -> Text {
