@@ -43,10 +43,14 @@ fn read_reply(edit terminal: listener.Connection) -> List<Text> {
   }
 }
 
+pub fn reply_to(edit terminal: listener.Connection, line: Str) -> List<Text> {
+  terminal.send("{line}\r\n")
+  read_reply(edit terminal)
+}
+
 // Sends a line, checks how the reply's last line begins, and returns the number of lines.
 pub fn ask(edit terminal: listener.Connection, line: Str, expected: Str) -> Int {
-  terminal.send("{line}\r\n")
-  reply = read_reply(edit terminal)
+  reply = reply_to(edit terminal, line)
   last = reply[reply.size - 1]
   if not last.starts_with(expected) { panic("{line.first_bytes(40)} got {last}") }
   reply.size
@@ -61,8 +65,7 @@ pub fn with_terminal<E>(port: net.Port, work: fn(edit listener.Connection) fails
 
 // Returns whether the step was taken. If it wasn't, the reply has to begin with `refusal`.
 pub fn try_step(edit terminal: listener.Connection, line: Str, refusal: Str) -> Bool {
-  terminal.send("{line}\r\n")
-  reply = read_reply(edit terminal)
+  reply = reply_to(edit terminal, line)
   last = reply[reply.size - 1]
   if last.starts_with(refusal) { return false }
   if not last.starts_with("OK") { panic("{line.first_bytes(40)} got {last}") }

@@ -1,0 +1,57 @@
+// Fills the built server's memory to the last, and then lets 100 batches run out of time, which
+// takes 3 minutes. Run it in an empty folder, with PROGRAM and PORT set.
+import exec
+import tasks
+import ../test/harness { ask, example_rules, fill_memory, start_server, try_step, with_terminal }
+
+fn main() {
+  port = harness.free_port()
+  short_serving = example_rules.replace(`"max_minutes": 240`, `"max_minutes": 3`)
+  server = start_server(port, short_serving, memory: "48M")
+  with_terminal(port, terminal => {
+    for line in [
+      "OPEN 100 stew",
+      "TEMP 1 90",
+      "STAGE 1 serving",
+      "SPLIT 1{" 1".repeat(100)}",
+      "OPEN 40 rice",
+      "TEMP 102 90",
+      "STAGE 102 hot",
+      "SPLIT 102 10 10 10 10",
+      "STAGE 103 serving",
+      "STAGE 104 serving",
+      "RELEASE 103 North",
+      "RELEASE 104 North",
+      "OPEN 5 soup",
+    ] {
+      _ = ask(edit terminal, line, "OK")
+    }
+
+    runs_out = Clock.monotonic() + 3m
+    fill_memory(edit terminal, first: 108)
+    for _ in 0..5 {
+      _ = tasks.sleep(1s)  // The store may free a little meanwhile.
+      while try_step(edit terminal, "TEMP 107 50", "ERR unsaved") {}
+    }
+
+    _ = ask(edit terminal, "SHOW 2", "OK #2 stew, 1 portion: serving")
+    _ = tasks.sleep(runs_out - Clock.monotonic())
+    _ = ask(edit terminal, "RECALL 104 glass", "OK 0 batches marked, 1 to call")
+    _ = ask(edit terminal, "DISCARD 106 glass", "OK #106 rice, 10 portions: marked for DISCARD")
+    board = harness.reply_to(edit terminal, "BOARD")
+    if not board[0].starts_with("CALL") or not board[1].starts_with("  #104 ") {
+      panic("the call is missing")
+    }
+
+    to_discard = List.filled_by(100, at => at + 2) + [106]
+    for at, id in to_discard {
+      if not board[3 + at].starts_with("  #{id} ") or not board[3 + at].contains("DISCARD") {
+        panic("#{id} isn't to be discarded")
+      }
+    }
+
+    _ = ask(edit terminal, "RELEASE 2 North", "ERR")
+  })
+
+  _ = exec.stop(server, :kill, 10s)
+}
