@@ -28,6 +28,11 @@ pub fn run(
   claim if command is :recall(id, _) and (old kitchen).has_batch(id) { kitchen.has_stopped(id) }
   claim keeps_calls(old kitchen, kitchen, command)
 
+  // The store's reserve takes only a small change, so these change nothing but what they stop.
+  claim if command is :discard(id, _) | :recall(id, _) {
+    kitchen.has_only_stopped(old kitchen, id)
+  }
+
   // The rules above go by the kitchen's own time and holding rules, so those have to be right too.
   spec by_clock = max((old kitchen).time_at(wall), reached)
   claim if command is :resume(ago) and (old kitchen).untold_stop(start) is some(stopped) {

@@ -1,5 +1,7 @@
 // These tests break each rule in `Kitchen.rules` on purpose, which the commands never do. They name
 // the rule, so that one can't stand in for another that has stopped working.
+import ./commands
+import ./protocol
 import ./samples { outline, Terminal }
 
 const first = BatchId(1)
@@ -143,6 +145,40 @@ test "a call frees no key either" {
   cook.run(["CALLED 1 told"])
   expect cook.kitchen.batches.count_by(it => it.needs_call, false) == 1
   expect cook.kitchen.to_call().is_empty()
+}
+
+// Sends a line when there has been no room for the marks that are due. Returns the reply's last
+// line, and how many entries it added.
+fn send_when_full(edit cook: Terminal, line: Str) -> (Text, Int) {
+  :command(command) = protocol.parse(line) else panic("that's a command")
+  before = cook.kitchen.entries.size()
+  reply = commands.run(edit cook.kitchen, command, cook.start, cook.wall, cook.kitchen.now)
+  (reply.cut_last('\n').1 else reply, cook.kitchen.entries.size() - before)
+}
+
+type RunOut = Int where 1 <= it <= 300
+
+test "a DISCARD or a RECALL saves just its own change, and what has run out stays so" (
+  run_out: RunOut,
+) {
+  var cook = Terminal()
+  cook.run(["OPEN 9 rice", "TEMP 1 90", "STAGE 1 hot"])
+  cook.run(["OPEN {run_out + 1} stew", "TEMP 2 90", "STAGE 2 serving"])
+  cook.run(["SPLIT 2 1{" 1".repeat(run_out)}", "RELEASE 3 North"])
+  cook.wait(4h)
+  for (line, reply, entries) in [
+    ("DISCARD 4 glass", "ERR discard: it must be discarded, as its serving time ran out", 0),
+    ("RECALL 2 glass", "OK 0 batches marked, 1 to call", 1),
+    ("DISCARD 1 burnt", `OK #1 rice, 9 portions: marked for DISCARD, as a cook said "burnt"`, 1),
+  ] {
+    expect send_when_full(edit cook, line) == (reply, entries)
+  }
+
+  // The next start has room for the marks, looser rules, and a clock that's behind.
+  cook.wait(-4h)
+  cook.restart()
+  cook.adopt_serving_time(600)
+  expect cook.send("BOARD").count("marked for DISCARD, as its serving time ran out") == run_out
 }
 
 test "a history can grow, but can't be rewritten" {

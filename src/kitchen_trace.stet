@@ -173,6 +173,21 @@ spec fn Kitchen.leaves_alone(self, before: Kitchen, id: BatchId) -> Bool {
     and @entries.count_in(:under(id)) == before.entries.count_in(:under(id))
 }
 
+// Whether nothing has changed since `before` but this batch's ends that were out or had time left.
+pub spec fn Kitchen.has_only_stopped(self, before: Kitchen, source: BatchId) -> Bool {
+  every id: BatchId {
+    @leaves_alone(before, id) or (before.has_end(source, id) and not before.has_run_out(id, @now))
+  }
+}
+
+// Whether a batch would be out of time at `now`, but has no mark.
+pub spec fn Kitchen.has_run_out(self, id: BatchId, now: Instant) -> Bool {
+  @batches.row(id) is some(batch)
+    and batch.status is :usable
+    and @rules_in_force is some(rules)
+    and now >= batch.food.deadline(rules).at
+}
+
 // Whether none of a batch's food can be used, and all of it that went out has been recalled.
 pub spec fn Kitchen.has_stopped(self, id: BatchId) -> Bool {
   every other: BatchId {
