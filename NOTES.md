@@ -23,6 +23,7 @@ None.
 17. No food is released on the strength of a reading, or a number of coolings, that the rules now in
     force reject, within the limits that README.md gives.
 18. An honestly answered restart, with the same rules and a true clock, costs no good food.
+19. Food running out of time never stops a cook from discarding or recalling another batch.
 
 ## Other rules that a user would notice
 - The holding rules are one JSON file, in Celsius and minutes, with one set for every dish.
@@ -96,6 +97,8 @@ None.
 - Once the records take 70% of the server's memory, OPEN, SPLIT and MIX are refused with "ERR full",
   and the rest is kept for the food on hand. If that runs out too, DISCARD and RECALL have a small
   reserve, which RELEASE, RETURN, RESUME and CALLED can't use. They get "ERR unsaved".
+- The marks of food that has run out of time don't use the reserve. While there's no room for them,
+  that food is "due for DISCARD", even after a RECALL that reaches it, and every step on it is refused.
 - Only a small change can use that reserve, and a recall is one change. So once memory is full, a
   RECALL that changes 20 batches is saved, and one that changes 50 gets "ERR unsaved". Nothing can
   be released by then, and the cook can TRACE the pot and recall its ends one at a time.

@@ -258,9 +258,9 @@ pub fn Batch.after_rejection(self, rules: HoldingRules) -> Batch? {
   Batch { ..self, status: :marked(:changed_rules) }
 }
 
-pub fn Batch.after_marking(self, reason: Label) -> Batch {
+pub fn Batch.after_marking(self, reason: Label, rules: HoldingRules, now: Instant) -> Batch {
   if @status is :split(_, _) | :mixed(_) | :released(_, _) { fail Refusal.needs_recall(@status) }
-  if @status is not :usable { fail Refusal.unusable(@status) }
+  @check_usable(rules, now)
   Batch { ..self, status: :marked(:by_cook(reason)) }
 }
 
@@ -272,9 +272,11 @@ pub fn Batch.after_dumping(self) -> Batch {
 
 // ## Recalling
 
-// Returns none if there's nothing to change, so a batch keeps its first reason.
-pub fn Batch.after_recall(self, recall: Recall) -> Batch? {
+// Returns none if there's nothing to change, so a batch keeps its first reason. One that has run
+// out of time is stopped already, though there may be no room for its mark.
+pub fn Batch.after_recall(self, recall: Recall, rules: HoldingRules, now: Instant) -> Batch? {
   match @status {
+    :usable if now >= @food.deadline(rules).at => none
     :usable => Batch { ..self, status: :marked(:by_recall(recall)) }
     :released(shelter, _) => Batch { ..self, status: :recalled(shelter, recall, is_told: false) }
     :marked(_) | :dumped(_) | :recalled(_, _, _) | :split(_, _) | :mixed(_) => none

@@ -7,8 +7,8 @@ import ./refusal { Refusal }
 import ./units { BatchId }
 import ./wording
 
-// Returns the reply. A refused command changes nothing, but what ran out of time before it stays
-// marked, so that a cook who is told to discard a batch is never told otherwise later.
+// Returns the reply. A refused command changes nothing, but the time that it brought is kept, so
+// that a cook who is told to discard a batch is never told otherwise later.
 pub fn run(
   edit kitchen: Kitchen,
   command: Command,
@@ -29,9 +29,7 @@ pub fn run(
   claim keeps_calls(old kitchen, kitchen, command)
 
   // The store's reserve takes only a small change, so these change nothing but what they stop.
-  claim if command is :discard(id, _) | :recall(id, _) {
-    kitchen.has_only_stopped(old kitchen, id)
-  }
+  claim if command is :discard(id, _) | :recall(id, _) { kitchen.has_only_stopped(old kitchen, id) }
 
   // The rules above go by the kitchen's own time and holding rules, so those have to be right too.
   spec by_clock = max((old kitchen).time_at(wall), reached)
@@ -46,7 +44,12 @@ pub fn run(
 
   claim kitchen.rules_in_force == (old kitchen).rules_in_force
 
-  kitchen.catch_up(start, wall, reached)
+  if command.stops_food() {
+    kitchen.move_time_on(start, wall, reached)
+  } else {
+    kitchen.catch_up(start, wall, reached)
+  }
+
   var draft = copy kitchen
   reply = apply(edit draft, command) catch refusal { return "ERR {refusal.message()}" }
   kitchen = draft

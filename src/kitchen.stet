@@ -96,8 +96,16 @@ pub fn Kitchen.on_hand(self) -> List<Numbered> {
 // What `now` would be if the kitchen caught up with the machine's clock.
 pub fn Kitchen.time_at(self, wall: Moment) -> Instant { @now.plus(max(wall - @wall, 0s)) }
 
-// Moves the time on, and marks the batches that have run out of it. Call this before each step.
-// `reached` is a time that's known to have come, whatever the machine's clock says.
+// Call this or `catch_up` before each step. `reached` is a time that's known to have come, whatever
+// the machine's clock says.
+pub fn Kitchen.move_time_on(edit self, start: StartId, wall: Moment, reached: Instant) {
+  @stopped = @untold_stop(start)
+  @last_start = start
+  @now = max(@time_at(wall), reached)
+  @wall = wall
+}
+
+// Moves the time on, and marks the batches that have run out of it.
 pub fn Kitchen.catch_up(edit self, start: StartId, wall: Moment, reached: Instant = instant.zero) {
   claim @follows(old self) and @has_only_marked(old self)
   claim @now == max((old self).time_at(wall), reached) and @rules_in_force == old @rules_in_force
@@ -117,10 +125,7 @@ pub fn Kitchen.catch_up(edit self, start: StartId, wall: Moment, reached: Instan
     }
   }
 
-  @stopped = @untold_stop(start)
-  @last_start = start
-  @now = max(@time_at(wall), reached)
-  @wall = wall
+  @move_time_on(start, wall, reached)
   ids = @batches.all_with_key(it => it.is_on_hand, true).keys()
   for done, id in ids {
     invariant @keeps_records(old self) and @portions_add_up(old self, in_transit: 0)
@@ -522,7 +527,7 @@ fn Kitchen.deadline_at_release(self, id: BatchId) -> Deadline {
 pub fn Kitchen.discard(edit self, id: BatchId, reason: Label) {
   claim if succeeds { @follows(old self) }
 
-  @save_status(id, @batch(id).after_marking(reason))
+  @save_status(id, @batch(id).after_marking(reason, @holding_rules(), @now))
 }
 
 pub fn Kitchen.dump(edit self, id: BatchId) {

@@ -248,9 +248,8 @@ fn Kitchen.names_parent(self, before: Kitchen, id: BatchId, was: Batch?, now: Ba
   if was?.status == now?.status { return true }
   match now?.status {
     some(:mixed(into)) => @has_new_child(before, id, into)
-    some(:split(first, last)) => every child in Int(first)..=Int(last) {
-      @has_new_child(before, id, BatchId(child))
-    }
+    some(:split(first, last)) => first <= last
+      and every child in Int(first)..=Int(last) { @has_new_child(before, id, BatchId(child)) }
     else => true
   }
 }
@@ -307,6 +306,13 @@ pub spec fn Kitchen.follows(self, before: Kitchen) -> Bool {
     and @portions_add_up(before, in_transit: 0)
     and @keeps_food_safe(before)
     and @keeps_descent(before)
+    and @revives_nothing(before)
+}
+
+// Food that has run out can go without its mark for a while, but not past a change of the rules.
+spec fn Kitchen.revives_nothing(self, before: Kitchen) -> Bool {
+  @rules_in_force == before.rules_in_force
+    or every id: BatchId { not (before.has_run_out(id, before.now) and @has_usable(id)) }
 }
 
 spec fn Kitchen.keeps_descent(self, before: Kitchen) -> Bool {

@@ -125,7 +125,7 @@ fn Kitchen.recall_one(edit self, end: Numbered, recall: Recall, edit counts: Rec
   claim @shows_recall(old self, end.id, recall)
   claim every other: BatchId { other == end.id or @leaves_alone(old self, other) }
 
-  changed = end.batch.after_recall(recall) else return
+  changed = end.batch.after_recall(recall, @holding_rules(), @now) else return
   if changed.is_on_hand() { counts.marked += 1 } else { counts.to_call += 1 }
   @save_status(end.id, changed)
 }
@@ -158,7 +158,7 @@ spec fn Kitchen.shows_recall(self, before: Kitchen, id: BatchId, recall: Recall)
   was = before.batches.row(id) else return false
   now = @batches.row(id) else return false
   has_right_status = match was.status {
-    :usable => now.status == :marked(:by_recall(recall))
+    :usable if not before.has_run_out(id, before.now) => now.status == :marked(:by_recall(recall))
     :released(shelter, _) => now.status == :recalled(shelter, recall, is_told: false)
     else => return @leaves_alone(before, id)
   }
@@ -192,7 +192,8 @@ pub spec fn Kitchen.has_run_out(self, id: BatchId, now: Instant) -> Bool {
 pub spec fn Kitchen.has_stopped(self, id: BatchId) -> Bool {
   every other: BatchId {
     if @reaches(id, other) {
-      @batches.row(other) is some(batch) and batch.status is not :usable | :released(_, _)
+      @batches.row(other) is some(batch)
+        and (batch.status is not :usable | :released(_, _) or @has_run_out(other, @now))
     }
   }
 }

@@ -610,6 +610,14 @@ test "the shelters are still to call after a power cut, and don't keep a wait go
   })
 }
 
+test "a recall shows the marks of food that has only just run out of time" {
+  with_server(() => {
+    serve_stew_and_rice()
+    move_clock(4h)
+    expect send("cook", "RECALL 1 glass").count("marked for DISCARD, as its serving time") == 2
+  })
+}
+
 test "a recall and a call are saved during a wait, once the disk has room" {
   with_server(() => {
     serve_stew_and_rice()

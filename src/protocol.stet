@@ -27,6 +27,9 @@ pub type Command =
   | record_call(id: BatchId, note: Label)
   | resume(Downtime)
 
+// Whether it has to work even when there's no room to save any other step.
+pub fn Command.stops_food(self) -> Bool { self is :discard(_, _) | :recall(_, _) }
+
 table Verb | form: Str                    | purpose: Str {
   open     | "OPEN portions dish"         | "start cooking a batch"
   temp     | "TEMP batch celsius"         | "record a temperature"

@@ -44,7 +44,10 @@ pub fn Terminal.run(edit self, lines: [Str]) {
 
 fn Terminal.respond(edit self, line: Str) -> Text {
   match protocol.parse(line) {
-    :command(command) => commands.run(edit @kitchen, command, @start, @wall, @kitchen.now)
+    :command(command) => {
+      if command.stops_food() { @kitchen.catch_up(@start, @wall) }
+      commands.run(edit @kitchen, command, @start, @wall, @kitchen.now)
+    }
     :query(query) => {
       @kitchen.catch_up(@start, @wall)
       queries.run(@kitchen, query, @start, @kitchen.now)

@@ -84,6 +84,8 @@ fn answer(query: Query) -> Text {
 }
 
 fn carry_out(command: Command) -> Text {
+  // Other commands save these marks with their own change, but that could be too large to save.
+  if command.stops_food() { timekeeper.save_due_marks() }
   (start, reached) = (ThisStart.number(), timekeeper.now())
 
   // The change checks this too, but its refusal is given only if the time can be saved.
@@ -96,7 +98,7 @@ fn carry_out(command: Command) -> Text {
 
   database.change(rules.no_caller(), (kitchen, tx) => {
     // The store's reserve is for marks, so a batch can be marked for as long as it can be released.
-    if command is :discard(_, _) | :recall(_, _) { tx.allow_when_full() }
+    if command.stops_food() { tx.allow_when_full() }
     commands.run(edit kitchen, command, start, tx.now, reached)
   })
 }
