@@ -7,6 +7,8 @@ import server/listener
 
 pub const example_rules: [u8] = embed "../rules.example.json"
 
+pub const least_memory: Literal = "48M"
+
 pub fn free_port() -> net.Port { settings.port("PORT") else panic("PORT isn't set") }
 
 // `memory` is its limit, such as "48M".

@@ -1,0 +1,57 @@
+// Fills the built server's memory while thousands of batches are on hand, and then sees to them.
+import exec
+import net
+import server/listener
+import ./harness { ask, fill_memory, least_memory, start_server, with_terminal }
+
+// Leaves `5 * size` single portions on hand, from #7 on.
+fn share_out(edit terminal: listener.Connection, dish: Str, size: Size) {
+  for line in ["OPEN {5 * size} {dish}", "TEMP 1 90", "STAGE 1 serving"] {
+    _ = ask(edit terminal, line, "OK")
+  }
+
+  _ = ask(edit terminal, "SPLIT 1{" {size}".repeat(5)}", "OK")
+  for pot in 2..=6 {
+    _ = ask(edit terminal, "SPLIT {pot}{" 1".repeat(size)}", "OK")
+  }
+}
+
+fn restart_crowded_kitchen(port: net.Port) {
+  server = start_server(port, memory: least_memory)
+  with_terminal(port, terminal => {
+    share_out(edit terminal, "stew", 900)
+    fill_memory(edit terminal, first: 4_507)
+    _ = ask(edit terminal, "BOARD", "OK")
+  })
+
+  _ = exec.stop(server, :kill, 10s)
+
+  restarted = start_server(port, memory: least_memory)
+  with_terminal(port, terminal => {
+    for line in ["RESUME 0m", "DISCARD 8 glass", "RECALL 9 glass", "BOARD", "HELP"] {
+      _ = ask(edit terminal, line, "OK")
+    }
+  })
+
+  _ = exec.stop(restarted, :kill, 10s)
+}
+
+fn recall_with_longest_names(port: net.Port) {
+  name = "x".repeat(120)
+  server = start_server(port, memory: least_memory, data: "longest")
+  with_terminal(port, terminal => {
+    share_out(edit terminal, name, 900)
+    fill_memory(edit terminal, first: 4_507)
+    if ask(edit terminal, "TRACE 1", "OK 4,500 batches") != 4_501 { panic("a batch is missing") }
+    _ = ask(edit terminal, "RECALL 1 {name}", "OK 4,500 batches marked, 0 to call")
+    _ = ask(edit terminal, "RELEASE 10 North", "ERR discard:")
+  })
+
+  _ = exec.stop(server, :kill, 10s)
+}
+
+fn main() {
+  port = harness.free_port()
+  restart_crowded_kitchen(port)
+  recall_with_longest_names(port)
+}
