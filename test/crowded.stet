@@ -1,20 +1,7 @@
 // Fills the built server's memory while thousands of batches are on hand, and then sees to them.
 import exec
 import net
-import server/listener
-import ./harness { ask, fill_memory, least_memory, start_server, with_terminal }
-
-// Leaves `5 * size` single portions on hand, from #7 on.
-fn share_out(edit terminal: listener.Connection, dish: Str, size: Size) {
-  for line in ["OPEN {5 * size} {dish}", "TEMP 1 90", "STAGE 1 serving"] {
-    _ = ask(edit terminal, line, "OK")
-  }
-
-  _ = ask(edit terminal, "SPLIT 1{" {size}".repeat(5)}", "OK")
-  for pot in 2..=6 {
-    _ = ask(edit terminal, "SPLIT {pot}{" 1".repeat(size)}", "OK")
-  }
-}
+import ./harness { ask, fill_memory, least_memory, share_out, start_server, with_terminal }
 
 fn restart_crowded_kitchen(port: net.Port) {
   server = start_server(port, memory: least_memory)

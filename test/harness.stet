@@ -74,6 +74,18 @@ pub fn try_step(edit terminal: listener.Connection, line: Str, refusal: Str) -> 
   true
 }
 
+// Leaves `5 * size` single portions on hand, from #7 on.
+pub fn share_out(edit terminal: listener.Connection, dish: Str, size: Size) {
+  for line in ["OPEN {5 * size} {dish}", "TEMP 1 90", "STAGE 1 serving"] {
+    _ = ask(edit terminal, line, "OK")
+  }
+
+  _ = ask(edit terminal, "SPLIT 1{" {size}".repeat(5)}", "OK")
+  for pot in 2..=6 {
+    _ = ask(edit terminal, "SPLIT {pot}{" 1".repeat(size)}", "OK")
+  }
+}
+
 // Splits and mixes a new pot, whose number is `first`, until there's no memory for more batches.
 pub fn fill_memory(edit terminal: listener.Connection, first: Int) {
   (dish, refusal) = ("x".repeat(120), "ERR full: the server has no memory")

@@ -1,0 +1,85 @@
+// Sends the built server its costliest commands, on 5,000 batches with the longest names, when it
+// has the least memory that it starts with and that's full. Each has to be answered.
+import exec
+import net
+import tasks
+import ./harness { ask, least_memory, start_server, try_step, with_terminal }
+
+const name = "x".repeat(120)
+
+// Leaves #7 to #256 out, and #257 to #5006 on hand, with no memory for new batches.
+fn fill_kitchen(port: net.Port) {
+  with_terminal(port, terminal => {
+    harness.share_out(edit terminal, name, 1_000)
+    for id in 7..=256 { _ = ask(edit terminal, "RELEASE {id} {name}", "OK") }
+    harness.fill_memory(edit terminal, first: 5_007)
+  })
+}
+
+// Several cooks send each line at once.
+fn ask_together(port: net.Port, lines: [Text]) {
+  _ = tasks.map_index(4 * lines.size, at => with_terminal(port, terminal => {
+    _ = ask(edit terminal, lines[at % lines.size], "OK")
+  }))
+}
+
+fn ask_for_reports(port: net.Port) {
+  ask_together(port, ["BOARD", "TRACE 1", "HISTORY 5258", "SHOW 7", "HELP"])
+}
+
+// A recall takes the most memory when all of its batches are out. With `to_the_last`, one carrier
+// first goes to and fro until no step can be saved.
+fn recall_all_that_is_out(port: net.Port, data: Literal, to_the_last: Bool) {
+  server = start_server(port, memory: least_memory, data: data)
+  fill_kitchen(port)
+  ask_for_reports(port)
+  _ = exec.stop(server, :kill, 10s)
+
+  second = start_server(port, memory: least_memory, data: data)
+  ask_for_reports(port)
+  with_terminal(port, terminal => {
+    _ = ask(edit terminal, "RESUME 0m", "OK")
+    for id in 257..=5_006 { _ = ask(edit terminal, "RELEASE {id} {name}", "OK") }
+    while to_the_last
+      and try_step(edit terminal, "RETURN 7 {name}", "ERR unsaved")
+      and try_step(edit terminal, "RELEASE 7 {name}", "ERR unsaved") {}
+  })
+
+  ask_together(port, ["RECALL 1 {name}", "TRACE 1"])
+  ask_for_reports(port)
+  _ = exec.stop(second, :kill, 10s)
+
+  third = start_server(port, memory: least_memory, data: data)
+  ask_for_reports(port)
+  with_terminal(port, terminal => {
+    _ = ask(edit terminal, "RECALL 1 {name}", "OK 0 batches marked, 0 to call")
+    if ask(edit terminal, "BOARD", "OK") < 5_000 { panic("a call is missing") }
+  })
+
+  _ = exec.stop(third, :kill, 10s)
+}
+
+// Either the start or its RESUME marks all of the stew.
+fn mark_all_on_hand(port: net.Port, data: Literal, rules: [u8], figure: Str) {
+  server = start_server(port, memory: least_memory, data: data)
+  fill_kitchen(port)
+  _ = exec.stop(server, :kill, 10s)
+
+  restarted = start_server(port, rules, memory: least_memory, data: data)
+  with_terminal(port, terminal => {
+    _ = ask(edit terminal, "RESUME {figure}", "OK")
+    _ = ask(edit terminal, "SHOW 5006", "OK #5006 {name}, 1 portion: marked for DISCARD")
+  })
+
+  ask_for_reports(port)
+  _ = exec.stop(restarted, :kill, 10s)
+}
+
+fn main() {
+  port = harness.free_port()
+  recall_all_that_is_out(port, "first", to_the_last: false)
+  recall_all_that_is_out(port, "second", to_the_last: true)
+  mark_all_on_hand(port, "third", harness.example_rules, "9h")
+  hotter = harness.example_rules.replace(`"reach_celsius": 74`, `"reach_celsius": 91`)
+  mark_all_on_hand(port, "fourth", hotter, "0m")
+}
