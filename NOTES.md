@@ -61,7 +61,7 @@ None.
 - A batch that comes back in time goes by the rules in force from then on. A later RECALL marks it,
   and asks for no call to a shelter that it has come back from.
 - RETURN gets "ERR order" for a batch that isn't out, even with 5,000 on hand. It makes no new
-  batch, so it isn't refused when memory is 70% full.
+  batch, so it isn't refused for lack of room for those.
 - The board asks for a check of hot or cold food when the stage's interval has passed, or when its
   reading doesn't meet the rules. Food that's cooking, cooling or reheating is to be moved on if a
   fresh reading shows that it has reached its temperature. It's to be checked if that reading is no
@@ -94,15 +94,16 @@ None.
   "due for DISCARD" while a step that was taken in time is still being saved. That step stands.
 - The server starts on a full disk if the rules haven't changed. It can't on one that fails its
   syncs.
-- Once the records take 70% of the server's memory, OPEN, SPLIT and MIX are refused with "ERR full",
-  and the rest is kept for the food on hand. If that runs out too, DISCARD and RECALL have a small
-  reserve, which RELEASE, RETURN, RESUME and CALLED can't use. They get "ERR unsaved".
-- The marks of food that has run out of time don't use the reserve. While there's no room for them,
-  that food is "due for DISCARD", even after a RECALL that reaches it, and every step on it is refused.
-- Only a small change can use that reserve, and a recall is one change. So once memory is full, a
-  RECALL that changes 20 batches is saved, and one that changes 50 gets "ERR unsaved". Nothing can
-  be released by then, and the cook can TRACE the pot and recall its ends one at a time.
-- While it runs, a RECALL needs free memory, about 3 KB for each end with the longest names, and it
+- As memory fills, OPEN, SPLIT and MIX are refused first, with "ERR full", and the rest is kept for
+  the food on hand. If that runs out too, DISCARD and RECALL have a reserve, which RELEASE, RETURN,
+  RESUME and CALLED can't use. They get "ERR unsaved". README.md has the figures.
+- Recalls of many thousands can use up that reserve, and then only a small change is saved. A RECALL
+  that changes 20 batches is, and one that changes 50 gets "ERR unsaved". Nothing can be released by
+  then, and the cook can recall a pot's ends one at a time.
+- The marks of food that has run out of time are no part of a DISCARD's or a RECALL's change. While
+  there's no room for them, that food is "due for DISCARD", even after a RECALL that reaches it, and
+  every step on it is refused.
+- While it runs, a RECALL needs free memory, about 6 KB for each end with the longest names, and it
   may take 10 seconds (150,000 ends took 5). Past either limit, the connection is closed.
 - Records are kept for ever, and all in memory, at about 400 bytes a batch and more for each
   reading. Only more memory or a new data folder makes room.

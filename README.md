@@ -34,6 +34,26 @@ where just the kitchen's own terminals can reach.
       #4 bean stew, 40 portions: serving, 82C, 3h57m left (serving time)
     OK 2 batches on hand, 80 portions
 
+## Memory
+
+The server needs a memory limit of **64M at least**. Set it with the environment variable
+`STET_MEMORY`, as in `STET_MEMORY=256M tmp/main ...`. Otherwise it's the container's limit, or all of
+the machine's memory.
+
+All records are in memory, and 32M more is kept free so that any command which touches up to 5,000
+batches is answered, before a restart and after. So 64M holds about 27,000 batches in all, 96M holds
+87,000, and each further 1M about 1,800.
+
+| Once the records take | The server |
+|-|-|
+| 70% of the limit, less 32M | refuses OPEN, SPLIT and MIX with `ERR full` |
+| 75% of the limit, less 32M | saves only marks and recalls. Other steps get `ERR unsaved` |
+| 75% of the limit, less 26M | won't start again until the limit is raised |
+
+A server that refuses to start exits with 2, and says what limit to set. Records that filled an
+earlier build's 48M need about 96M. The 32M covers one of the largest recalls, or eight of the
+largest reports at once. Beyond that, a command can lose its connection when memory is nearly full.
+
 ## Commands
 
 | Command | What it does |

@@ -7,7 +7,7 @@ import ../test/harness { ask, example_rules, fill_memory, start_server, try_step
 fn main() {
   port = harness.free_port()
   short_serving = example_rules.replace(`"max_minutes": 240`, `"max_minutes": 1`)
-  server = start_server(port, short_serving, memory: "48M")
+  server = start_server(port, short_serving, memory: harness.least_memory)
   with_terminal(port, terminal => {
     for line in ["OPEN 300 stew", "TEMP 1 90", "STAGE 1 serving"] {
       _ = ask(edit terminal, line, "OK")
@@ -20,7 +20,7 @@ fn main() {
     _ = ask(edit terminal, "SHOW 2", "OK #2 stew, 1 portion: marked for DISCARD")
     _ = ask(edit terminal, "DUMPED 2", "OK #2 stew, 1 portion: thrown out")
 
-    // Readings can use up the rest, but for the store's own reserve.
+    // Readings can use up the rest, but for the reserve.
     for _ in 0..5 {
       _ = tasks.sleep(1s)  // The store may free a little meanwhile.
       while try_step(edit terminal, "TEMP 302 50", "ERR unsaved") {}

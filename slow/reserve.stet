@@ -1,5 +1,5 @@
 // The last of the built server's memory is for marks, so releases have to stop before marks do.
-// Filling it by readings takes about a minute. Run it in an empty folder, with PROGRAM and PORT
+// Filling it by readings takes a few minutes. Run it in an empty folder, with PROGRAM and PORT
 // set.
 import exec
 import tasks
@@ -7,7 +7,7 @@ import ../test/harness { ask, expect_no_release, fill_memory, try_step, with_ter
 
 fn main() {
   port = harness.free_port()
-  server = harness.start_server(port, memory: "48M")
+  server = harness.start_server(port, memory: harness.least_memory)
   with_terminal(port, terminal => {
     for line in ["OPEN 1000 stew", "TEMP 1 90", "STAGE 1 serving", "SPLIT 1{" 1".repeat(1_000)}"] {
       _ = ask(edit terminal, line, "OK #1 ")
@@ -26,21 +26,21 @@ fn main() {
       while try_step(edit terminal, "TEMP 2 80", "ERR unsaved") {}
     }
 
-    // A recall may use the store's reserve, if it's small, and a return or a call may not.
+    // A recall may use the reserve, and a return or a call may not.
     _ = ask(edit terminal, "RETURN 1003 closed", "ERR unsaved")
     _ = ask(edit terminal, "RECALL 1002 glass", "OK 1 batch marked, 1 to call")
     _ = ask(edit terminal, "RETURN 1003 closed", "ERR unsaved")
     _ = ask(edit terminal, "CALLED 1003 told", "ERR unsaved")
-    _ = ask(edit terminal, "RECALL 1 glass", "ERR unsaved")
     expect_no_release(edit terminal, 2, "ERR unsaved")
 
-    // These marks go into the store's reserve.
-    for id in 3..=1_001 {
+    // These marks go into the reserve.
+    for id in 3..=501 {
       _ = ask(edit terminal, "DISCARD {id} {"x".repeat(120)}", "OK")
     }
 
     expect_no_release(edit terminal, 2, "ERR unsaved")
     _ = ask(edit terminal, "DISCARD 2 glass", "OK #2 stew, 1 portion: marked for DISCARD")
+    _ = ask(edit terminal, "RECALL 1 glass", "OK 500 batches marked, 0 to call")
   })
 
   _ = exec.stop(server, :kill, 10s)

@@ -7,7 +7,7 @@ import ../test/harness { ask, example_rules, fill_memory, start_server, try_step
 fn main() {
   port = harness.free_port()
   short_serving = example_rules.replace(`"max_minutes": 240`, `"max_minutes": 3`)
-  server = start_server(port, short_serving, memory: "48M")
+  server = start_server(port, short_serving, memory: harness.least_memory)
   with_terminal(port, terminal => {
     for line in [
       "OPEN 100 stew",

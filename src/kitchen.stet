@@ -155,7 +155,9 @@ fn Kitchen.mark_if_expired(edit self, id: BatchId) {
 }
 
 pub fn Kitchen.has_marks_due(self, now: Instant) -> Bool {
-  @on_hand().any(item => item.batch.after_expiry(@holding_rules(), now) is not none)
+  @batches
+    .all_with_key(it => it.is_on_hand, true)
+    .any(row => row.value().after_expiry(@holding_rules(), now) is not none)
 }
 
 pub fn Kitchen.has_running_clocks(self) -> Bool {

@@ -5,6 +5,9 @@ fn Kitchen.note(edit self, id: BatchId, take event: Event) {
   @entries.insert((id, @entries.count_under(id)), Entry { at: @wall, event })
 }
 
+// Every change to a batch adds to this.
+pub fn Kitchen.entry_count(self) -> Size { @entries.size() }
+
 // ## What a history is
 
 // Whether any of batch `id`'s food was once in `source`. Parents have lower numbers.

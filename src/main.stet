@@ -11,6 +11,7 @@ import server/rules
 import server/saved_state
 import ./holding { HoldingRules }
 import ./kitchen { database, StartId }
+import ./memory
 import ./talk
 import ./timekeeper
 
@@ -59,6 +60,7 @@ fn main() {
   // A recall is one change, however many batches it reaches.
   store_options = saved_state.Options { max_change_bytes: system.no_limit }
   with saved_state.Store = database.open_in(data, store_options) {
+    memory.check_at_start()
     start = database.state().next_start()
     adopt(holding_rules, start)
     with timekeeper.ThisStart = timekeeper.Start { id: start },

@@ -3,12 +3,12 @@ import error
 import net
 import system
 import tasks
-import server/config
 import server/listener
 import server/rules
 import server/saved_state
 import ./commands
 import ./kitchen { database, Kitchen }
+import ./memory
 import ./protocol { Command, Query }
 import ./queries
 import ./refusal { Refusal }
@@ -49,9 +49,13 @@ pub fn handle_connection(edit connection: listener.Connection) {
   }
 }
 
-// A bare terminal needs the carriage returns.
-fn send(edit connection: listener.Connection, reply: Str) {
-  connection.send("{reply.replace("\n", "\r\n")}\r\n")
+fn send(edit connection: listener.Connection, take reply: Text) { connection.send(to_wire(reply)) }
+
+// A bare terminal needs the carriage returns. This takes the reply so that just one copy of it is
+// held while a terminal reads.
+fn to_wire(take reply: Text) -> Text {
+  reply.add("\n")
+  reply.replace("\n", "\r\n")
 }
 
 pub fn send_goodbye(socket: net.Conn, reason: listener.EndReason) {
@@ -91,15 +95,21 @@ fn carry_out(command: Command) -> Text {
   // The change checks this too, but its refusal is given only if the time can be saved.
   commands.check_turn(command, database.state().is_waiting(start, reached))
 
-  // The last of the memory is kept for the food that's already on hand.
-  if command is :open(_, _) | :split(_, _) | :mix(_, _) and not config.has_memory_for_growth() {
+  if command is :open(_, _) | :split(_, _) | :mix(_, _) and not memory.has_room_for_batches() {
     fail Refusal.out_of_memory
   }
 
+  may_grow = command.stops_food() or memory.has_room_for_steps()
   database.change(rules.no_caller(), (kitchen, tx) => {
     // The store's reserve is for marks, so a batch can be marked for as long as it can be released.
     if command.stops_food() { tx.allow_when_full() }
-    commands.run(edit kitchen, command, start, tx.now, reached)
+    entries = kitchen.entry_count()
+    reply = commands.run(edit kitchen, command, start, tx.now, reached)
+    if not may_grow and kitchen.entry_count() > entries {
+      fail error.new(507, "memory is full. Raise STET_MEMORY")
+    }
+
+    reply
   })
 }
 

@@ -1,10 +1,19 @@
 // Fills the built server's memory, and then sees to the food on hand. slow/full.stet goes further.
 import exec
-import ./harness { ask, expect_no_release, fill_memory, start_server, try_step, with_terminal }
+import net
+import ./harness { ask, expect_no_release, fill_memory, start_server, with_terminal }
+
+fn expect_no_start(port: net.Port, memory: Literal) {
+  if harness.try_start(port, harness.example_rules, memory, "data") is some(server) {
+    _ = exec.stop(server, :kill, 10s)
+    panic("the server started with {memory}")
+  }
+}
 
 fn main() {
   port = harness.free_port()
-  server = start_server(port, memory: "48M")
+  expect_no_start(port, "63M")
+  server = start_server(port, memory: "96M")
   with_terminal(port, terminal => {
     for line in ["OPEN 60 stew", "TEMP 1 90", "STAGE 1 serving", "SPLIT 1 30 30"] {
       _ = ask(edit terminal, line, "OK #1 ")
@@ -16,7 +25,7 @@ fn main() {
 
     fill_memory(edit terminal, first: 5)
 
-    // About 82,000 fit. If rows grew much, a full store from an earlier build couldn't be used.
+    // About 87,000 fit. If rows grew much, a full store from an earlier build couldn't be used.
     _ = ask(edit terminal, "SHOW 75000", "OK #75000 ")
     _ = ask(edit terminal, "TEMP 2 70", "OK #2 stew, 30 portions: serving, 70C")
     _ = ask(edit terminal, "DISCARD 2 glass", "OK #2 stew, 30 portions: marked for DISCARD")
@@ -29,11 +38,12 @@ fn main() {
 
   _ = exec.stop(server, :kill, 10s)
 
-  // With a lower limit, little or none of the reserve is left.
-  restarted = start_server(port, memory: "40M")
+  // With a lower limit, there's room only for marks, and then not even for reports.
+  expect_no_start(port, harness.least_memory)
+  restarted = start_server(port, memory: "86M")
   with_terminal(port, terminal => {
     _ = ask(edit terminal, "RESUME 0m", "ERR unsaved")
-    _ = try_step(edit terminal, "DISCARD 4 glass", "ERR unsaved")
+    _ = ask(edit terminal, "DISCARD 4 glass", "OK")
     expect_no_release(edit terminal, 4, "ERR resume")
   })
 

@@ -7,17 +7,22 @@ import server/listener
 
 pub const example_rules: [u8] = embed "../rules.example.json"
 
-pub const least_memory: Literal = "48M"
+pub const least_memory: Literal = "64M"
 
 pub fn free_port() -> net.Port { settings.port("PORT") else panic("PORT isn't set") }
 
-// `memory` is its limit, such as "48M".
+// `memory` is its limit, such as "64M".
 pub fn start_server(
   port: net.Port,
   rules: [u8] = example_rules,
   memory: Literal = "1G",
   data: Literal = "data",
 ) -> exec.Child {
+  try_start(port, rules, memory, data) else panic("the server didn't start")
+}
+
+// Returns none if the server refuses a setting.
+pub fn try_start(port: net.Port, rules: [u8], memory: Literal, data: Literal) -> exec.Child? {
   io.save("rules.json", rules)
   program = Env.get("PROGRAM") else panic("PROGRAM isn't set")
   command = exec.any_program(program, [
@@ -30,9 +35,10 @@ pub fn start_server(
   ])
   limit = exec.EnvVar { name: "STET_MEMORY", value: "{memory}" }
   options = exec.Start { output: :pipe, error: :inherit, settings: [limit] }
-  :started(server) = exec.start(command, options) else panic("the server didn't start")
-  if Exec.stream(server, :output)?.next() is none { panic("the server didn't start") }
-  server
+  :started(server) = exec.start(command, options) else panic("the server can't be run")
+  if Exec.stream(server, :output)?.next() is not none { return server }
+  if Exec.wait(server) is not :exited(2) { panic("the server failed to start") }
+  none
 }
 
 // Returns a reply's lines, of which only the last begins with OK or ERR.

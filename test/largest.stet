@@ -27,21 +27,20 @@ fn ask_for_reports(port: net.Port) {
   ask_together(port, ["BOARD", "TRACE 1", "HISTORY 5258", "SHOW 7", "HELP"])
 }
 
-// A recall takes the most memory when all of its batches are out. With `to_the_last`, one carrier
-// first goes to and fro until no step can be saved.
-fn recall_all_that_is_out(port: net.Port, data: Literal, to_the_last: Bool) {
-  server = start_server(port, memory: least_memory, data: data)
+// A recall takes the most memory when all of its batches are out. Before it, one carrier goes to
+// and fro until no step can be saved.
+fn recall_all_that_is_out(port: net.Port) {
+  server = start_server(port, memory: least_memory)
   fill_kitchen(port)
   ask_for_reports(port)
   _ = exec.stop(server, :kill, 10s)
 
-  second = start_server(port, memory: least_memory, data: data)
+  second = start_server(port, memory: least_memory)
   ask_for_reports(port)
   with_terminal(port, terminal => {
     _ = ask(edit terminal, "RESUME 0m", "OK")
     for id in 257..=5_006 { _ = ask(edit terminal, "RELEASE {id} {name}", "OK") }
-    while to_the_last
-      and try_step(edit terminal, "RETURN 7 {name}", "ERR unsaved")
+    while try_step(edit terminal, "RETURN 7 {name}", "ERR unsaved")
       and try_step(edit terminal, "RELEASE 7 {name}", "ERR unsaved") {}
   })
 
@@ -49,7 +48,7 @@ fn recall_all_that_is_out(port: net.Port, data: Literal, to_the_last: Bool) {
   ask_for_reports(port)
   _ = exec.stop(second, :kill, 10s)
 
-  third = start_server(port, memory: least_memory, data: data)
+  third = start_server(port, memory: least_memory)
   ask_for_reports(port)
   with_terminal(port, terminal => {
     _ = ask(edit terminal, "RECALL 1 {name}", "OK 0 batches marked, 0 to call")
@@ -77,9 +76,8 @@ fn mark_all_on_hand(port: net.Port, data: Literal, rules: [u8], figure: Str) {
 
 fn main() {
   port = harness.free_port()
-  recall_all_that_is_out(port, "first", to_the_last: false)
-  recall_all_that_is_out(port, "second", to_the_last: true)
-  mark_all_on_hand(port, "third", harness.example_rules, "9h")
+  recall_all_that_is_out(port)
+  mark_all_on_hand(port, "resumed", harness.example_rules, "9h")
   hotter = harness.example_rules.replace(`"reach_celsius": 74`, `"reach_celsius": 91`)
-  mark_all_on_hand(port, "fourth", hotter, "0m")
+  mark_all_on_hand(port, "corrected", hotter, "0m")
 }
