@@ -83,6 +83,10 @@ fn apply(edit kitchen: Kitchen, command: Command) -> Text {
     succeeds and kitchen.has_recalled(old kitchen, id, reason) and kitchen.has_stopped(id)
   }
 
+  claim if succeeds and command is :discard(id, _) | :recall(id, _) {
+    kitchen.has_only_stopped(old kitchen, id)
+  }
+
   claim kitchen.last_start == (old kitchen).last_start
   spec was_waiting = (old kitchen).stopped is not none
     and ((old kitchen).has_good_carrier((old kitchen).now)

@@ -4,7 +4,7 @@
 // the kitchen's rules.
 import server/store
 import ./holding { HoldingRules }
-import ./instant { Instant }
+import ./instant { Instant, Time }
 import ./refusal { Refusal }
 import ./units { Celsius }
 
@@ -29,7 +29,7 @@ pub table Limit | title: Str {
   serving       | "serving time"
 }
 
-pub data Deadline { at: Instant, limit: Limit }
+pub data Deadline { at: Time, limit: Limit }
 
 // The worst readings on which any of the food left a stage, or stayed hot or cold. They're kept so
 // that changed rules can judge them again. Food that an earlier build saved starts with none.
@@ -57,6 +57,8 @@ pub Food is store.Row
 pub fn Food.new(now: Instant) -> Food {
   claim result.stage is :cooking and result.temperature is none
   claim result.opened == now and result.stage_began == now and result.checked == now
+
+  claim every rules: HoldingRules { result.meets(rules) }
 
   // It gets its full time, however far the kitchen's has run.
   claim every rules: HoldingRules {
@@ -182,7 +184,21 @@ pub fn Food.keeps_worst_of(self, earlier: Food) -> Bool {
     if result and @meets(rules) { earlier.meets(rules) }
   }
 
-  @coolings >= earlier.coolings and @worst.merged_with(earlier.worst) == @worst
+  @coolings >= earlier.coolings
+    and is_as_cold(@worst.cooked, earlier.worst.cooked)
+    and is_as_cold(@worst.hot, earlier.worst.hot)
+    and is_as_warm(@worst.cold, earlier.worst.cold)
+    and is_as_cold(@worst.reheated, earlier.worst.reheated)
+}
+
+fn is_as_cold(kept: Celsius?, earlier: Celsius?) -> Bool {
+  reading = earlier else return true
+  kept is some(worst) and worst <= reading
+}
+
+fn is_as_warm(kept: Celsius?, earlier: Celsius?) -> Bool {
+  reading = earlier else return true
+  kept is some(worst) and worst >= reading
 }
 
 fn WorstReadings.after_passing(self, stage: Stage, reading: Celsius?) -> WorstReadings {
@@ -316,6 +332,8 @@ pub fn Food.mixed_with(self, other: Food) -> Food {
       result.meets(rules) == (@meets(rules) and other.meets(rules))
     }
   }
+
+  claim if succeeds { result.keeps_worst_of(self) and result.keeps_worst_of(other) }
 
   if @stage != other.stage { fail Refusal.different_stages(@stage, other.stage) }
   Food {

@@ -7,7 +7,7 @@ import ./batch { Batch, Numbered, Recall }
 import ./food { Deadline, Food, Stage }
 import ./history { Entry, Event }
 import ./holding { HoldingRules }
-import ./instant { Instant }
+import ./instant { Instant, Time }
 import ./refusal { Refusal }
 import ./units { BatchId, BatchIds, Celsius, Downtime, Label, Portions }
 
@@ -42,7 +42,7 @@ pub type Kitchen {
   pub readonly stopped: Instant? = none,
   // Batches with lower numbers are from before a stop that can no longer be accounted for.
   pub readonly first_timed: BatchId = BatchId(1),
-  out_until: Instant = instant.zero,       // The latest deadline that a batch has left with.
+  out_until: Time = instant.zero,          // The latest deadline that a batch has left with.
   pub readonly time_added: Duration = 0s,  // How much of `now` came from RESUME, and from no clock.
   portions_opened: Int = 0,
   pub readonly rules_in_force: HoldingRules? = none,
@@ -94,7 +94,7 @@ pub fn Kitchen.on_hand(self) -> List<Numbered> {
 // ## Time
 
 // What `now` would be if the kitchen caught up with the machine's clock.
-pub fn Kitchen.time_at(self, wall: Moment) -> Instant { @now.plus(max(wall - @wall, 0s)) }
+pub fn Kitchen.time_at(self, wall: Moment) -> Time { @now.plus(max(wall - @wall, 0s)) }
 
 // Call this or `catch_up` before each step. `reached` is a time that's known to have come, whatever
 // the machine's clock says.
@@ -229,10 +229,17 @@ fn Kitchen.mark_rejected(edit self, rules: HoldingRules) {
     }
 
     spec before = self
-    batch = @batches.get(id) else panic("the id is that of a stored batch")
-    if batch.after_rejection(rules) is some(marked) { @save_status(id, marked) }
+    @mark_if_rejected(id, rules)
     proof records_stay_kept(old self, before, self)
   }
+}
+
+fn Kitchen.mark_if_rejected(edit self, id: BatchId, rules: HoldingRules) {
+  claim @keeps_records(old self) and @has_only_marked(old self)
+  claim @portions_add_up(old self, in_transit: 0)
+
+  batch = @batches.get(id) else panic("the id is that of a stored batch")
+  if batch.after_rejection(rules) is some(marked) { @save_status(id, marked) }
 }
 
 // ## Waiting for RESUME
@@ -418,9 +425,18 @@ pub fn Kitchen.mix(edit self, ids: BatchIds, dish: Label) -> BatchId {
   @empty_parts(parts, into)
   prove @portions_add_up(old self, mixture.portions)
   spec emptied = self
+  spec made = mixture
   added = @add_child(mixture)
   prove @keeps_records(emptied)
   proof records_stay_kept(old self, emptied, self)
+  prove added == into and @batches.row(into) == made and (old @batches).row(into) is none
+  prove every other: BatchId {
+    other == into or @batches.row(other) == emptied.batches.row(other)
+  }
+
+  prove @keeps_food_safe(old self)
+  prove @is_fair_start(old self, into, made)
+  prove @keeps_descent(old self)
   added
 }
 
@@ -527,7 +543,7 @@ fn Kitchen.deadline_at_release(self, id: BatchId) -> Deadline {
 }
 
 pub fn Kitchen.discard(edit self, id: BatchId, reason: Label) {
-  claim if succeeds { @follows(old self) }
+  claim if succeeds { @follows(old self) and @has_only_stopped(old self, id) }
 
   @save_status(id, @batch(id).after_marking(reason, @holding_rules(), @now))
 }

@@ -108,6 +108,24 @@ pub proof fn rejected_food_is_never_released(
 
   if later > at {
     rejected_food_is_never_released(states, id, rules, at, later - 1)
+    prove every child: BatchId {
+      if states[later - 1].batches.row(child) is none
+          and states[later].batches.row(child) is some(added)
+          and added.parents.has(id) {
+        states[later].is_rejected(child, rules)
+      }
+    } by {
+      child_has_fair_parent(states[later - 1], states[later], id, child)
+    }
+  }
+}
+
+proof fn child_has_fair_parent(before: Kitchen, after: Kitchen, parent: BatchId, child: BatchId) {
+  require after.is_fair_start(before, child, after.batches.row(child))
+  claim if after.batches.row(child) is some(added) and added.parents.has(parent) {
+    before.batches.row(parent) is some(was)
+      and added.food.keeps_worst_of(was.food)
+      and not before.has_run_out(parent, after.now)
   }
 }
 
@@ -185,12 +203,37 @@ pub proof fn recalled_food_is_never_released(states: [Kitchen], id: BatchId, at:
 
   if later > at {
     recalled_food_is_never_released(states, id, at, later - 1)
+    prove every other: BatchId { states[later].keeps_run_out(states[later - 1], other) } by {
+      stays_run_out(states[later - 1], states[later], other)
+    }
+
     prove every other: BatchId {
       states[later].reaches(id, other) == states[later - 1].reaches(id, other)
     } by {
       same_reach(states[later - 1], states[later], id, other)
     }
   }
+}
+
+// **Running out.** A batch that has run out can only be got rid of, whether or not there has been
+// room for its mark.
+pub proof fn stays_run_out(before: Kitchen, after: Kitchen, id: BatchId) {
+  require after.follows(before)
+  claim after.keeps_run_out(before, id)
+
+  if before.has_run_out(id, before.now) and after.batches.row(id) is some(now) {
+    prove after.names_parent(before, id, before.batches.row(id), now)
+    if now.status is :split(child, _) | :mixed(child) {
+      prove after.has_new_child(before, id, child)
+      child_has_fair_parent(before, after, id, child)
+    }
+  }
+}
+
+pub spec fn Kitchen.keeps_run_out(self, before: Kitchen, id: BatchId) -> Bool {
+  not before.has_run_out(id, before.now)
+    or @has_run_out(id, @now)
+    or @batches.row(id)?.status is some(:marked(_) | :dumped(_))
 }
 
 // **Tracing.** A batch reaches just those that have its food, and so its history.

@@ -93,7 +93,7 @@ pub data Recalled { marked: Int = 0, to_call: Int = 0 }
 pub fn Kitchen.recall(edit self, id: BatchId, reason: Label) -> Recalled {
   claim succeeds == ((old @batches).row(id) is not none)
   claim if succeeds { @follows(old self) and @has_recalled(old self, id, reason) }
-  claim if succeeds { @has_stopped(id) }
+  claim if succeeds { @has_stopped(id) and @has_only_stopped(old self, id) }
 
   counts = @recall_each(@ends(id), Recall { source: id, reason })
   prove @has_recalled(old self, id, reason)
