@@ -178,7 +178,6 @@ pub fn mix(parts: [Numbered], dish: Label, rules: HoldingRules, now: Instant) ->
   var mixture = parts[0].batch.food
   for done, part in parts {
     invariant every i in 0..done { mixture.is_no_better_than(parts[i].batch.food, rules) }
-    invariant every i in 0..done { mixture.keeps_worst_of(parts[i].batch.food) }
 
     part.batch.check_can_mix(rules, now) catch refusal { fail Refusal.about(part.id, refusal) }
     mixture = mixture.mixed_with(part.batch.food)

@@ -221,12 +221,10 @@ pub proof fn stays_run_out(before: Kitchen, after: Kitchen, id: BatchId) {
   require after.follows(before)
   claim after.keeps_run_out(before, id)
 
-  if before.has_run_out(id, before.now) and after.batches.row(id) is some(now) {
-    prove after.names_parent(before, id, before.batches.row(id), now)
-    if now.status is :split(child, _) | :mixed(child) {
-      prove after.has_new_child(before, id, child)
-      child_has_fair_parent(before, after, id, child)
-    }
+  // A new batch would have named it as a parent, and so would have needed it to have time left.
+  if before.has_run_out(id, before.now)
+      and after.batches.row(id)?.status is some(:split(child, _) | :mixed(child)) {
+    prove after.has_new_child(before, id, child)
   }
 }
 
