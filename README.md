@@ -51,7 +51,7 @@ batches is answered, before a restart and after. So 64M holds about 27,000 batch
 | 75% of the limit, less 26M | won't start again until the limit is raised |
 
 A server that refuses to start exits with 2, and says what limit to set. Records that filled an
-earlier build's 48M need about 96M. The 32M covers one of the largest recalls, or eight of the
+earlier build's 48M need about 96M. The 32M covers one of the largest recalls, or six of the
 largest reports at once. Beyond that, a command can lose its connection when memory is nearly full.
 
 ## Commands

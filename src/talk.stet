@@ -54,8 +54,10 @@ fn send(edit connection: listener.Connection, take reply: Text) { connection.sen
 // A bare terminal needs the carriage returns. This takes the reply so that just one copy of it is
 // held while a terminal reads.
 fn to_wire(take reply: Text) -> Text {
-  reply.add("\n")
-  reply.replace("\n", "\r\n")
+  var wire = ""
+  wire.reserve(reply.size + reply.count("\n") + 2)
+  for line in reply.split('\n') { wire.add("{line}\r\n") }
+  wire
 }
 
 pub fn send_goodbye(socket: net.Conn, reason: listener.EndReason) {

@@ -16,15 +16,12 @@ fn fill_kitchen(port: net.Port) {
   })
 }
 
-// Several cooks send each line at once.
-fn ask_together(port: net.Port, lines: [Text]) {
-  _ = tasks.map_index(4 * lines.size, at => with_terminal(port, terminal => {
+// Three cooks ask for each report at once.
+fn ask_for_reports(port: net.Port) {
+  lines: List<Str> = ["BOARD", "TRACE 1", "HISTORY 5258", "SHOW 7", "HELP"]
+  _ = tasks.map_index(3 * lines.size, at => with_terminal(port, terminal => {
     _ = ask(edit terminal, lines[at % lines.size], "OK")
   }))
-}
-
-fn ask_for_reports(port: net.Port) {
-  ask_together(port, ["BOARD", "TRACE 1", "HISTORY 5258", "SHOW 7", "HELP"])
 }
 
 // A recall takes the most memory when all of its batches are out. Before it, one carrier goes to
@@ -44,7 +41,13 @@ fn recall_all_that_is_out(port: net.Port) {
       and try_step(edit terminal, "RELEASE 7 {name}", "ERR unsaved") {}
   })
 
-  ask_together(port, ["RECALL 1 {name}", "TRACE 1"])
+  // Another cook's trace is still unread.
+  with_terminal(port, other => {
+    other.send("TRACE 1\r\n")
+    other.flush()
+    with_terminal(port, terminal => { _ = ask(edit terminal, "RECALL 1 {name}", "OK") })
+  })
+
   ask_for_reports(port)
   _ = exec.stop(second, :kill, 10s)
 
