@@ -166,7 +166,7 @@ pub fn Food.has_fresh_reading(self, rules: HoldingRules, now: Instant) -> Bool {
   claim result
     == (@temperature is not none and now <= @checked.plus(rules.fresh_reading_minutes * 1m))
 
-  @temperature is not none and now <= @checked.plus(rules.fresh_reading_minutes * 1m)
+  @temperature is not none and now.plus(-rules.fresh_reading_minutes * 1m) <= @checked
 }
 
 // Whether these rules accept all that the food has been through, apart from how long it took.
