@@ -1,7 +1,11 @@
 # Notes
 
 ## Open questions for the owner
-None.
+- **Should a shelter be told when corrected rules reject a carrier that it has?** Taken as no, since
+  the ticket leaves it released. Nothing points it out, so the cook has to think of a RECALL.
+- **May readings and releases be refused sooner, as well as new batches?** Taken as yes. Otherwise
+  they could use up the memory that a large RECALL needs. The food on hand still gets 5% of the
+  limit.
 
 ## Rules that must always hold
 1. Mixing food never extends the time left on any part of it.
@@ -61,7 +65,7 @@ None.
 - A batch that comes back in time goes by the rules in force from then on. A later RECALL marks it,
   and asks for no call to a shelter that it has come back from.
 - RETURN gets "ERR order" for a batch that isn't out, even with 5,000 on hand. It makes no new
-  batch, so it isn't refused for lack of room for those.
+  batch, so it still works when there's no memory for OPEN.
 - The board asks for a check of hot or cold food when the stage's interval has passed, or when its
   reading doesn't meet the rules. Food that's cooking, cooling or reheating is to be moved on if a
   fresh reading shows that it has reached its temperature. It's to be checked if that reading is no

@@ -9,6 +9,9 @@ history allows, and says what to serve first, what needs checking and what must 
     stet build
     tmp/main --listen 127.0.0.1:7000 --rules rules.example.json --data data
 
+Once this build has saved anything, an earlier one can't open the data folder, so copy it before you
+upgrade.
+
 Connect with any line terminal, such as `nc 127.0.0.1 7000`. There is no sign-in, so listen only
 where just the kitchen's own terminals can reach.
 
@@ -37,8 +40,8 @@ where just the kitchen's own terminals can reach.
 ## Memory
 
 The server needs a memory limit of **64M at least**. Set it with the environment variable
-`STET_MEMORY`, as in `STET_MEMORY=256M tmp/main ...`. Otherwise it's the container's limit, or all of
-the machine's memory.
+`STET_MEMORY`, as in `STET_MEMORY=256M tmp/main ...`. Otherwise it's the container's limit, or all
+of the machine's memory.
 
 All records are in memory, and 32M more is kept free so that any command which touches up to 5,000
 batches is answered, before a restart and after. So 64M holds about 27,000 batches in all, 96M holds
@@ -143,8 +146,9 @@ marked. RESUME can't be taken back, and has these limits:
   which nothing could be saved may go uncounted.
 - Earlier builds didn't wait for carriers. One that was out during such a stop comes back marked if
   a batch has been opened since, as its age isn't known. A carrier that a build without RETURN
-  released may hold no wait until it's taken back, so take it back before you open a batch. Its count
-  may also miss time in which nothing on hand was usable, and a stop that that build didn't ask about.
+  released may hold no wait until it's taken back, so take it back before you open a batch. Its
+  count may also miss time in which nothing on hand was usable, and a stop that that build didn't
+  ask about.
 - Set a wrong clock before RESUME, since a later jump forward counts again. If the clock is behind
   the time at which the server stopped, set it before you start the server, since the whole of a
   jump forward counts.
@@ -178,8 +182,8 @@ Changed rules apply to all food on hand from the next start. That marks each usa
 Changing the rules back doesn't undo a mark, so check the file before you start. A carrier that's
 out stays released, and gets the same test if it comes back. To warn its shelter, RECALL it.
 
-Three things aren't judged again: the first cooling step of food that has finished cooling, the time
-limits of finished stages, and readings that were taken under a build from before this test.
+Three things aren't judged again: a first cooling step that's done, the time limits of finished
+stages, and readings that an earlier build passed, since it didn't keep them with the food.
 
 ## What's proved
 
@@ -187,8 +191,8 @@ These hold for any rules file, within three limits:
 
 - Times are by the server's own count, and a reading is whatever the cook typed. That the count
   follows real time is only tested, and it can fall short (see "After a start").
-- They're about steps that were saved, and don't promise that a step can be saved or answered. When
-  memory is short, even a DISCARD or a RECALL of one batch can fail (see REVIEWS.md).
+- They're about steps that were saved, and don't promise that a step can be saved or answered. That
+  there's memory for it is only tested (see "Memory").
 - They take on trust the storage library, and whatever an earlier build saved.
 
 A batch is *usable* if it's on hand and isn't marked for discard.
@@ -202,6 +206,9 @@ A batch is *usable* if it's on hand and isn't marked for discard.
   history is the whole of the pot's, and then its own entries.
 - **A batch marked for discard can only ever be thrown out.** That covers any batch that a report
   shows as marked, but not one that's only "due for DISCARD".
+- **Once a saved step finds a batch out of time, it too can only be got rid of,** even if there's no
+  room for its mark, or the rules are then loosened.
+- **A DISCARD or a RECALL changes only the food that it stops,** however much else has run out.
 - **A batch that has been released, thrown out, split or mixed never changes again,** except that
   one which went to a shelter may be recalled, called about or taken back.
 - **Coming back never restarts a batch's clocks, and loses none of its history,** however often it
@@ -209,33 +216,41 @@ A batch is *usable* if it's on hand and isn't marked for discard.
   the same portions and reading, and its next entry has the shelter and the reason. It's marked in
   just the four cases under "Taking a carrier back". Otherwise it goes by the rules now in force,
   so looser ones can give it more time than it left with.
-- **After a RECALL, none of the batch's food is ever usable or released again,** and all of it that
-  is out at a shelter is recalled. Any batch can be recalled, even during a wait for RESUME.
-- **TRACE finds exactly a batch's ends,** once each and by number. RECALL marks the usable ends and
-  recalls the released ones, each with the named batch, the reason and one new entry. It changes no
-  other batch or history, though like any command it first marks what has run out of time.
+- **After a RECALL, none of the batch's food is ever released again.** All of it that's on hand is
+  marked or out of time, and all of it that is out at a shelter is recalled. Any batch can be
+  recalled, even during a wait for RESUME.
+- **TRACE finds exactly a batch's ends,** once each and by number. RECALL marks the usable ends that
+  have time left and recalls the released ones, each with the named batch, the reason and one new
+  entry. It changes no other batch or history.
 - **A recalled batch waits for its call until a CALLED names it,** even if it comes back or is then
   thrown out. The board's calls are exactly those batches, once each, in order of shelter and then
   of number. That the calls outlast a restart is only tested.
 - **No food is released that wasn't cooked through.** All of a released batch's food once had a
   reading, while it was cooking, at the temperature then required. When it went out, it was
   unmarked, serving and within every time limit.
+- **No food goes out, or comes back usable, that the rules in force reject,** within the limits
+  under "Changing the rules". Rules reject food if they wouldn't accept its number of coolings, or a
+  reading on which some part of it left a stage or stayed hot or cold. No later reading, move, split
+  or mixture undoes that. That they reject no other food is only tested.
+- **New food gets its full cooking time,** or its shelf life if that's shorter, however far the
+  kitchen's time has run.
 - **Food changes only by a reading or a move that the rules allow,** and never once it's marked or
   out of time. A new batch either starts at cooking with no reading, or is at least as old, on every
   clock, as each batch that went into it. No portions appear or vanish, and time never goes back.
 - **After a start, no food from before it moves on or goes out until RESUME.** A batch that was on
   hand can only be marked or thrown out, and while any is usable, no batch is opened or taken back.
-  A carrier that comes back usable has to wait for RESUME too. Once a batch has been opened without
-  RESUME, the older carriers can only come back marked. That each start is noticed is only tested.
+  A carrier from before the start either waits for RESUME or comes back marked. That each start is
+  noticed, and that carriers with time left hold the wait and so are saved, is only tested.
 - **RESUME never gives food more time, and never undoes a mark.** It counts exactly the larger of
   the cook's figure and the server's own count, from the last save before the first stop that no
   cook has accounted for. It marks just the usable batches that are then out of time.
 - A reading changes the stage only when it shows that hot or cold food has lost its temperature, and
   that never earns it time.
-- Each step first brings the kitchen's time up to date, and marks just the usable batches that have
-  run out of it. Only RESUME moves the time on further, and no step changes the rules.
+- Each step first brings the kitchen's time up to date. Only RESUME moves it on further, and no
+  step changes the rules. The marks that are then due go to just the usable batches that have run
+  out.
 - When the rules change, a usable batch stays so exactly if it has time under both the old ones and
-  the new.
+  the new, and the new ones don't reject it.
 - Each change to a batch adds to its history, and no entry is ever changed or removed. Every entry
   of a batch is in the history of each batch that's split or mixed from it. A page has its stretch
   of the history, whole and in order.
@@ -247,7 +262,7 @@ A batch is *usable* if it's on hand and isn't marked for discard.
 For TRACE, HISTORY and BOARD, the proofs cover which batches and entries are picked, and their
 order. Putting those into a reply is only tested.
 
-The rules on a saved change, in src/kitchen_rules.stet, are also checked as the server runs. A
+The rules in `Kitchen.rules`, in src/kitchen_rules.stet, are also checked as the server runs. A
 change that broke one wouldn't be saved.
 
 ## What's only tested
@@ -262,15 +277,19 @@ change that broke one wouldn't be saved.
 - That a DISCARD which lists several batches marks none.
 - That each start begins a wait, even on a full disk, and that reports warn of it. Random runs cut
   the power, stop or set back the clock, and compare each release with the food's true age.
+- That an honestly answered restart costs no good food. Random runs compare a kitchen that's
+  restarted with one that never stops.
+- That a DISCARD or a RECALL first saves the marks that are due, if there's room for them.
 - That the kitchen's time follows real time, neither slower nor faster: through a restart, a clock
-  that's set back, and a disk that fails meanwhile, and while all of the food is out. So it's only
-  tested that food which a report calls "due for DISCARD", since its mark couldn't be saved, is
-  refused afterward. The exceptions are the limits of RESUME, above, and a step that's still being
-  saved (NOTES.md).
+  that's set back or jumps by centuries, and a disk that fails meanwhile, and while all of the food
+  is out. So it's only tested that food which a report calls "due for DISCARD", since nothing could
+  be saved, is refused afterward. The exceptions are the limits of RESUME, above, and a step that's
+  still being saved (NOTES.md).
 - That a step which was answered with OK survives a power cut or a disk fault, that a recall or a
   return is saved whole or not at all, and that reports go on while the disk is full, failing or
   hung.
 - Cooks who act at the same time, and a restart with other rules.
 - The built server, with 100 terminals and 5,000 batches on hand, with a recall of 100,000, and with
-  its memory full, where releases have to stop before marks do. The longer runs are in slow/, which
-  `stet test --scripts` leaves out. A full disk is only simulated, as one that refuses every write.
+  its memory full, where releases have to stop before marks do, and commands on 5,000 batches have
+  to be answered. The longer runs are in slow/, which `stet test --scripts` leaves out. A full disk
+  is only simulated, as one that refuses every write.

@@ -257,7 +257,7 @@ test "food that wasn't serving can't be released" {
   })
 }
 
-test "food that the rules in force reject can't go out or come back usable, though it isn't marked" {
+test "food that the rules reject can't go out or come back usable, though it isn't marked" {
   var cook = Terminal()
   cook.run(serving + ["OPEN 9 rice", "TEMP 2 90", "STAGE 2 serving", "RELEASE 2 north"])
   rules = samples.example_rules()
