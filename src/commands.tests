@@ -198,6 +198,16 @@ test "a DISCARD that names more than one batch is refused, and marks none" {
   expect cook.send("DISCARD 3 found 2 flies").ends_with(`as a cook said "found 2 flies"`)
 }
 
+test "a second number is taken as part of a shelter's name, or of a reason that begins with a word" {
+  var cook = Terminal()
+  cook.run(three_carriers)
+  expect cook.send("RELEASE 4 5 West")
+    .starts_with("OK #4 bean stew, 40 portions: released to 5 West,")
+  cook.run(["RETURN 2 road closed", "RETURN 3 road closed"])
+  expect cook.send("DISCARD 2 and 3 glass").ends_with(`as a cook said "and 3 glass"`)
+  expect cook.send("SHOW 3").contains(": serving,")
+}
+
 // How a cook might write one more number in a list.
 table Joint   | text: Str {
   space       | " "

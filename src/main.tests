@@ -789,15 +789,11 @@ fn restart_with_rules(rules: [u8]) {
   start([])
 }
 
-fn mistyped_cooking() -> List<u8> {
-  samples.rules_file.replace(`"cooking": { "reach_celsius": 74`, `"cooking": { "reach_celsius": 60`)
-}
-
 const rejected = "marked for DISCARD, as it doesn't meet the changed rules"
 
 test "correcting the cooking temperature marks undercooked food for good" {
   with_server(() => {
-    restart_with_rules(mistyped_cooking())
+    restart_with_rules(rules_reaching("cooking", 60))
     send_all("cook", ["OPEN 40 chicken", "TEMP 1 60", "STAGE 1 hot", "TEMP 1 90"])
     send_all("cook", ["OPEN 40 stew", "TEMP 2 74", "STAGE 2 hot"])
     restart_with_rules(samples.rules_file)
@@ -807,14 +803,14 @@ test "correcting the cooking temperature marks undercooked food for good" {
     send_all("later", ["RESUME 0m"])
     expect send("later", "STAGE 1 serving").starts_with("ERR discard:")
     send_all("later", ["STAGE 2 serving", "RELEASE 2 North"])
-    restart_with_rules(mistyped_cooking())
+    restart_with_rules(rules_reaching("cooking", 60))
     expect send("last", "SHOW 1").ends_with(rejected)
   })
 }
 
 test "corrected rules reach undercooked food in a mixture, and in a carrier that comes back" {
   with_server(() => {
-    restart_with_rules(mistyped_cooking())
+    restart_with_rules(rules_reaching("cooking", 60))
     send_all("cook", ["OPEN 40 chicken", "TEMP 1 60", "STAGE 1 serving", "SPLIT 1 20 20"])
     send_all("cook", ["RELEASE 2 North", "OPEN 20 rice", "TEMP 4 60", "TEMP 4 90"])
     send_all("cook", ["STAGE 4 serving", "SPLIT 4 10 10", "MIX 3 5 AS both"])
@@ -843,6 +839,94 @@ test "corrected rules mark food that was held too warm, or cooled too often" {
     restart_with_rules(samples.rules_file)
     for id in [1, 3] { expect send("later", "SHOW {id}").ends_with(rejected) }
     expect send("later", "SHOW 2").contains(": cold, 5C,")
+  })
+}
+
+// The example rules, but with a stage's `reach_celsius` changed from 74.
+fn rules_reaching(stage: Str, celsius: Int) -> List<u8> {
+  setting = "\"{stage}\": \{ \"reach_celsius\":"
+  samples.rules_file.replace("{setting} 74", "{setting} {celsius}")
+}
+
+test "corrected rules judge the readings that food was held hot on, and not the one that ended it" {
+  with_server(() => {
+    send_all("cook", ["OPEN 9 rice", "TEMP 1 90", "STAGE 1 hot", "TEMP 1 50"])
+    send_all("cook", ["OPEN 9 dal", "TEMP 2 90", "STAGE 2 hot", "TEMP 2 60", "TEMP 2 50"])
+    restart_with_rules(
+      samples.rules_file.replace(`"at_least_celsius": 57`, `"at_least_celsius": 63`)
+    )
+    send_all("later", ["RESUME 0m"])
+    expect send("later", "SHOW 2").ends_with(rejected)
+    expect send("later", "RELEASE 1 North").starts_with("OK")
+  })
+}
+
+test "a corrected reheating rule rejects food that has moved on, and not food that's still heating" {
+  with_server(() => {
+    send_all("cook", ["OPEN 9 rice", "TEMP 1 90", "STAGE 1 cooling", "TEMP 1 4", "STAGE 1 cold"])
+    send_all("cook", ["SPLIT 1 4 5", "STAGE 2 reheating", "STAGE 3 reheating"])
+    send_all("cook", ["TEMP 2 75", "TEMP 3 75", "STAGE 2 serving"])
+    restart_with_rules(rules_reaching("reheating", 82))
+    send_all("later", ["RESUME 0m"])
+    expect send("later", "SHOW 2").ends_with(rejected)
+    expect send("later", "STAGE 3 serving") == "ERR temperature: it has to be 82C or above first"
+    send_all("later", ["TEMP 3 82", "STAGE 3 serving", "RELEASE 3 North"])
+  })
+}
+
+// The stew was cooked to 80C. #2 and #3 have gone out, and #4 is left on hand.
+const stew_sent_out: List<Str> = [
+  "OPEN 120 bean stew",
+  "TEMP 1 80",
+  "STAGE 1 serving",
+  "SPLIT 1 40 40 40",
+  "RELEASE 2 North",
+  "RELEASE 3 South",
+]
+
+test "food that new rules reject and leave no time is marked as rejected, unless it comes back" {
+  with_server(() => {
+    send_all("cook", stew_sent_out)
+    restart_with_rules(samples.rules_file)
+    send_all("later", ["RESUME 2h"])
+    restart_with_rules(
+      rules_reaching("cooking", 82).replace(`"max_minutes": 240`, `"max_minutes": 60`)
+    )
+    send_all("last", ["RESUME 0m"])
+    expect send("last", "SHOW 4").ends_with(rejected)
+    expect send("last", "RETURN 2 road closed")
+      .ends_with("marked for DISCARD, as its serving time ran out")
+  })
+}
+
+test "corrected rules raise no call for a carrier that they reject, but a recall does" {
+  with_server(() => {
+    send_all("cook", stew_sent_out)
+    restart_with_rules(rules_reaching("cooking", 82))
+    send_all("later", ["RESUME 0m"])
+    expect outline(send("later", "BOARD")) == "DISCARD #4 OK 1 batch on hand, 40 portions"
+    expect send("later", "RECALL 1 undercooked").ends_with("\nOK 0 batches marked, 2 to call")
+    expect send("later", "RETURN 2 sent back")
+      == "OK #2 bean stew, 40 portions: marked for DISCARD,"
+        + ` as a cook recalled #1 and said "undercooked", and North is still to be told`
+  })
+}
+
+test "the call for a carrier that came back and was thrown out outlasts a restart" {
+  with_server(() => {
+    send_all("cook", stew_sent_out + ["RECALL 2 glass", "RETURN 2 sent back", "DUMPED 2"])
+    history = send("cook", "HISTORY 2")
+    restart_with_rules(samples.rules_file)
+    (warning, rest) = send("later", "HISTORY 2").cut('\n')
+    expect warning.starts_with("  WARNING:") and rest == history
+    expect send("later", "RETURN 3 road closed").starts_with("ERR resume:")
+    send_all("later", ["RESUME 1h", "RETURN 3 road closed"])
+    expect send("later", "BOARD").ends_with("\nOK 2 batches on hand, 80 portions, 1 to call")
+    expect send("later", "CALLED 2 told")
+      == "OK #2 bean stew, 40 portions: thrown out,"
+        + ` as a cook recalled #2 and said "glass", and North was told`
+    restart_with_rules(rules_reaching("cooking", 82))
+    expect send("last", "SHOW 3").ends_with(rejected)
   })
 }
 
