@@ -17,7 +17,9 @@ pub type Reason =
   | by_recall(Recall)
   // It was recalled while it was out, and has come back with its call, and perhaps out of time.
   | recalled_from(shelter: Label, recall: Recall, is_told: Bool, ran_out: Limit?)
-  | untimed  // It was out during a stop of the server, whose length is unknown.
+  // It was out during a stop of unknown length. Only a carrier that an earlier build released can
+  // get this, since carriers now hold the wait for RESUME.
+  | untimed
   | changed_rules
 
 pub type Status =
@@ -223,7 +225,8 @@ pub fn Batch.after_release(self, shelter: Label, rules: HoldingRules, now: Insta
 // ## Coming back
 
 // Its time has run out if it has under the rules that it left with, which gave it the deadline
-// `left_with`, or under those in force. Unless `is_timed`, its clocks may have missed some time.
+// `left_with`, or under those in force. Unless `is_timed`, its clocks may have missed some time,
+// which can only matter if an earlier build released it.
 pub fn Batch.after_return(
   self,
   left_with: Deadline,

@@ -36,7 +36,7 @@ pub fn run(
   claim if command is :resume(ago) and (old kitchen).untold_stop(start) is some(stopped) {
     kitchen.now == max(by_clock, stopped.plus(ago * 1m))
       or (kitchen.now == by_clock
-        and not kitchen.has_good_carrier(by_clock)
+        and not kitchen.has_good_carrier_out(by_clock)
         and every id: BatchId { not kitchen.has_usable(id) })
   } else {
     kitchen.now == by_clock
@@ -74,6 +74,10 @@ pub fn check_turn(command: Command, is_waiting: Bool) {
 }
 
 fn apply(edit kitchen: Kitchen, command: Command) -> Text {
+  // Unless the command only stops food, all that has run out has been marked.
+  proved require command is :discard(_, _) | :recall(_, _)
+    or every id: BatchId { not kitchen.has_run_out(id, kitchen.now) }
+
   claim if succeeds {
     kitchen.follows(old kitchen) and kitchen.holds_food_back(old kitchen)
   }
@@ -89,7 +93,7 @@ fn apply(edit kitchen: Kitchen, command: Command) -> Text {
 
   claim kitchen.last_start == (old kitchen).last_start
   spec was_waiting = (old kitchen).stopped is not none
-    and ((old kitchen).has_good_carrier((old kitchen).now)
+    and ((old kitchen).has_good_carrier_out((old kitchen).now)
       or any id: BatchId { (old kitchen).has_usable(id) })
   claim if was_waiting and command is :open(_, _) | :take_back(_, _) { fails }
   claim if not was_waiting and command is :resume(_) { fails }
@@ -101,9 +105,7 @@ fn apply(edit kitchen: Kitchen, command: Command) -> Text {
     kitchen.now == (old kitchen).now and (fails or kitchen.keeps_stop(old kitchen))
   }
 
-  is_waiting = kitchen.stopped is not none
-    and (kitchen.has_running_clocks() or kitchen.has_good_carrier(kitchen.now))
-  check_turn(command, is_waiting)
+  check_turn(command, kitchen.is_waiting(kitchen.last_start, kitchen.now))
   match command {
     :open(dish, portions) => {
       id = kitchen.open(dish, portions)
@@ -133,6 +135,7 @@ fn apply(edit kitchen: Kitchen, command: Command) -> Text {
       confirm(kitchen, id)
     }
     :take_back(id, reason) => {
+      // A carrier that an earlier build released can begin a wait as it comes back.
       kitchen.take_back(id, reason)
       "{queries.waiting_warning(kitchen, kitchen.last_start, kitchen.now)}{confirm(kitchen, id)}"
     }

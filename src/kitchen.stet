@@ -45,10 +45,11 @@ pub type Kitchen {
   pub readonly now: Instant = instant.zero,
   wall: Moment = Moment.epoch(),  // What the machine's clock said at `now`.
   pub readonly last_start: StartId = StartId(0),
-  // What `now` was at the last save before a stop that no cook has accounted for. The kitchen waits
-  // for RESUME while it has this, and a usable batch or a carrier with time left.
+  // What `now` was at the last save before a stop that no cook has accounted for. That alone isn't
+  // a wait: see `is_waiting`.
   pub readonly stopped: Instant? = none,
-  // Batches with lower numbers are from before a stop that can no longer be accounted for.
+  // Batches with lower numbers are from before a stop that can no longer be accounted for. This
+  // matters only for an earlier build's carriers, since any other holds the wait while it has time.
   pub readonly first_timed: BatchId = BatchId(1),
   out_until: Time = instant.zero,          // The latest deadline that a batch has left with.
   pub readonly time_added: Duration = 0s,  // How much of `now` came from RESUME, and from no clock.
@@ -97,6 +98,12 @@ pub fn Kitchen.on_hand(self) -> List<Numbered> {
     .all_with_key(it => it.is_on_hand, true)
     .to_list()
     .map(((id, batch)) => Numbered { id, batch })
+}
+
+fn Kitchen.has_usable_batch(self) -> Bool {
+  claim result == any id: BatchId { @has_usable(id) }
+
+  @on_hand().any(item => item.batch.status is :usable)
 }
 
 // ## Saving

@@ -12,3 +12,7 @@ pub fn Kitchen.move_time_on(edit self, start: StartId, wall: Moment, reached: In
   @now = max(@time_at(wall), reached)
   @wall = wall
 }
+
+// Whether the time is worth saving between commands: a batch is usable, or one that went out might
+// still come back with time left.
+pub fn Kitchen.needs_time_saved(self) -> Bool { @has_usable_batch() or @now < @out_until }

@@ -75,7 +75,7 @@ pub Kitchen is saved_state.Stored {
       tx.keeps_rule("a batch that's split or mixed is named by what it became", parents_are_named)
     proved require kept_parents_are_named
 
-    food_waits = not after.was_waiting(before)
+    food_waits = not after.had_untold_stop(before)
       or after.batches.all_changes(before.batches, (_, was, now) => after.is_held_back(was, now))
     kept_food_waits = tx.keeps_rule("food can only be got rid of during a wait", food_waits)
     proved require kept_food_waits
@@ -259,8 +259,8 @@ fn Kitchen.has_new_child(self, before: Kitchen, parent: BatchId, child: BatchId)
 }
 
 // Whether the change from `before` is the first since a start, or was made before a cook accounted
-// for one.
-fn Kitchen.was_waiting(self, before: Kitchen) -> Bool {
+// for one. That's true throughout a wait, and also when there's no good food to wait for.
+fn Kitchen.had_untold_stop(self, before: Kitchen) -> Bool {
   @last_start != before.last_start or before.stopped is not none
 }
 
@@ -277,7 +277,7 @@ fn Kitchen.is_held_back(self, earlier: Batch?, later: Batch?) -> Bool {
 
 // **Waiting.** After a start, no food moves on or goes out.
 pub spec fn Kitchen.holds_food_back(self, before: Kitchen) -> Bool {
-  not @was_waiting(before)
+  not @had_untold_stop(before)
     or every id: BatchId { @is_held_back(before.batches.row(id), @batches.row(id)) }
 }
 
@@ -285,7 +285,7 @@ pub spec fn Kitchen.holds_food_back(self, before: Kitchen) -> Bool {
 // Only RESUME may break this.
 pub spec fn Kitchen.goes_on_waiting(self, before: Kitchen) -> Bool {
   every id: BatchId {
-    if @was_waiting(before) and before.has_usable(id) and @has_usable(id) {
+    if @had_untold_stop(before) and before.has_usable(id) and @has_usable(id) {
       @stopped == (before.stopped else before.now)
     }
   }

@@ -6,13 +6,7 @@ pub fn Kitchen.open(edit self, dish: Label, portions: Portions) -> BatchId {
 
   @check_room(1)
   id = @next_id()
-
-  // RESUME would age this batch too, so it's now too late to account for the stop.
-  if @stopped is not none and not @has_running_clocks() {
-    @stopped = none
-    @first_timed = id
-  }
-
+  @give_up_on_stop(id)
   @portions_opened += portions
   @batches.insert(id, Batch.open(dish, portions, @now))
   @note(id, :opened(dish, portions))

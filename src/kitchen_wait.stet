@@ -1,36 +1,41 @@
 // The wait for RESUME.
 //
 // A clock that stood still while the power was off looks just like a quick restart. So after each
-// start, only a cook can say how old the food is. With no good food there's no wait. The stop is
-// kept even so, since `out_until` misses the carriers that a build without RETURN released.
+// start, only a cook can say how old the food is. Until one has, the stop is *untold*. The kitchen
+// *waits* while it has an untold stop and good food, and `is_waiting` alone decides that.
+//
+// With no good food the stop is kept even so, since `out_until` misses the carriers that a build
+// without RETURN released. One of those begins a wait if it comes back.
 part of kitchen
 
 pub fn Kitchen.next_start(self) -> StartId { StartId(Int(@last_start) + 1) }
 
-// The time of the last save before the first stop that no cook has accounted for.
+// The time of the last save before the first untold stop.
 pub fn Kitchen.untold_stop(self, start: StartId) -> Instant? {
   if @stopped is none and start != @last_start { @now } else { @stopped }
 }
 
 // `now` may be later than the time at which the kitchen was saved.
 pub fn Kitchen.is_waiting(self, start: StartId, now: Instant) -> Bool {
-  @untold_stop(start) is not none
-    and (@has_good_carrier(now) or @on_hand().any(item => {
-      item.batch.status is :usable and now < item.batch.food.deadline(@holding_rules()).at
-    }))
+  claim result
+    == (@untold_stop(start) is not none
+      and (@has_good_carrier_out(now)
+        or any id: BatchId { @has_usable(id) and not @has_run_out(id, now) }))
+
+  @untold_stop(start) is not none and (@has_good_batch_on_hand(now) or @has_good_carrier_out(now))
 }
 
-pub fn Kitchen.has_running_clocks(self) -> Bool {
-  claim result == any id: BatchId { @has_usable(id) }
+// Whether a batch that's on hand, and isn't marked, has time left.
+fn Kitchen.has_good_batch_on_hand(self, now: Instant) -> Bool {
+  claim result == any id: BatchId { @has_usable(id) and not @has_run_out(id, now) }
 
-  @on_hand().any(item => item.batch.status is :usable)
+  @batches.all_with_key(it => it.is_on_hand, true).any(row => {
+    row.value().status is :usable and now < row.value().food.deadline(@holding_rules()).at
+  })
 }
-
-// Whether a batch that went out might still come back with time left.
-pub fn Kitchen.has_clocks_out(self) -> Bool { @now < @out_until }
 
 // Whether a carrier that's out, and isn't recalled, has time left.
-pub fn Kitchen.has_good_carrier(self, now: Instant) -> Bool {
+pub fn Kitchen.has_good_carrier_out(self, now: Instant) -> Bool {
   claim result == (now < @out_until and any id: BatchId { @is_good_carrier(id, now) })
 
   // Released batches have no limit, so they're read only if one might do, and the latest first.
@@ -42,6 +47,8 @@ pub fn Kitchen.has_good_carrier(self, now: Instant) -> Bool {
 pub spec fn Kitchen.is_good_carrier(self, id: BatchId, now: Instant) -> Bool {
   @batches.row(id)?.status is some(:released(_, deadline)) and now < deadline.at
 }
+
+// ## Ending it
 
 pub data Resumed { counted: Duration, marked: Int }
 
@@ -78,4 +85,12 @@ pub fn Kitchen.resume(edit self, ago: Downtime) -> Resumed {
 
 fn Kitchen.usable_ids(self) -> List<BatchId> {
   @on_hand().filter(item => item.batch.status is :usable).map(item => item.id)
+}
+
+// Call this before a batch is opened as `id`, since RESUME would age that batch too. There's no
+// wait by then, so the only good food that this can leave untimed is an earlier build's carriers.
+fn Kitchen.give_up_on_stop(edit self, id: BatchId) {
+  if @stopped is none or @has_usable_batch() { return }
+  @stopped = none
+  @first_timed = id
 }

@@ -87,10 +87,7 @@ pub fn run() {
     _ = saves_changed.wait_until(save_interval, () => TimeSaves.is_asked())
     if tasks.is_canceled() { return }
     reached = now()
-    if database.state().has_running_clocks() or database.state().has_clocks_out() {
-      save_time(reached)
-    }
-
+    if database.state().needs_time_saved() { save_time(reached) }
     TimeSaves.finish(reached)
   }
 }
