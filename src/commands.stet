@@ -7,6 +7,12 @@ import ./refusal { Refusal }
 import ./units { BatchId }
 import ./wording
 
+// Call this before `run`. Most commands save the marks that are due along with their own change.
+// One that stops food doesn't, as that could be too large to save, so for it they're saved first.
+pub fn prepare(command: Command, save_due_marks: fn()) {
+  if command.stops_food() { save_due_marks() }
+}
+
 // Returns the reply. A refused command changes nothing, but the time that it brought is kept, so
 // that a cook who is told to discard a batch is never told otherwise later.
 pub fn run(

@@ -30,6 +30,8 @@ pub type Command =
 // Whether it has to work even when there's no room to save any other step.
 pub fn Command.stops_food(self) -> Bool { self is :discard(_, _) | :recall(_, _) }
 
+pub fn Command.makes_batches(self) -> Bool { self is :open(_, _) | :split(_, _) | :mix(_, _) }
+
 table Verb | form: Str                    | purpose: Str {
   open     | "OPEN portions dish"         | "start cooking a batch"
   temp     | "TEMP batch celsius"         | "record a temperature"

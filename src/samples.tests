@@ -45,7 +45,7 @@ pub fn Terminal.run(edit self, lines: [Str]) {
 fn Terminal.respond(edit self, line: Str) -> Text {
   match protocol.parse(line) {
     :command(command) => {
-      if command.stops_food() { @kitchen.catch_up(@start, @wall) }
+      commands.prepare(command, () => @kitchen.catch_up(@start, @wall))
       commands.run(edit @kitchen, command, @start, @wall, @kitchen.now)
     }
     :query(query) => {

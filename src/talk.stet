@@ -40,7 +40,8 @@ pub fn handle_connection(edit connection: listener.Connection) {
         Refusal(:unknown_command | :not_text) if not has_sent_command =>
           return send(edit connection, "ERR unknown: that isn't a command. Connect again")
         Refusal(refusal) => "ERR {refusal.message()}"
-        error.Error(failure) => report_unsaved(failure)
+        memory.Full(full) => report_unsaved("{full}", had_no_effect: true)
+        error.Error(failure) => report_unsaved("{failure}", failure.had_no_effect())
       }
     }
 
@@ -90,34 +91,26 @@ fn answer(query: Query) -> Text {
 }
 
 fn carry_out(command: Command) -> Text {
-  // Other commands save these marks with their own change, but that could be too large to save.
-  if command.stops_food() { timekeeper.save_due_marks() }
+  commands.prepare(command, () => timekeeper.save_due_marks())
   (start, reached) = (ThisStart.number(), timekeeper.now())
 
   // The change checks this too, but its refusal is given only if the time can be saved.
   commands.check_turn(command, database.state().is_waiting(start, reached))
 
-  if command is :open(_, _) | :split(_, _) | :mix(_, _) and not memory.has_room_for_batches() {
-    fail Refusal.out_of_memory
-  }
-
-  may_grow = command.stops_food() or memory.has_room_for_steps()
+  allowance = memory.allowance_for(command)
   database.change(rules.no_caller(), (kitchen, tx) => {
-    // The store's reserve is for marks, so a batch can be marked for as long as it can be released.
-    if command.stops_food() { tx.allow_when_full() }
-    entries = kitchen.entry_count()
-    reply = commands.run(edit kitchen, command, start, tx.now, reached)
-    if not may_grow and kitchen.entry_count() > entries {
-      fail error.new(507, "memory is full. Raise STET_MEMORY")
-    }
-
-    reply
+    wall = tx.now
+    allowance.enforce(
+      edit kitchen,
+      edit tx,
+      draft => commands.run(edit draft, command, start, wall, reached),
+    )
   })
 }
 
-fn report_unsaved(failure: error.Error) -> Text {
-  Log.line("can't save a change: {failure}")
-  if failure.had_no_effect() {
+fn report_unsaved(cause: LogLine, had_no_effect: Bool) -> Text {
+  Log.line("can't save a change: {cause}")
+  if had_no_effect {
     "ERR unsaved: the server can't save, so nothing was recorded"
   } else {
     "ERR unsure: this may or may not have been recorded, so look before you repeat it"
