@@ -22,32 +22,7 @@ pub fn Kitchen.catch_up(edit self, start: StartId, wall: Moment, reached: Instan
   }
 
   @move_time_on(start, wall, reached)
-  ids = @batches.all_with_key(it => it.is_on_hand, true).keys()
-  for done, id in ids {
-    invariant @keeps_records(old self) and @portions_add_up(old self, in_transit: 0)
-    invariant @has_only_marked(old self)
-    invariant @batches.count_in(:all) == (old @batches).count_in(:all)
-    invariant every other: BatchId {
-      if (old @batches).row(other) is some(was)
-          and was.status is :usable
-          and @rules_in_force is some(rules) {
-        (@batches.row(other)?.status is some(:usable))
-          == (@now < was.food.deadline(rules).at or not ids[..done].has(other))
-      }
-    }
-
-    spec before = self
-    @mark_if_expired(id)
-    proof records_stay_kept(old self, before, self)
-  }
-}
-
-fn Kitchen.mark_if_expired(edit self, id: BatchId) {
-  claim @keeps_records(old self) and @has_only_marked(old self)
-  claim @portions_add_up(old self, in_transit: 0)
-
-  batch = @batches.get(id) else panic("the id is that of a stored batch")
-  if batch.after_expiry(@holding_rules(), @now) is some(marked) { @save_status(id, marked) }
+  @mark_all(:out_of_time)
 }
 
 pub fn Kitchen.has_marks_due(self, now: Instant) -> Bool {
@@ -77,16 +52,32 @@ pub fn Kitchen.adopt(edit self, rules: HoldingRules, start: StartId, wall: Momen
 
   @catch_up(start, wall)
   @rules_in_force = rules
-  @mark_rejected(rules)
-  @catch_up(start, wall)
+  @mark_all(:rejected)
+
+  // Tighter limits can leave more food out of time. This comes last, so that a batch with both
+  // faults is marked as rejected.
+  @mark_all(:out_of_time)
 }
 
-fn Kitchen.mark_rejected(edit self, rules: HoldingRules) {
+// Why a usable batch has to be marked, by the rules in force.
+type Fault = out_of_time | rejected
+
+spec fn Kitchen.has_fault(self, food: Food, fault: Fault, rules: HoldingRules) -> Bool {
+  match fault {
+    :out_of_time => @now >= food.deadline(rules).at
+    :rejected => not food.meets(rules)
+  }
+}
+
+// Marks just the usable batches that have this fault.
+fn Kitchen.mark_all(edit self, fault: Fault) {
   claim @keeps_records(old self) and @portions_add_up(old self, in_transit: 0)
   claim @has_only_marked(old self) and @batches.count_in(:all) == (old @batches).count_in(:all)
   claim every id: BatchId {
-    if (old @batches).row(id) is some(was) and was.status is :usable {
-      @has_usable(id) == was.food.meets(rules)
+    if (old @batches).row(id) is some(was)
+        and was.status is :usable
+        and @rules_in_force is some(rules) {
+      @has_usable(id) == not @has_fault(was.food, fault, rules)
     }
   }
 
@@ -96,21 +87,28 @@ fn Kitchen.mark_rejected(edit self, rules: HoldingRules) {
     invariant @has_only_marked(old self)
     invariant @batches.count_in(:all) == (old @batches).count_in(:all)
     invariant every other: BatchId {
-      if (old @batches).row(other) is some(was) and was.status is :usable {
-        @has_usable(other) == (was.food.meets(rules) or not ids[..done].has(other))
+      if (old @batches).row(other) is some(was)
+          and was.status is :usable
+          and @rules_in_force is some(rules) {
+        @has_usable(other) == (not @has_fault(was.food, fault, rules) or not ids[..done].has(other))
       }
     }
 
     spec before = self
-    @mark_if_rejected(id, rules)
+    @mark_if(id, fault)
     proof records_stay_kept(old self, before, self)
   }
 }
 
-fn Kitchen.mark_if_rejected(edit self, id: BatchId, rules: HoldingRules) {
+fn Kitchen.mark_if(edit self, id: BatchId, fault: Fault) {
   claim @keeps_records(old self) and @has_only_marked(old self)
   claim @portions_add_up(old self, in_transit: 0)
 
   batch = @batches.get(id) else panic("the id is that of a stored batch")
-  if batch.after_rejection(rules) is some(marked) { @save_status(id, marked) }
+  after = match fault {
+    :out_of_time => batch.after_expiry(@holding_rules(), @now)
+    :rejected => batch.after_rejection(@holding_rules())
+  }
+
+  if after is some(marked) { @save_status(id, marked) }
 }

@@ -27,7 +27,7 @@ pub fn Kitchen.record(edit self, id: BatchId, temperature: Celsius) {
   spec unmarked = self
 
   // A bad reading can show that the time ran out earlier.
-  @mark_if_expired(id)
+  @mark_if(id, :out_of_time)
   proof records_stay_kept(old self, unmarked, self)
 }
 
@@ -42,7 +42,7 @@ pub fn Kitchen.move(edit self, id: BatchId, to: Stage) {
   spec unmarked = self
 
   // The new stage's clock began at the last reading, so a short limit may have run out already.
-  @mark_if_expired(id)
+  @mark_if(id, :out_of_time)
   proof records_stay_kept(old self, unmarked, self)
 }
 
