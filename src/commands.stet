@@ -143,7 +143,7 @@ fn apply(edit kitchen: Kitchen, command: Command) -> Text {
     :take_back(id, reason) => {
       // A carrier that an earlier build released can begin a wait as it comes back.
       kitchen.take_back(id, reason)
-      "{queries.waiting_warning(kitchen, kitchen.last_start, kitchen.now)}{confirm(kitchen, id)}"
+      "{warning(kitchen)}{confirm(kitchen, id)}"
     }
     :discard(id, reason) => {
       kitchen.discard(id, reason)
@@ -156,7 +156,7 @@ fn apply(edit kitchen: Kitchen, command: Command) -> Text {
     :recall(id, reason) => {
       counts = kitchen.recall(id, reason)
       marked = counts.marked.with_noun("batch", "batches")
-      queries.trace_lines(kitchen, id, kitchen.ends(id), kitchen.last_start, kitchen.now)
+      queries.trace_lines(kitchen, id, kitchen.ends(id), warning(kitchen), kitchen.now)
         + "OK {marked} marked, {counts.to_call.with_commas()} to call"
     }
     :record_call(id, note) => {
@@ -172,5 +172,9 @@ fn apply(edit kitchen: Kitchen, command: Command) -> Text {
 }
 
 fn confirm(kitchen: Kitchen, id: BatchId) -> Text { "OK {summary(kitchen, id)}" }
+
+fn warning(kitchen: Kitchen) -> Str {
+  queries.waiting_warning(kitchen, kitchen.last_start, kitchen.now)
+}
 
 fn summary(kitchen: Kitchen, id: BatchId) -> Text { queries.summary(kitchen, id, kitchen.now) }

@@ -74,7 +74,7 @@ pub fn parse(line: Str) -> Request {
     (:discard, [id, _, ..]) => :command(:discard(parse_id(id), parse_reason(verb, words[2..])))
     (:dumped, [id]) => :command(:dump(parse_id(id)))
     (:recall, [id, _, ..]) => :command(:recall(parse_id(id), parse_reason(verb, words[2..])))
-    (:called, [id, _, ..]) => :command(:record_call(parse_id(id), parse_note(words[2..])))
+    (:called, [id, _, ..]) => :command(:record_call(parse_id(id), parse_reason(verb, words[2..])))
     (:resume, [time]) => :command(:resume(parse_downtime(time) else fail Refusal.bad_downtime))
     (:board, []) => :query(:board)
     (:show, [id]) => :query(:show(parse_id(id)))
@@ -106,14 +106,10 @@ fn parse_label(words: [Str]) -> Label { Label.of(words.join(" ")) else fail Refu
 // MIX takes several numbers, so a cook may try that with other commands, and must not be told OK.
 fn looks_like_number(word: Str) -> Bool { word.bytes.all(c => c is '0'..='9' | '#' | ',') }
 
+// Reads a reason, or the note of a call.
 fn parse_reason(verb: Verb, words: [Str]) -> Label {
-  if looks_like_number(words[0]) { fail Refusal.several_batches(verb.name) }
-  parse_label(words)
-}
-
-fn parse_note(words: [Str]) -> Label {
-  if looks_like_number(words[0]) { fail Refusal.several_calls }
-  parse_label(words)
+  if not looks_like_number(words[0]) { return parse_label(words) }
+  fail if verb is :called { Refusal.several_calls } else { Refusal.several_batches(verb.name) }
 }
 
 fn parse_id(word: Str) -> BatchId {

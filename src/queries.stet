@@ -25,7 +25,7 @@ pub fn run(kitchen: Kitchen, query: Query, start: StartId, now: Instant) -> Text
     :history(id, page) => "{warning}{history(kitchen, id, page, now)}"
     :trace(id) => {
       ends = kitchen.ends(id)
-      trace_lines(kitchen, id, ends, start, now) + "OK {totals(ends)}"
+      trace_lines(kitchen, id, ends, warning, now) + "OK {totals(ends)}"
     }
     :help => "{protocol.help()}OK"
     :rules => "{wording.holding_rules(kitchen.holding_rules())}OK"
@@ -53,17 +53,18 @@ fn history(kitchen: Kitchen, id: BatchId, page: Page, now: Instant) -> Text {
   "{reply}OK {summary(kitchen, id, now)}"
 }
 
-// All of a trace but its last line.
+// All of a trace but its last line. It's given the warning to begin with, since adding that
+// afterward would copy a reply that may be very large.
 pub fn trace_lines(
   kitchen: Kitchen,
   id: BatchId,
   ends: [Numbered],
-  start: StartId,
+  warning: Str,
   now: Instant,
 ) -> Text {
   claim succeeds == kitchen.has_batch(id)
 
-  var reply: Text = waiting_warning(kitchen, start, now)
+  var reply: Text = warning
   for end in ends {
     reply.add("  {wording.summary(end.id, end.batch, kitchen.holding_rules(), now)}\n")
   }
