@@ -288,35 +288,32 @@ pub fn Batch.after_recall(self, recall: Recall, rules: HoldingRules, now: Instan
   }
 }
 
-// The shelter that it was recalled from, whether or not it has come back.
-pub fn Batch.recalled_from(self) -> Str? {
-  match @status {
-    :recalled(shelter, _, _) => shelter
-    :marked(:recalled_from(shelter, _, _, _)) | :dumped(:recalled_from(shelter, _, _, _)) => shelter
-    else => none
-  }
-}
+// ## Calling its shelter
+//
+// A call is saved in `Status.recalled` while the batch is out, and in `Reason.recalled_from` once
+// it has come back. Saved batches and histories have both, so merging them would take an upgrade of
+// the data. Instead, `call` reads either, and `after_call` writes either.
 
-pub fn Batch.needs_call(self) -> Bool {
+// The shelter that a batch was recalled from, and whether it has been told.
+pub data Call { shelter: Str, is_told: Bool }
+
+pub fn Batch.call(self) -> Call? {
   match @status {
-    :recalled(_, _, is_told) => not is_told
-    :marked(reason) | :dumped(reason) => reason is :recalled_from(_, _, false, _)
-    :usable | :released(_, _) | :split(_, _) | :mixed(_) => false
+    :recalled(shelter, _, is_told)
+      | :marked(:recalled_from(shelter, _, is_told, _))
+      | :dumped(:recalled_from(shelter, _, is_told, _)) => Call { shelter, is_told }
+    :usable | :marked(_) | :dumped(_) | :released(_, _) | :split(_, _) | :mixed(_) => none
   }
 }
 
 pub fn Batch.after_call(self) -> Batch {
-  status: Status = match @status {
-    :recalled(shelter, recall, false) => :recalled(shelter, recall, is_told: true)
-    :marked(reason) => :marked(reason.after_call())
-    :dumped(reason) => :dumped(reason.after_call())
+  var called = copy self
+  match edit called.status {
+    :recalled(_, _, is_told)
+        | :marked(:recalled_from(_, _, is_told, _))
+        | :dumped(:recalled_from(_, _, is_told, _)) if not is_told => is_told = true
     else => fail Refusal.no_call_due
   }
 
-  Batch { ..self, status }
-}
-
-fn Reason.after_call(self) -> Reason {
-  :recalled_from(shelter, recall, false, ran_out) = self else fail Refusal.no_call_due
-  :recalled_from(shelter, recall, is_told: true, ran_out: ran_out)
+  called
 }

@@ -121,7 +121,7 @@ pub fn calls(to_call: [Numbered]) -> List<Numbered> {
   to_call.sorted_by(item => shelter_key(item.batch))
 }
 
-// This is for claims, and doesn't call `recalled_from`, so as not to share a slip.
+// This is for claims, and doesn't use `Batch.call`, so as not to share a slip.
 spec fn shelter_to_call(batch: Batch) -> Text? {
   match batch.status {
     :recalled(shelter, _, _) => shelter
@@ -131,8 +131,8 @@ spec fn shelter_to_call(batch: Batch) -> Text? {
 }
 
 fn shelter_key(batch: Batch) -> Text {
-  shelter = batch.recalled_from() else panic("only a recalled batch needs a call")
-  shelter.lower_ascii()
+  call = batch.call() else panic("only a recalled batch needs a call")
+  call.shelter.lower_ascii()
 }
 
 pub fn report(on_hand: [Numbered], to_call: [Numbered], rules: HoldingRules, now: Instant) -> Text {

@@ -25,17 +25,27 @@ pub const max_on_hand = 5_000
 // so each change brings this, and the first one to be saved begins the wait for RESUME.
 pub type StartId = distinct Int
 
-// A batch is kept for its history after it has left, so those on hand have an index, and so do
-// those that wait for a call.
-data BatchIndexes { is_on_hand: store.Index<Bool>, needs_call: store.Index<Bool> }
+// A batch is kept for its history after it has left, so those that are still of use have indexes.
+data BatchIndexes { place: store.Index<Place>, needs_call: store.Index<Bool> }
+
+// A key can't be a variant, so these name its two values. A batch that's recalled, thrown out,
+// split or mixed has neither.
+type Place = Bool
+
+const in_kitchen: Place = true
+const at_shelter: Place = false
 
 BatchIndexes is store.Indexes<BatchId, Batch> {
   fn add_keys(edit self, _id: BatchId, batch: Batch) {
-    // A full store accepts any change that frees more than it adds. So a released batch keeps a
-    // key, or it could go out when there's no room to mark it. A called one does too, or calls
-    // could use up that room.
-    if batch.is_on_hand() or batch.status is :released(_, _) { @is_on_hand.add(batch.is_on_hand()) }
-    if batch.recalled_from() is not none { @needs_call.add(batch.needs_call()) }
+    if batch.is_on_hand() { @place.add(in_kitchen) }
+
+    // The wait for RESUME finds the carriers by this key. It's needed for another reason too: a
+    // full store accepts any change that frees more than it adds, so without it a batch could go
+    // out when there's no room to mark it.
+    if batch.status is :released(_, _) { @place.add(at_shelter) }
+
+    // A batch keeps a key once it's called about, or calls could use up that room in the same way.
+    if batch.call() is some(call) { @needs_call.add(not call.is_told) }
   }
 }
 
@@ -95,7 +105,7 @@ pub fn Kitchen.on_hand(self) -> List<Numbered> {
   }
 
   @batches
-    .all_with_key(it => it.is_on_hand, true)
+    .all_with_key(it => it.place, in_kitchen)
     .to_list()
     .map(((id, batch)) => Numbered { id, batch })
 }

@@ -134,7 +134,7 @@ test "a recalled batch can come back only marked, and with its call" {
 test "a release frees no key of the index, which a full store would take for making room" {
   var cook = Terminal()
   cook.run(serving + ["RELEASE 1 north"])
-  expect cook.kitchen.batches.count_by(it => it.is_on_hand, false) == 1
+  expect cook.kitchen.batches.count_by(it => it.place, at_shelter) == 1
   expect cook.kitchen.on_hand().is_empty()
 }
 

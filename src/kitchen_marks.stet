@@ -27,7 +27,7 @@ pub fn Kitchen.catch_up(edit self, start: StartId, wall: Moment, reached: Instan
 
 pub fn Kitchen.has_marks_due(self, now: Instant) -> Bool {
   @batches
-    .all_with_key(it => it.is_on_hand, true)
+    .all_with_key(it => it.place, in_kitchen)
     .any(row => row.value().after_expiry(@holding_rules(), now) is not none)
 }
 
@@ -81,7 +81,7 @@ fn Kitchen.mark_all(edit self, fault: Fault) {
     }
   }
 
-  ids = @batches.all_with_key(it => it.is_on_hand, true).keys()
+  ids = @batches.all_with_key(it => it.place, in_kitchen).keys()
   for done, id in ids {
     invariant @keeps_records(old self) and @portions_add_up(old self, in_transit: 0)
     invariant @has_only_marked(old self)

@@ -107,12 +107,12 @@ fn stays_gone(earlier: Batch?, later: Batch?) -> Bool {
   is_next = match (was.status, now.status) {
     (:released(_, _), :usable | :marked(_)) => true
     (:released(place, _), :recalled(shelter, _, _)) => place == shelter
-    (:recalled(place, first, false), :recalled(shelter, recall, true)) =>
+    (:recalled(place, first, is_told: false), :recalled(shelter, recall, is_told: true)) =>
       place == shelter and first == recall
     (:recalled(place, first, was_told), :marked(:recalled_from(shelter, recall, is_told, _))) =>
       place == shelter and first == recall and was_told == is_told
-    (:dumped(:recalled_from(place, first, false, ran_out)), :dumped(reason)) =>
-      reason == :recalled_from(place, first, true, ran_out)
+    (:dumped(:recalled_from(place, first, is_told: false, ran_out)), :dumped(reason)) =>
+      reason == :recalled_from(place, first, is_told: true, ran_out: ran_out)
     else => false
   }
 

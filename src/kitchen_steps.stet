@@ -261,7 +261,7 @@ fn Kitchen.add_child(edit self, take batch: Batch) -> BatchId {
 }
 
 fn Kitchen.check_room(self, added: Int) {
-  if @batches.all_with_key(it => it.is_on_hand, true).count() + added > max_on_hand {
+  if @batches.all_with_key(it => it.place, in_kitchen).count() + added > max_on_hand {
     fail Refusal.full
   }
 }

@@ -224,8 +224,8 @@ proof fn same_reach(before: Kitchen, after: Kitchen, id: BatchId, end: BatchId) 
 
 pub spec fn Kitchen.awaits_call(self, id: BatchId) -> Bool {
   match @batches.row(id)?.status {
-    some(:recalled(_, _, false)) => true
-    some(:marked(reason) | :dumped(reason)) => reason is :recalled_from(_, _, false, _)
+    some(:recalled(_, _, is_told: false)) => true
+    some(:marked(reason) | :dumped(reason)) => reason is :recalled_from(_, _, is_told: false, _)
     else => false
   }
 }

@@ -29,7 +29,7 @@ pub fn Kitchen.is_waiting(self, start: StartId, now: Instant) -> Bool {
 fn Kitchen.has_good_batch_on_hand(self, now: Instant) -> Bool {
   claim result == any id: BatchId { @has_usable(id) and not @has_run_out(id, now) }
 
-  @batches.all_with_key(it => it.is_on_hand, true).any(row => {
+  @batches.all_with_key(it => it.place, in_kitchen).any(row => {
     row.value().status is :usable and now < row.value().food.deadline(@holding_rules()).at
   })
 }
@@ -39,7 +39,7 @@ pub fn Kitchen.has_good_carrier_out(self, now: Instant) -> Bool {
   claim result == (now < @out_until and any id: BatchId { @is_good_carrier(id, now) })
 
   // Released batches have no limit, so they're read only if one might do, and the latest first.
-  now < @out_until and @batches.all_with_key(it => it.is_on_hand, false).reversed().any(row => {
+  now < @out_until and @batches.all_with_key(it => it.place, at_shelter).reversed().any(row => {
     row.value().status is :released(_, deadline) and now < deadline.at
   })
 }
