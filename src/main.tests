@@ -3,7 +3,7 @@ import tasks
 import server/scenarios {
   kill, move_clock, power_loss, run_command, set_disk_fault, start, wait, write_bytes, write_file,
 }
-import ./samples { outline }
+import ./samples { outline, stew_and_rice, three_carriers }
 
 with scenarios
 
@@ -22,6 +22,49 @@ const greeting = "OK Field Kitchen Batch Clock. Type HELP for the commands\r\n"
 fn send(terminal: Str, line: Str) -> Text {
   received = write_bytes(terminal, "{line}\r\n", 10s).bytes().utf8_lossy()
   received.trim_prefix(greeting).replace("\r\n", "\n").trim_end()
+}
+
+// Sends lines that all have to be accepted.
+fn send_all(terminal: Str, lines: [Str]) {
+  for line in lines {
+    expect send(terminal, line).lines().last() is some(last) and last.starts_with("OK")
+  }
+}
+
+// Leaves batch 1 ready to release.
+fn serve_a_pot() {
+  send_all("cook", ["OPEN 60 stew", "TEMP 1 90", "STAGE 1 serving"])
+}
+
+// Ends any wait without adding time, so that a test sees what was saved.
+fn resume_if_asked(terminal: Str) {
+  reply = send(terminal, "RESUME 0m")
+  expect reply.starts_with("OK") or reply.starts_with("ERR order:")
+}
+
+// Cuts the power, and starts the server once the machine's clock has moved this far.
+fn cut_power(clock_moves: Duration) {
+  power_loss()
+  move_clock(clock_moves)
+  start([])
+}
+
+fn restart_with_rules(rules: [u8], downtime: Duration = 0s) {
+  kill()
+  wait(downtime)
+  write_file("rules.json", rules)
+  start([])
+}
+
+// The example rules, but with another serving time.
+fn rules_serving_for(minutes: Int) -> List<u8> {
+  samples.rules_file.replace(`"max_minutes": 240`, "\"max_minutes\": {minutes}")
+}
+
+// The example rules, but with a stage's `reach_celsius` changed from 74.
+fn rules_reaching(stage: Str, celsius: Int) -> List<u8> {
+  setting = "\"{stage}\": \{ \"reach_celsius\":"
+  samples.rules_file.replace("{setting} 74", "{setting} {celsius}")
 }
 
 test "a terminal is greeted, and blank lines and letter case don't matter" {
@@ -73,8 +116,7 @@ test "a confirmed batch survives a power cut, and one that couldn't be saved is 
     set_disk_fault(:full)
     expect send("cook", "OPEN 5 soup").starts_with("ERR unsaved")
     set_disk_fault(:ok)
-    power_loss()
-    start([])
+    cut_power(clock_moves: 0s)
     expect send("later", "RESUME 0m").starts_with("OK")
     expect send("later", "OPEN 5 soup").starts_with("OK #2 ")
   })
@@ -100,19 +142,13 @@ test "a cook can read the commands and the kitchen's rules, and leave" {
   })
 }
 
-fn restart_with_rule(old_text: Str, new_text: Str, downtime: Duration) {
-  kill()
-  wait(downtime)
-  write_file("rules.json", samples.rules_file.replace(old_text, new_text))
-  start([])
-}
-
 test "looser rules apply to food on hand, but not to what ran out of time under the old ones" {
   with_server(() => {
     expect send("cook", "OPEN 5 soup").starts_with("OK")
     wait(2h)
     expect send("cook", "OPEN 5 rice").starts_with("OK")
-    restart_with_rule(`"within_minutes": 240`, `"within_minutes": 600`, downtime: 3h)
+    looser = samples.rules_file.replace(`"within_minutes": 240`, `"within_minutes": 600`)
+    restart_with_rules(looser, downtime: 3h)
     expect send("later", "SHOW 1").ends_with("DISCARD, as its cooking time ran out")
     expect send("later", "SHOW 2").ends_with("6h59m left (cooking time)")
   })
@@ -122,7 +158,7 @@ test "the server doesn't start with other rules unless it can save them" {
   with_server(() => {
     serve_a_pot()
     kill()
-    write_file("rules.json", samples.rules_file.replace(`"max_minutes": 240`, `"max_minutes": 60`))
+    write_file("rules.json", rules_serving_for(60))
     set_disk_fault(:full)
     expect run_command("--listen 127.0.0.1:8090 --rules rules.json").exit_code == 1
   })
@@ -144,19 +180,6 @@ test "reports go on, and show what has run out of time, while nothing can be sav
     wait(5h)
     expect send("cook", "SHOW 1").ends_with("DISCARD, as its cooking time ran out")
   })
-}
-
-// Leaves batch 1 ready to release.
-fn serve_a_pot() {
-  for line in ["OPEN 60 stew", "TEMP 1 90", "STAGE 1 serving"] {
-    expect send("cook", line).starts_with("OK")
-  }
-}
-
-// Ends any wait without adding time, so that a test sees what was saved.
-fn resume_if_asked(terminal: Str) {
-  reply = send(terminal, "RESUME 0m")
-  expect reply.starts_with("OK") or reply.starts_with("ERR order:")
 }
 
 test "when cooks release and discard one batch at once, only one of them succeeds" {
@@ -293,8 +316,7 @@ test "whatever fails, a confirmed mark is kept" {
   with_server(() => {
     serve_a_pot()
     reply = simulate(() => send("cook", "DISCARD 1 glass"))
-    power_loss()
-    start([])
+    cut_power(clock_moves: 0s)
     resume_if_asked("later")
     release = send("later", "RELEASE 1 north")
     if reply.starts_with("OK") { expect release.starts_with("ERR discard") }
@@ -316,7 +338,7 @@ test "whatever fails, a split happens whole or not at all, and a confirmed one i
 test "when cooks mix, split and release one batch at once, its food goes just one way" {
   with_server(() => {
     serve_a_pot()
-    expect send("cook", "SPLIT 1 20 40").contains("OK")
+    send_all("cook", ["SPLIT 1 20 40"])
     lines = ["MIX 2 3 AS stew", "SPLIT 2 5 15", "RELEASE 2 north"]
     replies = simulate(only: [], () => tasks.map(lines, line => send(line, line)))
     expect replies.count(reply => reply.contains("OK #")) == 1
@@ -329,8 +351,7 @@ test "a batch is marked when its time runs out, though nobody is connected" {
     serve_a_pot()
     wait(4h + 1m)
     move_clock(-3h)
-    power_loss()
-    start([])
+    cut_power(clock_moves: 0s)
     expect send("later", "RELEASE 1 north").starts_with("ERR discard")
   })
 }
@@ -380,8 +401,7 @@ test "no time is lost when the clock is set back while nothing can be saved" {
     wait(1h)
     set_disk_fault(:ok)
     wait(1m)
-    power_loss()
-    start([])
+    cut_power(clock_moves: 0s)
     expect send("later", "SHOW 1").ends_with("1h58m left (serving time)")
   })
 }
@@ -394,13 +414,6 @@ test "time passes while the server is off" {
     start([])
     expect send("later", "RELEASE 1 north").starts_with("ERR discard")
   })
-}
-
-// Cuts the power, and starts the server once the machine's clock has moved this far.
-fn cut_power(clock_moves: Duration) {
-  power_loss()
-  move_clock(clock_moves)
-  start([])
 }
 
 test "food that stood all night isn't released, though the clock stood still too" {
@@ -459,10 +472,10 @@ test "after a start during a wait, RESUME counts from the first stop" {
 test "the server starts on a clock that's a day behind, and RESUME ages the readings" {
   with_server(() => {
     serve_a_pot()
-    for line in ["OPEN 20 rice", "TEMP 2 80"] { expect send("cook", line).starts_with("OK") }
+    send_all("cook", ["OPEN 20 rice", "TEMP 2 80"])
     cut_power(clock_moves: -24h)
     expect send("later", "SHOW 1").ends_with("3h59m left (serving time)")
-    for line in ["DISCARD 1 glass", "DUMPED 1"] { expect send("later", line).starts_with("OK") }
+    send_all("later", ["DISCARD 1 glass", "DUMPED 1"])
     expect send("later", "TEMP 2 80").starts_with("ERR resume:")
     expect send("later", "RESUME 20m").starts_with("OK 20m counted")
     expect send("later", "STAGE 2 hot").starts_with("ERR check:")
@@ -561,7 +574,7 @@ test "however the power and the clock fail, food goes out just if its true age i
   set_time_limit(120s)
   with_server(() => {
     serve_a_pot()
-    expect send("cook", "SPLIT 1 15 15 15 15").contains("OK")
+    send_all("cook", ["SPLIT 1 15 15 15 15"])
     var age = 0m, untold = 0m
     for at, outage in outages {
       (cook, release) = ("cook-{at}", "RELEASE {at + 2} north")
@@ -592,14 +605,10 @@ test "however the power and the clock fail, food goes out just if its true age i
 
 // ## Recalls
 
-fn serve_stew_and_rice() {
-  for line in samples.stew_and_rice { expect not send("cook", line).starts_with("ERR") }
-}
-
 test "the shelters are still to call after a power cut, and don't keep a wait going" {
   with_server(() => {
-    serve_stew_and_rice()
-    for line in ["DISCARD 4 burnt", "DUMPED 4"] { expect send("cook", line).starts_with("OK") }
+    send_all("cook", stew_and_rice)
+    send_all("cook", ["DISCARD 4 burnt", "DUMPED 4"])
     move_clock(5h)
     expect send("cook", "RECALL 1 people are ill").ends_with("\nOK 0 batches marked, 3 to call")
     expect send("cook", "SHOW 11").ends_with("as its serving time ran out")
@@ -612,7 +621,7 @@ test "the shelters are still to call after a power cut, and don't keep a wait go
 
 test "a recall shows the marks of food that has only just run out of time" {
   with_server(() => {
-    serve_stew_and_rice()
+    send_all("cook", stew_and_rice)
     move_clock(4h)
     expect send("cook", "RECALL 1 glass").count("marked for DISCARD, as its serving time") == 2
   })
@@ -620,7 +629,7 @@ test "a recall shows the marks of food that has only just run out of time" {
 
 test "a recall and a call are saved during a wait, once the disk has room" {
   with_server(() => {
-    serve_stew_and_rice()
+    send_all("cook", stew_and_rice)
     cut_power(clock_moves: 0s)
     expect send("later", "TRACE 1").starts_with("  WARNING: these times may be too long")
     set_disk_fault(:full)
@@ -640,7 +649,7 @@ test "a recall and a call are saved during a wait, once the disk has room" {
 
 test "a batch that's released just as its pot is recalled is refused, or is on the board to call" {
   with_server(() => {
-    serve_stew_and_rice()
+    send_all("cook", stew_and_rice)
     (recall, release) = simulate(only: [], () => {
       tasks.all(() => send("one", "RECALL 1 glass"), () => send("other", "RELEASE 4 West"))
     })
@@ -658,7 +667,7 @@ test "a batch that's released just as its pot is recalled is refused, or is on t
 
 test "food that's split or mixed just as its pot is recalled doesn't get away" {
   with_server(() => {
-    serve_stew_and_rice()
+    send_all("cook", stew_and_rice)
     lines = ["SPLIT 11 5 20", "RECALL 1 glass", "MIX 4 8 AS stew"]
     replies = simulate(only: [], () => tasks.map(lines, line => send(line, line)))
     accepted = List
@@ -670,7 +679,7 @@ test "food that's split or mixed just as its pot is recalled doesn't get away" {
 
 test "when cooks confirm one call at once, only one of them succeeds" {
   with_server(() => {
-    serve_stew_and_rice()
+    send_all("cook", stew_and_rice)
     expect send("cook", "RECALL 1 glass").ends_with("3 to call")
     replies = simulate(only: [], () => tasks.map_index(2, i => send("cook-{i}", "CALLED 3 told")))
     expect replies.map(reply => reply.first_bytes(5)).sorted() == ["ERR o", "OK #3"]
@@ -681,7 +690,7 @@ test "whatever fails, a recall happens whole or not at all, and a confirmed one 
   set_time_limit(120s)
   with_server(() => {
     serve_a_pot()
-    for line in ["SPLIT 1 20 20 20", "RELEASE 2 north"] { expect send("cook", line).contains("OK") }
+    send_all("cook", ["SPLIT 1 20 20 20", "RELEASE 2 north"])
     reply = simulate(() => send("cook", "RECALL 1 glass"))
     cut_power(clock_moves: 0s)
     board = outline(send("later", "BOARD"))
@@ -694,13 +703,9 @@ test "whatever fails, a recall happens whole or not at all, and a confirmed one 
 
 // ## Returns
 
-fn send_out_carriers() {
-  for line in samples.three_carriers { expect not send("cook", line).starts_with("ERR") }
-}
-
 test "a return waits for RESUME, and survives a power cut" {
   with_server(() => {
-    send_out_carriers()
+    send_all("cook", three_carriers)
     cut_power(clock_moves: 0s)
     expect send("later", "RETURN 2 road closed").starts_with("ERR resume:")
     expect send("later", "RESUME 1h").starts_with("OK")
@@ -715,10 +720,10 @@ test "a return waits for RESUME, and survives a power cut" {
 
 test "looser rules don't revive a carrier that ran out of time while it was away" {
   with_server(() => {
-    send_out_carriers()
+    send_all("cook", three_carriers)
     move_clock(5h)
     expect send("cook", "OPEN 20 rice").starts_with("OK")
-    restart_with_rule(`"max_minutes": 240`, `"max_minutes": 480`, downtime: 0s)
+    restart_with_rules(rules_serving_for(480))
     expect send("later", "RESUME 0m").starts_with("OK")
     expect send("later", "RETURN 2 road closed")
       == "OK #2 bean stew, 40 portions: marked for DISCARD, as its serving time ran out"
@@ -744,7 +749,7 @@ test "a carrier ages through a stop, though nothing was on hand and the clock fa
 
 test "when cooks take one carrier back at once, it's counted once" {
   with_server(() => {
-    send_out_carriers()
+    send_all("cook", three_carriers)
     replies = simulate(only: [], () => tasks.map_index(2, i => send("cook-{i}", "RETURN 2 closed")))
     expect replies.map(reply => reply.first_bytes(5)).sorted() == ["ERR o", "OK #2"]
     expect send("cook", "BOARD").ends_with("\nOK 2 batches on hand, 80 portions")
@@ -753,7 +758,7 @@ test "when cooks take one carrier back at once, it's counted once" {
 
 test "a carrier that comes back just as its pot is recalled doesn't go out again" {
   with_server(() => {
-    send_out_carriers()
+    send_all("cook", three_carriers)
     lines = ["RETURN 2 road closed", "RECALL 1 glass"]
     replies = simulate(only: [], () => tasks.map(lines, line => send(line, line)))
     expect send("cook", "RELEASE 2 West").starts_with("ERR discard:")
@@ -765,7 +770,7 @@ test "a carrier that comes back just as its pot is recalled doesn't go out again
 test "whatever fails, a return happens whole or not at all, and a confirmed one is kept" {
   set_time_limit(120s)
   with_server(() => {
-    send_out_carriers()
+    send_all("cook", three_carriers)
     reply = simulate(() => send("cook", "RETURN 2 road closed"))
     cut_power(clock_moves: 0s)
     board = outline(send("later", "BOARD"))
@@ -778,16 +783,6 @@ test "whatever fails, a return happens whole or not at all, and a confirmed one 
 }
 
 // ## Corrected rules
-
-fn send_all(terminal: Str, lines: [Str]) {
-  for line in lines { expect not send(terminal, line).starts_with("ERR") }
-}
-
-fn restart_with_rules(rules: [u8]) {
-  kill()
-  write_file("rules.json", rules)
-  start([])
-}
 
 const rejected = "marked for DISCARD, as it doesn't meet the changed rules"
 
@@ -840,12 +835,6 @@ test "corrected rules mark food that was held too warm, or cooled too often" {
     for id in [1, 3] { expect send("later", "SHOW {id}").ends_with(rejected) }
     expect send("later", "SHOW 2").contains(": cold, 5C,")
   })
-}
-
-// The example rules, but with a stage's `reach_celsius` changed from 74.
-fn rules_reaching(stage: Str, celsius: Int) -> List<u8> {
-  setting = "\"{stage}\": \{ \"reach_celsius\":"
-  samples.rules_file.replace("{setting} 74", "{setting} {celsius}")
 }
 
 test "corrected rules judge the readings that food was held hot on, and not the one that ended it" {
@@ -932,14 +921,9 @@ test "the call for a carrier that came back and was thrown out outlasts a restar
 
 // ## Carriers on the road
 
-fn send_out_every_carrier() {
-  send_out_carriers()
-  send_all("cook", ["RELEASE 4 West"])
-}
-
 test "a restart with all of the food on the road waits for RESUME, and costs none of it" {
   with_server(() => {
-    send_out_every_carrier()
+    send_all("cook", three_carriers + ["RELEASE 4 West"])
     cut_power(clock_moves: 0s)
     for line in ["BOARD", "SHOW 2", "TRACE 1"] {
       expect send("later", line).starts_with("  WARNING: these times may be too long")
@@ -959,7 +943,7 @@ test "a restart with all of the food on the road waits for RESUME, and costs non
 
 test "the wait goes on for the carriers once the last batch on hand is discarded" {
   with_server(() => {
-    send_out_carriers()
+    send_all("cook", three_carriers)
     cut_power(clock_moves: 0s)
     send_all("later", ["DISCARD 4 burnt"])
     expect send("later", "OPEN 20 rice").starts_with("ERR resume:")
@@ -971,7 +955,7 @@ test "the wait goes on for the carriers once the last batch on hand is discarded
 
 test "there's no wait for carriers whose time has run out" {
   with_server(() => {
-    send_out_carriers()
+    send_all("cook", three_carriers)
     cut_power(clock_moves: 4h)
     expect send("later", "OPEN 20 rice").starts_with("OK #5 ")
   })
