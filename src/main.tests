@@ -67,6 +67,8 @@ fn rules_reaching(stage: Str, celsius: Int) -> List<u8> {
   samples.rules_file.replace("{setting} 74", "{setting} {celsius}")
 }
 
+// ## Connections
+
 test "a terminal is greeted, and blank lines and letter case don't matter" {
   with_server(() => {
     expect write_bytes("cook", "", 1s).bytes() == greeting
@@ -103,25 +105,6 @@ test "a line that's too long or is cut off isn't run" {
   })
 }
 
-test "cooks who open batches at once get different numbers" {
-  with_server(() => {
-    replies = simulate(only: [], () => tasks.map_index(3, i => send("cook-{i}", "OPEN 5 soup")))
-    expect replies.map(reply => reply.first_bytes(6)).sorted() == ["OK #1 ", "OK #2 ", "OK #3 "]
-  })
-}
-
-test "a confirmed batch survives a power cut, and one that couldn't be saved is refused" {
-  with_server(() => {
-    expect send("cook", "OPEN 5 soup").starts_with("OK #1 ")
-    set_disk_fault(:full)
-    expect send("cook", "OPEN 5 soup").starts_with("ERR unsaved")
-    set_disk_fault(:ok)
-    cut_power(clock_moves: 0s)
-    expect send("later", "RESUME 0m").starts_with("OK")
-    expect send("later", "OPEN 5 soup").starts_with("OK #2 ")
-  })
-}
-
 test "a cook can read the commands and the kitchen's rules, and leave" {
   with_server(() => {
     expect send("cook", "help").starts_with("  OPEN portions dish          start cooking a batch\n")
@@ -142,43 +125,12 @@ test "a cook can read the commands and the kitchen's rules, and leave" {
   })
 }
 
-test "looser rules apply to food on hand, but not to what ran out of time under the old ones" {
-  with_server(() => {
-    expect send("cook", "OPEN 5 soup").starts_with("OK")
-    wait(2h)
-    expect send("cook", "OPEN 5 rice").starts_with("OK")
-    looser = samples.rules_file.replace(`"within_minutes": 240`, `"within_minutes": 600`)
-    restart_with_rules(looser, downtime: 3h)
-    expect send("later", "SHOW 1").ends_with("DISCARD, as its cooking time ran out")
-    expect send("later", "SHOW 2").ends_with("6h59m left (cooking time)")
-  })
-}
+// ## Cooks who act at the same time
 
-test "the server doesn't start with other rules unless it can save them" {
+test "cooks who open batches at once get different numbers" {
   with_server(() => {
-    serve_a_pot()
-    kill()
-    write_file("rules.json", rules_serving_for(60))
-    set_disk_fault(:full)
-    expect run_command("--listen 127.0.0.1:8090 --rules rules.json").exit_code == 1
-  })
-}
-
-test "the server doesn't start on a disk that fails its syncs" {
-  with_server(() => {
-    serve_a_pot()
-    power_loss()
-    set_disk_fault(:error)
-    expect run_command("--listen 127.0.0.1:8090 --rules rules.json").exit_code == 1
-  })
-}
-
-test "reports go on, and show what has run out of time, while nothing can be saved" {
-  with_server(() => {
-    expect send("cook", "OPEN 5 soup").starts_with("OK")
-    set_disk_fault(:full)
-    wait(5h)
-    expect send("cook", "SHOW 1").ends_with("DISCARD, as its cooking time ran out")
+    replies = simulate(only: [], () => tasks.map_index(3, i => send("cook-{i}", "OPEN 5 soup")))
+    expect replies.map(reply => reply.first_bytes(6)).sorted() == ["OK #1 ", "OK #2 ", "OK #3 "]
   })
 }
 
@@ -188,6 +140,26 @@ test "when cooks release and discard one batch at once, only one of them succeed
     lines = ["RELEASE 1 north", "RELEASE 1 south", "DISCARD 1 glass"]
     replies = simulate(only: [], () => tasks.map(lines, line => send(line, line)))
     expect replies.filter(reply => not reply.starts_with("ERR")) == [send("cook", "SHOW 1")]
+  })
+}
+
+test "when cooks mix, split and release one batch at once, its food goes just one way" {
+  with_server(() => {
+    serve_a_pot()
+    send_all("cook", ["SPLIT 1 20 40"])
+    lines = ["MIX 2 3 AS stew", "SPLIT 2 5 15", "RELEASE 2 north"]
+    replies = simulate(only: [], () => tasks.map(lines, line => send(line, line)))
+    expect replies.count(reply => reply.contains("OK #")) == 1
+    expect replies.count(reply => reply.starts_with("ERR gone")) == 2
+  })
+}
+
+test "cooks who ask at once about food that has just run out of time all see its mark" {
+  with_server(() => {
+    serve_a_pot()
+    move_clock(4h)
+    replies = simulate(only: [], () => tasks.map_index(3, i => send("cook-{i}", "SHOW 1")))
+    for reply in replies { expect reply.contains("marked for DISCARD") }
   })
 }
 
@@ -214,6 +186,230 @@ test "a batch that's released in its last second isn't reported as marked" {
   })
 }
 
+test "when cooks resume and release at once, one figure counts, and nothing slips out before it" {
+  with_server(() => {
+    serve_a_pot()
+    cut_power(clock_moves: 0s)
+    lines = ["RESUME 5h", "RESUME 6h", "RELEASE 1 north"]
+    replies = simulate(only: [], () => tasks.map(lines, line => send(line, line)))
+    expect replies.count(reply => reply.starts_with("OK")) == 1
+    expect replies.count(reply => reply.starts_with("ERR order:")) == 1
+    expect replies[2].starts_with("ERR resume:") or replies[2].starts_with("ERR discard:")
+  })
+}
+
+test "a batch that's released just as its pot is recalled is refused, or is on the board to call" {
+  with_server(() => {
+    send_all("cook", stew_and_rice)
+    (recall, release) = simulate(only: [], () => {
+      tasks.all(() => send("one", "RECALL 1 glass"), () => send("other", "RELEASE 4 West"))
+    })
+
+    board = outline(send("cook", "BOARD"))
+    if release.starts_with("OK") {
+      expect recall.ends_with("\nOK 1 batch marked, 4 to call")
+      expect board.starts_with("CALL #3 #10 #2 #4 DISCARD #11 SERVE")
+    } else {
+      expect release.starts_with("ERR discard:")
+      expect board.starts_with("CALL #3 #10 #2 DISCARD #4 #11 SERVE")
+    }
+  })
+}
+
+test "food that's split or mixed just as its pot is recalled doesn't get away" {
+  with_server(() => {
+    send_all("cook", stew_and_rice)
+    lines = ["SPLIT 11 5 20", "RECALL 1 glass", "MIX 4 8 AS stew"]
+    replies = simulate(only: [], () => tasks.map(lines, line => send(line, line)))
+    accepted = List
+      .filled_by(14, at => at + 1)
+      .filter(id => send("cook", "RELEASE {id} West").starts_with("OK"))
+    expect accepted == if replies[2].starts_with("OK") { [] } else { [8] }
+  })
+}
+
+test "when cooks confirm one call at once, only one of them succeeds" {
+  with_server(() => {
+    send_all("cook", stew_and_rice)
+    expect send("cook", "RECALL 1 glass").ends_with("3 to call")
+    replies = simulate(only: [], () => tasks.map_index(2, i => send("cook-{i}", "CALLED 3 told")))
+    expect replies.map(reply => reply.first_bytes(5)).sorted() == ["ERR o", "OK #3"]
+  })
+}
+
+test "when cooks take one carrier back at once, it's counted once" {
+  with_server(() => {
+    send_all("cook", three_carriers)
+    replies = simulate(only: [], () => tasks.map_index(2, i => send("cook-{i}", "RETURN 2 closed")))
+    expect replies.map(reply => reply.first_bytes(5)).sorted() == ["ERR o", "OK #2"]
+    expect send("cook", "BOARD").ends_with("\nOK 2 batches on hand, 80 portions")
+  })
+}
+
+test "a carrier that comes back just as its pot is recalled doesn't go out again" {
+  with_server(() => {
+    send_all("cook", three_carriers)
+    lines = ["RETURN 2 road closed", "RECALL 1 glass"]
+    replies = simulate(only: [], () => tasks.map(lines, line => send(line, line)))
+    expect send("cook", "RELEASE 2 West").starts_with("ERR discard:")
+    calls = if replies[0].contains("marked") { "#2 #3" } else { "#3" }
+    expect outline(send("cook", "BOARD")).starts_with("CALL {calls} DISCARD #2 #4 OK")
+  })
+}
+
+// ## What outlasts a power cut
+
+test "a confirmed batch survives a power cut, and one that couldn't be saved is refused" {
+  with_server(() => {
+    expect send("cook", "OPEN 5 soup").starts_with("OK #1 ")
+    set_disk_fault(:full)
+    expect send("cook", "OPEN 5 soup").starts_with("ERR unsaved")
+    set_disk_fault(:ok)
+    cut_power(clock_moves: 0s)
+    expect send("later", "RESUME 0m").starts_with("OK")
+    expect send("later", "OPEN 5 soup").starts_with("OK #2 ")
+  })
+}
+
+// This runs many times, with a crash, a power cut or a disk fault at each write in turn.
+test "whatever fails, a confirmed mark is kept" {
+  with_server(() => {
+    serve_a_pot()
+    reply = simulate(() => send("cook", "DISCARD 1 glass"))
+    cut_power(clock_moves: 0s)
+    resume_if_asked("later")
+    release = send("later", "RELEASE 1 north")
+    if reply.starts_with("OK") { expect release.starts_with("ERR discard") }
+    if reply.starts_with("ERR unsaved") { expect release.starts_with("OK") }
+  })
+}
+
+// The restart loses all that wasn't saved, and the clock then says that the food has time left.
+test "whatever fails, a batch that a report showed as marked is never released" {
+  set_time_limit(120s)
+  with_server(() => {
+    serve_a_pot()
+    wait(4h - 1s, jumps: 10)
+    set_disk_fault(each(:ok, :full), optional: true)
+    report = simulate(() => {
+      wait(1s)
+      send("cook", "SHOW 1")
+    })
+
+    power_loss()
+    set_disk_fault(:ok)
+    move_clock(-1h)
+    start([])
+    resume_if_asked("later")
+    if report.contains("marked") {
+      expect send("later", "RELEASE 1 north").starts_with("ERR discard")
+    }
+  })
+}
+
+test "whatever fails, a split happens whole or not at all, and a confirmed one is kept" {
+  with_server(() => {
+    serve_a_pot()
+    reply = simulate(() => send("cook", "SPLIT 1 20 40"))
+    resume_if_asked("later")
+    accepted = ["1", "2", "3"].map(id => send("later", "RELEASE {id} north").starts_with("OK"))
+    expect accepted == [false, true, true]
+      or (accepted == [true, false, false] and not reply.contains("OK"))
+  })
+}
+
+test "whatever fails, a confirmed RESUME is kept, and a refused one adds no time" {
+  with_server(() => {
+    serve_a_pot()
+    cut_power(clock_moves: 0s)
+    reply = simulate(() => send("cook-2", "RESUME 9h"))
+    cut_power(clock_moves: 0s)
+    release = send("later", "RELEASE 1 north")
+    if reply.starts_with("OK") { expect release.starts_with("ERR discard:") }
+    if reply.starts_with("ERR unsaved") { expect release.starts_with("ERR resume:") }
+    expect release.starts_with("ERR")
+  })
+}
+
+test "whatever fails, a recall happens whole or not at all, and a confirmed one is kept" {
+  set_time_limit(120s)
+  with_server(() => {
+    serve_a_pot()
+    send_all("cook", ["SPLIT 1 20 20 20", "RELEASE 2 north"])
+    reply = simulate(() => send("cook", "RECALL 1 glass"))
+    cut_power(clock_moves: 0s)
+    board = outline(send("later", "BOARD"))
+    is_whole = board == "CALL #2 DISCARD #3 #4 OK 2 batches on hand, 40 portions, 1 to call"
+    expect is_whole or board == "WARNING SERVE #3 #4 OK 2 batches on hand, 40 portions"
+    if reply.contains("OK") { expect is_whole }
+    if reply.starts_with("ERR unsaved") { expect not is_whole }
+  })
+}
+
+test "whatever fails, a return happens whole or not at all, and a confirmed one is kept" {
+  set_time_limit(120s)
+  with_server(() => {
+    send_all("cook", three_carriers)
+    reply = simulate(() => send("cook", "RETURN 2 road closed"))
+    cut_power(clock_moves: 0s)
+    board = outline(send("later", "BOARD"))
+    is_back = board == "WARNING SERVE #2 #4 OK 2 batches on hand, 80 portions"
+    expect is_back or board == "WARNING SERVE #4 OK 1 batch on hand, 40 portions"
+    expect send("later", "HISTORY 2").contains("returned from North school") == is_back
+    if reply.starts_with("OK") { expect is_back }
+    if reply.starts_with("ERR unsaved") { expect not is_back }
+  })
+}
+
+test "the shelters are still to call after a power cut, and don't keep a wait going" {
+  with_server(() => {
+    send_all("cook", stew_and_rice)
+    send_all("cook", ["DISCARD 4 burnt", "DUMPED 4"])
+    move_clock(5h)
+    expect send("cook", "RECALL 1 people are ill").ends_with("\nOK 0 batches marked, 3 to call")
+    expect send("cook", "SHOW 11").ends_with("as its serving time ran out")
+    cut_power(clock_moves: 0s)
+    expect outline(send("later", "BOARD"))
+      == "CALL #3 #10 #2 DISCARD #11 #8 OK 2 batches on hand, 55 portions, 3 to call"
+    expect send("later", "OPEN 5 rice").starts_with("OK")
+  })
+}
+
+test "a return waits for RESUME, and survives a power cut" {
+  with_server(() => {
+    send_all("cook", three_carriers)
+    cut_power(clock_moves: 0s)
+    expect send("later", "RETURN 2 road closed").starts_with("ERR resume:")
+    expect send("later", "RESUME 1h").starts_with("OK")
+
+    // A few moments pass in a scene, and time left is rounded down.
+    expect send("later", "RETURN 2 road closed")
+      == "OK #2 bean stew, 40 portions: serving, 90C, 2h59m left (serving time)"
+    cut_power(clock_moves: 0s)
+    expect send("last", "BOARD").ends_with("\nOK 2 batches on hand, 80 portions")
+  })
+}
+
+// ## A disk that's full, failing or hung
+
+test "the server doesn't start on a disk that fails its syncs" {
+  with_server(() => {
+    serve_a_pot()
+    power_loss()
+    set_disk_fault(:error)
+    expect run_command("--listen 127.0.0.1:8090 --rules rules.json").exit_code == 1
+  })
+}
+
+test "reports go on, and show what has run out of time, while nothing can be saved" {
+  with_server(() => {
+    expect send("cook", "OPEN 5 soup").starts_with("OK")
+    set_disk_fault(:full)
+    wait(5h)
+    expect send("cook", "SHOW 1").ends_with("DISCARD, as its cooking time ran out")
+  })
+}
+
 test "a report calls a batch marked only once the mark is saved" {
   with_server(() => {
     serve_a_pot()
@@ -228,15 +424,6 @@ test "a report calls a batch marked only once the mark is saved" {
 
     set_disk_fault(:ok)
     expect scenarios.becomes_true(1m, () => send("cook", "SHOW 1").contains("marked for DISCARD"))
-  })
-}
-
-test "cooks who ask at once about food that has just run out of time all see its mark" {
-  with_server(() => {
-    serve_a_pot()
-    move_clock(4h)
-    replies = simulate(only: [], () => tasks.map_index(3, i => send("cook-{i}", "SHOW 1")))
-    for reply in replies { expect reply.contains("marked for DISCARD") }
   })
 }
 
@@ -288,63 +475,21 @@ test "however the disk fails, each report is right, and no food is released late
   })
 }
 
-// The restart loses all that wasn't saved, and the clock then says that the food has time left.
-test "whatever fails, a batch that a report showed as marked is never released" {
-  set_time_limit(120s)
+test "food that was reported as out of time isn't released, though nothing could be saved" {
   with_server(() => {
     serve_a_pot()
-    wait(4h - 1s, jumps: 10)
-    set_disk_fault(each(:ok, :full), optional: true)
-    report = simulate(() => {
-      wait(1s)
-      send("cook", "SHOW 1")
-    })
-
-    power_loss()
+    set_disk_fault(:full)
+    wait(5h)
+    expect send("cook", "SHOW 1").ends_with("DISCARD, as its serving time ran out")
+    move_clock(-3h)
+    expect send("cook", "SHOW 1").ends_with("DISCARD, as its serving time ran out")
     set_disk_fault(:ok)
-    move_clock(-1h)
-    start([])
-    resume_if_asked("later")
-    if report.contains("marked") {
-      expect send("later", "RELEASE 1 north").starts_with("ERR discard")
-    }
+    wait(1m)
+    expect send("cook", "RELEASE 1 north").starts_with("ERR discard")
   })
 }
 
-// This runs many times, with a crash, a power cut or a disk fault at each write in turn.
-test "whatever fails, a confirmed mark is kept" {
-  with_server(() => {
-    serve_a_pot()
-    reply = simulate(() => send("cook", "DISCARD 1 glass"))
-    cut_power(clock_moves: 0s)
-    resume_if_asked("later")
-    release = send("later", "RELEASE 1 north")
-    if reply.starts_with("OK") { expect release.starts_with("ERR discard") }
-    if reply.starts_with("ERR unsaved") { expect release.starts_with("OK") }
-  })
-}
-
-test "whatever fails, a split happens whole or not at all, and a confirmed one is kept" {
-  with_server(() => {
-    serve_a_pot()
-    reply = simulate(() => send("cook", "SPLIT 1 20 40"))
-    resume_if_asked("later")
-    accepted = ["1", "2", "3"].map(id => send("later", "RELEASE {id} north").starts_with("OK"))
-    expect accepted == [false, true, true]
-      or (accepted == [true, false, false] and not reply.contains("OK"))
-  })
-}
-
-test "when cooks mix, split and release one batch at once, its food goes just one way" {
-  with_server(() => {
-    serve_a_pot()
-    send_all("cook", ["SPLIT 1 20 40"])
-    lines = ["MIX 2 3 AS stew", "SPLIT 2 5 15", "RELEASE 2 north"]
-    replies = simulate(only: [], () => tasks.map(lines, line => send(line, line)))
-    expect replies.count(reply => reply.contains("OK #")) == 1
-    expect replies.count(reply => reply.starts_with("ERR gone")) == 2
-  })
-}
+// ## The clock
 
 test "a batch is marked when its time runs out, though nobody is connected" {
   with_server(() => {
@@ -352,6 +497,24 @@ test "a batch is marked when its time runs out, though nobody is connected" {
     wait(4h + 1m)
     move_clock(-3h)
     cut_power(clock_moves: 0s)
+    expect send("later", "RELEASE 1 north").starts_with("ERR discard")
+  })
+}
+
+test "a recall shows the marks of food that has only just run out of time" {
+  with_server(() => {
+    send_all("cook", stew_and_rice)
+    move_clock(4h)
+    expect send("cook", "RECALL 1 glass").count("marked for DISCARD, as its serving time") == 2
+  })
+}
+
+test "time passes while the server is off" {
+  with_server(() => {
+    serve_a_pot()
+    power_loss()
+    wait(4h)
+    start([])
     expect send("later", "RELEASE 1 north").starts_with("ERR discard")
   })
 }
@@ -364,20 +527,6 @@ test "setting the clock back neither adds time nor stops it" {
     wait(1m)
     expect send("cook", "SHOW 1").ends_with("2h58m left (serving time)")
     wait(3h)
-    expect send("cook", "RELEASE 1 north").starts_with("ERR discard")
-  })
-}
-
-test "food that was reported as out of time isn't released, though nothing could be saved" {
-  with_server(() => {
-    serve_a_pot()
-    set_disk_fault(:full)
-    wait(5h)
-    expect send("cook", "SHOW 1").ends_with("DISCARD, as its serving time ran out")
-    move_clock(-3h)
-    expect send("cook", "SHOW 1").ends_with("DISCARD, as its serving time ran out")
-    set_disk_fault(:ok)
-    wait(1m)
     expect send("cook", "RELEASE 1 north").starts_with("ERR discard")
   })
 }
@@ -406,15 +555,32 @@ test "no time is lost when the clock is set back while nothing can be saved" {
   })
 }
 
-test "time passes while the server is off" {
+test "a machine that starts in the 1970s each day can always open usable food" {
+  set_time_limit(120s)
+  is_dumped = each(true, false)
   with_server(() => {
-    serve_a_pot()
-    power_loss()
-    wait(4h)
-    start([])
-    expect send("later", "RELEASE 1 north").starts_with("ERR discard")
+    for day in 1..=400 {
+      cook = "cook-{day}"
+      cut_power(clock_moves: -55 * 365 * 24h)
+      move_clock(55 * 365 * 24h + 24h)
+      expect send(cook, "OPEN 5 soup")
+        == "OK #{day} soup, 5 portions: cooking, 4h00m left (cooking time)"
+      if day == 400 { break }
+      if is_dumped { send_all(cook, ["DISCARD {day} cold", "DUMPED {day}"]) }
+    }
+
+    if not is_dumped {
+      expect send("last", "SHOW 399").contains("marked for DISCARD")
+    }
+
+    wait(3h + 59m)
+    expect send("last", "SHOW 400").contains(": cooking,")
+    wait(1m)
+    expect send("last", "SHOW 400").ends_with("marked for DISCARD, as its cooking time ran out")
   })
 }
+
+// ## The wait for RESUME
 
 test "food that stood all night isn't released, though the clock stood still too" {
   with_server(() => {
@@ -482,13 +648,19 @@ test "the server starts on a clock that's a day behind, and RESUME ages the read
   })
 }
 
-test "with no usable batch, there's no wait" {
+test "after RESUME, time runs on from the cook's figure, whatever the clock and the disk do" {
   with_server(() => {
     serve_a_pot()
-    cut_power(clock_moves: 5h)
+    cut_power(clock_moves: 0s)
+    expect send("later", "RESUME 3h").starts_with("OK")
+    set_disk_fault(:full)
+    move_clock(-24h)
+    wait(30m)
+    expect send("later", "SHOW 1").ends_with(" 29m left (serving time)")
+    wait(30m)
+    set_disk_fault(:ok)
+    wait(1m)
     expect send("later", "RELEASE 1 north").starts_with("ERR discard:")
-    expect send("later", "RESUME 5h").starts_with("ERR order:")
-    expect send("later", "OPEN 5 rice").starts_with("OK")
   })
 }
 
@@ -511,44 +683,90 @@ test "the server waits though its start couldn't be saved, until a RESUME has be
   })
 }
 
-test "after RESUME, time runs on from the cook's figure, whatever the clock and the disk do" {
+test "a recall and a call are saved during a wait, once the disk has room" {
   with_server(() => {
-    serve_a_pot()
+    send_all("cook", stew_and_rice)
     cut_power(clock_moves: 0s)
-    expect send("later", "RESUME 3h").starts_with("OK")
+    expect send("later", "TRACE 1").starts_with("  WARNING: these times may be too long")
     set_disk_fault(:full)
-    move_clock(-24h)
-    wait(30m)
-    expect send("later", "SHOW 1").ends_with(" 29m left (serving time)")
-    wait(30m)
+    expect send("later", "RECALL 1 glass").starts_with("ERR unsaved:")
+    expect outline(send("later", "BOARD"))
+      == "WARNING SERVE #4 #11 #8 OK 3 batches on hand, 85 portions"
+
     set_disk_fault(:ok)
-    wait(1m)
+    expect send("later", "RECALL 1 glass").ends_with("\nOK 2 batches marked, 3 to call")
+    expect send("later", "CALLED 2 they binned it").starts_with("OK")
+    expect send("later", "RELEASE 8 West").starts_with("ERR resume:")
+    cut_power(clock_moves: 0s)
+    expect outline(send("last", "BOARD"))
+      == "WARNING CALL #3 #10 DISCARD #4 #11 SERVE #8 OK 3 batches on hand, 85 portions, 2 to call"
+  })
+}
+
+test "a restart with all of the food on the road waits for RESUME, and costs none of it" {
+  with_server(() => {
+    send_all("cook", three_carriers + ["RELEASE 4 West"])
+    cut_power(clock_moves: 0s)
+    for line in ["BOARD", "SHOW 2", "TRACE 1"] {
+      expect send("later", line).starts_with("  WARNING: these times may be too long")
+    }
+
+    for line in ["OPEN 20 rice", "RETURN 2 road closed"] {
+      expect send("later", line).starts_with("ERR resume:")
+    }
+
+    send_all("later", ["RESUME 30m", "OPEN 20 rice"])
+
+    // A few moments pass in a scene, and time left is rounded down.
+    expect send("later", "RETURN 2 road closed")
+      == "OK #2 bean stew, 40 portions: serving, 90C, 3h29m left (serving time)"
+  })
+}
+
+test "the wait goes on for the carriers once the last batch on hand is discarded" {
+  with_server(() => {
+    send_all("cook", three_carriers)
+    cut_power(clock_moves: 0s)
+    send_all("later", ["DISCARD 4 burnt"])
+    expect send("later", "OPEN 20 rice").starts_with("ERR resume:")
+    send_all("later", ["RESUME 9h"])
+    expect send("later", "SHOW 2")
+      == "OK #2 bean stew, 40 portions: released to North school, and its serving time has run out"
+  })
+}
+
+test "a carrier ages through a stop, though nothing was on hand and the clock failed" {
+  clock_moves = each(0s, -24h)
+  (figure, release) = each(("1h", "West, 59m left (serving time)"), ("2h", "serving time ran out"))
+  with_server(() => {
+    serve_a_pot()
+    expect send("cook", "RELEASE 1 north").starts_with("OK")
+    wait(2h + 30s)
+    cut_power(clock_moves)
+    expect send("later", "RETURN 1 road closed").starts_with("ERR resume:")
+    cut_power(clock_moves: 0s)
+    expect send("last", "RETURN 1 road closed").starts_with("ERR resume:")
+    expect send("last", "RESUME {figure}").starts_with("OK")
+    expect send("last", "RETURN 1 road closed").starts_with("OK")
+    expect send("last", "RELEASE 1 West").ends_with(release)
+  })
+}
+
+test "there's no wait if all of the food ran out of time while the server was off" {
+  with_server(() => {
+    serve_a_pot()
+    cut_power(clock_moves: 5h)
     expect send("later", "RELEASE 1 north").starts_with("ERR discard:")
+    expect send("later", "RESUME 5h").starts_with("ERR order:")
+    expect send("later", "OPEN 5 rice").starts_with("OK")
   })
 }
 
-test "when cooks resume and release at once, one figure counts, and nothing slips out before it" {
+test "there's no wait for carriers whose time has run out" {
   with_server(() => {
-    serve_a_pot()
-    cut_power(clock_moves: 0s)
-    lines = ["RESUME 5h", "RESUME 6h", "RELEASE 1 north"]
-    replies = simulate(only: [], () => tasks.map(lines, line => send(line, line)))
-    expect replies.count(reply => reply.starts_with("OK")) == 1
-    expect replies.count(reply => reply.starts_with("ERR order:")) == 1
-    expect replies[2].starts_with("ERR resume:") or replies[2].starts_with("ERR discard:")
-  })
-}
-
-test "whatever fails, a confirmed RESUME is kept, and a refused one adds no time" {
-  with_server(() => {
-    serve_a_pot()
-    cut_power(clock_moves: 0s)
-    reply = simulate(() => send("cook-2", "RESUME 9h"))
-    cut_power(clock_moves: 0s)
-    release = send("later", "RELEASE 1 north")
-    if reply.starts_with("OK") { expect release.starts_with("ERR discard:") }
-    if reply.starts_with("ERR unsaved") { expect release.starts_with("ERR resume:") }
-    expect release.starts_with("ERR")
+    send_all("cook", three_carriers)
+    cut_power(clock_moves: 4h)
+    expect send("later", "OPEN 20 rice").starts_with("OK #5 ")
   })
 }
 
@@ -603,118 +821,39 @@ test "however the power and the clock fail, food goes out just if its true age i
   })
 }
 
-// ## Recalls
+// ## Changed rules
 
-test "the shelters are still to call after a power cut, and don't keep a wait going" {
-  with_server(() => {
-    send_all("cook", stew_and_rice)
-    send_all("cook", ["DISCARD 4 burnt", "DUMPED 4"])
-    move_clock(5h)
-    expect send("cook", "RECALL 1 people are ill").ends_with("\nOK 0 batches marked, 3 to call")
-    expect send("cook", "SHOW 11").ends_with("as its serving time ran out")
-    cut_power(clock_moves: 0s)
-    expect outline(send("later", "BOARD"))
-      == "CALL #3 #10 #2 DISCARD #11 #8 OK 2 batches on hand, 55 portions, 3 to call"
-    expect send("later", "OPEN 5 rice").starts_with("OK")
-  })
-}
+const rejected = "marked for DISCARD, as it doesn't meet the changed rules"
 
-test "a recall shows the marks of food that has only just run out of time" {
-  with_server(() => {
-    send_all("cook", stew_and_rice)
-    move_clock(4h)
-    expect send("cook", "RECALL 1 glass").count("marked for DISCARD, as its serving time") == 2
-  })
-}
+// The stew was cooked to 80C. #2 and #3 have gone out, and #4 is left on hand.
+const stew_sent_out: List<Str> = [
+  "OPEN 120 bean stew",
+  "TEMP 1 80",
+  "STAGE 1 serving",
+  "SPLIT 1 40 40 40",
+  "RELEASE 2 North",
+  "RELEASE 3 South",
+]
 
-test "a recall and a call are saved during a wait, once the disk has room" {
-  with_server(() => {
-    send_all("cook", stew_and_rice)
-    cut_power(clock_moves: 0s)
-    expect send("later", "TRACE 1").starts_with("  WARNING: these times may be too long")
-    set_disk_fault(:full)
-    expect send("later", "RECALL 1 glass").starts_with("ERR unsaved:")
-    expect outline(send("later", "BOARD"))
-      == "WARNING SERVE #4 #11 #8 OK 3 batches on hand, 85 portions"
-
-    set_disk_fault(:ok)
-    expect send("later", "RECALL 1 glass").ends_with("\nOK 2 batches marked, 3 to call")
-    expect send("later", "CALLED 2 they binned it").starts_with("OK")
-    expect send("later", "RELEASE 8 West").starts_with("ERR resume:")
-    cut_power(clock_moves: 0s)
-    expect outline(send("last", "BOARD"))
-      == "WARNING CALL #3 #10 DISCARD #4 #11 SERVE #8 OK 3 batches on hand, 85 portions, 2 to call"
-  })
-}
-
-test "a batch that's released just as its pot is recalled is refused, or is on the board to call" {
-  with_server(() => {
-    send_all("cook", stew_and_rice)
-    (recall, release) = simulate(only: [], () => {
-      tasks.all(() => send("one", "RECALL 1 glass"), () => send("other", "RELEASE 4 West"))
-    })
-
-    board = outline(send("cook", "BOARD"))
-    if release.starts_with("OK") {
-      expect recall.ends_with("\nOK 1 batch marked, 4 to call")
-      expect board.starts_with("CALL #3 #10 #2 #4 DISCARD #11 SERVE")
-    } else {
-      expect release.starts_with("ERR discard:")
-      expect board.starts_with("CALL #3 #10 #2 DISCARD #4 #11 SERVE")
-    }
-  })
-}
-
-test "food that's split or mixed just as its pot is recalled doesn't get away" {
-  with_server(() => {
-    send_all("cook", stew_and_rice)
-    lines = ["SPLIT 11 5 20", "RECALL 1 glass", "MIX 4 8 AS stew"]
-    replies = simulate(only: [], () => tasks.map(lines, line => send(line, line)))
-    accepted = List
-      .filled_by(14, at => at + 1)
-      .filter(id => send("cook", "RELEASE {id} West").starts_with("OK"))
-    expect accepted == if replies[2].starts_with("OK") { [] } else { [8] }
-  })
-}
-
-test "when cooks confirm one call at once, only one of them succeeds" {
-  with_server(() => {
-    send_all("cook", stew_and_rice)
-    expect send("cook", "RECALL 1 glass").ends_with("3 to call")
-    replies = simulate(only: [], () => tasks.map_index(2, i => send("cook-{i}", "CALLED 3 told")))
-    expect replies.map(reply => reply.first_bytes(5)).sorted() == ["ERR o", "OK #3"]
-  })
-}
-
-test "whatever fails, a recall happens whole or not at all, and a confirmed one is kept" {
-  set_time_limit(120s)
+test "the server doesn't start with other rules unless it can save them" {
   with_server(() => {
     serve_a_pot()
-    send_all("cook", ["SPLIT 1 20 20 20", "RELEASE 2 north"])
-    reply = simulate(() => send("cook", "RECALL 1 glass"))
-    cut_power(clock_moves: 0s)
-    board = outline(send("later", "BOARD"))
-    is_whole = board == "CALL #2 DISCARD #3 #4 OK 2 batches on hand, 40 portions, 1 to call"
-    expect is_whole or board == "WARNING SERVE #3 #4 OK 2 batches on hand, 40 portions"
-    if reply.contains("OK") { expect is_whole }
-    if reply.starts_with("ERR unsaved") { expect not is_whole }
+    kill()
+    write_file("rules.json", rules_serving_for(60))
+    set_disk_fault(:full)
+    expect run_command("--listen 127.0.0.1:8090 --rules rules.json").exit_code == 1
   })
 }
 
-// ## Returns
-
-test "a return waits for RESUME, and survives a power cut" {
+test "looser rules apply to food on hand, but not to what ran out of time under the old ones" {
   with_server(() => {
-    send_all("cook", three_carriers)
-    cut_power(clock_moves: 0s)
-    expect send("later", "RETURN 2 road closed").starts_with("ERR resume:")
-    expect send("later", "RESUME 1h").starts_with("OK")
-
-    // A few moments pass in a scene, and time left is rounded down.
-    expect send("later", "RETURN 2 road closed")
-      == "OK #2 bean stew, 40 portions: serving, 90C, 2h59m left (serving time)"
-    cut_power(clock_moves: 0s)
-    expect send("last", "BOARD").ends_with("\nOK 2 batches on hand, 80 portions")
+    expect send("cook", "OPEN 5 soup").starts_with("OK")
+    wait(2h)
+    expect send("cook", "OPEN 5 rice").starts_with("OK")
+    looser = samples.rules_file.replace(`"within_minutes": 240`, `"within_minutes": 600`)
+    restart_with_rules(looser, downtime: 3h)
+    expect send("later", "SHOW 1").ends_with("DISCARD, as its cooking time ran out")
+    expect send("later", "SHOW 2").ends_with("6h59m left (cooking time)")
   })
 }
 
@@ -729,62 +868,6 @@ test "looser rules don't revive a carrier that ran out of time while it was away
       == "OK #2 bean stew, 40 portions: marked for DISCARD, as its serving time ran out"
   })
 }
-
-test "a carrier ages through a stop, though nothing was on hand and the clock failed" {
-  clock_moves = each(0s, -24h)
-  (figure, release) = each(("1h", "West, 59m left (serving time)"), ("2h", "serving time ran out"))
-  with_server(() => {
-    serve_a_pot()
-    expect send("cook", "RELEASE 1 north").starts_with("OK")
-    wait(2h + 30s)
-    cut_power(clock_moves)
-    expect send("later", "RETURN 1 road closed").starts_with("ERR resume:")
-    cut_power(clock_moves: 0s)
-    expect send("last", "RETURN 1 road closed").starts_with("ERR resume:")
-    expect send("last", "RESUME {figure}").starts_with("OK")
-    expect send("last", "RETURN 1 road closed").starts_with("OK")
-    expect send("last", "RELEASE 1 West").ends_with(release)
-  })
-}
-
-test "when cooks take one carrier back at once, it's counted once" {
-  with_server(() => {
-    send_all("cook", three_carriers)
-    replies = simulate(only: [], () => tasks.map_index(2, i => send("cook-{i}", "RETURN 2 closed")))
-    expect replies.map(reply => reply.first_bytes(5)).sorted() == ["ERR o", "OK #2"]
-    expect send("cook", "BOARD").ends_with("\nOK 2 batches on hand, 80 portions")
-  })
-}
-
-test "a carrier that comes back just as its pot is recalled doesn't go out again" {
-  with_server(() => {
-    send_all("cook", three_carriers)
-    lines = ["RETURN 2 road closed", "RECALL 1 glass"]
-    replies = simulate(only: [], () => tasks.map(lines, line => send(line, line)))
-    expect send("cook", "RELEASE 2 West").starts_with("ERR discard:")
-    calls = if replies[0].contains("marked") { "#2 #3" } else { "#3" }
-    expect outline(send("cook", "BOARD")).starts_with("CALL {calls} DISCARD #2 #4 OK")
-  })
-}
-
-test "whatever fails, a return happens whole or not at all, and a confirmed one is kept" {
-  set_time_limit(120s)
-  with_server(() => {
-    send_all("cook", three_carriers)
-    reply = simulate(() => send("cook", "RETURN 2 road closed"))
-    cut_power(clock_moves: 0s)
-    board = outline(send("later", "BOARD"))
-    is_back = board == "WARNING SERVE #2 #4 OK 2 batches on hand, 80 portions"
-    expect is_back or board == "WARNING SERVE #4 OK 1 batch on hand, 40 portions"
-    expect send("later", "HISTORY 2").contains("returned from North school") == is_back
-    if reply.starts_with("OK") { expect is_back }
-    if reply.starts_with("ERR unsaved") { expect not is_back }
-  })
-}
-
-// ## Corrected rules
-
-const rejected = "marked for DISCARD, as it doesn't meet the changed rules"
 
 test "correcting the cooking temperature marks undercooked food for good" {
   with_server(() => {
@@ -863,16 +946,6 @@ test "a corrected reheating rule rejects food that has moved on, and not food th
   })
 }
 
-// The stew was cooked to 80C. #2 and #3 have gone out, and #4 is left on hand.
-const stew_sent_out: List<Str> = [
-  "OPEN 120 bean stew",
-  "TEMP 1 80",
-  "STAGE 1 serving",
-  "SPLIT 1 40 40 40",
-  "RELEASE 2 North",
-  "RELEASE 3 South",
-]
-
 test "food that new rules reject and leave no time is marked as rejected, unless it comes back" {
   with_server(() => {
     send_all("cook", stew_sent_out)
@@ -901,7 +974,7 @@ test "corrected rules raise no call for a carrier that they reject, but a recall
   })
 }
 
-test "the call for a carrier that came back and was thrown out outlasts a restart" {
+test "a dumped carrier keeps its call through a restart, and new rules reject one that came back" {
   with_server(() => {
     send_all("cook", stew_sent_out + ["RECALL 2 glass", "RETURN 2 sent back", "DUMPED 2"])
     history = send("cook", "HISTORY 2")
@@ -916,74 +989,5 @@ test "the call for a carrier that came back and was thrown out outlasts a restar
         + ` as a cook recalled #2 and said "glass", and North was told`
     restart_with_rules(rules_reaching("cooking", 82))
     expect send("last", "SHOW 3").ends_with(rejected)
-  })
-}
-
-// ## Carriers on the road
-
-test "a restart with all of the food on the road waits for RESUME, and costs none of it" {
-  with_server(() => {
-    send_all("cook", three_carriers + ["RELEASE 4 West"])
-    cut_power(clock_moves: 0s)
-    for line in ["BOARD", "SHOW 2", "TRACE 1"] {
-      expect send("later", line).starts_with("  WARNING: these times may be too long")
-    }
-
-    for line in ["OPEN 20 rice", "RETURN 2 road closed"] {
-      expect send("later", line).starts_with("ERR resume:")
-    }
-
-    send_all("later", ["RESUME 30m", "OPEN 20 rice"])
-
-    // A few moments pass in a scene, and time left is rounded down.
-    expect send("later", "RETURN 2 road closed")
-      == "OK #2 bean stew, 40 portions: serving, 90C, 3h29m left (serving time)"
-  })
-}
-
-test "the wait goes on for the carriers once the last batch on hand is discarded" {
-  with_server(() => {
-    send_all("cook", three_carriers)
-    cut_power(clock_moves: 0s)
-    send_all("later", ["DISCARD 4 burnt"])
-    expect send("later", "OPEN 20 rice").starts_with("ERR resume:")
-    send_all("later", ["RESUME 9h"])
-    expect send("later", "SHOW 2")
-      == "OK #2 bean stew, 40 portions: released to North school, and its serving time has run out"
-  })
-}
-
-test "there's no wait for carriers whose time has run out" {
-  with_server(() => {
-    send_all("cook", three_carriers)
-    cut_power(clock_moves: 4h)
-    expect send("later", "OPEN 20 rice").starts_with("OK #5 ")
-  })
-}
-
-// ## A machine that forgets the date
-
-test "a machine that starts in the 1970s each day can always open usable food" {
-  set_time_limit(120s)
-  is_dumped = each(true, false)
-  with_server(() => {
-    for day in 1..=400 {
-      cook = "cook-{day}"
-      cut_power(clock_moves: -55 * 365 * 24h)
-      move_clock(55 * 365 * 24h + 24h)
-      expect send(cook, "OPEN 5 soup")
-        == "OK #{day} soup, 5 portions: cooking, 4h00m left (cooking time)"
-      if day == 400 { break }
-      if is_dumped { send_all(cook, ["DISCARD {day} cold", "DUMPED {day}"]) }
-    }
-
-    if not is_dumped {
-      expect send("last", "SHOW 399").contains("marked for DISCARD")
-    }
-
-    wait(3h + 59m)
-    expect send("last", "SHOW 400").contains(": cooking,")
-    wait(1m)
-    expect send("last", "SHOW 400").ends_with("marked for DISCARD, as its cooking time ran out")
   })
 }
