@@ -1,5 +1,16 @@
 import ./samples { outline, stew_and_rice, Terminal, three_carriers }
 
+// The last entries of a batch's history, without their times.
+fn last_entries(edit cook: Terminal, id: Int, count: Size) -> List<Text> {
+  reply = cook.send("HISTORY {id}")
+  reply.lines().filter(line => line.contains("UTC")).last_items(count).map(line => "{line[23..]}")
+}
+
+// The last entry of a batch's history, without its time.
+fn last_entry(edit cook: Terminal, id: Int) -> Text { last_entries(edit cook, id, 1)[0] }
+
+// ## Cooking and releasing
+
 test "a pot is followed from cooking to serving" {
   var cook = Terminal()
   expect cook.send("OPEN 120 bean stew")
@@ -52,38 +63,6 @@ test "a refused line is told why" {
   }
 }
 
-test "a batch is marked at the moment that its time runs out, and reheating doesn't save it" {
-  var cook = Terminal()
-  cook.run(["OPEN 9 rice", "TEMP 1 90", "STAGE 1 cooling"])
-  cook.wait(2h - 1ms)
-  expect cook.send("SHOW 1").ends_with("cooling, 90C, under 1m left (first cooling step)")
-  cook.wait(1ms)
-  for line in ["TEMP 1 4", "STAGE 1 reheating", "TEMP 1 100", "STAGE 1 hot", "RELEASE 1 north"] {
-    expect cook.send(line) == "ERR discard: it must be discarded, as its first cooling step ran out"
-  }
-
-  expect cook.send("DUMPED 1")
-    == "OK #1 rice, 9 portions: thrown out, as its first cooling step ran out"
-  expect cook.send("DUMPED 1").starts_with("ERR gone: it was thrown out")
-}
-
-test "a reading that shows a fridge failed overnight marks the batch at once" {
-  var cook = Terminal()
-  cook.run(["OPEN 9 rice", "TEMP 1 90", "STAGE 1 cooling", "TEMP 1 4", "STAGE 1 cold"])
-  cook.wait(10h)
-  expect cook.send("TEMP 1 12").ends_with("marked for DISCARD, as its serving time ran out")
-}
-
-test "a cook can mark a batch, and only a marked batch can be thrown out" {
-  var cook = Terminal()
-  cook.run(["OPEN 9 rice"])
-  expect cook.send("DUMPED 1") == "ERR unmarked: mark it with DISCARD first"
-  expect cook.send("DISCARD 1 broken glass")
-    == `OK #1 rice, 9 portions: marked for DISCARD, as a cook said "broken glass"`
-  expect cook.send("TEMP 1 100").starts_with("ERR discard")
-  expect cook.send("DISCARD 1 again").starts_with("ERR discard")
-}
-
 test "a batch is released once, from serving, and its clock goes on running" {
   var cook = Terminal()
   cook.run(["OPEN 9 rice", "TEMP 1 90"])
@@ -109,6 +88,48 @@ test "a batch that's marked or out of time isn't released" {
   cook.wait(4h)
   expect cook.send("RELEASE 2 north").starts_with("ERR discard")
 }
+
+// ## Time limits and the clock
+
+test "a batch is marked at the moment that its time runs out, and reheating doesn't save it" {
+  var cook = Terminal()
+  cook.run(["OPEN 9 rice", "TEMP 1 90", "STAGE 1 cooling"])
+  cook.wait(2h - 1ms)
+  expect cook.send("SHOW 1").ends_with("cooling, 90C, under 1m left (first cooling step)")
+  cook.wait(1ms)
+  for line in ["TEMP 1 4", "STAGE 1 reheating", "TEMP 1 100", "STAGE 1 hot", "RELEASE 1 north"] {
+    expect cook.send(line) == "ERR discard: it must be discarded, as its first cooling step ran out"
+  }
+
+  expect cook.send("DUMPED 1")
+    == "OK #1 rice, 9 portions: thrown out, as its first cooling step ran out"
+  expect cook.send("DUMPED 1").starts_with("ERR gone: it was thrown out")
+}
+
+test "a reading that shows a fridge failed overnight marks the batch at once" {
+  var cook = Terminal()
+  cook.run(["OPEN 9 rice", "TEMP 1 90", "STAGE 1 cooling", "TEMP 1 4", "STAGE 1 cold"])
+  cook.wait(10h)
+  expect cook.send("TEMP 1 12").ends_with("marked for DISCARD, as its serving time ran out")
+}
+
+// The machine's clock is set to each of these dates in turn, which may be any that it can show.
+type Dates = List<Moment> where it.size <= 40
+
+test "however the clock jumps, old food is marked by a jump forward, and new food gets its time" (
+  dates: Dates,
+) {
+  var cook = Terminal()
+  cook.run(["OPEN 5 soup"])
+  for at, date in dates {
+    has_run_out = date - cook.wall >= 4h
+    cook.wall = date
+    expect cook.send("OPEN 5 soup").ends_with("cooking, 4h00m left (cooking time)")
+    expect cook.send("SHOW {at + 1}").contains("marked for DISCARD") == has_run_out
+  }
+}
+
+// ## Splitting and mixing
 
 test "one pot fills six carriers, which each carry its clock" {
   var cook = Terminal()
@@ -185,6 +206,36 @@ test "a refused mixture is told why" {
   }
 }
 
+// ## Discarding
+
+test "a cook can mark a batch, and only a marked batch can be thrown out" {
+  var cook = Terminal()
+  cook.run(["OPEN 9 rice"])
+  expect cook.send("DUMPED 1") == "ERR unmarked: mark it with DISCARD first"
+  expect cook.send("DISCARD 1 broken glass")
+    == `OK #1 rice, 9 portions: marked for DISCARD, as a cook said "broken glass"`
+  expect cook.send("TEMP 1 100").starts_with("ERR discard")
+  expect cook.send("DISCARD 1 again").starts_with("ERR discard")
+}
+
+test "a DISCARD of food that has gone elsewhere suggests RECALL, and marks nothing" {
+  var cook = Terminal()
+  cook.run(stew_and_rice)
+  board = cook.send("BOARD")
+  for (id, where_to) in [
+    (1, "split into #2 to #5"),
+    (5, "mixed into #9"),
+    (2, "released to South hall"),
+  ] {
+    expect cook.send("DISCARD {id} glass")
+      == "ERR gone: it was {where_to}. Type RECALL to stop its food, wherever it is now"
+  }
+
+  expect cook.send("BOARD") == board
+  cook.run(["DISCARD 4 burnt", "DUMPED 4"])
+  expect cook.send("DISCARD 4 glass") == `ERR gone: it was thrown out, as a cook said "burnt"`
+}
+
 test "a DISCARD that names more than one batch is refused, and marks none" {
   var cook = Terminal()
   cook.run(["OPEN 60 stew", "TEMP 1 90", "STAGE 1 serving", "SPLIT 1 20 20 20"])
@@ -237,73 +288,7 @@ test "however a DISCARD lists its batches, it marks them all or is refused and m
   }
 }
 
-test "while the kitchen waits for RESUME, food can only be got rid of" {
-  var cook = Terminal()
-  cook.run(["OPEN 60 stew", "TEMP 1 90", "STAGE 1 serving", "SPLIT 1 20 20 20"])
-  cook.run(["OPEN 5 rice", "TEMP 5 90"])
-  cook.restart()
-  for line in [
-    "OPEN 5 rice", "TEMP 2 80", "STAGE 5 hot", "SPLIT 2 5 15", "MIX 2 3 AS stew", "RELEASE 2 north",
-  ] {
-    expect cook.send(line).starts_with("ERR resume:")
-  }
-
-  cook.run(["DISCARD 2 glass", "DUMPED 2", "DISCARD 3 glass"])
-  expect cook.send("RESUME 4h") == "OK 4h00m counted since the server stopped, 2 batches marked"
-  for id in 1..=5 {
-    expect cook.send("HISTORY {id}").contains("the server stopped 4h00m ago") == (id >= 4)
-  }
-}
-
-test "the wait ends when no batch is usable, and doesn't come back with a new one" {
-  var cook = Terminal()
-  cook.run(["OPEN 9 rice"])
-  cook.restart()
-  expect cook.send("OPEN 9 rice").starts_with("ERR resume:")
-  if each(true, false) { cook.run(["DISCARD 1 cold"]) } else { cook.wait(4h) }
-  cook.run(["OPEN 9 rice", "TEMP 2 90"])
-  expect cook.send("RESUME 1h").starts_with("ERR order:")
-}
-
-test "RESUME takes minutes, hours or both" {
-  (figure, shown) = each(
-    ("0m", "0m"),
-    ("45m", "45m"),
-    ("90M", "1h30m"),
-    ("9H", "9h00m"),
-    ("9h05m", "9h05m"),
-    ("9H5m", "9h05m"),
-    ("9998h59m", "9998h59m"),
-    ("9999h", "9999h00m"),
-    ("599940m", "9999h00m"),
-  )
-
-  var cook = Terminal()
-  cook.run(["OPEN 9 rice"])
-  cook.restart()
-  cook.run(["RESUME {figure}"])
-  expect cook.send("HISTORY 1").contains("#1 a cook said that the server stopped {shown} ago\n")
-}
-
-test "RESUME refuses a time with no unit, or that's out of range, and goes on waiting" {
-  var cook = Terminal()
-  cook.run(["OPEN 9 rice"])
-  cook.restart()
-  for figure in [
-    "9", "0", "9h05", "9h60m", "h", "m", "9hm", "h5m", "5m9h", "9h5h", "-1h", "+1h", "1.5h", "9:05",
-    "2d", "10000h", "9999h01m", "599941m", "999999999999999999h", "99999999999999999999m",
-  ] {
-    expect cook.send("RESUME {figure}")
-      == "ERR value: a time is written as 45m, 9h or 9h05m, up to 9999h"
-  }
-
-  for line in ["RESUME", "RESUME 9h 05m"] { expect cook.send(line) == "ERR usage: RESUME time" }
-  expect cook.send("TEMP 1 90").starts_with("ERR resume:")
-  expect cook.send("HELP").contains("\n  RESUME time ")
-}
-
-// The last entry of a batch's history, without its time.
-fn last_entry(edit cook: Terminal, id: Int) -> Text { last_entries(edit cook, id, 1)[0] }
+// ## Recalls and calls
 
 test "a recall marks the food that's on hand and recalls what went out, and nothing else" {
   var cook = Terminal()
@@ -351,6 +336,18 @@ test "a recall finds food that's out of time or thrown out, and recalls what wen
     .ends_with("\nOK 5 batches: 25 portions on hand, 85 released, 30 thrown out")
 }
 
+test "recalling one carrier leaves the others, until their pot is recalled" {
+  var cook = Terminal()
+  cook.run(stew_and_rice)
+  reply = cook.send("RECALL 10 glass")
+  expect outline(reply) == "#10 NOTE OK 0 batches marked, 1 to call"
+  expect reply.contains("#10 was made from #9,")
+  cook.run(["RELEASE 11 West"])
+  expect cook.send("RECALL 9 glass").ends_with("\nOK 0 batches marked, 1 to call")
+  expect outline(cook.send("BOARD"))
+    == "CALL #10 #11 SERVE #4 #8 OK 2 batches on hand, 60 portions, 2 to call"
+}
+
 test "a refused recall is told why, and so is any other step on a recalled batch" {
   var cook = Terminal()
   cook.run(stew_and_rice)
@@ -373,17 +370,6 @@ test "a refused recall is told why, and so is any other step on a recalled batch
 
   expect cook.send("MIX 4 2 AS stew").starts_with("ERR gone: it was RECALLED")
   expect cook.send("HELP").contains("\n  RECALL batch reason ")
-}
-
-test "a recall works during a wait, which ends if it leaves no batch usable" {
-  var cook = Terminal()
-  cook.run(stew_and_rice)
-  cook.restart()
-  expect outline(cook.send("RECALL 1 glass"))
-    == "WARNING #2 #3 #4 #10 #11 OK 2 batches marked, 3 to call"
-  expect cook.send("RELEASE 8 West").starts_with("ERR resume:")
-  expect outline(cook.send("RECALL 6 mould")) == "#8 #10 #11 OK 1 batch marked, 0 to call"
-  cook.run(["OPEN 9 rice"])
 }
 
 test "CALLED takes just that batch off the board, and no later recall puts it back" {
@@ -424,43 +410,7 @@ test "a refused CALLED is told why" {
   expect cook.send("HELP").contains("\n  CALLED batch note ")
 }
 
-test "recalling one carrier leaves the others, until their pot is recalled" {
-  var cook = Terminal()
-  cook.run(stew_and_rice)
-  reply = cook.send("RECALL 10 glass")
-  expect outline(reply) == "#10 NOTE OK 0 batches marked, 1 to call"
-  expect reply.contains("#10 was made from #9,")
-  cook.run(["RELEASE 11 West"])
-  expect cook.send("RECALL 9 glass").ends_with("\nOK 0 batches marked, 1 to call")
-  expect outline(cook.send("BOARD"))
-    == "CALL #10 #11 SERVE #4 #8 OK 2 batches on hand, 60 portions, 2 to call"
-}
-
-test "a DISCARD of food that has gone elsewhere suggests RECALL, and marks nothing" {
-  var cook = Terminal()
-  cook.run(stew_and_rice)
-  board = cook.send("BOARD")
-  for (id, where_to) in [
-    (1, "split into #2 to #5"),
-    (5, "mixed into #9"),
-    (2, "released to South hall"),
-  ] {
-    expect cook.send("DISCARD {id} glass")
-      == "ERR gone: it was {where_to}. Type RECALL to stop its food, wherever it is now"
-  }
-
-  expect cook.send("BOARD") == board
-  cook.run(["DISCARD 4 burnt", "DUMPED 4"])
-  expect cook.send("DISCARD 4 glass") == `ERR gone: it was thrown out, as a cook said "burnt"`
-}
-
 // ## Returns
-
-// The last entries of a batch's history, without their times.
-fn last_entries(edit cook: Terminal, id: Int, count: Size) -> List<Text> {
-  reply = cook.send("HISTORY {id}")
-  reply.lines().filter(line => line.contains("UTC")).last_items(count).map(line => "{line[23..]}")
-}
 
 test "a carrier comes back under its own number, with clocks that kept running" {
   var cook = Terminal()
@@ -582,15 +532,6 @@ test "a refused return is told why" {
   expect cook.send("HELP").contains("\n  RETURN batch reason ")
 }
 
-test "a return is refused during a wait, and RESUME ages the food that's out too" {
-  var cook = Terminal()
-  cook.run(three_carriers)
-  cook.restart()
-  expect cook.send("RETURN 2 road closed").starts_with("ERR resume:")
-  cook.run(["RESUME 1h"])
-  expect cook.send("RETURN 2 road closed").ends_with(", 3h00m left (serving time)")
-}
-
 test "a recalled carrier comes back marked, and is on the board until its shelter is told" {
   var cook = Terminal()
   cook.run(three_carriers + ["RECALL 1 glass"])
@@ -635,6 +576,93 @@ test "a recall marks a carrier that has come back, and calls only where one is n
   cook.run(three_carriers + ["RETURN 2 road closed", "RETURN 3 hall is full", "RELEASE 3 West"])
   expect cook.send("RECALL 1 glass").ends_with("\nOK 2 batches marked, 1 to call")
   expect cook.send("SHOW 3").contains("RECALLED from West")
+}
+
+// ## The wait for RESUME
+
+test "while the kitchen waits for RESUME, food can only be got rid of" {
+  var cook = Terminal()
+  cook.run(["OPEN 60 stew", "TEMP 1 90", "STAGE 1 serving", "SPLIT 1 20 20 20"])
+  cook.run(["OPEN 5 rice", "TEMP 5 90"])
+  cook.restart()
+  for line in [
+    "OPEN 5 rice", "TEMP 2 80", "STAGE 5 hot", "SPLIT 2 5 15", "MIX 2 3 AS stew", "RELEASE 2 north",
+  ] {
+    expect cook.send(line).starts_with("ERR resume:")
+  }
+
+  cook.run(["DISCARD 2 glass", "DUMPED 2", "DISCARD 3 glass"])
+  expect cook.send("RESUME 4h") == "OK 4h00m counted since the server stopped, 2 batches marked"
+  for id in 1..=5 {
+    expect cook.send("HISTORY {id}").contains("the server stopped 4h00m ago") == (id >= 4)
+  }
+}
+
+test "RESUME takes minutes, hours or both" {
+  (figure, shown) = each(
+    ("0m", "0m"),
+    ("45m", "45m"),
+    ("90M", "1h30m"),
+    ("9H", "9h00m"),
+    ("9h05m", "9h05m"),
+    ("9H5m", "9h05m"),
+    ("9998h59m", "9998h59m"),
+    ("9999h", "9999h00m"),
+    ("599940m", "9999h00m"),
+  )
+
+  var cook = Terminal()
+  cook.run(["OPEN 9 rice"])
+  cook.restart()
+  cook.run(["RESUME {figure}"])
+  expect cook.send("HISTORY 1").contains("#1 a cook said that the server stopped {shown} ago\n")
+}
+
+test "RESUME refuses a time with no unit, or that's out of range, and goes on waiting" {
+  var cook = Terminal()
+  cook.run(["OPEN 9 rice"])
+  cook.restart()
+  for figure in [
+    "9", "0", "9h05", "9h60m", "h", "m", "9hm", "h5m", "5m9h", "9h5h", "-1h", "+1h", "1.5h", "9:05",
+    "2d", "10000h", "9999h01m", "599941m", "999999999999999999h", "99999999999999999999m",
+  ] {
+    expect cook.send("RESUME {figure}")
+      == "ERR value: a time is written as 45m, 9h or 9h05m, up to 9999h"
+  }
+
+  for line in ["RESUME", "RESUME 9h 05m"] { expect cook.send(line) == "ERR usage: RESUME time" }
+  expect cook.send("TEMP 1 90").starts_with("ERR resume:")
+  expect cook.send("HELP").contains("\n  RESUME time ")
+}
+
+test "with no carrier out, the wait ends with the last usable batch, and a new one doesn't renew it" {
+  var cook = Terminal()
+  cook.run(["OPEN 9 rice"])
+  cook.restart()
+  expect cook.send("OPEN 9 rice").starts_with("ERR resume:")
+  if each(true, false) { cook.run(["DISCARD 1 cold"]) } else { cook.wait(4h) }
+  cook.run(["OPEN 9 rice", "TEMP 2 90"])
+  expect cook.send("RESUME 1h").starts_with("ERR order:")
+}
+
+test "a recall works during a wait, which ends if it leaves no good food on hand or out" {
+  var cook = Terminal()
+  cook.run(stew_and_rice)
+  cook.restart()
+  expect outline(cook.send("RECALL 1 glass"))
+    == "WARNING #2 #3 #4 #10 #11 OK 2 batches marked, 3 to call"
+  expect cook.send("RELEASE 8 West").starts_with("ERR resume:")
+  expect outline(cook.send("RECALL 6 mould")) == "#8 #10 #11 OK 1 batch marked, 0 to call"
+  cook.run(["OPEN 9 rice"])
+}
+
+test "a return is refused during a wait, and RESUME ages the food that's out too" {
+  var cook = Terminal()
+  cook.run(three_carriers)
+  cook.restart()
+  expect cook.send("RETURN 2 road closed").starts_with("ERR resume:")
+  cook.run(["RESUME 1h"])
+  expect cook.send("RETURN 2 road closed").ends_with(", 3h00m left (serving time)")
 }
 
 // Starts the server again with #2 and #3 out, and leaves no batch usable.
@@ -682,6 +710,8 @@ test "a carrier holds the wait for as long as SHOW gives it time, whatever the r
   cook.wait(1h)
   cook.run(["OPEN 9 rice"])
 }
+
+// ## A kitchen that's restarted, beside one that never stops
 
 // What happens next in a kitchen that delivers. A batch is counted back from the latest.
 type Recent = Int where 0 <= it <= 3
@@ -747,20 +777,4 @@ test "a kitchen whose restarts are honestly answered fares just like one that ne
   var twins = Twins { restarted: Terminal(), steady: Terminal() }
   for step in steps { twins.take_step(step) }
   for id in 1..=twins.batches { twins.send("RETURN {id} road closed") }
-}
-
-// The machine's clock is set to each of these dates in turn, which may be any that it can show.
-type Dates = List<Moment> where it.size <= 40
-
-test "however the clock jumps, old food is marked by a jump forward, and new food gets its time" (
-  dates: Dates,
-) {
-  var cook = Terminal()
-  cook.run(["OPEN 5 soup"])
-  for at, date in dates {
-    has_run_out = date - cook.wall >= 4h
-    cook.wall = date
-    expect cook.send("OPEN 5 soup").ends_with("cooking, 4h00m left (cooking time)")
-    expect cook.send("SHOW {at + 1}").contains("marked for DISCARD") == has_run_out
-  }
 }

@@ -1,5 +1,6 @@
-// These tests break each rule in `Kitchen.rules` on purpose, which the commands never do. They name
-// the rule, so that one can't stand in for another that has stopped working.
+// Tests that need the kitchen's private parts. Most break a rule in `Kitchen.rules` on purpose,
+// which the commands never do. They name the rule, so that one can't stand in for another that has
+// stopped working. The last two sections are about a full store, and about an earlier build's data.
 import ./commands
 import ./protocol
 import ./samples { outline, Terminal }
@@ -39,146 +40,21 @@ fn start_over(edit kitchen: Kitchen) {
   kitchen.save_status(first, Batch.open("rice", 9, kitchen.now))
 }
 
+// Replaces the first batch with the second, as a slip with their numbers might.
+fn swap_in_second(edit kitchen: Kitchen) { kitchen.save_status(first, kitchen.batch(BatchId(2))) }
+
+// ## Rules about the records
+
+test "time can't go back" {
+  expect verdict([], kitchen => kitchen.catch_up(kitchen.last_start, Moment.epoch())) == allowed
+  expect verdict([], kitchen => { kitchen.now = kitchen.now.plus(-1s) }) == time_rule
+}
+
 test "a mark can't be taken back" {
   marked: List<Str> = ["OPEN 9 rice", "DISCARD 1 burnt"]
   expect verdict(marked, kitchen => kitchen.dump(first)) == allowed
   expect verdict(marked, start_over) == mark_rule
   expect verdict(marked + ["DUMPED 1"], start_over) == mark_rule
-}
-
-test "a released batch can come back only as it left" {
-  released = serving + ["RELEASE 1 north"]
-  expect verdict(released, kitchen => kitchen.take_back(first, "road closed")) == allowed
-  expect verdict(released, start_over) == gone_rule
-
-  var cook = Terminal()
-  cook.run(released)
-  cook.wait(1h)
-  cook.run(["OPEN 9 rice", "TEMP 2 90", "STAGE 2 serving"])
-  expect verdict_for(cook, swap_in_second) == gone_rule
-}
-
-test "food can't come back usable once its time has run out, under its old rules or the new" {
-  (serving_minutes, limit): (units.Minutes, Duration) = each((60, 1h), (480, 4h))
-  (age, expected) = each((limit - 1ms, allowed), (limit, return_rule))
-  var cook = Terminal()
-  cook.run(serving + ["RELEASE 1 north"])
-  cook.adopt_serving_time(serving_minutes)
-  expect expected == verdict_for(cook, kitchen => {
-    kitchen.take_back(first, "road closed")
-    kitchen.now = kitchen.now.plus(age)
-  })
-}
-
-test "food can't come back usable after a stop that can no longer be accounted for" {
-  var cook = Terminal()
-  cook.run(serving + ["RELEASE 1 north"])
-  upgrade(edit cook)
-  cook.run(["OPEN 9 rice"])
-  expect verdict_for(cook, kitchen => kitchen.take_back(first, "road closed")) == allowed
-  expect return_rule == verdict_for(cook, kitchen => {
-    kitchen.first_timed = first
-    kitchen.take_back(first, "road closed")
-  })
-}
-
-test "a batch that has left can be recalled, but only once, and only from where it went" {
-  released = serving + ["RELEASE 1 north"]
-  expect verdict(released, kitchen => { _ = kitchen.recall(first, "glass") }) == allowed
-  expect verdict(released + ["RECALL 1 glass"], start_over) == gone_rule
-
-  // The second batch is just like the first, but for what became of it.
-  second: List<Str> = ["OPEN 9 rice", "TEMP 2 90", "STAGE 2 serving"]
-  both = released + second + ["RELEASE 2 north"]
-  expect verdict(both + ["RECALL 2 glass"], swap_in_second) == allowed
-  expect verdict(both + ["RECALL 1 glass"], swap_in_second) == gone_rule
-  expect verdict(both + ["RECALL 1 mould", "RECALL 2 glass"], swap_in_second) == gone_rule
-  expect verdict(released + second + ["RELEASE 2 south", "RECALL 2 glass"], swap_in_second)
-    == gone_rule
-  expect verdict(serving + second + ["RELEASE 2 north", "RECALL 2 glass"], swap_in_second)
-    == release_rule
-}
-
-test "a call can't be taken back, or change the reason for the recall" {
-  recalled = serving + ["RELEASE 1 north", "RECALL 1 glass"]
-  expect verdict(recalled, kitchen => kitchen.record_call(first, "told")) == allowed
-  expect gone_rule == verdict(
-    recalled + [
-      "OPEN 9 rice", "TEMP 2 90", "STAGE 2 serving", "RELEASE 2 north", "RECALL 2 glass",
-      "CALLED 2 told",
-    ],
-    swap_in_second,
-  )
-
-  var cook = Terminal()
-  cook.run(recalled)
-  untold = copy cook.kitchen.batch(first)
-  cook.run(["CALLED 1 told"])
-  expect verdict_for(cook, kitchen => kitchen.save_status(first, untold)) == gone_rule
-}
-
-test "a recalled batch can come back only marked, and with its call" {
-  recalled = serving + ["RELEASE 1 north", "RECALL 1 glass"]
-  expect verdict(recalled, kitchen => kitchen.take_back(first, "road closed")) == allowed
-  second = recalled + ["OPEN 9 rice", "TEMP 2 90", "STAGE 2 serving"]
-  expect verdict(second, swap_in_second) == gone_rule
-  expect verdict(second + ["RECALL 2 glass"], swap_in_second) == gone_rule
-
-  dumped = recalled + ["RETURN 1 road closed", "DUMPED 1"]
-  expect verdict(dumped, kitchen => kitchen.record_call(first, "told")) == allowed
-  expect verdict(dumped + ["OPEN 9 rice", "DISCARD 2 burnt", "DUMPED 2"], swap_in_second)
-    == gone_rule
-}
-
-// A scene can't show what this is for. slow/reserve.stet does.
-test "a release frees no key of the index, which a full store would take for making room" {
-  var cook = Terminal()
-  cook.run(serving + ["RELEASE 1 north"])
-  expect cook.kitchen.batches.count_by(it => it.place, at_shelter) == 1
-  expect cook.kitchen.on_hand().is_empty()
-}
-
-test "a call frees no key either" {
-  var cook = Terminal()
-  cook.run(serving + ["RELEASE 1 north", "RECALL 1 glass"])
-  if each(false, true) { cook.run(["RETURN 1 road closed"]) }
-  cook.run(["CALLED 1 told"])
-  expect cook.kitchen.batches.count_by(it => it.needs_call, false) == 1
-  expect cook.kitchen.to_call().is_empty()
-}
-
-// Sends a line when there has been no room for the marks that are due. Returns the reply's last
-// line, and how many entries it added.
-fn send_when_full(edit cook: Terminal, line: Str) -> (Text, Int) {
-  :command(command) = protocol.parse(line) else panic("that's a command")
-  before = cook.kitchen.entries.size()
-  reply = commands.run(edit cook.kitchen, command, cook.start, cook.wall, cook.kitchen.now)
-  (reply.cut_last('\n').1 else reply, cook.kitchen.entries.size() - before)
-}
-
-type RunOut = Int where 1 <= it <= 300
-
-test "a DISCARD or a RECALL saves just its own change, and what has run out stays so" (
-  run_out: RunOut,
-) {
-  var cook = Terminal()
-  cook.run(["OPEN 9 rice", "TEMP 1 90", "STAGE 1 hot"])
-  cook.run(["OPEN {run_out + 1} stew", "TEMP 2 90", "STAGE 2 serving"])
-  cook.run(["SPLIT 2 1{" 1".repeat(run_out)}", "RELEASE 3 North"])
-  cook.wait(4h)
-  for (line, reply, entries) in [
-    ("DISCARD 4 glass", "ERR discard: it must be discarded, as its serving time ran out", 0),
-    ("RECALL 2 glass", "OK 0 batches marked, 1 to call", 1),
-    ("DISCARD 1 burnt", `OK #1 rice, 9 portions: marked for DISCARD, as a cook said "burnt"`, 1),
-  ] {
-    expect send_when_full(edit cook, line) == (reply, entries)
-  }
-
-  // The next start has room for the marks, looser rules, and a clock that's behind.
-  cook.wait(-4h)
-  cook.restart()
-  cook.adopt_serving_time(600)
-  expect cook.send("BOARD").count("marked for DISCARD, as its serving time ran out") == run_out
 }
 
 test "a history can grow, but can't be rewritten" {
@@ -201,10 +77,7 @@ test "portions can't appear or vanish" {
   expect verdict(["OPEN 10 rice"], start_over) == portion_rule
 }
 
-test "time can't go back" {
-  expect verdict([], kitchen => kitchen.catch_up(kitchen.last_start, Moment.epoch())) == allowed
-  expect verdict([], kitchen => { kitchen.now = kitchen.now.plus(-1s) }) == time_rule
-}
+// ## Rules about steps
 
 test "food can't be given new clocks" {
   expect verdict(["OPEN 9 rice"], kitchen => { kitchen.now = kitchen.now.plus(1h) }) == allowed
@@ -213,9 +86,6 @@ test "food can't be given new clocks" {
     start_over(edit kitchen)
   })
 }
-
-// Replaces the first batch with the second, as a slip with their numbers might.
-fn swap_in_second(edit kitchen: Kitchen) { kitchen.save_status(first, kitchen.batch(BatchId(2))) }
 
 test "a batch can't skip a stage, or turn into another dish" {
   raw: List<Str> = ["OPEN 9 rice", "OPEN 9 rice", "TEMP 2 90", "STAGE 2 serving"]
@@ -240,6 +110,13 @@ test "a step can't rest on a stale reading" {
     kitchen.move(first, :serving)
     kitchen.now = kitchen.now.plus(age)
   })
+}
+
+test "a step can't forget the reading on which food was cooked" {
+  lines: List<Str> = ["OPEN 9 rice", "TEMP 1 80", "STAGE 1 hot", "OPEN 9 rice"]
+  (cooked, expected) = each((80, allowed), (90, step_rule))
+  expect expected
+    == verdict(lines + ["TEMP 2 {cooked}", "STAGE 2 hot", "TEMP 2 60"], swap_in_second)
 }
 
 test "food can't be released once its time has run out" {
@@ -276,12 +153,35 @@ test "food that the rules reject can't go out or come back usable, though it isn
   })
 }
 
-test "a step can't forget the reading on which food was cooked" {
-  lines: List<Str> = ["OPEN 9 rice", "TEMP 1 80", "STAGE 1 hot", "OPEN 9 rice"]
-  (cooked, expected) = each((80, allowed), (90, step_rule))
-  expect expected
-    == verdict(lines + ["TEMP 2 {cooked}", "STAGE 2 hot", "TEMP 2 60"], swap_in_second)
+test "food can't move on or go out after a start, whether or not that has been saved" {
+  var cook = Terminal()
+  cook.run(serving)
+  cook.restart()
+  if each(false, true) { cook.run(["BOARD"]) }
+  (step, expected) = each(
+    ("discard", allowed),
+    ("recall", allowed),
+    ("resume", allowed),
+    ("open", wait_rule),
+    ("record", wait_rule),
+    ("split", wait_rule),
+    ("release", wait_rule),
+    ("resume and release", wait_rule),
+  )
+
+  expect expected == verdict_for(cook, kitchen => {
+    kitchen.catch_up(cook.start, cook.wall)
+    if step.starts_with("resume") { _ = kitchen.resume(0) }
+    if step.ends_with("release") { kitchen.release(first, "north") }
+    if step == "discard" { kitchen.discard(first, "glass") }
+    if step == "recall" { _ = kitchen.recall(first, "glass") }
+    if step == "open" { _ = kitchen.open("rice", 9) }
+    if step == "record" { kitchen.record(first, 80) }
+    if step == "split" { _ = kitchen.split(first, [4, 5]) }
+  })
 }
+
+// ## Rules about new batches
 
 test "a new batch can't start out cooked" {
   expect verdict(serving, kitchen => { _ = kitchen.open("rice", 9) }) == allowed
@@ -334,32 +234,131 @@ test "a piece has its own pot's clocks and history" {
     == start_rule
 }
 
-test "food can't move on or go out after a start, whether or not that has been saved" {
+// ## Rules about batches that have left
+
+test "a released batch can come back only as it left" {
+  released = serving + ["RELEASE 1 north"]
+  expect verdict(released, kitchen => kitchen.take_back(first, "road closed")) == allowed
+  expect verdict(released, start_over) == gone_rule
+
   var cook = Terminal()
-  cook.run(serving)
-  cook.restart()
-  if each(false, true) { cook.run(["BOARD"]) }
-  (step, expected) = each(
-    ("discard", allowed),
-    ("recall", allowed),
-    ("resume", allowed),
-    ("open", wait_rule),
-    ("record", wait_rule),
-    ("split", wait_rule),
-    ("release", wait_rule),
-    ("resume and release", wait_rule),
+  cook.run(released)
+  cook.wait(1h)
+  cook.run(["OPEN 9 rice", "TEMP 2 90", "STAGE 2 serving"])
+  expect verdict_for(cook, swap_in_second) == gone_rule
+}
+
+test "food can't come back usable once its time has run out, under its old rules or the new" {
+  (serving_minutes, limit): (units.Minutes, Duration) = each((60, 1h), (480, 4h))
+  (age, expected) = each((limit - 1ms, allowed), (limit, return_rule))
+  var cook = Terminal()
+  cook.run(serving + ["RELEASE 1 north"])
+  cook.adopt_serving_time(serving_minutes)
+  expect expected == verdict_for(cook, kitchen => {
+    kitchen.take_back(first, "road closed")
+    kitchen.now = kitchen.now.plus(age)
+  })
+}
+
+test "a batch that has left can be recalled, but only once, and only from where it went" {
+  released = serving + ["RELEASE 1 north"]
+  expect verdict(released, kitchen => { _ = kitchen.recall(first, "glass") }) == allowed
+  expect verdict(released + ["RECALL 1 glass"], start_over) == gone_rule
+
+  // The second batch is just like the first, but for what became of it.
+  second: List<Str> = ["OPEN 9 rice", "TEMP 2 90", "STAGE 2 serving"]
+  both = released + second + ["RELEASE 2 north"]
+  expect verdict(both + ["RECALL 2 glass"], swap_in_second) == allowed
+  expect verdict(both + ["RECALL 1 glass"], swap_in_second) == gone_rule
+  expect verdict(both + ["RECALL 1 mould", "RECALL 2 glass"], swap_in_second) == gone_rule
+  expect verdict(released + second + ["RELEASE 2 south", "RECALL 2 glass"], swap_in_second)
+    == gone_rule
+  expect verdict(serving + second + ["RELEASE 2 north", "RECALL 2 glass"], swap_in_second)
+    == release_rule
+}
+
+test "a call can't be taken back, or change the reason for the recall" {
+  recalled = serving + ["RELEASE 1 north", "RECALL 1 glass"]
+  expect verdict(recalled, kitchen => kitchen.record_call(first, "told")) == allowed
+  expect gone_rule == verdict(
+    recalled + [
+      "OPEN 9 rice", "TEMP 2 90", "STAGE 2 serving", "RELEASE 2 north", "RECALL 2 glass",
+      "CALLED 2 told",
+    ],
+    swap_in_second,
   )
 
-  expect expected == verdict_for(cook, kitchen => {
-    kitchen.catch_up(cook.start, cook.wall)
-    if step.starts_with("resume") { _ = kitchen.resume(0) }
-    if step.ends_with("release") { kitchen.release(first, "north") }
-    if step == "discard" { kitchen.discard(first, "glass") }
-    if step == "recall" { _ = kitchen.recall(first, "glass") }
-    if step == "open" { _ = kitchen.open("rice", 9) }
-    if step == "record" { kitchen.record(first, 80) }
-    if step == "split" { _ = kitchen.split(first, [4, 5]) }
-  })
+  var cook = Terminal()
+  cook.run(recalled)
+  untold = copy cook.kitchen.batch(first)
+  cook.run(["CALLED 1 told"])
+  expect verdict_for(cook, kitchen => kitchen.save_status(first, untold)) == gone_rule
+}
+
+test "a recalled batch can come back only marked, and with its call" {
+  recalled = serving + ["RELEASE 1 north", "RECALL 1 glass"]
+  expect verdict(recalled, kitchen => kitchen.take_back(first, "road closed")) == allowed
+  second = recalled + ["OPEN 9 rice", "TEMP 2 90", "STAGE 2 serving"]
+  expect verdict(second, swap_in_second) == gone_rule
+  expect verdict(second + ["RECALL 2 glass"], swap_in_second) == gone_rule
+
+  dumped = recalled + ["RETURN 1 road closed", "DUMPED 1"]
+  expect verdict(dumped, kitchen => kitchen.record_call(first, "told")) == allowed
+  expect verdict(dumped + ["OPEN 9 rice", "DISCARD 2 burnt", "DUMPED 2"], swap_in_second)
+    == gone_rule
+}
+
+// ## A full store
+
+// A scene can't show what this is for. slow/reserve.stet does.
+test "a release frees no key of the index, which a full store would take for making room" {
+  var cook = Terminal()
+  cook.run(serving + ["RELEASE 1 north"])
+  expect cook.kitchen.batches.count_by(it => it.place, at_shelter) == 1
+  expect cook.kitchen.on_hand().is_empty()
+}
+
+test "a call frees no key either" {
+  var cook = Terminal()
+  cook.run(serving + ["RELEASE 1 north", "RECALL 1 glass"])
+  if each(false, true) { cook.run(["RETURN 1 road closed"]) }
+  cook.run(["CALLED 1 told"])
+  expect cook.kitchen.batches.count_by(it => it.needs_call, false) == 1
+  expect cook.kitchen.to_call().is_empty()
+}
+
+// Sends a line when there has been no room for the marks that are due. Returns the reply's last
+// line, and how many entries it added.
+fn send_when_full(edit cook: Terminal, line: Str) -> (Text, Int) {
+  :command(command) = protocol.parse(line) else panic("that's a command")
+  before = cook.kitchen.entries.size()
+  reply = commands.run(edit cook.kitchen, command, cook.start, cook.wall, cook.kitchen.now)
+  (reply.cut_last('\n').1 else reply, cook.kitchen.entries.size() - before)
+}
+
+type RunOut = Int where 1 <= it <= 300
+
+test "a DISCARD or a RECALL saves just its own change, and what has run out stays so" (
+  run_out: RunOut,
+) {
+  var cook = Terminal()
+  cook.run(["OPEN 9 rice", "TEMP 1 90", "STAGE 1 hot"])
+  cook.run(["OPEN {run_out + 1} stew", "TEMP 2 90", "STAGE 2 serving"])
+  cook.run(["SPLIT 2 1{" 1".repeat(run_out)}", "RELEASE 3 North"])
+  cook.wait(4h)
+  for (line, reply, entries) in [
+    ("DISCARD 4 glass", "ERR discard: it must be discarded, as its serving time ran out", 0),
+    ("RECALL 2 glass", "OK 0 batches marked, 1 to call", 1),
+    ("DISCARD 1 burnt", `OK #1 rice, 9 portions: marked for DISCARD, as a cook said "burnt"`, 1),
+  ] {
+    expect send_when_full(edit cook, line) == (reply, entries)
+  }
+
+  // The next start has room for the marks, looser rules, and a clock that's behind.
+  cook.wait(-4h)
+  cook.restart()
+  cook.adopt_serving_time(600)
+  expect cook.send("BOARD").count("marked for DISCARD, as its serving time ran out") == run_out
 }
 
 // ## Carriers that a build without RETURN released
@@ -407,4 +406,16 @@ test "once a batch is opened after such a stop, the older carriers come back mar
       + " as the server stopped while it was out, so its age isn't known"
   cook.wait(4h)
   expect cook.send("RETURN 3 road closed").ends_with("as its serving time ran out")
+}
+
+test "food can't come back usable after a stop that can no longer be accounted for" {
+  var cook = Terminal()
+  cook.run(serving + ["RELEASE 1 north"])
+  upgrade(edit cook)
+  cook.run(["OPEN 9 rice"])
+  expect verdict_for(cook, kitchen => kitchen.take_back(first, "road closed")) == allowed
+  expect return_rule == verdict_for(cook, kitchen => {
+    kitchen.first_timed = first
+    kitchen.take_back(first, "road closed")
+  })
 }
