@@ -460,12 +460,20 @@ fn Run.correct_a_rule(edit self) {
   })
 }
 
-fn Run.wait(edit self) {
-  minutes = [1, 1, 4, 5, 15, 15, 16, 30, 60, 120][@rng.below(10)]
+fn Run.draw_wait(edit self) -> Int { [1, 1, 4, 5, 15, 15, 16, 30, 60, 120][@rng.below(10)] }
+
+fn Run.wait(edit self, minutes: Int) {
   @cook.wait(minutes * 1m)
   @model.now += minutes
   @model.counted_since_stop = @model.counted_since_stop.map(counted => counted + minutes)
   @model.mark_expired()
+}
+
+// Use this where another wait could come next. A Terminal makes its marks at the next line, and the
+// model at each wait.
+fn Run.wait_and_look(edit self, minutes: Int) {
+  @wait(minutes)
+  @check_board()
 }
 
 fn Run.restart(edit self) {
@@ -536,6 +544,11 @@ fn Run.pick(edit self) -> Int {
     at = @rng.below(@model.pots.size)
     if @model.pots[at].fate is :usable or @rng.below(30) == 0 { return at }
   }
+}
+
+fn Run.open(edit self) {
+  @model.open(40)
+  @send("OPEN 40 stew", true)
 }
 
 // A reading is usually good. The others are just off a temperature that the rules name, or on the
@@ -622,10 +635,7 @@ fn Run.step_while_waiting(edit self) {
   at = @pick()
   match @rng.below(10) {
     0 => @restart()
-    1 => {
-      @wait()
-      @check_board()  // A Terminal makes its marks at the next line, and the model at each wait.
-    }
+    1 => @wait_and_look(@draw_wait())
     2 => @get_rid_of(at, is_marking: @rng.below(2) == 0)
     3 => @check_board()
     4 | 5 => {
@@ -639,31 +649,6 @@ fn Run.step_while_waiting(edit self) {
     }
     else => @resume()
   }
-}
-
-fn Run.step(edit self) {
-  if @rng.below(40) == 0 { @restart() }
-  while @model.is_waiting() { @step_while_waiting() }
-  if @rng.below(100) == 0 { @resume() }
-  if @rng.below(7) == 0 { @wait() }
-  if @model.pots.count(pot => pot.fate is :usable) < 4 {
-    @model.open(40)
-    return @send("OPEN 40 stew", true)
-  }
-
-  at = @pick()
-  match @rng.below(40) {
-    0..=4 => @measure(at)
-    5..=23 => @move(at)
-    24..=29 => @mix(at)
-    30..=32 => @split(at)
-    33..=37 => @release(at)
-    38 => @get_rid_of(at, is_marking: true)
-    else => @get_rid_of(at, is_marking: false)
-  }
-
-  if @rng.below(3) == 0 { @check_board() }
-  if @rng.below(10) == 0 { @check_history(@pick()) }
 }
 
 fn Run.recall(edit self) {
@@ -698,8 +683,29 @@ fn Run.take_back(edit self) {
   @check_history(at)
 }
 
-// This is apart from `step`, so that the run with a fixed seed, below, keeps its steps.
-fn Run.follow_food(edit self) {
+fn Run.step_on(edit self, at: Int) {
+  match @rng.below(40) {
+    0..=4 => @measure(at)
+    5..=23 => @move(at)
+    24..=29 => @mix(at)
+    30..=32 => @split(at)
+    33..=37 => @release(at)
+    38 => @get_rid_of(at, is_marking: true)
+    else => @get_rid_of(at, is_marking: false)
+  }
+
+  if @rng.below(3) == 0 { @check_board() }
+  if @rng.below(10) == 0 { @check_history(@pick()) }
+}
+
+fn Run.step(edit self) {
+  if @rng.below(40) == 0 { @restart() }
+  while @model.is_waiting() { @step_while_waiting() }
+  if @rng.below(100) == 0 { @resume() }
+  if @rng.below(7) == 0 { @wait(@draw_wait()) }
+  if @model.pots.count(pot => pot.fate is :usable) < 4 { @open() } else { @step_on(@pick()) }
+
+  // Now and then, the cook follows up food that may have gone out.
   if @rng.below(10) > 0 { return }
   if @rng.below(6) == 0 { @restart() }
   @check_trace()
@@ -710,8 +716,7 @@ fn Run.follow_food(edit self) {
 }
 
 fn Run.serve_a_pot(edit self) {
-  @model.open(40)
-  @send("OPEN 40 stew", true)
+  @open()
   id = @model.pots.size
   @send("TEMP {id} 90", @model.measure(id - 1, 90))
   @send("STAGE {id} serving", @model.move(id - 1, "serving"))
@@ -722,7 +727,7 @@ fn Run.deliver(edit self) {
   at = @model.pots.find_where(pot => pot.fate is :usable) else @rng.below(@model.pots.size)
   match @rng.below(24) {
     0 | 1 => @restart()
-    2 | 3 => @wait()
+    2 | 3 => @wait(@draw_wait())
     4 => @recall()
     5 => @call()
     6 => @get_rid_of(@rng.below(@model.pots.size), is_marking: @rng.below(2) == 0)
@@ -740,10 +745,7 @@ fn Run.deliver(edit self) {
 
 test "the kitchen agrees with a model in which every helping keeps its own clocks" (seed: u32) {
   var run = Run(samples.example_rules(), random.new(seed))
-  for _ in 0..200 {
-    run.step()
-    run.follow_food()
-  }
+  for _ in 0..200 { run.step() }
 }
 
 test "the kitchen agrees with the model under other rules, and when they're changed" (seed: u32) {
@@ -752,7 +754,6 @@ test "the kitchen agrees with the model under other rules, and when they're chan
   for _ in 0..200 {
     if run.rng.below(50) == 0 { run.adopt(draw_rules(edit run.rng)) }
     run.step()
-    run.follow_food()
   }
 }
 
@@ -761,13 +762,22 @@ test "the kitchen agrees with the model on which food a corrected rule rejects" 
   for _ in 0..150 {
     if run.rng.below(8) == 0 { run.correct_a_rule() }
     run.step()
-    run.follow_food()
   }
 }
 
-test "the kitchen agrees with the model when food runs out of time during a wait" {
-  var run = Run(samples.example_rules(), random.new(1_103_135_817))
-  for _ in 0..200 { run.step() }
+test "the kitchen agrees with the model when food runs out of time during a wait" (seed: u32) {
+  var run = Run(samples.example_rules(), random.new(seed))
+  run.serve_a_pot()
+  run.wait(180)
+  run.open()
+  run.restart()
+
+  // The first pot runs out in the first of these hours, and the second keeps the wait going.
+  for _ in 0..2 { run.wait_and_look(60) }
+  expect run.model.is_waiting() and run.model.pots[0].fate is :marked
+  run.check_history(0)
+  run.resume()
+  for at in 0..2 { run.check_history(at) }
 }
 
 test "the kitchen agrees with the model as carriers go out and come back" (seed: u32) {
