@@ -12,7 +12,7 @@ import ./refusal { Refusal }
 const megabyte = 1 << 20
 
 // The costliest command is a RECALL of 5,000 batches that are out, with the longest names, and it
-// takes about 30 MB. test/largest.stet sends it.
+// takes about 30 MB. test/costliest_commands.stet sends it.
 const command_room = 32 * megabyte
 
 // Marks go on after other steps have stopped, so the records may take this much of that room.

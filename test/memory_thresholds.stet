@@ -1,4 +1,5 @@
-// Fills the built server's memory, and then sees to the food on hand. slow/full.stet goes further.
+// Checks what the built server refuses at each level of memory: first new batches, then steps, and
+// then the start itself. The scripts in slow/ reach the second of those by readings.
 import exec
 import net
 import ./harness { ask, expect_no_release, fill_memory, start_server, with_terminal }

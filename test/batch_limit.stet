@@ -1,4 +1,5 @@
-// Runs the built server on real sockets, with many terminals and at its largest sizes.
+// Takes the built server to its limit of 5,000 batches on hand, with 100 terminals and with memory
+// to spare.
 import exec
 import tasks
 import server/listener

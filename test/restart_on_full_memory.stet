@@ -1,4 +1,5 @@
-// Fills the built server's memory while thousands of batches are on hand, and then sees to them.
+// Fills the built server's memory while 4,500 batches are on hand. Ordinary commands still have to
+// be answered after a restart, and so does a recall of them all.
 import exec
 import net
 import ./harness { ask, fill_memory, least_memory, share_out, start_server, with_terminal }
