@@ -2,17 +2,15 @@
 // Run it in an empty folder, with PROGRAM and PORT set.
 import exec
 import tasks
-import ../test/harness { ask, example_rules, fill_memory, start_server, try_step, with_terminal }
+import ../test/harness {
+  ask, cook_pot, fill_memory, fill_rest_of_memory, start_server, with_terminal,
+}
 
 fn main() {
   port = harness.free_port()
-  short_serving = example_rules.replace(`"max_minutes": 240`, `"max_minutes": 1`)
-  server = start_server(port, short_serving, memory: harness.least_memory)
+  server = start_server(port, harness.rules_serving_for(1), memory: harness.least_memory)
   with_terminal(port, terminal => {
-    for line in ["OPEN 300 stew", "TEMP 1 90", "STAGE 1 serving"] {
-      _ = ask(edit terminal, line, "OK")
-    }
-
+    cook_pot(edit terminal, 1, 300, "stew")
     _ = ask(edit terminal, "SPLIT 1{" 1".repeat(300)}", "OK")
     _ = ask(edit terminal, "OPEN 9 rice", "OK #302 ")
     fill_memory(edit terminal, first: 303)
@@ -21,11 +19,7 @@ fn main() {
     _ = ask(edit terminal, "DUMPED 2", "OK #2 stew, 1 portion: thrown out")
 
     // Readings can use up the rest, but for the reserve.
-    for _ in 0..5 {
-      _ = tasks.sleep(1s)  // The store may free a little meanwhile.
-      while try_step(edit terminal, "TEMP 302 50", "ERR unsaved") {}
-    }
-
+    fill_rest_of_memory(edit terminal, id: 302, celsius: 50)
     _ = ask(edit terminal, "DISCARD 302 glass", "OK #302 rice, 9 portions: marked for DISCARD")
   })
 

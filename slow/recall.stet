@@ -1,17 +1,14 @@
 // Released batches have no limit, so this recalls 100,000 with the longest names, which takes about
 // a minute. Run it in an empty folder, with PROGRAM and PORT set.
 import exec
-import ../test/harness { ask, start_server, with_terminal }
+import ../test/harness { ask, cook_pot, start_server, with_terminal }
 
 fn main() {
   port = harness.free_port()
   server = start_server(port, memory: "2G")
   name = "x".repeat(120)
   with_terminal(port, terminal => {
-    for line in ["OPEN 100001 {name}", "TEMP 1 90", "STAGE 1 serving"] {
-      _ = ask(edit terminal, line, "OK")
-    }
-
+    cook_pot(edit terminal, 1, 100_001, name)
     for round in 0..2_000 {
       (pot, rest) = (1 + round * 51, 100_001 - (round + 1) * 50)
       _ = ask(edit terminal, "SPLIT {pot}{" 1".repeat(50)} {rest}", "OK")

@@ -2,29 +2,24 @@
 // Filling it by readings takes a few minutes. Run it in an empty folder, with PROGRAM and PORT
 // set.
 import exec
-import tasks
-import ../test/harness { ask, expect_no_release, fill_memory, try_step, with_terminal }
+import ../test/harness {
+  ask, cook_pot, expect_no_release, fill_memory, fill_rest_of_memory, with_terminal,
+}
 
 fn main() {
   port = harness.free_port()
   server = harness.start_server(port, memory: harness.least_memory)
   with_terminal(port, terminal => {
-    for line in ["OPEN 1000 stew", "TEMP 1 90", "STAGE 1 serving", "SPLIT 1{" 1".repeat(1_000)}"] {
-      _ = ask(edit terminal, line, "OK #1 ")
-    }
-
-    for line in ["OPEN 9 rice", "TEMP 1002 90", "STAGE 1002 serving", "SPLIT 1002 4 5"] {
-      _ = ask(edit terminal, line, "OK #100")
-    }
+    cook_pot(edit terminal, 1, 1_000, "stew")
+    _ = ask(edit terminal, "SPLIT 1{" 1".repeat(1_000)}", "OK #1 ")
+    cook_pot(edit terminal, 1_002, 9, "rice")
+    _ = ask(edit terminal, "SPLIT 1002 4 5", "OK #1002 ")
 
     // The longer the shelter's name, the more of its row a return frees.
     _ = ask(edit terminal, "RELEASE 1003 {"n".repeat(120)}", "OK #1003 ")
 
     fill_memory(edit terminal, first: 1_005)
-    for _ in 0..5 {
-      _ = tasks.sleep(1s)  // The store may free a little meanwhile.
-      while try_step(edit terminal, "TEMP 2 80", "ERR unsaved") {}
-    }
+    fill_rest_of_memory(edit terminal, id: 2, celsius: 80)
 
     // A recall may use the reserve, and a return or a call may not.
     _ = ask(edit terminal, "RETURN 1003 closed", "ERR unsaved")

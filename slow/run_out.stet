@@ -2,38 +2,23 @@
 // takes 3 minutes. Run it in an empty folder, with PROGRAM and PORT set.
 import exec
 import tasks
-import ../test/harness { ask, example_rules, fill_memory, start_server, try_step, with_terminal }
+import ../test/harness {
+  ask, ask_all, cook_pot, fill_memory, fill_rest_of_memory, start_server, with_terminal,
+}
 
 fn main() {
   port = harness.free_port()
-  short_serving = example_rules.replace(`"max_minutes": 240`, `"max_minutes": 3`)
-  server = start_server(port, short_serving, memory: harness.least_memory)
+  server = start_server(port, harness.rules_serving_for(3), memory: harness.least_memory)
   with_terminal(port, terminal => {
-    for line in [
-      "OPEN 100 stew",
-      "TEMP 1 90",
-      "STAGE 1 serving",
-      "SPLIT 1{" 1".repeat(100)}",
-      "OPEN 40 rice",
-      "TEMP 102 90",
-      "STAGE 102 hot",
-      "SPLIT 102 10 10 10 10",
-      "STAGE 103 serving",
-      "STAGE 104 serving",
-      "RELEASE 103 North",
-      "RELEASE 104 North",
-      "OPEN 5 soup",
-    ] {
-      _ = ask(edit terminal, line, "OK")
-    }
+    cook_pot(edit terminal, 1, 100, "stew")
+    ask_all(edit terminal, ["SPLIT 1{" 1".repeat(100)}"])
+    cook_pot(edit terminal, 102, 40, "rice", stage: "hot")
+    ask_all(edit terminal, ["SPLIT 102 10 10 10 10", "STAGE 103 serving", "STAGE 104 serving"])
+    ask_all(edit terminal, ["RELEASE 103 North", "RELEASE 104 North", "OPEN 5 soup"])
 
     runs_out = Clock.monotonic() + 3m
     fill_memory(edit terminal, first: 108)
-    for _ in 0..5 {
-      _ = tasks.sleep(1s)  // The store may free a little meanwhile.
-      while try_step(edit terminal, "TEMP 107 50", "ERR unsaved") {}
-    }
-
+    fill_rest_of_memory(edit terminal, id: 107, celsius: 50)
     _ = ask(edit terminal, "SHOW 2", "OK #2 stew, 1 portion: serving")
     _ = tasks.sleep(runs_out - Clock.monotonic())
     _ = ask(edit terminal, "RECALL 104 glass", "OK 0 batches marked, 1 to call")

@@ -3,7 +3,7 @@
 import exec
 import tasks
 import server/listener
-import ./harness { ask, start_server, with_terminal }
+import ./harness { ask, ask_all, cook_pot, start_server, with_terminal }
 
 // Adds 4,900 batches with the longest name, from 5 pots.
 fn fill_kitchen(edit terminal: listener.Connection) {
@@ -34,10 +34,7 @@ fn use_full_kitchen(edit terminal: listener.Connection) {
 
 // Remixes one pot 100 times, shares it out into 5,000 batches, and releases half of them.
 fn share_out_one_pot(edit terminal: listener.Connection) {
-  for line in ["OPEN 5000 stew", "TEMP 1 90", "STAGE 1 serving"] {
-    _ = ask(edit terminal, line, "OK")
-  }
-
+  cook_pot(edit terminal, 1, 5_000, "stew")
   for pot in 1..300 by 3 {
     _ = ask(edit terminal, "SPLIT {pot} 2500 2500", "OK")
     _ = ask(edit terminal, "MIX {pot + 1} {pot + 2} AS stew", "OK")
@@ -67,17 +64,8 @@ fn recall_that_pot(edit terminal: listener.Connection) {
 }
 
 fn return_to_full_kitchen(edit terminal: listener.Connection) {
-  for line in [
-    "OPEN 120 bean stew",
-    "TEMP 1 90",
-    "STAGE 1 serving",
-    "SPLIT 1 40 40 40",
-    "RELEASE 2 North school",
-    "RELEASE 3 South hall",
-  ] {
-    _ = ask(edit terminal, line, "OK")
-  }
-
+  cook_pot(edit terminal, 1, 120, "bean stew")
+  ask_all(edit terminal, ["SPLIT 1 40 40 40", "RELEASE 2 North school", "RELEASE 3 South hall"])
   for _ in 0..4_999 { _ = ask(edit terminal, "OPEN 1 soup", "OK") }
   for (line, reply) in [
     ("RETURN 2 road closed", "ERR full:"),

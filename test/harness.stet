@@ -3,11 +3,17 @@ import exec
 import io
 import net
 import settings
+import tasks
 import server/listener
 
 pub const example_rules: [u8] = embed "../rules.example.json"
 
 pub const least_memory: Literal = "64M"
+
+// The example rules, but with another serving time.
+pub fn rules_serving_for(minutes: Int) -> List<u8> {
+  example_rules.replace(`"max_minutes": 240`, "\"max_minutes\": {minutes}")
+}
 
 pub fn free_port() -> net.Port { settings.port("PORT") else panic("PORT isn't set") }
 
@@ -64,6 +70,11 @@ pub fn ask(edit terminal: listener.Connection, line: Str, expected: Str) -> Int 
   reply.size
 }
 
+// Sends lines that all have to be accepted.
+pub fn ask_all(edit terminal: listener.Connection, lines: [Str]) {
+  for line in lines { _ = ask(edit terminal, line, "OK") }
+}
+
 pub fn with_terminal<E>(port: net.Port, work: fn(edit listener.Connection) fails E) {
   socket = net.connect("127.0.0.1", port)
   var terminal = listener.wrap_outgoing(socket.id(), 60s)
@@ -80,12 +91,22 @@ pub fn try_step(edit terminal: listener.Connection, line: Str, refusal: Str) -> 
   true
 }
 
+// Opens a pot, whose number has to be `id`, cooks it and moves it to `stage`.
+pub fn cook_pot(
+  edit terminal: listener.Connection,
+  id: Int,
+  portions: Int,
+  dish: Str,
+  stage: Str = "serving",
+) {
+  for line in ["OPEN {portions} {dish}", "TEMP {id} 90", "STAGE {id} {stage}"] {
+    _ = ask(edit terminal, line, "OK #{id} ")
+  }
+}
+
 // Leaves `5 * size` single portions on hand, from #7 on.
 pub fn share_out(edit terminal: listener.Connection, dish: Str, size: Size) {
-  for line in ["OPEN {5 * size} {dish}", "TEMP 1 90", "STAGE 1 serving"] {
-    _ = ask(edit terminal, line, "OK")
-  }
-
+  cook_pot(edit terminal, 1, 5 * size, dish)
   _ = ask(edit terminal, "SPLIT 1{" {size}".repeat(5)}", "OK")
   for pot in 2..=6 {
     _ = ask(edit terminal, "SPLIT {pot}{" 1".repeat(size)}", "OK")
@@ -101,6 +122,14 @@ pub fn fill_memory(edit terminal: listener.Connection, first: Int) {
     parts = List.filled_by(250, i => "{pot + 1 + i}").join(" ")
     if not try_step(edit terminal, "MIX {parts} AS {dish}", refusal) { return }
     pot += 251
+  }
+}
+
+// Repeats a reading until no step can be saved. After `fill_memory`, that takes a minute or more.
+pub fn fill_rest_of_memory(edit terminal: listener.Connection, id: Int, celsius: Int) {
+  for _ in 0..5 {
+    _ = tasks.sleep(1s)  // The store may free a little meanwhile.
+    while try_step(edit terminal, "TEMP {id} {celsius}", "ERR unsaved") {}
   }
 }
 

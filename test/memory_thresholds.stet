@@ -2,7 +2,7 @@
 // then the start itself. The scripts in slow/ reach the second of those by readings.
 import exec
 import net
-import ./harness { ask, expect_no_release, fill_memory, start_server, with_terminal }
+import ./harness { ask, cook_pot, expect_no_release, fill_memory, start_server, with_terminal }
 
 fn expect_no_start(port: net.Port, memory: Literal) {
   if harness.try_start(port, harness.example_rules, memory, "data") is some(server) {
@@ -16,14 +16,9 @@ fn main() {
   expect_no_start(port, "63M")
   server = start_server(port, memory: "96M")
   with_terminal(port, terminal => {
-    for line in ["OPEN 60 stew", "TEMP 1 90", "STAGE 1 serving", "SPLIT 1 30 30"] {
-      _ = ask(edit terminal, line, "OK #1 ")
-    }
-
-    for line in ["OPEN 60 stew", "TEMP 4 90", "STAGE 4 serving"] {
-      _ = ask(edit terminal, line, "OK #4 ")
-    }
-
+    cook_pot(edit terminal, 1, 60, "stew")
+    _ = ask(edit terminal, "SPLIT 1 30 30", "OK #1 ")
+    cook_pot(edit terminal, 4, 60, "stew")
     fill_memory(edit terminal, first: 5)
 
     // About 87,000 fit. If rows grew much, a full store from an earlier build couldn't be used.

@@ -2,7 +2,7 @@
 // be answered after a restart, and so does a recall of them all.
 import exec
 import net
-import ./harness { ask, fill_memory, least_memory, share_out, start_server, with_terminal }
+import ./harness { ask, ask_all, fill_memory, least_memory, share_out, start_server, with_terminal }
 
 fn restart_crowded_kitchen(port: net.Port) {
   server = start_server(port, memory: least_memory)
@@ -16,9 +16,7 @@ fn restart_crowded_kitchen(port: net.Port) {
 
   restarted = start_server(port, memory: least_memory)
   with_terminal(port, terminal => {
-    for line in ["RESUME 0m", "DISCARD 8 glass", "RECALL 9 glass", "BOARD", "HELP"] {
-      _ = ask(edit terminal, line, "OK")
-    }
+    ask_all(edit terminal, ["RESUME 0m", "DISCARD 8 glass", "RECALL 9 glass", "BOARD", "HELP"])
   })
 
   _ = exec.stop(restarted, :kill, 10s)
