@@ -30,8 +30,17 @@ pub fn start_server(
 // Returns none if the server refuses a setting.
 pub fn try_start(port: net.Port, rules: [u8], memory: Literal, data: Literal) -> exec.Child? {
   io.save("rules.json", rules)
+  options = exec.Start { output: :pipe, error: :inherit, settings: [memory_limit(memory)] }
+  :started(server) =
+    exec.start(server_command(port, data), options) else panic("the server can't be run")
+  if Exec.stream(server, :output)?.next() is not none { return server }
+  if Exec.wait(server) is not :exited(2) { panic("the server failed to start") }
+  none
+}
+
+pub fn server_command(port: net.Port, data: Literal) -> exec.Command {
   program = Env.get("PROGRAM") else panic("PROGRAM isn't set")
-  command = exec.any_program(program, [
+  exec.any_program(program, [
     "--listen",
     "127.0.0.1:{port}",
     "--rules",
@@ -39,12 +48,10 @@ pub fn try_start(port: net.Port, rules: [u8], memory: Literal, data: Literal) ->
     "--data",
     data,
   ])
-  limit = exec.EnvVar { name: "STET_MEMORY", value: "{memory}" }
-  options = exec.Start { output: :pipe, error: :inherit, settings: [limit] }
-  :started(server) = exec.start(command, options) else panic("the server can't be run")
-  if Exec.stream(server, :output)?.next() is not none { return server }
-  if Exec.wait(server) is not :exited(2) { panic("the server failed to start") }
-  none
+}
+
+pub fn memory_limit(memory: Literal) -> exec.EnvVar {
+  exec.EnvVar { name: "STET_MEMORY", value: "{memory}" }
 }
 
 // Returns a reply's lines, of which only the last begins with OK or ERR.
