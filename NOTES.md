@@ -16,7 +16,7 @@
    rules and a true clock, it costs no good food.
 10. TRACE lists exactly a batch's ends, and RECALL marks or recalls nothing else.
 11. Once a RECALL is answered OK, no food that it reaches can ever be released, and each batch of
-    that food which is out stays on the board until its shelter has been told.
+    that food which was then out stays on the board until its shelter has been told.
 12. A batch that has left the kitchen changes only by its recall, its call and its return. Coming
     back never restarts its clocks, and loses none of its history.
 
